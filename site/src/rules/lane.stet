@@ -1,0 +1,122 @@
+// The red cells in one vessel, in order from its inlet to its outlet. Distances are whole
+// nanometers. Other modules can only change a Lane through these methods, so whatever they do, no
+// cell can pass another.
+
+pub const most_oxygen = 4
+
+pub type Oxygen = Int where 0 <= it <= most_oxygen
+
+// `at` is measured from the inlet. A cell that's past an end is waiting in the junction there.
+pub data Cell { id: Size, at: Int, oxygen: Oxygen }
+
+// The ends are named for the usual flow, but blood can run either way.
+pub type End = inlet | outlet
+
+pub fn End.opposite(self) -> End {
+  if self == :inlet { :outlet } else { :inlet }
+}
+
+pub type Spacing = Int where it >= 1
+
+pub type Lane {
+  pub readonly length: Size,
+  pub readonly spacing: Spacing,
+  pub readonly cells: List<Cell> = [],
+}
+  // Each cell is a full spacing beyond the one before it in the list.
+  claim every k in 1..@cells.size { @cells[k - 1].at + @spacing <= @cells[k].at }
+
+pub fn Lane.new(length: Size, spacing: Spacing) -> Lane { Lane { length, spacing } }
+
+// The units of oxygen in all of the lane's cells.
+pub spec fn Lane.oxygen(self) -> Int { @cells.sum(cell => cell.oxygen) }
+
+// Whether the same cells are in the same order, with the same oxygen, wherever they've moved to.
+pub spec fn Lane.has_same_file(self, other: Lane) -> Bool {
+  @cells.size == other.cells.size and every k in 0..@cells.size {
+    @cells[k].id == other.cells[k].id and @cells[k].oxygen == other.cells[k].oxygen
+  }
+}
+
+// Some cells are stiffer than others and lag behind the plasma, so trains form behind them.
+fn Cell.stride(self, distance: Size) -> Size {
+  claim distance / 2 <= result <= distance
+
+  distance - distance / 64 * (@id % 8)
+}
+
+// Carries the cells toward one end, as the plasma moves by `distance`. Each stops short of the cell
+// ahead, and the first goes no more than `distance` past the end.
+pub fn Lane.advance(edit self, toward: End, distance: Size) {
+  claim @has_same_file(old self)
+  claim @oxygen() == (old self).oxygen()
+
+  match toward {
+    :inlet => @advance_to_inlet(distance)
+    :outlet => @advance_to_outlet(distance)
+  }
+}
+
+fn Lane.advance_to_inlet(edit self, distance: Size) {
+  var limit = -distance
+  for k in 0..@cells.size {
+    edit cell = @cells[k]
+    cell.at = min(cell.at, max(cell.at - cell.stride(distance), limit))
+    limit = cell.at + @spacing
+  }
+}
+
+fn Lane.advance_to_outlet(edit self, distance: Size) {
+  var limit = @length + distance
+  for k in reverse 0..@cells.size {
+    edit cell = @cells[k]
+    cell.at = max(cell.at, min(cell.at + cell.stride(distance), limit))
+    limit = cell.at - @spacing
+  }
+}
+
+// The cell that's nearest to an end.
+pub fn Lane.nearest(self, end: End) -> read Cell? {
+  if end == :inlet { @cells.first() } else { @cells.last() }
+}
+
+// How far a cell is inside an end. It's negative once the cell has gone past.
+pub fn Lane.depth(self, cell: Cell, end: End) -> Int {
+  if end == :inlet { cell.at } else { @length - cell.at }
+}
+
+// How deep a newcomer could go at this end. It's negative if there's no room for one.
+pub fn Lane.room(self, end: End) -> Int {
+  cell = @nearest(end) else return @length
+  @depth(cell, end) - @spacing
+}
+
+// Puts a cell in at one end, behind every cell that's there already.
+pub fn Lane.enter(edit self, end: End, id: Size, oxygen: Oxygen, depth: Int) {
+  require depth <= @room(end)
+  claim if end == :inlet {
+    @cells == [Cell { id, oxygen, at: depth }] + old @cells
+  } else {
+    @cells == old @cells + [Cell { id, oxygen, at: @cells[@cells.size - 1].at }]
+  }
+
+  match end {
+    :inlet => @cells.insert(0, Cell { id, oxygen, at: depth })
+    :outlet => @cells.push(Cell { id, oxygen, at: @length - depth })
+  }
+}
+
+// Takes out the cell that's nearest to an end.
+pub fn Lane.leave(edit self, end: End) -> Cell {
+  require @cells.size > 0
+  claim old @cells == if end == :inlet { [result] + @cells } else { @cells + [result] }
+
+  @cells.remove(if end == :inlet { 0 } else { @cells.size - 1 })
+}
+
+pub fn Lane.set_oxygen(edit self, place: Size, oxygen: Oxygen) {
+  require place < @cells.size
+  claim @cells == (old @cells).with_item_at(place, Cell { ..(old @cells)[place], oxygen })
+
+  @cells[place].oxygen = oxygen
+}
