@@ -38,6 +38,15 @@ pub spec fn Lane.has_same_file(self, other: Lane) -> Bool {
   }
 }
 
+// Whether this lane's file is that of `rest`, with one more cell at this end of it.
+pub spec fn Lane.is_joined(self, rest: Lane, end: End, cell: Cell) -> Bool {
+  place = if end == :inlet { 0 } else { rest.cells.size }
+  @cells.size == rest.cells.size + 1
+    and @cells.without(place) == rest.cells
+    and @cells[place].id == cell.id
+    and @cells[place].oxygen == cell.oxygen
+}
+
 // Some cells are stiffer than others and lag behind the plasma, so trains form behind them.
 fn Cell.stride(self, distance: Size) -> Size {
   claim distance / 2 <= result <= distance

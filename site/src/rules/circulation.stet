@@ -1,0 +1,91 @@
+// Every red cell and all of the oxygen in the world. The rest of the program only proposes moves
+// and exchanges. These methods decide, so the rules here hold whatever is proposed.
+import ./lane { End, Lane, Oxygen, Spacing, most_oxygen }
+
+// A red cell deals in whole units of oxygen. Tissue shares and burns it in much smaller sips.
+pub const sips_per_unit = 10_000
+
+// What a patch of tissue holds when it's as rich as a full red cell.
+pub const full_store = 8 * sips_per_unit
+
+pub type Store = Int where 0 <= it <= full_store
+
+// `stores` has the oxygen in each patch of tissue. It's counted in sips, as `used` is, and `loaded`
+// is counted in units.
+pub type Circulation {
+  pub readonly lanes: List<Lane>,
+  pub readonly stores: List<Store>,
+  pub readonly cell_count: Int,
+  pub readonly loaded: Int,
+  pub readonly used: Int = 0,
+}
+  // No red cell is ever made or lost.
+  claim @lanes.sum(file => file.cells.size) == @cell_count
+  // The oxygen that's been loaded is all carried, stored or used.
+  claim @loaded * sips_per_unit
+    == @lanes.sum(file => file.oxygen()) * sips_per_unit + @stores.sum() + @used
+
+// Each patch starts half full. The oxygen that's there at the start counts as loaded.
+pub fn Circulation.new(take lanes: List<Lane>, patch_count: Size) -> Circulation {
+  claim result.lanes == old lanes
+
+  cell_count = lanes.sum(file => file.cells.size)
+  loaded = oxygen_in(lanes) + patch_count * (full_store / 2 / sips_per_unit)
+  Circulation { lanes, stores: List.filled(patch_count, full_store / 2), cell_count, loaded }
+}
+
+// Counts the units that the cells are carrying.
+pub fn oxygen_in(lanes: [Lane]) -> Int {
+  claim result == lanes.sum(file => file.oxygen())
+
+  var total = 0
+  for file in lanes { total += file.cells.sum(cell => cell.oxygen) }
+  total
+}
+
+// ## Moving
+
+// Adds a lane with no cells in it.
+pub fn Circulation.add_lane(edit self, length: Size, spacing: Spacing) {
+  claim @cell_count == old @cell_count
+  claim @lanes == old @lanes + [Lane(length, spacing)]
+
+  @lanes.push(Lane(length, spacing))
+}
+
+pub fn Circulation.advance(edit self, vessel: Size, toward: End, distance: Size) {
+  require vessel < @lanes.size
+  claim identical(self, Circulation { ..old self, lanes: @lanes })
+  claim @lanes == (old @lanes).with_item_at(vessel, @lanes[vessel])
+  claim @lanes[vessel].has_same_file((old @lanes)[vessel])
+
+  @lanes[vessel].advance(toward, distance)
+}
+
+// One end of one vessel.
+pub data Mouth { vessel: Size, end: End }
+
+// Moves the cell that's nearest to one mouth into another, as far as `depth` if there's room for
+// that. Returns false if there's no cell to move, or no room at all.
+pub fn Circulation.cross(edit self, from: Mouth, to: Mouth, depth: Size) -> Bool {
+  require from.vessel < @lanes.size and to.vessel < @lanes.size and from.vessel != to.vessel
+  spec source = (old @lanes)[from.vessel]
+  spec target = (old @lanes)[to.vessel]
+  claim identical(self, Circulation { ..old self, lanes: @lanes })
+  claim result == (source.cells.size > 0 and target.room(to.end) >= 0)
+  claim result or @lanes == old @lanes
+  claim if result and source.nearest(from.end) is some(cell) {
+    source.is_joined(@lanes[from.vessel], from.end, cell)
+      and @lanes[to.vessel].is_joined(target, to.end, cell)
+  }
+
+  claim every k in 0..@lanes.size {
+    k == from.vessel or k == to.vessel or @lanes[k] == (old @lanes)[k]
+  }
+
+  room = @lanes[to.vessel].room(to.end)
+  if room < 0 or @lanes[from.vessel].cells.is_empty() { return false }
+  cell = @lanes[from.vessel].leave(from.end)
+  @lanes[to.vessel].enter(to.end, cell.id, cell.oxygen, min(depth, room))
+  true
+}

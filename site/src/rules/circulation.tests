@@ -1,0 +1,26 @@
+// The first lane has one cell at its inlet, and the second has one at its outlet.
+fn two_lanes(oxygen: Oxygen) -> Circulation {
+  var first = Lane(20_000, 3000), second = Lane(20_000, 3000)
+  first.enter(:inlet, 0, oxygen, 0)
+  second.enter(:outlet, 1, 1, 0)
+  Circulation([first, second], 2)
+}
+
+fn Circulation.ids(self) -> List<List<Size>> { @lanes.map(file => file.cells.map(cell => cell.id)) }
+
+test "a cell crosses into another vessel, no deeper than there's room for" {
+  var blood = two_lanes(4)
+  expect blood.cross(Mouth { vessel: 0, end: :inlet }, Mouth { vessel: 1, end: :inlet }, 90_000)
+  expect blood.ids() == [[], [0, 1]]
+  expect blood.lanes[1].cells[0] == lane.Cell { id: 0, at: 17_000, oxygen: 4 }
+  expect (blood.cell_count, blood.loaded) == (2, 13)
+}
+
+test "a cell waits while another is in the mouth of its branch" {
+  var blood = two_lanes(4)
+  (from, to) = (Mouth { vessel: 0, end: :inlet }, Mouth { vessel: 1, end: :outlet })
+  expect not blood.cross(from, to, 0)
+  blood.advance(1, :inlet, 4000)
+  expect blood.cross(from, to, 0)
+  expect blood.ids() == [[], [1, 0]]
+}
