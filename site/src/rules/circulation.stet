@@ -89,3 +89,86 @@ pub fn Circulation.cross(edit self, from: Mouth, to: Mouth, depth: Size) -> Bool
   @lanes[to.vessel].enter(to.end, cell.id, cell.oxygen, min(depth, room))
   true
 }
+
+// ## Oxygen
+
+// Gives the cell at this place in a lane one more unit from the air, unless it's full.
+pub fn Circulation.load(edit self, vessel: Size, place: Size) {
+  require vessel < @lanes.size and place < @lanes[vessel].cells.size
+  spec held = (old @lanes)[vessel].cells[place].oxygen
+  claim @lanes[vessel].cells[place].oxygen == min(held + 1, 4)
+  claim only_oxygen_changed(old @lanes, @lanes, vessel, place)
+  claim identical(self, Circulation { ..old self, lanes: @lanes, loaded: @loaded })
+
+  oxygen = @lanes[vessel].cells[place].oxygen
+  if oxygen == most_oxygen { return }
+  @lanes[vessel].set_oxygen(place, oxygen + 1)
+  @loaded += 1
+}
+
+// Hands one unit from a cell to a patch, unless that would make the patch richer than the cell was.
+// To be rich is to hold a large share of what you could.
+pub fn Circulation.release(edit self, vessel: Size, place: Size, patch: Size) -> Bool {
+  require vessel < @lanes.size and place < @lanes[vessel].cells.size and patch < @stores.size
+  spec held = (old @lanes)[vessel].cells[place].oxygen
+  spec stored = (old @stores)[patch]
+
+  // Oxygen only goes to tissue that's poorer than the cell.
+  claim if result { stored * 4 < held * full_store }
+
+  // Tissue that's at least an eighth poorer is never refused.
+  claim if stored * 8 + full_store <= 2 * held * full_store { result }
+  claim if result {
+    @lanes[vessel].cells[place].oxygen == held - 1
+      and @stores[patch] == stored + sips_per_unit
+      and @stores == (old @stores).with_item_at(patch, @stores[patch])
+  } else {
+    identical(self, old self)
+  }
+
+  claim only_oxygen_changed(old @lanes, @lanes, vessel, place)
+  claim identical(self, Circulation { ..old self, lanes: @lanes, stores: @stores })
+
+  oxygen = @lanes[vessel].cells[place].oxygen
+  if @stores[patch] + sips_per_unit > oxygen * (full_store / most_oxygen) { return false }
+  @lanes[vessel].set_oxygen(place, oxygen - 1)
+  @stores[patch] += sips_per_unit
+  true
+}
+
+// Whether nothing differs but the oxygen of the cell at this place.
+spec fn only_oxygen_changed(before: [Lane], after: [Lane], vessel: Size, place: Size) -> Bool {
+  require vessel < before.size and place < before[vessel].cells.size
+
+  if after.size != before.size or after[vessel].cells.size <= place { return false }
+  changed = lane.Cell { ..before[vessel].cells[place], oxygen: after[vessel].cells[place].oxygen }
+  after == before.with_item_at(vessel, after[vessel])
+    and after[vessel].cells == before[vessel].cells.with_item_at(place, changed)
+}
+
+// A patch uses as many sips as it wants, or as it has.
+pub fn Circulation.burn(edit self, patch: Size, wanted: Size) {
+  require patch < @stores.size
+  claim @used == old @used + min(wanted, (old @stores)[patch])
+  claim @stores == (old @stores).with_item_at(patch, @stores[patch])
+  claim identical(self, Circulation { ..old self, stores: @stores, used: @used })
+
+  sips = min(wanted, @stores[patch])
+  @stores[patch] -= sips
+  @used += sips
+}
+
+const seep_divisor = 96
+
+// A little oxygen seeps from the richer of two patches to the poorer.
+pub fn Circulation.seep(edit self, one: Size, other: Size) {
+  require one < @stores.size and other < @stores.size
+  spec low = min((old @stores)[one], (old @stores)[other])
+  spec high = max((old @stores)[one], (old @stores)[other])
+  claim low <= @stores[one] <= high and low <= @stores[other] <= high
+  claim identical(self, Circulation { ..old self, stores: @stores })
+
+  sips = (@stores[one] - @stores[other]) / seep_divisor
+  @stores[one] -= sips
+  @stores[other] += sips
+}

@@ -24,3 +24,32 @@ test "a cell waits while another is in the mouth of its branch" {
   expect blood.cross(from, to, 0)
   expect blood.ids() == [[], [1, 0]]
 }
+
+test "a cell loads no more than four units" {
+  var blood = two_lanes(2)
+  for _ in 0..5 { blood.load(0, 0) }
+  expect (blood.lanes[0].cells[0].oxygen, blood.loaded) == (4, 13)
+}
+
+test "a full cell feeds half-full tissue until that's the richer of the two" {
+  var blood = two_lanes(4)
+  expect blood.release(0, 0, 1) and blood.release(0, 0, 1)
+  expect not blood.release(0, 0, 1)
+  expect blood.lanes[0].cells[0].oxygen == 2
+  expect blood.stores == [40_000, 60_000]
+}
+
+test "a cell gives nothing to tissue that's just as rich, even when both are empty" {
+  var even = two_lanes(2), empty = two_lanes(0)
+  empty.burn(0, full_store)
+  expect not even.release(0, 0, 0)
+  expect not empty.release(0, 0, 0)
+}
+
+test "tissue burns only what it has, and its neighbor's oxygen then seeps in" {
+  var blood = two_lanes(0)
+  blood.burn(1, 50_000)
+  expect blood.used == 40_000
+  blood.seep(1, 0)
+  expect blood.stores == [39_584, 416]
+}
