@@ -126,7 +126,7 @@ fn twigs(edit rng: Rng, limb: Strand) -> List<Strand> {
 // from -1.0 to 1.0.
 pub fn in_lung(side: F32, along: F32, across: F32) -> Vec2 {
   top = margin_corners[margin_corners.size - 1]
-  width = max(sin(along * pi), 0).pow(0.65) * (175 - along * 50)
+  width = max(4 * along * (1 - along), 0).pow(0.7) * (175 - along * 50)
   sideways = (lung_root - top).normalize_or_zero().perpendicular()
   (top.mix(lung_root, along) + sideways * (across * width)) * vec2(1, side)
 }

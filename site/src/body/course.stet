@@ -35,8 +35,8 @@ pub fn Course.along(curve: fn(F32) -> Vec2) -> Course {
 // A cubic Bézier curve, which leaves `from` toward `first` and reaches `to` from `second`.
 pub fn Course.curved(from: Vec2, first: Vec2, second: Vec2, to: Vec2) -> Course {
   Course.along(t => {
-    middle = first.mix(second, t)
-    from.mix(first, t).mix(middle, t).mix(middle.mix(second.mix(to, t), t), t)
+    u = 1 - t
+    from * (u * u * u) + first * (3 * u * u * t) + second * (3 * u * t * t) + to * (t * t * t)
   })
 }
 

@@ -1,0 +1,160 @@
+// The vessels, and the junctions where they meet. They make one closed loop through the heart.
+import random { Rng }
+import shading { Vec2, mix, sin }
+import ../rules/circulation { Mouth }
+import ../rules/lane { End }
+import ./anatomy { Kind, Strand, between }
+import ./course { Course }
+import ./lace
+import ./pressure { Solver }
+
+pub const capillary_radius: F32 = 3.8
+
+// The heart is the first vessel.
+pub const heart = 0
+
+// `inlet` and `outlet` are junctions, and `radius` is the one that the vessel has at rest.
+pub data Vessel { kind: Kind, course: Course, inlet: Size, outlet: Size, radius: F32 }
+
+pub data Junction { at: Vec2, mouths: List<Mouth> = [] }
+
+pub type Network {
+  pub readonly vessels: List<Vessel>,
+  pub readonly junctions: List<Junction>,
+  pub readonly solver: Solver,
+}
+
+pub fn Vessel.junction(self, end: End) -> Size {
+  if end == :inlet { @inlet } else { @outlet }
+}
+
+// How many red cells fit side by side. It's 1.0 in a capillary.
+pub fn Vessel.abreast(self) -> F64 {
+  ratio = F64(@radius / capillary_radius)
+  ratio * (0.93 + 0.07 * ratio)
+}
+
+// How easily plasma alone flows through the vessel at rest, by Poiseuille's law.
+pub fn Vessel.conductance(self) -> F64 {
+  // Each strand of a lung stands for a whole sheet of capillaries.
+  sheets = if @kind == :lung { 20.0 } else { 1.0 }
+  sheets * F64(@radius / capillary_radius).powi(4) / F64(@course.length)
+}
+
+pub fn Network.new(seed: Int) -> Network {
+  var rng = random.new(seed)
+  trunks = anatomy.trunks(edit rng)
+  pump = Course.through([anatomy.heart_inlet, anatomy.heart_outlet])
+  var strands: List<Strand> = [Strand { kind: :heart, course: pump }]
+  for side in anatomy.sides { strands.append(lung(edit rng, side)) }
+  strands.append(lace.capillaries(edit rng, trunks))
+  strands.extend(trunks)
+
+  var network = join(without_dead_ends(cut_at_junctions(strands)))
+  for _ in 0..3 { network.fit_radii_to_flows() }
+  network
+}
+
+const strands_per_lung = 17
+
+fn lung(edit rng: Rng, side: F32) -> List<Strand> {
+  strands = List.filled_by(strands_per_lung, k => {
+    across = mix(-0.92, 0.92, F32(k) / F32(strands_per_lung - 1))
+    phase = F32(k % 2) * 3.1 + between(edit rng, -0.4, 0.4)
+    line = Course.along(t => anatomy.in_lung(side, t, across + sin(t * 50 + phase) * 0.03))
+    Strand { kind: :lung, course: line }
+  })
+
+  strands + [Strand { kind: :artery, course: anatomy.lung_stalk(side) }]
+}
+
+// Strands that meet have exactly the same point, so a junction is known by its place.
+type Spot = (Int, Int)
+
+fn spot(place: Vec2) -> Spot {
+  ((place.x * 16).to_int_clamped(), (place.y * 16).to_int_clamped())
+}
+
+fn count_ends(strands: [Strand]) -> Map<Spot, Int> {
+  var counts = Map<Spot, Int>()
+  for strand in strands {
+    counts.get_or_insert(spot(strand.course.start()), 0) += 1
+    counts.get_or_insert(spot(strand.course.finish()), 0) += 1
+  }
+
+  counts
+}
+
+fn cut_at_junctions(strands: [Strand]) -> List<Strand> {
+  ends = count_ends(strands)
+  strands.flat_map(strand => {
+    cuts = strand.course.stations().filter(k => ends.has(spot(strand.course.points[k])))
+    List.filled_by(cuts.size - 1, k => {
+      Strand { kind: strand.kind, course: strand.course.part(cuts[k], cuts[k + 1]) }
+    })
+  })
+}
+
+fn without_dead_ends(take strands: List<Strand>) -> List<Strand> {
+  loop {
+    (ends, count) = (count_ends(strands), strands.size)
+    strands.retain(strand => {
+      ends.get(spot(strand.course.start())) != 1 and ends.get(spot(strand.course.finish())) != 1
+    })
+
+    if strands.size == count { return strands }
+  }
+}
+
+// Numbers the junctions, beginning with the source and the sink.
+fn join(strands: [Strand]) -> Network {
+  var numbers = Map<Spot, Size>()
+  numbers[spot(anatomy.heart_outlet)] = pressure.source
+  numbers[spot(anatomy.heart_inlet)] = pressure.sink
+  vessels = strands.map(strand => Vessel {
+    kind: strand.kind,
+    course: strand.course,
+    inlet: number_of(edit numbers, strand.course.start()),
+    outlet: number_of(edit numbers, strand.course.finish()),
+    radius: capillary_radius * (if strand.kind == :capillary { 1 } else { 4 }),
+  })
+
+  Network.of(vessels, numbers.size)
+}
+
+fn number_of(edit numbers: Map<Spot, Size>, place: Vec2) -> Size {
+  next = numbers.size
+  numbers.get_or_insert(spot(place), next)
+}
+
+pub fn Network.of(take vessels: List<Vessel>, junction_count: Size) -> Network {
+  var junctions = List.filled(junction_count, Junction { at: Vec2.zero() })
+  for index, vessel in vessels {
+    junctions[vessel.inlet].at = vessel.course.start()
+    junctions[vessel.inlet].mouths.push(Mouth { vessel: index, end: :inlet })
+    junctions[vessel.outlet].at = vessel.course.finish()
+    junctions[vessel.outlet].mouths.push(Mouth { vessel: index, end: :outlet })
+  }
+
+  solver = Solver(junction_count, vessels.map(vessel => (vessel.inlet, vessel.outlet)))
+  Network { vessels, junctions, solver }
+}
+
+// About what a busy capillary carries, in the units of conductance times pressure.
+pub const capillary_flow = 0.0015
+
+// A vessel grows to suit the blood that it carries, roughly as Murray's law says.
+fn Network.fit_radii_to_flows(edit self) {
+  pressures = @solver.pressures(@vessels.map(vessel => vessel.conductance()))
+  for edit vessel in @vessels {
+    flow = (pressures[vessel.inlet] - pressures[vessel.outlet]).abs() * vessel.conductance()
+    scale: F32 = match vessel.kind {
+      :heart => 9
+      :capillary => 1
+      :lung => 1.7
+      else => F32((flow / capillary_flow + 1.5).pow(0.35))
+    }
+
+    vessel.radius = capillary_radius * scale
+  }
+}
