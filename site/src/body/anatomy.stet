@@ -9,7 +9,7 @@ import ./course { Course }
 pub type Kind = heart | artery | capillary | vein | lung | bypass
 
 // The whole body fits in a rectangle of this size, whose middle is at (0, 0).
-pub const extent = vec2(2840, 1900)
+pub const extent = vec2(2880, 1940)
 
 pub const heart_inlet = vec2(-1215, 0)
 pub const heart_outlet = vec2(-1040, 0)
@@ -24,10 +24,10 @@ const margin_corners: [Vec2; _] = [
   vec2(1290, 330),
   vec2(900, 720),
   vec2(300, 900),
-  vec2(-350, 900),
-  vec2(-800, 800),
-  vec2(-1020, 745),
-  vec2(-1085, 640),
+  vec2(-350, 915),
+  vec2(-780, 860),
+  vec2(-1010, 800),
+  vec2(-1075, 700),
 ]
 
 const lung_root = vec2(-1240, 130)
@@ -72,11 +72,14 @@ pub fn margin(side: F32) -> Course {
   Course.rounded(margin_corners.map(corner => corner * vec2(1, side)))
 }
 
+// How far along the margin the tissue ends.
+const border_share: F32 = 0.9
+
 // The small vein that closes off the tissue beside the lung.
 fn border(side: F32) -> Course {
   edge = margin(side)
-  mouth = edge.points[edge.station_at(0.89)]
-  Course.curved(vec2(-930, 75 * side), vec2(-800, 230 * side), vec2(-700, 620 * side), mouth)
+  mouth = edge.points[edge.station_at(border_share)]
+  Course.curved(vec2(-900, 110 * side), vec2(-830, 260 * side), vec2(-740, 660 * side), mouth)
 }
 
 const branches_per_side = 8
@@ -126,7 +129,7 @@ fn twigs(edit rng: Rng, limb: Strand) -> List<Strand> {
 // from -1.0 to 1.0.
 pub fn in_lung(side: F32, along: F32, across: F32) -> Vec2 {
   top = margin_corners[margin_corners.size - 1]
-  width = max(4 * along * (1 - along), 0).pow(0.7) * (175 - along * 50)
+  width = max(4 * along * (1 - along), 0).pow(0.7) * (215 - along * 50)
   sideways = (lung_root - top).normalize_or_zero().perpendicular()
   (top.mix(lung_root, along) + sideways * (across * width)) * vec2(1, side)
 }
@@ -143,8 +146,8 @@ pub type Outline { corners: List<Vec2> }
 // The edge of the half of the tissue that has a positive y.
 pub fn Outline.new() -> Outline {
   edge = margin(1)
-  points = edge.points[..edge.station_at(0.89)] + border(1).points.reversed()
-  Outline { corners: points.chunks(6).map(chunk => chunk[0]) + [vec2(-960, 0)] }
+  points = edge.points[..edge.station_at(border_share)] + border(1).points.reversed()
+  Outline { corners: points.chunks(6).map(chunk => chunk[0]) + [vec2(-930, 0)] }
 }
 
 // A place is inside if a line from it to the right crosses the edge an odd number of times.

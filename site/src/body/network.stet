@@ -140,19 +140,24 @@ pub fn Network.of(take vessels: List<Vessel>, junction_count: Size) -> Network {
   Network { vessels, junctions, solver }
 }
 
-// About what a busy capillary carries, in the units of conductance times pressure.
-pub const capillary_flow = 0.0015
-
-// A vessel grows to suit the blood that it carries, roughly as Murray's law says.
+// A trunk grows to suit its share of all the blood, as Murray's law says.
 fn Network.fit_radii_to_flows(edit self) {
   pressures = @solver.pressures(@vessels.map(vessel => vessel.conductance()))
-  for edit vessel in @vessels {
-    flow = (pressures[vessel.inlet] - pressures[vessel.outlet]).abs() * vessel.conductance()
+  flows = @vessels.map(vessel => {
+    (pressures[vessel.inlet] - pressures[vessel.outlet]).abs() * vessel.conductance()
+  })
+
+  var output = 0.0
+  for index, vessel in @vessels {
+    if vessel.kind == :lung { output += flows[index] }
+  }
+
+  for index, edit vessel in @vessels {
     scale: F32 = match vessel.kind {
-      :heart => 9
+      :heart => 10
       :capillary => 1
       :lung => 1.7
-      else => F32((flow / capillary_flow + 1.5).pow(0.35))
+      else => max(F32((flows[index] / output).pow(0.33)) * 8, 1.7)
     }
 
     vessel.radius = capillary_radius * scale
