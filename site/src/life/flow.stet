@@ -1,0 +1,48 @@
+// How fast the blood runs in each vessel, given how wide and how crowded they all are.
+import ../body/network { Network }
+import ../body/pressure
+import ../rules/circulation { Mouth }
+import ../rules/lane { Lane }
+
+// `rates` has the volume that each vessel carries, and is negative where the blood runs backward.
+// A rate of 1.0 is one micrometer a second in a capillary.
+pub data Flow { pressures: List<F64>, rates: List<F64> }
+
+// This makes the blood in a typical capillary slow enough to follow by eye.
+const heart_pressure = 80_000.0
+
+// The share of a lane's length that its cells take up.
+pub fn crowding(file: Lane) -> F64 {
+  min(F64(file.cells.size * file.spacing) / F64(file.length), 1.0)
+}
+
+// Blood is thicker than plasma by this much.
+pub fn viscosity(crowded: F64) -> F64 { 1.0 + crowded * (1.0 + 5.0 * crowded) }
+
+// `ease` multiplies the conductance that each vessel has when it's empty and at rest.
+pub fn Flow.new(body: Network, ease: [F64]) -> Flow {
+  conductances = List.filled_by(ease.size, k => body.vessels[k].conductance() * ease[k])
+  pressures = body.solver.pressures(conductances)
+  var rates = List.filled(ease.size, 0.0), output = 0.0
+  for k, vessel in body.vessels {
+    drop = pressures[vessel.inlet] - pressures[vessel.outlet]
+    rates[k] = drop * conductances[k] * heart_pressure
+    if k == network.heart { continue }
+    if vessel.inlet == pressure.source { output += rates[k] }
+    if vessel.outlet == pressure.source { output -= rates[k] }
+  }
+
+  // The heart alone pushes blood uphill.
+  rates[network.heart] = output
+  Flow { pressures, rates }
+}
+
+// The rate at which blood leaves a junction by this mouth. It's negative if blood arrives by it.
+pub fn Flow.into(self, mouth: Mouth) -> F64 {
+  if mouth.end == :inlet { @rates[mouth.vessel] } else { -@rates[mouth.vessel] }
+}
+
+// The mouth by which blood is leaving a vessel.
+pub fn Flow.exit(self, vessel: Size) -> Mouth {
+  Mouth { vessel, end: if @rates[vessel] < 0.0 { :inlet } else { :outlet } }
+}

@@ -1,0 +1,121 @@
+// Moves the red cells along their vessels, and steers them at the forks.
+import shading { random }
+import ../body/network { Network, Vessel }
+import ../rules/circulation { Circulation, Mouth }
+import ../rules/lane { End, Lane, Spacing }
+import ./flow { Flow }
+
+// The length of capillary that one red cell needs, in micrometers.
+const cell_length = 4.2
+
+fn nanometers(micrometers: F64) -> Size { (micrometers * 1000.0).to_int_clamped(0, 1_000_000_000) }
+
+// In a wide vessel the cells are side by side, so they can follow each other more closely.
+pub fn empty_lane(vessel: Vessel) -> Lane {
+  Lane(nanometers(vessel.course.length), Spacing(nanometers(cell_length / vessel.abreast())))
+}
+
+// Shares out exactly `cell_count` cells, much as they'll be once they've been round. Stagnant
+// vessels get few, and the cells' oxygen falls with the pressure.
+pub fn filled_lanes(body: Network, flow: Flow, cell_count: Size) -> List<Lane> {
+  var lanes = body.vessels.map(empty_lane)
+  shares = List.filled_by(lanes.size, k => {
+    liveliness = (flow.rates[k].abs() * 2.0).to_int_clamped(1, 12)
+    lanes[k].length / lanes[k].spacing * liveliness
+  })
+
+  all_shares = shares.sum()
+  var shares_so_far = 0, id: Size = 0
+  for index, edit file in lanes {
+    shares_so_far += shares[index]
+    count = cell_count * shares_so_far / all_shares - id
+    richness = 1.3 + 3.2 * flow.pressures[body.vessels[index].outlet]
+    for k in reverse 0..count {
+      slack = F64(file.length / count - file.spacing) * F64(random(id))
+      oxygen = (richness + F64(random(-id))).to_int_clamped(0, lane.most_oxygen)
+      file.enter(:inlet, id, oxygen, k * (file.length / count) + slack.to_int_clamped())
+      id += 1
+    }
+  }
+
+  lanes
+}
+
+// What carries the cells along during one tick. `strides` has how far the plasma moves in each
+// vessel, and `luck` varies the cells' choices.
+type Current { body: read Network, flow: read Flow, strides: List<Size>, luck: Int }
+
+// Moves the cells as far as the flow takes them in this time.
+pub fn drive(edit blood: Circulation, body: Network, flow: Flow, seconds: F64, luck: Int) {
+  strides = List.filled_by(
+    body.vessels.size,
+    k => nanometers(flow.rates[k].abs() / body.vessels[k].abreast() * seconds),
+  )
+  for k, stride in strides { blood.advance(k, flow.exit(k).end, stride) }
+
+  current = Current { body, flow, strides, luck }
+  for k in 0..body.vessels.size {
+    while current.hand_on(edit blood, flow.exit(k)) {}
+  }
+}
+
+// In single file, a cell waits for the branch that it has picked. In a wide vessel that would hold
+// up all of the others, so there it may pick this many times.
+const most_attempts = 4
+
+// Sends on the cell that has gone past the end of a vessel, and returns whether one went.
+fn Current.hand_on(self, edit blood: Circulation, exit: Mouth) -> Bool {
+  (id, overshoot) = arrival(blood.lanes[exit.vessel], exit.end) else return false
+  stride = @strides[exit.vessel]
+  if stride == 0 { return false }
+  attempts = if @body.vessels[exit.vessel].abreast() < 1.5 { 1 } else { most_attempts }
+  for attempt in 0..attempts {
+    // A cell's rolls last as long as the luck does. If it rolled afresh at each tick while it
+    // waited, it would soon try even the slowest branch.
+    roll = random(id * 7919 + exit.vessel * 31 + @luck * most_attempts + attempt)
+    branch = @choose(exit, roll) else return false
+
+    // It goes a whole stride deeper than it has earned, which leaves room behind it for cells from
+    // the junction's other vessels. Without that, every merge would start a jam.
+    depth = (stride + min(overshoot, stride)) * @strides[branch.vessel] / stride
+    if blood.cross(exit, branch, depth) { return true }
+  }
+
+  false
+}
+
+// The id of the cell that has gone past this end, and how far it has gone.
+fn arrival(file: Lane, end: End) -> (Size, Int)? {
+  cell = try file.nearest(end)
+  depth = file.depth(cell, end)
+  if depth < 0 { (cell.id, -depth) } else { none }
+}
+
+// Picks one of the branches that blood leaves by, beyond this exit. `roll` is from 0.0 to 1.0.
+fn Current.choose(self, exit: Mouth, roll: F64) -> Mouth? {
+  parent = @body.vessels[exit.vessel]
+  fork = @body.junctions[parent.junction(exit.end)]
+  var total = 0.0
+  for mouth in fork.mouths { total += @pull(parent, mouth) }
+  var left = roll * total
+  for mouth in fork.mouths {
+    left -= @pull(parent, mouth)
+    if left < 0.0 { return mouth }
+  }
+
+  none
+}
+
+// In a capillary, speeds well beyond this many micrometers a second add little more pull.
+const brisk_speed = 50.0
+
+// If a branch drew cells in proportion to its flow, all vessels would be equally crowded. It's the
+// extra pull of speed that lets a fast branch take the cells, and leave a slow one the plasma. That
+// matters most where the cells come in single file.
+fn Current.pull(self, parent: Vessel, branch: Mouth) -> F64 {
+  rate = @flow.into(branch)
+  if rate <= 0.0 { return 0.0 }
+  speed = rate / @body.vessels[branch.vessel].abreast()
+  brisk = brisk_speed / parent.abreast().powi(2)
+  rate * speed.powi(3) / (speed.powi(3) + brisk.powi(3))
+}
