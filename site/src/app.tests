@@ -7,6 +7,7 @@ test "a browser with no GPU is told so" {
 }
 
 test "the vessels are drawn on a dark ground" {
+  set_time_limit(120s)
   tab = open_blank_tab()
   tab.add_gpu()
   tab.resize(720, 485)

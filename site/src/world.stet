@@ -1,7 +1,9 @@
 // The whole living body, with nothing about how it's drawn.
 import math { tau }
 import ./body/network { Network }
+import ./life/exchange { Wall }
 import ./life/flow { Flow }
+import ./life/tissue { Tissue }
 import ./life/traffic
 import ./rules/circulation { Circulation }
 
@@ -9,13 +11,16 @@ pub const cell_count = 24_000
 pub const ticks_per_second = 60
 pub const tick_seconds = 1.0 / F64(ticks_per_second)
 
-// Cells move at every tick, but the flows change slowly enough to be worked out once a round.
+// Cells move at every tick. Everything else changes slowly enough to be worked out once a round.
 const ticks_per_round = 6
+const round_seconds = F32(ticks_per_round) / F32(ticks_per_second)
 
 pub type World {
   pub readonly network: Network,
   pub readonly blood: Circulation,
   pub readonly flow: Flow,
+  pub readonly tissue: Tissue,
+  walls: List<Wall>,
   pub readonly ticks: Int = 0,
 }
   claim @blood.cell_count == cell_count
@@ -23,9 +28,11 @@ pub type World {
 pub fn World.new(seed: Int) -> World {
   body = Network(seed)
   first_flow = Flow(body, List.filled(body.vessels.size, 1.0 / flow.viscosity(0.5)))
-  blood = Circulation(traffic.filled_lanes(body, first_flow, cell_count), 0)
+  flesh = Tissue()
+  blood = Circulation(traffic.filled_lanes(body, first_flow, cell_count), flesh.patches.size)
   if blood.cell_count != cell_count { panic("the red cells weren't all shared out") }
-  World { network: body, blood, flow: first_flow }
+  walls = body.vessels.map(vessel => Wall(vessel, flesh))
+  World { network: body, blood, flow: first_flow, tissue: flesh, walls }
 }
 
 pub fn World.seconds(self) -> F64 { F64(@ticks) * tick_seconds }
@@ -34,15 +41,16 @@ pub fn World.seconds(self) -> F64 { F64(@ticks) * tick_seconds }
 pub fn World.squeeze(self) -> F64 { (0.5 - 0.5 * (@seconds() * tau * 0.9).cos()).powi(2) }
 
 pub fn World.tick(edit self) {
-  if @ticks % ticks_per_round == 0 { @update_flow() }
+  // A round's work is spread over its ticks, so that no frame is much slower than the rest.
+  turn = @ticks % ticks_per_round
+  if turn == 0 { @update_flow() }
+  if turn == 2 { @tissue.breathe(edit @blood, round_seconds) }
+  for vessel in turn..@walls.size by ticks_per_round {
+    @walls[vessel].exchange(edit @blood, vessel, round_seconds, luck: @ticks * cell_count)
+  }
+
   surge = 0.75 + 0.67 * @squeeze()
-  traffic.drive(
-    edit @blood,
-    @network,
-    @flow,
-    tick_seconds * surge,
-    luck: @ticks / ticks_per_second * 3,
-  )
+  traffic.drive(edit @blood, @network, @flow, tick_seconds * surge, luck: @ticks / ticks_per_second)
   @ticks += 1
 }
 

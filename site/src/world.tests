@@ -1,3 +1,5 @@
+import ./body/anatomy { Kind }
+
 fn World.run(edit self, seconds: Int) {
   for _ in 0..seconds * ticks_per_second { @tick() }
 }
@@ -17,4 +19,23 @@ test "flows waver, and some capillaries carry almost no cells" {
   expect all.count(k => after[k] * before[k] < 0.0) > 20
   expect all.size / 30 < all.count(k => world.blood.lanes[k].cells.is_empty()) < all.size / 4
   expect all.count(k => flow.crowding(world.blood.lanes[k]) > 0.95) < all.size / 10
+}
+
+fn World.mean_oxygen(self, kind: Kind) -> F64 {
+  var cells = 0, units = 0
+  for k, file in @blood.lanes {
+    if @network.vessels[k].kind != kind { continue }
+    cells += file.cells.size
+    units += file.cells.sum(cell => cell.oxygen)
+  }
+
+  F64(units) / F64(cells)
+}
+
+test "at rest, blood leaves the heart full and comes back half spent" {
+  set_time_limit(120s)
+  var world = World(each(1, 2))
+  world.run(30)
+  expect world.mean_oxygen(:heart) > 3.9
+  expect 1.8 < world.mean_oxygen(:vein) < 2.6
 }

@@ -9,7 +9,7 @@ import ./course { Course }
 pub type Kind = heart | artery | capillary | vein | lung | bypass
 
 // The whole body fits in a rectangle of this size, whose middle is at (0, 0).
-pub const extent = vec2(2880, 1940)
+pub const extent = vec2(3000, 2030)
 
 pub const heart_inlet = vec2(-1215, 0)
 pub const heart_outlet = vec2(-1040, 0)

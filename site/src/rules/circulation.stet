@@ -158,7 +158,7 @@ pub fn Circulation.burn(edit self, patch: Size, wanted: Size) {
   @used += sips
 }
 
-const seep_divisor = 96
+const seep_divisor = 24
 
 // A little oxygen seeps from the richer of two patches to the poorer.
 pub fn Circulation.seep(edit self, one: Size, other: Size) {

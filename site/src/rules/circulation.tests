@@ -51,5 +51,5 @@ test "tissue burns only what it has, and its neighbor's oxygen then seeps in" {
   blood.burn(1, 50_000)
   expect blood.used == 40_000
   blood.seep(1, 0)
-  expect blood.stores == [39_584, 416]
+  expect blood.stores == [38_334, 1666]
 }

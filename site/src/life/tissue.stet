@@ -1,0 +1,71 @@
+// The patches of tissue: where they are, how hard they work, and the oxygen that they burn.
+import shading { Vec2, direction, random, smoothstep, vec2 }
+import ../body/anatomy { Outline, extent }
+import ../rules/circulation { Circulation, Store, full_store, sips_per_unit }
+
+// The body is ruled into squares of this size. Each has one seed, and a place belongs to the
+// nearest seed. The seeds that fall in the tissue are its patches.
+pub const patch_size: F32 = 28
+pub const columns = (extent.x / patch_size).to_int_clamped() + 1
+pub const rows = (extent.y / patch_size).to_int_clamped() + 1
+
+// The units that a resting patch burns each second.
+const resting_appetite: F32 = 0.4
+
+pub data Patch { at: Vec2 }
+
+// `squares` has the patch in each square, row by row.
+pub type Tissue {
+  pub readonly patches: List<Patch>,
+  pub readonly squares: List<Size?>,
+  neighbors: List<(Size, Size)>,
+}
+
+pub fn seed_of(square: Int) -> Vec2 {
+  shake = direction(random(square) * 100) * (0.18 + random(-square) * 0.27)
+  (vec2(F32(square % columns), F32(square / columns)) + 0.5 + shake) * patch_size - extent / 2
+}
+
+pub fn Tissue.new() -> Tissue {
+  outline = Outline()
+  var patches = List<Patch>(), squares = List<Size?>(), neighbors = List<(Size, Size)>()
+  for square in 0..columns * rows {
+    // The tissue reaches a little beyond the veins at its edge.
+    at = seed_of(square)
+    is_tissue = outline.holds(at - at.normalize_or_zero() * 42)
+    squares.push(if is_tissue { patches.size } else { none })
+    if not is_tissue { continue }
+    for earlier in [square - 1, square - columns] {
+      if earlier >= 0 and squares[earlier] is some(other) { neighbors.push((other, patches.size)) }
+    }
+
+    patches.push(Patch { at })
+  }
+
+  Tissue { patches, squares, neighbors }
+}
+
+pub fn Tissue.patch_at(self, place: Vec2) -> Size? {
+  grid = (place + extent / 2) / patch_size
+  middle = grid.y.to_int_clamped(1, rows - 2) * columns + grid.x.to_int_clamped(1, columns - 2)
+  around = List.filled_by(9, k => middle + (k / 3 - 1) * columns + k % 3 - 1)
+  @squares[try around.min_by(square => (seed_of(square) - place).length_squared())]
+}
+
+// The share that a patch holds of the oxygen that it could.
+pub fn richness(store: Store) -> F32 { F32(store) / F32(full_store) }
+
+// This is 0.0 for a patch that has enough, and 1.0 for one that has nothing.
+pub fn hunger(store: Store) -> F32 { smoothstep(0.35, 0, richness(store)) }
+
+// Each patch burns what it needs for this long, and shares a little with its neighbors.
+pub fn Tissue.breathe(self, edit blood: Circulation, seconds: F32) {
+  for index in 0..@patches.size {
+    // A patch that's running out can't burn as much as it would like.
+    supply = richness(blood.stores[index])
+    units = resting_appetite * seconds * supply / (supply + 0.05)
+    blood.burn(index, (units * F32(sips_per_unit)).to_int_clamped(0, full_store))
+  }
+
+  for (one, other) in @neighbors { blood.seep(one, other) }
+}

@@ -1,0 +1,33 @@
+test "a place belongs to the nearest patch, unless it's outside the tissue" {
+  flesh = Tissue()
+  for k in 0..40 {
+    place = vec2(random(k) - 0.5, random(k + 99) - 0.5) * 1000
+    found = flesh.patch_at(place) else panic("it's in the tissue")
+    expect flesh.patches.min_by(patch => (patch.at - place).length()) == flesh.patches[found]
+  }
+
+  expect flesh.patch_at(anatomy.heart_inlet) is none
+  expect flesh.patch_at(vec2(1e9, -1e9)) is none
+}
+
+test "resting tissue burns over a third of a unit a second, and gets hungry with no blood" {
+  flesh = Tissue()
+  var blood = Circulation([], flesh.patches.size)
+  flesh.breathe(edit blood, 1)
+  expect blood.stores.all(store => store == 36_364 and hunger(store) == 0)
+  for _ in 0..15 { flesh.breathe(edit blood, 1) }
+  expect blood.stores.all(store => hunger(store) > 0.9)
+}
+
+test "oxygen seeps into an empty patch from the four around it" {
+  flesh = Tissue()
+  var blood = Circulation([], flesh.patches.size)
+  middle = flesh.patch_at(vec2(0, 0)) else panic("it's in the tissue")
+  blood.burn(middle, full_store)
+  flesh.breathe(edit blood, 0)
+  expect 5000 < blood.stores[middle] < 7000
+  for k, patch in flesh.patches {
+    expect blood.stores[k] > 39_000
+      or (patch.at - flesh.patches[middle].at).length() < 2 * patch_size
+  }
+}
