@@ -1,4 +1,4 @@
-// The page: it draws the world on each frame.
+// The page: it moves the world and draws it on each frame.
 import browser
 import gpu
 import graphics
@@ -26,9 +26,12 @@ task find_gpu {
 task play {
   run while @has_gpu == true and @screen is some(canvas)
 
-  scene = Scene(World(1))
+  var body = World(1)
+  var scene = Scene(body)
   loop {
     _ = await Window.next_frame()
+    body.tick()
+    scene.update(body)
     graphics.resize_to_display(canvas)
     pixels = vec2(F32(canvas.width), F32(canvas.height))
     size = pixels * max(extent.x / pixels.x, extent.y / pixels.y)

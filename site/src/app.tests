@@ -6,13 +6,14 @@ test "a browser with no GPU is told so" {
   expect open_tab("/").is_visible("This page needs WebGPU.")
 }
 
-test "the vessels are drawn on a dark ground" {
+test "the heart is full of red cells, on a dark ground" {
   set_time_limit(120s)
   tab = open_blank_tab()
   tab.add_gpu()
   tab.resize(720, 485)
   tab.visit("/")
   wait(50ms)
-  expect tab.color_at(css("canvas"), 110.0, 242.0).r > 200
+  heart = List.filled_by(10, k => tab.color_at(css("canvas"), 85.0 + F64(k), 242.0))
+  expect heart.any(color => color.r > 200 and color.g < 170)
   expect tab.color_at(css("canvas"), 700.0, 10.0).r < 40
 }

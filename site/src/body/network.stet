@@ -140,6 +140,11 @@ pub fn Network.of(take vessels: List<Vessel>, junction_count: Size) -> Network {
   Network { vessels, junctions, solver }
 }
 
+// The indexes of the vessels of these kinds.
+pub fn Network.vessels_of(self, kinds: [Kind]) -> List<Size> {
+  List.filled_by(@vessels.size, k => Size(k)).filter(k => kinds.has(@vessels[k].kind))
+}
+
 // A trunk grows to suit its share of all the blood, as Murray's law says.
 fn Network.fit_radii_to_flows(edit self) {
   pressures = @solver.pressures(@vessels.map(vessel => vessel.conductance()))

@@ -1,18 +1,25 @@
 // Draws the world from the bottom layer to the top.
 import browser
-import gpu
 import graphics { Frame }
 import shading { Camera2d, srgb }
 import ../world { World }
-import ./vessels { Piece }
+import ./layer { Layer }
 
 const backdrop = srgb(0x1c1220)
 
 // What the GPU holds of the world. It can be made again at any time.
-pub type Scene { pieces: gpu.Buffer<Piece> }
+pub type Scene { lace: Layer, trunks: Layer }
 
 pub fn Scene.new(world: World) -> Scene {
-  Scene { pieces: gpu.Buffer.of(vessels.pieces(world.network)) }
+  Scene {
+    lace: Layer(world.network, [:capillary, :lung]),
+    trunks: Layer(world.network, [:artery, :vein, :heart]),
+  }
+}
+
+pub fn Scene.update(edit self, world: World) {
+  @lace.update(world)
+  @trunks.update(world)
 }
 
 pub fn Scene.draw(self, canvas: HTMLCanvasElement, camera: Camera2d) {
@@ -20,7 +27,11 @@ pub fn Scene.draw(self, canvas: HTMLCanvasElement, camera: Camera2d) {
   blur = camera.size.y / F32(frame.height)
   frame.render_to_screen(backdrop, (edit pass) => {
     pass.camera = camera
-    vessels.draw_walls(edit pass, @pieces, blur)
-    vessels.draw_plasma(edit pass, @pieces, blur)
+
+    // Both layers' walls go under both layers' blood, so that capillaries open into the trunks.
+    @lace.draw_walls(edit pass, blur)
+    @trunks.draw_walls(edit pass, blur)
+    @lace.draw_blood(edit pass, blur)
+    @trunks.draw_blood(edit pass, blur)
   })
 }

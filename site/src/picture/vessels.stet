@@ -15,18 +15,27 @@ table wall_color(kind: Kind) -> Rgb {
 
 const plasma = srgb(0xffeedd)
 
-pub data Piece { from: Vec2, to: Vec2, from_radius: F32, to_radius: F32, wall: Rgb }
+pub data Piece {
+  from: Vec2,
+  to: Vec2,
+  from_heading: Vec2,
+  to_heading: Vec2,
+  from_radius: F32,
+  to_radius: F32,
+  wall: Rgb,
+}
 
-pub fn pieces(network: Network) -> List<Piece> {
-  network.vessels.flat_map(vessel => {
-    radii = resting_radii(network, vessel)
-    List.filled_by(vessel.course.piece_count(), k => Piece {
-      from: vessel.course.points[k],
-      to: vessel.course.points[k + 1],
-      from_radius: radii[k],
-      to_radius: radii[k + 1],
-      wall: wall_color(vessel.kind),
-    })
+pub fn pieces(network: Network, index: Size) -> List<Piece> {
+  vessel = network.vessels[index]
+  radii = resting_radii(network, vessel)
+  List.filled_by(vessel.course.piece_count(), k => Piece {
+    from: vessel.course.points[k],
+    to: vessel.course.points[k + 1],
+    from_heading: vessel.course.heading(k),
+    to_heading: vessel.course.heading(k + 1),
+    from_radius: radii[k],
+    to_radius: radii[k + 1],
+    wall: wall_color(vessel.kind),
   })
 }
 

@@ -1,0 +1,92 @@
+// Draws the red cells. From afar each is a bead of color, and close up it shows its four units.
+import gpu
+import graphics { RenderPass }
+import shading { Quad, Rgb, Rgba, Vec2, mix, random, saturate, smoothstep, srgb, vec2 }
+import ../body/course { Course }
+import ../rules/lane { Cell, Lane }
+import ./vessels { Piece }
+
+const half_length: F32 = 2.7
+const half_width: F32 = 3.5
+
+// Real blood only goes from scarlet to maroon. These are the colors of a textbook.
+const colors: [Rgb; 5] = [
+  srgb(0x22348c),
+  srgb(0x4a35a0),
+  srgb(0x7d2488),
+  srgb(0xb81450),
+  srgb(0xf01c1c),
+]
+
+pub const oxygen_color = srgb(0xfff8c8)
+
+// `place` counts pieces, so 2.5 is halfway along the third. `side` goes from -1.0 to 1.0 across.
+pub data Bead { place: F32, side: F32, oxygen: F32 }
+
+// `first_piece` is where the vessel's pieces begin in its layer.
+pub fn Bead.of(cell: Cell, file: Lane, line: Course, first_piece: Int) -> Bead {
+  share = (F64(cell.at) / F64(file.length)).clamp(0.0, 0.999)
+  Bead {
+    place: F32(F64(first_piece) + share * F64(line.piece_count())),
+    side: side_of(cell),
+    oxygen: F32(cell.oxygen),
+  }
+}
+
+// Stepping by the golden ratio spreads the cells evenly across a wide vessel.
+pub fn side_of(cell: Cell) -> F32 { F32(cell.id * 633 % 1024) / 512 - 1 }
+
+// How far from the middle of a vessel of this radius the cells can stray.
+pub fn leeway(radius: F32) -> F32 { max(radius - half_width, 0) }
+
+fn Bead.quad(self, pieces: [Piece], blur: F32) -> Quad {
+  piece = pieces[@place.to_int_clamped(0, pieces.size - 1)]
+  t = @place - @place.floor()
+  radius = mix(piece.from_radius, piece.to_radius, t)
+  heading = piece.from_heading.mix(piece.to_heading, t)
+  center = piece.from.mix(piece.to, t) + heading.perpendicular() * (@side * leeway(radius))
+
+  // With room to spare a cell tumbles, and in a tight spot it's squeezed.
+  forward = heading.rotate(shading.direction(@side * min(leeway(radius), 9)))
+  Quad {
+    center,
+    across: forward * (half_length * margin(blur)),
+    down: forward.perpendicular() * (min(half_width, radius) * margin(blur)),
+  }
+}
+
+// A quad is this much larger than its cell, to leave room for the fading edge.
+fn margin(blur: F32) -> F32 { 1 + 0.7 * blur / half_length }
+
+fn Bead.color_at(self, uv: Vec2, blur: F32) -> Rgba {
+  spot = (uv * 2 - 1) * margin(blur)
+  (reach, soft) = (spot.length(), blur / half_length)
+  plain = colors[@oxygen.to_int_clamped(0, 4)]
+
+  // The disc is thick round its rim and hollow in the middle.
+  lit = 1 + smoothstep(0.75, 0.2, reach) * 0.25 - smoothstep(0.7, 1, reach) * 0.6
+  close = (plain * lit + smoothstep(0.8, 0, reach) * 0.03).mix(
+    @unit_color(spot, plain),
+    unit_at(spot, soft),
+  )
+  plain.mix(close, smoothstep(0.45, 0.2, soft)).with_alpha(saturate(0.7 + (1 - reach) / soft))
+}
+
+// There's a dot in each quarter of the cell, which is lit if it holds a unit of oxygen.
+fn unit_at(spot: Vec2, soft: F32) -> F32 {
+  saturate(0.5 + (0.16 - ((spot.abs() - vec2(0.3, 0.25)) * vec2(0.88, 1.12)).length()) / soft)
+}
+
+fn Bead.unit_color(self, spot: Vec2, plain: Rgb) -> Rgb {
+  quarter = shading.step(0, spot.x) + 2 * shading.step(0, spot.x * spot.y)
+  if quarter < @oxygen { oxygen_color } else { plain * 0.45 }
+}
+
+pub fn draw(edit pass: RenderPass, beads: gpu.Buffer<Bead>, pieces: gpu.Buffer<Piece>, blur: F32) {
+  pass.draw_quads(
+    beads,
+    :alpha,
+    bead => bead.quad(pieces.items(), blur),
+    (pixel, bead) => bead.color_at(pixel.uv, blur),
+  )
+}
