@@ -31,7 +31,7 @@ task play {
   loop {
     _ = await Window.next_frame()
     body.tick()
-    scene.update(body)
+    scene.update(body, F32(world.tick_seconds))
     graphics.resize_to_display(canvas)
     pixels = vec2(F32(canvas.width), F32(canvas.height))
     size = pixels * max(extent.x / pixels.x, extent.y / pixels.y)

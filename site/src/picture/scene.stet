@@ -3,21 +3,24 @@ import browser
 import graphics { Frame }
 import shading { Camera2d, srgb }
 import ../world { World }
+import ./flesh { Flesh }
 import ./layer { Layer }
 
 const backdrop = srgb(0x1c1220)
 
 // What the GPU holds of the world. It can be made again at any time.
-pub type Scene { lace: Layer, trunks: Layer }
+pub type Scene { flesh: Flesh, lace: Layer, trunks: Layer }
 
 pub fn Scene.new(world: World) -> Scene {
   Scene {
+    flesh: Flesh(world),
     lace: Layer(world.network, [:capillary, :lung]),
     trunks: Layer(world.network, [:artery, :vein, :heart]),
   }
 }
 
-pub fn Scene.update(edit self, world: World) {
+pub fn Scene.update(edit self, world: World, seconds: F32) {
+  @flesh.update(world, seconds)
   @lace.update(world)
   @trunks.update(world)
 }
@@ -27,6 +30,7 @@ pub fn Scene.draw(self, canvas: HTMLCanvasElement, camera: Camera2d) {
   blur = camera.size.y / F32(frame.height)
   frame.render_to_screen(backdrop, (edit pass) => {
     pass.camera = camera
+    @flesh.draw(edit pass, blur)
 
     // Both layers' walls go under both layers' blood, so that capillaries open into the trunks.
     @lace.draw_walls(edit pass, blur)
