@@ -50,7 +50,7 @@ pub fn World.tick(edit self) {
   }
 
   surge = 0.75 + 0.67 * @squeeze()
-  traffic.drive(edit @blood, @network, @flow, tick_seconds * surge, luck: @ticks / ticks_per_second)
+  traffic.drive(edit @blood, @network, @flow, tick_seconds * surge, @ticks)
   @ticks += 1
 }
 

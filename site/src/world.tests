@@ -28,10 +28,11 @@ fn World.mean_oxygen(self, kind: Kind) -> F64 {
   F64(units) / F64(cells)
 }
 
-test "at rest, blood leaves the heart full and comes back half spent" {
+test "at rest, blood leaves the heart full, comes back half spent, and feeds most of the tissue" {
   set_time_limit(120s)
   var world = World(each(1, 2))
   world.run(30)
   expect world.mean_oxygen(:heart) > 3.9
   expect 1.8 < world.mean_oxygen(:vein) < 2.6
+  expect world.blood.stores.count(store => tissue.hunger(store) > 0.5) < world.blood.stores.size / 6
 }

@@ -34,11 +34,12 @@ pub fn Vessel.abreast(self) -> F64 {
   ratio * (0.93 + 0.07 * ratio)
 }
 
-// How easily plasma alone flows through the vessel at rest, by Poiseuille's law.
+// How easily blood flows through the vessel at rest. Poiseuille's law has the fourth power of the
+// radius. These trunks are drawn narrower than real ones, and the extra power makes up for that.
 pub fn Vessel.conductance(self) -> F64 {
   // Each strand of a lung stands for a whole sheet of capillaries.
-  sheets = if @kind == :lung { 20.0 } else { 1.0 }
-  sheets * F64(@radius / capillary_radius).powi(4) / F64(@course.length)
+  sheets = if @kind == :lung { 40.0 } else { 1.0 }
+  sheets * F64(@radius / capillary_radius).pow(5.5) / F64(@course.length)
 }
 
 pub fn Network.new(seed: Int) -> Network {

@@ -9,7 +9,7 @@ import ../rules/lane { Lane }
 pub data Flow { pressures: List<F64>, rates: List<F64> }
 
 // This makes the blood in a typical capillary slow enough to follow by eye.
-const heart_pressure = 80_000.0
+const heart_pressure = 26_000.0
 
 // The share of a lane's length that its cells take up.
 pub fn crowding(file: Lane) -> F64 {

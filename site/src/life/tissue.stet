@@ -10,7 +10,7 @@ pub const columns = (extent.x / patch_size).to_int_clamped() + 1
 pub const rows = (extent.y / patch_size).to_int_clamped() + 1
 
 // The units that a resting patch burns each second.
-const resting_appetite: F32 = 0.4
+const resting_appetite: F32 = 0.5
 
 pub data Patch { at: Vec2 }
 

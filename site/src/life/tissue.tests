@@ -10,11 +10,11 @@ test "a place belongs to the nearest patch, unless it's outside the tissue" {
   expect flesh.patch_at(vec2(1e9, -1e9)) is none
 }
 
-test "resting tissue burns over a third of a unit a second, and gets hungry with no blood" {
+test "resting tissue burns about half a unit a second, and gets hungry with no blood" {
   flesh = Tissue()
   var blood = Circulation([], flesh.patches.size)
   flesh.breathe(edit blood, 1)
-  expect blood.stores.all(store => store == 36_364 and hunger(store) == 0)
+  expect blood.stores.all(store => store == 35_455 and hunger(store) == 0)
   for _ in 0..15 { flesh.breathe(edit blood, 1) }
   expect blood.stores.all(store => hunger(store) > 0.9)
 }

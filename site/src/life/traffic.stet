@@ -45,15 +45,19 @@ pub fn filled_lanes(body: Network, flow: Flow, cell_count: Size) -> List<Lane> {
 // vessel, and `luck` varies the cells' choices.
 type Current { body: read Network, flow: read Flow, strides: List<Size>, luck: Int }
 
+// A cell's rolls last this long. If it rolled afresh while it waited for a busy branch, it would
+// soon try even the slowest.
+const ticks_per_luck = 600
+
 // Moves the cells as far as the flow takes them in this time.
-pub fn drive(edit blood: Circulation, body: Network, flow: Flow, seconds: F64, luck: Int) {
+pub fn drive(edit blood: Circulation, body: Network, flow: Flow, seconds: F64, tick: Int) {
   strides = List.filled_by(
     body.vessels.size,
     k => nanometers(flow.rates[k].abs() / body.vessels[k].abreast() * seconds),
   )
   for k, stride in strides { blood.advance(k, flow.exit(k).end, stride) }
 
-  current = Current { body, flow, strides, luck }
+  current = Current { body, flow, strides, luck: tick / ticks_per_luck }
   for k in 0..body.vessels.size {
     while current.hand_on(edit blood, flow.exit(k)) {}
   }
@@ -70,8 +74,6 @@ fn Current.hand_on(self, edit blood: Circulation, exit: Mouth) -> Bool {
   if stride == 0 { return false }
   attempts = if @body.vessels[exit.vessel].abreast() < 1.5 { 1 } else { most_attempts }
   for attempt in 0..attempts {
-    // A cell's rolls last as long as the luck does. If it rolled afresh at each tick while it
-    // waited, it would soon try even the slowest branch.
     roll = random(id * 7919 + exit.vessel * 31 + @luck * most_attempts + attempt)
     branch = @choose(exit, roll) else return false
 

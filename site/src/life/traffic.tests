@@ -5,7 +5,7 @@ test "the faster branch gets more than its share of the cells" {
   steady = Flow(body, [0.25; 5])
   var blood = Circulation(filled_lanes(body, steady, 40), 0), fast = 0.0, slow = 0.0
   for tick in 0..30_000 {
-    drive(edit blood, body, steady, 1.0 / 60.0, tick / 60)
+    drive(edit blood, body, steady, 1.0 / 60.0, tick)
     fast += flow.crowding(blood.lanes[short_branch])
     slow += flow.crowding(blood.lanes[long_branch])
   }
