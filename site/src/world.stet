@@ -1,6 +1,7 @@
 // The whole living body, with nothing about how it's drawn.
 import math { tau }
 import ./body/network { Network }
+import ./life/caliber { Caliber }
 import ./life/exchange { Wall }
 import ./life/flow { Flow }
 import ./life/tissue { Tissue }
@@ -20,6 +21,7 @@ pub type World {
   pub readonly blood: Circulation,
   pub readonly flow: Flow,
   pub readonly tissue: Tissue,
+  pub readonly calibers: List<Caliber>,
   walls: List<Wall>,
   pub readonly ticks: Int = 0,
 }
@@ -32,7 +34,8 @@ pub fn World.new(seed: Int) -> World {
   blood = Circulation(traffic.filled_lanes(body, first_flow, cell_count), flesh.patches.size)
   if blood.cell_count != cell_count { panic("the red cells weren't all shared out") }
   walls = body.vessels.map(vessel => Wall(vessel, flesh))
-  World { network: body, blood, flow: first_flow, tissue: flesh, walls }
+  calibers = List.filled(body.vessels.size, Caliber {})
+  World { network: body, blood, flow: first_flow, tissue: flesh, calibers, walls }
 }
 
 pub fn World.seconds(self) -> F64 { F64(@ticks) * tick_seconds }
@@ -45,6 +48,7 @@ pub fn World.tick(edit self) {
   turn = @ticks % ticks_per_round
   if turn == 0 { @update_flow() }
   if turn == 2 { @tissue.breathe(edit @blood, round_seconds) }
+  if turn == 4 { @answer_hunger() }
   for vessel in turn..@walls.size by ticks_per_round {
     @walls[vessel].exchange(edit @blood, vessel, round_seconds, luck: @ticks * cell_count)
   }
@@ -55,5 +59,14 @@ pub fn World.tick(edit self) {
 }
 
 fn World.update_flow(edit self) {
-  @flow = Flow(@network, @blood.lanes.map(file => 1.0 / flow.viscosity(flow.crowding(file))))
+  ease = List.filled_by(@calibers.size, k => {
+    @calibers[k].ease() / flow.viscosity(flow.crowding(@blood.lanes[k]))
+  })
+
+  @flow = Flow(@network, ease)
+}
+
+fn World.answer_hunger(edit self) {
+  hungers = @walls.map(wall => wall.hunger(@blood.stores))
+  caliber.answer_hunger(edit @calibers, @network, @flow, hungers, round_seconds)
 }

@@ -2,7 +2,7 @@
 import shading { random }
 import ../body/anatomy { Kind }
 import ../body/network { Vessel }
-import ../rules/circulation { Circulation }
+import ../rules/circulation { Circulation, Store, full_store }
 import ../rules/lane { most_oxygen }
 import ./tissue { Tissue, richness }
 
@@ -16,10 +16,20 @@ table leakiness(kind: Kind) -> F32 {
 }
 
 // `beside` has the patch at each point of the vessel's course.
-pub type Wall { kind: Kind, pub readonly beside: List<Size?> }
+pub type Wall { kind: Kind, beside: List<Size?> }
 
 pub fn Wall.new(vessel: Vessel, flesh: Tissue) -> Wall {
   Wall { kind: vessel.kind, beside: vessel.course.points.map(point => flesh.patch_at(point)) }
+}
+
+// The hunger of the poorest patch along the wall.
+pub fn Wall.hunger(self, stores: [Store]) -> F32 {
+  var least: Store = full_store
+  for neighbor in @beside {
+    if neighbor is some(patch) { least = min(least, stores[patch]) }
+  }
+
+  tissue.hunger(least)
 }
 
 // Gives each cell in the vessel its chance to load or release a unit.

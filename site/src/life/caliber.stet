@@ -1,0 +1,55 @@
+// How wide each vessel is just now. A hungry patch calls for blood, the call travels upstream along
+// the vessels' walls, and each vessel that hears it relaxes.
+import ../body/network { Network, Vessel }
+import ./flow { Flow }
+
+// `width` multiplies the vessel's resting radius, and `call` is from 0.0 to 1.0.
+pub data Caliber { width: F64 = 1.0, call: F64 = 0.0 }
+
+// A call fades to about a third over this many micrometers.
+const call_reach = 420.0
+
+const seconds_to_relax = 2.5
+
+// What the vessel's conductance is multiplied by, by Poiseuille's law.
+pub fn Caliber.ease(self) -> F64 { @width.powi(4) }
+
+// The share by which a vessel can widen. Only those that supply the tissue do, and the small ones
+// the most.
+fn reserve(vessel: Vessel) -> F64 {
+  match vessel.kind {
+    :capillary => 0.36
+    :artery => min(4.0 / F64(vessel.radius), 0.5)
+    :heart | :vein | :lung | :bypass => 0.0
+  }
+}
+
+// Passes each call one vessel upstream. `hungers` has the hunger beside each vessel.
+pub fn answer_hunger(
+  edit calibers: List<Caliber>,
+  body: Network,
+  flow: Flow,
+  hungers: [F32],
+  seconds: F64,
+) {
+  heard = calls_at_junctions(calibers, body, flow)
+  for k, edit caliber in calibers {
+    vessel = body.vessels[k]
+    if reserve(vessel) == 0.0 { continue }
+    fading = (-F64(vessel.course.length) / call_reach).exp()
+    caliber.call = max(F64(hungers[k]), heard[vessel.junction(flow.exit(k).end)] * fading)
+    goal = 1.0 + reserve(vessel) * caliber.call
+    caliber.width += (goal - caliber.width) * seconds / seconds_to_relax
+  }
+}
+
+// Each junction hears the loudest of the vessels that it feeds.
+fn calls_at_junctions(calibers: [Caliber], body: Network, flow: Flow) -> List<F64> {
+  var heard = List.filled(body.junctions.size, 0.0)
+  for k, caliber in calibers {
+    upstream = body.vessels[k].junction(flow.exit(k).end.opposite())
+    heard[upstream] = max(heard[upstream], caliber.call)
+  }
+
+  heard
+}

@@ -1,0 +1,25 @@
+import ./helpers { drain, feed, long_branch, one_fork, short_branch }
+
+fn settle(edit calibers: List<Caliber>, hungry: Size?) {
+  body = one_fork()
+  hungers = List.filled_by(5, k => if hungry == k { F32(1) } else { F32(0) })
+  for _ in 0..200 {
+    answer_hunger(edit calibers, body, Flow(body, [1.0; 5]), hungers, 0.1)
+  }
+}
+
+test "hunger widens a capillary and the artery that feeds it, until it's fed" {
+  var calibers = List.filled(5, Caliber {})
+  settle(edit calibers, short_branch)
+  expect calibers[short_branch].width > 1.3 and calibers[feed].width > 1.25
+  expect calibers[short_branch].ease() > 3.0
+  expect calibers[long_branch].width == 1.0 and calibers[drain].width == 1.0
+  settle(edit calibers, none)
+  expect calibers.all(caliber => caliber.width < 1.001)
+}
+
+test "a call doesn't travel downstream" {
+  var calibers = List.filled(5, Caliber {})
+  settle(edit calibers, feed)
+  expect calibers[feed].width > 1.4 and calibers[short_branch].width == 1.0
+}
