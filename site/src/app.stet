@@ -1,47 +1,27 @@
-// The page: it moves the world and draws it on each frame.
-import browser
-import gpu
-import graphics
-import shading { Camera2d, vec2 }
-import ./body/anatomy { extent }
-import ./picture/scene { Scene }
-import ./world { World }
-
-var screen: HTMLCanvasElement? = none
-var has_gpu: Bool? = none
-
-// A browser may take its GPU away, as after a long sleep, and then have none for a while.
-task find_gpu {
-  loop {
-    @has_gpu = await gpu.start()
-    if @has_gpu == true {
-      await gpu.lost()
-      @has_gpu = none
-    }
-
-    await sleep(2s)
-  }
-}
-
-task play {
-  run while @has_gpu == true and @screen is some(canvas)
-
-  var body = World(1)
-  var scene = Scene(body)
-  loop {
-    _ = await Window.next_frame()
-    body.tick()
-    scene.update(body, F32(world.tick_seconds))
-    graphics.resize_to_display(canvas)
-    pixels = vec2(F32(canvas.width), F32(canvas.height))
-    size = pixels * max(extent.x / pixels.x, extent.y / pixels.y)
-    scene.draw(canvas, Camera2d { top_left: size * -0.5, size })
-  }
-}
+// The page.
+import extra/gestures
+import ./ui/session
+import ./ui/viewport { ZoomButtons }
 
 view Page() {
-  <main>
-    <canvas role="img" aria-label="A lacework of capillaries" on.mount={@screen = element}></canvas>
-    if @has_gpu == false { <p>"This page needs WebGPU."</p> }
+  var pointers = gestures.Pointers()
+
+  <main class="dark">
+    <div class="stage">
+      <session.Screen
+        id="body"
+        role="img"
+        aria-label="A leaf of tissue, laced with capillaries. Red cells run through them from a heart and two lungs."
+        tabindex="0"
+        on.keydown={viewport.press_key(event)}
+        on.pointerdown={@pointers.press(event)}
+        on.pointermove={if @pointers.move(event) is some(motion) { viewport.follow(motion) }}
+        on.pointerup={@pointers.lift(event)}
+        on.pointercancel={@pointers.cancel(event)}
+        on.wheel.prevent={viewport.follow(gestures.wheel(event, always_zooms: true))}
+      />
+      <ZoomButtons/>
+      if session.has_gpu == false { <p class="alert danger">"This page needs WebGPU."</p> }
+    </div>
   </main>
 }

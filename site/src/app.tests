@@ -1,4 +1,6 @@
-import test_tabs { BrowserTab, TestColor, css, open_blank_tab, open_tab, wait }
+import shading { vec2 }
+import test_tabs { open_tab, wait }
+import ./helpers { canvas, colors_near, is_blue, is_dark, is_pink, is_scarlet, open_body, show }
 
 with test_tabs
 
@@ -6,16 +8,25 @@ test "a browser with no GPU is told so" {
   expect open_tab("/").is_visible("This page needs WebGPU.")
 }
 
-test "the heart is full of red cells and the tissue is pink, on a dark ground" {
-  set_time_limit(120s)
-  tab = open_blank_tab()
-  tab.add_gpu()
-  tab.resize(720, 485)
-  tab.visit("/")
-  wait(50ms)
-  heart = List.filled_by(10, k => tab.color_at(css("canvas"), 85.0 + F64(k), 242.0))
-  expect heart.any(color => color.r > 200 and color.g < 170)
-  tissue = List.filled_by(10, k => tab.color_at(css("canvas"), 300.0 + F64(k), 150.0))
-  expect tissue.any(color => color.r > color.g + 20 and color.g > 150)
-  expect tab.color_at(css("canvas"), 700.0, 10.0).r < 40
+test "the first screen has scarlet blood going out, blue coming back, and pink tissue between" {
+  set_time_limit(180s)
+  tab = open_body()
+  show(tab)
+  expect colors_near(tab, vec2(-900, 0), 20).all(is_scarlet)
+  expect colors_near(tab, vec2(-900, 830), 20).any(is_blue)
+  expect colors_near(tab, vec2(-250, -450), 100).count(is_pink) > 4
+  expect colors_near(tab, vec2(1300, -900), 20).all(is_dark)
+}
+
+test "the picture zooms, and comes back after the GPU is lost" {
+  set_time_limit(180s)
+  tab = open_body()
+  tab.click("Zoom in")
+  tab.lose_gpu(missing_for: 1s)
+  wait(3s)
+  show(tab)
+  expect not is_dark(tab.color_at(canvas(), 5.0, 5.0))
+  tab.press_in(canvas(), "0")
+  show(tab)
+  expect is_dark(tab.color_at(canvas(), 5.0, 5.0))
 }

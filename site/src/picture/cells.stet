@@ -1,7 +1,7 @@
 // Draws the red cells. From afar each is a bead of color, and close up it shows its four units.
 import gpu
 import graphics { RenderPass }
-import shading { Quad, Rgb, Rgba, Vec2, mix, random, saturate, smoothstep, srgb, vec2 }
+import shading { Quad, Rgb, Rgba, Vec2, mix, saturate, smoothstep, srgb, vec2 }
 import ../body/course { Course }
 import ../rules/lane { Cell, Lane }
 import ./vessels { Piece }
@@ -11,10 +11,10 @@ const half_width: F32 = 3.5
 
 // Real blood only goes from scarlet to maroon. These are the colors of a textbook.
 const colors: [Rgb; 5] = [
-  srgb(0x22348c),
-  srgb(0x4a35a0),
-  srgb(0x7d2488),
-  srgb(0xb81450),
+  srgb(0x1c4496),
+  srgb(0x4050cc),
+  srgb(0x7a34b4),
+  srgb(0xc01866),
   srgb(0xf01c1c),
 ]
 
@@ -36,18 +36,23 @@ pub fn Bead.of(cell: Cell, file: Lane, line: Course, first_piece: Int) -> Bead {
 // Stepping by the golden ratio spreads the cells evenly across a wide vessel.
 pub fn side_of(cell: Cell) -> F32 { F32(cell.id * 633 % 1024) / 512 - 1 }
 
-// How far from the middle of a vessel of this radius the cells can stray.
-pub fn leeway(radius: F32) -> F32 { max(radius - half_width, 0) }
+fn leeway(radius: F32) -> F32 { max(radius - half_width, 0) }
+
+// Where a cell is drawn, along and across from its place in the file. Only a trunk's cells are
+// staggered along it, so that they don't march in ranks. A capillary is never that wide.
+pub fn stray(side: F32, radius: F32) -> Vec2 {
+  vec2((side * 90).sin() * leeway(radius - 4) * 0.7, side * leeway(radius))
+}
 
 fn Bead.quad(self, pieces: [Piece], blur: F32) -> Quad {
   piece = pieces[@place.to_int_clamped(0, pieces.size - 1)]
   t = @place - @place.floor()
-  radius = mix(piece.from_radius, piece.to_radius, t)
-  heading = piece.from_heading.mix(piece.to_heading, t)
-  center = piece.from.mix(piece.to, t) + heading.perpendicular() * (@side * leeway(radius))
+  radius = mix(piece.from.radius, piece.to.radius, t)
+  heading = piece.from.heading.mix(piece.to.heading, t)
+  center = piece.from.at.mix(piece.to.at, t) + stray(@side, radius).rotate(heading)
 
   // With room to spare a cell tumbles, and in a tight spot it's squeezed.
-  forward = heading.rotate(shading.direction(@side * min(leeway(radius), 9)))
+  forward = heading.rotate(shading.direction(@side * min(leeway(radius) * 0.6, 9)))
   Quad {
     center,
     across: forward * (half_length * margin(blur)),
@@ -56,7 +61,7 @@ fn Bead.quad(self, pieces: [Piece], blur: F32) -> Quad {
 }
 
 // A quad is this much larger than its cell, to leave room for the fading edge.
-fn margin(blur: F32) -> F32 { 1 + 0.7 * blur / half_length }
+fn margin(blur: F32) -> F32 { 1 + 0.85 * blur / half_length }
 
 fn Bead.color_at(self, uv: Vec2, blur: F32) -> Rgba {
   spot = (uv * 2 - 1) * margin(blur)
@@ -69,7 +74,7 @@ fn Bead.color_at(self, uv: Vec2, blur: F32) -> Rgba {
     @unit_color(spot, plain),
     unit_at(spot, soft),
   )
-  plain.mix(close, smoothstep(0.45, 0.2, soft)).with_alpha(saturate(0.7 + (1 - reach) / soft))
+  plain.mix(close, smoothstep(0.45, 0.2, soft)).with_alpha(saturate(0.85 + (1 - reach) / soft))
 }
 
 // There's a dot in each quarter of the cell, which is lit if it holds a unit of oxygen.

@@ -9,8 +9,8 @@ import ../world { World }
 
 const starved = srgb(0x9aa2b8)
 const pale = srgb(0xe2d8da)
-const rosy = srgb(0xf7c6b8)
-const flushed = srgb(0xf79a92)
+const rosy = srgb(0xfbcbc0)
+const flushed = srgb(0xfa9e9c)
 
 // `presence` is 1.0 for a patch, and 0.0 outside the tissue. `quirk` makes each look a bit unlike
 // the next.
@@ -30,12 +30,11 @@ pub fn Flesh.new(world: World) -> Flesh {
 }
 
 // Oxygen arrives in lumps, so the color follows it gradually, or it would flicker.
-pub fn Flesh.update(edit self, world: World, seconds: F32) {
+pub fn Flesh.update(edit self, world: World, ease: F32) {
   levels = gpu.Buffer.of(world.tissue.squares.map(square => {
     if square is some(patch) { richness(world.blood.stores[patch]) } else { 0 }
   }))
 
-  ease = 1 - exp(-seconds * 3)
   @squares.cells.each((k, edit square) => {
     square.oxygen = mix(square.oxygen, levels.items()[k], ease)
   })
@@ -49,7 +48,7 @@ fn survey(squares: Grid<Square>, place: Vec2) -> Surroundings {
   grid = (place + extent / 2) / patch_size
   (column, row) = (grid.x.to_int_clamped(1, columns - 2), grid.y.to_int_clamped(1, rows - 2))
   var own = squares.at(column, row), least: F32 = 1e9
-  var rivals: F32 = 1e-30, weights: F32 = 1e-4, presence: F32 = 1e-4, oxygen: F32 = 0
+  var rivals: F32 = 1e-30, weights: F32 = 1e-4, presence: F32 = 1e-8, oxygen: F32 = 0
   for k in 0..9 {
     square = squares.at(column + k % 3 - 1, row + k / 3 - 1)
     distance = (square.seed - place).length()
@@ -73,9 +72,9 @@ fn survey(squares: Grid<Square>, place: Vec2) -> Surroundings {
 
 fn blush(oxygen: F32) -> Rgb {
   starved
-    .mix(pale, smoothstep(-0.05, 0.35, oxygen))
-    .mix(rosy, smoothstep(0.25, 0.65, oxygen))
-    .mix(flushed, smoothstep(0.55, 0.95, oxygen))
+    .mix(pale, smoothstep(0, 0.3, oxygen))
+    .mix(rosy, smoothstep(0.2, 0.52, oxygen))
+    .mix(flushed, smoothstep(0.45, 0.9, oxygen))
 }
 
 fn color_at(squares: Grid<Square>, place: Vec2, blur: F32) -> Rgba {
@@ -86,7 +85,7 @@ fn color_at(squares: Grid<Square>, place: Vec2, blur: F32) -> Rgba {
   closeness = smoothstep(2.6, 0.5, blur)
   membrane = smoothstep(0.9 + blur, 0, near.inset) * 0.3 + smoothstep(7, 0, near.inset) * 0.14
   oval = (place - own.seed).rotate(shading.direction(own.quirk * 40)) * vec2(1, 1.3)
-  nucleus = smoothstep(4.4 + blur, 3.6, oval.length()) * 0.3
+  nucleus = smoothstep(4 + blur, 3.8, oval.length()) * 0.3
   grain = noise(place * 0.55) * 0.09 * closeness
   shade = (membrane + nucleus + grain) * (0.4 + 0.6 * closeness)
   rim = smoothstep(1, 0.3, near.presence) * 0.6

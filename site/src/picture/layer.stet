@@ -5,20 +5,27 @@ import ../body/anatomy { Kind }
 import ../body/network { Network }
 import ../world { World }
 import ./cells { Bead }
-import ./vessels { Piece }
+import ./vessels { Look, Piece }
 
 pub type Layer { members: List<Size>, pieces: gpu.Buffer<Piece>, beads: gpu.Buffer<Bead> }
 
 pub fn Layer.new(body: Network, kinds: [Kind]) -> Layer {
   members = body.vessels_of(kinds)
-  Layer {
-    members,
-    pieces: gpu.Buffer.of(members.flat_map(index => vessels.pieces(body, index))),
-    beads: gpu.Buffer.of(List<Bead>()),
+  var pieces = List<Piece>()
+  for k, index in members {
+    pieces.append(vessels.pieces(body, body.vessels[index], u32(k)))
   }
+
+  Layer { members, pieces: gpu.Buffer.of(pieces), beads: gpu.Buffer.of(List<Bead>()) }
 }
 
-pub fn Layer.update(edit self, world: World) {
+pub fn Layer.update(edit self, world: World, ease: F32) {
+  looks = gpu.Buffer.of(@members.map(k => Look.of(world.calibers[k], world.blood.lanes[k])))
+  @pieces.each((_, edit piece) => piece.follow(looks.items()[piece.look], ease))
+  @beads = gpu.Buffer.of(@thread_beads(world))
+}
+
+fn Layer.thread_beads(self, world: World) -> List<Bead> {
   var beads = List<Bead>(), first_piece = 0
   for index in @members {
     file = world.blood.lanes[index]
@@ -27,10 +34,11 @@ pub fn Layer.update(edit self, world: World) {
     first_piece += line.piece_count()
   }
 
-  @beads = gpu.Buffer.of(beads)
+  beads
 }
 
 pub fn Layer.draw_walls(self, edit pass: RenderPass, blur: F32) {
+  vessels.draw_calls(edit pass, @pieces)
   vessels.draw_walls(edit pass, @pieces, blur)
 }
 

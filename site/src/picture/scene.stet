@@ -9,7 +9,7 @@ import ./layer { Layer }
 const backdrop = srgb(0x1c1220)
 
 // What the GPU holds of the world. It can be made again at any time.
-pub type Scene { flesh: Flesh, lace: Layer, trunks: Layer }
+pub type Scene { flesh: Flesh, lace: Layer, trunks: Layer, is_new: Bool = true }
 
 pub fn Scene.new(world: World) -> Scene {
   Scene {
@@ -20,9 +20,11 @@ pub fn Scene.new(world: World) -> Scene {
 }
 
 pub fn Scene.update(edit self, world: World, seconds: F32) {
-  @flesh.update(world, seconds)
-  @lace.update(world)
-  @trunks.update(world)
+  // Colors move this share of the way to their latest values.
+  ease = if replace(edit @is_new, false) { 1 } else { 1 - (seconds * -3).exp() }
+  @flesh.update(world, ease)
+  @lace.update(world, ease)
+  @trunks.update(world, ease)
 }
 
 pub fn Scene.draw(self, canvas: HTMLCanvasElement, camera: Camera2d) {

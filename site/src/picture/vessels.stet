@@ -1,52 +1,61 @@
 // Draws the vessels, as chains of short pieces with round ends.
 import gpu
 import graphics { RenderPass }
-import shading { Quad, Rgb, Rgba, Vec2, mix, saturate, smoothstep, srgb }
+import shading { Quad, Rgb, Vec2, black, exp, ln, mix, saturate, smoothstep, srgb }
 import ../body/anatomy { Kind }
-import ../body/network { Network, Vessel }
+import ../body/network { Network, Vessel, capillary_radius }
+import ../life/caliber { Caliber }
+import ../life/flow { crowding }
+import ../rules/lane { Lane }
 
-table wall_color(kind: Kind) -> Rgb {
-  :heart or :artery => srgb(0xa8283c)
-  :capillary        => srgb(0xa85a70)
-  :vein             => srgb(0x4f3f86)
-  :lung             => srgb(0xa87a98)
-  :bypass           => srgb(0x0f9c92)
+const plasma = srgb(0xffe9d6)
+const fresh_blood = srgb(0x9c0e26)
+const half_spent_blood = srgb(0x35257a)
+const spent_blood = srgb(0x141c58)
+const call_color = srgb(0xffc31f)
+
+table wall_color(kind: Kind) -> u32 {
+  :heart or :artery => 0xc8485a
+  :capillary        => 0xb06a7c
+  :vein             => 0x7468b8
+  :lung             => 0xb07a9c
+  :bypass           => 0x06b0a0
 }
 
-const plasma = srgb(0xffeedd)
+// What has changed about a vessel since its pieces were made. `oxygen` is its cells' mean.
+pub data Look { width: F32, call: F32, crowding: F32, oxygen: F32 }
 
-pub data Piece {
-  from: Vec2,
-  to: Vec2,
-  from_heading: Vec2,
-  to_heading: Vec2,
-  from_radius: F32,
-  to_radius: F32,
-  wall: Rgb,
+pub fn Look.of(caliber: Caliber, file: Lane) -> Look {
+  var units = 0
+  for cell in file.cells { units += cell.oxygen }
+  Look {
+    width: F32(caliber.width),
+    call: F32(caliber.call),
+    crowding: F32(crowding(file)),
+    oxygen: F32(units) / F32(max(file.cells.size, 1)),
+  }
 }
 
-pub fn pieces(network: Network, index: Size) -> List<Piece> {
-  vessel = network.vessels[index]
-  radii = resting_radii(network, vessel)
-  List.filled_by(vessel.course.piece_count(), k => Piece {
-    from: vessel.course.points[k],
-    to: vessel.course.points[k + 1],
-    from_heading: vessel.course.heading(k),
-    to_heading: vessel.course.heading(k + 1),
-    from_radius: radii[k],
-    to_radius: radii[k + 1],
-    wall: wall_color(vessel.kind),
-  })
+// One end of a piece.
+pub data Joint { at: Vec2, heading: Vec2, resting_radius: F32, radius: F32 = 0 }
+
+// `look` is the index of the vessel's Look.
+pub data Piece { from: Joint, to: Joint, look: u32, wall: Rgb, blood: Rgb = black, call: F32 = 0 }
+
+pub fn pieces(network: Network, vessel: Vessel, look: u32) -> List<Piece> {
+  (ends, wall) = (joints(network, vessel), srgb(wall_color(vessel.kind)))
+  List.filled_by(ends.size - 1, k => Piece { from: ends[k], to: ends[k + 1], look, wall })
 }
 
-// The radius at each of a vessel's points. It flares where it meets a wider vessel.
-fn resting_radii(network: Network, vessel: Vessel) -> List<F32> {
+// A vessel flares where it meets a wider one.
+fn joints(network: Network, vessel: Vessel) -> List<Joint> {
   line = vessel.course
   reach = min(line.length, vessel.radius * 5) / line.length
   (first, last) = (flare(network, vessel, vessel.inlet), flare(network, vessel, vessel.outlet))
   List.filled_by(line.points.size, k => {
     t = F32(k) / F32(line.piece_count())
-    vessel.radius + first * smoothstep(reach, 0, t) + last * smoothstep(reach, 0, 1 - t)
+    extra = first * smoothstep(reach, 0, t) + last * smoothstep(reach, 0, 1 - t)
+    Joint { at: line.points[k], heading: line.heading(k), resting_radius: vessel.radius + extra }
   })
 }
 
@@ -59,18 +68,58 @@ fn flare(network: Network, vessel: Vessel, junction: Size) -> F32 {
   min(widest - vessel.radius, vessel.radius * 0.25)
 }
 
+// The color moves only `ease` of the way, or it would flicker as each cell came and went.
+pub fn Piece.follow(edit self, look: Look, ease: F32) {
+  @from.radius = @from.resting_radius * look.width
+  @to.radius = @to.resting_radius * look.width
+  @call = mix(@call, look.call, ease)
+  @blood = @blood.mix(blood_color(look, @from.resting_radius), ease)
+}
+
+// A wide vessel is deep too, so it takes the color of its cells. A capillary shows clear plasma.
+fn blood_color(look: Look, radius: F32) -> Rgb {
+  tint = spent_blood
+    .mix(half_spent_blood, smoothstep(0, 2.2, look.oxygen))
+    .mix(fresh_blood, smoothstep(2.3, 3.7, look.oxygen))
+  depth = smoothstep(0.9, 3.2, radius / capillary_radius) * smoothstep(0, 0.2, look.crowding)
+
+  // Mixing the logarithms is how a dye deepens. Mixing the light itself would go through gray.
+  plasma.map(ln).mix(tint.map(ln), depth).map(exp)
+}
+
 // How far a place is outside the piece's channel. It's negative inside.
 fn Piece.distance(self, place: Vec2) -> F32 {
-  span = @to - @from
-  t = saturate((place - @from).dot(span) / max(span.dot(span), 1e-6))
-  (place - @from - span * t).length() - mix(@from_radius, @to_radius, t)
+  (span, offset) = (@to.at - @from.at, place - @from.at)
+  t = saturate(offset.dot(span) / max(span.dot(span), 1e-6))
+  (offset - span * t).length() - mix(@from.radius, @to.radius, t)
 }
 
 fn Piece.quad(self, margin: F32) -> Quad {
-  Quad.stroke(@from, @to, max(@from_radius, @to_radius) + margin)
+  Quad.stroke(@from.at, @to.at, max(@from.radius, @to.radius) + margin)
 }
 
-fn Piece.wall_width(self) -> F32 { 0.5 + @from_radius * 0.14 }
+fn Piece.wall_width(self) -> F32 { 0.2 + @from.resting_radius * 0.14 }
+
+const halo_width: F32 = 5
+
+// A vessel has a golden edge while it hears a call for blood.
+pub fn draw_calls(edit pass: RenderPass, pieces: gpu.Buffer<Piece>) {
+  pass.draw_quads(
+    pieces,
+    :alpha,
+    piece => if piece.call > 0.3 {
+      piece.quad(piece.wall_width() + halo_width)
+    } else {
+      Quad.square(Vec2.zero(), 0)
+    },
+    (pixel, piece) => {
+      outside = piece.distance(pixel.position_2d()) - piece.wall_width()
+      call_color.with_alpha(
+        smoothstep(halo_width, 0, outside) * smoothstep(0.3, 1, piece.call) * 0.6
+      )
+    },
+  )
+}
 
 // `blur` is the width of a pixel, over which edges fade.
 pub fn draw_walls(edit pass: RenderPass, pieces: gpu.Buffer<Piece>, blur: F32) {
@@ -80,7 +129,7 @@ pub fn draw_walls(edit pass: RenderPass, pieces: gpu.Buffer<Piece>, blur: F32) {
     piece => piece.quad(piece.wall_width() + blur),
     (pixel, piece) => {
       outside = piece.distance(pixel.position_2d()) - piece.wall_width()
-      piece.wall.with_alpha(saturate(0.3 - outside / blur))
+      piece.wall.with_alpha(saturate(0.5 - outside / blur))
     },
   )
 }
@@ -90,8 +139,8 @@ pub fn draw_plasma(edit pass: RenderPass, pieces: gpu.Buffer<Piece>, blur: F32) 
     pieces,
     :alpha,
     piece => piece.quad(blur),
-    (pixel, piece) => {
-      plasma.with_alpha(saturate(0.3 - piece.distance(pixel.position_2d()) / blur))
-    },
+    (pixel, piece) => piece.blood.with_alpha(
+      saturate(0.3 - piece.distance(pixel.position_2d()) / blur)
+    ),
   )
 }

@@ -1,0 +1,44 @@
+// Helpers for the tests that open the page, which work in the body's own micrometers.
+import shading { Vec2, direction }
+import test_tabs { BrowserTab, TestColor, css, open_blank_tab, wait }
+import ./body/anatomy { extent }
+
+pub fn canvas() -> Text { css("#body") }
+
+// The tests' GPU is slow, so it only draws when `show` asks it to.
+pub fn open_body() -> BrowserTab {
+  tab = open_blank_tab()
+  tab.add_gpu()
+  tab.resize(1100, 700)
+  tab.set_frame_rate(15)
+  tab.set_gpu_drawing(false)
+  tab.visit("/")
+  wait(200ms)
+  tab
+}
+
+pub fn show(tab: BrowserTab) {
+  tab.set_gpu_drawing(true)
+  wait(140ms)
+  tab.set_gpu_drawing(false)
+}
+
+// The pixel at which a place is drawn, while the whole body is in view.
+pub fn pixel_of(tab: BrowserTab, place: Vec2) -> (F64, F64) {
+  box = tab.bounding_box(canvas())
+  scale = min(box.width / F64(extent.x), box.height / F64(extent.y))
+  (box.width / 2.0 + F64(place.x) * scale, box.height / 2.0 + F64(place.y) * scale)
+}
+
+// Twenty colors from a disc round a place.
+pub fn colors_near(tab: BrowserTab, place: Vec2, radius: F32) -> List<TestColor> {
+  List.filled_by(20, k => {
+    (x, y) = pixel_of(tab, place + direction(F32(k) * 2.4) * (radius * (F32(k) / 20).sqrt()))
+    tab.color_at(canvas(), x, y)
+  })
+}
+
+pub fn is_dark(c: TestColor) -> Bool { c.r + c.g + c.b < 130 }
+pub fn is_scarlet(c: TestColor) -> Bool { c.r > 140 and c.g < 90 and c.r > c.b + 70 }
+pub fn is_blue(c: TestColor) -> Bool { c.b > c.r and c.b > c.g + 50 }
+pub fn is_pink(c: TestColor) -> Bool { c.r > 220 and c.g > 140 and c.r > c.g + 25 and c.b > 140 }
