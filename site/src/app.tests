@@ -1,6 +1,8 @@
 import shading { vec2 }
 import test_tabs { open_tab, wait }
-import ./helpers { canvas, colors_near, is_blue, is_dark, is_pink, is_scarlet, open_body, show }
+import ./helpers {
+  canvas, colors_near, is_airy, is_blue, is_muscle, is_dark, is_pink, is_scarlet, open_body, show,
+}
 
 with test_tabs
 
@@ -15,6 +17,8 @@ test "the first screen has scarlet blood going out, blue coming back, and pink t
   expect colors_near(tab, vec2(-900, 0), 20).all(is_scarlet)
   expect colors_near(tab, vec2(-900, 830), 20).any(is_blue)
   expect colors_near(tab, vec2(-250, -450), 100).count(is_pink) > 4
+  expect colors_near(tab, vec2(-1340, -480), 30).count(is_airy) > 5
+  expect colors_near(tab, vec2(-1150, 75), 15).all(is_muscle)
   expect colors_near(tab, vec2(1300, -900), 20).all(is_dark)
 }
 

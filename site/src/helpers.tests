@@ -42,3 +42,5 @@ pub fn is_dark(c: TestColor) -> Bool { c.r + c.g + c.b < 130 }
 pub fn is_scarlet(c: TestColor) -> Bool { c.r > 140 and c.g < 90 and c.r > c.b + 70 }
 pub fn is_blue(c: TestColor) -> Bool { c.b > c.r and c.b > c.g + 50 }
 pub fn is_pink(c: TestColor) -> Bool { c.r > 220 and c.g > 140 and c.r > c.g + 25 and c.b > 140 }
+pub fn is_airy(c: TestColor) -> Bool { c.b > 200 and c.b > c.g > c.r }
+pub fn is_muscle(c: TestColor) -> Bool { c.r > 180 and 70 < c.g < 110 and c.b < 120 }

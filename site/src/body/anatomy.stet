@@ -41,7 +41,7 @@ pub fn between(edit rng: Rng, low: F32, high: F32) -> F32 { mix(low, high, F32(r
 pub fn trunks(edit rng: Rng) -> List<Strand> {
   phase = between(edit rng, 0, 6)
   midrib = Course.along(t => {
-    heart_outlet.mix(vec2(1170, 0), t) + vec2(0, sin(t * 11 + phase) * sin(t * pi) * 30)
+    heart_outlet.mix(vec2(1230, 0), t) + vec2(0, sin(t * 11 + phase) * sin(t * pi) * 30)
   })
 
   var all: List<Strand> = [Strand { kind: :artery, course: midrib }]
@@ -82,15 +82,16 @@ fn border(side: F32) -> Course {
   Course.curved(vec2(-900, 110 * side), vec2(-830, 260 * side), vec2(-740, 660 * side), mouth)
 }
 
-const branches_per_side = 8
+const branches_per_side = 7
 
 // Arteries and veins take turns. Each stops short of the far trunk, so that blood can only get
 // across by the capillaries.
 fn branch(edit rng: Rng, midrib: Course, edge: Course, rank: Int) -> Strand {
   share = (F32(rank) + between(edit rng, -0.1, 0.1)) / F32(branches_per_side - 1)
-  foot = midrib.points[midrib.station_at(mix(0.11, 0.89, share))]
-  head = edge.points[edge.station_at(mix(0.8, 0.17, share))]
-  (first, second) = (foot.mix(head, 0.2) + vec2(170, 0), foot.mix(head, 0.75) + vec2(130, 0))
+  foot = midrib.points[midrib.station_at(mix(0.11, 0.8, share))]
+  head = edge.points[edge.station_at(mix(0.8, 0.16, share))]
+  (first, second) =
+    (foot.mix(head, 0.2) + vec2(170, 0), foot.mix(head, 0.75) + vec2(130 - share * 70, 0))
   arc = meander(edit rng, Course.curved(foot, first, second, head))
   if rank % 2 == 0 {
     Strand { kind: :artery, course: arc.part(0, arc.index_at(0.8)) }

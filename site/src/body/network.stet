@@ -56,7 +56,7 @@ pub fn Network.new(seed: Int) -> Network {
   network
 }
 
-const strands_per_lung = 17
+const strands_per_lung = 13
 
 fn lung(edit rng: Rng, side: F32) -> List<Strand> {
   strands = List.filled_by(strands_per_lung, k => {

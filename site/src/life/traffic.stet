@@ -70,20 +70,24 @@ const most_attempts = 4
 // Sends on the cell that has gone past the end of a vessel, and returns whether one went.
 fn Current.hand_on(self, edit blood: Circulation, exit: Mouth) -> Bool {
   (id, overshoot) = arrival(blood.lanes[exit.vessel], exit.end) else return false
-  stride = @strides[exit.vessel]
-  if stride == 0 { return false }
+  if @strides[exit.vessel] == 0 { return false }
   attempts = if @body.vessels[exit.vessel].abreast() < 1.5 { 1 } else { most_attempts }
   for attempt in 0..attempts {
     roll = random(id * 7919 + exit.vessel * 31 + @luck * most_attempts + attempt)
     branch = @choose(exit, roll) else return false
-
-    // It goes a whole stride deeper than it has earned, which leaves room behind it for cells from
-    // the junction's other vessels. Without that, every merge would start a jam.
-    depth = (stride + min(overshoot, stride)) * @strides[branch.vessel] / stride
-    if blood.cross(exit, branch, depth) { return true }
+    if blood.cross(exit, branch, @depth(exit, branch, overshoot)) { return true }
   }
 
   false
+}
+
+// How far a cell gets into its branch in what's left of the tick. Where vessels merge it goes
+// deeper, to leave room behind it for the others' cells. Without that, every merge starts a jam.
+fn Current.depth(self, exit: Mouth, branch: Mouth, overshoot: Int) -> Size {
+  time_left = min(F64(overshoot) / F64(@strides[exit.vessel]), 1.0)
+  others_share = 1.0 - @flow.rates[exit.vessel].abs() / @flow.into(branch)
+  strides = time_left + (others_share * 2.0).clamp(0.1, 1.0)
+  nanometers(strides * F64(@strides[branch.vessel]) / 1000.0)
 }
 
 // The id of the cell that has gone past this end, and how far it has gone.

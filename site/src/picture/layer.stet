@@ -10,7 +10,8 @@ import ./vessels { Look, Piece }
 pub type Layer { members: List<Size>, pieces: gpu.Buffer<Piece>, beads: gpu.Buffer<Bead> }
 
 pub fn Layer.new(body: Network, kinds: [Kind]) -> Layer {
-  members = body.vessels_of(kinds)
+  // Where two meet, the wider is drawn over the narrower.
+  members = body.vessels_of(kinds).sorted_by(k => (body.vessels[k].radius * 10).to_int_clamped())
   var pieces = List<Piece>()
   for k, index in members {
     pieces.append(vessels.pieces(body, body.vessels[index], u32(k)))

@@ -1,19 +1,28 @@
 // Draws the world from the bottom layer to the top.
 import browser
+import gpu
 import graphics { Frame }
 import shading { Camera2d, srgb }
 import ../world { World }
 import ./flesh { Flesh }
 import ./layer { Layer }
+import ./organs { Sac }
 
 const backdrop = srgb(0x1c1220)
 
 // What the GPU holds of the world. It can be made again at any time.
-pub type Scene { flesh: Flesh, lace: Layer, trunks: Layer, is_new: Bool = true }
+pub type Scene {
+  flesh: Flesh,
+  sacs: gpu.Buffer<Sac>,
+  lace: Layer,
+  trunks: Layer,
+  is_new: Bool = true,
+}
 
 pub fn Scene.new(world: World) -> Scene {
   Scene {
     flesh: Flesh(world),
+    sacs: gpu.Buffer.of(organs.air_sacs()),
     lace: Layer(world.network, [:capillary, :lung]),
     trunks: Layer(world.network, [:artery, :vein, :heart]),
   }
@@ -27,17 +36,19 @@ pub fn Scene.update(edit self, world: World, seconds: F32) {
   @trunks.update(world, ease)
 }
 
-pub fn Scene.draw(self, canvas: HTMLCanvasElement, camera: Camera2d) {
+pub fn Scene.draw(self, world: World, canvas: HTMLCanvasElement, camera: Camera2d) {
   frame = Frame(canvas)
   blur = camera.size.y / F32(frame.height)
   frame.render_to_screen(backdrop, (edit pass) => {
     pass.camera = camera
     @flesh.draw(edit pass, blur)
+    organs.draw_lungs(edit pass, @sacs, F32(0.5 + 0.5 * (world.seconds() * 1.4).sin()), blur)
 
     // Both layers' walls go under both layers' blood, so that capillaries open into the trunks.
     @lace.draw_walls(edit pass, blur)
     @trunks.draw_walls(edit pass, blur)
     @lace.draw_blood(edit pass, blur)
     @trunks.draw_blood(edit pass, blur)
+    organs.draw_heart(edit pass, F32(world.squeeze()), blur)
   })
 }

@@ -57,5 +57,5 @@ fn draw(edit scene: Scene, body: World, canvas: HTMLCanvasElement, seconds: F64)
   graphics.resize_to_display(canvas)
   viewport.resize(F64(canvas.client_width), F64(canvas.client_height))
   scene.update(body, F32(seconds))
-  scene.draw(canvas, viewport.camera())
+  scene.draw(body, canvas, viewport.camera())
 }
