@@ -3,7 +3,7 @@ import gpu
 import graphics { RenderPass }
 import shading { Quad, Rgb, Rgba, Vec2, mix, saturate, smoothstep, srgb, vec2 }
 import ../body/course { Course }
-import ../rules/lane { Cell, Lane }
+import ../rules/lane { Lane }
 import ./vessels { Piece }
 
 const half_length: F32 = 2.7
@@ -20,39 +20,43 @@ const colors: [Rgb; 5] = [
 
 pub const oxygen_color = srgb(0xfff8c8)
 
-// `place` counts pieces, so 2.5 is halfway along the third. `side` goes from -1.0 to 1.0 across.
-pub data Bead { place: F32, side: F32, oxygen: F32 }
+const steps_per_piece = 128
+
+// Every cell is sent to the GPU on every frame, so each is packed into one word. From the top, it
+// has the steps along its layer's pieces, six bits of its id, and three for its oxygen.
+pub type Bead = u32
 
 // `first_piece` is where the vessel's pieces begin in its layer.
-pub fn Bead.of(cell: Cell, file: Lane, line: Course, first_piece: Int) -> Bead {
-  share = (F64(cell.at) / F64(file.length)).clamp(0.0, 0.999)
-  Bead {
-    place: F32(F64(first_piece) + share * F64(line.piece_count())),
-    side: side_of(cell),
-    oxygen: F32(cell.oxygen),
+pub fn add_beads(edit beads: List<Bead>, file: Lane, line: Course, first_piece: Int) {
+  steps = line.piece_count() * steps_per_piece
+  scale = F64(steps) / F64(file.length)
+  for cell in file.cells {
+    step = first_piece * steps_per_piece + (F64(cell.at) * scale).to_int_clamped(0, steps - 1)
+    beads.push(u32(step * 512 + cell.id % 64 * 8 + cell.oxygen))
   }
 }
 
-// Stepping by the golden ratio spreads the cells evenly across a wide vessel.
-pub fn side_of(cell: Cell) -> F32 { F32(cell.id * 633 % 1024) / 512 - 1 }
+// Which side of a wide vessel a cell keeps to, from -1.0 to 1.0.
+fn side_of(id: u32) -> F32 { F32(id % 64 * 39 % 64) / 31.5 - 1 }
 
 fn leeway(radius: F32) -> F32 { max(radius - half_width, 0) }
 
 // Where a cell is drawn, along and across from its place in the file. Only a trunk's cells are
 // staggered along it, so that they don't march in ranks. A capillary is never that wide.
-pub fn stray(side: F32, radius: F32) -> Vec2 {
+fn stray(side: F32, radius: F32) -> Vec2 {
   vec2((side * 90).sin() * leeway(radius - 4) * 0.7, side * leeway(radius))
 }
 
-fn Bead.quad(self, pieces: [Piece], blur: F32) -> Quad {
-  piece = pieces[@place.to_int_clamped(0, pieces.size - 1)]
-  t = @place - @place.floor()
+fn quad(bead: Bead, pieces: [Piece], blur: F32) -> Quad {
+  (step, side) = (bead >> 9, side_of(bead >> 3))
+  piece = pieces[step / steps_per_piece]
+  t = F32(step % steps_per_piece) / steps_per_piece
   radius = mix(piece.from.radius, piece.to.radius, t)
   heading = piece.from.heading.mix(piece.to.heading, t)
-  center = piece.from.at.mix(piece.to.at, t) + stray(@side, radius).rotate(heading)
+  center = piece.from.at.mix(piece.to.at, t) + stray(side, radius).rotate(heading)
 
   // With room to spare a cell tumbles, and in a tight spot it's squeezed.
-  forward = heading.rotate(shading.direction(@side * min(leeway(radius) * 0.6, 9)))
+  forward = heading.rotate(shading.direction(side * min(leeway(radius) * 0.6, 9)))
   Quad {
     center,
     across: forward * (half_length * margin(blur)),
@@ -63,15 +67,15 @@ fn Bead.quad(self, pieces: [Piece], blur: F32) -> Quad {
 // A quad is this much larger than its cell, to leave room for the fading edge.
 fn margin(blur: F32) -> F32 { 1 + 0.85 * blur / half_length }
 
-fn Bead.color_at(self, uv: Vec2, blur: F32) -> Rgba {
+fn color_at(oxygen: u32, uv: Vec2, blur: F32) -> Rgba {
   spot = (uv * 2 - 1) * margin(blur)
   (reach, soft) = (spot.length(), blur / half_length)
-  plain = colors[@oxygen.to_int_clamped(0, 4)]
+  plain = colors[min(oxygen, 4)]
 
   // The disc is thick round its rim and hollow in the middle.
   lit = 1 + smoothstep(0.75, 0.2, reach) * 0.25 - smoothstep(0.7, 1, reach) * 0.6
   close = (plain * lit + smoothstep(0.8, 0, reach) * 0.03).mix(
-    @unit_color(spot, plain),
+    unit_color(oxygen, spot, plain),
     unit_at(spot, soft),
   )
   plain.mix(close, smoothstep(0.45, 0.2, soft)).with_alpha(saturate(0.85 + (1 - reach) / soft))
@@ -82,16 +86,16 @@ fn unit_at(spot: Vec2, soft: F32) -> F32 {
   saturate(0.5 + (0.16 - ((spot.abs() - vec2(0.3, 0.25)) * vec2(0.88, 1.12)).length()) / soft)
 }
 
-fn Bead.unit_color(self, spot: Vec2, plain: Rgb) -> Rgb {
+fn unit_color(oxygen: u32, spot: Vec2, plain: Rgb) -> Rgb {
   quarter = shading.step(0, spot.x) + 2 * shading.step(0, spot.x * spot.y)
-  if quarter < @oxygen { oxygen_color } else { plain * 0.45 }
+  if quarter < F32(oxygen) { oxygen_color } else { plain * 0.45 }
 }
 
 pub fn draw(edit pass: RenderPass, beads: gpu.Buffer<Bead>, pieces: gpu.Buffer<Piece>, blur: F32) {
   pass.draw_quads(
     beads,
     :alpha,
-    bead => bead.quad(pieces.items(), blur),
-    (pixel, bead) => bead.color_at(pixel.uv, blur),
+    bead => quad(bead, pieces.items(), blur),
+    (pixel, bead) => color_at(bead & 7, pixel.uv, blur),
   )
 }

@@ -29,9 +29,8 @@ pub fn Layer.update(edit self, world: World, ease: F32) {
 fn Layer.thread_beads(self, world: World) -> List<Bead> {
   var beads = List<Bead>(), first_piece = 0
   for index in @members {
-    file = world.blood.lanes[index]
     line = world.network.vessels[index].course
-    for cell in file.cells { beads.push(Bead.of(cell, file, line, first_piece)) }
+    cells.add_beads(edit beads, world.blood.lanes[index], line, first_piece)
     first_piece += line.piece_count()
   }
 
