@@ -1,27 +1,32 @@
 // The page.
 import extra/gestures
+import widgets/tooltips { Tooltips }
 import ./ui/session
+import ./ui/toolbar { Toolbar }
+import ./ui/tools
 import ./ui/viewport { ZoomButtons }
 
 view Page() {
-  var pointers = gestures.Pointers()
-
-  <main class="dark">
-    <div class="stage">
+  <main class="dark" on.keydown={toolbar.press_key(event)}>
+    <div class="stage" class.movable={tools.tool == :look}>
       <session.Screen
         id="body"
         role="img"
         aria-label="A leaf of tissue, laced with capillaries. Red cells run through them from a heart and two lungs."
         tabindex="0"
         on.keydown={viewport.press_key(event)}
-        on.pointerdown={@pointers.press(event)}
-        on.pointermove={if @pointers.move(event) is some(motion) { viewport.follow(motion) }}
-        on.pointerup={@pointers.lift(event)}
-        on.pointercancel={@pointers.cancel(event)}
+        on.pointerdown={tools.press(event)}
+        on.pointermove={tools.move(event)}
+        on.pointerup={tools.lift(event)}
+        on.pointercancel={tools.cancel(event)}
+        on.pointerleave={tools.leave()}
+        on.contextmenu={event.prevent_default()}
         on.wheel.prevent={viewport.follow(gestures.wheel(event, always_zooms: true))}
       />
       <ZoomButtons/>
       if session.has_gpu == false { <p class="alert danger">"This page needs WebGPU."</p> }
     </div>
+    <Toolbar/>
+    <Tooltips/>
   </main>
 }

@@ -1,7 +1,8 @@
 import shading { vec2 }
 import test_tabs { open_tab, wait }
 import ./helpers {
-  canvas, colors_near, is_airy, is_blue, is_muscle, is_dark, is_pink, is_scarlet, open_body, show,
+  canvas, colors_near, is_airy, is_blue, is_muscle, is_orange, point_at, sweep, is_dark, is_pink,
+  is_scarlet, open_body, show,
 }
 
 with test_tabs
@@ -25,7 +26,7 @@ test "the first screen has scarlet blood going out, blue coming back, and pink t
 test "the picture zooms, and comes back after the GPU is lost" {
   set_time_limit(180s)
   tab = open_body()
-  tab.click("Zoom in")
+  for _ in 0..2 { tab.click("Zoom in") }
   tab.lose_gpu(missing_for: 1s)
   wait(3s)
   show(tab)
@@ -33,4 +34,22 @@ test "the picture zooms, and comes back after the GPU is lost" {
   tab.press_in(canvas(), "0")
   show(tab)
   expect is_dark(tab.color_at(canvas(), 5.0, 5.0))
+}
+
+test "the brush shows its outline, stripes the tissue that it crosses, and Rest undoes that" {
+  set_time_limit(180s)
+  tab = open_body()
+  (path, middle) = ([vec2(-400, -400), vec2(200, -400)], vec2(-150, -400))
+  sweep(tab, path)
+  tab.point_at(canvas(), 50.0, 20.5)
+  show(tab)
+  expect is_orange(tab.color_at(canvas(), 94.0, 20.0))
+  expect colors_near(tab, middle, 60).count(is_orange) > 2
+  expect not colors_near(tab, vec2(-150, 400), 60).any(is_orange)
+
+  tab.press("r")
+  expect tab.is_visible("Brush working tissue to let it rest.")
+  sweep(tab, path)
+  show(tab)
+  expect not colors_near(tab, middle, 60).any(is_orange)
 }

@@ -44,3 +44,18 @@ pub fn is_blue(c: TestColor) -> Bool { c.b > c.r and c.b > c.g + 50 }
 pub fn is_pink(c: TestColor) -> Bool { c.r > 220 and c.g > 140 and c.r > c.g + 25 and c.b > 140 }
 pub fn is_airy(c: TestColor) -> Bool { c.b > 200 and c.b > c.g > c.r }
 pub fn is_muscle(c: TestColor) -> Bool { c.r > 180 and 70 < c.g < 110 and c.b < 120 }
+pub fn is_orange(c: TestColor) -> Bool { c.r > 200 and c.g > 100 and c.g > c.b + 25 }
+
+pub fn point_at(tab: BrowserTab, place: Vec2) {
+  (x, y) = pixel_of(tab, place)
+  tab.point_at(canvas(), x, y)
+}
+
+// Presses at the first place and lets go at the last, and then moves off the picture.
+pub fn sweep(tab: BrowserTab, places: [Vec2]) {
+  point_at(tab, places[0])
+  tab.pointer_down()
+  for place in places[1..] { point_at(tab, place) }
+  tab.pointer_up()
+  tab.hover(css(".hint"))
+}

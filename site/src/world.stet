@@ -4,7 +4,7 @@ import ./body/network { Network }
 import ./life/caliber { Caliber }
 import ./life/exchange { Wall }
 import ./life/flow { Flow }
-import ./life/tissue { Tissue }
+import ./life/tissue { Stroke, Tissue }
 import ./life/traffic
 import ./rules/circulation { Circulation }
 
@@ -70,3 +70,8 @@ fn World.answer_hunger(edit self) {
   hungers = @walls.map(wall => wall.hunger(@blood.stores))
   caliber.answer_hunger(edit @calibers, @network, @flow, hungers, round_seconds)
 }
+
+// ## What students do
+
+pub fn World.work(edit self, stroke: Stroke) { @tissue.work(stroke) }
+pub fn World.rest(edit self, stroke: Stroke) { @tissue.rest(stroke) }

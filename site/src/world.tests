@@ -1,3 +1,4 @@
+import shading { Vec2, vec2 }
 import ./body/anatomy { Kind }
 
 fn World.run(edit self, seconds: Int) {
@@ -35,4 +36,46 @@ test "at rest, blood leaves the heart full, comes back half spent, and feeds mos
   expect world.mean_oxygen(:heart) > 3.9
   expect 1.8 < world.mean_oxygen(:vein) < 2.6
   expect world.blood.stores.count(store => tissue.hunger(store) > 0.5) < world.blood.stores.size / 6
+}
+
+// The mean richness of the patches within 120 micrometers.
+fn World.richness_near(self, place: Vec2) -> F32 {
+  var total: F32 = 0, count: F32 = 0
+  for k, patch in @tissue.patches {
+    if (patch.at - place).length() > 120 { continue }
+    total += tissue.richness(@blood.stores[k])
+    count += 1
+  }
+
+  total / count
+}
+
+// The total flow in the capillaries within 120 micrometers.
+fn World.flow_near(self, place: Vec2) -> F64 {
+  var total = 0.0
+  for k in @network.vessels_of([:capillary]) {
+    if @network.vessels[k].course.nearest(place).1 < 120 { total += @flow.rates[k].abs() }
+  }
+
+  total
+}
+
+test "working tissue fades and draws more blood, and blushes again after a rest" {
+  set_time_limit(120s)
+  var world = World(1)
+  (here, far) = (vec2(-100, -400), vec2(600, 400))
+  stroke = Stroke { from: here, to: here, radius: 200 }
+  world.run(15)
+  (richness, supply) = (world.richness_near(here), world.flow_near(here))
+  far_richness = world.richness_near(far)
+
+  world.work(stroke)
+  world.run(15)
+  expect world.richness_near(here) < richness * 0.6
+  expect world.flow_near(here) > supply * 1.5
+  expect (world.richness_near(far) - far_richness).abs() < 0.08
+
+  world.rest(stroke)
+  world.run(15)
+  expect world.richness_near(here) > richness * 0.85
 }

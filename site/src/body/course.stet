@@ -102,3 +102,9 @@ pub fn Course.nearest(self, place: Vec2) -> (Size, F32) {
 pub fn Course.part(self, from: Size, to: Size) -> Course { Course.through(@points[from..to + 1]) }
 
 pub fn Course.reversed(self) -> Course { Course { points: @points.reversed(), length: @length } }
+
+// How far a place is from the nearest point of a straight line.
+pub fn distance_to_line(place: Vec2, from: Vec2, to: Vec2) -> F32 {
+  (span, offset) = (to - from, place - from)
+  (offset - span * saturate(offset.dot(span) / max(span.dot(span), 1e-6))).length()
+}

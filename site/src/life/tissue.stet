@@ -1,6 +1,7 @@
 // The patches of tissue: where they are, how hard they work, and the oxygen that they burn.
-import shading { Vec2, direction, random, smoothstep, vec2 }
+import shading { Vec2, direction, mix, random, smoothstep, vec2 }
 import ../body/anatomy { Outline, extent }
+import ../body/course { distance_to_line }
 import ../rules/circulation { Circulation, Store, full_store, sips_per_unit }
 
 // The body is ruled into squares of this size. Each has one seed, and a place belongs to the
@@ -9,10 +10,12 @@ pub const patch_size: F32 = 28
 pub const columns = (extent.x / patch_size).to_int_clamped() + 1
 pub const rows = (extent.y / patch_size).to_int_clamped() + 1
 
-// The units that a resting patch burns each second.
+// The units that a patch burns each second, at rest and flat out.
 const resting_appetite: F32 = 0.5
+const working_appetite: F32 = 1.6
 
-pub data Patch { at: Vec2 }
+// `effort` goes from 0.0 at rest to 1.0.
+pub data Patch { at: Vec2, effort: F32 = 0 }
 
 // `squares` has the patch in each square, row by row.
 pub type Tissue {
@@ -52,6 +55,24 @@ pub fn Tissue.patch_at(self, place: Vec2) -> Size? {
   @squares[try around.min_by(square => (seed_of(square) - place).length_squared())]
 }
 
+// One straight sweep of a brush.
+pub data Stroke { from: Vec2, to: Vec2, radius: F32 }
+
+// This is 1.0 well inside the stroke, and fades to 0.0 at its edge.
+fn Stroke.cover(self, place: Vec2) -> F32 {
+  smoothstep(@radius, @radius * 0.7, distance_to_line(place, @from, @to))
+}
+
+pub fn Tissue.work(edit self, stroke: Stroke) {
+  for edit patch in @patches { patch.effort = max(patch.effort, stroke.cover(patch.at)) }
+}
+
+pub fn Tissue.rest(edit self, stroke: Stroke) {
+  for edit patch in @patches {
+    if stroke.cover(patch.at) > 0 { patch.effort = 0 }
+  }
+}
+
 // The share that a patch holds of the oxygen that it could.
 pub fn richness(store: Store) -> F32 { F32(store) / F32(full_store) }
 
@@ -60,10 +81,11 @@ pub fn hunger(store: Store) -> F32 { smoothstep(0.35, 0, richness(store)) }
 
 // Each patch burns what it needs for this long, and shares a little with its neighbors.
 pub fn Tissue.breathe(self, edit blood: Circulation, seconds: F32) {
-  for index in 0..@patches.size {
+  for index, patch in @patches {
     // A patch that's running out can't burn as much as it would like.
     supply = richness(blood.stores[index])
-    units = resting_appetite * seconds * supply / (supply + 0.05)
+    units =
+      mix(resting_appetite, working_appetite, patch.effort) * seconds * supply / (supply + 0.05)
     blood.burn(index, (units * F32(sips_per_unit)).to_int_clamped(0, full_store))
   }
 

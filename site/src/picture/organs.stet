@@ -6,8 +6,8 @@ import ../body/anatomy { heart_inlet, heart_outlet, in_lung, sides }
 
 const air = srgb(0xd4ecfa)
 const sac_wall = srgb(0x7898c8)
-const muscle = srgb(0xe8606c)
-const deep_muscle = srgb(0x701030)
+const muscle = srgb(0xfa5c6c)
+const deep_muscle = srgb(0x8c0c30)
 
 pub data Sac { at: Vec2, radius: F32 }
 
@@ -57,7 +57,8 @@ fn heart_color(spot: Vec2, soft: F32) -> Rgba {
   color = deep_muscle.mix(muscle, saturate(smoothstep(-0.06, 0.2, inset) * 0.9 + fibers))
 
   // The middle is clear enough to see the blood go through.
-  color.with_alpha(saturate(inset / soft) * (1 - smoothstep(0.12, 0.36, inset) * 0.7))
+  window = smoothstep(0.08, 0.2, inset) * smoothstep(0.19, 0.08, spot.x.abs())
+  color.with_alpha(saturate(inset / soft) * (1 - window * 0.85))
 }
 
 // The heart lies on its side, and points down the artery.

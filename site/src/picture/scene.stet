@@ -6,6 +6,7 @@ import shading { Camera2d, srgb }
 import ../world { World }
 import ./flesh { Flesh }
 import ./layer { Layer }
+import ./marks { Mark }
 import ./organs { Sac }
 
 const backdrop = srgb(0x1c1220)
@@ -36,12 +37,18 @@ pub fn Scene.update(edit self, world: World, seconds: F32) {
   @trunks.update(world, ease)
 }
 
-pub fn Scene.draw(self, world: World, canvas: HTMLCanvasElement, camera: Camera2d) {
+pub fn Scene.draw(
+  self,
+  world: World,
+  canvas: HTMLCanvasElement,
+  camera: Camera2d,
+  overlay: [Mark],
+) {
   frame = Frame(canvas)
   blur = camera.size.y / F32(frame.height)
   frame.render_to_screen(backdrop, (edit pass) => {
     pass.camera = camera
-    @flesh.draw(edit pass, blur)
+    @flesh.draw(edit pass, world.seconds(), blur)
     organs.draw_lungs(edit pass, @sacs, F32(0.5 + 0.5 * (world.seconds() * 1.4).sin()), blur)
 
     // Both layers' walls go under both layers' blood, so that capillaries open into the trunks.
@@ -50,5 +57,6 @@ pub fn Scene.draw(self, world: World, canvas: HTMLCanvasElement, camera: Camera2
     @lace.draw_blood(edit pass, blur)
     @trunks.draw_blood(edit pass, blur)
     organs.draw_heart(edit pass, F32(world.squeeze()), blur)
+    marks.draw(edit pass, overlay, blur)
   })
 }

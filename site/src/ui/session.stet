@@ -4,6 +4,8 @@ import gpu
 import graphics
 import ../picture/scene { Scene }
 import ../world { World, tick_seconds }
+import ./cursor
+import ./tools { Order }
 import ./viewport
 
 // A slow machine gets slow motion, and not ever longer frames.
@@ -42,6 +44,7 @@ task play {
       continue
     }
 
+    for order in tools.take_orders() { obey(edit body, order) }
     unspent = min(unspent + seconds, most_ticks_per_frame * tick_seconds)
     while unspent >= tick_seconds {
       body.tick()
@@ -53,9 +56,16 @@ task play {
   }
 }
 
+fn obey(edit body: World, order: Order) {
+  match order {
+    :work(stroke) => body.work(stroke)
+    :rest(stroke) => body.rest(stroke)
+  }
+}
+
 fn draw(edit scene: Scene, body: World, canvas: HTMLCanvasElement, seconds: F64) {
   graphics.resize_to_display(canvas)
   viewport.resize(F64(canvas.client_width), F64(canvas.client_height))
   scene.update(body, F32(seconds))
-  scene.draw(body, canvas, viewport.camera())
+  scene.draw(body, canvas, viewport.camera(), cursor.preview())
 }

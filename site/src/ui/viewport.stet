@@ -18,7 +18,9 @@ live fit = min(@width / F64(extent.x), @height / F64(extent.y))
 live across = Extent(@width, F64(extent.x) * @fit)
 live down = Extent(@height, F64(extent.y) * @fit)
 
-pub fn resize(new_width: F64, new_height: F64) { (@width, @height) = (new_width, new_height) }
+pub fn resize(new_width: F64, new_height: F64) {
+  (@width, @height) = (max(new_width, 1.0), max(new_height, 1.0))
+}
 
 pub fn follow(motion: Motion) { @shown.follow(motion, @across, @down, most_scale) }
 
@@ -30,6 +32,9 @@ pub fn place_at(x: F64, y: F64) -> Vec2 {
   )
   (share - 0.5) * extent
 }
+
+// The length in the body that this many pixels cover.
+pub fn micrometers(pixels: F32) -> F32 { pixels / F32(@fit * @shown.scale) }
 
 pub fn camera() -> Camera2d {
   top_left = place_at(0.0, 0.0)

@@ -1,0 +1,32 @@
+// Draws the plain rings and bars that lie over the body, such as the brush's outline.
+import gpu
+import graphics { RenderPass }
+import shading { Quad, Rgb, Rgba, Vec2, saturate, srgb }
+import ../body/course { distance_to_line }
+
+const outline = srgb(0x20142c)
+
+// It covers the places whose distance from the line is within `half_width` of `radius`.
+pub data Mark { from: Vec2, to: Vec2, radius: F32, half_width: F32, color: Rgb }
+
+pub fn ring(center: Vec2, radius: F32, half_width: F32, color: Rgb) -> Mark {
+  Mark { from: center, to: center, radius, half_width, color }
+}
+
+// A dark outline makes it show on pale tissue too.
+fn Mark.color_at(self, place: Vec2, blur: F32) -> Rgba {
+  outside = ((distance_to_line(place, @from, @to) - @radius).abs() - @half_width) / blur
+  @color.mix(outline, saturate(outside + 0.7)).with_alpha(saturate(2 - outside))
+}
+
+pub fn draw(edit pass: RenderPass, marks: [Mark], blur: F32) {
+  pass.draw_quads(
+    gpu.Buffer.of(marks),
+    :alpha,
+    mark => {
+      reach = (mark.to - mark.from).length() / 2 + mark.radius + mark.half_width + 2 * blur
+      Quad.square(mark.from.mix(mark.to, 0.5), reach)
+    },
+    (pixel, mark) => mark.color_at(pixel.position_2d(), blur),
+  )
+}

@@ -1,0 +1,75 @@
+// The tools, and what the pointer does with each. The world belongs to the session's task, so this
+// leaves orders for that to carry out.
+import shading { Vec2 }
+import extra/gestures
+import ../life/tissue { Stroke }
+import ./viewport
+
+pub table Tool | label: Str | hint: Str {
+  work         | "Work"     | "Brush tissue to make it work hard, and watch its vessels widen."
+  rest         | "Rest"     | "Brush working tissue to let it rest."
+  look         | "Look"     | "Drag to move about. Scroll or spread two fingers to zoom."
+}
+
+pub type Order = work(Stroke) | rest(Stroke)
+
+pub var tool = Tool.work
+
+// The pixel that the pointer is over.
+var hover: (F64, F64)? = none
+
+// The places that the pointer has been since it was pressed. It's empty unless a tool is in use.
+var trail: List<Vec2> = []
+var pointers = gestures.Pointers()
+var orders: List<Order> = []
+
+pub fn pick(chosen: Tool) { (@tool, @trail) = (chosen, []) }
+
+pub fn take_orders() -> List<Order> { replace(edit @orders, []) }
+
+pub fn hovered_place() -> Vec2? {
+  (x, y) = try @hover
+  viewport.place_at(x, y)
+}
+
+// The brush keeps its size on the screen, until it's no larger than a patch.
+pub fn brush_radius() -> F32 { max(viewport.micrometers(44), 24) }
+
+// A second finger, or any other button, moves the picture whichever tool is in hand.
+pub fn press(event: PointerEvent) {
+  @pointers.press(event)
+  (@hover, @trail) = ((event.x, event.y), [])
+  if event.button == 0 and @pointers.count() == 1 { stroke_to(viewport.place_at(event.x, event.y)) }
+}
+
+pub fn move(event: PointerEvent) {
+  @hover = (event.x, event.y)
+  motion = @pointers.move(event)
+  if @trail.is_empty() or @tool == :look {
+    if motion is some(step) { viewport.follow(step) }
+  } else {
+    stroke_to(viewport.place_at(event.x, event.y))
+  }
+}
+
+pub fn lift(event: PointerEvent) {
+  @pointers.lift(event)
+  @trail = []
+}
+
+pub fn cancel(event: PointerEvent) {
+  @pointers.cancel(event)
+  @trail = []
+}
+
+pub fn leave() { @hover = none }
+
+fn stroke_to(place: Vec2) {
+  stroke = Stroke { from: @trail.last() else place, to: place, radius: brush_radius() }
+  @trail.push(place)
+  match @tool {
+    :work => @orders.push(:work(stroke))
+    :rest => @orders.push(:rest(stroke))
+    :look => {}
+  }
+}
