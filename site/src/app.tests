@@ -1,8 +1,8 @@
 import shading { vec2 }
 import test_tabs { open_tab, wait }
 import ./helpers {
-  canvas, colors_near, is_airy, is_blue, is_muscle, is_orange, point_at, sweep, is_dark, is_pink,
-  is_scarlet, open_body, show,
+  canvas, colors_near, is_airy, is_blue, is_muscle, is_lime, is_ashen, is_orange, point_at, sweep,
+  is_dark, is_pink, is_scarlet, open_body, show,
 }
 
 with test_tabs
@@ -52,4 +52,21 @@ test "the brush shows its outline, stripes the tissue that it crosses, and Rest 
   sweep(tab, path)
   show(tab)
   expect not colors_near(tab, middle, 60).any(is_orange)
+}
+
+test "a clip on the main artery turns the tissue ashen and the starved vessels gold" {
+  set_time_limit(240s)
+  tab = open_body()
+  (artery, flesh) = (vec2(-950, 0), vec2(-250, -450))
+  tab.click("Pinch")
+  sweep(tab, [artery])
+  wait(16s)
+  show(tab)
+  expect colors_near(tab, artery, 12).any(is_lime)
+  expect colors_near(tab, flesh, 100).count(is_ashen) > 4
+  expect colors_near(tab, flesh, 100).any(is_orange)
+
+  sweep(tab, [artery])
+  show(tab)
+  expect not colors_near(tab, artery, 12).any(is_lime)
 }

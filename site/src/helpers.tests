@@ -32,12 +32,14 @@ pub fn pixel_of(tab: BrowserTab, place: Vec2) -> (F64, F64) {
 
 // Twenty colors from a disc round a place.
 pub fn colors_near(tab: BrowserTab, place: Vec2, radius: F32) -> List<TestColor> {
-  List.filled_by(20, k => {
-    (x, y) = pixel_of(tab, place + direction(F32(k) * 2.4) * (radius * (F32(k) / 20).sqrt()))
-    tab.color_at(canvas(), x, y)
-  })
+  List.filled_by(
+    20,
+    k => color_of(tab, place + direction(F32(k) * 2.4) * (radius * (F32(k) / 20).sqrt())),
+  )
 }
 
+pub fn is_lime(c: TestColor) -> Bool { c.g > 200 and c.r < 170 and c.b < 100 }
+pub fn is_ashen(c: TestColor) -> Bool { c.b > c.r and c.r > 110 and (c.g - c.r).abs() < 20 }
 pub fn is_dark(c: TestColor) -> Bool { c.r + c.g + c.b < 130 }
 pub fn is_scarlet(c: TestColor) -> Bool { c.r > 140 and c.g < 90 and c.r > c.b + 70 }
 pub fn is_blue(c: TestColor) -> Bool { c.b > c.r and c.b > c.g + 50 }
@@ -58,4 +60,9 @@ pub fn sweep(tab: BrowserTab, places: [Vec2]) {
   for place in places[1..] { point_at(tab, place) }
   tab.pointer_up()
   tab.hover(css(".hint"))
+}
+
+pub fn color_of(tab: BrowserTab, place: Vec2) -> TestColor {
+  (x, y) = pixel_of(tab, place)
+  tab.color_at(canvas(), x, y)
 }

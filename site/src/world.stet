@@ -1,6 +1,7 @@
 // The whole living body, with nothing about how it's drawn.
 import math { tau }
-import ./body/network { Network }
+import shading { Vec2 }
+import ./body/network { Network, Site }
 import ./life/caliber { Caliber }
 import ./life/exchange { Wall }
 import ./life/flow { Flow }
@@ -75,3 +76,30 @@ fn World.answer_hunger(edit self) {
 
 pub fn World.work(edit self, stroke: Stroke) { @tissue.work(stroke) }
 pub fn World.rest(edit self, stroke: Stroke) { @tissue.rest(stroke) }
+
+pub fn World.pinches(self) -> List<Site> {
+  var sites = List<Site>()
+  for vessel, state in @calibers {
+    if state.pinch is some(point) { sites.push(Site { vessel, point }) }
+  }
+
+  sites
+}
+
+// The pinch that a touch here would undo, or else the one that it would make.
+pub fn World.pinch_site(self, place: Vec2, reach: F32) -> Site? {
+  held = @pinches().first_where(site => (@network.place_of(site) - place).length() < reach)
+  if held is not none { return held }
+  Site { vessel, point } = try @network.site_near(place, reach)
+
+  // A pinch stays clear of the junctions, so that it's plain which vessel is shut.
+  inner = point.clamp(2, @network.vessels[vessel].course.piece_count() - 2)
+  Site { vessel, point: @calibers[vessel].pinch else inner }
+}
+
+pub fn World.toggle_pinch(edit self, place: Vec2, reach: F32) {
+  site = @pinch_site(place, reach) else return
+  edit state = @calibers[site.vessel]
+  state.pinch = if state.pinch is none { site.point } else { none }
+  @update_flow()
+}

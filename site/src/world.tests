@@ -79,3 +79,45 @@ test "working tissue fades and draws more blood, and blushes again after a rest"
   world.run(15)
   expect world.richness_near(here) > richness * 0.85
 }
+
+fn World.places_in(self, vessel: Size) -> List<(Size, Int)> {
+  @blood.lanes[vessel].cells.map(cell => (cell.id, cell.at))
+}
+
+test "no cell moves in a pinched capillary, and a touch nearby lets it go" {
+  var world = World(1)
+  busy = world.network.vessels_of([:capillary]).first_where(k => world.flow.rates[k] > 60.0)
+    else panic("some are busy")
+  place = world.network.vessels[busy].course.points[3]
+  before = world.places_in(busy)
+  world.toggle_pinch(place, 10)
+  world.run(1)
+  expect world.pinches().map(site => site.vessel) == [busy]
+  expect world.places_in(busy) == before
+
+  world.toggle_pinch(place + vec2(25, 0), 30)
+  world.run(1)
+  expect world.pinches().is_empty() and world.places_in(busy) != before
+  world.toggle_pinch(vec2(1400, 900), 30)
+  expect world.pinches().is_empty()
+}
+
+test "pinching the main artery starves the tissue, and blood rushes back when it's let go" {
+  set_time_limit(120s)
+  var world = World(1)
+  world.run(5)
+  output = world.flow.rates[network.heart]
+  world.toggle_pinch(vec2(-980, 0), 10)
+
+  // The stranded cells go on feeding the tissue for about half a minute.
+  world.run(45)
+  expect world.flow.rates[network.heart] == 0.0
+  expect world.richness_near(vec2(0, 400)) < 0.05
+
+  world.toggle_pinch(vec2(-980, 0), 10)
+  world.run(1)
+  expect world.flow.rates[network.heart] > output * 1.5
+  world.run(25)
+  expect world.richness_near(vec2(0, 400)) > 0.45
+  expect (world.flow.rates[network.heart] / output - 1.0).abs() < 0.15
+}

@@ -146,6 +146,26 @@ pub fn Network.vessels_of(self, kinds: [Kind]) -> List<Size> {
   List.filled_by(@vessels.size, k => Size(k)).filter(k => kinds.has(@vessels[k].kind))
 }
 
+// One of the points of one vessel's course.
+pub data Site { vessel: Size, point: Size }
+
+pub fn Network.place_of(self, site: Site) -> Vec2 {
+  @vessels[site.vessel].course.points[site.point]
+}
+
+// Where the wall that's nearest to a place is, if that's within reach. It's never the heart's.
+pub fn Network.site_near(self, place: Vec2, reach: F32) -> Site? {
+  var best: Site? = none, least = reach
+  for index, vessel in @vessels {
+    (point, distance) = vessel.course.nearest(place)
+    if index != heart and distance - vessel.radius < least {
+      (best, least) = (Site { vessel: index, point }, distance - vessel.radius)
+    }
+  }
+
+  best
+}
+
 // A trunk grows to suit its share of all the blood, as Murray's law says.
 fn Network.fit_radii_to_flows(edit self) {
   pressures = @solver.pressures(@vessels.map(vessel => vessel.conductance()))

@@ -3,8 +3,9 @@
 import ../body/network { Network, Vessel }
 import ./flow { Flow }
 
-// `width` multiplies the vessel's resting radius, and `call` is from 0.0 to 1.0.
-pub data Caliber { width: F64 = 1.0, call: F64 = 0.0 }
+// `width` multiplies the vessel's resting radius, and `call` is from 0.0 to 1.0. `pinch` is the
+// point of its course where it's been pinched shut.
+pub data Caliber { width: F64 = 1.0, call: F64 = 0.0, pinch: Size? = none }
 
 // A call fades to about a third over this many micrometers.
 const call_reach = 420.0
@@ -12,7 +13,9 @@ const call_reach = 420.0
 const seconds_to_relax = 2.5
 
 // What the vessel's conductance is multiplied by, by Poiseuille's law.
-pub fn Caliber.ease(self) -> F64 { @width.powi(4) }
+pub fn Caliber.ease(self) -> F64 {
+  if @pinch is none { @width.powi(4) } else { 0.0 }
+}
 
 // The share by which a vessel can widen. Only those that supply the tissue do, and the small ones
 // the most.

@@ -107,7 +107,8 @@ fn color_at(squares: Grid<Square>, place: Vec2, time: F32, blur: F32) -> Rgba {
   grain = noise(place * 0.55) * 0.09 * closeness + own.quirk * 0.06
   rim = smoothstep(1, 0.3, near.presence) * 0.6
   shade = saturate((membrane + nucleus + grain) * (0.4 + 0.6 * closeness) + rim)
-  with_ember(skin.mix(skin * skin * 0.5, shade), own, spot.length(), time).with_alpha(saturate((near.presence - 0.3) * 24 / blur))
+  with_ember(skin.mix(skin * skin * 0.5, shade), own, spot.length(), time)
+    .with_alpha(saturate((near.presence - 0.3) * 24 / blur))
 }
 
 pub fn Flesh.draw(self, edit pass: RenderPass, seconds: F64, blur: F32) {

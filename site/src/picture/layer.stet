@@ -21,7 +21,9 @@ pub fn Layer.new(body: Network, kinds: [Kind]) -> Layer {
 }
 
 pub fn Layer.update(edit self, world: World, ease: F32) {
-  looks = gpu.Buffer.of(@members.map(k => Look.of(world.calibers[k], world.blood.lanes[k])))
+  looks = gpu.Buffer.of(
+    @members.map(k => Look.of(world.network.vessels[k], world.calibers[k], world.blood.lanes[k]))
+  )
   @pieces.each((_, edit piece) => piece.follow(looks.items()[piece.look], ease))
   @beads = gpu.Buffer.of(@thread_beads(world))
 }

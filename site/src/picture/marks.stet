@@ -3,7 +3,9 @@ import gpu
 import graphics { RenderPass }
 import shading { Quad, Rgb, Rgba, Vec2, saturate, srgb }
 import ../body/course { distance_to_line }
+import ../body/network { Network, Site }
 
+const clip_color = srgb(0x8ef03c)
 const outline = srgb(0x20142c)
 
 // It covers the places whose distance from the line is within `half_width` of `radius`.
@@ -11,6 +13,22 @@ pub data Mark { from: Vec2, to: Vec2, radius: F32, half_width: F32, color: Rgb }
 
 pub fn ring(center: Vec2, radius: F32, half_width: F32, color: Rgb) -> Mark {
   Mark { from: center, to: center, radius, half_width, color }
+}
+
+pub fn bar(from: Vec2, to: Vec2, half_width: F32, color: Rgb) -> Mark {
+  Mark { from, to, radius: 0, half_width, color }
+}
+
+// A surgeon's clip across a pinched vessel. It's never too small to find again.
+pub fn clip(body: Network, site: Site, blur: F32) -> List<Mark> {
+  (vessel, center) = (body.vessels[site.vessel], body.place_of(site))
+  across = vessel.course.heading(site.point).perpendicular()
+  thickness = max(1 + vessel.radius * 0.2, blur * 2.2)
+  reach = vessel.radius * 1.2 + thickness
+  [
+    ring(center + across * (reach + thickness * 2), thickness * 1.7, thickness * 0.6, clip_color),
+    bar(center - across * reach, center + across * reach, thickness, clip_color),
+  ]
 }
 
 // A dark outline makes it show on pale tissue too.

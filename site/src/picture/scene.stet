@@ -57,6 +57,7 @@ pub fn Scene.draw(
     @lace.draw_blood(edit pass, blur)
     @trunks.draw_blood(edit pass, blur)
     organs.draw_heart(edit pass, F32(world.squeeze()), blur)
-    marks.draw(edit pass, overlay, blur)
+    clips = world.pinches().flat_map(site => marks.clip(world.network, site, blur))
+    marks.draw(edit pass, clips + overlay, blur)
   })
 }

@@ -22,10 +22,11 @@ table wall_color(kind: Kind) -> u32 {
   :bypass           => 0x06b0a0
 }
 
-// What has changed about a vessel since its pieces were made. `oxygen` is its cells' mean.
-pub data Look { width: F32, call: F32, crowding: F32, oxygen: F32 }
+// What has changed about a vessel since its pieces were made. `oxygen` is its cells' mean, and
+// `grip` is 1.0 if it's pinched at `pinch_at`.
+pub data Look { width: F32, call: F32, crowding: F32, oxygen: F32, grip: F32, pinch_at: Vec2 }
 
-pub fn Look.of(caliber: Caliber, file: Lane) -> Look {
+pub fn Look.of(vessel: Vessel, caliber: Caliber, file: Lane) -> Look {
   var units = 0
   for cell in file.cells { units += cell.oxygen }
   Look {
@@ -33,11 +34,18 @@ pub fn Look.of(caliber: Caliber, file: Lane) -> Look {
     call: F32(caliber.call),
     crowding: F32(crowding(file)),
     oxygen: F32(units) / F32(max(file.cells.size, 1)),
+    grip: if caliber.pinch is none { 0 } else { 1 },
+    pinch_at: vessel.course.points[caliber.pinch else 0],
   }
 }
 
 // One end of a piece.
 pub data Joint { at: Vec2, heading: Vec2, resting_radius: F32, radius: F32 = 0 }
+
+fn Joint.follow(edit self, look: Look) {
+  squeeze = look.grip * smoothstep(8 + @resting_radius * 2, 0, (@at - look.pinch_at).length())
+  @radius = @resting_radius * look.width * (1 - squeeze * 0.8)
+}
 
 // `look` is the index of the vessel's Look.
 pub data Piece { from: Joint, to: Joint, look: u32, wall: Rgb, blood: Rgb = black, call: F32 = 0 }
@@ -70,8 +78,8 @@ fn flare(network: Network, vessel: Vessel, junction: Size) -> F32 {
 
 // The color moves only `ease` of the way, or it would flicker as each cell came and went.
 pub fn Piece.follow(edit self, look: Look, ease: F32) {
-  @from.radius = @from.resting_radius * look.width
-  @to.radius = @to.resting_radius * look.width
+  @from.follow(look)
+  @to.follow(look)
   @call = mix(@call, look.call, ease)
   @blood = @blood.mix(blood_color(look, @from.resting_radius), ease)
 }

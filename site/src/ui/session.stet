@@ -60,6 +60,7 @@ fn obey(edit body: World, order: Order) {
   match order {
     :work(stroke) => body.work(stroke)
     :rest(stroke) => body.rest(stroke)
+    :pinch(place) => body.toggle_pinch(place, tools.reach())
   }
 }
 
@@ -67,5 +68,5 @@ fn draw(edit scene: Scene, body: World, canvas: HTMLCanvasElement, seconds: F64)
   graphics.resize_to_display(canvas)
   viewport.resize(F64(canvas.client_width), F64(canvas.client_height))
   scene.update(body, F32(seconds))
-  scene.draw(body, canvas, viewport.camera(), cursor.preview())
+  scene.draw(body, canvas, viewport.camera(), cursor.preview(body))
 }

@@ -35,6 +35,7 @@ view ToolIcon(tool: Tool) {
   match tool {
     :work => <Icon name={icons.flame}/>
     :rest => <Icon name={icons.moon}/>
+    :pinch => <Icon name={icons.chevrons_right_left}/>
     :look => <Icon name={icons.microscope}/>
   }
 }

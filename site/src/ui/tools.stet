@@ -8,10 +8,11 @@ import ./viewport
 pub table Tool | label: Str | hint: Str {
   work         | "Work"     | "Brush tissue to make it work hard, and watch its vessels widen."
   rest         | "Rest"     | "Brush working tissue to let it rest."
+  pinch        | "Pinch"    | "Click a vessel to pinch it shut, and again to let go. Try a branch of the artery."
   look         | "Look"     | "Drag to move about. Scroll or spread two fingers to zoom."
 }
 
-pub type Order = work(Stroke) | rest(Stroke)
+pub type Order = work(Stroke) | rest(Stroke) | pinch(Vec2)
 
 pub var tool = Tool.work
 
@@ -35,6 +36,9 @@ pub fn hovered_place() -> Vec2? {
 // The brush keeps its size on the screen, until it's no larger than a patch.
 pub fn brush_radius() -> F32 { max(viewport.micrometers(44), 24) }
 
+// How near a touch has to come to a vessel.
+pub fn reach() -> F32 { viewport.micrometers(14) }
+
 // A second finger, or any other button, moves the picture whichever tool is in hand.
 pub fn press(event: PointerEvent) {
   @pointers.press(event)
@@ -45,7 +49,7 @@ pub fn press(event: PointerEvent) {
 pub fn move(event: PointerEvent) {
   @hover = (event.x, event.y)
   motion = @pointers.move(event)
-  if @trail.is_empty() or @tool == :look {
+  if @trail.is_empty() or @tool is :pinch | :look {
     if motion is some(step) { viewport.follow(step) }
   } else {
     stroke_to(viewport.place_at(event.x, event.y))
@@ -53,7 +57,8 @@ pub fn move(event: PointerEvent) {
 }
 
 pub fn lift(event: PointerEvent) {
-  @pointers.lift(event)
+  is_tap = @pointers.lift(event)
+  if is_tap and @tool == :pinch and @trail.first() is some(place) { @orders.push(:pinch(place)) }
   @trail = []
 }
 
@@ -70,6 +75,6 @@ fn stroke_to(place: Vec2) {
   match @tool {
     :work => @orders.push(:work(stroke))
     :rest => @orders.push(:rest(stroke))
-    :look => {}
+    :pinch | :look => {}
   }
 }
