@@ -1,5 +1,6 @@
 // The page.
 import extra/gestures
+import widgets/toasts { ToastList }
 import widgets/tooltips { Tooltips }
 import ./ui/session
 import ./ui/toolbar { Toolbar }
@@ -28,5 +29,6 @@ view Page() {
     </div>
     <Toolbar/>
     <Tooltips/>
+    <ToastList/>
   </main>
 }

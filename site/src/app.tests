@@ -1,8 +1,8 @@
 import shading { vec2 }
 import test_tabs { open_tab, wait }
 import ./helpers {
-  canvas, colors_near, is_airy, is_blue, is_muscle, is_lime, is_ashen, is_orange, point_at, sweep,
-  is_dark, is_pink, is_scarlet, open_body, show,
+  canvas, colors_near, is_airy, is_blue, is_muscle, is_teal, is_lime, is_ashen, is_orange, point_at,
+  sweep, is_dark, is_pink, is_scarlet, open_body, show,
 }
 
 with test_tabs
@@ -69,4 +69,20 @@ test "a clip on the main artery turns the tissue ashen and the starved vessels g
   sweep(tab, [artery])
   show(tab)
   expect not colors_near(tab, artery, 12).any(is_lime)
+}
+
+test "a bypass is drawn where the hand went and fills with blood, and a bad one is explained" {
+  set_time_limit(240s)
+  tab = open_body()
+  tab.click("Bypass")
+  sweep(tab, [vec2(0, 0), vec2(1400, 900)])
+  wait(100ms)
+  expect tab.is_visible("A bypass has to start and end on a vessel.")
+
+  // It goes out over the dark, where nothing else could give these colors.
+  sweep(tab, [vec2(1030, -150), vec2(1300, -500), vec2(1300, -700), vec2(1000, -590)])
+  wait(5s)
+  show(tab)
+  expect colors_near(tab, vec2(1300, -600), 30).any(is_teal)
+  expect colors_near(tab, vec2(1300, -600), 30).any(is_scarlet)
 }

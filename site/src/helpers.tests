@@ -66,3 +66,5 @@ pub fn color_of(tab: BrowserTab, place: Vec2) -> TestColor {
   (x, y) = pixel_of(tab, place)
   tab.color_at(canvas(), x, y)
 }
+
+pub fn is_teal(c: TestColor) -> Bool { c.g > c.r + 40 and c.g > c.b > c.r }

@@ -1,6 +1,7 @@
 // The whole living body, with nothing about how it's drawn.
 import math { tau }
 import shading { Vec2 }
+import ./body/bypass
 import ./body/network { Network, Site }
 import ./life/caliber { Caliber }
 import ./life/exchange { Wall }
@@ -101,5 +102,16 @@ pub fn World.toggle_pinch(edit self, place: Vec2, reach: F32) {
   site = @pinch_site(place, reach) else return
   edit state = @calibers[site.vessel]
   state.pinch = if state.pinch is none { site.point } else { none }
+  @update_flow()
+}
+
+// Fails with a bypass.Refusal if the trail won't do.
+pub fn World.add_bypass(edit self, trail: [Vec2]) {
+  graft = bypass.along(@network, trail)
+  file = traffic.empty_lane(graft)
+  @network.add(graft)
+  @blood.add_lane(file.length, file.spacing)
+  @calibers.push(Caliber {})
+  @walls.push(Wall(graft, @tissue))
   @update_flow()
 }

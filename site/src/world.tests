@@ -121,3 +121,23 @@ test "pinching the main artery starves the tissue, and blood rushes back when it
   expect world.richness_near(vec2(0, 400)) > 0.45
   expect (world.flow.rates[network.heart] / output - 1.0).abs() < 0.15
 }
+
+test "a bypass round a pinch keeps the tissue beyond it alive" {
+  set_time_limit(120s)
+  var pinched = World(1)
+  pinched.toggle_pinch(vec2(-450, 20), 10)
+  var mended = copy pinched
+  mended.add_bypass([vec2(-520, 10), vec2(-450, -70), vec2(-370, 25)])
+  pinched.run(40)
+  mended.run(40)
+  expect pinched.richness_near(vec2(550, -300)) < 0.1
+  expect mended.richness_near(vec2(550, -300)) > 0.4
+}
+
+test "a bypass from an artery to a vein sends blood back with its oxygen unspent" {
+  var world = World(1)
+  world.add_bypass([vec2(-650, -130), vec2(-800, -450)])
+  world.run(10)
+  expect world.mean_oxygen(:bypass) > 3.5
+  expect world.flow.rates[world.flow.rates.size - 1] > world.flow.rates[network.heart] / 15.0
+}

@@ -141,6 +141,10 @@ pub fn Network.of(take vessels: List<Vessel>, junction_count: Size) -> Network {
   Network { vessels, junctions, solver }
 }
 
+pub fn Network.add(edit self, vessel: Vessel) {
+  self = Network.of(@vessels + [vessel], @junctions.size)
+}
+
 // The indexes of the vessels of these kinds.
 pub fn Network.vessels_of(self, kinds: [Kind]) -> List<Size> {
   List.filled_by(@vessels.size, k => Size(k)).filter(k => kinds.has(@vessels[k].kind))

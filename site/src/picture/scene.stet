@@ -17,6 +17,8 @@ pub type Scene {
   sacs: gpu.Buffer<Sac>,
   lace: Layer,
   trunks: Layer,
+  bypasses: Layer,
+  vessel_count: Size,
   is_new: Bool = true,
 }
 
@@ -26,15 +28,22 @@ pub fn Scene.new(world: World) -> Scene {
     sacs: gpu.Buffer.of(organs.air_sacs()),
     lace: Layer(world.network, [:capillary, :lung]),
     trunks: Layer(world.network, [:artery, :vein, :heart]),
+    bypasses: Layer(world.network, [:bypass]),
+    vessel_count: world.network.vessels.size,
   }
 }
 
 pub fn Scene.update(edit self, world: World, seconds: F32) {
+  if replace(edit @vessel_count, world.network.vessels.size) != world.network.vessels.size {
+    @bypasses = Layer(world.network, [:bypass])
+  }
+
   // Colors move this share of the way to their latest values.
   ease = if replace(edit @is_new, false) { 1 } else { 1 - (seconds * -3).exp() }
   @flesh.update(world, ease)
   @lace.update(world, ease)
   @trunks.update(world, ease)
+  @bypasses.update(world, ease)
 }
 
 pub fn Scene.draw(
@@ -56,6 +65,8 @@ pub fn Scene.draw(
     @trunks.draw_walls(edit pass, blur)
     @lace.draw_blood(edit pass, blur)
     @trunks.draw_blood(edit pass, blur)
+    @bypasses.draw_walls(edit pass, blur)
+    @bypasses.draw_blood(edit pass, blur)
     organs.draw_heart(edit pass, F32(world.squeeze()), blur)
     clips = world.pinches().flat_map(site => marks.clip(world.network, site, blur))
     marks.draw(edit pass, clips + overlay, blur)

@@ -1,7 +1,7 @@
 // Draws the vessels, as chains of short pieces with round ends.
 import gpu
 import graphics { RenderPass }
-import shading { Quad, Rgb, Vec2, black, exp, ln, mix, saturate, smoothstep, srgb }
+import shading { Quad, Rgb, Vec2, exp, ln, mix, saturate, smoothstep, srgb }
 import ../body/anatomy { Kind }
 import ../body/network { Network, Vessel, capillary_radius }
 import ../life/caliber { Caliber }
@@ -48,11 +48,26 @@ fn Joint.follow(edit self, look: Look) {
 }
 
 // `look` is the index of the vessel's Look.
-pub data Piece { from: Joint, to: Joint, look: u32, wall: Rgb, blood: Rgb = black, call: F32 = 0 }
+pub data Piece {
+  from: Joint,
+  to: Joint,
+  look: u32,
+  wall: Rgb,
+  wall_width: F32,
+  blood: Rgb = plasma,
+  call: F32 = 0,
+}
 
 pub fn pieces(network: Network, vessel: Vessel, look: u32) -> List<Piece> {
   (ends, wall) = (joints(network, vessel), srgb(wall_color(vessel.kind)))
-  List.filled_by(ends.size - 1, k => Piece { from: ends[k], to: ends[k + 1], look, wall })
+  wall_width = if vessel.kind == :bypass { 3.5 } else { 0.2 + vessel.radius * 0.14 }
+  List.filled_by(ends.size - 1, k => Piece {
+    from: ends[k],
+    to: ends[k + 1],
+    look,
+    wall,
+    wall_width,
+  })
 }
 
 // A vessel flares where it meets a wider one.
@@ -106,8 +121,6 @@ fn Piece.quad(self, margin: F32) -> Quad {
   Quad.stroke(@from.at, @to.at, max(@from.radius, @to.radius) + margin)
 }
 
-fn Piece.wall_width(self) -> F32 { 0.2 + @from.resting_radius * 0.14 }
-
 const halo_width: F32 = 5
 
 // A vessel has a golden edge while it hears a call for blood.
@@ -116,12 +129,12 @@ pub fn draw_calls(edit pass: RenderPass, pieces: gpu.Buffer<Piece>) {
     pieces,
     :alpha,
     piece => if piece.call > 0.3 {
-      piece.quad(piece.wall_width() + halo_width)
+      piece.quad(piece.wall_width + halo_width)
     } else {
       Quad.square(Vec2.zero(), 0)
     },
     (pixel, piece) => {
-      outside = piece.distance(pixel.position_2d()) - piece.wall_width()
+      outside = piece.distance(pixel.position_2d()) - piece.wall_width
       call_color.with_alpha(
         smoothstep(halo_width, 0, outside) * smoothstep(0.3, 1, piece.call) * 0.6
       )
@@ -134,9 +147,9 @@ pub fn draw_walls(edit pass: RenderPass, pieces: gpu.Buffer<Piece>, blur: F32) {
   pass.draw_quads(
     pieces,
     :alpha,
-    piece => piece.quad(piece.wall_width() + blur),
+    piece => piece.quad(piece.wall_width + blur),
     (pixel, piece) => {
-      outside = piece.distance(pixel.position_2d()) - piece.wall_width()
+      outside = piece.distance(pixel.position_2d()) - piece.wall_width
       piece.wall.with_alpha(saturate(0.5 - outside / blur))
     },
   )

@@ -2,6 +2,7 @@
 import browser
 import gpu
 import graphics
+import widgets/toasts
 import ../picture/scene { Scene }
 import ../world { World, tick_seconds }
 import ./cursor
@@ -61,6 +62,7 @@ fn obey(edit body: World, order: Order) {
     :work(stroke) => body.work(stroke)
     :rest(stroke) => body.rest(stroke)
     :pinch(place) => body.toggle_pinch(place, tools.reach())
+    :bypass(trail) => body.add_bypass(trail) catch refusal { toasts.show(refusal.message) }
   }
 }
 

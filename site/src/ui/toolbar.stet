@@ -36,6 +36,7 @@ view ToolIcon(tool: Tool) {
     :work => <Icon name={icons.flame}/>
     :rest => <Icon name={icons.moon}/>
     :pinch => <Icon name={icons.chevrons_right_left}/>
+    :bypass => <Icon name={icons.spline}/>
     :look => <Icon name={icons.microscope}/>
   }
 }

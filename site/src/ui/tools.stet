@@ -9,10 +9,11 @@ pub table Tool | label: Str | hint: Str {
   work         | "Work"     | "Brush tissue to make it work hard, and watch its vessels widen."
   rest         | "Rest"     | "Brush working tissue to let it rest."
   pinch        | "Pinch"    | "Click a vessel to pinch it shut, and again to let go. Try a branch of the artery."
+  bypass       | "Bypass"   | "Draw from one vessel to another. Go round a pinch, or join an artery to a vein."
   look         | "Look"     | "Drag to move about. Scroll or spread two fingers to zoom."
 }
 
-pub type Order = work(Stroke) | rest(Stroke) | pinch(Vec2)
+pub type Order = work(Stroke) | rest(Stroke) | pinch(Vec2) | bypass(List<Vec2>)
 
 pub var tool = Tool.work
 
@@ -20,7 +21,7 @@ pub var tool = Tool.work
 var hover: (F64, F64)? = none
 
 // The places that the pointer has been since it was pressed. It's empty unless a tool is in use.
-var trail: List<Vec2> = []
+pub var trail: List<Vec2> = []
 var pointers = gestures.Pointers()
 var orders: List<Order> = []
 
@@ -59,6 +60,7 @@ pub fn move(event: PointerEvent) {
 pub fn lift(event: PointerEvent) {
   is_tap = @pointers.lift(event)
   if is_tap and @tool == :pinch and @trail.first() is some(place) { @orders.push(:pinch(place)) }
+  if @tool == :bypass and not @trail.is_empty() { @orders.push(:bypass(@trail)) }
   @trail = []
 }
 
@@ -75,6 +77,6 @@ fn stroke_to(place: Vec2) {
   match @tool {
     :work => @orders.push(:work(stroke))
     :rest => @orders.push(:rest(stroke))
-    :pinch | :look => {}
+    :pinch | :bypass | :look => {}
   }
 }

@@ -1,0 +1,49 @@
+// Turns a line that a student has drawn into a new vessel between two junctions.
+import shading { Vec2 }
+import ./course { Course }
+import ./network { Network, Vessel, capillary_radius }
+
+pub const radius = capillary_radius * 2.2
+
+// A bypass starts empty and fills with cells from the rest of the body, so there's a limit to how
+// much of them the body can supply.
+const most_bypasses = 24
+const longest: F32 = 5000
+
+pub table Refusal | message: Str {
+  loose_end       | "A bypass has to start and end on a vessel."
+  too_short       | "Drag from one vessel to another that's farther away."
+  too_long        | "That's too long for a bypass."
+  too_many        | "There's no room for another bypass. Start over to clear them."
+}
+
+// The junction where a bypass would be sewn on, if it ended here.
+pub fn junction_near(body: Network, place: Vec2) -> Size? {
+  site = try body.site_near(place, 60)
+  vessel = body.vessels[site.vessel]
+  if site.point * 2 < vessel.course.piece_count() { vessel.inlet } else { vessel.outlet }
+}
+
+pub fn along(body: Network, trail: [Vec2]) -> Vessel {
+  if body.vessels_of([:bypass]).size >= most_bypasses { fail Refusal.too_many }
+  if trail.size < 2 { fail Refusal.too_short }
+  drawn = Course.through(trail)
+  inlet = junction_near(body, drawn.start()) else fail Refusal.loose_end
+  outlet = junction_near(body, drawn.finish()) else fail Refusal.loose_end
+  if inlet == outlet or drawn.length < 30 { fail Refusal.too_short }
+  if drawn.length > longest { fail Refusal.too_long }
+
+  line = smoothed(drawn, body.junctions[inlet].at, body.junctions[outlet].at)
+  Vessel { kind: :bypass, course: line, inlet, outlet, radius }
+}
+
+// Takes out the shake of the hand, and stretches the line to meet the two junctions.
+fn smoothed(drawn: Course, from: Vec2, to: Vec2) -> Course {
+  stations = drawn.stations()
+  middle = stations[1..stations.size - 1].map(k => {
+    share = F32(k) / F32(drawn.piece_count())
+    drawn.points[k] + (from - drawn.start()).mix(to - drawn.finish(), share)
+  })
+
+  Course.rounded([from] + middle + [to])
+}
