@@ -2,6 +2,7 @@
 import extra/gestures
 import widgets/toasts { ToastList }
 import widgets/tooltips { Tooltips }
+import ./ui/panel { Panel }
 import ./ui/session
 import ./ui/toolbar { Toolbar }
 import ./ui/tools
@@ -28,6 +29,7 @@ view Page() {
       if session.has_gpu == false { <p class="alert danger">"This page needs WebGPU."</p> }
     </div>
     <Toolbar/>
+    <Panel/>
     <Tooltips/>
     <ToastList/>
   </main>

@@ -1,8 +1,8 @@
 import shading { vec2 }
-import test_tabs { open_tab, wait }
+import test_tabs { css, open_tab, wait }
 import ./helpers {
-  canvas, colors_near, is_airy, is_blue, is_muscle, is_teal, is_lime, is_ashen, is_orange, point_at,
-  sweep, is_dark, is_pink, is_scarlet, open_body, show,
+  canvas, colors_near, is_airy, is_blue, is_muscle, numbers, is_teal, is_lime, is_ashen, is_orange,
+  point_at, sweep, is_dark, is_pink, is_scarlet, open_body, show,
 }
 
 with test_tabs
@@ -85,4 +85,24 @@ test "a bypass is drawn where the hand went and fills with blood, and a bad one 
   show(tab)
   expect colors_near(tab, vec2(1300, -600), 30).any(is_teal)
   expect colors_near(tab, vec2(1300, -600), 30).any(is_scarlet)
+}
+
+test "the panel's figures move on, and always add up" {
+  set_time_limit(120s)
+  tab = open_body()
+  var used = -1
+  for _ in 0..4 {
+    counts = numbers(tab, ".census li small")
+    [carried, stored, now_used, loaded] = numbers(tab, ".ledger dd") else panic("there are four")
+    expect numbers(tab, ".census h2 b") == [24_000] and counts.sum() == 24_000
+    expect counts[1] + 2 * counts[2] + 3 * counts[3] + 4 * counts[4] == carried
+    expect loaded == carried + stored + now_used
+    expect used < now_used < stored
+    used = now_used
+    wait(500ms)
+  }
+
+  expect tab.texts(css(".ledger dt"))
+    == ["Carried by cells", "+ Stored in tissue", "+ Used", "= Loaded"]
+  expect tab.texts(css(".tissue h2 b")) == ["0% hungry"]
 }

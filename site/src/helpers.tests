@@ -68,3 +68,8 @@ pub fn color_of(tab: BrowserTab, place: Vec2) -> TestColor {
 }
 
 pub fn is_teal(c: TestColor) -> Bool { c.g > c.r + 40 and c.g > c.b > c.r }
+
+// The numbers that these elements show.
+pub fn numbers(tab: BrowserTab, selector: Str) -> List<Int> {
+  tab.texts(css(selector)).map(text => text.replace(",", "").to_int() else panic("not a number"))
+}

@@ -3,6 +3,7 @@ import browser
 import gpu
 import graphics
 import widgets/toasts
+import ../life/tally { Tally }
 import ../picture/scene { Scene }
 import ../world { World, tick_seconds }
 import ./cursor
@@ -12,6 +13,10 @@ import ./viewport
 // A slow machine gets slow motion, and not ever longer frames.
 const most_ticks_per_frame = 4.25
 
+// Figures that changed on every frame couldn't be read.
+const milliseconds_per_tally = 250.0
+
+pub var figures: Tally? = none
 pub var has_gpu: Bool? = none
 var screen: HTMLCanvasElement? = none
 
@@ -39,6 +44,7 @@ task play {
   loop {
     now = await Window.next_frame()
     seconds = (now - last_frame) / 1000.0
+    is_tally_due = now % milliseconds_per_tally < now - last_frame
     last_frame = now
     if @has_gpu != true {
       scene = none
@@ -52,6 +58,7 @@ task play {
       unspent -= tick_seconds
     }
 
+    if is_tally_due or @figures is none { @figures = Tally.of(body.blood) }
     if scene is none { scene = Scene(body) }
     if edit scene is some(ready) { draw(edit ready, body, canvas, seconds) }
   }

@@ -1,0 +1,55 @@
+// The panel beside the picture, with its key and its figures.
+import ../life/tally { Tally }
+import ./session
+
+pub view Panel() {
+  <aside>
+    <h1>"Red Cells in Single File"</h1>
+    if session.figures is some(tally) {
+      <Census counts={tally.cells_holding}/>
+      <TissueKey hungry_percent={tally.hungry_percent}/>
+      <Ledger tally={tally}/>
+    }
+  </aside>
+}
+
+view Census(counts: [Int]) {
+  <section class="census">
+    <h2>"Red cells" <b>{counts.sum().with_commas()}</b></h2>
+    <ol>
+      for units, count in counts key units {
+        <li aria-label="{count.with_commas()} hold {units.with_noun("unit", "units")}">
+          <small>{count.with_commas()}</small>
+          <div
+            class="bar holds-{units}"
+            style.height="{2 + count * 70 / max(counts.sum(), 1)}px"
+          ></div>
+          <span>"{units}"</span>
+        </li>
+      }
+    </ol>
+    <small class="muted">"by the units of oxygen that they hold"</small>
+  </section>
+}
+
+view TissueKey(hungry_percent: Int) {
+  <section class="tissue">
+    <h2>"Tissue" <b>"{hungry_percent}% hungry"</b></h2>
+    <div class="scale"><span>"starved"</span><span>"well fed"</span></div>
+    <small class="muted">
+      "Working tissue has embers, and widening vessels have a golden edge."
+    </small>
+  </section>
+}
+
+view Ledger(tally: Tally) {
+  <section class="ledger">
+    <h2>"Units of oxygen"</h2>
+    <dl>
+      <div><dt>"Carried by cells"</dt><dd>{tally.carried.with_commas()}</dd></div>
+      <div><dt>"+ Stored in tissue"</dt><dd>{tally.stored.with_commas()}</dd></div>
+      <div><dt>"+ Used"</dt><dd>{tally.used.with_commas()}</dd></div>
+      <div class="total"><dt>"= Loaded"</dt><dd>{tally.loaded.with_commas()}</dd></div>
+    </dl>
+  </section>
+}
