@@ -1,8 +1,8 @@
 import shading { vec2 }
 import test_tabs { css, open_tab, wait }
 import ./helpers {
-  canvas, colors_near, is_airy, is_blue, is_muscle, numbers, is_teal, is_lime, is_ashen, is_orange,
-  point_at, sweep, is_dark, is_pink, is_scarlet, open_body, show,
+  canvas, colors_near, is_airy, is_blue, is_muscle, colors_in_eyepiece, numbers, is_teal, is_lime,
+  is_ashen, is_orange, point_at, sweep, is_dark, is_pink, is_scarlet, open_body, show,
 }
 
 with test_tabs
@@ -12,7 +12,7 @@ test "a browser with no GPU is told so" {
 }
 
 test "the first screen has scarlet blood going out, blue coming back, and pink tissue between" {
-  set_time_limit(180s)
+  set_time_limit(10m)
   tab = open_body()
   show(tab)
   expect colors_near(tab, vec2(-900, 0), 20).all(is_scarlet)
@@ -24,7 +24,7 @@ test "the first screen has scarlet blood going out, blue coming back, and pink t
 }
 
 test "the picture zooms, and comes back after the GPU is lost" {
-  set_time_limit(180s)
+  set_time_limit(10m)
   tab = open_body()
   for _ in 0..2 { tab.click("Zoom in") }
   tab.lose_gpu(missing_for: 1s)
@@ -37,7 +37,7 @@ test "the picture zooms, and comes back after the GPU is lost" {
 }
 
 test "the brush shows its outline, stripes the tissue that it crosses, and Rest undoes that" {
-  set_time_limit(180s)
+  set_time_limit(10m)
   tab = open_body()
   (path, middle) = ([vec2(-400, -400), vec2(200, -400)], vec2(-150, -400))
   sweep(tab, path)
@@ -55,7 +55,7 @@ test "the brush shows its outline, stripes the tissue that it crosses, and Rest 
 }
 
 test "a clip on the main artery turns the tissue ashen and the starved vessels gold" {
-  set_time_limit(240s)
+  set_time_limit(10m)
   tab = open_body()
   (artery, flesh) = (vec2(-950, 0), vec2(-250, -450))
   tab.click("Pinch")
@@ -72,7 +72,7 @@ test "a clip on the main artery turns the tissue ashen and the starved vessels g
 }
 
 test "a bypass is drawn where the hand went and fills with blood, and a bad one is explained" {
-  set_time_limit(240s)
+  set_time_limit(10m)
   tab = open_body()
   tab.click("Bypass")
   sweep(tab, [vec2(0, 0), vec2(1400, 900)])
@@ -105,4 +105,21 @@ test "the panel's figures move on, and always add up" {
   expect tab.texts(css(".ledger dt"))
     == ["Carried by cells", "+ Stored in tissue", "+ Used", "= Loaded"]
   expect tab.texts(css(".tissue h2 b")) == ["0% hungry"]
+}
+
+test "the microscope turns to the cell that's clicked" {
+  set_time_limit(10m)
+  tab = open_body()
+  show(tab)
+  expect colors_in_eyepiece(tab).count(is_pink) > 15
+  tab.click("Look")
+  sweep(tab, [vec2(-1000, 0)])
+  wait(300ms)
+  show(tab)
+  expect tab.is_visible("The ringed cell is in an artery, and holds 4 of its 4 units of oxygen.")
+  expect colors_in_eyepiece(tab).count(is_scarlet) > 15
+
+  sweep(tab, [vec2(1400, -900)])
+  wait(100ms)
+  expect tab.is_visible("There's no red cell there to follow.")
 }

@@ -73,3 +73,12 @@ pub fn is_teal(c: TestColor) -> Bool { c.g > c.r + 40 and c.g > c.b > c.r }
 pub fn numbers(tab: BrowserTab, selector: Str) -> List<Int> {
   tab.texts(css(selector)).map(text => text.replace(",", "").to_int() else panic("not a number"))
 }
+
+// Colors from all over the middle of the microscope's view.
+pub fn colors_in_eyepiece(tab: BrowserTab) -> List<TestColor> {
+  size = tab.bounding_box(css(".eyepiece")).width
+  List.filled_by(60, k => {
+    spot = direction(F32(k) * 2.4) * (0.4 * (F32(k) / 60).sqrt()) + 0.5
+    tab.color_at(css(".eyepiece"), F64(spot.x) * size, F64(spot.y) * size)
+  })
+}

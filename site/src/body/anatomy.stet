@@ -6,7 +6,7 @@ import random { Rng }
 import shading { Vec2, direction, mix, noise, sin, vec2 }
 import ./course { Course }
 
-pub type Kind = heart | artery | capillary | vein | lung | bypass
+pub type Kind = heart | artery | capillary | vein | lung | lung_vein | bypass
 
 // The whole body fits in a rectangle of this size, whose middle is at (0, 0).
 pub const extent = vec2(3000, 2030)
@@ -136,7 +136,7 @@ pub fn in_lung(side: F32, along: F32, across: F32) -> Vec2 {
 }
 
 // The vessel that takes fresh blood from a lung to the heart.
-pub fn lung_stalk(side: F32) -> Course {
+pub fn lung_vein(side: F32) -> Course {
   Course.curved(in_lung(side, 1, 0), vec2(-1262, 60 * side), vec2(-1265, 10 * side), heart_inlet)
 }
 

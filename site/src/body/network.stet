@@ -66,7 +66,7 @@ fn lung(edit rng: Rng, side: F32) -> List<Strand> {
     Strand { kind: :lung, course: line }
   })
 
-  strands + [Strand { kind: :artery, course: anatomy.lung_stalk(side) }]
+  strands + [Strand { kind: :lung_vein, course: anatomy.lung_vein(side) }]
 }
 
 // Strands that meet have exactly the same point, so a junction is known by its place.

@@ -23,7 +23,7 @@ fn reserve(vessel: Vessel) -> F64 {
   match vessel.kind {
     :capillary => 0.36
     :artery => min(4.0 / F64(vessel.radius), 0.5)
-    :heart | :vein | :lung | :bypass => 0.0
+    :heart | :vein | :lung | :lung_vein | :bypass => 0.0
   }
 }
 

@@ -3,7 +3,7 @@ import gpu
 import graphics { RenderPass }
 import shading { Quad, Rgb, Rgba, Vec2, mix, saturate, smoothstep, srgb, vec2 }
 import ../body/course { Course }
-import ../rules/lane { Lane }
+import ../rules/lane { Cell, Lane }
 import ./vessels { Piece }
 
 const half_length: F32 = 2.7
@@ -27,13 +27,10 @@ const steps_per_piece = 128
 pub type Bead = u32
 
 // `first_piece` is where the vessel's pieces begin in its layer.
-pub fn add_beads(edit beads: List<Bead>, file: Lane, line: Course, first_piece: Int) {
+pub inline fn bead_of(cell: Cell, file: Lane, line: Course, first_piece: Int) -> Bead {
   steps = line.piece_count() * steps_per_piece
-  scale = F64(steps) / F64(file.length)
-  for cell in file.cells {
-    step = first_piece * steps_per_piece + (F64(cell.at) * scale).to_int_clamped(0, steps - 1)
-    beads.push(u32(step * 512 + cell.id % 64 * 8 + cell.oxygen))
-  }
+  step = (F64(cell.at) * F64(steps) / F64(file.length)).to_int_clamped(0, steps - 1)
+  u32((first_piece * steps_per_piece + step) * 512 + cell.id % 64 * 8 + cell.oxygen)
 }
 
 // Which side of a wide vessel a cell keeps to, from -1.0 to 1.0.
@@ -47,7 +44,7 @@ fn stray(side: F32, radius: F32) -> Vec2 {
   vec2((side * 90).sin() * leeway(radius - 4) * 0.7, side * leeway(radius))
 }
 
-fn quad(bead: Bead, pieces: [Piece], blur: F32) -> Quad {
+pub fn quad(bead: Bead, pieces: [Piece], blur: F32) -> Quad {
   (step, side) = (bead >> 9, side_of(bead >> 3))
   piece = pieces[step / steps_per_piece]
   t = F32(step % steps_per_piece) / steps_per_piece

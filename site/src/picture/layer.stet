@@ -32,7 +32,8 @@ fn Layer.thread_beads(self, world: World) -> List<Bead> {
   var beads = List<Bead>(), first_piece = 0
   for index in @members {
     line = world.network.vessels[index].course
-    cells.add_beads(edit beads, world.blood.lanes[index], line, first_piece)
+    file = world.blood.lanes[index]
+    for cell in file.cells { beads.push(cells.bead_of(cell, file, line, first_piece)) }
     first_piece += line.piece_count()
   }
 

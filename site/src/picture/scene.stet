@@ -27,7 +27,7 @@ pub fn Scene.new(world: World) -> Scene {
     flesh: Flesh(world),
     sacs: gpu.Buffer.of(organs.air_sacs()),
     lace: Layer(world.network, [:capillary, :lung]),
-    trunks: Layer(world.network, [:artery, :vein, :heart]),
+    trunks: Layer(world.network, [:artery, :vein, :lung_vein, :heart]),
     bypasses: Layer(world.network, [:bypass]),
     vessel_count: world.network.vessels.size,
   }

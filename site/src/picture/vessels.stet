@@ -15,11 +15,11 @@ const spent_blood = srgb(0x141c58)
 const call_color = srgb(0xffc31f)
 
 table wall_color(kind: Kind) -> u32 {
-  :heart or :artery => 0xc8485a
-  :capillary        => 0xb06a7c
-  :vein             => 0x7468b8
-  :lung             => 0xb07a9c
-  :bypass           => 0x06b0a0
+  :lung_vein or :heart or :artery => 0xc8485a
+  :capillary                      => 0xb06a7c
+  :vein                           => 0x7468b8
+  :lung                           => 0xb07a9c
+  :bypass                         => 0x06b0a0
 }
 
 // What has changed about a vessel since its pieces were made. `oxygen` is its cells' mean, and

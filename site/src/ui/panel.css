@@ -37,3 +37,7 @@ small { display: block; font-size: 0.75rem; line-height: 1.35; }
 dl { display: block; margin: 0; }
 dt, dd { margin: 0; }
 .total { margin-top: 0.2rem; padding-top: 0.2rem; border-top: 1px solid #5a4664; font-weight: 600; }
+
+figure { margin: 0; text-align: center; }
+figcaption { min-height: 2lh; margin-top: 0.4rem; font-size: 0.85rem; line-height: 1.3; }
+.eyepiece { display: block; width: min(15rem, 27vh); height: min(15rem, 27vh); margin: auto; border-radius: 50%; box-shadow: 0 0 0 3px #5a4664; }

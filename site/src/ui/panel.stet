@@ -1,16 +1,39 @@
 // The panel beside the picture, with its key and its figures.
+import ../body/anatomy { Kind }
 import ../life/tally { Tally }
 import ./session
 
 pub view Panel() {
   <aside>
     <h1>"Red Cells in Single File"</h1>
-    if session.figures is some(tally) {
-      <Census counts={tally.cells_holding}/>
-      <TissueKey hungry_percent={tally.hungry_percent}/>
-      <Ledger tally={tally}/>
+    <Microscope/>
+    if session.reading is some(reading) {
+      <Census counts={reading.tally.cells_holding}/>
+      <TissueKey hungry_percent={reading.tally.hungry_percent}/>
+      <Ledger tally={reading.tally}/>
     }
   </aside>
+}
+
+table whereabouts(kind: Kind) -> Str {
+  :heart     => "the heart"
+  :artery    => "an artery"
+  :capillary => "a capillary"
+  :vein      => "a vein"
+  :lung      => "a lung"
+  :lung_vein => "a lung's vein"
+  :bypass    => "a bypass"
+}
+
+view Microscope() {
+  <figure>
+    <session.Eyepiece class="eyepiece" role="img" aria-label="A close view of one red cell"/>
+    <figcaption>
+      if session.reading?.followed is some(cell) {
+        "The ringed cell is in {whereabouts(cell.kind)}, and holds {cell.oxygen} of its 4 units of oxygen."
+      }
+    </figcaption>
+  </figure>
 }
 
 view Census(counts: [Int]) {

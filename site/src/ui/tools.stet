@@ -10,10 +10,10 @@ pub table Tool | label: Str | hint: Str {
   rest         | "Rest"     | "Brush working tissue to let it rest."
   pinch        | "Pinch"    | "Click a vessel to pinch it shut, and again to let go. Try a branch of the artery."
   bypass       | "Bypass"   | "Draw from one vessel to another. Go round a pinch, or join an artery to a vein."
-  look         | "Look"     | "Drag to move about. Scroll or spread two fingers to zoom."
+  look         | "Look"     | "Click a red cell to follow it in the microscope. Scroll to zoom, and drag to move."
 }
 
-pub type Order = work(Stroke) | rest(Stroke) | pinch(Vec2) | bypass(List<Vec2>)
+pub type Order = work(Stroke) | rest(Stroke) | pinch(Vec2) | bypass(List<Vec2>) | follow(Vec2)
 
 pub var tool = Tool.work
 
@@ -59,9 +59,14 @@ pub fn move(event: PointerEvent) {
 
 pub fn lift(event: PointerEvent) {
   is_tap = @pointers.lift(event)
-  if is_tap and @tool == :pinch and @trail.first() is some(place) { @orders.push(:pinch(place)) }
-  if @tool == :bypass and not @trail.is_empty() { @orders.push(:bypass(@trail)) }
-  @trail = []
+  places = replace(edit @trail, [])
+  start = places.first() else return
+  match @tool {
+    :pinch => if is_tap { @orders.push(:pinch(start)) }
+    :look => if is_tap { @orders.push(:follow(start)) }
+    :bypass => @orders.push(:bypass(places))
+    :work | :rest => {}
+  }
 }
 
 pub fn cancel(event: PointerEvent) {

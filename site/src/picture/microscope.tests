@@ -1,0 +1,19 @@
+test "the microscope stays on one cell, all the way round the body" {
+  set_time_limit(120s)
+  var body = World(1)
+  var lens = Microscope(body), kinds = Set<Kind>()
+  expect not lens.aim(body, vec2(1400, 900), 20)
+  expect lens.aim(body, vec2(-900, 830), 20)
+  expect (lens.subject.at - vec2(-900, 830)).length() < 15
+  id = lens.subject.id
+  for _ in 0..20 * 60 {
+    before = lens.subject.at
+    body.tick()
+    lens.track(body, 1.0 / 60.0)
+    kinds.add(lens.subject.kind)
+    expect lens.subject.id == id and (lens.subject.at - before).length() < 80
+    expect (lens.subject.at - lens.center).length() < lens.camera().size.x / 4
+  }
+
+  expect kinds.map(kind => kind) == [:vein, :lung, :lung_vein, :heart, :artery, :capillary]
+}
