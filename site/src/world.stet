@@ -4,7 +4,7 @@ import shading { Vec2 }
 import ./body/bypass
 import ./body/network { Network, Site }
 import ./life/caliber { Caliber }
-import ./life/exchange { Wall }
+import ./life/exchange { Handover, Wall }
 import ./life/flow { Flow }
 import ./life/tissue { Stroke, Tissue }
 import ./life/traffic
@@ -18,6 +18,9 @@ pub const tick_seconds = 1.0 / F64(ticks_per_second)
 const ticks_per_round = 6
 const round_seconds = F32(ticks_per_round) / F32(ticks_per_second)
 
+// How long a handover is remembered, so that it can be shown.
+pub const handover_ticks = 54
+
 pub type World {
   pub readonly network: Network,
   pub readonly blood: Circulation,
@@ -25,6 +28,7 @@ pub type World {
   pub readonly tissue: Tissue,
   pub readonly calibers: List<Caliber>,
   walls: List<Wall>,
+  pub readonly handovers: List<Handover> = [],
   pub readonly ticks: Int = 0,
 }
   claim @blood.cell_count == cell_count
@@ -35,7 +39,7 @@ pub fn World.new(seed: Int) -> World {
   flesh = Tissue()
   blood = Circulation(traffic.filled_lanes(body, first_flow, cell_count), flesh.patches.size)
   if blood.cell_count != cell_count { panic("the red cells weren't all shared out") }
-  walls = body.vessels.map(vessel => Wall(vessel, flesh))
+  walls = List.filled_by(body.vessels.size, vessel => Wall(body, vessel, flesh))
   calibers = List.filled(body.vessels.size, Caliber {})
   World { network: body, blood, flow: first_flow, tissue: flesh, calibers, walls }
 }
@@ -51,8 +55,12 @@ pub fn World.tick(edit self) {
   if turn == 0 { @update_flow() }
   if turn == 2 { @tissue.breathe(edit @blood, round_seconds) }
   if turn == 4 { @answer_hunger() }
+  if turn == 5 {
+    @handovers.retain(handover => handover.tick > @ticks - handover_ticks)
+  }
+
   for vessel in turn..@walls.size by ticks_per_round {
-    @walls[vessel].exchange(edit @blood, vessel, round_seconds, luck: @ticks * cell_count)
+    @walls[vessel].exchange(edit @blood, edit @handovers, round_seconds, @ticks)
   }
 
   surge = 0.75 + 0.67 * @squeeze()
@@ -112,6 +120,6 @@ pub fn World.add_bypass(edit self, trail: [Vec2]) {
   @network.add(graft)
   @blood.add_lane(file.length, file.spacing)
   @calibers.push(Caliber {})
-  @walls.push(Wall(graft, @tissue))
+  @walls.push(Wall(@network, @walls.size, @tissue))
   @update_flow()
 }

@@ -141,3 +141,12 @@ test "a bypass from an artery to a vein sends blood back with its oxygen unspent
   expect world.mean_oxygen(:bypass) > 3.5
   expect world.flow.rates[world.flow.rates.size - 1] > world.flow.rates[network.heart] / 15.0
 }
+
+test "there's a handover to show for each unit that the tissue gains, until it's old" {
+  var world = World(1)
+  before = world.blood.stores.sum()
+  for _ in 0..30 { world.tick() }
+  expect world.handovers.size * 10_000 == world.blood.stores.sum() + world.blood.used - before
+  world.run(2)
+  expect world.handovers.all(handover => handover.tick >= 90)
+}

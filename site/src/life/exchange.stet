@@ -1,7 +1,7 @@
 // Oxygen passes through the vessels' walls: into the cells in a lung, and out of them elsewhere.
-import shading { random }
+import shading { Vec2, random }
 import ../body/anatomy { Kind }
-import ../body/network { Vessel }
+import ../body/network { Network }
 import ../rules/circulation { Circulation, Store, full_store }
 import ../rules/lane { most_oxygen }
 import ./tissue { Tissue, richness }
@@ -15,11 +15,16 @@ table leakiness(kind: Kind) -> F32 {
   :heart or :lung_vein => 0
 }
 
-// `beside` has the patch at each point of the vessel's course.
-pub type Wall { kind: Kind, beside: List<Size?> }
+// `beside` has the patch at each of the points.
+pub type Wall { vessel: Size, kind: Kind, points: List<Vec2>, beside: List<Size?> }
 
-pub fn Wall.new(vessel: Vessel, flesh: Tissue) -> Wall {
-  Wall { kind: vessel.kind, beside: vessel.course.points.map(point => flesh.patch_at(point)) }
+// A unit of oxygen that has gone from a cell to a patch.
+pub data Handover { from: Vec2, patch: Size, tick: Int }
+
+pub fn Wall.new(body: Network, vessel: Size, flesh: Tissue) -> Wall {
+  points = body.vessels[vessel].course.points
+  beside = points.map(point => flesh.patch_at(point))
+  Wall { vessel, kind: body.vessels[vessel].kind, points, beside }
 }
 
 // The hunger of the poorest patch along the wall.
@@ -33,24 +38,31 @@ pub fn Wall.hunger(self, stores: [Store]) -> F32 {
 }
 
 // Gives each cell in the vessel its chance to load or release a unit.
-pub fn Wall.exchange(self, edit blood: Circulation, vessel: Size, seconds: F32, luck: Int) {
+pub fn Wall.exchange(
+  self,
+  edit blood: Circulation,
+  edit handovers: List<Handover>,
+  seconds: F32,
+  tick: Int,
+) {
   chance = leakiness(@kind) * seconds
-  for place in 0..blood.lanes[vessel].cells.size {
-    roll = random(blood.lanes[vessel].cells[place].id + luck)
+  for place in 0..blood.lanes[@vessel].cells.size {
+    roll = random(blood.lanes[@vessel].cells[place].id + tick * 100_003)
     if roll >= chance { continue }
     if @kind == :lung {
-      blood.load(vessel, place)
-    } else {
-      @offer(edit blood, vessel, place, roll / chance)
+      blood.load(@vessel, place)
+    } else if @offer(edit blood, place, roll / chance) is some((from, patch)) {
+      handovers.push(Handover { from, patch, tick })
     }
   }
 }
 
 // The wider the gap between a cell and the patch beside it, the likelier a unit is to cross.
-fn Wall.offer(self, edit blood: Circulation, vessel: Size, place: Size, roll: F32) {
-  cell = blood.lanes[vessel].cells[place]
-  point = (cell.at * @beside.size / blood.lanes[vessel].length).clamp(0, @beside.size - 1)
-  patch = @beside[point] else return
+// Returns where it crossed, and the patch that got it.
+fn Wall.offer(self, edit blood: Circulation, place: Size, roll: F32) -> (Vec2, Size)? {
+  cell = blood.lanes[@vessel].cells[place]
+  point = (cell.at * @points.size / blood.lanes[@vessel].length).clamp(0, @points.size - 1)
+  patch = try @beside[point]
   gap = F32(cell.oxygen) / F32(most_oxygen) - richness(blood.stores[patch])
-  if roll < gap { _ = blood.release(vessel, place, patch) }
+  if roll < gap and blood.release(@vessel, place, patch) { (@points[point], patch) } else { none }
 }

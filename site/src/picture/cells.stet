@@ -18,7 +18,7 @@ const colors: [Rgb; 5] = [
   srgb(0xf01c1c),
 ]
 
-pub const oxygen_color = srgb(0xfff8c8)
+const oxygen_color = srgb(0xfff8c8)
 
 const steps_per_piece = 128
 

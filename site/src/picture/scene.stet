@@ -8,6 +8,7 @@ import ./flesh { Flesh }
 import ./layer { Layer }
 import ./marks { Mark }
 import ./organs { Sac }
+import ./sparks
 
 const backdrop = srgb(0x1c1220)
 
@@ -67,6 +68,7 @@ pub fn Scene.draw(
     @trunks.draw_blood(edit pass, blur)
     @bypasses.draw_walls(edit pass, blur)
     @bypasses.draw_blood(edit pass, blur)
+    sparks.draw(edit pass, world, blur)
     organs.draw_heart(edit pass, F32(world.squeeze()), blur)
     clips = world.pinches().flat_map(site => marks.clip(world.network, site, blur))
     marks.draw(edit pass, clips + overlay, blur)
