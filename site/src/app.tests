@@ -58,6 +58,7 @@ test "a clip on the main artery turns the tissue ashen and the starved vessels g
   set_time_limit(10m)
   tab = open_body()
   (artery, flesh) = (vec2(-950, 0), vec2(-250, -450))
+  tab.click("Cramps")
   tab.click("Pinch")
   sweep(tab, [artery])
   wait(16s)

@@ -29,6 +29,7 @@ pub type World {
   pub readonly calibers: List<Caliber>,
   walls: List<Wall>,
   pub readonly handovers: List<Handover> = [],
+  has_cramps: Bool = false,
   pub readonly ticks: Int = 0,
 }
   claim @blood.cell_count == cell_count
@@ -53,6 +54,10 @@ pub fn World.tick(edit self) {
   // A round's work is spread over its ticks, so that no frame is much slower than the rest.
   turn = @ticks % ticks_per_round
   if turn == 0 { @update_flow() }
+  if turn == 1 {
+    @tissue.set_cramp(if @has_cramps { tissue.cramp_at(@seconds()) } else { none })
+  }
+
   if turn == 2 { @tissue.breathe(edit @blood, round_seconds) }
   if turn == 4 { @answer_hunger() }
   if turn == 5 {
@@ -83,6 +88,7 @@ fn World.answer_hunger(edit self) {
 
 // ## What students do
 
+pub fn World.allow_cramps(edit self, is_allowed: Bool) { @has_cramps = is_allowed }
 pub fn World.work(edit self, stroke: Stroke) { @tissue.work(stroke) }
 pub fn World.rest(edit self, stroke: Stroke) { @tissue.rest(stroke) }
 

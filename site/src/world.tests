@@ -150,3 +150,14 @@ test "there's a handover to show for each unit that the tissue gains, until it's
   world.run(2)
   expect world.handovers.all(handover => handover.tick >= 90)
 }
+
+test "a cramp works a part of the tissue, and passes or can be switched off" {
+  var world = World(1)
+  world.allow_cramps(true)
+  world.run(8)
+  expect 150 < world.tissue.patches.count(patch => patch.effort() > 0) < 400
+  expect tissue.cramp_at(22.0) is none and tissue.cramp_at(34.0) != tissue.cramp_at(8.0)
+  world.allow_cramps(false)
+  world.run(1)
+  expect world.tissue.patches.all(patch => patch.effort() == 0)
+}

@@ -14,8 +14,10 @@ pub const rows = (extent.y / patch_size).to_int_clamped() + 1
 const resting_appetite: F32 = 0.5
 const working_appetite: F32 = 1.6
 
-// `effort` goes from 0.0 at rest to 1.0.
-pub data Patch { at: Vec2, effort: F32 = 0 }
+// A patch works if it's been brushed, or if a cramp has seized it. Both go from 0.0 to 1.0.
+pub data Patch { at: Vec2, brushed: F32 = 0, cramped: F32 = 0 }
+
+pub fn Patch.effort(self) -> F32 { max(@brushed, @cramped) }
 
 // `squares` has the patch in each square, row by row.
 pub type Tissue {
@@ -64,13 +66,32 @@ fn Stroke.cover(self, place: Vec2) -> F32 {
 }
 
 pub fn Tissue.work(edit self, stroke: Stroke) {
-  for edit patch in @patches { patch.effort = max(patch.effort, stroke.cover(patch.at)) }
+  for edit patch in @patches { patch.brushed = max(patch.brushed, stroke.cover(patch.at)) }
 }
 
 pub fn Tissue.rest(edit self, stroke: Stroke) {
   for edit patch in @patches {
-    if stroke.cover(patch.at) > 0 { patch.effort = 0 }
+    if stroke.cover(patch.at) > 0 { patch.brushed = 0 }
   }
+}
+
+const seconds_between_cramps = 26.0
+
+// Now and then a cramp spreads over some part of the tissue, and then lets go.
+pub fn cramp_at(seconds: F64) -> Stroke? {
+  number = (seconds / seconds_between_cramps).to_int_clamped(0, 1_000_000_000)
+  age = F32(seconds % seconds_between_cramps)
+  radius = smoothstep(3, 7, age) * smoothstep(19, 16, age) * 210
+  from = vec2(200, 0) + direction(F32(number) * 2.4 + 1.9) * vec2(650, 450)
+  if radius < 1 {
+    none
+  } else {
+    Stroke { from, to: from + direction(random(number) * 9) * 170, radius }
+  }
+}
+
+pub fn Tissue.set_cramp(edit self, cramp: Stroke?) {
+  for edit patch in @patches { patch.cramped = cramp?.cover(patch.at) else 0 }
 }
 
 // The share that a patch holds of the oxygen that it could.
@@ -85,7 +106,7 @@ pub fn Tissue.breathe(self, edit blood: Circulation, seconds: F32) {
     // A patch that's running out can't burn as much as it would like.
     supply = richness(blood.stores[index])
     units =
-      mix(resting_appetite, working_appetite, patch.effort) * seconds * supply / (supply + 0.05)
+      mix(resting_appetite, working_appetite, patch.effort()) * seconds * supply / (supply + 0.05)
     blood.burn(index, (units * F32(sips_per_unit)).to_int_clamped(0, full_store))
   }
 

@@ -38,7 +38,7 @@ pub fn Flesh.new(world: World) -> Flesh {
 pub fn Flesh.update(edit self, world: World, ease: F32) {
   levels = gpu.Buffer.of(world.tissue.squares.map(square => {
     if square is some(patch) {
-      vec2(richness(world.blood.stores[patch]), world.tissue.patches[patch].effort)
+      vec2(richness(world.blood.stores[patch]), world.tissue.patches[patch].effort())
     } else {
       Vec2.zero()
     }

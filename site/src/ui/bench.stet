@@ -41,7 +41,8 @@ pub fn Bench.obey(edit self, order: Order) {
   }
 }
 
-pub fn Bench.run(edit self, seconds: F64) {
+pub fn Bench.run(edit self, seconds: F64, has_cramps: Bool) {
+  @body.allow_cramps(has_cramps)
   @unspent = min(@unspent + seconds, most_ticks_per_frame * tick_seconds)
   while @unspent >= tick_seconds {
     @body.tick()

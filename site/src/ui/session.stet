@@ -4,6 +4,7 @@ import gpu
 import ../life/tally { Tally }
 import ../picture/microscope { Sighting }
 import ./bench { Bench }
+import ./toolbar
 import ./tools
 
 // Figures that changed on every frame couldn't be read.
@@ -46,7 +47,7 @@ task play {
     if @has_gpu != true { continue }
 
     for order in tools.take_orders() { experiment.obey(order) }
-    experiment.run(milliseconds / 1000.0)
+    experiment.run(milliseconds / 1000.0, toolbar.has_cramps)
     experiment.draw(screen, eyepiece, milliseconds / 1000.0)
     if @reading is none or now % milliseconds_per_reading < milliseconds {
       @reading = Reading {

@@ -4,6 +4,7 @@ import widgets/shortcuts { Command, Listener }
 import ./tools { Tool }
 
 live commands = Tool.all.map(tool => Command { id: tool, label: tool.label, keys: key_of(tool) })
+pub var has_cramps = true
 var listener = Listener()
 
 fn key_of(tool: Tool) -> Text { tool.name.first_bytes(1) }
@@ -28,6 +29,10 @@ pub view Toolbar() {
       }
     </div>
     <p class="hint muted">{tools.tool.hint}</p>
+    <label data-tip="Parts of the tissue work by themselves now and then">
+      <input type="checkbox" role="switch" checked={edit @has_cramps}/>
+      "Cramps"
+    </label>
   </div>
 }
 
