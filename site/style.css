@@ -10,16 +10,21 @@ main {
 }
 
 .stage { position: relative; min-height: 0; }
-.stage > canvas { position: absolute; inset: 0; width: 100%; height: 100%; touch-action: none; }
+.stage > canvas { position: absolute; inset: 0; width: 100%; height: 100%; touch-action: none; cursor: crosshair; outline-offset: -3px; }
 .stage > .alert { position: absolute; top: 40%; left: 50%; translate: -50%; }
-.stage > canvas { cursor: crosshair; outline-offset: -3px; }
 .stage.movable > canvas { cursor: grab; }
 
-.toolbar { display: flex; flex-wrap: wrap; align-items: center; gap: 0.4rem 1rem; padding: 0.5rem 1rem 0.8rem; }
+.toolbar { display: flex; flex-wrap: wrap; align-items: center; justify-content: space-between; gap: 0.4rem 1rem; padding: 0.5rem 1rem 0.8rem; }
 .toolbar [aria-pressed="true"] { background: var(--primary); color: var(--primary-foreground); }
-/* The hint always has room for two lines, so that changing tools doesn't resize the picture. */
-.hint { flex: 1 1 20rem; min-height: 2lh; margin: 0; align-content: center; line-height: 1.3; }
+.toolbar > .row { --gap: 0.25rem; }
+.pause { min-width: 4.2rem; }
+.hint { flex-basis: 100%; margin: 0; color: #d9c4d2; line-height: 1.3; }
+
+.guide { width: min(38rem, 100vw - 2rem); }
+.guide li { margin-block: 0.6rem; }
+.guide dl { margin-block: 1rem; }
 
 @media (max-width: 760px) {
   main { grid-template: "stage" min(85vw, 70dvh) "toolbar" auto "panel" 1fr / minmax(0, 1fr); height: auto; min-height: 100dvh; }
+  .toolbar button { padding-inline: 0.45rem; }
 }

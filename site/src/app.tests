@@ -124,3 +124,26 @@ test "the microscope turns to the cell that's clicked" {
   wait(100ms)
   expect tab.is_visible("There's no red cell there to follow.")
 }
+
+test "pausing stops the clock, starting over begins a new ledger, and the guide opens" {
+  set_time_limit(10m)
+  tab = open_body()
+  wait(1s)
+  tab.click("Pause")
+  wait(400ms)
+  paused = numbers(tab, ".ledger dd")
+  wait(400ms)
+  expect numbers(tab, ".ledger dd") == paused and paused[2] > 2000
+
+  tab.click("Start over")
+  wait(400ms)
+  expect numbers(tab, ".ledger dd")[2] == 0
+  tab.press("k")
+  wait(400ms)
+  expect numbers(tab, ".ledger dd")[2] > 0
+
+  tab.click("Things to try")
+  expect tab.is_visible("Make a shunt.")
+  tab.click("Close")
+  expect not tab.is_visible("Make a shunt.")
+}

@@ -48,8 +48,6 @@ pub fn Bench.run(edit self, seconds: F64, has_cramps: Bool) {
     @body.tick()
     @unspent -= tick_seconds
   }
-
-  @lens.track(@body, F32(seconds))
 }
 
 // The body isn't kept on the GPU, so only its picture is lost with one.
@@ -58,6 +56,7 @@ pub fn Bench.forget_picture(edit self) { @picture = none }
 pub fn Bench.draw(edit self, screen: HTMLCanvasElement, eyepiece: HTMLCanvasElement, seconds: F64) {
   if @picture is none { @picture = Scene(@body) }
   edit ready = @picture else return
+  @lens.track(@body, F32(seconds))
   ready.update(@body, F32(seconds))
 
   graphics.resize_to_display(screen)

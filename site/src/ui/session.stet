@@ -38,8 +38,9 @@ task find_gpu {
 
 task play {
   run while @screen is some(screen) and @eyepiece is some(eyepiece)
+  restart on toolbar.seed
 
-  var experiment = Bench(1), last_frame = await Window.next_frame()
+  var experiment = Bench(toolbar.seed), last_frame = await Window.next_frame()
   loop {
     now = await Window.next_frame()
     milliseconds = now - replace(edit last_frame, now)
@@ -47,7 +48,7 @@ task play {
     if @has_gpu != true { continue }
 
     for order in tools.take_orders() { experiment.obey(order) }
-    experiment.run(milliseconds / 1000.0, toolbar.has_cramps)
+    if not toolbar.is_paused { experiment.run(milliseconds / 1000.0, toolbar.has_cramps) }
     experiment.draw(screen, eyepiece, milliseconds / 1000.0)
     if @reading is none or now % milliseconds_per_reading < milliseconds {
       @reading = Reading {
