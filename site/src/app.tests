@@ -16,6 +16,7 @@ test "the first screen has scarlet blood going out, blue coming back, and pink t
   tab = open_body()
   show(tab)
   expect colors_near(tab, vec2(-900, 0), 20).all(is_scarlet)
+  expect colors_near(tab, vec2(-1160, 0), 15).all(is_scarlet)
   expect colors_near(tab, vec2(-900, 830), 20).any(is_blue)
   expect colors_near(tab, vec2(-250, -450), 100).count(is_pink) > 4
   expect colors_near(tab, vec2(-1340, -480), 30).count(is_airy) > 5

@@ -16,7 +16,7 @@ pub fn empty_lane(vessel: Vessel) -> Lane {
 }
 
 // Shares out exactly `cell_count` cells, much as they'll be once they've been round. Stagnant
-// vessels get few, and the cells' oxygen falls with the pressure.
+// vessels get few.
 pub fn filled_lanes(body: Network, flow: Flow, cell_count: Size) -> List<Lane> {
   var lanes = body.vessels.map(empty_lane)
   shares = List.filled_by(lanes.size, k => {
@@ -29,7 +29,7 @@ pub fn filled_lanes(body: Network, flow: Flow, cell_count: Size) -> List<Lane> {
   for index, edit file in lanes {
     shares_so_far += shares[index]
     count = cell_count * shares_so_far / all_shares - id
-    richness = 1.3 + 3.2 * flow.pressures[body.vessels[index].outlet]
+    richness = starting_oxygen(body.vessels[index], flow)
     for k in reverse 0..count {
       slack = F64(file.length / count - file.spacing) * F64(random(id))
       oxygen = (richness + F64(random(-id))).to_int_clamped(0, lane.most_oxygen)
@@ -39,6 +39,15 @@ pub fn filled_lanes(body: Network, flow: Flow, cell_count: Size) -> List<Lane> {
   }
 
   lanes
+}
+
+// Blood is fresh from the lungs to the heart, and after that its oxygen falls with its pressure.
+fn starting_oxygen(vessel: Vessel, flow: Flow) -> F64 {
+  match vessel.kind {
+    :lung => 3.5
+    :lung_vein | :heart => 4.0
+    else => 1.6 + 2.7 * flow.pressures[vessel.outlet]
+  }
 }
 
 // What carries the cells along during one tick. `strides` has how far the plasma moves in each

@@ -33,8 +33,12 @@ pub inline fn bead_of(cell: Cell, file: Lane, line: Course, first_piece: Int) ->
   u32((first_piece * steps_per_piece + step) * 512 + cell.id % 64 * 8 + cell.oxygen)
 }
 
-// Which side of a wide vessel a cell keeps to, from -1.0 to 1.0.
-fn side_of(id: u32) -> F32 { F32(id % 64 * 39 % 64) / 31.5 - 1 }
+// Which side of a wide vessel a cell keeps to, from -1.0 to 1.0. The square shuffles the 64
+// choices, so that cells with ids in a row don't line up.
+fn side_of(id: u32) -> F32 {
+  choice = id % 64
+  F32(choice * (choice * 22 + 39) % 64) / 31.5 - 1
+}
 
 fn leeway(radius: F32) -> F32 { max(radius - half_width, 0) }
 

@@ -57,7 +57,7 @@ fn heart_color(spot: Vec2, soft: F32) -> Rgba {
   color = deep_muscle.mix(muscle, saturate(smoothstep(-0.06, 0.2, inset) * 0.9 + fibers))
 
   // The middle is clear enough to see the blood go through.
-  window = smoothstep(0.08, 0.2, inset) * smoothstep(0.19, 0.08, spot.x.abs())
+  window = smoothstep(0.2, 0.1, ((spot - vec2(0, 0.52)) * vec2(1, 0.5)).length())
   color.with_alpha(saturate(inset / soft) * (1 - window * 0.85))
 }
 

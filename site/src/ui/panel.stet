@@ -7,10 +7,10 @@ pub view Panel() {
   <aside>
     <h1>"Red Cells in Single File"</h1>
     <Microscope/>
-    if session.reading is some(reading) {
-      <Census counts={reading.tally.cells_holding}/>
-      <TissueKey hungry_percent={reading.tally.hungry_percent}/>
-      <Ledger tally={reading.tally}/>
+    if session.figures is some(figures) {
+      <Census counts={figures.cells_holding}/>
+      <TissueKey hungry_percent={figures.hungry_percent}/>
+      <Ledger tally={figures}/>
     }
   </aside>
 }
@@ -29,7 +29,7 @@ view Microscope() {
   <figure>
     <session.Eyepiece class="eyepiece" role="img" aria-label="A close view of one red cell"/>
     <figcaption>
-      if session.reading?.followed is some(cell) {
+      if session.followed is some(cell) {
         "The ringed cell is in {whereabouts(cell.kind)}, and holds {cell.oxygen} of its 4 units of oxygen."
       }
     </figcaption>
@@ -37,16 +37,15 @@ view Microscope() {
 }
 
 view Census(counts: [Int]) {
+  tallest = max(counts.max() else 1, 1)
+
   <section class="census">
     <h2>"Red cells" <b>{counts.sum().with_commas()}</b></h2>
     <ol>
       for units, count in counts key units {
         <li aria-label="{count.with_commas()} hold {units.with_noun("unit", "units")}">
           <small>{count.with_commas()}</small>
-          <div
-            class="bar holds-{units}"
-            style.height="{2 + count * 70 / max(counts.sum(), 1)}px"
-          ></div>
+          <div class="bar holds-{units}" style.height="{2 + count * 60 / tallest}px"></div>
           <span>"{units}"</span>
         </li>
       }

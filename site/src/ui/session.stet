@@ -10,9 +10,8 @@ import ./tools
 // Figures that changed on every frame couldn't be read.
 const milliseconds_per_reading = 250.0
 
-pub data Reading { tally: Tally, followed: Sighting }
-
-pub var reading: Reading? = none
+pub var figures: Tally? = none
+pub var followed: Sighting? = none
 pub var has_gpu: Bool? = none
 var screen: HTMLCanvasElement? = none
 var eyepiece: HTMLCanvasElement? = none
@@ -50,11 +49,9 @@ task play {
     for order in tools.take_orders() { experiment.obey(order) }
     if not toolbar.is_paused { experiment.run(milliseconds / 1000.0, toolbar.has_cramps) }
     experiment.draw(screen, eyepiece, milliseconds / 1000.0)
-    if @reading is none or now % milliseconds_per_reading < milliseconds {
-      @reading = Reading {
-        tally: Tally.of(experiment.body.blood),
-        followed: experiment.lens.subject,
-      }
+    @followed = experiment.lens.subject
+    if @figures is none or now % milliseconds_per_reading < milliseconds {
+      @figures = Tally.of(experiment.body.blood)
     }
   }
 }
