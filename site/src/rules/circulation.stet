@@ -47,7 +47,7 @@ pub fn oxygen_in(lanes: [Lane]) -> Int {
 
 // Adds a lane with no cells in it.
 pub fn Circulation.add_lane(edit self, length: Size, spacing: Spacing) {
-  claim @cell_count == old @cell_count
+  claim identical(self, Circulation { ..old self, lanes: @lanes })
   claim @lanes == old @lanes + [Lane(length, spacing)]
 
   @lanes.push(Lane(length, spacing))
