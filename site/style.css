@@ -26,5 +26,7 @@ main {
 
 @media (max-width: 760px) {
   main { grid-template: "stage" min(85vw, 70dvh) "toolbar" auto "panel" 1fr / minmax(0, 1fr); height: auto; min-height: 100dvh; }
-  .toolbar button { padding-inline: 0.45rem; }
+  .toolbar button { padding-inline: 0.4rem; }
+  .segmented { width: 100%; }
+  .segmented > button { flex: 1; flex-direction: column; gap: 0.1rem; height: auto; padding-block: 0.35rem; }
 }

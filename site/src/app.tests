@@ -1,8 +1,8 @@
 import shading { vec2 }
 import test_tabs { css, open_tab, wait }
 import ./helpers {
-  canvas, colors_near, is_airy, is_blue, is_muscle, colors_in_eyepiece, numbers, is_teal, is_lime,
-  is_ashen, is_orange, point_at, sweep, is_dark, is_pink, is_scarlet, open_body, show,
+  canvas, colors_in_eyepiece, colors_near, is_airy, is_ashen, is_blue, is_dark, is_lime, is_muscle,
+  is_orange, is_pink, is_scarlet, is_teal, numbers, open_body, pixel_of, show, sweep,
 }
 
 with test_tabs
@@ -147,4 +147,27 @@ test "pausing stops the clock, starting over begins a new ledger, and the guide 
   expect tab.is_visible("Make a shunt.")
   tab.click("Close")
   expect not tab.is_visible("Make a shunt.")
+}
+
+test "on a phone, one finger brushes, and two zoom without leaving a mark" {
+  set_time_limit(10m)
+  tab = open_body(is_phone: true)
+  expect not tab.overflows_horizontally(css("html"))
+  (tapped, spread) = (vec2(-250, -450), vec2(300, 450))
+  (tap_x, tap_y) = pixel_of(tab, tapped)
+  tab.finger_down(canvas(), tap_x, tap_y)
+  tab.finger_up()
+
+  (x, y) = pixel_of(tab, spread)
+  tab.finger_down(canvas(), x, y)
+  tab.finger_down(canvas(), x - 40.0, y, finger: 2)
+  tab.finger_move(canvas(), x - 120.0, y, finger: 2)
+  tab.finger_up(finger: 2)
+  tab.finger_up()
+  expect tab.is_enabled("Zoom out")
+
+  tab.click("Show all")
+  show(tab)
+  expect colors_near(tab, tapped, 200).any(is_orange)
+  expect not colors_near(tab, spread, 200).any(is_orange)
 }

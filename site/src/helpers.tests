@@ -6,10 +6,16 @@ import ./body/anatomy { extent }
 pub fn canvas() -> Text { css("#body") }
 
 // The tests' GPU is slow, so it only draws when `show` asks it to.
-pub fn open_body() -> BrowserTab {
+pub fn open_body(is_phone: Bool = false) -> BrowserTab {
   tab = open_blank_tab()
   tab.add_gpu()
-  tab.resize(1100, 700)
+  if is_phone {
+    tab.add_touch_screen()
+    tab.resize(390, 900, pixel_ratio: 3.0)
+  } else {
+    tab.resize(1100, 700)
+  }
+
   tab.set_frame_rate(15)
   tab.set_gpu_drawing(false)
   tab.visit("/")
@@ -48,7 +54,7 @@ pub fn is_airy(c: TestColor) -> Bool { c.b > 200 and c.b > c.g > c.r }
 pub fn is_muscle(c: TestColor) -> Bool { c.r > 180 and 70 < c.g < 110 and c.b < 120 }
 pub fn is_orange(c: TestColor) -> Bool { c.r > 200 and c.g > 100 and c.g > c.b + 25 }
 
-pub fn point_at(tab: BrowserTab, place: Vec2) {
+fn point_at(tab: BrowserTab, place: Vec2) {
   (x, y) = pixel_of(tab, place)
   tab.point_at(canvas(), x, y)
 }

@@ -44,14 +44,18 @@ pub fn reach() -> F32 { viewport.micrometers(14) }
 pub fn press(event: PointerEvent) {
   @pointers.press(event)
   (@hover, @trail) = ((event.x, event.y), [])
-  if event.button == 0 and @pointers.count() == 1 { stroke_to(viewport.place_at(event.x, event.y)) }
+  if event.button != 0 or @pointers.count() > 1 { return }
+
+  // A finger may be the first of two, so it leaves no mark until it moves or lifts.
+  place = viewport.place_at(event.x, event.y)
+  if event.touch { @trail.push(place) } else { stroke_to(place) }
 }
 
 pub fn move(event: PointerEvent) {
   @hover = (event.x, event.y)
-  motion = @pointers.move(event)
+  motion = @pointers.move(event) else return
   if @trail.is_empty() or @tool is :pinch | :look {
-    if motion is some(step) { viewport.follow(step) }
+    viewport.follow(motion)
   } else {
     stroke_to(viewport.place_at(event.x, event.y))
   }
@@ -65,7 +69,7 @@ pub fn lift(event: PointerEvent) {
     :pinch => if is_tap { @orders.push(:pinch(start)) }
     :look => if is_tap { @orders.push(:follow(start)) }
     :bypass => @orders.push(:bypass(places))
-    :work | :rest => {}
+    :work | :rest => if is_tap { brush(start, start) }
   }
 }
 
@@ -77,8 +81,12 @@ pub fn cancel(event: PointerEvent) {
 pub fn leave() { @hover = none }
 
 fn stroke_to(place: Vec2) {
-  stroke = Stroke { from: @trail.last() else place, to: place, radius: brush_radius() }
+  brush(@trail.last() else place, place)
   @trail.push(place)
+}
+
+fn brush(from: Vec2, to: Vec2) {
+  stroke = Stroke { from, to, radius: brush_radius() }
   match @tool {
     :work => @orders.push(:work(stroke))
     :rest => @orders.push(:rest(stroke))
