@@ -51,26 +51,28 @@ pub fn World.seconds(self) -> F64 { F64(@ticks) * tick_seconds }
 pub fn World.squeeze(self) -> F64 { (0.5 - 0.5 * (@seconds() * tau * 0.9).cos()).powi(2) }
 
 pub fn World.tick(edit self) {
-  // A round's work is spread over its ticks, so that no frame is much slower than the rest.
-  turn = @ticks % ticks_per_round
-  if turn == 0 { @update_flow() }
-  if turn == 1 {
-    @tissue.set_cramp(if @has_cramps { tissue.cramp_at(@seconds()) } else { none })
-  }
+  @take_turn(@ticks % ticks_per_round)
 
-  if turn == 2 { @tissue.breathe(edit @blood, round_seconds) }
-  if turn == 4 { @answer_hunger() }
-  if turn == 5 {
-    @handovers.retain(handover => handover.tick > @ticks - handover_ticks)
+  // The blood surges with each beat, and over a whole beat this comes to 1.0.
+  surge = 0.75 + 0.67 * @squeeze()
+  traffic.drive(edit @blood, @network, @flow, tick_seconds * surge, @ticks)
+  @ticks += 1
+}
+
+// A round's work is spread over its ticks, so that no frame is much slower than the rest.
+fn World.take_turn(edit self, turn: Int) {
+  match turn {
+    0 => @update_flow()
+    1 => @tissue.set_cramp(if @has_cramps { tissue.cramp_at(@seconds()) } else { none })
+    2 => @tissue.breathe(edit @blood, round_seconds)
+    4 => @answer_hunger()
+    5 => @handovers.retain(handover => handover.tick > @ticks - handover_ticks)
+    else => {}
   }
 
   for vessel in turn..@walls.size by ticks_per_round {
     @walls[vessel].exchange(edit @blood, edit @handovers, round_seconds, @ticks)
   }
-
-  surge = 0.75 + 0.67 * @squeeze()
-  traffic.drive(edit @blood, @network, @flow, tick_seconds * surge, @ticks)
-  @ticks += 1
 }
 
 fn World.update_flow(edit self) {

@@ -12,7 +12,7 @@ pub const rows = (extent.y / patch_size).to_int_clamped() + 1
 
 // The units that a patch burns each second, at rest and flat out.
 const resting_appetite: F32 = 0.5
-const working_appetite: F32 = 1.6
+const working_appetite: F32 = 2.1
 
 // A patch works if it's been brushed, or if a cramp has seized it. Both go from 0.0 to 1.0.
 pub data Patch { at: Vec2, brushed: F32 = 0, cramped: F32 = 0 }

@@ -60,14 +60,19 @@ pub data Piece {
 
 pub fn pieces(network: Network, vessel: Vessel, look: u32) -> List<Piece> {
   (ends, wall) = (joints(network, vessel), srgb(wall_color(vessel.kind)))
-  wall_width = if vessel.kind == :bypass { 3.5 } else { 0.2 + vessel.radius * 0.14 }
   List.filled_by(ends.size - 1, k => Piece {
     from: ends[k],
     to: ends[k + 1],
     look,
     wall,
-    wall_width,
+    wall_width: wall_width(vessel, k),
   })
+}
+
+// A bypass has a thick wall, which thins out at its ends so that they don't look sealed.
+fn wall_width(vessel: Vessel, piece: Int) -> F32 {
+  if vessel.kind != :bypass { return 0.2 + vessel.radius * 0.14 }
+  3.5 * smoothstep(0, 3, F32(min(piece, vessel.course.piece_count() - 1 - piece)))
 }
 
 // A vessel flares where it meets a wider one.
