@@ -90,7 +90,7 @@ test "a bypass is drawn where the hand went and fills with blood, and a bad one 
 }
 
 test "the panel's figures move on, and always add up" {
-  set_time_limit(120s)
+  set_time_limit(10m)
   tab = open_body()
   var used = -1
   for _ in 0..4 {

@@ -3,8 +3,9 @@
 import math { tau }
 import shading { Vec2, direction, vec2 }
 import test_tabs { BrowserTab, TestColor, css, wait }
-import ./helpers { color_of, is_blue, is_scarlet, numbers, open_body, show }
+import ./helpers { canvas, color_of, is_blue, is_scarlet, numbers, open_body, pixel_of, show }
 import ./life/tally { Tally }
+import ./picture/microscope { Microscope }
 import ./world { World }
 
 with test_tabs
@@ -106,4 +107,16 @@ test "the followed cell has a lit dot for each unit that its caption gives it" {
   dots = count_dots(tab, 3.7)
   expect 0 < dots < 4
   expect tab.has_text(css("figcaption"), "in a capillary, and holds {dots} of its 4 units")
+}
+
+test "a white ring in the main picture goes along with the followed cell" {
+  set_time_limit(10m)
+  tab = open_body()
+  var lens = Microscope(World(1))
+  lens.track(paused_twin(tab), 1)
+  show(tab)
+  (x, y) = pixel_of(tab, lens.subject.at)
+  for (right, down) in [(9.0, 0.0), (-9.0, 0.0), (0.0, 9.0), (0.0, -9.0)] {
+    expect tab.color_at(canvas(), x + right, y + down).b > 235
+  }
 }
