@@ -33,6 +33,11 @@ pub type World {
   pub readonly ticks: Int = 0,
 }
   claim @blood.cell_count == cell_count
+  // "Loaded" and "used" never fall, and nothing begins a new ledger.
+  claim every method { @blood.follows(old @blood) }
+  claim every pub method { Circulation.new never called }
+  // Only time moves a cell or any oxygen. A student's tool never does.
+  claim every pub method except [tick] { @blood.is_untouched(old @blood) }
 
 pub fn World.new(seed: Int) -> World {
   body = Network(seed)

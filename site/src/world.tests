@@ -161,3 +161,21 @@ test "a cramp works a part of the tissue, and passes or can be switched off" {
   world.run(1)
   expect world.tissue.patches.all(patch => patch.effort() == 0)
 }
+
+test "no tool moves a cell or changes the ledger" {
+  var world = World(1)
+  world.run(1)
+  before = copy world.blood
+  stroke = Stroke { from: vec2(0, 0), to: vec2(300, 0), radius: 200 }
+  world.work(stroke)
+  world.rest(stroke)
+  world.allow_cramps(true)
+  world.toggle_pinch(vec2(-450, 20), 10)
+  world.add_bypass([vec2(-650, -130), vec2(-800, -450)])
+
+  after = world.blood
+  expect before.used > 0
+  expect (after.loaded, after.used, after.stores) == (before.loaded, before.used, before.stores)
+  expect after.lanes[..before.lanes.size] == before.lanes
+  expect after.lanes[before.lanes.size..].map(file => file.cells.size) == [0]
+}

@@ -24,6 +24,29 @@ pub type Circulation {
   // The oxygen that's been loaded is all carried, stored or used.
   claim @loaded * sips_per_unit
     == @lanes.sum(file => file.oxygen()) * sips_per_unit + @stores.sum() + @used
+  // The ledger only runs forward.
+  claim every method { @follows(old self) }
+  // Oxygen has one way into the cells, one way from them to the tissue, and one way out of that.
+  claim every method except [load] { @loaded == old @loaded }
+  claim every method except [release] { @delivered() == (old self).delivered() }
+  claim every method except [burn] { @used == old @used }
+
+// Whether neither "loaded" nor "used" has fallen since.
+pub spec fn Circulation.follows(self, earlier: Circulation) -> Bool {
+  @loaded >= earlier.loaded and @used >= earlier.used
+}
+
+// All of the sips that the tissue has ever had.
+spec fn Circulation.delivered(self) -> Int { @stores.sum() + @used }
+
+// Whether each cell and all of the oxygen are just as they were. There may be new, empty lanes.
+pub spec fn Circulation.is_untouched(self, earlier: Circulation) -> Bool {
+  (@stores, @loaded, @used) == (earlier.stores, earlier.loaded, earlier.used)
+    and @lanes.size >= earlier.lanes.size
+    and every k, file in @lanes {
+      if k < earlier.lanes.size { file == earlier.lanes[k] } else { file.cells.is_empty() }
+    }
+}
 
 // Each patch starts half full. The oxygen that's there at the start counts as loaded.
 pub fn Circulation.new(take lanes: List<Lane>, patch_count: Size) -> Circulation {

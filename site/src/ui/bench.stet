@@ -22,6 +22,9 @@ pub type Bench {
   picture: Scene? = none,
   unspent: F64 = tick_seconds / 4.0,
 }
+  // An experiment keeps its ledger, and neither an order nor a drawing touches the blood.
+  claim every method { @body.blood.follows(old @body.blood) }
+  claim every method except [run] { @body.blood.is_untouched(old @body.blood) }
 
 pub fn Bench.new(seed: Int) -> Bench {
   body = World(seed)
