@@ -33,6 +33,8 @@ pub type World {
   pub readonly ticks: Int = 0,
 }
   claim @blood.cell_count == cell_count
+  claim @walls.size == @network.vessels.size
+  claim every k, wall in @walls { wall.vessel == k and wall.kind == @network.vessels[k].kind }
   // "Loaded" and "used" never fall, and nothing begins a new ledger.
   claim every method { @blood.follows(old @blood) }
   claim every pub method { Circulation.new never called }
@@ -56,6 +58,12 @@ pub fn World.seconds(self) -> F64 { F64(@ticks) * tick_seconds }
 pub fn World.squeeze(self) -> F64 { (0.5 - 0.5 * (@seconds() * tau * 0.9).cos()).powi(2) }
 
 pub fn World.tick(edit self) {
+  spec body = old @network
+
+  // Cells load oxygen only in a lung, and never release it there.
+  claim before Circulation.load(_, vessel, _) { body.vessels[vessel].kind == :lung }
+  claim before Circulation.release(_, vessel, _, _) { body.vessels[vessel].kind != :lung }
+
   @take_turn(@ticks % ticks_per_round)
 
   // The blood surges with each beat, and over a whole beat this comes to 1.0.

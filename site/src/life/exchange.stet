@@ -16,7 +16,12 @@ table leakiness(kind: Kind) -> F32 {
 }
 
 // `beside` has the patch at each of the points.
-pub type Wall { vessel: Size, kind: Kind, points: List<Vec2>, beside: List<Size?> }
+pub type Wall {
+  pub readonly vessel: Size,
+  pub readonly kind: Kind,
+  points: List<Vec2>,
+  beside: List<Size?>,
+}
 
 // A unit of oxygen that has gone from a cell to a patch.
 pub data Handover { from: Vec2, patch: Size, tick: Int }
@@ -45,6 +50,9 @@ pub fn Wall.exchange(
   seconds: F32,
   tick: Int,
 ) {
+  claim before Circulation.load(_, vessel, _) { vessel == @vessel and @kind == :lung }
+  claim before Circulation.release(_, vessel, _, _) { vessel == @vessel and @kind != :lung }
+
   chance = leakiness(@kind) * seconds
   for place in 0..blood.lanes[@vessel].cells.size {
     roll = random(blood.lanes[@vessel].cells[place].id + tick * 100_003)

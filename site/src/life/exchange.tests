@@ -3,25 +3,42 @@ import ../rules/lane { Oxygen }
 import ./helpers { drain, long_branch, one_fork }
 import ./traffic
 
-// Leaves one cell for a minute, 150 micrometers along a vessel.
-fn after_a_minute(flesh: Tissue, index: Size, oxygen: Oxygen) -> Circulation {
-  body = one_fork()
-  var lanes = body.vessels.map(traffic.empty_lane), handovers = List<Handover>()
-  lanes[index].enter(:inlet, 0, oxygen, 150_000)
+// Leaves one cell for a minute, 150 micrometers along a wall.
+fn after_a_minute(flesh: Tissue, wall: Wall, oxygen: Oxygen) -> Circulation {
+  var lanes = one_fork().vessels.map(traffic.empty_lane), handovers = List<Handover>()
+  lanes[wall.vessel].enter(:inlet, 0, oxygen, 150_000)
   var blood = Circulation(lanes, flesh.patches.size)
-  wall = Wall(body, index, flesh)
   for tick in 0..600 { wall.exchange(edit blood, edit handovers, 0.1, tick) }
   blood
 }
 
 test "a cell fills up in a lung" {
-  blood = after_a_minute(Tissue(), drain, 0)
+  flesh = Tissue()
+  blood = after_a_minute(flesh, Wall(one_fork(), drain, flesh), 0)
   expect blood.lanes[drain].cells[0].oxygen == 4
 }
 
 test "a cell in a capillary feeds the patch beside it, and no other" {
   flesh = Tissue()
-  blood = after_a_minute(flesh, long_branch, 4)
+  blood = after_a_minute(flesh, Wall(one_fork(), long_branch, flesh), 4)
   expect blood.lanes[long_branch].cells[0].oxygen == 2
   expect blood.stores.find(60_000) == flesh.patch_at(shading.vec2(150, 200))
+}
+
+// What an empty cell and a full one come to hold behind this kind of wall, in half-full tissue.
+fn oxygen_behind(kind: Kind) -> (Oxygen, Oxygen) {
+  flesh = Tissue()
+  wall = Wall { ..Wall(one_fork(), long_branch, flesh), kind }
+  (empty, full) = (after_a_minute(flesh, wall, 0), after_a_minute(flesh, wall, 4))
+  (empty.lanes[long_branch].cells[0].oxygen, full.lanes[long_branch].cells[0].oxygen)
+}
+
+test oxygen_behind {
+  :lung      => (4, 4)
+  :capillary => (0, 2)
+  :bypass    => (0, 2)
+  :artery    => (0, 2)
+  :vein      => (0, 2)
+  :heart     => (0, 4)
+  :lung_vein => (0, 4)
 }
