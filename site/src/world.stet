@@ -9,6 +9,7 @@ import ./life/flow { Flow }
 import ./life/tissue { Stroke, Tissue }
 import ./life/traffic
 import ./rules/circulation { Circulation }
+import ./rules/lane { Lane }
 
 pub const cell_count = 24_000
 pub const ticks_per_second = 60
@@ -60,9 +61,18 @@ pub fn World.squeeze(self) -> F64 { (0.5 - 0.5 * (@seconds() * tau * 0.9).cos())
 pub fn World.tick(edit self) {
   spec body = old @network
 
+  // A cell leaves its vessel only once it's past the end, and only for one that meets it there.
+  claim before Circulation.cross(blood, from, to, _) {
+    body.joins(from, to) and blood.has_cell_past(from)
+  }
+
   // Cells load oxygen only in a lung, and never release it there.
   claim before Circulation.load(_, vessel, _) { body.vessels[vessel].kind == :lung }
   claim before Circulation.release(_, vessel, _, _) { body.vessels[vessel].kind != :lung }
+
+  // There's no other way out of a lane, or to change what a cell holds.
+  claim never uses Lane.leave except [Circulation.cross]
+  claim never uses Lane.set_oxygen except [Circulation.load, Circulation.release]
 
   @take_turn(@ticks % ticks_per_round)
 

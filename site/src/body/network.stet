@@ -23,6 +23,19 @@ pub type Network {
   pub readonly junctions: List<Junction>,
   pub readonly solver: Solver,
 }
+  // A junction lists only the mouths that open into it.
+  claim every number, junction in @junctions {
+    every mouth in junction.mouths {
+      mouth.vessel < @vessels.size and @vessels[mouth.vessel].junction(mouth.end) == number
+    }
+  }
+
+// Whether two mouths open into the same junction.
+pub spec fn Network.joins(self, one: Mouth, other: Mouth) -> Bool {
+  one.vessel < @vessels.size
+    and other.vessel < @vessels.size
+    and @vessels[one.vessel].junction(one.end) == @vessels[other.vessel].junction(other.end)
+}
 
 pub fn Vessel.junction(self, end: End) -> Size {
   if end == :inlet { @inlet } else { @outlet }

@@ -78,6 +78,10 @@ const most_attempts = 4
 
 // Sends on the cell that has gone past the end of a vessel, and returns whether one went.
 fn Current.hand_on(self, edit blood: Circulation, exit: Mouth) -> Bool {
+  claim before Circulation.cross(now, from, to, _) {
+    @body.joins(from, to) and now.has_cell_past(from)
+  }
+
   (id, overshoot) = arrival(blood.lanes[exit.vessel], exit.end) else return false
   if @strides[exit.vessel] == 0 { return false }
   attempts = if @body.vessels[exit.vessel].abreast() < 1.5 { 1 } else { most_attempts }
@@ -108,6 +112,8 @@ fn arrival(file: Lane, end: End) -> (Size, Int)? {
 
 // Picks one of the branches that blood leaves by, beyond this exit. `roll` is from 0.0 to 1.0.
 fn Current.choose(self, exit: Mouth, roll: F64) -> Mouth? {
+  claim if result is some(branch) { @body.joins(exit, branch) }
+
   parent = @body.vessels[exit.vessel]
   fork = @body.junctions[parent.junction(exit.end)]
   var total = 0.0

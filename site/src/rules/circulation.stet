@@ -30,6 +30,10 @@ pub type Circulation {
   claim every method except [load] { @loaded == old @loaded }
   claim every method except [release] { @delivered() == (old self).delivered() }
   claim every method except [burn] { @used == old @used }
+  // Nothing else changes which cells are in a lane, their order, or what each of them holds.
+  claim every method except [cross, load, release] {
+    every k, file in old @lanes { k < @lanes.size and @lanes[k].has_same_file(file) }
+  }
 
 // Whether neither "loaded" nor "used" has fallen since.
 pub spec fn Circulation.follows(self, earlier: Circulation) -> Bool {
@@ -87,6 +91,16 @@ pub fn Circulation.advance(edit self, vessel: Size, toward: End, distance: Size)
 
 // One end of one vessel.
 pub data Mouth { vessel: Size, end: End }
+
+// Whether a cell has come all the way to this mouth, and out into the junction.
+pub spec fn Circulation.has_cell_past(self, mouth: Mouth) -> Bool {
+  file = @lanes.get(mouth.vessel) else return false
+  if file.cells.is_empty() { return false }
+  match mouth.end {
+    :inlet => file.cells[0].at < 0
+    :outlet => file.cells[file.cells.size - 1].at > file.length
+  }
+}
 
 // Moves the cell that's nearest to one mouth into another, as far as `depth` if there's room for
 // that. Returns false if there's no cell to move, or no room at all.
