@@ -2,7 +2,7 @@
 import ../body/network { Network }
 import ../body/pressure
 import ../rules/circulation { Mouth }
-import ../rules/lane { Lane }
+import ../rules/lane { End, Lane }
 
 // `rates` has the volume that each vessel carries, and is negative where the blood runs backward.
 // A rate of 1.0 is one micrometer a second in a capillary.
@@ -45,4 +45,10 @@ pub fn Flow.into(self, mouth: Mouth) -> F64 {
 // The mouth by which blood is leaving a vessel.
 pub fn Flow.exit(self, vessel: Size) -> Mouth {
   Mouth { vessel, end: if @rates[vessel] < 0.0 { :inlet } else { :outlet } }
+}
+
+// Whether the blood in a vessel is moving toward this end of it.
+pub spec fn Flow.runs_toward(self, vessel: Int, end: End) -> Bool {
+  rate = @rates.get(vessel) else return false
+  if end == :outlet { rate > 0.0 } else { rate < 0.0 }
 }

@@ -60,16 +60,30 @@ const ticks_per_luck = 600
 
 // Moves the cells as far as the flow takes them in this time.
 pub fn drive(edit blood: Circulation, body: Network, flow: Flow, seconds: F64, tick: Int) {
-  strides = List.filled_by(
-    body.vessels.size,
-    k => nanometers(flow.rates[k].abs() / body.vessels[k].abreast() * seconds),
-  )
+  // Cells only go with the blood. So they join a file at its back, and leave it at its front.
+  claim before Circulation.advance(_, vessel, toward, distance) {
+    distance == 0 or flow.runs_toward(vessel, toward)
+  }
+
+  claim before Circulation.cross(_, from, to, _) {
+    flow.runs_toward(from.vessel, from.end) and flow.runs_toward(to.vessel, to.end.opposite())
+  }
+
+  strides =
+    List.filled_by(body.vessels.size, k => stride_in(body.vessels[k], flow.rates[k], seconds))
   for k, stride in strides { blood.advance(k, flow.exit(k).end, stride) }
 
   current = Current { body, flow, strides, luck: tick / ticks_per_luck }
   for k in 0..body.vessels.size {
     while current.hand_on(edit blood, flow.exit(k)) {}
   }
+}
+
+// How far the plasma in a vessel moves in this time.
+fn stride_in(vessel: Vessel, rate: F64, seconds: F64) -> Size {
+  claim result == 0 or rate < 0.0 or rate > 0.0
+
+  nanometers(rate.abs() / vessel.abreast() * seconds)
 }
 
 // In single file, a cell waits for the branch that it has picked. In a wide vessel that would hold
@@ -112,7 +126,9 @@ fn arrival(file: Lane, end: End) -> (Size, Int)? {
 
 // Picks one of the branches that blood leaves by, beyond this exit. `roll` is from 0.0 to 1.0.
 fn Current.choose(self, exit: Mouth, roll: F64) -> Mouth? {
-  claim if result is some(branch) { @body.joins(exit, branch) }
+  claim if result is some(branch) {
+    @body.joins(exit, branch) and @flow.runs_toward(branch.vessel, branch.end.opposite())
+  }
 
   parent = @body.vessels[exit.vessel]
   fork = @body.junctions[parent.junction(exit.end)]
@@ -121,7 +137,7 @@ fn Current.choose(self, exit: Mouth, roll: F64) -> Mouth? {
   var left = roll * total
   for mouth in fork.mouths {
     left -= @pull(parent, mouth)
-    if left < 0.0 { return mouth }
+    if left < 0.0 and @flow.into(mouth) > 0.0 { return mouth }
   }
 
   none

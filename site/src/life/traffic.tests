@@ -1,4 +1,4 @@
-import ./helpers { long_branch, one_fork, short_branch }
+import ./helpers { drain, feed, long_branch, one_fork, short_branch }
 
 test "the faster branch gets more than its share of the cells" {
   body = one_fork()
@@ -29,4 +29,28 @@ test "the vessels start with exactly the cells that are asked for" {
   lanes = filled_lanes(body, Flow(body, [1.0; 5]), count)
   ids = lanes.flat_map(file => file.cells.map(cell => Int(cell.id)))
   expect ids.sorted() == List.filled_by(count, k => k)
+}
+
+// The first five vessels that a lone cell is in, while these rates hold.
+fn journey(rates: [F64]) -> List<Int> {
+  body = one_fork()
+  steady = Flow { pressures: [1.0, 0.0, 0.5, 0.5], rates }
+  var lanes = body.vessels.map(empty_lane), visited: List<Int> = [feed]
+  lanes[feed].enter(:inlet, 0, 4, 100_000)
+  var blood = Circulation(lanes, 0)
+  for tick in 0..2000 {
+    drive(edit blood, body, steady, 1.0 / 60.0, tick)
+    vessel = blood.lanes.find_where(file => not file.cells.is_empty()) else panic("it's lost")
+    if visited.size < 5 and visited.last() != vessel { visited.push(vessel) }
+  }
+
+  visited
+}
+
+test "a cell goes round whichever way the blood does, and never into a still branch" {
+  heart = network.heart
+  expect journey([90.0, 90.0, 90.0, 0.0, 90.0]) == [feed, short_branch, drain, heart, feed]
+  expect journey([90.0, 90.0, 0.0, 90.0, 90.0]) == [feed, long_branch, drain, heart, feed]
+  expect journey([-90.0, -90.0, 0.0, -90.0, -90.0]) == [feed, heart, drain, long_branch, feed]
+  expect journey([90.0, 90.0, 0.0, -90.0, 90.0]) == [feed]
 }

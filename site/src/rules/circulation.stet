@@ -85,6 +85,7 @@ pub fn Circulation.advance(edit self, vessel: Size, toward: End, distance: Size)
   claim identical(self, Circulation { ..old self, lanes: @lanes })
   claim @lanes == (old @lanes).with_item_at(vessel, @lanes[vessel])
   claim @lanes[vessel].has_same_file((old @lanes)[vessel])
+  claim @lanes[vessel].has_drifted((old @lanes)[vessel], toward, distance)
 
   @lanes[vessel].advance(toward, distance)
 }

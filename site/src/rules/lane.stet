@@ -38,6 +38,14 @@ pub spec fn Lane.has_same_file(self, other: Lane) -> Bool {
   }
 }
 
+// Whether each cell has gone no farther than `distance` toward this end, and none has gone back.
+pub spec fn Lane.has_drifted(self, earlier: Lane, toward: End, distance: Int) -> Bool {
+  @cells.size == earlier.cells.size and every k, cell in @cells {
+    moved = cell.at - earlier.cells[k].at
+    if toward == :outlet { 0 <= moved <= distance } else { -distance <= moved <= 0 }
+  }
+}
+
 // Whether this lane's file is that of `rest`, with one more cell at this end of it.
 pub spec fn Lane.is_joined(self, rest: Lane, end: End, cell: Cell) -> Bool {
   place = if end == :inlet { 0 } else { rest.cells.size }
@@ -59,6 +67,7 @@ fn Cell.stride(self, distance: Size) -> Size {
 pub fn Lane.advance(edit self, toward: End, distance: Size) {
   claim @has_same_file(old self)
   claim @oxygen() == (old self).oxygen()
+  claim @has_drifted(old self, toward, distance)
 
   match toward {
     :inlet => @advance_to_inlet(distance)
