@@ -36,6 +36,11 @@ pub type World {
   claim @blood.cell_count == cell_count
   claim @walls.size == @network.vessels.size
   claim every k, wall in @walls { wall.vessel == k and wall.kind == @network.vessels[k].kind }
+  claim @calibers.size == @network.vessels.size and @blood.lanes.size == @network.vessels.size
+  // No blood flows in a pinched vessel. The heart can't be pinched.
+  claim every k, state in @calibers {
+    if state.pinch is not none { k != network.heart and @flow.is_still(k) }
+  }
   // "Loaded" and "used" never fall, and nothing begins a new ledger.
   claim every method { @blood.follows(old @blood) }
   claim every pub method { Circulation.new never called }
@@ -66,6 +71,11 @@ pub fn World.tick(edit self) {
     body.joins(from, to) and blood.has_cell_past(from)
   }
 
+  // No cell moves in a pinched vessel, enters it or leaves it.
+  claim every k, state in old @calibers {
+    if state.pinch is not none { @blood.lanes[k].has_stood_still((old @blood).lanes[k]) }
+  }
+
   // Cells load oxygen only in a lung, and never release it there.
   claim before Circulation.load(_, vessel, _) { body.vessels[vessel].kind == :lung }
   claim before Circulation.release(_, vessel, _, _) { body.vessels[vessel].kind != :lung }
@@ -85,7 +95,7 @@ pub fn World.tick(edit self) {
 // A round's work is spread over its ticks, so that no frame is much slower than the rest.
 fn World.take_turn(edit self, turn: Int) {
   match turn {
-    0 => @update_flow()
+    0 => @flow = flow_through(@network, @calibers, @blood.lanes)
     1 => @tissue.set_cramp(if @has_cramps { tissue.cramp_at(@seconds()) } else { none })
     2 => @tissue.breathe(edit @blood, round_seconds)
     4 => @answer_hunger()
@@ -98,12 +108,16 @@ fn World.take_turn(edit self, turn: Int) {
   }
 }
 
-fn World.update_flow(edit self) {
-  ease = List.filled_by(@calibers.size, k => {
-    @calibers[k].ease() / flow.viscosity(flow.crowding(@blood.lanes[k]))
+fn flow_through(body: Network, calibers: [Caliber], lanes: [Lane]) -> Flow {
+  claim every k, state in calibers {
+    if state.pinch is not none and k != network.heart { result.is_still(k) }
+  }
+
+  ease = List.filled_by(calibers.size, k => {
+    calibers[k].ease() / flow.viscosity(flow.crowding(lanes[k]))
   })
 
-  @flow = Flow(@network, ease)
+  Flow(body, ease)
 }
 
 fn World.answer_hunger(edit self) {
@@ -118,6 +132,12 @@ pub fn World.work(edit self, stroke: Stroke) { @tissue.work(stroke) }
 pub fn World.rest(edit self, stroke: Stroke) { @tissue.rest(stroke) }
 
 pub fn World.pinches(self) -> List<Site> {
+  // The picture has a clip on each pinched vessel, and on no other.
+  claim every site in result { @calibers[site.vessel].pinch == site.point }
+  claim every k, state in @calibers {
+    if state.pinch is some(point) { result.has(Site { vessel: k, point }) }
+  }
+
   var sites = List<Site>()
   for vessel, state in @calibers {
     if state.pinch is some(point) { sites.push(Site { vessel, point }) }
@@ -128,6 +148,8 @@ pub fn World.pinches(self) -> List<Site> {
 
 // The pinch that a touch here would undo, or else the one that it would make.
 pub fn World.pinch_site(self, place: Vec2, reach: F32) -> Site? {
+  claim if result is some(site) { site.vessel != network.heart }
+
   held = @pinches().first_where(site => (@network.place_of(site) - place).length() < reach)
   if held is not none { return held }
   Site { vessel, point } = try @network.site_near(place, reach)
@@ -141,7 +163,7 @@ pub fn World.toggle_pinch(edit self, place: Vec2, reach: F32) {
   site = @pinch_site(place, reach) else return
   edit state = @calibers[site.vessel]
   state.pinch = if state.pinch is none { site.point } else { none }
-  @update_flow()
+  @flow = flow_through(@network, @calibers, @blood.lanes)
 }
 
 // Fails with a bypass.Refusal if the trail won't do.
@@ -152,5 +174,5 @@ pub fn World.add_bypass(edit self, trail: [Vec2]) {
   @blood.add_lane(file.length, file.spacing)
   @calibers.push(Caliber {})
   @walls.push(Wall(@network, @walls.size, @tissue))
-  @update_flow()
+  @flow = flow_through(@network, @calibers, @blood.lanes)
 }

@@ -102,6 +102,29 @@ test "no cell moves in a pinched capillary, and a touch nearby lets it go" {
   expect world.pinches().is_empty()
 }
 
+test "a pinch stops every kind of vessel, until it's let go" {
+  kind = each(Kind.artery, :capillary, :vein, :lung, :lung_vein, :bypass)
+  var world = World(1)
+  world.add_bypass([vec2(-650, -130), vec2(-800, -450)])
+  world.run(1)
+  busiest = world.network.vessels_of([kind]).max_by(k => world.flow.rates[k].abs())
+    else panic("there's one of each kind")
+  line = world.network.vessels[busiest].course
+  (place, before) = (line.points[line.index_at(0.5)], world.places_in(busiest))
+  world.toggle_pinch(place, 10)
+  expect world.pinches().map(site => site.vessel) == [busiest]
+  for _ in 0..30 {
+    expect world.flow.rates[busiest] == 0.0
+    world.tick()
+    expect world.places_in(busiest) == before
+  }
+
+  world.toggle_pinch(place, 10)
+  expect world.pinches().is_empty() and world.flow.rates[busiest] != 0.0
+  world.run(1)
+  expect world.places_in(busiest) != before
+}
+
 test "pinching the main artery starves the tissue, and blood rushes back when it's let go" {
   set_time_limit(120s)
   var world = World(1)

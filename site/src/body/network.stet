@@ -172,6 +172,8 @@ pub fn Network.place_of(self, site: Site) -> Vec2 {
 
 // Where the wall that's nearest to a place is, if that's within reach. It's never the heart's.
 pub fn Network.site_near(self, place: Vec2, reach: F32) -> Site? {
+  claim if result is some(site) { site.vessel != heart }
+
   var best: Site? = none, least = reach
   for index, vessel in @vessels {
     (point, distance) = vessel.course.nearest(place)

@@ -35,6 +35,9 @@ pub fn answer_hunger(
   hungers: [F32],
   seconds: F64,
 ) {
+  claim calibers.size == old calibers.size
+  claim every k, caliber in calibers { caliber.pinch == (old calibers)[k].pinch }
+
   heard = calls_at_junctions(calibers, body, flow)
   for k, edit caliber in calibers {
     vessel = body.vessels[k]

@@ -52,6 +52,8 @@ pub fn Wall.exchange(
 ) {
   claim before Circulation.load(_, vessel, _) { vessel == @vessel and @kind == :lung }
   claim before Circulation.release(_, vessel, _, _) { vessel == @vessel and @kind != :lung }
+  claim blood.lanes.size == old blood.lanes.size
+  claim every k, file in old blood.lanes { blood.lanes[k].has_stood_still(file) }
 
   chance = leakiness(@kind) * seconds
   for place in 0..blood.lanes[@vessel].cells.size {

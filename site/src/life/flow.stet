@@ -21,6 +21,11 @@ pub fn viscosity(crowded: F64) -> F64 { 1.0 + crowded * (1.0 + 5.0 * crowded) }
 
 // `ease` multiplies the conductance that each vessel has when it's empty and at rest.
 pub fn Flow.new(body: Network, ease: [F64]) -> Flow {
+  claim result.rates.size == ease.size
+  claim every k in 0..ease.size {
+    if k != network.heart and is_nil(ease[k]) { result.is_still(k) }
+  }
+
   conductances = List.filled_by(ease.size, k => body.vessels[k].conductance() * ease[k])
   pressures = body.solver.pressures(conductances)
   var rates = List.filled(ease.size, 0.0), output = 0.0
@@ -52,3 +57,10 @@ pub spec fn Flow.runs_toward(self, vessel: Int, end: End) -> Bool {
   rate = @rates.get(vessel) else return false
   if end == :outlet { rate > 0.0 } else { rate < 0.0 }
 }
+
+pub spec fn Flow.is_still(self, vessel: Int) -> Bool {
+  not @runs_toward(vessel, :inlet) and not @runs_toward(vessel, :outlet)
+}
+
+// This is true of a NaN too, which moves no cell, so the proofs needn't rule those out.
+pub spec fn is_nil(amount: F64) -> Bool { not (amount < 0.0 or amount > 0.0) }

@@ -69,13 +69,30 @@ pub fn drive(edit blood: Circulation, body: Network, flow: Flow, seconds: F64, t
     flow.runs_toward(from.vessel, from.end) and flow.runs_toward(to.vessel, to.end.opposite())
   }
 
+  // Where the blood is still, no cell moves, enters or leaves.
+  claim spares_still_lanes(flow, old blood.lanes, blood.lanes)
+
   strides =
     List.filled_by(body.vessels.size, k => stride_in(body.vessels[k], flow.rates[k], seconds))
-  for k, stride in strides { blood.advance(k, flow.exit(k).end, stride) }
+  for k, stride in strides {
+    invariant spares_still_lanes(flow, old blood.lanes, blood.lanes)
+
+    blood.advance(k, flow.exit(k).end, stride)
+  }
 
   current = Current { body, flow, strides, luck: tick / ticks_per_luck }
   for k in 0..body.vessels.size {
-    while current.hand_on(edit blood, flow.exit(k)) {}
+    invariant spares_still_lanes(flow, old blood.lanes, blood.lanes)
+
+    while current.hand_on(edit blood, flow.exit(k)) {
+      invariant spares_still_lanes(flow, old blood.lanes, blood.lanes)
+    }
+  }
+}
+
+spec fn spares_still_lanes(flow: Flow, before: [Lane], after: [Lane]) -> Bool {
+  after.size == before.size and every k, file in before {
+    if flow.is_still(k) { after[k].has_stood_still(file) }
   }
 }
 
@@ -94,6 +111,10 @@ const most_attempts = 4
 fn Current.hand_on(self, edit blood: Circulation, exit: Mouth) -> Bool {
   claim before Circulation.cross(now, from, to, _) {
     @body.joins(from, to) and now.has_cell_past(from)
+  }
+
+  claim if @strides.get(exit.vessel) == 0 or not @flow.is_still(exit.vessel) {
+    spares_still_lanes(@flow, old blood.lanes, blood.lanes)
   }
 
   (id, overshoot) = arrival(blood.lanes[exit.vessel], exit.end) else return false

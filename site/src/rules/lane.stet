@@ -38,6 +38,13 @@ pub spec fn Lane.has_same_file(self, other: Lane) -> Bool {
   }
 }
 
+// Whether the same cells are in the same places, whatever oxygen they now hold.
+pub spec fn Lane.has_stood_still(self, earlier: Lane) -> Bool {
+  @cells.size == earlier.cells.size and every k in 0..@cells.size {
+    @cells[k].id == earlier.cells[k].id and @cells[k].at == earlier.cells[k].at
+  }
+}
+
 // Whether each cell has gone no farther than `distance` toward this end, and none has gone back.
 pub spec fn Lane.has_drifted(self, earlier: Lane, toward: End, distance: Int) -> Bool {
   @cells.size == earlier.cells.size and every k, cell in @cells {
