@@ -46,6 +46,11 @@ pub type World {
   claim every pub method { Circulation.new never called }
   // Only time moves a cell or any oxygen. A student's tool never does.
   claim every pub method except [tick] { @blood.is_untouched(old @blood) }
+  // A pinch holds until a student lets it go, and the vessels only change by a bypass.
+  claim every method except [toggle_pinch] {
+    every k, state in @calibers { state.pinch == (old @calibers).get(k)?.pinch }
+  }
+  claim every method except [add_bypass] { identical(@network, old @network) }
 
 pub fn World.new(seed: Int) -> World {
   body = Network(seed)
@@ -160,6 +165,16 @@ pub fn World.pinch_site(self, place: Vec2, reach: F32) -> Site? {
 }
 
 pub fn World.toggle_pinch(edit self, place: Vec2, reach: F32) {
+  // It's the vessel that the cursor has ringed that's pinched or let go, and no other.
+  spec ringed = (old self).pinch_site(place, reach)
+  claim every k, state in old @calibers {
+    if ringed?.vessel == k {
+      (@calibers[k].pinch is none) != (state.pinch is none)
+    } else {
+      @calibers[k].pinch == state.pinch
+    }
+  }
+
   site = @pinch_site(place, reach) else return
   edit state = @calibers[site.vessel]
   state.pinch = if state.pinch is none { site.point } else { none }
@@ -168,6 +183,16 @@ pub fn World.toggle_pinch(edit self, place: Vec2, reach: F32) {
 
 // Fails with a bypass.Refusal if the trail won't do.
 pub fn World.add_bypass(edit self, trail: [Vec2]) {
+  claim if fails { identical(self, old self) }
+  claim if succeeds {
+    spec count = old @network.vessels.size
+    @network.vessels.size == count + 1
+      and @network.vessels[count].kind == :bypass
+      and identical(@network.vessels[..count], old @network.vessels)
+      and identical(@calibers[..count], old @calibers)
+      and identical(@tissue, old @tissue)
+  }
+
   graft = bypass.along(@network, trail)
   file = traffic.empty_lane(graft)
   @network.add(graft)
