@@ -1,6 +1,7 @@
 // The figures that the page shows. Each is counted afresh and none is worked out from the others,
 // so a class can check the sum for themselves.
 import ../rules/circulation { Circulation, sips_per_unit }
+import ../rules/lane { Lane }
 import ./tissue { hunger }
 
 // `cells_holding` has the number of cells with no oxygen, with one unit, and so on.
@@ -17,6 +18,15 @@ pub fn Tally.of(blood: Circulation) -> Tally {
   // The sum still comes out in whole units, since one part is rounded down and the other up.
   claim result.loaded == result.carried + result.stored + result.used
 
+  // Each figure is the ledger's own, to within a unit.
+  claim result.loaded == blood.loaded
+  claim result.carried == blood.lanes.sum(file => file.oxygen())
+  claim 0 <= result.used * sips_per_unit - blood.used < sips_per_unit
+
+  // The census has every cell, under the oxygen that it holds.
+  claim result.cells_holding.sum() == blood.cell_count
+  claim every units, count in result.cells_holding { count == holding(blood.lanes, units) }
+
   Tally {
     cells_holding: count_by_oxygen(blood),
     loaded: blood.loaded,
@@ -28,10 +38,29 @@ pub fn Tally.of(blood: Circulation) -> Tally {
   }
 }
 
+// The number of cells that hold this many units.
+spec fn holding(lanes: [Lane], units: Int) -> Int {
+  lanes.sum(file => file.cells.count(cell => cell.oxygen == units))
+}
+
 fn count_by_oxygen(blood: Circulation) -> List<Int> {
+  claim result.sum() == blood.cell_count
+  claim every units, count in result { count == holding(blood.lanes, units) }
+
   var counts = List.filled(5, 0)
-  for file in blood.lanes {
-    for cell in file.cells { counts[cell.oxygen] += 1 }
+  for done, file in blood.lanes {
+    invariant counts.sum() == blood.lanes[..done].sum(other => other.cells.size)
+    invariant every units, count in counts { count == holding(blood.lanes[..done], units) }
+
+    spec earlier = counts
+    for place, cell in file.cells {
+      invariant counts.size == earlier.size and counts.sum() == earlier.sum() + place
+      invariant every units, count in counts {
+        count == earlier[units] + file.cells[..place].count(other => other.oxygen == units)
+      }
+
+      counts[cell.oxygen] += 1
+    }
   }
 
   counts
