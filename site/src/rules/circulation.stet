@@ -55,6 +55,7 @@ pub spec fn Circulation.is_untouched(self, earlier: Circulation) -> Bool {
 // Each patch starts half full. The oxygen that's there at the start counts as loaded.
 pub fn Circulation.new(take lanes: List<Lane>, patch_count: Size) -> Circulation {
   claim result.lanes == old lanes
+  claim result.used == 0 and result.stores.size == patch_count
 
   cell_count = lanes.sum(file => file.cells.size)
   loaded = oxygen_in(lanes) + patch_count * (full_store / 2 / sips_per_unit)
@@ -204,6 +205,7 @@ pub fn Circulation.seep(edit self, one: Size, other: Size) {
   spec low = min((old @stores)[one], (old @stores)[other])
   spec high = max((old @stores)[one], (old @stores)[other])
   claim low <= @stores[one] <= high and low <= @stores[other] <= high
+  claim @stores == (old @stores).with_item_at(one, @stores[one]).with_item_at(other, @stores[other])
   claim identical(self, Circulation { ..old self, stores: @stores })
 
   sips = (@stores[one] - @stores[other]) / seep_divisor

@@ -25,6 +25,7 @@ pub type Lane {
 }
   // Each cell is a full spacing beyond the one before it in the list.
   claim every k in 1..@cells.size { @cells[k - 1].at + @spacing <= @cells[k].at }
+  claim every method { @length == old @length and @spacing == old @spacing }
 
 pub fn Lane.new(length: Size, spacing: Spacing) -> Lane { Lane { length, spacing } }
 
