@@ -1,5 +1,5 @@
-// The proofs are about a Circulation. These tests watch a whole world from outside while it's
-// abused, in case the code round the proved part loses track of something.
+// The proofs are about each move. These tests watch a whole world from outside while it's abused,
+// in case the moves add up to something that no claim rules out.
 import random { Rng }
 import shading { Vec2 }
 import ./body/anatomy
@@ -29,6 +29,29 @@ fn is_in_same_order(before: [Int], after: [Int]) -> Bool {
   before == after or before.filter(id => after.has(id)) == after.filter(id => before.has(id))
 }
 
+// Whether a file has only lost cells from its end, and gained others at its start.
+fn is_first_in_first_out(before: [Int], after: [Int]) -> Bool {
+  newcomers = after.count(id => not before.has(id))
+  after[newcomers..] == before[..after.size - newcomers]
+}
+
+fn went_with_blood(before: [Int], after: [Int], rate: F64) -> Bool {
+  if before == after { return true }
+  if rate > 0.0 { return is_first_in_first_out(before, after) }
+  rate < 0.0 and is_first_in_first_out(before.reversed(), after.reversed())
+}
+
+// Whether as much blood leaves each junction as arrives, the heart's two included.
+fn is_balanced(body: World) -> Bool {
+  var gains = List.filled(body.network.junctions.size, 0.0)
+  for k, vessel in body.network.vessels {
+    gains[vessel.inlet] -= body.flow.rates[k]
+    gains[vessel.outlet] += body.flow.rates[k]
+  }
+
+  gains.all(gain => gain.abs() < 1e-5)
+}
+
 fn expect_all_there(body: World) {
   expect files(body).flat_map(ids => ids).sorted() == List.filled_by(24_000, id => id)
   figures = Tally.of(body.blood)
@@ -46,6 +69,9 @@ test "whatever students do, each cell is there just once, and none passes anothe
     body.tick()
     after = files(body)
     expect capillaries.all(k => is_in_same_order(before[k], after[k]))
+    expect capillaries.all(k => went_with_blood(before[k], after[k], body.flow.rates[k]))
+    expect body.pinches().all(site => after[site.vessel] == before[site.vessel])
+    expect is_balanced(body)
     before = after
   }
 
@@ -55,7 +81,10 @@ test "whatever students do, each cell is there just once, and none passes anothe
 test "the rules survive the heart being shorted by every bypass there is" {
   set_time_limit(5m)
   var body = World(1)
-  for _ in 0..24 { body.add_bypass([anatomy.heart_outlet, anatomy.heart_inlet]) }
+  ends: List<Vec2> = [anatomy.heart_outlet, anatomy.heart_inlet]
+  trail = each(ends, ends.reversed())
+  for _ in 0..24 { body.add_bypass(trail) }
   for _ in 0..600 { body.tick() }
+  expect is_balanced(body)
   expect_all_there(body)
 }
