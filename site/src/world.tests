@@ -165,6 +165,49 @@ test "a bypass from an artery to a vein sends blood back with its oxygen unspent
   expect world.flow.rates[world.flow.rates.size - 1] > world.flow.rates[network.heart] / 15.0
 }
 
+test "a bypass carries cells along its whole length and feeds tissue, whichever way it's drawn" {
+  ends: List<Vec2> = [vec2(-650, -130), vec2(-800, -450)]
+  var world = World(1)
+  world.add_bypass(each(ends, ends.reversed()))
+  world.run(5)
+  last = world.network.vessels.size - 1
+  (graft, file) = (world.network.vessels[last], world.blood.lanes[last])
+  expect (F32(file.length) / 1000 - graft.course.length).abs() < 0.01
+
+  // It's 2.385 cells wide, and each needs 4,200 nanometers.
+  expect file.spacing == 1761
+  expect file.cells.any(cell => cell.at < file.length / 10)
+  expect file.cells.any(cell => cell.at > file.length * 9 / 10)
+  inner = graft.course.points[1..graft.course.piece_count()]
+  expect world.handovers.any(handover => inner.has(handover.from))
+}
+
+test "each vessel's flow answers to its own width and crowding" {
+  var world = World(1)
+  world.add_bypass([vec2(-650, -130), vec2(-800, -450)])
+  world.work(Stroke { from: vec2(0, 0), to: vec2(300, 0), radius: 200 })
+  world.run(5)
+  before = copy world
+  world.tick()
+  for k, vessel in world.network.vessels {
+    if k == network.heart { continue }
+    drop = world.flow.pressures[vessel.inlet] - world.flow.pressures[vessel.outlet]
+    thickness = flow.viscosity(flow.crowding(before.blood.lanes[k]))
+    rate = 26_000.0 * drop * vessel.conductance() * before.calibers[k].width.powi(4) / thickness
+    expect (world.flow.rates[k] - rate).abs() < 1e-6
+  }
+}
+
+test "a unit only ever goes to a patch that's beside its vessel" {
+  var world = World(1)
+  world.add_bypass([vec2(1030, -150), vec2(1300, -500), vec2(1300, -700), vec2(1000, -590)])
+  world.run(5)
+  expect world.handovers.size > 1000
+  for handover in world.handovers {
+    expect (world.tissue.patches[handover.patch].at - handover.from).length() < 33
+  }
+}
+
 test "there's a handover to show for each unit that the tissue gains, until it's old" {
   var world = World(1)
   before = world.blood.stores.sum()
