@@ -23,3 +23,16 @@ test "a call doesn't travel downstream" {
   settle(edit calibers, feed)
   expect calibers[feed].width > 1.4 and calibers[short_branch].width == 1.0
 }
+
+test "a call follows the blood upstream when that runs backward" {
+  body = one_fork()
+  backward = Flow { pressures: [0.0, 1.0, 0.3, 0.6], rates: List.filled(5, -30.0) }
+  var from_feed = List.filled(5, Caliber {}), from_branch = List.filled(5, Caliber {})
+  for _ in 0..200 {
+    answer_hunger(edit from_feed, body, backward, [0, 1, 0, 0, 0], 0.1)
+    answer_hunger(edit from_branch, body, backward, [0, 0, 1, 0, 0], 0.1)
+  }
+
+  expect from_feed[short_branch].width > 1.2 and from_feed[long_branch].width > 1.1
+  expect from_branch[feed].width == 1.0 and from_branch[long_branch].width == 1.0
+}

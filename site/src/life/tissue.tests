@@ -31,3 +31,20 @@ test "oxygen seeps into an empty patch from the four around it" {
       or (patch.at - flesh.patches[middle].at).length() < 2 * patch_size
   }
 }
+
+test "a brush changes only what it crosses, and leaves earlier strokes alone" {
+  var flesh = Tissue()
+  (west, east) = (vec2(-300, 0), vec2(300, 0))
+  for place in [west, east] { flesh.work(Stroke { from: place, to: place, radius: 100 }) }
+  for patch in flesh.patches {
+    distance = min((patch.at - west).length(), (patch.at - east).length())
+    expect distance > 69 or patch.effort() == 1
+    expect distance < 101 or patch.effort() == 0
+  }
+
+  worked = copy flesh.patches
+  flesh.rest(Stroke { from: west, to: west, radius: 100 })
+  for k, patch in flesh.patches {
+    expect patch.effort() == if patch.at.x < 0 { 0 } else { worked[k].effort() }
+  }
+}
