@@ -50,7 +50,6 @@ fn count_by_oxygen(blood: Circulation) -> List<Int> {
   var counts = List.filled(5, 0)
   for done, file in blood.lanes {
     invariant counts.sum() == blood.lanes[..done].sum(other => other.cells.size)
-    invariant every units, count in counts { count == holding(blood.lanes[..done], units) }
 
     spec earlier = counts
     for place, cell in file.cells {

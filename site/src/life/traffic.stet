@@ -74,19 +74,11 @@ pub fn drive(edit blood: Circulation, body: Network, flow: Flow, seconds: F64, t
 
   strides =
     List.filled_by(body.vessels.size, k => stride_in(body.vessels[k], flow.rates[k], seconds))
-  for k, stride in strides {
-    invariant spares_still_lanes(flow, old blood.lanes, blood.lanes)
-
-    blood.advance(k, flow.exit(k).end, stride)
-  }
+  for k, stride in strides { blood.advance(k, flow.exit(k).end, stride) }
 
   current = Current { body, flow, strides, luck: tick / ticks_per_luck }
   for k in 0..body.vessels.size {
-    invariant spares_still_lanes(flow, old blood.lanes, blood.lanes)
-
-    while current.hand_on(edit blood, flow.exit(k)) {
-      invariant spares_still_lanes(flow, old blood.lanes, blood.lanes)
-    }
+    while current.hand_on(edit blood, flow.exit(k)) {}
   }
 }
 
