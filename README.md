@@ -22,30 +22,49 @@ It needs a browser that has WebGPU.
 
 ## The rules
 
-All of the cells and the oxygen are kept in whole numbers, in site/src/rules. The rest of the
-program only proposes moves. These are **proved**, whatever it proposes:
+All of the cells and the oxygen are kept in whole numbers, in site/src/rules, whose claims say what
+one move can do. Those in world.stet and life/traffic.stet say which moves a tick or a tool may
+make. These are **proved**, for every body and whatever students do to it:
 
 - **The number of red cells never changes.** That there are 24,000 to begin with is checked each
-  time that a body is made.
-- **Oxygen loaded equals oxygen carried, stored and used.** So do the rounded figures that are
-  worked out for the panel. The oxygen that a body starts with counts as loaded.
+  time that a body is made, and that each starts with its own id is only tested.
+- **Oxygen loaded equals oxygen carried, stored and used.** The oxygen that a body starts with
+  counts as loaded. Neither "loaded" nor "used" ever falls, until Start over makes another body.
 - **Cells never pass in a capillary,** or in any other vessel. They keep their order and a least
-  distance, and join or leave a file only at its ends. A cell that crosses a junction is the same
-  cell, with the same oxygen.
+  distance, move only the way that the blood runs, and join a file only at its back. A cell leaves
+  only from the front, once it's past the vessel's end, and only by a mouth of that same junction.
+  It arrives as the same cell, with the same oxygen. That a junction's vessels are drawn as meeting,
+  and that a file's length and spacing suit its vessel, are only tested.
 - **A cell releases oxygen only to tissue that's poorer than it is,** where each is judged by the
   share that it holds of what it could. An offer to tissue that's an eighth poorer or more is never
-  refused.
+  refused. When offers are made, and that they go to the patch beside the cell, are only tested.
+- **Cells load oxygen only in a lung,** and never release it there. Nothing but loading and
+  releasing changes what a cell holds.
+- **No blood flows in a pinched vessel, and no cell moves in it, enters it or leaves it,** whatever
+  its kind. Its cells still exchange oxygen. Only the Pinch tool makes or undoes a pinch, one vessel
+  at a time, and never the heart's. Finding the vessel under the pointer is only tested.
+- **No tool moves a cell or any oxygen,** or changes the ledger. A bypass adds one empty vessel, and
+  leaves the others, their pinches and widths, and the tissue as they were. One that's refused
+  changes nothing. Which lines are accepted, and the limit of 24, are only tested.
+- **The figures that are worked out for the panel are the blood's own.** The census has every cell,
+  under the oxygen that it holds. The ledger's figures are rounded to whole units, and still add up.
+  That the panel prints each in its place is only tested.
 
-These are **only tested**:
+The proofs say nothing of a call that panics or never ends, and the indexes and sums that the
+compiler can't prove safe are checked at run time. Nor do they say that anything happens, since a
+world that stood still would keep every rule above. So these are **only tested**:
 
-- Cells move with the blood, all the way round the body, and favor the faster branch.
+- Cells move at the blood's speed, all the way round the body, and favor the faster branch.
 - As much blood leaves a junction as arrives, crowding slows a vessel, and flows waver.
-- Cells fill up in the lungs, and the patch that a cell feeds is the one beside it.
-- Work makes tissue hungry, hunger widens its supply, a pinch stops a vessel, and a bypass feeds
-  what's beyond one.
-- The picture and the panel show what's in the world. The tests look for each kind of thing by its
-  color, and check one close view cell by cell. They use a software GPU, so the frame rate on a real
-  one hasn't been measured.
+- Cells fill up in the lungs, and feed the tissue from capillaries, arteries, veins and bypasses.
+- A brush changes only what it crosses, work makes tissue hungry, and hunger widens its supply,
+  whichever way that runs.
+- Blood runs again when a pinch is let go. A bypass feeds what's beyond a pinch, and carries cells
+  whichever way it's drawn.
+- The page keeps one body until Start over, and hands it what the pointer does.
+- The picture and the panel show what's in the world, and a capillary's cells are drawn in their
+  order. The tests look for each kind of thing by its color, and check one close view cell by cell.
+  They use a software GPU, so the frame rate on a real one hasn't been measured.
 
 ## Where it isn't life
 

@@ -34,6 +34,7 @@ pub type World {
   pub readonly ticks: Int = 0,
 }
   claim @blood.cell_count == cell_count
+  // Each vessel has its own wall, caliber and lane.
   claim @walls.size == @network.vessels.size
   claim every k, wall in @walls { wall.vessel == k and wall.kind == @network.vessels[k].kind }
   claim @calibers.size == @network.vessels.size and @blood.lanes.size == @network.vessels.size
@@ -137,7 +138,7 @@ pub fn World.work(edit self, stroke: Stroke) { @tissue.work(stroke) }
 pub fn World.rest(edit self, stroke: Stroke) { @tissue.rest(stroke) }
 
 pub fn World.pinches(self) -> List<Site> {
-  // The picture has a clip on each pinched vessel, and on no other.
+  // The picture draws its clips from this list, which has every pinch and nothing else.
   claim every site in result { @calibers[site.vessel].pinch == site.point }
   claim every k, state in @calibers {
     if state.pinch is some(point) { result.has(Site { vessel: k, point }) }
