@@ -17,3 +17,10 @@ test "the microscope stays on one cell, all the way round the body" {
 
   expect kinds.map(kind => kind) == [:vein, :lung, :lung_vein, :heart, :artery, :capillary]
 }
+
+test "a cell in the heart can be followed" {
+  body = World(1)
+  var lens = Microscope(body)
+  expect lens.aim(body, vec2(-1130, 0), 2)
+  expect lens.subject.kind == :heart
+}
