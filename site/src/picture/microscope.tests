@@ -1,3 +1,5 @@
+import ../life/tissue { Stroke }
+
 test "the microscope stays on one cell, all the way round the body" {
   set_time_limit(120s)
   var body = World(1)
@@ -23,4 +25,22 @@ test "a cell in the heart can be followed" {
   var lens = Microscope(body)
   expect lens.aim(body, vec2(-1130, 0), 2)
   expect lens.subject.kind == :heart
+}
+
+test "a click on any cell follows the cell that's drawn there, at any zoom" {
+  set_time_limit(120s)
+  var body = World(1)
+  body.work(Stroke { from: vec2(-600, 0), to: vec2(0, 0), radius: 500 })
+  body.add_bypass([vec2(-800, -450), vec2(-650, 130)])
+  for _ in 0..10 * 60 { body.tick() }
+
+  var lens = Microscope(body)
+  reach = each(F32(1), 50)
+  for vessel, file in body.blood.lanes {
+    for cell in file.cells.filter(cell => cell.id % 23 == 0) {
+      place = sighting(body, vessel, cell).at
+      expect lens.aim(body, place, reach)
+      expect lens.subject.at == place
+    }
+  }
 }
