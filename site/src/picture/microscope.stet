@@ -27,11 +27,18 @@ pub fn Microscope.new(world: World) -> Microscope {
   Microscope { subject, center: subject.at }
 }
 
-// Turns to the nearest cell in the nearest vessel. Returns false if that has none.
+// Turns to the nearest cell in any of the vessels within reach. Returns false if they have none.
 pub fn Microscope.aim(edit self, world: World, place: Vec2, reach: F32) -> Bool {
-  site = world.network.site_near(place, reach) else return false
-  sightings = world.blood.lanes[site.vessel].cells.map(cell => sighting(world, site.vessel, cell))
-  @subject = sightings.min_by(seen => (seen.at - place).length()) else return false
+  var candidates = List<Sighting>()
+  for index, vessel in world.network.vessels {
+    // Where a vessel flares, its cells stray beyond its usual wall.
+    spread = vessel.radius * F32(world.calibers[index].width) * 1.5
+    if vessel.course.nearest(place).1 < spread + reach {
+      candidates.append(sightings(world, index, world.blood.lanes[index].cells))
+    }
+  }
+
+  @subject = candidates.min_by(seen => (seen.at - place).length()) else return false
   true
 }
 
@@ -61,13 +68,19 @@ fn find(world: World, id: Size, last_seen: Size) -> Sighting {
   panic("a red cell has gone missing")
 }
 
-// This places the cell by the same steps as the GPU does.
 fn sighting(world: World, index: Size, cell: Cell) -> Sighting {
+  sightings(world, index, [cell])[0]
+}
+
+// This places some of a vessel's cells, by the same steps as the GPU does.
+fn sightings(world: World, index: Size, chosen: [Cell]) -> List<Sighting> {
   vessel = world.network.vessels[index]
   file = world.blood.lanes[index]
   look = Look.of(vessel, world.calibers[index], file)
   var pieces = vessels.pieces(world.network, vessel, 0)
   for edit piece in pieces { piece.follow(look, 0) }
-  at = cells.quad(cells.bead_of(cell, file, vessel.course, 0), pieces, 0).center
-  Sighting { id: cell.id, vessel: index, kind: vessel.kind, oxygen: cell.oxygen, at }
+  chosen.map(cell => {
+    at = cells.quad(cells.bead_of(cell, file, vessel.course, 0), pieces, 0).center
+    Sighting { id: cell.id, vessel: index, kind: vessel.kind, oxygen: cell.oxygen, at }
+  })
 }
