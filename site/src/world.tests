@@ -102,6 +102,21 @@ test "no cell moves in a pinched capillary, and a touch nearby lets it go" {
   expect world.pinches().is_empty()
 }
 
+test "of two clips that are close together, a touch lets go of the one that it's on" {
+  var world = World(1)
+  for place in [vec2(-915, 0), vec2(-885, -5)] { world.toggle_pinch(place, 5) }
+  [first, second] = copy world.pinches() else panic("there are two")
+  world.toggle_pinch(world.network.place_of(second), 50)
+  expect world.pinches() == [first]
+}
+
+test "a bypass that lies along the main artery can be pinched" {
+  var world = World(1)
+  world.add_bypass([vec2(-1035, 0), vec2(-905, -5)])
+  world.toggle_pinch(vec2(-970, -2), 5)
+  expect world.pinches().map(site => world.network.vessels[site.vessel].kind) == [:bypass]
+}
+
 test "a pinch stops every kind of vessel, until it's let go" {
   kind = each(Kind.artery, :capillary, :vein, :lung, :lung_vein, :bypass)
   var world = World(1)
