@@ -78,6 +78,42 @@ test "whatever students do, each cell is there just once, and none passes anothe
   expect_all_there(body)
 }
 
+// Whether nothing else is drawn over a vessel here, or even touches it. Bypasses lie over the rest.
+fn is_plainly_on_top(body: World, index: Size, place: Vec2) -> Bool {
+  is_bypass = body.network.vessels[index].kind == :bypass
+  for k, other in body.network.vessels {
+    if k == index or (is_bypass and other.kind != :bypass) { continue }
+    if other.course.nearest(place).1 < other.radius + 4 { return false }
+  }
+
+  true
+}
+
+test "among many clips and bypasses, Pinch takes what's on top under the pointer" {
+  set_time_limit(120s)
+  (seed, reach) = (each(1, 2), each(F32(1), 50))
+  var body = World(seed), rng = random.new(seed)
+  for _ in 0..24 {
+    body.add_bypass([some_place(edit rng, body), some_place(edit rng, body)])
+  }
+
+  for _ in 0..150 { body.toggle_pinch(some_place(edit rng, body), 5) }
+
+  clips = body.pinches().map(site => body.network.place_of(site))
+  for site in body.pinches() {
+    expect body.pinch_site(body.network.place_of(site), reach) == site
+  }
+
+  for k, vessel in body.network.vessels {
+    if vessel.kind == :heart or (vessel.kind != :bypass and k % 9 != 0) { continue }
+    for point in vessel.course.stations() + [vessel.course.index_at(0.5)] {
+      place = vessel.course.points[point]
+      if clips.any(clip => (clip - place).length() < reach) { continue }
+      expect not is_plainly_on_top(body, k, place) or body.pinch_site(place, reach)?.vessel == k
+    }
+  }
+}
+
 test "the rules survive the heart being shorted by every bypass there is" {
   set_time_limit(5m)
   var body = World(1)
