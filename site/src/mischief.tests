@@ -93,8 +93,9 @@ test "among many clips and bypasses, Pinch takes what's on top under the pointer
   set_time_limit(120s)
   (seed, reach) = (each(1, 2), each(F32(1), 50))
   var body = World(seed), rng = random.new(seed)
-  for _ in 0..24 {
-    body.add_bypass([some_place(edit rng, body), some_place(edit rng, body)])
+  while body.network.vessels_of([:bypass]).size < 24 {
+    (from, to) = (some_place(edit rng, body), some_place(edit rng, body))
+    if (to - from).length() > 100 { body.add_bypass([from, to]) }
   }
 
   for _ in 0..150 { body.toggle_pinch(some_place(edit rng, body), 5) }

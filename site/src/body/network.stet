@@ -171,13 +171,14 @@ pub fn Network.place_of(self, site: Site) -> Vec2 {
 }
 
 // Where the wall that's nearest to a place is, if that's within reach. It's never the heart's.
-pub fn Network.site_near(self, place: Vec2, reach: F32) -> Site? {
+pub fn Network.site_near(self, place: Vec2, reach: F32, only: Kind? = none) -> Site? {
   claim if result is some(site) { site.vessel != heart }
 
   var best: Site? = none, least = reach
   for index, vessel in @vessels {
+    if index == heart or (only is some(kind) and vessel.kind != kind) { continue }
     (point, distance) = vessel.course.nearest(place)
-    if index != heart and distance - vessel.radius < least {
+    if distance - vessel.radius < least {
       (best, least) = (Site { vessel: index, point }, distance - vessel.radius)
     }
   }
