@@ -172,6 +172,14 @@ test "a bypass round a pinch keeps the tissue beyond it alive" {
   expect mended.richness_near(vec2(550, -300)) > 0.4
 }
 
+test "a short bypass round a clip on the main artery gets the heart pumping again" {
+  var world = World(1)
+  world.toggle_pinch(vec2(-1012, 0), 5)
+  expect world.flow.rates[network.heart] == 0.0
+  world.add_bypass([vec2(-1035, 0), vec2(-1012, -70), vec2(-985, 0)])
+  expect world.flow.rates[network.heart] > 1000.0
+}
+
 test "a bypass from an artery to a vein sends blood back with its oxygen unspent" {
   var world = World(1)
   world.add_bypass([vec2(-650, -130), vec2(-800, -450)])
