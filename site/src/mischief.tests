@@ -1,8 +1,9 @@
 // The proofs are about each move. These tests watch a whole world from outside while it's abused,
 // in case the moves add up to something that no claim rules out.
 import random { Rng }
-import shading { Vec2 }
-import ./body/anatomy
+import shading { Vec2, vec2 }
+import ./body/anatomy { Kind }
+import ./body/network { Site }
 import ./life/tally { Tally }
 import ./life/tissue { Stroke }
 import ./world { World }
@@ -112,6 +113,35 @@ test "among many clips and bypasses, Pinch takes what's on top under the pointer
       if clips.any(clip => (clip - place).length() < reach) { continue }
       expect not is_plainly_on_top(body, k, place) or body.pinch_site(place, reach)?.vessel == k
     }
+  }
+}
+
+test "an end of a bypass is sewn on the side of a clip where it was drawn, in any vessel" {
+  set_time_limit(120s)
+  kind = each(Kind.artery, :capillary, :vein, :lung, :lung_vein, :bypass)
+  var unpinched = World(1), rng = random.new(1)
+  unpinched.add_bypass([vec2(1030, -150), vec2(1300, -500), vec2(1300, -700), vec2(1000, -590)])
+  vessels = unpinched.network.vessels
+  long = unpinched.network.vessels_of([kind]).filter(k => vessels[k].course.piece_count() > 9)
+  var tried = 0
+  while tried < 8 {
+    k = long[rng.below(long.size)]
+    points = vessels[k].course.points
+    clip = 3 + rng.below(points.size - 6)
+    var body = copy unpinched
+    body.toggle_pinch(points[clip], 1)
+
+    // Where vessels crowd together, a place may be taken for a neighbor's.
+    (before, after) = (points[clip - 1], points[clip + 1])
+    if [before, after].any(end => body.network.site_near(end, 1)?.vessel != k) { continue }
+    if body.pinches() != [Site { vessel: k, point: clip }] { continue }
+
+    aside = points[clip] + vessels[k].course.heading(clip).perpendicular() * 60
+    body.add_bypass([before, aside, after])
+    body.add_bypass([after, aside, before])
+    expect body.network.vessels[vessels.size..].map(graft => (graft.inlet, graft.outlet))
+      == [(vessels[k].inlet, vessels[k].outlet), (vessels[k].outlet, vessels[k].inlet)]
+    tried += 1
   }
 }
 
