@@ -197,7 +197,7 @@ pub fn World.add_bypass(edit self, trail: [Vec2]) {
       and identical(@tissue, old @tissue)
   }
 
-  graft = bypass.along(@network, trail)
+  graft = bypass.along(@network, @pinches(), trail)
   file = traffic.empty_lane(graft)
   @network.add(graft)
   @blood.add_lane(file.length, file.spacing)

@@ -1,7 +1,7 @@
 // Turns a line that a student has drawn into a new vessel between two junctions.
 import shading { Vec2 }
 import ./course { Course }
-import ./network { Network, Vessel, capillary_radius }
+import ./network { Network, Site, Vessel, capillary_radius }
 
 pub const radius = capillary_radius * 2.2
 
@@ -17,19 +17,22 @@ pub table Refusal | message: Str {
   too_many        | "There's no room for another bypass. Start over to clear them."
 }
 
-// The junction where a bypass would be sewn on, if it ended here.
-pub fn junction_near(body: Network, place: Vec2) -> Size? {
+// The junction where a bypass would be sewn on, if it ended here. That's the nearer end of the
+// vessel, or of a pinched one, the end that's on this side of the clip.
+pub fn junction_near(body: Network, pinches: [Site], place: Vec2) -> Size? {
   site = try body.site_near(place, 60)
   vessel = body.vessels[site.vessel]
-  if site.point * 2 < vessel.course.piece_count() { vessel.inlet } else { vessel.outlet }
+  clip = pinches.first_where(pinch => pinch.vessel == site.vessel)
+  divide = clip?.point else vessel.course.piece_count().ceil_div(2)
+  if site.point < divide { vessel.inlet } else { vessel.outlet }
 }
 
-pub fn along(body: Network, trail: [Vec2]) -> Vessel {
+pub fn along(body: Network, pinches: [Site], trail: [Vec2]) -> Vessel {
   if body.vessels_of([:bypass]).size >= most_bypasses { fail Refusal.too_many }
   if trail.size < 2 { fail Refusal.too_short }
   drawn = Course.through(trail)
-  inlet = junction_near(body, drawn.start()) else fail Refusal.loose_end
-  outlet = junction_near(body, drawn.finish()) else fail Refusal.loose_end
+  inlet = junction_near(body, pinches, drawn.start()) else fail Refusal.loose_end
+  outlet = junction_near(body, pinches, drawn.finish()) else fail Refusal.loose_end
   if inlet == outlet or drawn.length < 30 { fail Refusal.too_short }
   if drawn.length > longest { fail Refusal.too_long }
 

@@ -1,7 +1,6 @@
 // The marks that show what the tool in hand is about to do.
 import shading { Vec2, srgb, white }
 import ../body/bypass
-import ../body/network { Network }
 import ../picture/marks { Mark, bar, ring }
 import ../world { World }
 import ./tools
@@ -18,18 +17,18 @@ pub fn preview(body: World) -> List<Mark> {
       radius = body.network.vessels[site.vessel].radius + 5 * pen
       [ring(body.network.place_of(site), radius, pen, white)]
     }
-    :bypass => sketch(body.network, tools.trail + [place], pen)
+    :bypass => sketch(body, tools.trail + [place], pen)
     :look => []
   }
 }
 
 // The line so far, and a ring round each junction that it would be sewn to.
-fn sketch(body: Network, trail: [Vec2], pen: F32) -> List<Mark> {
+fn sketch(body: World, trail: [Vec2], pen: F32) -> List<Mark> {
   color = srgb(0x30e8d0)
   var lines = List.filled_by(trail.size - 1, k => bar(trail[k], trail[k + 1], pen * 1.5, color))
   for end in [trail[0], trail[trail.size - 1]] {
-    junction = bypass.junction_near(body, end) else continue
-    lines.push(ring(body.junctions[junction].at, bypass.radius + 3 * pen, pen, color))
+    junction = bypass.junction_near(body.network, body.pinches(), end) else continue
+    lines.push(ring(body.network.junctions[junction].at, bypass.radius + 3 * pen, pen, color))
   }
 
   lines
