@@ -1,4 +1,5 @@
-import ./helpers { drain, feed, long_branch, one_fork, short_branch }
+import ../body/anatomy { Kind }
+import ./helpers { drain, feed, long_branch, one_fork, one_loop, short_branch }
 
 fn settle(edit calibers: List<Caliber>, hungry: Size?) {
   body = one_fork()
@@ -35,4 +36,21 @@ test "a call follows the blood upstream when that runs backward" {
 
   expect from_feed[short_branch].width > 1.2 and from_feed[long_branch].width > 1.1
   expect from_branch[feed].width == 1.0 and from_branch[long_branch].width == 1.0
+}
+
+// The calibers round a loop of these kinds, once only its last vessel has long been hungry.
+fn settled_loop(kinds: [Kind]) -> List<Caliber> {
+  body = one_loop(kinds)
+  count = body.vessels.size
+  hungers = List.filled_by(count, k => if k == count - 1 { F32(1) } else { F32(0) })
+  var calibers = List.filled(count, Caliber {})
+  for _ in 0..200 {
+    answer_hunger(edit calibers, body, Flow(body, List.filled(count, 1.0)), hungers, 0.1)
+  }
+
+  calibers[1..]
+}
+
+test "tissue that's fed through a bypass widens the artery that feeds the bypass" {
+  expect settled_loop([:artery, :bypass, :capillary])[0].width > 1.25
 }

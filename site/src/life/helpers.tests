@@ -24,3 +24,14 @@ pub fn one_fork() -> Network {
   ]
   Network.of(vessels, 4)
 }
+
+// A heart, and then vessels of these kinds one after another, which lead back to it.
+pub fn one_loop(kinds: [Kind]) -> Network {
+  var vessels: List<Vessel> = [vessel(:heart, 1, 0, 100, -400)]
+  for k, kind in kinds {
+    (inlet, outlet) = (if k == 0 { 0 } else { k + 1 }, if k == kinds.size - 1 { 1 } else { k + 2 })
+    vessels.push(vessel(kind, inlet, outlet, 100, F32(k) * 100))
+  }
+
+  Network.of(vessels, kinds.size + 1)
+}
