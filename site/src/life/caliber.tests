@@ -54,3 +54,25 @@ fn settled_loop(kinds: [Kind]) -> List<Caliber> {
 test "tissue that's fed through a bypass widens the artery that feeds the bypass" {
   expect settled_loop([:artery, :bypass, :capillary])[0].width > 1.25
 }
+
+test "a call reaches every artery and capillary upstream, whatever the blood comes through" {
+  kinds: List<Kind> = [:artery, :capillary, :vein, :bypass]
+  route: List<Kind> = [each(kinds), each(kinds), each(kinds), :capillary]
+  for k, caliber in settled_loop(route) {
+    if route[k] is :artery | :capillary {
+      expect caliber.width > 1.15
+    } else {
+      expect caliber.width == 1.0
+    }
+  }
+}
+
+test "a call doesn't go on round through the heart" {
+  body = one_loop([:artery, :capillary, :vein])
+  var calibers = List.filled(4, Caliber {})
+  for _ in 0..200 {
+    answer_hunger(edit calibers, body, Flow(body, [1.0; 4]), [0, 1, 0, 0], 0.1)
+  }
+
+  expect calibers[1].width > 1.4 and calibers[2].width == 1.0
+}
