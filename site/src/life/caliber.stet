@@ -1,5 +1,5 @@
 // How wide each vessel is just now. A hungry patch calls for blood, the call travels upstream along
-// the vessels' walls, and each vessel that hears it relaxes.
+// the vessels' walls as far as the heart, and each artery or capillary that hears it relaxes.
 import ../body/network { Network, Vessel }
 import ./flow { Flow }
 
@@ -27,6 +27,8 @@ fn reserve(vessel: Vessel) -> F64 {
   }
 }
 
+pub fn can_widen(vessel: Vessel) -> Bool { reserve(vessel) > 0.0 }
+
 // Passes each call one vessel upstream. `hungers` has the hunger beside each vessel.
 pub fn answer_hunger(
   edit calibers: List<Caliber>,
@@ -41,9 +43,10 @@ pub fn answer_hunger(
   heard = calls_at_junctions(calibers, body, flow)
   for k, edit caliber in calibers {
     vessel = body.vessels[k]
-    if reserve(vessel) == 0.0 { continue }
+    if vessel.kind == :heart { continue }
     fading = (-F64(vessel.course.length) / call_reach).exp()
-    caliber.call = max(F64(hungers[k]), heard[vessel.junction(flow.exit(k).end)] * fading)
+    own = if can_widen(vessel) { F64(hungers[k]) } else { 0.0 }
+    caliber.call = max(own, heard[vessel.junction(flow.exit(k).end)] * fading)
     goal = 1.0 + reserve(vessel) * caliber.call
     caliber.width += (goal - caliber.width) * seconds / seconds_to_relax
   }

@@ -4,7 +4,7 @@ import graphics { RenderPass }
 import shading { Quad, Rgb, Vec2, exp, ln, mix, saturate, smoothstep, srgb }
 import ../body/anatomy { Kind }
 import ../body/network { Network, Vessel, capillary_radius }
-import ../life/caliber { Caliber }
+import ../life/caliber { Caliber, can_widen }
 import ../life/flow { crowding }
 import ../rules/lane { Lane }
 
@@ -31,7 +31,7 @@ pub fn Look.of(vessel: Vessel, caliber: Caliber, file: Lane) -> Look {
   for cell in file.cells { units += cell.oxygen }
   Look {
     width: F32(caliber.width),
-    call: F32(caliber.call),
+    call: if can_widen(vessel) { F32(caliber.call) } else { 0 },
     crowding: F32(crowding(file)),
     oxygen: F32(units) / F32(max(file.cells.size, 1)),
     grip: if caliber.pinch is none { 0 } else { 1 },
@@ -128,7 +128,7 @@ fn Piece.quad(self, margin: F32) -> Quad {
 
 const halo_width: F32 = 5
 
-// A vessel has a golden edge while it hears a call for blood.
+// A vessel has a golden edge while it widens to a call for blood.
 pub fn draw_calls(edit pass: RenderPass, pieces: gpu.Buffer<Piece>) {
   pass.draw_quads(
     pieces,
