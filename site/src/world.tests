@@ -80,6 +80,20 @@ test "working tissue fades and draws more blood, and blushes again after a rest"
   expect world.richness_near(here) > richness * 0.85
 }
 
+// The calls that are made at once, if just these patches are starved.
+fn World.calls_for(self, starved: [Size]) -> List<F64> {
+  var world = copy self
+  for patch in starved { world.blood.burn(patch, circulation.full_store) }
+  world.answer_hunger()
+  world.calibers.map(state => state.call)
+}
+
+test "a starved patch that no capillary touches still calls for blood" {
+  world = World(1)
+  patch = world.tissue.patch_at(vec2(860, -448)) else panic("it's in the tissue")
+  expect world.calls_for([patch]).has(1.0)
+}
+
 fn World.places_in(self, vessel: Size) -> List<(Size, Int)> {
   @blood.lanes[vessel].cells.map(cell => (cell.id, cell.at))
 }
