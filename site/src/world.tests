@@ -94,6 +94,37 @@ test "a starved patch that no capillary touches still calls for blood" {
   expect world.calls_for([patch]).has(1.0)
 }
 
+test "every patch is heard by a vessel that runs over it, or else the nearest, and by no other" {
+  set_time_limit(120s)
+  world = World(each(1, 2))
+  suppliers = world.network.vessels_of([:artery, :capillary])
+  vessels = world.network.vessels
+
+  // Patches that are twelve squares apart can be starved together, and not be mistaken.
+  var batches = List.filled(144, List<Size>())
+  for k, square in world.tissue.squares {
+    if square is some(patch) {
+      batches[k / tissue.columns % 12 * 12 + k % tissue.columns % 12].push(patch)
+    }
+  }
+
+  for starved in batches {
+    calls = world.calls_for(starved)
+    callers = suppliers.filter(k => calls[k] > 0.0)
+    var explained = 0
+    for patch in starved {
+      at = world.tissue.patches[patch].at
+      nearest =
+        suppliers.map(k => vessels[k].course.nearest(at).1).min() else panic("there are some")
+      heard = callers.count(k => vessels[k].course.nearest(at).1 <= max(nearest, 33))
+      expect heard > 0
+      explained += heard
+    }
+
+    expect explained == calls.count(call => call > 0.0)
+  }
+}
+
 fn World.places_in(self, vessel: Size) -> List<(Size, Int)> {
   @blood.lanes[vessel].cells.map(cell => (cell.id, cell.at))
 }
