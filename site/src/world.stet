@@ -6,6 +6,7 @@ import ./body/network { Network, Site }
 import ./life/caliber { Caliber }
 import ./life/exchange { Handover, Wall }
 import ./life/flow { Flow }
+import ./life/supply { Supply }
 import ./life/tissue { Stroke, Tissue }
 import ./life/traffic
 import ./rules/circulation { Circulation }
@@ -29,6 +30,7 @@ pub type World {
   pub readonly tissue: Tissue,
   pub readonly calibers: List<Caliber>,
   walls: List<Wall>,
+  supply: Supply,
   pub readonly handovers: List<Handover> = [],
   has_cramps: Bool = false,
   pub readonly ticks: Int = 0,
@@ -61,7 +63,8 @@ pub fn World.new(seed: Int) -> World {
   if blood.cell_count != cell_count { panic("the red cells weren't all shared out") }
   walls = List.filled_by(body.vessels.size, vessel => Wall(body, vessel, flesh))
   calibers = List.filled(body.vessels.size, Caliber {})
-  World { network: body, blood, flow: first_flow, tissue: flesh, calibers, walls }
+  supply = Supply(body, flesh)
+  World { network: body, blood, flow: first_flow, tissue: flesh, calibers, walls, supply }
 }
 
 pub fn World.seconds(self) -> F64 { F64(@ticks) * tick_seconds }
@@ -127,7 +130,7 @@ fn flow_through(body: Network, calibers: [Caliber], lanes: [Lane]) -> Flow {
 }
 
 fn World.answer_hunger(edit self) {
-  hungers = @walls.map(wall => wall.hunger(@blood.stores))
+  hungers = @supply.hungers(@blood.stores, @calibers.size)
   caliber.answer_hunger(edit @calibers, @network, @flow, hungers, round_seconds)
 }
 

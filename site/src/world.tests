@@ -111,17 +111,17 @@ test "every patch is heard by a vessel that runs over it, or else the nearest, a
   for starved in batches {
     calls = world.calls_for(starved)
     callers = suppliers.filter(k => calls[k] > 0.0)
-    var explained = 0
+    var explained = Set<Size>()
     for patch in starved {
       at = world.tissue.patches[patch].at
       nearest =
         suppliers.map(k => vessels[k].course.nearest(at).1).min() else panic("there are some")
-      heard = callers.count(k => vessels[k].course.nearest(at).1 <= max(nearest, 33))
-      expect heard > 0
-      explained += heard
+      heard = callers.filter(k => vessels[k].course.nearest(at).1 <= max(nearest, 33))
+      expect heard.size > 0
+      for k in heard { explained.add(k) }
     }
 
-    expect explained == calls.count(call => call > 0.0)
+    expect explained.size == calls.count(call => call > 0.0)
   }
 }
 

@@ -29,7 +29,7 @@ fn reserve(vessel: Vessel) -> F64 {
 
 pub fn can_widen(vessel: Vessel) -> Bool { reserve(vessel) > 0.0 }
 
-// Passes each call one vessel upstream. `hungers` has the hunger beside each vessel.
+// Passes each call one vessel upstream. `hungers` has the hunger of each vessel's own patches.
 pub fn answer_hunger(
   edit calibers: List<Caliber>,
   body: Network,
@@ -45,8 +45,7 @@ pub fn answer_hunger(
     vessel = body.vessels[k]
     if vessel.kind == :heart { continue }
     fading = (-F64(vessel.course.length) / call_reach).exp()
-    own = if can_widen(vessel) { F64(hungers[k]) } else { 0.0 }
-    caliber.call = max(own, heard[vessel.junction(flow.exit(k).end)] * fading)
+    caliber.call = max(F64(hungers[k]), heard[vessel.junction(flow.exit(k).end)] * fading)
     goal = 1.0 + reserve(vessel) * caliber.call
     caliber.width += (goal - caliber.width) * seconds / seconds_to_relax
   }

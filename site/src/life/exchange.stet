@@ -2,7 +2,7 @@
 import shading { Vec2, random }
 import ../body/anatomy { Kind }
 import ../body/network { Network }
-import ../rules/circulation { Circulation, Store, full_store }
+import ../rules/circulation { Circulation }
 import ../rules/lane { most_oxygen }
 import ./tissue { Tissue, richness }
 
@@ -30,16 +30,6 @@ pub fn Wall.new(body: Network, vessel: Size, flesh: Tissue) -> Wall {
   points = body.vessels[vessel].course.points
   beside = points.map(point => flesh.patch_at(point))
   Wall { vessel, kind: body.vessels[vessel].kind, points, beside }
-}
-
-// The hunger of the poorest patch along the wall.
-pub fn Wall.hunger(self, stores: [Store]) -> F32 {
-  var least: Store = full_store
-  for neighbor in @beside {
-    if neighbor is some(patch) { least = min(least, stores[patch]) }
-  }
-
-  tissue.hunger(least)
 }
 
 // Gives each cell in the vessel its chance to load or release a unit.
