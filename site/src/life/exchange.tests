@@ -42,3 +42,18 @@ test oxygen_behind {
   :heart     => (0, 4)
   :lung_vein => (0, 4)
 }
+
+// What a full cell hands over in a minute, this many nanometers along the long branch.
+fn handovers_at(flesh: Tissue, at: Int) -> List<Handover> {
+  var lanes = one_fork().vessels.map(traffic.empty_lane), handovers = List<Handover>()
+  lanes[long_branch].enter(:inlet, 0, 4, at)
+  var blood = Circulation(lanes, flesh.patches.size)
+  wall = Wall(one_fork(), long_branch, flesh)
+  for tick in 0..600 { wall.exchange(edit blood, edit handovers, 0.1, tick) }
+  handovers
+}
+
+test "a unit of oxygen sets out from the cell that released it" {
+  first = handovers_at(Tissue(), 6500)[0]
+  expect (first.from - shading.vec2(6.5, 200)).length() < 0.1
+}
