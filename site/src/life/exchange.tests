@@ -57,3 +57,19 @@ test "a unit of oxygen sets out from the cell that released it" {
   first = handovers_at(Tissue(), 6500)[0]
   expect (first.from - shading.vec2(6.5, 200)).length() < 0.1
 }
+
+test "wherever a cell is in its vessel, its oxygen leaves from there, for a patch that it touches" {
+  flesh = Tissue()
+  for at in -2000..=400_000 by 1300 {
+    // A cell that's waiting in a junction is drawn at the end of its vessel.
+    place = shading.vec2(F32(max(at, 0)) / 1000, 200)
+
+    // A cell is 7 micrometers across.
+    touched = List.filled_by(71, k => flesh.patch_at(place + shading.vec2(F32(k - 35) / 10, 0)))
+    handovers = handovers_at(flesh, at)
+    expect not handovers.is_empty()
+    for handover in handovers {
+      expect (handover.from - place).length() < 0.1 and touched.has(handover.patch)
+    }
+  }
+}
