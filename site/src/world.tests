@@ -1,5 +1,6 @@
 import shading { Vec2, vec2 }
 import ./body/anatomy { Kind }
+import ./body/course { distance_to_line }
 
 fn World.run(edit self, seconds: Int) {
   for _ in 0..seconds * ticks_per_second { @tick() }
@@ -247,7 +248,11 @@ test "a bypass carries cells along its whole length and feeds tissue, whichever 
   expect file.cells.any(cell => cell.at < file.length / 10)
   expect file.cells.any(cell => cell.at > file.length * 9 / 10)
   inner = graft.course.points[1..graft.course.piece_count()]
-  expect world.handovers.any(handover => inner.has(handover.from))
+  expect world.handovers.any(handover => {
+    any k in 1..inner.size {
+      distance_to_line(handover.from, inner[k - 1], inner[k]) < 0.001
+    }
+  })
 }
 
 test "each vessel's flow answers to its own width and crowding" {

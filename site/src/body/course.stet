@@ -67,6 +67,13 @@ pub fn Course.index_at(self, share: F32) -> Size {
   (share * F32(@piece_count()) + 0.5).to_int_clamped(0, @piece_count())
 }
 
+// The place that's this share of the way along, or the end that the share is beyond.
+pub fn Course.place_at(self, share: F32) -> Vec2 {
+  pieces = saturate(share) * F32(@piece_count())
+  index = pieces.to_int_clamped(0, @piece_count() - 1)
+  @points[index].mix(@points[index + 1], pieces - F32(index))
+}
+
 const points_per_station = 5
 
 // The indexes of the points where another vessel may join. They're far enough apart that no cell

@@ -1,6 +1,7 @@
 // Oxygen passes through the vessels' walls: into the cells in a lung, and out of them elsewhere.
 import shading { Vec2, random }
 import ../body/anatomy { Kind }
+import ../body/course { Course }
 import ../body/network { Network }
 import ../rules/circulation { Circulation }
 import ../rules/lane { most_oxygen }
@@ -15,11 +16,11 @@ table leakiness(kind: Kind) -> F32 {
   :heart or :lung_vein => 0
 }
 
-// `beside` has the patch at each of the points.
+// `beside` has the patch at each of the course's points.
 pub type Wall {
   pub readonly vessel: Size,
   pub readonly kind: Kind,
-  points: List<Vec2>,
+  course: Course,
   beside: List<Size?>,
 }
 
@@ -27,9 +28,9 @@ pub type Wall {
 pub data Handover { from: Vec2, patch: Size, tick: Int }
 
 pub fn Wall.new(body: Network, vessel: Size, flesh: Tissue) -> Wall {
-  points = body.vessels[vessel].course.points
-  beside = points.map(point => flesh.patch_at(point))
-  Wall { vessel, kind: body.vessels[vessel].kind, points, beside }
+  line = body.vessels[vessel].course
+  beside = line.points.map(point => flesh.patch_at(point))
+  Wall { vessel, kind: body.vessels[vessel].kind, course: line, beside }
 }
 
 // Gives each cell in the vessel its chance to load or release a unit.
@@ -61,8 +62,9 @@ pub fn Wall.exchange(
 // Returns where it crossed, and the patch that got it.
 fn Wall.offer(self, edit blood: Circulation, place: Size, roll: F32) -> (Vec2, Size)? {
   cell = blood.lanes[@vessel].cells[place]
-  point = (cell.at * @points.size / blood.lanes[@vessel].length).clamp(0, @points.size - 1)
-  patch = try @beside[point]
+  share = F32(cell.at) / F32(blood.lanes[@vessel].length)
+  patch = try @beside[@course.index_at(share)]
   gap = F32(cell.oxygen) / F32(most_oxygen) - richness(blood.stores[patch])
-  if roll < gap and blood.release(@vessel, place, patch) { (@points[point], patch) } else { none }
+  if roll >= gap or not blood.release(@vessel, place, patch) { return none }
+  (@course.place_at(share), patch)
 }
