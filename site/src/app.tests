@@ -149,6 +149,19 @@ test "pausing stops the clock, starting over begins a new ledger, and the guide 
   expect not tab.is_visible("Make a shunt.")
 }
 
+test "a bypass that was drawn for the last body isn't tried on the next" {
+  set_time_limit(10m)
+  tab = open_body()
+  tab.click("Bypass")
+  tab.lose_gpu(missing_for: 1s)
+  wait(200ms)
+  sweep(tab, [vec2(0, 0), vec2(1400, 900)])
+  tab.click("Start over")
+  wait(2500ms)
+  expect not tab.is_visible("This page needs WebGPU.")
+  expect not tab.is_visible("A bypass has to start and end on a vessel.")
+}
+
 test "on a phone, one finger brushes, and two zoom without leaving a mark" {
   set_time_limit(10m)
   tab = open_body(is_phone: true)
