@@ -3,7 +3,9 @@
 import math { tau }
 import shading { Vec2, direction, vec2 }
 import test_tabs { BrowserTab, TestColor, css, wait }
-import ./helpers { canvas, color_of, is_blue, is_scarlet, numbers, open_body, pixel_of, show }
+import ./helpers {
+  canvas, color_of, is_blue, is_scarlet, numbers, open_body, pixel_of, show, sweep,
+}
 import ./life/tally { Tally }
 import ./picture/microscope { Microscope }
 import ./world { World }
@@ -11,12 +13,12 @@ import ./world { World }
 with test_tabs
 
 // Runs the page for a while, pauses it, and returns a world that has the same ledger.
-fn paused_twin(tab: BrowserTab) -> World {
+fn paused_twin(tab: BrowserTab, seed: Int = 1) -> World {
   wait(2s)
   tab.click("Pause")
   wait(1s)
   ledger = numbers(tab, ".ledger dd")
-  var twin = World(1)
+  var twin = World(seed)
   for _ in 0..180 {
     twin.tick()
     Tally { carried, stored, used, loaded, .. } = Tally.of(twin.blood)
@@ -119,4 +121,27 @@ test "a white ring in the main picture goes along with the followed cell" {
   for (right, down) in [(9.0, 0.0), (-9.0, 0.0), (0.0, 9.0), (0.0, -9.0)] {
     expect tab.color_at(canvas(), x + right, y + down).b > 235
   }
+}
+
+test "after Start over, the page's body is a fresh one, whatever tools were used before" {
+  set_time_limit(10m)
+  tab = open_body()
+  tab.lose_gpu(missing_for: 1s)
+  wait(200ms)
+  for tool in ["Work", "Pinch", "Bypass", "Look"] {
+    tab.click(tool)
+    sweep(tab, [vec2(-950, 0)])
+    sweep(tab, [vec2(-650, -130), vec2(-800, -450)])
+  }
+
+  tab.click("Start over")
+  wait(1500ms)
+  twin = paused_twin(tab, seed: 2)
+  expect twin.ticks > 60
+  var lens = Microscope(World(2))
+  lens.track(twin, 1)
+  expect tab.has_text(
+    css("figcaption"),
+    "a {lens.subject.kind.name}, and holds {lens.subject.oxygen} of",
+  )
 }
