@@ -39,6 +39,7 @@ task play {
   run while @screen is some(screen) and @eyepiece is some(eyepiece)
   restart on toolbar.seed
 
+  tools.start_over()
   var experiment = Bench(toolbar.seed), last_frame = await Window.next_frame()
   loop {
     now = await Window.next_frame()

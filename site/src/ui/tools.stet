@@ -29,6 +29,9 @@ pub fn pick(chosen: Tool) { (@tool, @trail) = (chosen, []) }
 
 pub fn take_orders() -> List<Order> { replace(edit @orders, []) }
 
+// Drops whatever was meant for a body that has gone.
+pub fn start_over() { (@orders, @trail) = ([], []) }
+
 pub fn hovered_place() -> Vec2? {
   (x, y) = try @hover
   viewport.place_at(x, y)
