@@ -12,6 +12,8 @@ main {
 .stage { position: relative; min-height: 0; }
 .stage > canvas { position: absolute; inset: 0; width: 100%; height: 100%; touch-action: none; cursor: crosshair; outline-offset: -3px; }
 .stage > .alert { position: absolute; top: 40%; left: 50%; translate: -50%; }
+.stage > .keys { display: none; position: absolute; inset: auto 8.5rem 0.5rem 0.5rem; width: fit-content; margin: 0; padding: 0.3rem 0.6rem; border-radius: 6px; background: #1c1220e0; font-size: 0.8rem; line-height: 1.3; pointer-events: none; }
+.stage > canvas:focus-visible + .keys { display: block; }
 .stage.movable > canvas { cursor: grab; }
 
 .toolbar { display: flex; flex-wrap: wrap; align-items: center; justify-content: space-between; gap: 0.4rem 1rem; padding: 0.5rem 1rem 0.8rem; }

@@ -2,6 +2,7 @@
 import extra/gestures
 import widgets/toasts { ToastList }
 import widgets/tooltips { Tooltips }
+import ./ui/guide { PictureKeys }
 import ./ui/panel { Panel }
 import ./ui/session
 import ./ui/toolbar { Toolbar }
@@ -16,7 +17,8 @@ view Page() {
         role="img"
         aria-label="A leaf of tissue, laced with capillaries. Red cells run through them from a heart and two lungs."
         tabindex="0"
-        on.keydown={viewport.press_key(event)}
+        aria-describedby="keys"
+        on.keydown={if not tools.press_key(event) { viewport.press_key(event) }}
         on.pointerdown={tools.press(event)}
         on.pointermove={tools.move(event)}
         on.pointerup={tools.lift(event)}
@@ -25,6 +27,7 @@ view Page() {
         on.contextmenu={event.prevent_default()}
         on.wheel.prevent={viewport.follow(gestures.wheel(event, always_zooms: true))}
       />
+      <p id="keys" class="keys"><PictureKeys/></p>
       <ZoomButtons/>
       if session.has_gpu == false { <p class="alert danger">"This page needs WebGPU."</p> }
     </div>

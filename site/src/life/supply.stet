@@ -48,7 +48,9 @@ fn nearest(body: Network, candidates: [Size], place: Vec2) -> Size {
 pub fn Supply.hungers(self, stores: [Store], vessel_count: Size) -> List<F32> {
   var hungers = List.filled(vessel_count, F32(0))
   for patch, vessels in @suppliers {
-    for vessel in vessels { hungers[vessel] = max(hungers[vessel], hunger(stores[patch])) }
+    for vessel in vessels {
+      hungers[vessel] = max(hungers[vessel], hunger(stores[patch]))
+    }
   }
 
   hungers

@@ -1,5 +1,5 @@
 // The marks that show what the tool in hand is about to do.
-import shading { Vec2, srgb, white }
+import shading { Vec2, srgb, vec2, white }
 import ../body/bypass
 import ../picture/marks { Mark, bar, ring }
 import ../world { World }
@@ -9,6 +9,15 @@ import ./viewport
 pub fn preview(body: World) -> List<Mark> {
   place = tools.hovered_place() else return []
   pen = viewport.micrometers(1.5)
+  outline(body, place, pen) + if tools.is_steered { crosshair(place, pen) } else { [] }
+}
+
+fn crosshair(place: Vec2, pen: F32) -> List<Mark> {
+  arms: List<Vec2> = [vec2(5 * pen, 0), vec2(0, 5 * pen)]
+  arms.map(arm => bar(place - arm, place + arm, pen, white))
+}
+
+fn outline(body: World, place: Vec2, pen: F32) -> List<Mark> {
   match tools.tool {
     :work => [ring(place, tools.brush_radius(), pen, srgb(0xffb020))]
     :rest => [ring(place, tools.brush_radius(), pen, white)]

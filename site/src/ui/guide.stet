@@ -1,4 +1,4 @@
-// Some experiments for a class.
+// Some experiments for a class, and the keys that work on the picture.
 
 pub view Guide() {
   <h2 tabindex="-1" autofocus>"Things to try"</h2>
@@ -27,4 +27,10 @@ pub view Guide() {
       "Join an artery straight to a vein, and see red cells go home with their oxygen unspent."
     </li>
   </ol>
+  <p>"Tab to the picture to use it without a mouse. " <PictureKeys/></p>
+}
+
+pub view PictureKeys() {
+  "Shift and the arrows aim, and Enter uses the tool. A bypass takes Enter at each end, or Escape. "
+  "The arrows alone move the picture, and +, - and 0 zoom it."
 }

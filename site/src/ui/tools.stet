@@ -1,5 +1,5 @@
-// The tools, and what the pointer does with each. The world belongs to the session's task, so this
-// leaves orders for that to carry out.
+// The tools, and what the pointer and the keys do with each. The world belongs to the session's
+// task, so this leaves orders for that to carry out.
 import shading { Vec2 }
 import extra/gestures
 import ../life/tissue { Stroke }
@@ -19,6 +19,9 @@ pub var tool = Tool.work
 
 // The pixel that the pointer is over.
 var hover: (F64, F64)? = none
+
+// Whether the keys have moved the pointer since the mouse did, so that it needs a crosshair.
+pub var is_steered = false
 
 // The places that the pointer has been since it was pressed. It's empty unless a tool is in use.
 pub var trail: List<Vec2> = []
@@ -46,7 +49,7 @@ pub fn reach() -> F32 { viewport.micrometers(14) }
 // A second finger, or any other button, moves the picture whichever tool is in hand.
 pub fn press(event: PointerEvent) {
   @pointers.press(event)
-  (@hover, @trail) = ((event.x, event.y), [])
+  (@hover, @is_steered, @trail) = ((event.x, event.y), false, [])
   if event.button != 0 or @pointers.count() > 1 { return }
 
   // A finger may be the first of two, so it leaves no mark until it moves or lifts.
@@ -55,7 +58,7 @@ pub fn press(event: PointerEvent) {
 }
 
 pub fn move(event: PointerEvent) {
-  @hover = (event.x, event.y)
+  (@hover, @is_steered) = ((event.x, event.y), false)
   motion = @pointers.move(event) else return
   if @trail.is_empty() or @tool is :pinch | :look {
     viewport.follow(motion)
@@ -64,8 +67,9 @@ pub fn move(event: PointerEvent) {
   }
 }
 
-pub fn lift(event: PointerEvent) {
-  is_tap = @pointers.lift(event)
+pub fn lift(event: PointerEvent) { finish(@pointers.lift(event)) }
+
+fn finish(is_tap: Bool) {
   places = replace(edit @trail, [])
   start = places.first() else return
   match @tool {
@@ -82,6 +86,41 @@ pub fn cancel(event: PointerEvent) {
 }
 
 pub fn leave() { @hover = none }
+
+// This is less than a tool's reach, so that the keys can get to every vessel.
+const pixels_per_step = 12.0
+
+// Returns false for a key that isn't the tools' own.
+pub fn press_key(event: KeyEvent) -> Bool {
+  if event.ctrl or event.alt or event.meta { return false }
+  match event.key {
+    "ArrowLeft" if event.shift => steer(-1.0, 0.0)
+    "ArrowRight" if event.shift => steer(1.0, 0.0)
+    "ArrowUp" if event.shift => steer(0.0, -1.0)
+    "ArrowDown" if event.shift => steer(0.0, 1.0)
+    "Enter" => if not event.repeat { use_at_crosshair() }
+    "Escape" if not @trail.is_empty() => @trail = []
+    else => return false
+  }
+
+  event.prevent_default()
+  true
+}
+
+fn steer(right: F64, down: F64) {
+  (x, y) = @hover else viewport.middle()
+  @hover = viewport.nearest_pixel(x + right * pixels_per_step, y + down * pixels_per_step)
+  @is_steered = true
+  if not @trail.is_empty() and hovered_place() is some(place) { stroke_to(place) }
+}
+
+// One press is a tap, except that a bypass takes one to begin it and another to end it.
+fn use_at_crosshair() {
+  is_begun = not @trail.is_empty()
+  steer(0.0, 0.0)
+  if not is_begun and hovered_place() is some(place) { @trail = [place] }
+  if is_begun or @tool != :bypass { finish(true) }
+}
 
 fn stroke_to(place: Vec2) {
   brush(@trail.last() else place, place)

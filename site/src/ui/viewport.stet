@@ -24,6 +24,10 @@ pub fn resize(new_width: F64, new_height: F64) {
 
 pub fn follow(motion: Motion) { @shown.follow(motion, @across, @down, most_scale) }
 
+pub fn middle() -> (F64, F64) { (@width / 2.0, @height / 2.0) }
+
+pub fn nearest_pixel(x: F64, y: F64) -> (F64, F64) { (x.clamp(0.0, @width), y.clamp(0.0, @height)) }
+
 // The place in the body that's drawn at this pixel.
 pub fn place_at(x: F64, y: F64) -> Vec2 {
   share = vec2(
