@@ -80,6 +80,12 @@ pub fn World.tick(edit self) {
     body.joins(from, to) and blood.has_cell_past(from)
   }
 
+  // Cells move just once, by traffic.drive's rules, and with the flow that the world then has.
+  claim never uses Circulation.advance except [traffic.drive]
+  claim never uses Circulation.cross except [traffic.drive]
+  claim traffic.drive.calls.size == 1
+  claim last traffic.drive(_, _, current, _, _) returned _ and identical(current, @flow)
+
   // No cell moves in a pinched vessel, enters it or leaves it.
   claim every k, state in old @calibers {
     if state.pinch is not none { @blood.lanes[k].has_stood_still((old @blood).lanes[k]) }

@@ -34,6 +34,10 @@ pub type Circulation {
   claim every method except [cross, load, release] {
     every k, file in old @lanes { k < @lanes.size and @lanes[k].has_same_file(file) }
   }
+  // Nothing else moves a cell.
+  claim every method except [advance, cross] {
+    every k, file in old @lanes { k < @lanes.size and @lanes[k].has_stood_still(file) }
+  }
 
 // Whether neither "loaded" nor "used" has fallen since.
 pub spec fn Circulation.follows(self, earlier: Circulation) -> Bool {
