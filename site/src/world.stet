@@ -146,6 +146,12 @@ pub fn World.allow_cramps(edit self, is_allowed: Bool) { @has_cramps = is_allowe
 pub fn World.work(edit self, stroke: Stroke) { @tissue.work(stroke) }
 pub fn World.rest(edit self, stroke: Stroke) { @tissue.rest(stroke) }
 
+// Whether no pinch has been made, moved or let go since.
+pub spec fn World.has_same_pinches(self, earlier: World) -> Bool {
+  @calibers.size >= earlier.calibers.size
+    and every k, state in @calibers { state.pinch == earlier.calibers.get(k)?.pinch }
+}
+
 pub fn World.pinches(self) -> List<Site> {
   // The picture draws its clips from this list, which has every pinch and nothing else.
   claim every site in result { @calibers[site.vessel].pinch == site.point }

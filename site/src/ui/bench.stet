@@ -25,6 +25,8 @@ pub type Bench {
   // An experiment keeps its ledger, and neither an order nor a drawing touches the blood.
   claim every method { @body.blood.follows(old @body.blood) }
   claim every method except [run] { @body.blood.is_untouched(old @body.blood) }
+  // Only an order changes a pinch, and only the Pinch tool's.
+  claim every method except [obey] { @body.has_same_pinches(old @body) }
 
 pub fn Bench.new(seed: Int) -> Bench {
   body = World(seed)
@@ -33,6 +35,8 @@ pub fn Bench.new(seed: Int) -> Bench {
 }
 
 pub fn Bench.obey(edit self, order: Order) {
+  claim order is :pinch(_) or @body.has_same_pinches(old @body)
+
   match order {
     :work(stroke) => @body.work(stroke)
     :rest(stroke) => @body.rest(stroke)
