@@ -67,6 +67,7 @@ test "a clip on the main artery turns the tissue ashen and the starved vessels g
   expect colors_near(tab, artery, 12).any(is_lime)
   expect colors_near(tab, flesh, 100).count(is_ashen) > 4
   expect colors_near(tab, flesh, 100).any(is_orange)
+  expect tab.texts(css(".tissue h2 b"))[0].cut('%').0.to_int() is some(25..=35)
 
   sweep(tab, [artery])
   show(tab)
