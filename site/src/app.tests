@@ -90,6 +90,25 @@ test "a bypass is drawn where the hand went and fills with blood, and a bad one 
   expect colors_near(tab, vec2(1300, -600), 30).any(is_scarlet)
 }
 
+test "a second bypass doesn't blanch the blood in the first" {
+  set_time_limit(10m)
+  tab = open_body()
+  tab.click("Bypass")
+  sweep(tab, [vec2(1030, -150), vec2(1300, -500), vec2(1300, -700), vec2(1000, -590)])
+  wait(5s)
+  tab.click("Pause")
+  wait(2s)
+  show(tab)
+  before = colors_near(tab, vec2(1300, -600), 12)
+  expect before.any(is_scarlet)
+
+  sweep(tab, [vec2(-650, 130), vec2(-800, 450)])
+  show(tab)
+  for k, color in colors_near(tab, vec2(1300, -600), 12) {
+    expect (color.g - before[k].g).abs() < 3
+  }
+}
+
 test "the panel's figures move on, and always add up" {
   set_time_limit(10m)
   tab = open_body()
