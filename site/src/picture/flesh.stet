@@ -21,7 +21,7 @@ const ember_core = srgb(0xffe45c)
 // the next.
 data Square { seed: Vec2, quirk: F32, presence: F32, oxygen: F32 = 0.5, effort: F32 = 0 }
 
-pub type Flesh { squares: Grid<Square> }
+pub type Flesh { squares: Grid<Square>, is_new: Bool = true }
 
 pub fn Flesh.new(world: World) -> Flesh {
   var squares = Grid.filled(columns, rows, Square { seed: Vec2.zero(), quirk: 0, presence: 0 })
@@ -44,9 +44,10 @@ pub fn Flesh.update(edit self, world: World, ease: F32) {
     }
   }))
 
+  share = if replace(edit @is_new, false) { 1 } else { ease }
   @squares.cells.each((k, edit square) => {
     level = levels.items()[k]
-    (square.oxygen, square.effort) = (mix(square.oxygen, level.x, ease), level.y)
+    (square.oxygen, square.effort) = (mix(square.oxygen, level.x, share), level.y)
   })
 }
 

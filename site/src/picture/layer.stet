@@ -7,7 +7,12 @@ import ../world { World }
 import ./cells { Bead }
 import ./vessels { Look, Piece }
 
-pub type Layer { members: List<Size>, pieces: gpu.Buffer<Piece>, beads: gpu.Buffer<Bead> }
+pub type Layer {
+  members: List<Size>,
+  pieces: gpu.Buffer<Piece>,
+  beads: gpu.Buffer<Bead>,
+  is_new: Bool = true,
+}
 
 pub fn Layer.new(body: Network, kinds: [Kind]) -> Layer {
   // Where two meet, the wider is drawn over the narrower.
@@ -24,7 +29,8 @@ pub fn Layer.update(edit self, world: World, ease: F32) {
   looks = gpu.Buffer.of(
     @members.map(k => Look.of(world.network.vessels[k], world.calibers[k], world.blood.lanes[k]))
   )
-  @pieces.each((_, edit piece) => piece.follow(looks.items()[piece.look], ease))
+  share = if replace(edit @is_new, false) { 1 } else { ease }
+  @pieces.each((_, edit piece) => piece.follow(looks.items()[piece.look], share))
   @beads = gpu.Buffer.of(@thread_beads(world))
 }
 

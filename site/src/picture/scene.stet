@@ -20,7 +20,6 @@ pub type Scene {
   trunks: Layer,
   bypasses: Layer,
   vessel_count: Size,
-  is_new: Bool = true,
 }
 
 pub fn Scene.new(world: World) -> Scene {
@@ -39,8 +38,8 @@ pub fn Scene.update(edit self, world: World, seconds: F32) {
     @bypasses = Layer(world.network, [:bypass])
   }
 
-  // Colors move this share of the way to their latest values.
-  ease = if replace(edit @is_new, false) { 1 } else { 1 - (seconds * -3).exp() }
+  // Colors move this share of the way to their latest values, except in a part that's new.
+  ease = 1 - (seconds * -3).exp()
   @flesh.update(world, ease)
   @lace.update(world, ease)
   @trunks.update(world, ease)
