@@ -1,6 +1,6 @@
 // Whatever a mouse can do to the body, the keys can too.
 import shading { Vec2, vec2 }
-import test_tabs { BrowserTab, css, wait }
+import test_tabs { BrowserTab, css, open_tab, wait }
 import ./helpers {
   canvas, color_of, colors_near, is_dark, is_lime, is_orange, is_teal, open_body, show,
 }
@@ -87,4 +87,12 @@ test "the keys are explained while the picture has the focus, and the arrows alo
   tab.press("enter")
   wait(100ms)
   expect tab.has_text(css("figcaption"), "The ringed cell is in the heart")
+}
+
+test "K pauses, even if it's held a little too long" {
+  tab = open_tab("/")
+  tab.key_down("k")
+  tab.key_repeat("k")
+  tab.key_up("k")
+  expect tab.is_visible("Play")
 }
