@@ -96,3 +96,13 @@ test "K pauses, even if it's held a little too long" {
   tab.key_up("k")
   expect tab.is_visible("Play")
 }
+
+test "holding any shortcut does just what one press does" {
+  (key, repeats) = (each("w", "r", "p", "b", "l", "k", "?"), each(1, 2))
+  (tapped, held) = (open_tab("/"), open_tab("/"))
+  tapped.press(key)
+  held.key_down(key)
+  for _ in 0..repeats { held.key_repeat(key) }
+  held.key_up(key)
+  expect held.screen() == tapped.screen()
+}
