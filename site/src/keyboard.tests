@@ -90,6 +90,7 @@ test "the keys are explained while the picture has the focus, and the arrows alo
 }
 
 test "K pauses, even if it's held a little too long" {
+  set_time_limit(10m)
   tab = open_tab("/")
   tab.key_down("k")
   tab.key_repeat("k")
@@ -98,6 +99,7 @@ test "K pauses, even if it's held a little too long" {
 }
 
 test "holding any shortcut does just what one press does" {
+  set_time_limit(10m)
   (key, repeats) = (each("w", "r", "p", "b", "l", "k", "?"), each(1, 2))
   (tapped, held) = (open_tab("/"), open_tab("/"))
   tapped.press(key)

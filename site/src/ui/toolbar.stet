@@ -34,7 +34,7 @@ fn perform(chosen: Action) {
 }
 
 pub fn press_key(event: KeyEvent) {
-  if @listener.press(event, @commands) is some(chosen) { perform(chosen) }
+  if @listener.press(event, @commands) is some(chosen) and not event.repeat { perform(chosen) }
 }
 
 pub view Toolbar() {
