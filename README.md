@@ -4,13 +4,17 @@ A leaf of living tissue, for a physiology class. A heart and two lungs drive 24,
 through some 2,000 capillaries. Cells favor the faster branch at a fork, and crowding slows that
 branch, so flows waver and reverse, and some vessels get only plasma. Each cell holds up to four
 units of oxygen, and the tissue blushes or fades with what it's handed. Hungry patches widen the
-vessels upstream of them.
+arteries and capillaries upstream of them. A vein or a bypass passes the call on, and doesn't widen.
 
 - **Work** and **Rest** are brushes that set how hard the tissue works.
 - **Pinch** clips a vessel shut, or lets it go.
-- **Bypass** draws a new vessel from any vessel to another. There can be 24.
+- **Bypass** draws a new vessel from any vessel to another. Each end is sewn to the nearer
+  junction of its vessel, or on a pinched one, to the junction on its side of the clip. There can
+  be 24.
 - **Look** picks the cell that the microscope rides along with.
 - Scroll or spread two fingers to zoom, until you can see each unit of oxygen leave its cell.
+- Without a mouse, Tab to the picture. Shift and the arrows aim, and Enter uses the tool. A bypass
+  takes Enter at each end, or Escape to give it up.
 - Parts of the tissue cramp now and then, unless you switch that off. **Start over** grows a
   different body, and **Things to try** has five experiments and the keys.
 
@@ -19,6 +23,21 @@ It needs a browser that has WebGPU.
     stet run      # serves it at http://127.0.0.1:8080
     stet prove    # proves the claims
     stet test     # takes some minutes, since the tests' GPU is drawn in software
+
+## Open questions
+
+The spec doesn't settle these.
+
+- **Should students' work be kept?** Start over clears every pinch, bypass and stroke at one click,
+  without asking, and so does a reload. It could ask first, and the page could save them.
+- **Should Rest end a cramp?** It only undoes Work, though a cramp has the same embers.
+- **Should a bypass join a vessel just where it was drawn?** Most junctions are close together, but
+  an end that's drawn on a lung can move 370 micrometers, and one on another bypass half of that
+  one's length. A ring shows where it will go. Joining it in place would mean splitting the vessel.
+- **May cells overlap at a junction?** The least distance is kept within each vessel, so about one
+  capillary cell in 70 is drawn mostly on top of another vessel's. They could take turns instead.
+- **Is 24 bypasses the right limit?** They fill from the same 24,000 cells, and 24 very long ones
+  hold nearly half of those after two minutes. The limit could be on their total length.
 
 ## The rules
 
@@ -33,8 +52,9 @@ make. These are **proved**, for every body and whatever students do to it:
 - **Cells never pass in a capillary,** or in any other vessel. They keep their order and a least
   distance, move only the way that the blood runs, and join a file only at its back. A cell leaves
   only from the front, once it's past the vessel's end, and only by a mouth of that same junction.
-  It arrives as the same cell, with the same oxygen. That a junction's vessels are drawn as meeting,
-  and that a file's length and spacing suit its vessel, are only tested.
+  It arrives as the same cell, with the same oxygen. How far it gets into its new vessel at once,
+  that a junction's vessels are drawn as meeting, and that a file's length and spacing suit its
+  vessel, are only tested.
 - **A cell releases oxygen only to tissue that's poorer than it is,** where each is judged by the
   share that it holds of what it could. An offer to tissue that's an eighth poorer or more is never
   refused. When offers are made, and that they go to the patch beside the cell, are only tested.
@@ -46,9 +66,11 @@ make. These are **proved**, for every body and whatever students do to it:
 - **No tool moves a cell or any oxygen,** or changes the ledger. A bypass adds one empty vessel, and
   leaves the others, their pinches and widths, and the tissue as they were. One that's refused
   changes nothing. Which lines are accepted, and the limit of 24, are only tested.
-- **The figures that are worked out for the panel are the blood's own.** The census has every cell,
-  under the oxygen that it holds. The ledger's figures are rounded to whole units, and still add up.
-  That the panel prints each in its place is only tested.
+- **The panel's census and ledger are the blood's own.** The census has every cell, under the oxygen
+  that it holds. The ledger's figures are rounded to whole units, and still add up. The share of
+  tissue that's hungry, and that the panel prints each figure in its place, are only tested.
+- **Every patch has a vessel to call to when it's hungry.** That it's the right one, and that it
+  widens, are only tested.
 
 The proofs say nothing of a call that panics or never ends, and the indexes and sums that the
 compiler can't prove safe are checked at run time. Nor do they say that anything happens, since a
@@ -58,10 +80,11 @@ world that stood still would keep every rule above. So these are **only tested**
 - As much blood leaves a junction as arrives, crowding slows a vessel, and flows waver.
 - Cells fill up in the lungs, and feed the tissue from capillaries, arteries, veins and bypasses.
 - A brush changes only what it crosses, work makes tissue hungry, and hunger widens its supply,
-  whichever way that runs.
+  whichever way that runs and whatever it comes through.
 - Blood runs again when a pinch is let go. A bypass feeds what's beyond a pinch, and carries cells
   whichever way it's drawn.
-- The page keeps one body until Start over, and hands it what the pointer does.
+- The page keeps one body until Start over, and hands it what the pointer and the keys do. Look
+  follows the cell that's under the pointer.
 - The picture and the panel show what's in the world, and a capillary's cells are drawn in their
   order. The tests look for each kind of thing by its color, and check one close view cell by cell.
   They use a software GPU, so the frame rate on a real one hasn't been measured.
@@ -71,7 +94,7 @@ world that stood still would keep every rule above. So these are **only tested**
 Blood runs far slower than it does in a body, so that the eye can follow it, and spent blood is a
 textbook's blue. Oxygen binds in a straight line, without hemoglobin's S-shaped curve. The heart has
 one chamber, and keeps the same mean pressure. A wide vessel is still one file, whose cells are
-closer together and drawn side by side. Cells from different vessels may overlap where those meet.
+closer together and drawn side by side, and whose oxygen leaves from its middle line.
 
 ## The code
 
