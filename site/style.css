@@ -22,7 +22,7 @@ main {
 .pause { min-width: 4.2rem; }
 .hint { flex-basis: 100%; margin: 0; color: #d9c4d2; line-height: 1.3; }
 
-.guide { width: min(38rem, 100vw - 2rem); }
+.guide { width: min(48rem, 100vw - 2rem); }
 .guide li { margin-block: 0.6rem; }
 .guide dl { margin-block: 1rem; }
 
