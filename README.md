@@ -6,7 +6,10 @@ branch, so flows waver and reverse, and some vessels get only plasma. Each cell 
 units of oxygen, and the tissue blushes or fades with what it's handed. Hungry patches widen the
 arteries and capillaries upstream of them. A vein or a bypass passes the call on, and doesn't widen.
 
-- **Work** and **Rest** are brushes that set how hard the tissue works.
+- **Work** and **Rest** are brushes that set how hard the tissue works. Rest also ends a cramp in
+  each cramping patch that it crosses, even while paused. That patch stays free until that cramp is
+  over, whatever is done with the Cramps switch. Work can still make it work, and a later cramp can
+  seize it. A patch that the cramp hadn't yet reached isn't spared.
 - **Pinch** clips a vessel shut, or lets it go.
 - **Bypass** draws a new vessel from any vessel to another. Each end is sewn to the nearer
   junction of its vessel, or on a pinched one, to the junction on its side of the clip. There can
@@ -15,8 +18,10 @@ arteries and capillaries upstream of them. A vein or a bypass passes the call on
 - Scroll or spread two fingers to zoom, until you can see each unit of oxygen leave its cell.
 - Without a mouse, Tab to the picture. Shift and the arrows aim, and Enter uses the tool. A bypass
   takes Enter at each end, or Escape to give it up.
-- Parts of the tissue cramp now and then, unless you switch that off. **Start over** grows a
-  different body, and **Things to try** has five experiments and the keys.
+- Parts of the tissue cramp now and then, unless you switch **Cramps** off.
+- **Start over** grows a different body. It asks first if this one has a pinch, a bypass, or tissue
+  that Work has left working. A cramp doesn't count. Keep going, or Escape, changes nothing.
+- **Things to try** has five experiments and the keys.
 
 It needs a browser that has WebGPU.
 
@@ -24,20 +29,12 @@ It needs a browser that has WebGPU.
     stet prove    # proves the claims
     stet test     # takes some minutes, since the tests' GPU is drawn in software
 
-## Open questions
+## Limits
 
-The spec doesn't settle these.
-
-- **Should students' work be kept?** Start over clears every pinch, bypass and stroke at one click,
-  without asking, and so does a reload. It could ask first, and the page could save them.
-- **Should Rest end a cramp?** It only undoes Work, though a cramp has the same embers.
-- **Should a bypass join a vessel just where it was drawn?** Most junctions are close together, but
-  an end that's drawn on a lung can move 370 micrometers, and one on another bypass half of that
-  one's length. A ring shows where it will go. Joining it in place would mean splitting the vessel.
-- **May cells overlap at a junction?** The least distance is kept within each vessel, so about one
-  capillary cell in 70 is drawn mostly on top of another vessel's. They could take turns instead.
-- **Is 24 bypasses the right limit?** They fill from the same 24,000 cells, and 24 very long ones
-  hold nearly half of those after two minutes. The limit could be on their total length.
+- A reload keeps nothing.
+- A bypass is sewn to junctions, where the rings show.
+- Cells of different vessels may overlap at a junction.
+- There can be 24 bypasses, and long ones draw cells away from the rest of the body.
 
 ## The rules
 
