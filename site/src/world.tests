@@ -301,6 +301,51 @@ test "a cramp works a part of the tissue, and passes or can be switched off" {
   expect world.tissue.patches.all(patch => patch.effort() == 0)
 }
 
+fn World.working_count(self) -> Int { @tissue.patches.count(patch => patch.effort() > 0) }
+
+fn in_first_cramp() -> World {
+  var world = World(1)
+  world.allow_cramps(true)
+  world.run(8)
+  world
+}
+
+test "Rest over the whole leaf ends a cramp for good, and the next one comes as usual" {
+  set_time_limit(120s)
+  var world = in_first_cramp()
+  is_switched = each(false, true)
+  expect world.working_count() == 267
+  world.rest(Stroke { from: vec2(0, 0), to: vec2(0, 0), radius: 3000 })
+  while world.ticks <= 29 * ticks_per_second {
+    expect world.working_count() == 0
+    world.allow_cramps(not (is_switched and 10.0 <= world.seconds() < 11.0))
+    world.tick()
+  }
+
+  world.run(5)
+  expect world.working_count() == 275
+}
+
+test "a dab of Rest frees just the patches that it crosses, and Work can still work them" {
+  set_time_limit(120s)
+  var dabbed = in_first_cramp()
+  var undabbed = copy dabbed
+  place = (tissue.cramp_at(8.0) else panic("there's a cramp")).from
+  dab = Stroke { from: place, to: place, radius: 80 }
+  dabbed.rest(dab)
+  dabbed.run(4)
+  undabbed.run(4)
+  expect 0 < dabbed.working_count() < undabbed.working_count()
+  for k, patch in dabbed.tissue.patches {
+    is_crossed = (patch.at - place).length() < 80
+    expect patch.effort() == if is_crossed { 0 } else { undabbed.tissue.patches[k].effort() }
+  }
+
+  dabbed.work(dab)
+  dabbed.run(1)
+  expect dabbed.working_count() == undabbed.working_count()
+}
+
 test "no tool moves a cell or changes the ledger" {
   var world = World(1)
   world.run(1)
