@@ -1,4 +1,5 @@
-import shading { Vec2, vec2 }
+import random
+import shading { Vec2, smoothstep, vec2 }
 import ./body/anatomy { Kind }
 import ./body/course { distance_to_line }
 
@@ -344,6 +345,58 @@ test "a dab of Rest frees just the patches that it crosses, and Work can still w
   dabbed.work(dab)
   dabbed.run(1)
   expect dabbed.working_count() == undabbed.working_count()
+}
+
+// How hard a stroke of Work, or a cramp of that shape, makes the tissue at a place work.
+fn strength(stroke: Stroke, place: Vec2) -> F32 {
+  smoothstep(stroke.radius, stroke.radius * 0.7, distance_to_line(place, stroke.from, stroke.to))
+}
+
+// A plain model of one patch. Cramps are numbered from 0, and there's one in each 26 seconds.
+data ModelPatch { at: Vec2, worked: F32 = 0, seized: F32 = 0, freed_from: Int? = none }
+
+test "each patch works as a plain model says, through any mix of brushes, cramps and switching" {
+  set_time_limit(120s)
+  var world = World(1), rng = random.new(each(1, 2, 3)), has_cramps = false, seized_again = 0
+  var model = world.tissue.patches.map(patch => ModelPatch { at: patch.at })
+  for second in 0..300 {
+    if rng.below(4) == 0 { has_cramps = not has_cramps }
+    world.allow_cramps(has_cramps)
+
+    // Only the cramps' turn is taken, since a few minutes of blood would be slow.
+    world.ticks = second * ticks_per_second
+    world.take_turn(1)
+    (cramp, number) = (tissue.cramp_at(world.seconds()), second / 26)
+    for edit patch in model {
+      patch.seized = 0
+      if has_cramps and patch.freed_from != number and cramp is some(shape) {
+        patch.seized = strength(shape, patch.at)
+      }
+    }
+
+    seized_again += model.count(patch => patch.seized > 0 and patch.freed_from is not none)
+    expect world.tissue.patches.map(patch => patch.effort())
+      == model.map(patch => max(patch.worked, patch.seized))
+
+    (from, to) = (model[rng.below(model.size)].at, model[rng.below(model.size)].at)
+    stroke = Stroke { from, to, radius: F32(24 + rng.below(200)) }
+    if rng.below(4) == 0 {
+      world.work(stroke)
+      for edit patch in model { patch.worked = max(patch.worked, strength(stroke, patch.at)) }
+    } else {
+      world.rest(stroke)
+      for edit patch in model {
+        if distance_to_line(patch.at, from, to) >= stroke.radius { continue }
+        if patch.seized > 0 { patch.freed_from = number }
+        (patch.worked, patch.seized) = (0, 0)
+      }
+    }
+
+    expect world.tissue.patches.map(patch => patch.effort())
+      == model.map(patch => max(patch.worked, patch.seized))
+  }
+
+  expect seized_again > 0
 }
 
 test "no tool moves a cell or changes the ledger" {

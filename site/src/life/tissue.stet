@@ -65,13 +65,22 @@ fn Stroke.cover(self, place: Vec2) -> F32 {
   smoothstep(@radius, @radius * 0.7, distance_to_line(place, @from, @to))
 }
 
+pub fn Stroke.crosses(self, patch: Patch) -> Bool {
+  distance_to_line(patch.at, @from, @to) < @radius
+}
+
 pub fn Tissue.work(edit self, stroke: Stroke) {
   for edit patch in @patches { patch.brushed = max(patch.brushed, stroke.cover(patch.at)) }
 }
 
 pub fn Tissue.rest(edit self, stroke: Stroke) {
+  // No patch that it crosses goes on working, whatever made it work.
+  claim every patch in @patches {
+    if stroke.crosses(patch) { patch.effort() == 0 }
+  }
+
   for edit patch in @patches {
-    if stroke.cover(patch.at) > 0 { patch.brushed = 0 }
+    if stroke.crosses(patch) { patch.brushed = 0 }
   }
 }
 
