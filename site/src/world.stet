@@ -111,7 +111,7 @@ pub fn World.tick(edit self) {
 fn World.take_turn(edit self, turn: Int) {
   match turn {
     0 => @flow = flow_through(@network, @calibers, @blood.lanes)
-    1 => @tissue.set_cramp(if @has_cramps { tissue.cramp_at(@seconds()) } else { none })
+    1 => @tissue.set_cramp(tissue.cramp_at(@seconds()), @has_cramps)
     2 => @tissue.breathe(edit @blood, round_seconds)
     4 => @answer_hunger()
     5 => @handovers.retain(handover => handover.tick > @ticks - handover_ticks)

@@ -15,7 +15,8 @@ const resting_appetite: F32 = 0.5
 const working_appetite: F32 = 2.1
 
 // A patch works if it's been brushed, or if a cramp has seized it. Both go from 0.0 to 1.0.
-pub data Patch { at: Vec2, brushed: F32 = 0, cramped: F32 = 0 }
+// It's freed from when Rest ends its cramp until that cramp is over.
+pub data Patch { at: Vec2, brushed: F32 = 0, cramped: F32 = 0, is_freed: Bool = false }
 
 pub fn Patch.effort(self) -> F32 { max(@brushed, @cramped) }
 
@@ -80,7 +81,9 @@ pub fn Tissue.rest(edit self, stroke: Stroke) {
   }
 
   for edit patch in @patches {
-    if stroke.crosses(patch) { patch.brushed = 0 }
+    if not stroke.crosses(patch) { continue }
+    if patch.cramped > 0 { patch.is_freed = true }
+    (patch.brushed, patch.cramped) = (0, 0)
   }
 }
 
@@ -99,8 +102,16 @@ pub fn cramp_at(seconds: F64) -> Stroke? {
   }
 }
 
-pub fn Tissue.set_cramp(edit self, cramp: Stroke?) {
-  for edit patch in @patches { patch.cramped = cramp?.cover(patch.at) else 0 }
+// A cramp runs its course even while it isn't allowed, so switching doesn't make it a new one.
+pub fn Tissue.set_cramp(edit self, cramp: Stroke?, is_allowed: Bool) {
+  for edit patch in @patches {
+    if cramp is none { patch.is_freed = false }
+    patch.cramped = if is_allowed and not patch.is_freed {
+      cramp?.cover(patch.at) else 0
+    } else {
+      0
+    }
+  }
 }
 
 // The share that a patch holds of the oxygen that it could.
