@@ -143,8 +143,24 @@ fn World.answer_hunger(edit self) {
 // ## What students do
 
 pub fn World.allow_cramps(edit self, is_allowed: Bool) { @has_cramps = is_allowed }
-pub fn World.work(edit self, stroke: Stroke) { @tissue.work(stroke) }
-pub fn World.rest(edit self, stroke: Stroke) { @tissue.rest(stroke) }
+
+// Whether nothing has changed since, but for the tissue that this stroke crosses.
+pub spec fn World.is_same_outside(self, stroke: Stroke, earlier: World) -> Bool {
+  identical(self, World { ..earlier, tissue: @tissue })
+    and @tissue.is_same_outside(stroke, earlier.tissue)
+}
+
+pub fn World.work(edit self, stroke: Stroke) {
+  claim @is_same_outside(stroke, old self)
+
+  @tissue.work(stroke)
+}
+
+pub fn World.rest(edit self, stroke: Stroke) {
+  claim @is_same_outside(stroke, old self)
+
+  @tissue.rest(stroke)
+}
 
 // Whether no pinch has been made, moved or let go since.
 pub spec fn World.has_same_pinches(self, earlier: World) -> Bool {

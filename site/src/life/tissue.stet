@@ -70,8 +70,17 @@ pub fn Stroke.crosses(self, patch: Patch) -> Bool {
   distance_to_line(patch.at, @from, @to) < @radius
 }
 
+// Whether nothing has changed since, but for the patches that this stroke crosses.
+pub spec fn Tissue.is_same_outside(self, stroke: Stroke, earlier: Tissue) -> Bool {
+  identical((@squares, @neighbors), (earlier.squares, earlier.neighbors))
+    and @patches.size == earlier.patches.size
+    and every k, patch in earlier.patches { stroke.crosses(patch) or identical(@patches[k], patch) }
+}
+
 pub fn Tissue.work(edit self, stroke: Stroke) {
-  for edit patch in @patches { patch.brushed = max(patch.brushed, stroke.cover(patch.at)) }
+  for edit patch in @patches {
+    if stroke.crosses(patch) { patch.brushed = max(patch.brushed, stroke.cover(patch.at)) }
+  }
 }
 
 pub fn Tissue.rest(edit self, stroke: Stroke) {

@@ -36,6 +36,7 @@ pub fn Bench.new(seed: Int) -> Bench {
 
 pub fn Bench.obey(edit self, order: Order) {
   claim order is :pinch(_) or @body.has_same_pinches(old @body)
+  claim if order is :work(stroke) | :rest(stroke) { @body.is_same_outside(stroke, old @body) }
 
   match order {
     :work(stroke) => @body.work(stroke)
