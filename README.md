@@ -21,6 +21,7 @@ arteries and capillaries upstream of them. A vein or a bypass passes the call on
 - Parts of the tissue cramp now and then, unless you switch **Cramps** off.
 - **Start over** grows a different body. It asks first if this one has a pinch, a bypass, or tissue
   that Work has left working. A cramp doesn't count. Keep going, or Escape, changes nothing.
+  While the GPU is away the tools' orders wait, and any for Work, Pinch or Bypass counts too.
 - **Things to try** has five experiments and the keys.
 
 It needs a browser that has WebGPU.

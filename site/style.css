@@ -31,4 +31,7 @@ main {
   .toolbar button { padding-inline: 0.4rem; }
   .segmented { width: 100%; }
   .segmented > button { flex: 1; flex-direction: column; gap: 0.1rem; height: auto; padding-block: 0.35rem; }
+
+  /* In the middle, its yes would lie over the toolbar's Start over, and take a double tap. */
+  dialog.confirm { margin-bottom: 1rem; }
 }

@@ -1,5 +1,6 @@
 // The page.
 import extra/gestures
+import widgets/dialog { ConfirmDialog }
 import widgets/toasts { ToastList }
 import widgets/tooltips { Tooltips }
 import ./ui/guide { PictureKeys }
@@ -8,6 +9,11 @@ import ./ui/session
 import ./ui/toolbar { Toolbar }
 import ./ui/tools
 import ./ui/viewport { ZoomButtons }
+
+// Start over never clears a student's work until the student has said yes.
+claim before toolbar.grow_next_body() {
+  session.has_work_to_lose returned false or dialog.confirm returned true
+}
 
 view Page() {
   <main class="dark" on.keydown={toolbar.press_key(event)}>
@@ -33,6 +39,7 @@ view Page() {
     </div>
     <Toolbar/>
     <Panel/>
+    <ConfirmDialog/>
     <Tooltips/>
     <ToastList/>
   </main>

@@ -1,8 +1,9 @@
 import shading { vec2 }
 import test_tabs { css, open_tab, wait }
 import ./helpers {
-  canvas, colors_in_eyepiece, colors_near, is_airy, is_ashen, is_blue, is_dark, is_lime, is_muscle,
-  is_orange, is_pink, is_scarlet, is_teal, numbers, open_body, pixel_of, show, sweep,
+  canvas, colors_in_eyepiece, colors_near, confirm_start_over, is_airy, is_ashen, is_blue, is_dark,
+  is_lime, is_muscle, is_orange, is_pink, is_scarlet, is_teal, numbers, open_body, pixel_of, show,
+  sweep,
 }
 
 with test_tabs
@@ -176,7 +177,7 @@ test "a bypass that was drawn for the last body isn't tried on the next" {
   tab.lose_gpu(missing_for: 1s)
   wait(200ms)
   sweep(tab, [vec2(0, 0), vec2(1400, 900)])
-  tab.click("Start over")
+  confirm_start_over(tab)
   wait(2500ms)
   expect not tab.is_visible("This page needs WebGPU.")
   expect not tab.is_visible("A bypass has to start and end on a vessel.")

@@ -4,7 +4,8 @@ import math { tau }
 import shading { Vec2, direction, vec2 }
 import test_tabs { BrowserTab, TestColor, css, wait }
 import ./helpers {
-  canvas, color_of, is_blue, is_scarlet, numbers, open_body, pixel_of, show, sweep,
+  canvas, color_of, confirm_start_over, is_blue, is_scarlet, numbers, open_body, pixel_of, show,
+  sweep,
 }
 import ./life/tally { Tally }
 import ./picture/microscope { Microscope }
@@ -134,7 +135,7 @@ test "after Start over, the page's body is a fresh one, whatever tools were used
     sweep(tab, [vec2(-650, -130), vec2(-800, -450)])
   }
 
-  tab.click("Start over")
+  confirm_start_over(tab)
   wait(1500ms)
   twin = paused_twin(tab, seed: 2)
   expect twin.ticks > 60

@@ -68,6 +68,12 @@ pub fn sweep(tab: BrowserTab, places: [Vec2]) {
   tab.hover(css(".hint"))
 }
 
+// Clicks Start over, and says yes to its question.
+pub fn confirm_start_over(tab: BrowserTab) {
+  tab.click("Start over")
+  tab.click(css("dialog button", text: "Start over"))
+}
+
 pub fn color_of(tab: BrowserTab, place: Vec2) -> TestColor {
   (x, y) = pixel_of(tab, place)
   tab.color_at(canvas(), x, y)

@@ -162,6 +162,13 @@ pub fn World.rest(edit self, stroke: Stroke) {
   @tissue.rest(stroke)
 }
 
+// Whether there's a pinch, a bypass, or tissue that Work has left working. A cramp doesn't count.
+pub fn World.has_student_work(self) -> Bool {
+  @calibers.any(state => state.pinch is not none)
+    or @network.vessels.any(vessel => vessel.kind == :bypass)
+    or @tissue.patches.any(patch => patch.brushed > 0)
+}
+
 // Whether no pinch has been made, moved or let go since.
 pub spec fn World.has_same_pinches(self, earlier: World) -> Bool {
   @calibers.size >= earlier.calibers.size

@@ -399,6 +399,30 @@ test "each patch works as a plain model says, through any mix of brushes, cramps
   expect seized_again > 0
 }
 
+test "a pinch, a bypass and Work are a student's work, but a cramp and what's undone aren't" {
+  set_time_limit(120s)
+  var world = in_first_cramp()
+  expect not world.has_student_work()
+  for has_work in [true, false] {
+    world.toggle_pinch(vec2(-450, 20), 10)
+    expect world.has_student_work() == has_work
+  }
+
+  // This is in the cramp, where Work makes no difference that shows.
+  place = (tissue.cramp_at(8.0) else panic("there's a cramp")).from
+  dab = Stroke { from: place, to: place, radius: 80 }
+  world.work(dab)
+  world.rest(Stroke { ..dab, radius: 70 })
+  expect world.has_student_work()
+  world.rest(dab)
+  expect not world.has_student_work()
+
+  expect world.add_bypass([vec2(0, 0), vec2(1400, 900)]) fails _
+  expect not world.has_student_work()
+  world.add_bypass([vec2(-650, -130), vec2(-800, -450)])
+  expect world.has_student_work()
+}
+
 test "no tool moves a cell or changes the ledger" {
   var world = World(1)
   world.run(1)

@@ -19,6 +19,11 @@ var eyepiece: HTMLCanvasElement? = none
 // A hidden tab gets no frames, so a GPU could go and come back between two of them.
 var was_gpu_lost = false
 
+var body_has_work = false
+
+// Orders wait for a frame, or for as long as the GPU is away, and they'd be lost too.
+pub fn has_work_to_lose() -> Bool { @body_has_work or tools.has_waiting_work() }
+
 pub view Screen(...canvas) {<canvas on.mount={@screen = element} ...></canvas>}
 pub view Eyepiece(...canvas) {<canvas on.mount={@eyepiece = element} ...></canvas>}
 
@@ -40,6 +45,7 @@ task play {
   restart on toolbar.seed
 
   tools.start_over()
+  @body_has_work = false
   var experiment = Bench(toolbar.seed), last_frame = await Window.next_frame()
   loop {
     now = await Window.next_frame()
@@ -48,6 +54,7 @@ task play {
     if @has_gpu != true { continue }
 
     for order in tools.take_orders() { experiment.obey(order) }
+    @body_has_work = experiment.body.has_student_work()
     if not toolbar.is_paused { experiment.run(milliseconds / 1000.0, toolbar.has_cramps) }
     experiment.draw(screen, eyepiece, milliseconds / 1000.0)
     @followed = experiment.lens.subject

@@ -3,6 +3,7 @@ import icons { Icon }
 import widgets/dialog { Dialog }
 import widgets/shortcuts { Command, Listener }
 import ./guide { Guide }
+import ./session
 import ./tools { Tool }
 
 type Action = pick(Tool) | pause | open_guide
@@ -36,6 +37,23 @@ fn perform(chosen: Action) {
 pub fn press_key(event: KeyEvent) {
   if @listener.press(event, @commands) is some(chosen) and not event.repeat { perform(chosen) }
 }
+
+action start_over() {
+  skip if running
+
+  if not session.has_work_to_lose() or await may_clear_work() { grow_next_body() }
+}
+
+fn may_clear_work() -> Bool {
+  await dialog.confirm(
+    "Start over? This clears your pinches, bypasses and brushwork.",
+    accept: "Start over",
+    decline: "Keep going",
+    is_destructive: true,
+  )
+}
+
+fn grow_next_body() { @seed += 1 }
 
 pub view Toolbar() {
   <div class="toolbar">
@@ -81,7 +99,7 @@ view Settings() {
     <button class="ghost pause" on.click={perform(:pause)}>
       if @is_paused { "Play" } else { "Pause" }
     </button>
-    <button class="ghost" on.click={@seed += 1}>"Start over"</button>
+    <button class="ghost" on.click={start_over()}>"Start over"</button>
     <button class="ghost" on.click={perform(:open_guide)}>"Things to try"</button>
   </div>
 }

@@ -32,6 +32,11 @@ pub fn pick(chosen: Tool) { (@tool, @trail) = (chosen, []) }
 
 pub fn take_orders() -> List<Order> { replace(edit @orders, []) }
 
+// Whether an order that could add to a student's work has yet to be carried out.
+pub fn has_waiting_work() -> Bool {
+  @orders.any(order => order is :work(_) | :pinch(_) | :bypass(_))
+}
+
 // Drops whatever was meant for a body that has gone.
 pub fn start_over() { (@orders, @trail) = ([], []) }
 

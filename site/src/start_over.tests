@@ -1,0 +1,133 @@
+// Start over asks before it clears a student's work, and only then.
+import shading { vec2 }
+import test_tabs { BrowserTab, css, wait }
+import ./helpers {
+  canvas, colors_near, confirm_start_over, is_lime, numbers, open_body, show, sweep,
+}
+
+with test_tabs
+
+const question = "Start over? This clears your pinches, bypasses and brushwork."
+const artery = vec2(-950, 0)
+
+// Pauses the page, and waits for the panel to catch up.
+fn pause(tab: BrowserTab) {
+  tab.click("Pause")
+  wait(400ms)
+}
+
+// Only a body that hasn't run has used no oxygen.
+fn is_fresh(tab: BrowserTab) -> Bool {
+  wait(400ms)
+  numbers(tab, ".ledger dd")[2] == 0
+}
+
+fn use_tool(tab: BrowserTab, tool: Str) {
+  tab.click(tool)
+  sweep(tab, if tool == "Pinch" { [artery] } else { [vec2(-650, -130), vec2(-800, -450)] })
+}
+
+test "Escape and Keep going change nothing, and a yes brings a fresh body with no clip" {
+  set_time_limit(10m)
+  tab = open_body()
+  pause(tab)
+  use_tool(tab, "Pinch")
+  wait(400ms)
+  before = tab.screen()
+  for is_escape in [true, false] {
+    tab.click("Start over")
+    expect tab.is_visible(question)
+    expect tab.texts(css("dialog button")) == ["Keep going", "Start over"]
+    if is_escape { tab.press("escape") } else { tab.click("Keep going") }
+    expect not is_fresh(tab) and tab.screen() == before and tab.is_visible("Play")
+  }
+
+  show(tab)
+  expect colors_near(tab, artery, 12).any(is_lime)
+  confirm_start_over(tab)
+  expect is_fresh(tab)
+  show(tab)
+  expect not colors_near(tab, artery, 12).any(is_lime)
+  tab.click("Start over")
+  expect not tab.is_visible(question)
+}
+
+type Timing = later | before_next_frame | while_gpu_is_away
+
+test "Start over asks after any one piece of work, even one that's yet to be carried out" {
+  set_time_limit(10m)
+  (tool, timing) = (each("Work", "Pinch", "Bypass"), each(Timing.all))
+  tab = open_body()
+  pause(tab)
+  if timing == :while_gpu_is_away {
+    tab.lose_gpu()
+    wait(200ms)
+  }
+
+  use_tool(tab, tool)
+  if timing != :before_next_frame { wait(200ms) }
+  tab.click("Start over")
+  expect not is_fresh(tab) and tab.is_visible(question)
+}
+
+test "Start over doesn't ask in the middle of a cramp" {
+  set_time_limit(10m)
+  tab = open_body()
+  wait(8s)
+  pause(tab)
+  expect not is_fresh(tab)
+  tab.click("Start over")
+  expect not tab.is_visible(question) and is_fresh(tab)
+}
+
+test "Start over doesn't ask once a pinch is let go and a stroke is wholly rested" {
+  set_time_limit(10m)
+  tab = open_body()
+  pause(tab)
+  for tool in ["Pinch", "Work", "Pinch", "Rest", "Look"] {
+    use_tool(tab, tool)
+    wait(200ms)
+  }
+
+  expect not is_fresh(tab)
+  tab.click("Start over")
+  expect not tab.is_visible(question) and is_fresh(tab)
+}
+
+test "the keys can answer either way, and Enter alone keeps the work" {
+  set_time_limit(10m)
+  tab = open_body()
+  pause(tab)
+  tab.press_in(canvas(), "enter")
+  tab.press_in("Start over", "enter")
+  expect tab.is_focused("Keep going")
+  tab.press("enter")
+  expect not is_fresh(tab) and not tab.is_visible(question) and tab.is_focused("Start over")
+
+  for key in ["enter", "tab", "enter"] { tab.press(key) }
+  expect is_fresh(tab) and not tab.is_visible(question)
+}
+
+test "on a phone the question fits, and a double tap on Start over isn't taken for a yes" {
+  set_time_limit(10m)
+  tab = open_body(is_phone: true)
+  pause(tab)
+  use_tool(tab, "Work")
+  for (width, height) in [(390, 900), (390, 800), (390, 664), (360, 740), (320, 568), (667, 375)] {
+    tab.resize(width, height)
+    tab.focus("Start over")
+    opener = tab.bounding_box("Start over")
+    tab.tap("Start over")
+    box = tab.bounding_box(css("dialog"))
+    expect 0.0 <= box.x and box.x + box.width <= F64(width)
+    expect 0.0 <= box.y and box.y + box.height <= F64(height)
+    expect not tab.overflows_horizontally(css("dialog"))
+
+    yes = tab.bounding_box(css("dialog button", text: "Start over"))
+    expect yes.x >= opener.x + opener.width
+      or opener.x >= yes.x + yes.width
+      or yes.y >= opener.y + opener.height
+      or opener.y >= yes.y + yes.height
+    tab.tap("Keep going")
+  }
+}
