@@ -3,6 +3,7 @@ import extra/gestures
 import widgets/dialog { ConfirmDialog }
 import widgets/toasts { ToastList }
 import widgets/tooltips { Tooltips }
+import ./ui/bench { Bench }
 import ./ui/guide { PictureKeys }
 import ./ui/panel { Panel }
 import ./ui/session
@@ -13,6 +14,11 @@ import ./ui/viewport { ZoomButtons }
 // Start over never clears a student's work until the student has said yes.
 claim before toolbar.grow_next_body() {
   session.has_work_to_lose returned false or dialog.confirm returned true
+}
+
+// The body always runs as the Cramps switch says.
+claim before Bench.draw(experiment) {
+  toolbar.is_paused or experiment.body.has_cramps == toolbar.has_cramps
 }
 
 view Page() {

@@ -13,14 +13,15 @@ import ./world { World }
 
 with test_tabs
 
-// Runs the page for a while, pauses it, and returns a world that has the same ledger.
-fn paused_twin(tab: BrowserTab, seed: Int = 1) -> World {
-  wait(2s)
+// Runs the page for a while, pauses it, and returns a world with no cramps that has the same
+// ledger.
+fn paused_twin(tab: BrowserTab, seed: Int = 1, seconds: Int = 2) -> World {
+  wait(1s * seconds)
   tab.click("Pause")
   wait(1s)
   ledger = numbers(tab, ".ledger dd")
   var twin = World(seed)
-  for _ in 0..180 {
+  for _ in 0..(seconds + 1) * 60 {
     twin.tick()
     Tally { carried, stored, used, loaded, .. } = Tally.of(twin.blood)
     if ledger == [carried, stored, used, loaded] { return twin }
@@ -145,4 +146,14 @@ test "after Start over, the page's body is a fresh one, whatever tools were used
     css("figcaption"),
     "a {lens.subject.kind.name}, and holds {lens.subject.oxygen} of",
   )
+}
+
+test "with Cramps off, the page's body is a steady one, even after Start over" {
+  set_time_limit(10m)
+  tab = open_body()
+  tab.click("Cramps")
+  tab.click("Start over")
+
+  // The first cramp would have begun at 3 seconds.
+  expect paused_twin(tab, seed: 2, seconds: 5).ticks > 4 * 60
 }

@@ -32,7 +32,7 @@ pub type World {
   walls: List<Wall>,
   supply: Supply,
   pub readonly handovers: List<Handover> = [],
-  has_cramps: Bool = false,
+  pub readonly has_cramps: Bool = false,
   pub readonly ticks: Int = 0,
 }
   claim @blood.cell_count == cell_count
@@ -91,6 +91,11 @@ pub fn World.tick(edit self) {
     if state.pinch is not none { @blood.lanes[k].has_stood_still((old @blood).lanes[k]) }
   }
 
+  // While cramps are off, one tick in each round ends them all, and the others begin none.
+  claim if not @has_cramps and (old @ticks % ticks_per_round == 1 or (old @tissue).has_no_cramp()) {
+    @tissue.has_no_cramp()
+  }
+
   // Cells load oxygen only in a lung, and never release it there.
   claim before Circulation.load(_, vessel, _) { body.vessels[vessel].kind == :lung }
   claim before Circulation.release(_, vessel, _, _) { body.vessels[vessel].kind != :lung }
@@ -109,6 +114,12 @@ pub fn World.tick(edit self) {
 
 // A round's work is spread over its ticks, so that no frame is much slower than the rest.
 fn World.take_turn(edit self, turn: Int) {
+  claim if turn == 1 {
+    @has_cramps or @tissue.has_no_cramp()
+  } else {
+    identical(@tissue, old @tissue)
+  }
+
   match turn {
     0 => @flow = flow_through(@network, @calibers, @blood.lanes)
     1 => @tissue.set_cramp(tissue.cramp_at(@seconds()), @has_cramps)

@@ -111,6 +111,10 @@ pub fn cramp_at(seconds: F64) -> Stroke? {
   }
 }
 
+pub spec fn Tissue.has_no_cramp(self) -> Bool {
+  every patch in @patches { patch.cramped == 0 }
+}
+
 // A cramp runs its course even while it isn't allowed, so switching doesn't make it a new one.
 pub fn Tissue.set_cramp(edit self, cramp: Stroke?, is_allowed: Bool) {
   for edit patch in @patches {

@@ -50,6 +50,9 @@ pub fn Bench.obey(edit self, order: Order) {
 }
 
 pub fn Bench.run(edit self, seconds: F64, has_cramps: Bool) {
+  claim before World.tick(world) { world.has_cramps == has_cramps }
+  claim @body.has_cramps == has_cramps
+
   @body.allow_cramps(has_cramps)
   @unspent = min(@unspent + seconds, most_ticks_per_frame * tick_seconds)
   while @unspent >= tick_seconds {

@@ -1,0 +1,28 @@
+// What the picture shows of the first cramp, which is at its widest from 7 seconds to 16.
+import shading { Vec2, vec2 }
+import test_tabs { BrowserTab, wait }
+import ./helpers { color_of, is_orange, open_body, show, sweep }
+import ./life/tissue { Tissue }
+
+with test_tabs
+
+// This is clear of the arteries, which would hide the embers.
+const in_cramp = vec2(110, 450)
+
+// Looks at the middles of the eight patches that are nearest to a place. A vessel may hide a few.
+fn embers_near(tab: BrowserTab, place: Vec2) -> Int {
+  nearest = Tissue().patches.sorted_by(patch => (patch.at - place).length().to_int_clamped())
+  nearest[..8].count(patch => is_orange(color_of(tab, patch.at)))
+}
+
+test "there are embers of a cramp only while Cramps is on" {
+  set_time_limit(10m)
+  tab = open_body()
+  for (time, has_embers) in [(8s, false), (800ms, true), (800ms, false)] {
+    tab.click("Cramps")
+    wait(time)
+    show(tab)
+    embers = embers_near(tab, in_cramp)
+    expect if has_embers { embers > 3 } else { embers == 0 }
+  }
+}
