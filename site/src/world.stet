@@ -100,6 +100,11 @@ pub fn World.tick(edit self) {
   claim before Circulation.load(_, vessel, _) { body.vessels[vessel].kind == :lung }
   claim before Circulation.release(_, vessel, _, _) { body.vessels[vessel].kind != :lung }
 
+  // Oxygen seeps only between patches that are side by side.
+  claim before Circulation.seep(_, one, other) {
+    tissue.are_side_by_side((old @tissue).patches, one, other)
+  }
+
   // There's no other way out of a lane, or to change what a cell holds.
   claim never uses Lane.leave except [Circulation.cross]
   claim never uses Lane.set_oxygen except [Circulation.load, Circulation.release]

@@ -16,7 +16,13 @@ const working_appetite: F32 = 2.1
 
 // A patch works if it's been brushed, or if a cramp has seized it. Both go from 0.0 to 1.0.
 // It's freed from when Rest ends its cramp until that cramp is over.
-pub data Patch { at: Vec2, brushed: F32 = 0, cramped: F32 = 0, is_freed: Bool = false }
+pub data Patch {
+  square: Size,
+  at: Vec2,
+  brushed: F32 = 0,
+  cramped: F32 = 0,
+  is_freed: Bool = false,
+}
 
 pub fn Patch.effort(self) -> F32 { max(@brushed, @cramped) }
 
@@ -25,6 +31,15 @@ pub type Tissue {
   pub readonly patches: List<Patch>,
   pub readonly squares: List<Size?>,
   neighbors: List<(Size, Size)>,
+}
+  claim every patch in @patches { identical(patch.at, seed_of(patch.square)) }
+  claim every (one, other) in @neighbors { are_side_by_side(@patches, one, other) }
+
+// Whether the squares of these two patches share a side.
+pub spec fn are_side_by_side(patches: [Patch], one: Int, other: Int) -> Bool {
+  a = patches.get(one)?.square else return false
+  b = patches.get(other)?.square else return false
+  (a % columns - b % columns).abs() + (a / columns - b / columns).abs() == 1
 }
 
 pub fn seed_of(square: Int) -> Vec2 {
@@ -36,16 +51,27 @@ pub fn Tissue.new() -> Tissue {
   outline = Outline()
   var patches = List<Patch>(), squares = List<Size?>(), neighbors = List<(Size, Size)>()
   for square in 0..columns * rows {
+    invariant squares.size == square
+    invariant every k, held in squares {
+      if held is some(patch) { patches.get(patch)?.square == k }
+    }
+
+    invariant every (one, other) in neighbors { are_side_by_side(patches, one, other) }
+
     // The tissue reaches a little beyond the veins at its edge.
     at = seed_of(square)
     is_tissue = outline.holds(at - at.normalize_or_zero() * 42)
     squares.push(if is_tissue { patches.size } else { none })
     if not is_tissue { continue }
-    for earlier in [square - 1, square - columns] {
-      if earlier >= 0 and squares[earlier] is some(other) { neighbors.push((other, patches.size)) }
+    if square % columns > 0 and squares[square - 1] is some(left) {
+      neighbors.push((left, patches.size))
     }
 
-    patches.push(Patch { at })
+    if square >= columns and squares[square - columns] is some(above) {
+      neighbors.push((above, patches.size))
+    }
+
+    patches.push(Patch { square, at })
   }
 
   Tissue { patches, squares, neighbors }
@@ -135,6 +161,8 @@ pub fn hunger(store: Store) -> F32 { smoothstep(0.35, 0, richness(store)) }
 
 // Each patch burns what it needs for this long, and shares a little with its neighbors.
 pub fn Tissue.breathe(self, edit blood: Circulation, seconds: F32) {
+  claim before Circulation.seep(_, one, other) { are_side_by_side(@patches, one, other) }
+
   for index, patch in @patches {
     // A patch that's running out can't burn as much as it would like.
     supply = richness(blood.stores[index])

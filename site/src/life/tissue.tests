@@ -32,6 +32,24 @@ test "oxygen seeps into an empty patch from the four around it" {
   }
 }
 
+test "whichever patch is empty, no patch that's 56 micrometers or more away loses much to it" {
+  set_time_limit(120s)
+  flesh = Tissue()
+  half_full = Circulation([], flesh.patches.size)
+  expect flesh.patches.size == 4722
+  for index, emptied in flesh.patches {
+    var blood = copy half_full
+    blood.burn(index, full_store)
+    flesh.breathe(edit blood, 0)
+    expect blood.stores[index] > 0
+    for k, store in blood.stores {
+      if half_full.stores[k] - store > 1000 {
+        expect (flesh.patches[k].at - emptied.at).length() < 56
+      }
+    }
+  }
+}
+
 test "a brush changes only what it crosses, and leaves earlier strokes alone" {
   var flesh = Tissue()
   (west, east) = (vec2(-300, 0), vec2(300, 0))

@@ -30,6 +30,8 @@ pub type Circulation {
   claim every method except [load] { @loaded == old @loaded }
   claim every method except [release] { @delivered() == (old self).delivered() }
   claim every method except [burn] { @used == old @used }
+  // Only seeping moves it from one patch to another.
+  claim every method except [release, burn, seep] { @stores == old @stores }
   // Nothing else changes which cells are in a lane, their order, or what each of them holds.
   claim every method except [cross, load, release] {
     every k, file in old @lanes { k < @lanes.size and @lanes[k].has_same_file(file) }
