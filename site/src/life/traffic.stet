@@ -69,6 +69,11 @@ pub fn drive(edit blood: Circulation, body: Network, flow: Flow, seconds: F64, t
     flow.runs_toward(from.vessel, from.end) and flow.runs_toward(to.vessel, to.end.opposite())
   }
 
+  // A cell doesn't leap at a fork. It goes no deeper than its new vessel's blood does in two ticks.
+  claim before Circulation.cross(_, _, to, depth) {
+    depth <= 2 * stride_in(body.vessels[to.vessel], flow.rates[to.vessel], seconds)
+  }
+
   // Where the blood is still, no cell moves, enters or leaves.
   claim spares_still_lanes(flow, old blood.lanes, blood.lanes)
 
@@ -105,6 +110,8 @@ fn Current.hand_on(self, edit blood: Circulation, exit: Mouth) -> Bool {
     @body.joins(from, to) and now.has_cell_past(from)
   }
 
+  claim before Circulation.cross(_, _, to, depth) { depth <= 2 * @strides[to.vessel] }
+
   claim if @strides.get(exit.vessel) == 0 or not @flow.is_still(exit.vessel) {
     spares_still_lanes(@flow, old blood.lanes, blood.lanes)
   }
@@ -124,10 +131,21 @@ fn Current.hand_on(self, edit blood: Circulation, exit: Mouth) -> Bool {
 // How far a cell gets into its branch in what's left of the tick. Where vessels merge it goes
 // deeper, to leave room behind it for the others' cells. Without that, every merge starts a jam.
 fn Current.depth(self, exit: Mouth, branch: Mouth, overshoot: Int) -> Size {
+  proved require overshoot > 0 and @strides.get(exit.vessel) != 0
+  claim result <= 2 * @strides[branch.vessel]
+
   time_left = min(F64(overshoot) / F64(@strides[exit.vessel]), 1.0)
   others_share = 1.0 - @flow.rates[exit.vessel].abs() / @flow.into(branch)
   strides = time_left + (others_share * 2.0).clamp(0.1, 1.0)
-  nanometers(strides * F64(@strides[branch.vessel]) / 1000.0)
+  stride = F64(@strides[branch.vessel])
+
+  // Rounding can't add a whole nanometer.
+  prove not (strides < 0.0 or strides > 2.0)
+  prove if 0.0 <= strides <= 2.0 and 0.0 <= stride <= 1e9 {
+    0.0 <= strides * stride / 1000.0 * 1000.0 <= 2.0 * stride + 0.5
+  }
+
+  nanometers(strides * stride / 1000.0)
 }
 
 // The id of the cell that has gone past this end, and how far it has gone.

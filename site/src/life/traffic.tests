@@ -54,3 +54,44 @@ test "a cell goes round whichever way the blood does, and never into a still bra
   expect journey([-90.0, -90.0, 0.0, -90.0, -90.0]) == [feed, heart, drain, long_branch, feed]
   expect journey([90.0, 90.0, 0.0, -90.0, 90.0]) == [feed]
 }
+
+test "a lone cell enters its branch by no more than the blood's travel in two ticks" {
+  body = one_fork()
+  steady = Flow { pressures: [1.0, 0.0, 0.5, 0.5], rates: [30.0, 30.0, 30.0, 0.0, 30.0] }
+  var lanes = body.vessels.map(empty_lane), tick = 0
+  lanes[feed].enter(:inlet, 0, 4, 100_000)
+  var blood = Circulation(lanes, 0)
+  while tick < 600 and blood.lanes[short_branch].cells.is_empty() {
+    drive(edit blood, body, steady, 1.0 / 60.0, tick)
+    tick += 1
+  }
+
+  expect 0 <= blood.lanes[short_branch].cells[0].at <= 1000
+}
+
+test "in a whole body, no cell leaps into a vessel of any kind, by either end" {
+  set_time_limit(120s)
+  (body, seconds) = (Network(1), each(1.0 / 60.0, 1.0 / 40.0))
+  ease = List.filled_by(body.vessels.size, k => 0.1 + F64(random(k)))
+  uneven = Flow(body, ease)
+  var blood = Circulation(filled_lanes(body, uneven, 24_000), 0), forward = 0, backward = 0
+  for tick in 0..120 {
+    var homes = List.filled(24_000, 0)
+    for k, file in blood.lanes {
+      for cell in file.cells { homes[cell.id] = k }
+    }
+
+    drive(edit blood, body, uneven, seconds, tick)
+    for k, file in blood.lanes {
+      speed = uneven.rates[k] / body.vessels[k].abreast()
+      for cell in file.cells {
+        if homes[cell.id] == k { continue }
+        if speed > 0.0 { forward += 1 } else { backward += 1 }
+        micrometers = F64(if speed > 0.0 { cell.at } else { file.length - cell.at }) / 1000.0
+        expect micrometers <= 2.0 * speed.abs() * seconds + 1e-9
+      }
+    }
+  }
+
+  expect forward > 1000 and backward > 100
+}

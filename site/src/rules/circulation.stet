@@ -124,6 +124,10 @@ pub fn Circulation.cross(edit self, from: Mouth, to: Mouth, depth: Size) -> Bool
       and @lanes[to.vessel].is_joined(target, to.end, cell)
   }
 
+  claim if result and @lanes[to.vessel].nearest(to.end) is some(cell) {
+    target.depth(cell, to.end) == min(depth, target.room(to.end))
+  }
+
   claim every k in 0..@lanes.size {
     k == from.vessel or k == to.vessel or @lanes[k] == (old @lanes)[k]
   }

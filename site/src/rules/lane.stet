@@ -123,7 +123,7 @@ pub fn Lane.enter(edit self, end: End, id: Size, oxygen: Oxygen, depth: Int) {
   claim if end == :inlet {
     @cells == [Cell { id, oxygen, at: depth }] + old @cells
   } else {
-    @cells == old @cells + [Cell { id, oxygen, at: @cells[@cells.size - 1].at }]
+    @cells == old @cells + [Cell { id, oxygen, at: @length - depth }]
   }
 
   match end {
