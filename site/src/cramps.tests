@@ -26,3 +26,15 @@ test "there are embers of a cramp only while Cramps is on" {
     expect if has_embers { embers > 3 } else { embers == 0 }
   }
 }
+
+test "Rest puts out the embers of a cramp where it's dabbed, even while paused" {
+  set_time_limit(10m)
+  tab = open_body()
+  wait(8s)
+  tab.click("Pause")
+  tab.click("Rest")
+  dabbed = vec2(-110, 450)
+  sweep(tab, [dabbed])
+  show(tab)
+  expect embers_near(tab, dabbed) == 0 and embers_near(tab, in_cramp) > 3
+}
