@@ -56,6 +56,7 @@ pub fn Tissue.new() -> Tissue {
       if held is some(patch) { patches.get(patch)?.square == k }
     }
 
+    // A new patch is only paired with the one to its left, and the one above it.
     invariant every (one, other) in neighbors { are_side_by_side(patches, one, other) }
 
     // The tissue reaches a little beyond the veins at its edge.
