@@ -18,10 +18,11 @@ arteries and capillaries upstream of them. A vein or a bypass passes the call on
 - Scroll or spread two fingers to zoom, until you can see each unit of oxygen leave its cell.
 - Without a mouse, Tab to the picture. Shift and the arrows aim, and Enter uses the tool. A bypass
   takes Enter at each end, or Escape to give it up.
-- Parts of the tissue cramp now and then, unless you switch **Cramps** off.
+- Parts of the tissue cramp now and then, unless you switch **Cramps** off. While paused, the switch
+  waits for Play.
 - **Start over** grows a different body. It asks first if this one has a pinch, a bypass, or tissue
-  that Work has left working. A cramp doesn't count. Keep going, or Escape, changes nothing.
-  While the GPU is away the tools' orders wait, and any for Work, Pinch or Bypass counts too.
+  that Work has left working. A cramp doesn't count. It also asks if a use of Work, Pinch or Bypass
+  is still waiting, as they do while the GPU is away. Keep going, or Escape, changes nothing.
 - **Things to try** has five experiments and the keys.
 
 It needs a browser that has WebGPU.
@@ -50,12 +51,16 @@ make. These are **proved**, for every body and whatever students do to it:
 - **Cells never pass in a capillary,** or in any other vessel. They keep their order and a least
   distance, move only the way that the blood runs, and join a file only at its back. A cell leaves
   only from the front, once it's past the vessel's end, and only by a mouth of that same junction.
-  It arrives as the same cell, with the same oxygen. How far it gets into its new vessel at once,
-  that a junction's vessels are drawn as meeting, and that a file's length and spacing suit its
-  vessel, are only tested.
+  It arrives as the same cell, with the same oxygen. That a junction's vessels are drawn as meeting,
+  and that a file's length and spacing suit its vessel, are only tested.
+- **A cell doesn't leap at a fork.** It enters its next vessel no deeper than that vessel's blood
+  travels in two ticks, at its speed in that tick. Working out that travel, and that the cell goes
+  no farther in the same tick, are only tested.
 - **A cell releases oxygen only to tissue that's poorer than it is,** where each is judged by the
   share that it holds of what it could. An offer to tissue that's an eighth poorer or more is never
   refused. When offers are made, and that they go to the patch beside the cell, are only tested.
+- **Oxygen seeps only between patches that are side by side,** which means that their squares of the
+  grid share a side. That one breath takes little from a patch 56 micrometers away is only tested.
 - **Cells load oxygen only in a lung,** and never release it there. Nothing but loading and
   releasing changes what a cell holds.
 - **No blood flows in a pinched vessel, and no cell moves in it, enters it or leaves it,** whatever
@@ -64,6 +69,14 @@ make. These are **proved**, for every body and whatever students do to it:
 - **No tool moves a cell or any oxygen,** or changes the ledger. A bypass adds one empty vessel, and
   leaves the others, their pinches and widths, and the tissue as they were. One that's refused
   changes nothing. Which lines are accepted, and the limit of 24, are only tested.
+- **A brush changes only the tissue that it crosses,** and the tissue that Rest is applied to stops
+  working, whatever made it work. Measuring a patch's distance from the stroke, and how long a patch
+  stays free of its cramp, are only tested.
+- **Switching Cramps off stops the cramps.** Unless it's paused, the body is run with the switch's
+  setting. While that's off, one tick in every six ends any cramp, and once none is left, no tick
+  begins one. That the switch on the screen changes the setting is only tested.
+- **Start over grows the next body only after a yes,** or after finding no work to lose. Finding the
+  work, and that nothing else replaces the body, are only tested.
 - **The panel's census and ledger are the blood's own.** The census has every cell, under the oxygen
   that it holds. The ledger's figures are rounded to whole units, and still add up. The share of
   tissue that's hungry, and that the panel prints each figure in its place, are only tested.
@@ -77,12 +90,13 @@ world that stood still would keep every rule above. So these are **only tested**
 - Cells move at the blood's speed, all the way round the body, and favor the faster branch.
 - As much blood leaves a junction as arrives, crowding slows a vessel, and flows waver.
 - Cells fill up in the lungs, and feed the tissue from capillaries, arteries, veins and bypasses.
-- A brush changes only what it crosses, work makes tissue hungry, and hunger widens its supply,
-  whichever way that runs and whatever it comes through.
+- Work and cramps make tissue work, that makes it hungry, and hunger widens its supply, whichever
+  way that runs and whatever it comes through.
 - Blood runs again when a pinch is let go. A bypass feeds what's beyond a pinch, and carries cells
   whichever way it's drawn.
 - The page keeps one body until Start over, and hands it what the pointer and the keys do. Look
-  follows the cell that's under the pointer.
+  follows the cell that's under the pointer. Start over's question works by the keys, and fits a
+  phone.
 - The picture and the panel show what's in the world, and a capillary's cells are drawn in their
   order. The tests look for each kind of thing by its color, and check one close view cell by cell.
   They use a software GPU, so the frame rate on a real one hasn't been measured.
