@@ -15,14 +15,16 @@ arteries and capillaries upstream of them. A vein or a bypass passes the call on
   junction of its vessel, or on a pinched one, to the junction on its side of the clip. There can
   be 24.
 - **Look** picks the cell that the microscope rides along with.
+- **Measure** puts a probe on a stretch of vessel, or takes it off. See Probes, below.
 - Scroll or spread two fingers to zoom, until you can see each unit of oxygen leave its cell.
 - Without a mouse, Tab to the picture. Shift and the arrows aim, and Enter uses the tool. A bypass
   takes Enter at each end, or Escape to give it up.
 - Parts of the tissue cramp now and then, unless you switch **Cramps** off. While paused, the switch
   waits for Play.
-- **Start over** grows a different body. It asks first if this one has a pinch, a bypass, or tissue
-  that Work has left working. A cramp doesn't count. It also asks if a use of Work, Pinch or Bypass
-  is still waiting, as they do while the GPU is away. Keep going, or Escape, changes nothing.
+- **Start over** grows a different body. It asks first if this one has a pinch, a bypass, a probe, a
+  reading, or tissue that Work has left working. A cramp doesn't count. It also asks if a use of
+  Work, Pinch, Bypass or Measure is still waiting, as they do while the GPU is away. Keep going, or
+  Escape, changes nothing.
 - **Things to try** has five experiments and the keys.
 
 It needs a browser that has WebGPU.
@@ -30,6 +32,32 @@ It needs a browser that has WebGPU.
     stet run      # serves it at http://127.0.0.1:8080
     stet prove    # proves the claims
     stet test     # takes some minutes, since the tests' GPU is drawn in software
+
+## Probes
+
+A probe watches one stretch, from junction to junction, of any vessel but the heart. There can be
+four at once. They're numbered from 1, and a body never reuses a number. The picture outlines each
+one's stretch, and gives its number and an arrow. That points the way that blood first runs there at
+0.01 picoliters a second or more, and never turns.
+
+At each whole second of the body's clock, every probe that was on for all of that second gives a
+reading. **Download readings** saves the latest 10,000 as readings.csv, with those of probes that
+have been removed. Losing the GPU loses none, and Start over clears them.
+
+| Column | What it has |
+|-|-|
+| second, probe, vessel | The second that has just ended, the probe's number, and its vessel's kind |
+| flow | The mean, in picoliters a second, without the heartbeat's surge. It's negative against the arrow, so never while there's no arrow yet |
+| cells_in, cells_out | The cells that came and went, by either end |
+| cells_inside | The cells there at the second's end |
+| oxygen_out | The units that cells held as they left |
+| crowding, width | Rounded percents of a packed vessel and of its resting width, at the second's end |
+| fork_flow, fork_cells | The mean flow and the cells that left its fork, by all branches. Its fork is whichever junction is feeding it at the moment. A still vessel has none, whether it's pinched or only leads to a pinch |
+| actions | Which of work, rest, pinch, release and bypass were done anywhere in that second. Misses and refusals don't count, and a brush that crosses no tissue is a miss. What's done while paused belongs to the second that Play goes on with |
+
+Each probe's card has its latest figures, its shares of the blood and the cells at its fork over its
+last ten readings, and a chart of its last two minutes that marks the actions. A figure with nothing
+to divide by is a dash. The cards are at the top of the panel, and push the rest of it down.
 
 ## Limits
 
