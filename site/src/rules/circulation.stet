@@ -40,6 +40,10 @@ pub type Circulation {
   claim every method except [advance, cross] {
     every k, file in old @lanes { k < @lanes.size and @lanes[k].has_stood_still(file) }
   }
+  // A cell is only counted as it crosses.
+  claim every method except [cross] {
+    every k, file in old @lanes { k < @lanes.size and @lanes[k].counts == file.counts }
+  }
 
 // Whether neither "loaded" nor "used" has fallen since.
 pub spec fn Circulation.follows(self, earlier: Circulation) -> Bool {
@@ -122,6 +126,12 @@ pub fn Circulation.cross(edit self, from: Mouth, to: Mouth, depth: Size) -> Bool
   claim if result and source.nearest(from.end) is some(cell) {
     source.is_joined(@lanes[from.vessel], from.end, cell)
       and @lanes[to.vessel].is_joined(target, to.end, cell)
+  }
+
+  // It's counted once out of one lane, and once into the other.
+  claim if result and source.nearest(from.end) is some(cell) {
+    @lanes[from.vessel].counts.is_one_more_out(source.counts, cell)
+      and @lanes[to.vessel].counts.is_one_more_in(target.counts, to.end)
   }
 
   claim if result and @lanes[to.vessel].nearest(to.end) is some(cell) {

@@ -25,6 +25,19 @@ test "a cell waits while another is in the mouth of its branch" {
   expect blood.ids() == [[], [1, 0]]
 }
 
+test "a cell is counted as it crosses, with its oxygen, and not while it waits" {
+  var blood = two_lanes(3)
+  (from, to) = (Mouth { vessel: 0, end: :inlet }, Mouth { vessel: 1, end: :outlet })
+  expect not blood.cross(from, to, 0)
+  blood.advance(1, :inlet, 4000)
+  expect blood.lanes.map(file => file.counts)
+    == [lane.Counts { by_inlet: 1 }, lane.Counts { by_outlet: 1 }]
+
+  expect blood.cross(from, to, 0)
+  expect blood.lanes.map(file => file.counts)
+    == [lane.Counts { by_inlet: 1, left: 1, oxygen_left: 3 }, lane.Counts { by_outlet: 2 }]
+}
+
 test "a cell loads no more than four units" {
   var blood = two_lanes(2)
   for _ in 0..5 { blood.load(0, 0) }

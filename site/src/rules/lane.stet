@@ -18,14 +18,42 @@ pub fn End.opposite(self) -> End {
 
 pub type Spacing = Int where it >= 1
 
+// The cells that have ever come into a lane by each end, those that have left it by either, and the
+// units of oxygen that those held as they left.
+pub data Counts { by_inlet: Int = 0, by_outlet: Int = 0, left: Int = 0, oxygen_left: Int = 0 }
+
+pub fn Counts.entered(self) -> Int { @by_inlet + @by_outlet }
+
+pub fn Counts.entered_by(self, end: End) -> Int {
+  if end == :inlet { @by_inlet } else { @by_outlet }
+}
+
+// Whether just one more cell has been counted in since, by this end.
+pub spec fn Counts.is_one_more_in(self, earlier: Counts, end: End) -> Bool {
+  @entered_by(end) == earlier.entered_by(end) + 1
+    and @entered() == earlier.entered() + 1
+    and (@left, @oxygen_left) == (earlier.left, earlier.oxygen_left)
+}
+
+// Whether just this cell has been counted out since.
+pub spec fn Counts.is_one_more_out(self, earlier: Counts, cell: Cell) -> Bool {
+  @left == earlier.left + 1
+    and @oxygen_left == earlier.oxygen_left + cell.oxygen
+    and (@by_inlet, @by_outlet) == (earlier.by_inlet, earlier.by_outlet)
+}
+
 pub type Lane {
   pub readonly length: Size,
   pub readonly spacing: Spacing,
   pub readonly cells: List<Cell> = [],
+  pub readonly counts: Counts = Counts {},
 }
   // Each cell is a full spacing beyond the one before it in the list.
   claim every k in 1..@cells.size { @cells[k - 1].at + @spacing <= @cells[k].at }
   claim every method { @length == old @length and @spacing == old @spacing }
+  // No cell comes or goes without being counted, and nothing else is.
+  claim @counts.entered() - @counts.left == @cells.size
+  claim every method except [enter, leave] { @counts == old @counts }
 
 pub fn Lane.new(length: Size, spacing: Spacing) -> Lane { Lane { length, spacing } }
 
@@ -126,9 +154,17 @@ pub fn Lane.enter(edit self, end: End, id: Size, oxygen: Oxygen, depth: Int) {
     @cells == old @cells + [Cell { id, oxygen, at: @length - depth }]
   }
 
+  claim @counts.is_one_more_in(old @counts, end)
+
   match end {
-    :inlet => @cells.insert(0, Cell { id, oxygen, at: depth })
-    :outlet => @cells.push(Cell { id, oxygen, at: @length - depth })
+    :inlet => {
+      @cells.insert(0, Cell { id, oxygen, at: depth })
+      @counts.by_inlet += 1
+    }
+    :outlet => {
+      @cells.push(Cell { id, oxygen, at: @length - depth })
+      @counts.by_outlet += 1
+    }
   }
 }
 
@@ -136,8 +172,12 @@ pub fn Lane.enter(edit self, end: End, id: Size, oxygen: Oxygen, depth: Int) {
 pub fn Lane.leave(edit self, end: End) -> Cell {
   require @cells.size > 0
   claim old @cells == if end == :inlet { [result] + @cells } else { @cells + [result] }
+  claim @counts.is_one_more_out(old @counts, result)
 
-  @cells.remove(if end == :inlet { 0 } else { @cells.size - 1 })
+  cell = @cells.remove(if end == :inlet { 0 } else { @cells.size - 1 })
+  @counts.left += 1
+  @counts.oxygen_left += cell.oxygen
+  cell
 }
 
 pub fn Lane.set_oxygen(edit self, place: Size, oxygen: Oxygen) {
