@@ -1,0 +1,71 @@
+import shading { Vec2, vec2 }
+
+fn probe_at(body: World, place: Vec2) -> Probe {
+  Probe(1, body.network.site_near(place, 10) else panic("there's a vessel"), body)
+}
+
+// Runs the body up to a time, and returns the probe's readings.
+fn Probe.run_to(edit self, edit body: World, seconds: Int) -> List<Reading> {
+  var readings = List<Reading>()
+  while body.ticks < seconds * ticks_per_second {
+    body.tick()
+    if @watch(body, []) is some(taken) { readings.push(taken) }
+  }
+
+  readings
+}
+
+test "blood at 100 micrometers a second in a resting capillary is 4.536 picoliters a second" {
+  expect "{mean_flow(100.0 * 60.0)}" == "4.536"
+}
+
+test "a flow that reverses is negative, and the arrow stays as it was" {
+  set_time_limit(120s)
+  var body = World(1)
+  for _ in 0..150 { body.tick() }
+  var probe = probe_at(body, vec2(193, -442))
+  arrow = copy probe.arrow
+  readings = probe.run_to(edit body, 7)
+  expect readings.map(taken => (taken.second, taken.cells_out)) == [(4, 0), (5, 0), (6, 1), (7, 0)]
+  for k, flow in [600, -620, -780, 460] { expect (readings[k].flow.units - flow).abs() <= 10 }
+  expect arrow is not none and probe.arrow == arrow
+}
+
+test "a pinched vessel has no arrow until blood runs there" {
+  var body = World(1)
+  body.toggle_pinch(vec2(-980, 0), 10)
+  var probe = probe_at(body, vec2(-980, 0))
+  expect probe.run_to(edit body, 1)[0].flow == 0 and probe.arrow is none
+  body.toggle_pinch(vec2(-980, 0), 10)
+  expect probe.run_to(edit body, 2)[0].flow > 400 and probe.arrow == :outlet
+}
+
+test "a vessel that only leads to pinches is still, and has no fork" {
+  set_time_limit(120s)
+  var body = World(1), probes = List<Probe>()
+  for k, vessel in body.network.vessels {
+    if k % 40 == 1 { probes.push(Probe(k, Site { vessel: k, point: 0 }, body)) }
+  }
+
+  for probe in probes {
+    for mouth in copy mouths_at(body, probe.site.vessel, :outlet) {
+      line = copy body.network.vessels[mouth.vessel].course
+      is_open = body.calibers[mouth.vessel].pinch is none
+      if mouth.vessel != probe.site.vessel and is_open { body.toggle_pinch(line.place_at(0.5), 1) }
+    }
+  }
+
+  probes.retain(probe => mouths_at(body, probe.site.vessel, :outlet).all(mouth => {
+    (body.calibers[mouth.vessel].pinch is none) == (mouth.vessel == probe.site.vessel)
+  }))
+
+  // The rounding is there to be ignored.
+  expect probes.count(probe => body.flow.rates[probe.site.vessel] != 0.0) > 3
+  for _ in 0..60 {
+    body.tick()
+    for edit probe in probes {
+      taken = probe.watch(body, []) else continue
+      expect taken.flow == 0 and taken.fork_flow == 0 and taken.fork_cells == 0
+    }
+  }
+}
