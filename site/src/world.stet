@@ -213,9 +213,7 @@ pub fn World.pinch_site(self, place: Vec2, reach: F32) -> Site? {
   held = @pinches().min_by(site => (@network.place_of(site) - place).length())
   if held is some(site) and (@network.place_of(site) - place).length() < reach { return site }
 
-  // A bypass is drawn over whatever it crosses.
-  touched = @network.site_near(place, 0, only: :bypass) else try @network.site_near(place, reach)
-  Site { vessel, point } = touched
+  Site { vessel, point } = try @network.site_on_top(place, reach)
 
   // A pinch stays clear of the junctions, so that it's plain which vessel is shut.
   inner = point.clamp(2, @network.vessels[vessel].course.piece_count() - 2)

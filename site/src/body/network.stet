@@ -186,6 +186,13 @@ pub fn Network.site_near(self, place: Vec2, reach: F32, only: Kind? = none) -> S
   best
 }
 
+// The vessel that a touch here lands on. A bypass is drawn over whatever it crosses.
+pub fn Network.site_on_top(self, place: Vec2, reach: F32) -> Site? {
+  claim if result is some(site) { site.vessel != heart }
+
+  if @site_near(place, 0, only: :bypass) is some(site) { site } else { @site_near(place, reach) }
+}
+
 // A trunk grows to suit its share of all the blood, as Murray's law says.
 fn Network.fit_radii_to_flows(edit self) {
   pressures = @solver.pressures(@vessels.map(vessel => vessel.conductance()))

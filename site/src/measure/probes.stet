@@ -1,0 +1,88 @@
+// The probes that are on one body, and what's been done to it in this second.
+import shading { Vec2 }
+import ../body/network { Network, Site, heart }
+import ../world { World, ticks_per_second }
+import ./probe { Probe }
+import ./reading { Deed, Reading }
+
+pub const most_probes = 4
+
+pub table Refusal | message: Str {
+  no_vessel       | "There's no vessel there to measure."
+  too_many        | "There are four probes already. Take one off first."
+}
+
+pub type Probes {
+  pub readonly on: List<Probe> = [],
+  last_number: Size = 0,
+  deeds: Set<Deed> = Set(),
+}
+  claim @on.size <= 4
+  claim every one in @on { 1 <= one.number <= @last_number and one.site.vessel != heart }
+  // They're in the order of their numbers, and no stretch has two.
+  claim every later in 0..@on.size {
+    every earlier in 0..later {
+      @on[earlier].number < @on[later].number and @on[earlier].site.vessel != @on[later].site.vessel
+    }
+  }
+  // A number that has been given out is never given again.
+  claim every method { @last_number >= old @last_number }
+  claim every method except [watch] {
+    every one in @on {
+      one.number > old @last_number or any earlier in old @on { identical(one, earlier) }
+    }
+  }
+
+pub fn Probes.new() -> Probes { Probes {} }
+
+// The stretch that a touch here would measure. Unlike a clip, a probe doesn't draw a touch to
+// itself, or its neighbor could never have one.
+pub fn site_at(body: Network, place: Vec2, reach: F32) -> Site? {
+  claim if result is some(site) { site.vessel != heart }
+
+  site = try body.site_on_top(place, reach)
+
+  // A touch on the heart isn't meant for the vessel beside it.
+  (pump, touched) = (body.vessels[heart], body.vessels[site.vessel])
+  is_in_heart = pump.course.nearest(place).1 < pump.radius
+  is_in_vessel = (body.place_of(site) - place).length() < touched.radius
+  if is_in_heart and not is_in_vessel { none } else { site }
+}
+
+// Puts a probe on the stretch that's here, or takes its probe off. Fails with a Refusal.
+pub fn Probes.toggle(edit self, body: World, place: Vec2, reach: F32) {
+  claim if fails { identical(self, old self) }
+
+  site = site_at(body.network, place, reach) else fail Refusal.no_vessel
+  if @on.find_where(one => one.site.vessel == site.vessel) is some(k) {
+    @on.remove(k)
+    return
+  }
+
+  if @on.size >= most_probes { fail Refusal.too_many }
+  @last_number += 1
+  @on.push(Probe(@last_number, site, body))
+}
+
+pub fn Probes.remove(edit self, number: Int) {
+  if @on.find_where(one => one.number == number) is some(k) { @on.remove(k) }
+}
+
+// A deed belongs to the second of the body's next tick.
+pub fn Probes.note(edit self, deed: Deed) { @deeds.add(deed) }
+
+// Takes in the tick that the body has just run, and returns the readings that it ends.
+pub fn Probes.watch(edit self, body: World) -> List<Reading> {
+  claim @on.size == old @on.size
+  claim every k, one in old @on { @on[k].number == one.number and @on[k].site == one.site }
+  claim every k, one in old @on { one.arrow is none or @on[k].arrow == one.arrow }
+
+  actions = Deed.all.filter(deed => @deeds.has(deed))
+  var readings = List<Reading>()
+  for edit one in @on {
+    if one.watch(body, actions) is some(taken) { readings.push(taken) }
+  }
+
+  if body.ticks % ticks_per_second == 0 { @deeds.clear() }
+  readings
+}
