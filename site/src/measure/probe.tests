@@ -69,3 +69,5 @@ test "a vessel that only leads to pinches is still, and has no fork" {
     }
   }
 }
+
+test "a flow that rounds to nothing isn't minus zero" { expect "{mean_flow(-0.01)}" == "0.000" }
