@@ -71,3 +71,87 @@ test "a vessel that only leads to pinches is still, and has no fork" {
 }
 
 test "a flow that rounds to nothing isn't minus zero" { expect "{mean_flow(-0.01)}" == "0.000" }
+
+// Each cell's vessel and oxygen, by its id.
+fn whereabouts(body: World) -> List<(Int, Int)> {
+  var found = List.filled(24_000, (0, 0))
+  for k, file in body.blood.lanes {
+    for cell in file.cells { found[cell.id] = (k, cell.oxygen) }
+  }
+
+  found
+}
+
+// The junction that's feeding a vessel.
+fn fork_of(body: World, vessel: Int) -> Int {
+  if body.flow.rates[vessel] > 0.0 {
+    body.network.vessels[vessel].inlet
+  } else {
+    body.network.vessels[vessel].outlet
+  }
+}
+
+data Model {
+  flow: F64 = 0.0,
+  fork_flow: F64 = 0.0,
+  cells_in: Int = 0,
+  cells_out: Int = 0,
+  oxygen_out: Int = 0,
+  fork_cells: Int = 0,
+}
+
+// No cell gets through a capillary within a tick, so there a model can find them by looking.
+test "in the lace, readings agree with a model that follows each cell by its id" {
+  set_time_limit(120s)
+  var body = World(each(1, 2)), probes = List<Probe>(), reversals = 0
+  vessels = copy body.network.vessels
+  for k in body.network.vessels_of([:capillary]) {
+    mouths = End.all.flat_map(end => body.network.junctions[vessels[k].junction(end)].mouths)
+    if mouths.all(mouth => vessels[mouth.vessel].kind == :capillary) {
+      probes.push(Probe(k, Site { vessel: k, point: 0 }, body))
+    }
+  }
+
+  for _ in 0..5 {
+    var models = List.filled(vessels.size, Model {})
+    for _ in 0..60 {
+      (before, old_rates) = (whereabouts(body), copy body.flow.rates)
+      body.tick()
+      var departed = List.filled(body.network.junctions.size, 0)
+      for id, (home, oxygen) in whereabouts(body) {
+        if home == before[id].0 { continue }
+        models[home].cells_in += 1
+        models[before[id].0].cells_out += 1
+        models[before[id].0].oxygen_out += oxygen
+        departed[fork_of(body, home)] += 1
+      }
+
+      var outflows = List.filled(departed.size, 0.0)
+      for k, rate in body.flow.rates { outflows[fork_of(body, k)] += rate.abs() }
+      for edit probe in probes {
+        k = probe.site.vessel
+        if body.flow.rates[k] * old_rates[k] < 0.0 { reversals += 1 }
+        edit model = models[k]
+        model.flow += body.flow.rates[k] * 0.04536 / 60.0
+        model.fork_flow += outflows[fork_of(body, k)] * 0.04536 / 60.0
+        model.fork_cells += departed[fork_of(body, k)]
+
+        taken = probe.watch(body, []) else continue
+        expect (taken.cells_in, taken.cells_out, taken.oxygen_out, taken.fork_cells)
+          == (model.cells_in, model.cells_out, model.oxygen_out, model.fork_cells)
+        along = if probe.arrow is none {
+          model.flow.abs()
+        } else if probe.arrow == :inlet {
+          -model.flow
+        } else {
+          model.flow
+        }
+
+        expect (F64(taken.flow.units) / 1000.0 - along).abs() < 0.005
+        expect (F64(taken.fork_flow.units) / 1000.0 - model.fork_flow).abs() < 0.005
+      }
+    }
+  }
+
+  expect probes.size > 500 and reversals > 50
+}
