@@ -100,7 +100,7 @@ test "K pauses, even if it's held a little too long" {
 
 test "holding any shortcut does just what one press does" {
   set_time_limit(10m)
-  (key, repeats) = (each("w", "r", "p", "b", "l", "k", "?"), each(1, 2))
+  (key, repeats) = (each("w", "r", "p", "b", "l", "m", "k", "?"), each(1, 2))
   (tapped, held) = (open_tab("/"), open_tab("/"))
   tapped.press(key)
   held.key_down(key)

@@ -97,6 +97,10 @@ pub fn Stroke.crosses(self, patch: Patch) -> Bool {
   distance_to_line(patch.at, @from, @to) < @radius
 }
 
+pub fn Tissue.is_crossed_by(self, stroke: Stroke) -> Bool {
+  @patches.any(patch => stroke.crosses(patch))
+}
+
 // Whether nothing has changed since, but for the patches that this stroke crosses.
 pub spec fn Tissue.is_same_outside(self, stroke: Stroke, earlier: Tissue) -> Bool {
   identical((@squares, @neighbors), (earlier.squares, earlier.neighbors))

@@ -1,8 +1,9 @@
-// One experiment: a body, the microscope that's trained on it, and its picture.
+// One experiment: a body, the microscope and the probes that are trained on it, and its picture.
 import browser
 import graphics
 import shading { white }
-import widgets/toasts
+import ../measure/probes { Probes }
+import ../measure/reading { Reading }
 import ../picture/marks { ring }
 import ../picture/microscope { Microscope }
 import ../picture/scene { Scene }
@@ -19,6 +20,7 @@ const most_ticks_per_frame = 4.25
 pub type Bench {
   pub readonly body: World,
   pub readonly lens: Microscope,
+  pub readonly probes: Probes = Probes(),
   picture: Scene? = none,
   unspent: F64 = tick_seconds / 4.0,
 }
@@ -34,31 +36,59 @@ pub fn Bench.new(seed: Int) -> Bench {
   Bench { body, lens }
 }
 
-pub fn Bench.obey(edit self, order: Order) {
+// Returns what to tell the student, if the order won't do.
+pub fn Bench.obey(edit self, order: Order, reach: F32) -> Str? {
   claim order is :pinch(_) or @body.has_same_pinches(old @body)
   claim if order is :work(stroke) | :rest(stroke) { @body.is_same_outside(stroke, old @body) }
 
+  // Measuring changes nothing, not even when the next tick comes.
+  claim if order is :measure(_) | :remove_probe(_) {
+    identical(@body, old @body) and identical(@unspent, old @unspent)
+  }
+
   match order {
-    :work(stroke) => @body.work(stroke)
-    :rest(stroke) => @body.rest(stroke)
-    :pinch(place) => @body.toggle_pinch(place, tools.reach())
-    :bypass(trail) => @body.add_bypass(trail) catch refusal { toasts.show(refusal.message) }
-    :follow(place) => if not @lens.aim(@body, place, tools.reach()) {
-      toasts.show("There's no red cell there to follow.")
+    :work(stroke) => {
+      @body.work(stroke)
+      if @body.tissue.is_crossed_by(stroke) { @probes.note(:work) }
+    }
+    :rest(stroke) => {
+      @body.rest(stroke)
+      if @body.tissue.is_crossed_by(stroke) { @probes.note(:rest) }
+    }
+    :pinch(place) => {
+      site = @body.pinch_site(place, reach) else return none
+      @probes.note(if @body.calibers[site.vessel].pinch is none { :pinch } else { :release })
+      @body.toggle_pinch(place, reach)
+    }
+    :bypass(trail) => {
+      @body.add_bypass(trail) catch refusal { return refusal.message }
+      @probes.note(:bypass)
+    }
+    :measure(place) => @probes.toggle(@body, place, reach) catch refusal { return refusal.message }
+    :remove_probe(number) => @probes.remove(number)
+    :follow(place) => if not @lens.aim(@body, place, reach) {
+      return "There's no red cell there to follow."
     }
   }
+
+  none
 }
 
-pub fn Bench.run(edit self, seconds: F64, has_cramps: Bool) {
+// Returns the readings that the probes gave.
+pub fn Bench.run(edit self, seconds: F64, has_cramps: Bool) -> List<Reading> {
   claim before World.tick(world) { world.has_cramps == has_cramps }
   claim @body.has_cramps == has_cramps
 
   @body.allow_cramps(has_cramps)
   @unspent = min(@unspent + seconds, most_ticks_per_frame * tick_seconds)
+  var readings = List<Reading>()
   while @unspent >= tick_seconds {
     @body.tick()
+    readings.append(@probes.watch(@body))
     @unspent -= tick_seconds
   }
+
+  readings
 }
 
 // The body isn't kept on the GPU, so only its picture is lost with one.

@@ -27,7 +27,7 @@ fn outline(body: World, place: Vec2, pen: F32) -> List<Mark> {
       [ring(body.network.place_of(site), radius, pen, white)]
     }
     :bypass => sketch(body, tools.trail + [place], pen)
-    :look => []
+    :look | :measure => []
   }
 }
 

@@ -1,7 +1,9 @@
 // Runs the experiment on each frame, and publishes what the panel shows of it.
 import browser
 import gpu
+import widgets/toasts
 import ../life/tally { Tally }
+import ../measure/record { Record }
 import ../picture/microscope { Sighting }
 import ./bench { Bench }
 import ./toolbar
@@ -12,6 +14,7 @@ const milliseconds_per_reading = 250.0
 
 pub var figures: Tally? = none
 pub var followed: Sighting? = none
+pub var record = Record()
 pub var has_gpu: Bool? = none
 var screen: HTMLCanvasElement? = none
 var eyepiece: HTMLCanvasElement? = none
@@ -45,7 +48,7 @@ task play {
   restart on toolbar.seed
 
   tools.start_over()
-  @body_has_work = false
+  (@body_has_work, @record) = (false, Record())
   var experiment = Bench(toolbar.seed), last_frame = await Window.next_frame()
   loop {
     now = await Window.next_frame()
@@ -53,9 +56,15 @@ task play {
     if replace(edit @was_gpu_lost, false) { experiment.forget_picture() }
     if @has_gpu != true { continue }
 
-    for order in tools.take_orders() { experiment.obey(order) }
+    for order in tools.take_orders() {
+      if experiment.obey(order, tools.reach()) is some(message) { toasts.show(message) }
+    }
+
     @body_has_work = experiment.body.has_student_work()
-    if not toolbar.is_paused { experiment.run(milliseconds / 1000.0, toolbar.has_cramps) }
+    if not toolbar.is_paused {
+      for taken in experiment.run(milliseconds / 1000.0, toolbar.has_cramps) { @record.add(taken) }
+    }
+
     experiment.draw(screen, eyepiece, milliseconds / 1000.0)
     @followed = experiment.lens.subject
     if @figures is none or now % milliseconds_per_reading < milliseconds {

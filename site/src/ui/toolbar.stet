@@ -85,6 +85,7 @@ view ToolButton(tool: Tool) {
       :pinch => <Icon name={icons.chevrons_right_left}/>
       :bypass => <Icon name={icons.spline}/>
       :look => <Icon name={icons.microscope}/>
+      :measure => <Icon name={icons.gauge}/>
     }
     {tool.label}
   </button>

@@ -11,9 +11,10 @@ pub table Tool | label: Str | hint: Str {
   pinch        | "Pinch"    | "Click a vessel to pinch it shut, and again to let go. Try a branch of the artery."
   bypass       | "Bypass"   | "Draw from one vessel to another. Go round a pinch, or join an artery to a vein."
   look         | "Look"     | "Click a red cell to follow it in the microscope. Scroll to zoom, and drag to move."
+  measure | "Measure" | "Click a vessel to put a probe on it, and again to take it off."
 }
 
-pub type Order = work(Stroke) | rest(Stroke) | pinch(Vec2) | bypass(List<Vec2>) | follow(Vec2)
+pub type Order = work(Stroke) | rest(Stroke) | pinch(Vec2) | bypass(List<Vec2>) | follow(Vec2) | measure(Vec2) | remove_probe(Int)
 
 pub var tool = Tool.work
 
@@ -31,6 +32,8 @@ var orders: List<Order> = []
 pub fn pick(chosen: Tool) { (@tool, @trail) = (chosen, []) }
 
 pub fn take_orders() -> List<Order> { replace(edit @orders, []) }
+
+pub fn remove_probe(number: Int) { @orders.push(:remove_probe(number)) }
 
 // Whether an order that could add to a student's work has yet to be carried out.
 pub fn has_waiting_work() -> Bool {
@@ -65,7 +68,7 @@ pub fn press(event: PointerEvent) {
 pub fn move(event: PointerEvent) {
   (@hover, @is_steered) = ((event.x, event.y), false)
   motion = @pointers.move(event) else return
-  if @trail.is_empty() or @tool is :pinch | :look {
+  if @trail.is_empty() or @tool is :pinch | :look | :measure {
     viewport.follow(motion)
   } else {
     stroke_to(viewport.place_at(event.x, event.y))
@@ -80,6 +83,7 @@ fn finish(is_tap: Bool) {
   match @tool {
     :pinch => if is_tap { @orders.push(:pinch(start)) }
     :look => if is_tap { @orders.push(:follow(start)) }
+    :measure => if is_tap { @orders.push(:measure(start)) }
     :bypass => @orders.push(:bypass(places))
     :work | :rest => if is_tap { brush(start, start) }
   }
@@ -137,6 +141,6 @@ fn brush(from: Vec2, to: Vec2) {
   match @tool {
     :work => @orders.push(:work(stroke))
     :rest => @orders.push(:rest(stroke))
-    :pinch | :bypass | :look => {}
+    :pinch | :bypass | :look | :measure => {}
   }
 }

@@ -1,0 +1,147 @@
+// The ticket's cases, on the first body, with the orders that the page's tools would give.
+import random
+import shading { Vec2, vec2 }
+import ../life/tally { Tally }
+import ../life/tissue { Stroke }
+import ../measure/reading { Picoliters }
+
+const artery = vec2(-980, 0)
+
+// A click reaches 41 micrometers while the whole body is in view on a laptop.
+fn Bench.give(edit self, order: Order) { expect @obey(order, 41) is none }
+
+fn bench_with(places: [Vec2]) -> Bench {
+  var bench = Bench(1)
+  for place in places { bench.give(:measure(place)) }
+  bench
+}
+
+// Runs four ticks to a frame, with Cramps off, and returns the readings.
+fn Bench.run_to(edit self, seconds: Int) -> List<Reading> {
+  var readings = List<Reading>()
+  while @body.ticks < seconds * 60 { readings.append(@run(4.0 / 60.0, false)) }
+  readings
+}
+
+// A flow may differ by 1%, or by 0.01 if that's more.
+fn is_near(flow: Picoliters, expected: Picoliters) -> Bool {
+  (flow - expected).units.abs() <= max(expected.units.abs() / 100, 10)
+}
+
+fn cells(taken: Reading) -> (Int, Int, Int) {
+  (taken.cells_in, taken.cells_out, taken.cells_inside)
+}
+
+fn actions(taken: Reading) -> Text { taken.actions.map(deed => deed.name).join(" ") }
+
+// The readings of a probe at this place, through a clip on the main artery from 20 seconds to 50.
+fn tourniquet(place: Vec2, until: Int) -> List<Reading> {
+  var bench = bench_with([place])
+  var readings = bench.run_to(20)
+  for seconds in [50, until] {
+    bench.give(:pinch(artery))
+    readings.append(bench.run_to(seconds))
+  }
+
+  expect readings.map(taken => taken.second) == List.filled_by(until, k => k + 1)
+  readings
+}
+
+test "blood stops under a tourniquet, and rushes back after it" {
+  set_time_limit(120s)
+  readings = tourniquet(artery, 95)
+  for (second, flow) in [(20, Picoliters(526.0)), (51, 1142.8), (65, 698.0), (95, 544.3)] {
+    expect is_near(readings[second - 1].flow, flow)
+  }
+
+  expect cells(readings[19]) == (1044, 1040, 199) and cells(readings[50]) == (2343, 2401, 141)
+  expect (readings[19].crowding, readings[19].width, readings[49].width) == (50, 102, 107)
+  for taken in readings[20..50] {
+    expect taken.flow == 0 and cells(taken) == (0, 0, 199)
+    expect taken.fork_flow == 0 and taken.fork_cells == 0
+  }
+
+  expect readings
+      .filter(taken => actions(taken) != "")
+      .map(taken => "{taken.second} {actions(taken)}")
+    == ["21 pinch", "51 release"]
+}
+
+test "cells that pass in a blink are counted" {
+  set_time_limit(120s)
+  readings = tourniquet(vec2(-883, -6), 51)
+  expect readings[49].cells_inside == 26
+  expect cells(readings[50]) == (2389, 2390, 25) and readings[50].fork_cells == 2401
+}
+
+test "the oxygen that the artery brings and the veins don't take away is what's used" {
+  set_time_limit(120s)
+  var bench = bench_with([artery, vec2(-980, -800), vec2(-980, 800)]), unmeasured = World(1)
+  _ = bench.run_to(20)
+  before = Tally.of(bench.body.blood).used
+  readings = bench.run_to(50)
+  used = Tally.of(bench.body.blood).used - before
+  given = readings.sum(taken => if taken.probe == 1 { taken.oxygen_out } else { -taken.oxygen_out })
+  expect (used - 64_300).abs() < 100 and (given - used).abs() * 100 <= 3 * used
+  for three in readings.chunks(3) { expect is_near(three[1].flow + three[2].flow, three[0].flow) }
+
+  for _ in 0..50 * 60 { unmeasured.tick() }
+  expect bench.body == unmeasured
+}
+
+test "misses and refusals aren't actions, and nor are Look and Measure" {
+  var bench = bench_with([artery])
+  (dark, flesh) = (vec2(1400, 900), vec2(0, 400))
+  (miss, hit) =
+    (Stroke { from: dark, to: dark, radius: 99 }, Stroke { from: flesh, to: flesh, radius: 99 })
+  for order in [Order.work(miss), :rest(miss), :pinch(dark), :follow(artery), :measure(flesh)] {
+    bench.give(order)
+  }
+
+  expect bench.obey(:bypass([flesh, dark]), 41) == "A bypass has to start and end on a vessel."
+  expect bench.run_to(1).map(actions) == ["", ""]
+
+  for order in [
+    Order.bypass([flesh, artery]),
+    :pinch(artery),
+    :pinch(artery),
+    :rest(hit),
+    :work(hit),
+  ] {
+    bench.give(order)
+  }
+
+  expect bench.run_to(2).map(actions) == List.filled(2, "work rest pinch release bypass")
+}
+
+test "whatever students do, the counts add up, and the body runs as it would with no probes" {
+  set_time_limit(120s)
+  seed = each(1, 2, 3)
+  var bench = Bench(seed), twin = Bench(seed), rng = random.new(seed), readings = List<Reading>()
+  places = List.filled_by(8, k => bench.body.network.junctions[k * k * 19].at)
+  for _ in 0..900 {
+    (from, to) = (places[rng.below(8)], places[rng.below(8)])
+    match rng.below(60) {
+      0 | 1 => _ = bench.obey(:measure(from), 41)
+      2 => bench.give(:remove_probe(rng.below(12)))
+      3..=5 => {
+        order = if rng.below(3) == 0 { Order.bypass([from, to]) } else { :pinch(from) }
+        expect bench.obey(order, 41) == twin.obey(order, 41)
+      }
+      else => {}
+    }
+
+    seconds = rng.float() / 15.0
+    readings.append(bench.run(seconds, true))
+    _ = twin.run(seconds, true)
+  }
+
+  expect bench.body == twin.body
+  expect readings.size > 30 and readings == readings.sorted_by(taken => (taken.second, taken.probe))
+  for k, taken in readings {
+    expect taken.flow.abs() <= taken.fork_flow and taken.cells_in <= taken.fork_cells
+    earlier = readings[..k].last_where(other => other.probe == taken.probe) else continue
+    expect taken.second == earlier.second + 1
+    expect taken.cells_in - taken.cells_out == taken.cells_inside - earlier.cells_inside
+  }
+}
