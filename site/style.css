@@ -14,6 +14,9 @@ main {
 .stage > .alert { position: absolute; top: 40%; left: 50%; translate: -50%; }
 .stage > .keys { display: none; position: absolute; inset: auto 8.5rem 0.5rem 0.5rem; width: fit-content; margin: 0; padding: 0.3rem 0.6rem; border-radius: 6px; background: #1c1220e0; font-size: 0.8rem; line-height: 1.3; pointer-events: none; }
 .stage > canvas:focus-visible + .keys { display: block; }
+.tags { position: absolute; inset: 0; overflow: hidden; pointer-events: none; }
+.tags > .tag { position: absolute; translate: -50% -50%; box-shadow: 0 0 0 1.5px #20142c; }
+.tag { display: inline-block; min-width: 18px; padding-inline: 4px; border-radius: 9px; background: #38c8ff; color: #20142c; font-size: 12px; line-height: 18px; text-align: center; }
 .stage.movable > canvas { cursor: grab; }
 
 .toolbar { display: flex; flex-wrap: wrap; align-items: center; justify-content: space-between; gap: 0.4rem 1rem; padding: 0.5rem 1rem 0.8rem; }

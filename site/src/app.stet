@@ -40,6 +40,7 @@ view Page() {
         on.wheel.prevent={viewport.follow(gestures.wheel(event, always_zooms: true))}
       />
       <p id="keys" class="keys"><PictureKeys/></p>
+      <session.Tags/>
       <ZoomButtons/>
       if session.has_gpu == false { <p class="alert danger">"This page needs WebGPU."</p> }
     </div>

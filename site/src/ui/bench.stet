@@ -4,6 +4,7 @@ import graphics
 import shading { white }
 import ../measure/probes { Probes }
 import ../measure/reading { Reading }
+import ../picture/gauges
 import ../picture/marks { ring }
 import ../picture/microscope { Microscope }
 import ../picture/scene { Scene }
@@ -104,7 +105,8 @@ pub fn Bench.draw(edit self, screen: HTMLCanvasElement, eyepiece: HTMLCanvasElem
   viewport.resize(F64(screen.client_width), F64(screen.client_height))
   pen = viewport.micrometers(1.5)
   followed = ring(@lens.subject.at, max(6, pen * 6), pen, white)
-  ready.draw(@body, screen, viewport.camera(), cursor.preview(@body) + [followed])
+  probed = gauges.marks_of(@body, @probes.on, viewport.micrometers(1))
+  ready.draw(@body, screen, viewport.camera(), probed + cursor.preview(@body) + [followed])
 
   graphics.resize_to_display(eyepiece)
   ready.draw(@body, eyepiece, @lens.camera(), [ring(@lens.subject.at, 6, 0.45, white)])

@@ -4,10 +4,12 @@ import gpu
 import widgets/toasts
 import ../life/tally { Tally }
 import ../measure/record { Record }
+import ../picture/gauges { Tag }
 import ../picture/microscope { Sighting }
 import ./bench { Bench }
 import ./toolbar
 import ./tools
+import ./viewport
 
 // Figures that changed on every frame couldn't be read.
 const milliseconds_per_reading = 250.0
@@ -15,6 +17,7 @@ const milliseconds_per_reading = 250.0
 pub var figures: Tally? = none
 pub var followed: Sighting? = none
 pub var record = Record()
+pub var tags: List<Tag> = []
 pub var has_gpu: Bool? = none
 var screen: HTMLCanvasElement? = none
 var eyepiece: HTMLCanvasElement? = none
@@ -29,6 +32,16 @@ pub fn has_work_to_lose() -> Bool { @body_has_work or tools.has_waiting_work() }
 
 pub view Screen(...canvas) {<canvas on.mount={@screen = element} ...></canvas>}
 pub view Eyepiece(...canvas) {<canvas on.mount={@eyepiece = element} ...></canvas>}
+
+// The probes' numbers, which lie over the picture.
+pub view Tags() {
+  <div class="tags" aria-hidden="true">
+    for tag in @tags {
+      at = viewport.pixel_at(tag.at)
+      <b class="tag" style.left="{at.x}px" style.top="{at.y}px">"{tag.number}"</b>
+    }
+  </div>
+}
 
 // A browser may take its GPU away, as after a long sleep, and then have none for a while.
 task find_gpu {
@@ -48,7 +61,7 @@ task play {
   restart on toolbar.seed
 
   tools.start_over()
-  (@body_has_work, @record) = (false, Record())
+  (@body_has_work, @record, @tags) = (false, Record(), [])
   var experiment = Bench(toolbar.seed), last_frame = await Window.next_frame()
   loop {
     now = await Window.next_frame()
@@ -67,6 +80,7 @@ task play {
 
     experiment.draw(screen, eyepiece, milliseconds / 1000.0)
     @followed = experiment.lens.subject
+    @tags = gauges.tags(experiment.body, experiment.probes.on, viewport.micrometers(1))
     if @figures is none or now % milliseconds_per_reading < milliseconds {
       @figures = Tally.of(experiment.body.blood)
     }

@@ -37,6 +37,9 @@ pub fn place_at(x: F64, y: F64) -> Vec2 {
   (share - 0.5) * extent
 }
 
+// The pixel at which a place in the body is drawn.
+pub fn pixel_at(place: Vec2) -> Vec2 { (place - place_at(0.0, 0.0)) / micrometers(1) }
+
 // The length in the body that this many pixels cover.
 pub fn micrometers(pixels: F32) -> F32 { pixels / F32(@fit * @shown.scale) }
 
