@@ -4,7 +4,7 @@
 html, body { margin: 0; height: 100%; background: #1c1220; }
 main {
   display: grid;
-  grid-template: "stage panel" minmax(0, 1fr) "toolbar panel" auto / minmax(0, 1fr) 18rem;
+  grid-template: "stage panel" minmax(0, 1fr) "toolbar panel" auto / minmax(0, 1fr) clamp(18rem, 26vw, 22.5rem);
   height: 100dvh;
   background: #1c1220;
 }
@@ -31,9 +31,10 @@ main {
 
 @media (max-width: 760px) {
   main { grid-template: "stage" min(85vw, 70dvh) "toolbar" auto "panel" 1fr / minmax(0, 1fr); height: auto; min-height: 100dvh; }
+  html { scrollbar-gutter: stable; }
   .toolbar button { padding-inline: 0.4rem; }
   .segmented { width: 100%; }
-  .segmented > button { flex: 1; flex-direction: column; gap: 0.1rem; height: auto; padding-block: 0.35rem; }
+  .segmented > button { flex: 1; flex-direction: column; gap: 0.1rem; height: auto; padding: 0.35rem 0; font-size: min(0.875rem, 3.6vw); }
 
   /* In the middle, its yes would lie over the toolbar's Start over, and take a double tap. */
   dialog.confirm { margin-bottom: 1rem; }

@@ -1,6 +1,7 @@
 // Probes, as a student meets them on the page.
+import csv
 import shading { Vec2, vec2 }
-import test_tabs { BrowserTab, TestColor, css, wait }
+import test_tabs { BrowserTab, TestColor, css, open_blank_tab, wait }
 import ./helpers { canvas, color_of, colors_near, open_body, pixel_of, show, sweep }
 
 with test_tabs
@@ -41,4 +42,83 @@ test "the picture shows a probe's stretch, number and arrow, until it's clicked 
   click_on(tab, [vec2(-930, 0)])
   show(tab)
   expect not is_outlined(tab, -1020) and tab.count(css(".tag")) == 0
+}
+
+// Opens the first body, paused at 0 seconds with Cramps off, and with Measure in hand.
+fn open_at_zero() -> BrowserTab {
+  tab = open_blank_tab()
+  tab.add_gpu()
+  tab.resize(1366, 768)
+  tab.set_frame_rate(15)
+  tab.set_gpu_drawing(false)
+  tab.visit("/")
+  for control in ["Pause", "Cramps", "Measure"] { tab.click(control) }
+  wait(200ms)
+  tab
+}
+
+fn play_for(tab: BrowserTab, time: Duration) {
+  tab.click("Play")
+  wait(time)
+  tab.click("Pause")
+}
+
+// The rows of the file, under its header.
+fn download(tab: BrowserTab) -> List<List<Text>> {
+  tab.click("Download readings")
+  file = tab.downloads().last() else panic("there's no file")
+  expect file.name == "readings.csv"
+  expect file.text().lines()[0]
+    == "second,probe,vessel,flow,cells_in,cells_out,cells_inside,oxygen_out,crowding,width,fork_flow,fork_cells,actions"
+  csv.rows(file.text(), ',')[1..]
+}
+
+test "there can be four probes, and the record keeps every whole second of each" {
+  set_time_limit(10m)
+  tab = open_at_zero()
+  tab.click("Bypass")
+  sweep(tab, [vec2(1030, -150), vec2(1300, -500), vec2(1300, -700), vec2(1000, -590)])
+  tab.click("Measure")
+  vein = vec2(-980, 800)
+  click_on(tab, [artery, vein, vec2(311, 122), vec2(1300, -600), vec2(-980, -800), vec2(1400, 900)])
+  expect tab.is_visible("There are four probes already. Take one off first.")
+  expect tab.is_visible("There's no vessel there to measure.")
+  expect tab.texts(css(".probe h3"))
+    == ["Probe 1 artery", "Probe 2 vein", "Probe 3 capillary", "Probe 4 bypass"]
+  expect tab.is_disabled("Download readings")
+
+  play_for(tab, 3500ms)
+  tab.click("Remove probe 2")
+  click_on(tab, [vein])
+  expect tab.texts(css(".tags .tag")) == ["1", "3", "4", "5"]
+  play_for(tab, 1700ms)
+  rows = download(tab)
+  expect rows.map(row => "{row[0]}:{row[1]}").join(" ")
+    == "1:1 1:2 1:3 1:4 2:1 2:2 2:3 2:4 3:1 3:2 3:3 3:4 4:1 4:3 4:4 5:1 5:3 5:4 5:5"
+  expect rows.all(row => row[12] == if row[0] == "1" { "bypass" } else { "" })
+
+  // Each card has its own probe's latest reading.
+  for row in rows[15..] {
+    shown = tab.texts(css(".probe[aria-label='Probe {row[1]}'] dd"))
+    expect shown[..2] + shown[3..]
+      == ["{row[3]} pL/s", "{row[5]} cells/s", "{row[8]}%", "{row[9]}%"]
+  }
+
+  wait(2s)
+  expect download(tab) == rows
+}
+
+test "losing the GPU loses no reading, and the probe goes on when it's back" {
+  set_time_limit(10m)
+  tab = open_at_zero()
+  click_on(tab, [artery])
+  tab.click("Play")
+  wait(1500ms)
+  before = download(tab)
+  tab.lose_gpu(missing_for: 1s)
+  wait(500ms)
+  expect before.size == 1 and download(tab) == before
+  wait(2500ms)
+  after = download(tab)
+  expect after.size == 2 and after[0] == before[0] and after[1][..2] == ["2", "1"]
 }

@@ -4,6 +4,9 @@ import ./reading { Reading }
 
 const most_readings = 10_000
 
+// A card looks back this far.
+pub const history_seconds = 120
+
 const header: List<Text> = [
   "second", "probe", "vessel", "flow", "cells_in", "cells_out", "cells_inside", "oxygen_out",
   "crowding", "width", "fork_flow", "fork_cells", "actions",
@@ -20,6 +23,13 @@ pub fn Record.add(edit self, taken: Reading) {
 
   if @readings.size == most_readings { @readings.remove(0) }
   @readings.push(taken)
+}
+
+// One probe's readings from the last two minutes.
+pub fn Record.history(self, probe: Int) -> List<Reading> {
+  now = @readings.last()?.second else return []
+  first = @readings.partition_point(taken => taken.second <= now - history_seconds)
+  @readings[first..].filter(taken => taken.probe == probe)
 }
 
 pub fn Record.csv(self) -> Text {

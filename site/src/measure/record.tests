@@ -34,4 +34,5 @@ test "after 2,501 seconds of four probes, the file has 10,000 rows and begins at
 
   rows = csv.rows(record.csv(), ',')[1..].map(cells => "{cells[0]} {cells[1]}")
   expect rows == List.filled_by(10_000, k => "{k / 4 + 2} {k % 4 + 1}")
+  expect record.history(3) == List.filled_by(120, k => blank(2382 + k, probe: 3))
 }

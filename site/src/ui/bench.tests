@@ -3,6 +3,7 @@ import random
 import shading { Vec2, vec2 }
 import ../life/tally { Tally }
 import ../life/tissue { Stroke }
+import ../measure/figures { Figure, shares }
 import ../measure/reading { Picoliters }
 
 const artery = vec2(-980, 0)
@@ -56,6 +57,8 @@ test "blood stops under a tourniquet, and rushes back after it" {
 
   expect cells(readings[19]) == (1044, 1040, 199) and cells(readings[50]) == (2343, 2401, 141)
   expect (readings[19].crowding, readings[19].width, readings[49].width) == (50, 102, 107)
+  expect Figure.oxygen.latest(readings[..50]) == "—"
+  expect shares(readings[..50]) == "Took — of the blood and — of the cells at its fork."
   for taken in readings[20..50] {
     expect taken.flow == 0 and cells(taken) == (0, 0, 199)
     expect taken.fork_flow == 0 and taken.fork_cells == 0
@@ -72,6 +75,19 @@ test "cells that pass in a blink are counted" {
   readings = tourniquet(vec2(-883, -6), 51)
   expect readings[49].cells_inside == 26
   expect cells(readings[50]) == (2389, 2390, 25) and readings[50].fork_cells == 2401
+}
+
+test "at a fork, the faster branch takes more than its share of the cells" {
+  set_time_limit(120s)
+  var bench = bench_with([vec2(311, 122), vec2(334, 147)])
+  readings = bench.run_to(22)
+  for (probe, blood, cells_share, count) in [(1, 30, 11, 5), (2, 70, 89, 41)] {
+    history = readings.filter(taken => taken.probe == probe)
+    expect shares(history)
+      == "Took {blood}% of the blood and {cells_share}% of the cells at its fork."
+    expect history[12..].sum(taken => taken.cells_in) == count
+    expect history[12..].sum(taken => taken.fork_cells) == 46
+  }
 }
 
 test "the oxygen that the artery brings and the veins don't take away is what's used" {

@@ -1,11 +1,13 @@
 // The panel beside the picture, with its key and its figures.
 import ../body/anatomy { Kind }
 import ../life/tally { Tally }
+import ./cards { Cards }
 import ./session
 
 pub view Panel() {
   <aside>
     <h1>"Red Cells in Single File"</h1>
+    <Cards/>
     <Microscope/>
     if session.figures is some(figures) {
       <Census counts={figures.cells_holding}/>

@@ -1,0 +1,17 @@
+.probes { display: grid; grid-template-columns: minmax(0, 1fr); gap: 6px; margin: -0.4rem -0.5rem; outline: none; }
+.controls, header { display: flex; align-items: center; justify-content: space-between; gap: 0.5rem; }
+h2 { margin: 0 0.5rem; font-size: 0.9rem; }
+
+.probe { padding: 2px 8px 4px; border-radius: 6px; background: #1c1220; font-size: 0.75rem; line-height: 1.25; }
+h3 { margin: 0; font-size: 0.8rem; }
+header button { height: 24px; min-height: 0; margin-right: -6px; }
+dl { display: flex; flex-wrap: wrap; justify-content: space-between; gap: 0 5px; margin: 0; }
+dl > div { display: block; }
+dt, dd { margin: 0; white-space: nowrap; }
+dt { font-size: 0.68rem; }
+dd { font-weight: 600; }
+.shares { margin: 3px 0 0; font-size: 0.72rem; }
+
+@media (pointer: coarse) {
+  header button { height: 36px; }
+}
