@@ -122,3 +122,28 @@ test "losing the GPU loses no reading, and the probe goes on when it's back" {
   after = download(tab)
   expect after.size == 2 and after[0] == before[0] and after[1][..2] == ["2", "1"]
 }
+
+test "one control picks what every card charts, and each chart marks a pinch and its release" {
+  set_time_limit(10m)
+  tab = open_at_zero()
+  click_on(tab, [artery, vec2(311, 122)])
+  tab.click("Pinch")
+  for _ in 0..2 {
+    play_for(tab, 1100ms)
+    click_on(tab, [artery])
+  }
+
+  play_for(tab, 1100ms)
+  expect tab.count(css(".probe line.flag")) == 4
+  expect tab.texts(css(".probe text.flag")) == ["pinch release", "pinch release"]
+  expect tab.texts(css("[aria-label='Probe 1'] text.axis")) == ["0 s", "Flow (pL/s)", "120 s"]
+  expect tab.texts(css("[aria-label='Probe 1'] text.level")) == ["0", "200", "400", "600"]
+  expect tab.texts(css("[aria-label='Probe 1'] .shares"))
+    == ["Took 100% of the blood and 100% of the cells at its fork."]
+
+  tab.type("Chart", "Width")
+  expect tab.count(css(".probe text.axis", text: "Width (%)")) == 2
+  expect tab.texts(css("[aria-label='Probe 1'] text.level")) == ["0", "50", "100"]
+  expect tab.attribute(css("[aria-label='Probe 1'] path"), "d")
+    == "M38.3 12.0h0L40.7 12.0L43.0 12.0"
+}

@@ -8,6 +8,8 @@ pub type Picoliters = Decimal(3)
 // What a student can do to the body, in the order that a reading lists them.
 pub type Deed = work | rest | pinch | release | bypass
 
+pub fn names(deeds: [Deed]) -> Text { deeds.map(deed => deed.name).join(" ") }
+
 // README.md says what each of these is. `crowding` and `width` are percents.
 pub data Reading {
   second: Int,

@@ -54,6 +54,6 @@ fn row(taken: Reading) -> List<Text> {
     "{taken.width}",
     "{taken.fork_flow}",
     "{taken.fork_cells}",
-    taken.actions.map(deed => deed.name).join(" "),
+    reading.names(taken.actions),
   ]
 }

@@ -1,6 +1,8 @@
 .probes { display: grid; grid-template-columns: minmax(0, 1fr); gap: 6px; margin: -0.4rem -0.5rem; outline: none; }
 .controls, header { display: flex; align-items: center; justify-content: space-between; gap: 0.5rem; }
 h2 { margin: 0 0.5rem; font-size: 0.9rem; }
+label { display: flex; align-items: center; gap: 0.4rem; min-width: 0; margin-left: 0.5rem; font-size: 0.8rem; }
+select { height: 28px; min-width: 0; min-height: 0; padding-block: 0; font-size: 0.8rem; }
 
 .probe { padding: 2px 8px 4px; border-radius: 6px; background: #1c1220; font-size: 0.75rem; line-height: 1.25; }
 h3 { margin: 0; font-size: 0.8rem; }
@@ -11,6 +13,13 @@ dt, dd { margin: 0; white-space: nowrap; }
 dt { font-size: 0.68rem; }
 dd { font-weight: 600; }
 .shares { margin: 3px 0 0; font-size: 0.72rem; }
+
+svg { display: block; width: 100%; margin-top: 2px; }
+text { fill: #c4b0c4; font-size: 10px; }
+line.level { stroke: #43334c; }
+line.flag { stroke: #ffc31f; stroke-opacity: 0.7; }
+text.flag { fill: #ffc31f; }
+path { fill: none; stroke: #38c8ff; stroke-width: 1.8; stroke-linecap: round; stroke-linejoin: round; }
 
 @media (pointer: coarse) {
   header button { height: 36px; }

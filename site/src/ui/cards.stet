@@ -1,13 +1,26 @@
 // The probes' cards, and the button that saves their readings.
 import browser
+import ../measure/chart { Chart, bottom, left, right, top }
 import ../measure/figures { Figure, shares }
+import ../measure/reading { Reading }
 import ./session
 import ./tools
+
+var charted = Figure.flow
 
 pub view Cards() {
   <section class="probes" aria-label="Probes" tabindex="-1">
     <div class="controls">
-      <h2>"Probes"</h2>
+      if session.tags.is_empty() {
+        <h2>"Probes"</h2>
+      } else {
+        <label>
+          "Chart"
+          <select value={edit @charted}>
+            for figure in Figure.all { <option value={figure.name}>{figure.label}</option> }
+          </select>
+        </label>
+      }
       <button
         class="small"
         disabled={session.record.readings.is_empty()}
@@ -42,5 +55,29 @@ view Card(number: Int, vessel: Str) {
       }
     </dl>
     <p class="shares">{shares(@history)}</p>
+    <Plot history={@history} figure={@charted}/>
   </article>
+}
+
+view Plot(history: [Reading], figure: Figure) {
+  live plot = Chart.of(history, figure)
+
+  <svg viewBox="0 0 320 80" role="img" aria-label="{figure.label}, from {@plot.from} to {@plot.to} seconds">
+    for level in @plot.levels {
+      <line class="level" x1={left} x2={right} y1={level.y} y2={level.y}/>
+      <text class="level" x={left - 4.0} y={level.y + 3.0} text-anchor="end">{level.label}</text>
+    }
+    for flag in @plot.flags {
+      <line class="flag" x1={flag.x} x2={flag.x} y1={top - 2.0} y2={bottom}>
+        <title>"{flag.actions} at {flag.second} s"</title>
+      </line>
+    }
+    for k, caption in @plot.captions key k {
+      <text class="flag" x={caption.start()} y={top - 4.0}>{caption.text()}</text>
+    }
+    <path d={@plot.line}/>
+    <text class="axis" x={left} y="77">"{@plot.from} s"</text>
+    <text class="axis" x={(left + right) / 2.0} y="77" text-anchor="middle">"{figure.label} ({figure.unit})"</text>
+    <text class="axis" x={right} y="77" text-anchor="end">"{@plot.to} s"</text>
+  </svg>
 }
