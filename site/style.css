@@ -13,7 +13,7 @@ main {
 .stage > canvas { position: absolute; inset: 0; width: 100%; height: 100%; touch-action: none; cursor: crosshair; outline-offset: -3px; }
 .stage > .alert { position: absolute; top: 40%; left: 50%; translate: -50%; }
 .stage > .keys { display: none; position: absolute; inset: auto 8.5rem 0.5rem 0.5rem; width: fit-content; margin: 0; padding: 0.3rem 0.6rem; border-radius: 6px; background: #1c1220e0; font-size: 0.8rem; line-height: 1.3; pointer-events: none; }
-.stage > canvas:focus-visible + .keys { display: block; }
+.stage > canvas:focus-visible ~ .keys { display: block; }
 .tags { position: absolute; inset: 0; overflow: hidden; pointer-events: none; }
 .tags > .tag { position: absolute; translate: -50% -50%; box-shadow: 0 0 0 1.5px #20142c; }
 .tag { display: inline-block; min-width: 18px; padding-inline: 4px; border-radius: 9px; background: #38c8ff; color: #20142c; font-size: 12px; line-height: 18px; text-align: center; }
@@ -31,11 +31,15 @@ main {
 
 @media (max-width: 760px) {
   main { grid-template: "stage" min(85vw, 70dvh) "toolbar" auto "panel" 1fr / minmax(0, 1fr); height: auto; min-height: 100dvh; }
-  html { scrollbar-gutter: stable; }
   .toolbar button { padding-inline: 0.4rem; }
   .segmented { width: 100%; }
-  .segmented > button { flex: 1; flex-direction: column; gap: 0.1rem; height: auto; padding: 0.35rem 0; font-size: min(0.875rem, 3.6vw); }
+  .segmented > button { flex: auto; flex-direction: column; gap: 0.1rem; height: auto; padding: 0.35rem 0; }
 
   /* In the middle, its yes would lie over the toolbar's Start over, and take a double tap. */
   dialog.confirm { margin-bottom: 1rem; }
+}
+
+/* In a tall, narrow window, a new card could bring a scrollbar, which would shift the picture. */
+@media (max-width: 760px) and (min-height: 1000px) {
+  html { scrollbar-gutter: stable; }
 }

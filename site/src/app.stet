@@ -39,8 +39,8 @@ view Page() {
         on.contextmenu={event.prevent_default()}
         on.wheel.prevent={viewport.follow(gestures.wheel(event, always_zooms: true))}
       />
-      <p id="keys" class="keys"><PictureKeys/></p>
       <session.Tags/>
+      <p id="keys" class="keys"><PictureKeys/></p>
       <ZoomButtons/>
       if session.has_gpu == false { <p class="alert danger">"This page needs WebGPU."</p> }
     </div>

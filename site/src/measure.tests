@@ -147,3 +147,55 @@ test "one control picks what every card charts, and each chart marks a pinch and
   expect tab.attribute(css("[aria-label='Probe 1'] path"), "d")
     == "M38.3 12.0h0L40.7 12.0L43.0 12.0"
 }
+
+const four_places: List<Vec2> = [artery, vec2(-980, 800), vec2(311, 122), vec2(-980, -800)]
+
+test "at 1366 by 768, the whole leaf and four cards show, and no probe shifts the picture" {
+  set_time_limit(10m)
+  tab = open_at_zero()
+  tab.click("Work")
+  picture = tab.bounding_box(canvas())
+  tab.press("m")
+  for place in four_places {
+    click_on(tab, [place])
+    expect tab.bounding_box(canvas()) == picture
+  }
+
+  play_for(tab, 1100ms)
+  expect tab.bounding_box(canvas()) == picture and tab.is_disabled("Zoom out")
+  cards = tab.bounding_boxes(css(".probe"))
+  expect cards.size == 4 and not tab.overflows_horizontally(css(".probe, .probe dl > div, aside"))
+  for box in cards + [picture] {
+    expect 0.0 <= box.y and box.y + box.height <= 768.0 and box.x + box.width <= 1366.0
+  }
+
+  expect not cards.any(card => card.overlaps(picture))
+}
+
+test "on a phone, a tap places a probe and a drag doesn't, and four cards fit" {
+  set_time_limit(10m)
+  tab = open_body(is_phone: true)
+  tab.tap("Measure")
+  picture = tab.bounding_box(canvas())
+  tab.finger_down(canvas(), 200.0, 150.0)
+  tab.finger_move(canvas(), 260.0, 150.0)
+  tab.finger_up()
+  for place in four_places {
+    (x, y) = pixel_of(tab, place)
+    tab.finger_down(canvas(), x, y)
+    tab.finger_up()
+  }
+
+  wait(2s)
+  expect tab.texts(css(".probe h3"))
+    == ["Probe 1 artery", "Probe 2 vein", "Probe 3 capillary", "Probe 4 vein"]
+  expect tab.bounding_box(canvas()) == picture
+  for width in [390, 360, 320] {
+    tab.resize(width, 700)
+    expect not tab.overflows_horizontally(css("html, .toolbar button, .probe, .probe dl > div"))
+  }
+
+  tab.tap("Remove probe 3")
+  wait(100ms)
+  expect tab.texts(css(".probe .tag")) == ["1", "2", "4"]
+}

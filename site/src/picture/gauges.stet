@@ -2,7 +2,7 @@
 // that has its number. `pixel` is the length that one of the page's pixels covers.
 import math { tau }
 import shading { Rgb, Vec2, direction, srgb, white }
-import ../body/anatomy { Kind }
+import ../body/anatomy { Kind, extent }
 import ../measure/probe { Probe }
 import ../world { World }
 import ./marks { Mark, bar, joined }
@@ -45,12 +45,15 @@ pub fn tags(body: World, probes: [Probe], pixel: F32) -> List<Tag> {
     across = vessel.course.heading(probe.site.point).perpendicular()
     reach = outline_radius(body, probe.site.vessel, pixel) + tag_gap * pixel
     inward = across * (if across.dot(place) > 0 { -reach } else { reach })
-    spots = [0, 1, -1, 4, 3, -3, 2, -2].map(k => place + inward.rotate(direction(F32(k) * tau / 8)))
+    offsets = [0, 1, -1, 4, 3, -3, 2, -2].map(k => inward.rotate(direction(F32(k) * tau / 8)))
+    spots = offsets.map(offset => place + offset) + offsets.map(offset => place + offset * 1.8)
 
-    // It's worse to hide another number than an arrow.
+    // It's worse to lose a number, under another or off the edge, than to hide an arrow.
     others = placed.map(tag => tag.at)
-    at = spots.min_by(spot => 10 * overlap(spot, others, pixel) + overlap(spot, arrows, pixel))
-      else panic("there are eight")
+    at = spots.min_by(spot => {
+      10 * (overlap(spot, others, pixel) + overhang(spot, pixel)) + overlap(spot, arrows, pixel)
+    }) else panic("there are some")
+
     placed.push(Tag { number: probe.number, kind: vessel.kind, at })
   }
 
@@ -61,6 +64,10 @@ fn overlap(spot: Vec2, others: [Vec2], pixel: F32) -> F32 {
   var total: F32 = 0
   for other in others { total += max(tag_gap * pixel - (other - spot).length(), 0) }
   total
+}
+
+fn overhang(spot: Vec2, pixel: F32) -> F32 {
+  (spot.abs() + tag_gap / 2 * pixel - extent / 2).max(Vec2.zero()).length()
 }
 
 pub fn marks_of(body: World, probes: [Probe], pixel: F32) -> List<Mark> {

@@ -1,6 +1,6 @@
 import ../body/network { Site }
 
-test "the tags of four probes that are side by side don't hide each other" {
+test "the tags of four probes that are side by side are in view, and don't hide each other" {
   (body, pixel) = (World(1), each(F32(9), 3, 0.3))
   for junction in body.network.junctions.chunks(9).map(chunk => chunk[0]) {
     nearest = body.network.vessels_of([:capillary, :artery, :vein]).sorted_by(k => {
@@ -13,6 +13,7 @@ test "the tags of four probes that are side by side don't hide each other" {
 
     placed = tags(body, probes, pixel)
     for k, tag in placed {
+      expect tag.at.x.abs() < 1500 and tag.at.y.abs() < 1015
       expect placed[..k].all(other => (other.at - tag.at).length() > 19 * pixel)
     }
   }

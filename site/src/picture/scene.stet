@@ -52,6 +52,7 @@ pub fn Scene.draw(
   canvas: HTMLCanvasElement,
   camera: Camera2d,
   overlay: [Mark],
+  under_clips: [Mark] = [],
 ) {
   frame = Frame(canvas)
   blur = camera.size.y / F32(frame.height)
@@ -70,6 +71,6 @@ pub fn Scene.draw(
     sparks.draw(edit pass, world, blur)
     organs.draw_heart(edit pass, F32(world.squeeze()), blur)
     clips = world.pinches().flat_map(site => marks.clip(world.network, site, blur))
-    marks.draw(edit pass, clips + overlay, blur)
+    marks.draw(edit pass, under_clips + clips + overlay, blur)
   })
 }

@@ -106,7 +106,7 @@ pub fn Bench.draw(edit self, screen: HTMLCanvasElement, eyepiece: HTMLCanvasElem
   pen = viewport.micrometers(1.5)
   followed = ring(@lens.subject.at, max(6, pen * 6), pen, white)
   probed = gauges.marks_of(@body, @probes.on, viewport.micrometers(1))
-  ready.draw(@body, screen, viewport.camera(), probed + cursor.preview(@body) + [followed])
+  ready.draw(@body, screen, viewport.camera(), cursor.preview(@body) + [followed], under_clips: probed)
 
   graphics.resize_to_display(eyepiece)
   ready.draw(@body, eyepiece, @lens.camera(), [ring(@lens.subject.at, 6, 0.45, white)])

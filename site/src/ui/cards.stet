@@ -51,7 +51,9 @@ view Card(number: Int, vessel: Str) {
     </header>
     <dl>
       for figure in Figure.all {
-        <div><dt>{figure.label}</dt><dd>{figure.latest(@history)}</dd></div>
+        shown = figure.latest(@history)
+        (value, unit) = shown.cut(' ')
+        <div><dt>{figure.label}</dt><dd>{value} if unit is some(name) { <small>" {name}"</small> }</dd></div>
       }
     </dl>
     <p class="shares">{shares(@history)}</p>
