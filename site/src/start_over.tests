@@ -7,7 +7,7 @@ import ./helpers {
 
 with test_tabs
 
-const question = "Start over? This clears your pinches, bypasses and brushwork."
+const question = "Start over? This clears your pinches, bypasses, brushwork and readings."
 const artery = vec2(-950, 0)
 
 // Pauses the page, and waits for the panel to catch up.
@@ -24,7 +24,10 @@ fn is_fresh(tab: BrowserTab) -> Bool {
 
 fn use_tool(tab: BrowserTab, tool: Str) {
   tab.click(tool)
-  sweep(tab, if tool == "Pinch" { [artery] } else { [vec2(-650, -130), vec2(-800, -450)] })
+  sweep(
+    tab,
+    if tool is "Pinch" | "Measure" { [artery] } else { [vec2(-650, -130), vec2(-800, -450)] },
+  )
 }
 
 test "Escape and Keep going change nothing, and a yes brings a fresh body with no clip" {
@@ -56,7 +59,7 @@ type Timing = later | before_next_frame | while_gpu_is_away
 
 test "Start over asks after any one piece of work, even one that's yet to be carried out" {
   set_time_limit(10m)
-  (tool, timing) = (each("Work", "Pinch", "Bypass"), each(Timing.all))
+  (tool, timing) = (each("Work", "Pinch", "Bypass", "Measure"), each(Timing.all))
   tab = open_body()
   pause(tab)
   if timing == :while_gpu_is_away {
@@ -80,11 +83,11 @@ test "Start over doesn't ask in the middle of a cramp" {
   expect not tab.is_visible(question) and is_fresh(tab)
 }
 
-test "Start over doesn't ask once a pinch is let go and a stroke is wholly rested" {
+test "Start over doesn't ask once a pinch, a stroke and a probe with no reading are undone" {
   set_time_limit(10m)
   tab = open_body()
   pause(tab)
-  for tool in ["Pinch", "Work", "Pinch", "Rest", "Look"] {
+  for tool in ["Pinch", "Work", "Pinch", "Rest", "Look", "Measure", "Measure"] {
     use_tool(tab, tool)
     wait(200ms)
   }
@@ -106,6 +109,39 @@ test "the keys can answer either way, and Enter alone keeps the work" {
 
   for key in ["enter", "tab", "enter"] { tab.press(key) }
   expect is_fresh(tab) and not tab.is_visible(question)
+}
+
+test "a reading alone makes Start over ask, and a yes clears probes and readings, all by the keys" {
+  set_time_limit(10m)
+  tab = open_body()
+  tab.press("tab")
+  for key in ["m", "enter"] { tab.press(key) }
+  wait(2s)
+  tab.press("enter")
+  wait(100ms)
+  expect tab.count(css(".probe")) == 0
+
+  tab.press_in("Start over", "enter")
+  expect tab.is_visible(question)
+  tab.press_in("Keep going", "enter")
+  tab.press_in("Download readings", "enter")
+  [_, row] = tab.downloads()[0].text().lines() else panic("there's one reading")
+  expect row.starts_with("2,1,artery,")
+
+  tab.press_in(canvas(), "enter")
+  wait(100ms)
+  expect tab.texts(css(".tag")) == ["2", "2"]
+  tab.press_in("Start over", "enter")
+  for key in ["tab", "enter"] { tab.press(key) }
+  wait(200ms)
+  expect tab.count(css(".tag")) == 0 and tab.is_disabled("Download readings")
+
+  tab.press_in(canvas(), "enter")
+  wait(100ms)
+  expect tab.texts(css(".tag")) == ["1", "1"]
+  tab.press_in("Remove probe 1", "enter")
+  wait(100ms)
+  expect tab.count(css(".probe")) == 0 and tab.is_focused(css(".probes"))
 }
 
 test "on a phone the question fits, and a double tap on Start over isn't taken for a yes" {

@@ -28,7 +28,9 @@ var was_gpu_lost = false
 var body_has_work = false
 
 // Orders wait for a frame, or for as long as the GPU is away, and they'd be lost too.
-pub fn has_work_to_lose() -> Bool { @body_has_work or tools.has_waiting_work() }
+pub fn has_work_to_lose() -> Bool {
+  @body_has_work or not @record.readings.is_empty() or tools.has_waiting_work()
+}
 
 pub view Screen(...canvas) {<canvas on.mount={@screen = element} ...></canvas>}
 pub view Eyepiece(...canvas) {<canvas on.mount={@eyepiece = element} ...></canvas>}
@@ -73,7 +75,7 @@ task play {
       if experiment.obey(order, tools.reach()) is some(message) { toasts.show(message) }
     }
 
-    @body_has_work = experiment.body.has_student_work()
+    @body_has_work = experiment.body.has_student_work() or not experiment.probes.on.is_empty()
     if not toolbar.is_paused {
       for taken in experiment.run(milliseconds / 1000.0, toolbar.has_cramps) { @record.add(taken) }
     }

@@ -46,7 +46,7 @@ action start_over() {
 
 fn may_clear_work() -> Bool {
   await dialog.confirm(
-    "Start over? This clears your pinches, bypasses and brushwork.",
+    "Start over? This clears your pinches, bypasses, brushwork and readings.",
     accept: "Start over",
     decline: "Keep going",
     is_destructive: true,

@@ -37,7 +37,7 @@ pub fn remove_probe(number: Int) { @orders.push(:remove_probe(number)) }
 
 // Whether an order that could add to a student's work has yet to be carried out.
 pub fn has_waiting_work() -> Bool {
-  @orders.any(order => order is :work(_) | :pinch(_) | :bypass(_))
+  @orders.any(order => order is :work(_) | :pinch(_) | :bypass(_) | :measure(_))
 }
 
 // Drops whatever was meant for a body that has gone.
