@@ -27,7 +27,8 @@ main {
 
 .guide { width: min(48rem, 100vw - 2rem); }
 .guide li { margin-block: 0.6rem; }
-.guide dl { margin-block: 1rem; }
+.guide dl { display: block; columns: 16rem; column-gap: 2rem; margin-block: 1rem; }
+.guide dl > div { break-inside: avoid; }
 
 @media (max-width: 760px) {
   main { grid-template: "stage" min(85vw, 70dvh) "toolbar" auto "panel" 1fr / minmax(0, 1fr); height: auto; min-height: 100dvh; }

@@ -1,7 +1,7 @@
 // Probes, as a student meets them on the page.
 import csv
 import shading { Vec2, vec2 }
-import test_tabs { BrowserTab, TestColor, css, open_blank_tab, wait }
+import test_tabs { BrowserTab, TestColor, css, open_blank_tab, open_tab, wait }
 import ./helpers { canvas, color_of, colors_near, open_body, pixel_of, show, sweep }
 
 with test_tabs
@@ -198,4 +198,16 @@ test "on a phone, a tap places a probe and a drag doesn't, and four cards fit" {
   tab.tap("Remove probe 3")
   wait(100ms)
   expect tab.texts(css(".probe .tag")) == ["1", "2", "4"]
+}
+
+test "the guide's experiments use probes, and it still fits a small laptop" {
+  set_time_limit(10m)
+  tab = open_tab("/")
+  tab.resize(1366, 680)
+  tab.click("Things to try")
+  [fork, _, _, tourniquet, _] = tab.texts(css(".guide li")) else panic("there are five")
+  expect fork.contains("a probe on each branch") and tourniquet.contains("Put a probe on it")
+  expect tourniquet.contains("The main artery is the thick red vessel")
+  (guide, close) = (tab.bounding_box(css(".guide")), tab.bounding_box("Close"))
+  expect close.y + close.height < guide.y + guide.height <= 680.0
 }

@@ -5,8 +5,10 @@ pub view Guide() {
   <ol>
     <li>
       <b>"Watch a fork. "</b>
-      "Zoom in on the capillaries. Most cells take the faster branch, until they crowd it and slow it "
-      "down. Can you find a vessel that gets only plasma, or one that changes direction?"
+      "Zoom in on the capillaries, and use Measure to put a probe on each branch of a fork. After ten "
+      "seconds, compare their shares of the blood and of the cells. Most cells take the faster branch, "
+      "until they crowd it and slow it down. Can you find a vessel that gets only plasma, or one that "
+      "changes direction?"
     </li>
     <li>
       <b>"Exercise. "</b>
@@ -20,7 +22,10 @@ pub view Guide() {
     </li>
     <li>
       <b>"Let go of a tourniquet. "</b>
-      "Pinch the main artery for half a minute. Why does the blood come back faster than before?"
+      "The main artery is the thick red vessel that leaves the heart and runs along the middle of the "
+      "leaf. Put a probe on it beside the heart, and note the flow. Pinch it there for half a minute, "
+      "and let go. Why does the blood come back faster than before? Chart the width for a clue, and "
+      "download the readings for your report."
     </li>
     <li>
       <b>"Make a shunt. "</b>
