@@ -87,9 +87,7 @@ pub fn Probe.watch(edit self, body: World, actions: [Deed]) -> Reading? {
     }
 
   claim if result is some(taken) {
-    taken.probe == @number
-      and taken.second * 60 == body.ticks
-      and (old self).has_counted(taken, file)
+    taken.second * 60 == body.ticks and (old self).has_counted(taken, body)
   }
 
   @gather(body)
@@ -100,10 +98,12 @@ pub fn Probe.watch(edit self, body: World, actions: [Deed]) -> Reading? {
   taken
 }
 
-// Whether a reading has just the cells that have come into this lane and left it, since the probe
-// began its second.
-pub spec fn Probe.has_counted(self, taken: Reading, file: Lane) -> Bool {
-  taken.cells_in == file.counts.entered() - @sample.counts.entered()
+// Whether a reading is this probe's, and has just the cells that have come into its stretch and
+// left it since it began its second.
+pub spec fn Probe.has_counted(self, taken: Reading, body: World) -> Bool {
+  file = body.blood.lanes.get(@site.vessel) else return false
+  taken.probe == @number
+    and taken.cells_in == file.counts.entered() - @sample.counts.entered()
     and taken.cells_out == file.counts.left - @sample.counts.left
     and taken.oxygen_out == file.counts.oxygen_left - @sample.counts.oxygen_left
     and taken.cells_inside == file.cells.size
@@ -156,9 +156,9 @@ fn percent(share: F64) -> Int {
   (share * 100.0).round().to_int() else panic("a share is finite")
 }
 
-// A probe counts every cell exactly once: in a second that begins with the body as it was and ends
-// with it as it is, cells_in less cells_out is the change in the cells inside.
-pub proof fn counts_add_up(probe: Probe, taken: Reading, was: Lane, now: Lane) {
+// A probe counts every cell exactly once: if its lane was like this as its second began, then
+// cells_in less cells_out is the change in the cells inside.
+pub proof fn counts_add_up(probe: Probe, taken: Reading, was: Lane, now: World) {
   require probe.sample.counts == was.counts and probe.has_counted(taken, now)
   claim taken.cells_in - taken.cells_out == taken.cells_inside - was.cells.size
 }

@@ -77,10 +77,22 @@ pub fn Probes.watch(edit self, body: World) -> List<Reading> {
   claim every k, one in old @on { @on[k].number == one.number and @on[k].site == one.site }
   claim every k, one in old @on { one.arrow is none or @on[k].arrow == one.arrow }
 
+  // Each reading is one probe's count of its own stretch.
+  claim every taken in result {
+    any one in old @on { one.has_counted(taken, body) }
+  }
+
   actions = Deed.all.filter(deed => @deeds.has(deed))
   var readings = List<Reading>()
-  for edit one in @on {
-    if one.watch(body, actions) is some(taken) { readings.push(taken) }
+  for k, edit one in @on {
+    invariant every taken in readings {
+      any earlier in old @on { earlier.has_counted(taken, body) }
+    }
+
+    if one.watch(body, actions) is some(taken) {
+      prove (old @on)[k].has_counted(taken, body)
+      readings.push(taken)
+    }
   }
 
   if body.ticks % ticks_per_second == 0 { @deeds.clear() }

@@ -41,7 +41,8 @@ pub fn clip(body: Network, site: Site, blur: F32) -> List<Mark> {
 // A dark outline makes it show on pale tissue too.
 fn Mark.color_at(self, place: Vec2, blur: F32) -> Rgba {
   outside = ((distance_to_line(place, @from, @to) - @radius).abs() - @half_width) / blur
-  @color.mix(outline, saturate(outside + 0.7) * @edge).with_alpha(saturate(0.5 + 1.5 * @edge - outside))
+  @color.mix(outline, saturate(outside + 0.7) * @edge)
+    .with_alpha(saturate(0.5 + 1.5 * @edge - outside))
 }
 
 pub fn draw(edit pass: RenderPass, marks: [Mark], blur: F32) {

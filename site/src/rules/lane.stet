@@ -31,7 +31,7 @@ pub fn Counts.entered_by(self, end: End) -> Int {
 // Whether just one more cell has been counted in since, by this end.
 pub spec fn Counts.is_one_more_in(self, earlier: Counts, end: End) -> Bool {
   @entered_by(end) == earlier.entered_by(end) + 1
-    and @entered() == earlier.entered() + 1
+    and @entered_by(end.opposite()) == earlier.entered_by(end.opposite())
     and (@left, @oxygen_left) == (earlier.left, earlier.oxygen_left)
 }
 
@@ -52,7 +52,7 @@ pub type Lane {
   claim every k in 1..@cells.size { @cells[k - 1].at + @spacing <= @cells[k].at }
   claim every method { @length == old @length and @spacing == old @spacing }
   // No cell comes or goes without being counted, and nothing else is.
-  claim @counts.entered() - @counts.left == @cells.size
+  claim @counts.by_inlet + @counts.by_outlet - @counts.left == @cells.size
   claim every method except [enter, leave] { @counts == old @counts }
 
 pub fn Lane.new(length: Size, spacing: Spacing) -> Lane { Lane { length, spacing } }

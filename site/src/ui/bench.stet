@@ -80,6 +80,9 @@ pub fn Bench.run(edit self, seconds: F64, has_cramps: Bool) -> List<Reading> {
   claim before World.tick(world) { world.has_cramps == has_cramps }
   claim @body.has_cramps == has_cramps
 
+  // The probes watch every tick, once.
+  claim Probes.watch.calls.size == World.tick.calls.size
+
   @body.allow_cramps(has_cramps)
   @unspent = min(@unspent + seconds, most_ticks_per_frame * tick_seconds)
   var readings = List<Reading>()
@@ -106,7 +109,13 @@ pub fn Bench.draw(edit self, screen: HTMLCanvasElement, eyepiece: HTMLCanvasElem
   pen = viewport.micrometers(1.5)
   followed = ring(@lens.subject.at, max(6, pen * 6), pen, white)
   probed = gauges.marks_of(@body, @probes.on, viewport.micrometers(1))
-  ready.draw(@body, screen, viewport.camera(), cursor.preview(@body) + [followed], under_clips: probed)
+  ready.draw(
+    @body,
+    screen,
+    viewport.camera(),
+    cursor.preview(@body) + [followed],
+    under_clips: probed,
+  )
 
   graphics.resize_to_display(eyepiece)
   ready.draw(@body, eyepiece, @lens.camera(), [ring(@lens.subject.at, 6, 0.45, white)])

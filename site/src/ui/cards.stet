@@ -53,7 +53,12 @@ view Card(number: Int, vessel: Str) {
       for figure in Figure.all {
         shown = figure.latest(@history)
         (value, unit) = shown.cut(' ')
-        <div><dt>{figure.label}</dt><dd>{value} if unit is some(name) { <small>" {name}"</small> }</dd></div>
+        <div>
+          <dt>{figure.label}</dt>
+          <dd>
+            {value} if unit is some(name) { <small>" {name}"</small> }
+          </dd>
+        </div>
       }
     </dl>
     <p class="shares">{shares(@history)}</p>
@@ -64,7 +69,11 @@ view Card(number: Int, vessel: Str) {
 view Plot(history: [Reading], figure: Figure) {
   live plot = Chart.of(history, figure)
 
-  <svg viewBox="0 0 320 80" role="img" aria-label="{figure.label}, from {@plot.from} to {@plot.to} seconds">
+  <svg
+    viewBox="0 0 320 80"
+    role="img"
+    aria-label="{figure.label}, from {@plot.from} to {@plot.to} seconds"
+  >
     for level in @plot.levels {
       <line class="level" x1={left} x2={right} y1={level.y} y2={level.y}/>
       <text class="level" x={left - 4.0} y={level.y + 3.0} text-anchor="end">{level.label}</text>
@@ -79,7 +88,9 @@ view Plot(history: [Reading], figure: Figure) {
     }
     <path d={@plot.line}/>
     <text class="axis" x={left} y="77">"{@plot.from} s"</text>
-    <text class="axis" x={(left + right) / 2.0} y="77" text-anchor="middle">"{figure.label} ({figure.unit})"</text>
+    <text class="axis" x={(left + right) / 2.0} y="77" text-anchor="middle">
+      "{figure.label} ({figure.unit})"
+    </text>
     <text class="axis" x={right} y="77" text-anchor="end">"{@plot.to} s"</text>
   </svg>
 }

@@ -76,11 +76,10 @@ task play {
     }
 
     @body_has_work = experiment.body.has_student_work() or not experiment.probes.on.is_empty()
-    if not toolbar.is_paused {
-      for taken in experiment.run(milliseconds / 1000.0, toolbar.has_cramps) { @record.add(taken) }
-    }
-
-    experiment.draw(screen, eyepiece, milliseconds / 1000.0)
+    seconds = milliseconds / 1000.0
+    readings = if toolbar.is_paused { [] } else { experiment.run(seconds, toolbar.has_cramps) }
+    experiment.draw(screen, eyepiece, seconds)
+    for taken in readings { @record.add(taken) }
     @followed = experiment.lens.subject
     @tags = gauges.tags(experiment.body, experiment.probes.on, viewport.micrometers(1))
     if @figures is none or now % milliseconds_per_reading < milliseconds {

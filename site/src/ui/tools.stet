@@ -11,10 +11,17 @@ pub table Tool | label: Str | hint: Str {
   pinch        | "Pinch"    | "Click a vessel to pinch it shut, and again to let go. Try a branch of the artery."
   bypass       | "Bypass"   | "Draw from one vessel to another. Go round a pinch, or join an artery to a vein."
   look         | "Look"     | "Click a red cell to follow it in the microscope. Scroll to zoom, and drag to move."
-  measure | "Measure" | "Click a vessel to put a probe on it, and again to take it off."
+  measure      | "Measure"  | "Click a vessel to put a probe on it, and again to take it off."
 }
 
-pub type Order = work(Stroke) | rest(Stroke) | pinch(Vec2) | bypass(List<Vec2>) | follow(Vec2) | measure(Vec2) | remove_probe(Int)
+pub type Order =
+  | work(Stroke)
+  | rest(Stroke)
+  | pinch(Vec2)
+  | bypass(List<Vec2>)
+  | follow(Vec2)
+  | measure(Vec2)
+  | remove_probe(Int)
 
 pub var tool = Tool.work
 
