@@ -211,3 +211,14 @@ test "the guide's experiments use probes, and it still fits a small laptop" {
   (guide, close) = (tab.bounding_box(css(".guide")), tab.bounding_box("Close"))
   expect close.y + close.height < guide.y + guide.height <= 680.0
 }
+
+test "at 22 seconds, the cards of two branches give their shares of one fork" {
+  set_time_limit(10m)
+  tab = open_at_zero()
+  click_on(tab, [vec2(311, 122), vec2(334, 147)])
+  play_for(tab, 22_500ms)
+  expect tab.texts(css(".shares")) == [
+    "Took 30% of the blood and 11% of the cells at its fork.",
+    "Took 70% of the blood and 89% of the cells at its fork.",
+  ]
+}
