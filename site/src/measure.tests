@@ -134,7 +134,7 @@ test "one control picks what every card charts, and each chart marks a pinch and
   }
 
   play_for(tab, 1100ms)
-  expect tab.count(css(".probe line.flag")) == 4
+  expect tab.count(css("line.deed-pinch")) == 2 and tab.count(css("line.deed-release")) == 2
   expect tab.texts(css(".probe text.flag")) == ["pinch release", "pinch release"]
   expect tab.texts(css("[aria-label='Probe 1'] text.axis")) == ["0 s", "Flow (pL/s)", "120 s"]
   expect tab.texts(css("[aria-label='Probe 1'] text.level")) == ["0", "200", "400", "600"]

@@ -15,10 +15,11 @@ const letter_width = 5.2
 // A labeled line of the scale.
 pub data Level { key label: Text, y: F64 }
 
-// A second in which something was done.
-pub data Flag { key second: Int, x: F64, actions: Text }
+// An upright line for an action. Those of one second share the plot's height.
+pub data Flag { second: Int, deed: Deed, x: F64, from: F64, to: F64 }
 
 // Names the actions of one flag, or of several that are too close together to be named apart.
+// Each word has the color of its flags.
 pub data Caption { x: F64, deeds: List<Deed> }
 
 // `from` and `to` are the seconds at the plot's edges, and `line` is an SVG path.
@@ -80,16 +81,19 @@ pub fn Chart.of(history: [Reading], figure: Figure) -> Chart {
 
     is_joined = value is not none
     if taken.actions.is_empty() { continue }
-    flags.push(Flag { second: taken.second, x, actions: reading.names(taken.actions) })
+    height = (bottom - top) / F64(taken.actions.size)
+    for k, deed in taken.actions {
+      from = top + F64(k) * height
+      flags.push(Flag { second: taken.second, deed, x, from, to: from + height })
+    }
+
     add_caption(edit captions, Caption { x, deeds: taken.actions })
   }
 
   Chart { from: to - history_seconds, to, levels: scale.levels(), line, flags, captions }
 }
 
-pub fn Caption.text(self) -> Text { reading.names(@deeds) }
-
-fn Caption.width(self) -> F64 { F64(@text().size + 1) * letter_width }
+fn Caption.width(self) -> F64 { F64(reading.names(@deeds).size + 1) * letter_width }
 
 // It starts at its first flag, unless it would then run off the chart.
 pub fn Caption.start(self) -> F64 { min(@x, right - @width()) }

@@ -76,10 +76,17 @@ test "a chart marks a pinch and its release" {
   })
 
   chart = Chart.of(history, :width)
-  expect chart.flags.map(flag => "{flag.actions} {flag.x.to_fixed(0)}")
+  expect chart.flags.map(flag => "{flag.deed.name} {flag.x.to_fixed(0)}")
     == ["pinch 85", "release 155"]
-  expect chart.captions.map(caption => "{caption.text()} {caption.start().to_fixed(0)}")
-    == ["pinch 85", "release 155"]
+  expect chart.captions.map(
+    caption => "{reading.names(caption.deeds)} {caption.start().to_fixed(0)}"
+  ) == ["pinch 85", "release 155"]
+}
+
+test "each of one second's actions has its own part of the flag" {
+  flags = Chart.of([Reading { ..blank(1), actions: [:work, :bypass] }], :flow).flags
+  expect flags.map(flag => (flag.deed.name, flag.from, flag.to))
+    == [("work", 12.0, 39.0), ("bypass", 39.0, 66.0)]
 }
 
 test "every action is named, and no caption overlaps another" (done: List<(u8, Deed)>) {

@@ -18,8 +18,13 @@ dd small { font-size: 0.65rem; font-weight: 400; }
 svg { display: block; width: 100%; margin-top: 2px; }
 text { fill: #c4b0c4; font-size: 10px; }
 line.level { stroke: #43334c; }
-line.flag { stroke: #ffc31f; stroke-opacity: 0.7; }
-text.flag { fill: #ffc31f; }
+line.flag { stroke: currentColor; }
+tspan { fill: currentColor; }
+.deed-work { color: #ffb020; }
+.deed-rest { color: #e8e0f0; }
+.deed-pinch { color: #8ef03c; }
+.deed-release { color: #ff8fc8; }
+.deed-bypass { color: #30e8d0; }
 path { fill: none; stroke: #38c8ff; stroke-width: 1.8; stroke-linecap: round; stroke-linejoin: round; }
 
 /* Each column has room for its widest figure, so a card keeps its shape as they change. */

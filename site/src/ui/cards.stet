@@ -78,13 +78,15 @@ view Plot(history: [Reading], figure: Figure) {
       <line class="level" x1={left} x2={right} y1={level.y} y2={level.y}/>
       <text class="level" x={left - 4.0} y={level.y + 3.0} text-anchor="end">{level.label}</text>
     }
-    for flag in @plot.flags {
-      <line class="flag" x1={flag.x} x2={flag.x} y1={top - 2.0} y2={bottom}>
-        <title>"{flag.actions} at {flag.second} s"</title>
+    for k, flag in @plot.flags key k {
+      <line class="flag deed-{flag.deed.name}" x1={flag.x} x2={flag.x} y1={flag.from} y2={flag.to}>
+        <title>"{flag.deed.name} at {flag.second} s"</title>
       </line>
     }
     for k, caption in @plot.captions key k {
-      <text class="flag" x={caption.start()} y={top - 4.0}>{caption.text()}</text>
+      <text class="flag" x={caption.start()} y={top - 4.0}>
+        for deed in caption.deeds { <tspan class="deed-{deed.name}">"{deed.name} "</tspan> }
+      </text>
     }
     <path d={@plot.line}/>
     <text class="axis" x={left} y="77">"{@plot.from} s"</text>
