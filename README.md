@@ -57,7 +57,8 @@ have been removed. Losing the GPU loses none, and Start over clears them.
 
 Each probe's card has its latest figures, its shares of the blood and the cells at its fork over its
 last ten readings, and a chart of its last two minutes that marks the actions. A figure with nothing
-to divide by is a dash. The cards are at the top of the panel, and push the rest of it down.
+to divide by is a dash. The cards are at the top of the panel, and push the rest of it down. Like
+the tools, Remove waits while the GPU is away.
 
 ## Limits
 
@@ -105,6 +106,19 @@ make. These are **proved**, for every body and whatever students do to it:
   begins one. That the switch on the screen changes the setting is only tested.
 - **Start over grows the next body only after a yes,** or after finding no work to lose. Finding the
   work, and that nothing else replaces the body, are only tested.
+- **A probe counts every cell exactly once,** however fast it passes. Each crossing is counted once
+  out of one stretch, with the cell's oxygen, and once into the next, and nothing else is. A reading
+  has the counts since its second began, and the next second begins where that one ended, so
+  cells_in less cells_out is the change in cells_inside. That each reading reaches the record is
+  only tested.
+- **Measuring changes nothing.** Putting a probe on or taking it off leaves the body and its clock
+  just as they were, and a probe can only read the body. That it then runs as its unmeasured twin
+  does is tested too.
+- **A reading never changes once it's in the record.** It keeps up to 10,000, and drops only its
+  oldest, and only when it's full. That nothing but Start over begins a new record is only tested.
+- **There are at most four probes,** none on the heart and no two on one stretch. A new probe's
+  number is above all that came before it, an arrow never turns, and a refusal changes nothing.
+  Which stretch a click takes, and which way the arrow first points, are only tested.
 - **The panel's census and ledger are the blood's own.** The census has every cell, under the oxygen
   that it holds. The ledger's figures are rounded to whole units, and still add up. The share of
   tissue that's hungry, and that the panel prints each figure in its place, are only tested.
@@ -122,6 +136,8 @@ world that stood still would keep every rule above. So these are **only tested**
   way that runs and whatever it comes through.
 - Blood runs again when a pinch is let go. A bypass feeds what's beyond a pinch, and carries cells
   whichever way it's drawn.
+- A reading's flows, fork, crowding, width and actions are right, and so are the cards, the charts
+  and the file. Four cards fit a laptop and a phone, and don't shift the picture.
 - The page keeps one body until Start over, and hands it what the pointer and the keys do. Look
   follows the cell that's under the pointer. Start over's question works by the keys, and fits a
   phone.
@@ -145,10 +161,11 @@ It's in site/src. Start with world.stet, which runs one tick and takes the stude
 | rules | The files of cells and the oxygen's ledger, with their claims |
 | body | The anatomy, the lace, bypasses, and the solver for pressure |
 | life | Flow, forks, tissue, the exchange of oxygen, and widening |
-| picture | The shaders, and the microscope |
-| ui | The tools, the panel, and the loop of frames |
+| measure | Probes, their readings and the record, and the cards' figures and charts |
+| picture | The shaders, the microscope, and how a probe looks |
+| ui | The tools, the panel and its cards, and the loop of frames |
 
 The page uses Stet's look, icons, dialog, toasts, tooltips, shortcuts and gestures, and the zoom
 rules and buttons of extra/zoomable. It leaves the `Zoomable` view, which takes every drag and would
 enlarge the canvas's pixels. Here a drag belongs to the tool in hand, and the GPU redraws at each
-scale.
+scale. Stet has no part for charts, so the cards' are plain SVG.
