@@ -30,6 +30,12 @@ main {
 .guide dl { display: block; columns: 16rem; column-gap: 2rem; margin-block: 1rem; }
 .guide dl > div { break-inside: avoid; }
 
+/* This keeps the controls in one row in a smaller window, and leaves the height to the picture. */
+@media (max-width: 1240px) {
+  .toolbar { column-gap: 0.5rem; }
+  .toolbar button { padding-inline: 0.35rem; }
+}
+
 @media (max-width: 760px) {
   main { grid-template: "stage" min(85vw, 70dvh) "toolbar" auto "panel" 1fr / minmax(0, 1fr); height: auto; min-height: 100dvh; }
   .toolbar button { padding-inline: 0.4rem; }

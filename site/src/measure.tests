@@ -172,6 +172,15 @@ test "at 1366 by 768, the whole leaf and four cards show, and no probe shifts th
   expect not cards.any(card => card.overlaps(picture))
 }
 
+test "with six tools, the controls still take one row in a smaller window" {
+  set_time_limit(10m)
+  tab = open_tab("/")
+  for width in [1100, 1200, 1241, 1366] {
+    tab.resize(width, 700)
+    expect (tab.bounding_box("Things to try").y - tab.bounding_box("Work").y).abs() < 10.0
+  }
+}
+
 test "on a phone, a tap places a probe and a drag doesn't, and four cards fit" {
   set_time_limit(10m)
   tab = open_body(is_phone: true)
