@@ -13,12 +13,12 @@ arteries and capillaries upstream of them. A vein or a bypass passes the call on
 - **Pinch** clips a vessel shut, or lets it go.
 - **Bypass** draws a new vessel from any vessel to another. Each end is sewn to the nearer
   junction of its vessel, or on a pinched one, to the junction on its side of the clip. There can
-  be 24.
+  be 24. A click on one takes it out. See Taking a bypass out, below.
 - **Look** picks the cell that the microscope rides along with.
 - **Measure** puts a probe on a stretch of vessel, or takes it off. See Probes, below.
 - Scroll or spread two fingers to zoom, until you can see each unit of oxygen leave its cell.
 - Without a mouse, Tab to the picture. Shift and the arrows aim, and Enter uses the tool. A bypass
-  takes Enter at each end, or Escape to give it up.
+  takes Enter at each end, or Escape to give it up. Enter twice without moving takes one out.
 - Parts of the tissue cramp now and then, unless you switch **Cramps** off. While paused, the switch
   waits for Play.
 - **Start over** grows a different body. It asks first if this one has a pinch, a bypass, a probe, a
@@ -32,6 +32,23 @@ It needs a browser that has WebGPU.
     stet run      # serves it at http://127.0.0.1:8080
     stet prove    # proves the claims
     stet test     # takes some minutes, since the tests' GPU is drawn in software
+
+## Taking a bypass out
+
+With Bypass in hand, a click or a tap takes out a bypass, even while paused. It has to come as near
+as Pinch needs. Of several, it takes the one whose middle line is nearest, or on a tie, the last
+drawn. Lines that are as near to within a hundredth of a micrometer tie. A drag still draws.
+
+The bypass goes from the picture, with its clip and its probe, whose readings stay. The action is a
+removal, and not a release. It no longer counts toward the 24, makes Start over ask, or passes on a
+call for blood. If the microscope's cell was in it, the microscope turns to the nearest other cell.
+
+**Its red cells go back into the body.** No cell may be lost, and no tool may move one, so they
+leave as time passes. Nothing more enters the bypass, and what it held is squeezed out, unseen and
+in order, at whichever of its two junctions has more blood leaving. Into an artery or a vein that
+takes a second or so, and into the lace it takes longer. While the body is paused, or clips keep
+both junctions still, the cells wait. Until they're back they keep their oxygen, and the census and
+the ledger count them.
 
 ## Probes
 
@@ -53,7 +70,7 @@ have been removed. Losing the GPU loses none, and Start over clears them.
 | oxygen_out | The units that cells held as they left |
 | crowding, width | Rounded percents of a packed vessel and of its resting width, at the second's end |
 | fork_flow, fork_cells | The mean flow and the cells that left its fork, by all branches. Its fork is whichever junction is feeding it at the moment. A still vessel has none, whether it's pinched or only leads to a pinch |
-| actions | Which of work, rest, pinch, release and bypass were done anywhere in that second. Misses and refusals don't count, and a brush that crosses no tissue is a miss. What's done while paused belongs to the second that Play goes on with |
+| actions | Which of work, rest, pinch, release, bypass and removal were done anywhere in that second. Misses and refusals don't count, and a brush that crosses no tissue is a miss. What's done while paused belongs to the second that Play goes on with |
 
 Each probe's card has its latest figures, its shares of the blood and the cells at its fork over its
 last ten readings, and a chart of its last two minutes that marks the actions. A figure with nothing
