@@ -1,4 +1,5 @@
-// Turns a line that a student has drawn into a new vessel between two junctions.
+// Turns a line that a student has drawn into a new vessel between two junctions, and finds the
+// one that a click would take out.
 import shading { Vec2 }
 import ./course { Course }
 import ./network { Network, Site, Vessel, capillary_radius }
@@ -49,4 +50,14 @@ fn smoothed(drawn: Course, from: Vec2, to: Vec2) -> Course {
   })
 
   Course.rounded([from] + middle + [to])
+}
+
+// One line that's drawn twice can differ by rounding, so distances that are this close are a tie.
+const tie: F32 = 0.01
+
+// Of the bypasses within reach, the one whose middle line is nearest, or on a tie, the last drawn.
+pub fn nearest(body: Network, place: Vec2, reach: F32) -> Size? {
+  in_reach = body.vessels_of([:bypass]).filter(k => body.vessels[k].clearance(place).1 < reach)
+  least = try in_reach.map(k => body.vessels[k].course.distance_to(place)).min()
+  in_reach.last_where(k => body.vessels[k].course.distance_to(place) <= least + tie)
 }

@@ -105,6 +105,16 @@ pub fn Course.nearest(self, place: Vec2) -> (Size, F32) {
   (best, least.sqrt())
 }
 
+// How far a place is from the line itself, which may be nearer than any of its points.
+pub fn Course.distance_to(self, place: Vec2) -> F32 {
+  var least = (@start() - place).length()
+  for k in 1..@points.size {
+    least = min(least, distance_to_line(place, @points[k - 1], @points[k]))
+  }
+
+  least
+}
+
 // The stretch from one of the points to a later one.
 pub fn Course.part(self, from: Size, to: Size) -> Course { Course.through(@points[from..to + 1]) }
 

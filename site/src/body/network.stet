@@ -41,6 +41,12 @@ pub fn Vessel.junction(self, end: End) -> Size {
   if end == :inlet { @inlet } else { @outlet }
 }
 
+// The point of its course that's nearest to a place, and how far outside the wall the place is.
+pub fn Vessel.clearance(self, place: Vec2) -> (Size, F32) {
+  (point, distance) = @course.nearest(place)
+  (point, distance - @radius)
+}
+
 // How many red cells fit side by side. It's 1.0 in a capillary.
 pub fn Vessel.abreast(self) -> F64 {
   ratio = F64(@radius / capillary_radius)
@@ -177,10 +183,8 @@ pub fn Network.site_near(self, place: Vec2, reach: F32, only: Kind? = none) -> S
   var best: Site? = none, least = reach
   for index, vessel in @vessels {
     if index == heart or (only is some(kind) and vessel.kind != kind) { continue }
-    (point, distance) = vessel.course.nearest(place)
-    if distance - vessel.radius < least {
-      (best, least) = (Site { vessel: index, point }, distance - vessel.radius)
-    }
+    (point, gap) = vessel.clearance(place)
+    if gap < least { (best, least) = (Site { vessel: index, point }, gap) }
   }
 
   best
