@@ -49,11 +49,12 @@ pub type World {
   claim every pub method { Circulation.new never called }
   // Only time moves a cell or any oxygen. A student's tool never does.
   claim every pub method except [tick] { @blood.is_untouched(old @blood) }
-  // A pinch holds until a student lets it go, and the vessels only change by a bypass.
-  claim every method except [toggle_pinch] {
+  // A pinch holds until a student lets it go or takes its bypass out, and the vessels only change
+  // by a bypass.
+  claim every method except [toggle_pinch, remove_bypass] {
     every k, state in @calibers { state.pinch == (old @calibers).get(k)?.pinch }
   }
-  claim every method except [add_bypass] { identical(@network, old @network) }
+  claim every method except [add_bypass, remove_bypass] { identical(@network, old @network) }
 
 pub fn World.new(seed: Int) -> World {
   body = Network(seed)
@@ -145,6 +146,7 @@ fn flow_through(body: Network, calibers: [Caliber], lanes: [Lane]) -> Flow {
   }
 
   ease = List.filled_by(calibers.size, k => {
+    if body.vessels[k].kind == :removed { return 0.0 }
     calibers[k].ease() / flow.viscosity(flow.crowding(lanes[k]))
   })
 
@@ -255,5 +257,29 @@ pub fn World.add_bypass(edit self, trail: [Vec2]) {
   @blood.add_lane(file.length, file.spacing)
   @calibers.push(Caliber {})
   @walls.push(Wall(@network, @walls.size, @tissue))
+  @flow = flow_through(@network, @calibers, @blood.lanes)
+}
+
+// Fails with a bypass.Refusal if there's none within reach.
+pub fn World.remove_bypass(edit self, place: Vec2, reach: F32) {
+  // It's the bypass that was clicked that goes, with its clip, and nothing else changes.
+  spec clicked = bypass.nearest(old @network, place, reach)
+  claim fails == (clicked is none)
+  claim if fails { identical(self, old self) }
+  claim if clicked is some(gone) {
+    @network.vessels[gone].kind == :removed and @calibers[gone].pinch is none
+  }
+
+  claim every k, vessel in old @network.vessels {
+    clicked == k
+      or (identical(@network.vessels[k], vessel) and identical(@calibers[k], (old @calibers)[k]))
+  }
+
+  claim @network.vessels.size == old @network.vessels.size and identical(@tissue, old @tissue)
+
+  graft = bypass.nearest(@network, place, reach) else fail bypass.Refusal.none_there
+  @network.take_out(graft)
+  @calibers[graft] = Caliber {}
+  @walls[graft] = Wall(@network, graft, @tissue)
   @flow = flow_through(@network, @calibers, @blood.lanes)
 }

@@ -440,3 +440,58 @@ test "no tool moves a cell or changes the ledger" {
   expect after.lanes[..before.lanes.size] == before.lanes
   expect after.lanes[before.lanes.size..].map(file => file.cells.size) == [0]
 }
+
+const upper: List<Vec2> = [vec2(-900, -6), vec2(-848, -841)]
+const upper_middle = vec2(-874, -423)
+
+test "after bypasses that were taken out at once, a hungry body runs as one that never had them" {
+  set_time_limit(120s)
+  var world = World(1)
+  world.work(Stroke { from: vec2(0, -400), to: vec2(300, -400), radius: 200 })
+  world.run(8)
+  var twin = copy world
+
+  // One way round or the other, this would carry a call from the hungry tissue to the fed.
+  ends: List<Vec2> = [vec2(100, 400), vec2(100, -400)]
+  for trail in [ends, ends.reversed()] {
+    world.add_bypass(trail)
+    world.remove_bypass(vec2(100, 0), 41)
+  }
+
+  world.run(5)
+  twin.run(5)
+  count = twin.network.vessels.size
+  expect world.flow.rates == twin.flow.rates + [0.0, 0.0]
+  expect world.calibers[..count] == twin.calibers and world.blood.stores == twin.blood.stores
+  expect world.blood.lanes[..count] == twin.blood.lanes
+  expect world.network.junctions == twin.network.junctions
+  expect world.network.solver.pressures(List.filled(count + 2, 1.0))
+    == twin.network.solver.pressures(List.filled(count, 1.0))
+}
+
+test "of two bypasses along one line, the second goes first, and each takes only its own clip" {
+  var world = World(1)
+  first = world.network.vessels.size
+  world.add_bypass(upper)
+  world.toggle_pinch(upper_middle, 41)
+  world.add_bypass(upper)
+  world.remove_bypass(upper_middle, 41)
+  expect world.network.vessels_of([:bypass]) == [first]
+  expect world.pinches().map(site => site.vessel) == [first] and world.has_student_work()
+
+  world.remove_bypass(upper_middle, 41)
+  expect world.network.vessels_of([:bypass]).is_empty() and world.pinches().is_empty()
+  expect not world.has_student_work()
+  expect world.remove_bypass(upper_middle, 41) fails bypass.Refusal.none_there
+}
+
+test "neither Pinch nor Bypass can find a bypass that's out" {
+  var world = World(1)
+  over_dark = vec2(1300, -600)
+  world.add_bypass([vec2(1030, -150), vec2(1300, -500), vec2(1300, -700), vec2(1000, -590)])
+  world.toggle_pinch(over_dark, 41)
+  expect world.pinch_site(over_dark, 41) is not none
+  world.remove_bypass(over_dark, 41)
+  expect world.pinch_site(over_dark, 41) is none
+  expect world.add_bypass([over_dark, vec2(0, 0)]) fails bypass.Refusal.loose_end
+}

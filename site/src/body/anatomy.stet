@@ -6,7 +6,9 @@ import random { Rng }
 import shading { Vec2, direction, mix, noise, sin, vec2 }
 import ./course { Course }
 
-pub type Kind = heart | artery | capillary | vein | lung | lung_vein | bypass
+// A bypass that has been taken out is `removed`. It keeps its place in the list of vessels, so that
+// no other vessel's index changes, and any cells that it held have a lane to leave by.
+pub type Kind = heart | artery | capillary | vein | lung | lung_vein | bypass | removed
 
 // The whole body fits in a rectangle of this size, whose middle is at (0, 0).
 pub const extent = vec2(3000, 2030)

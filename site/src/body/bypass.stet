@@ -15,7 +15,8 @@ pub table Refusal | message: Str {
   loose_end       | "A bypass has to start and end on a vessel."
   too_short       | "Drag from one vessel to another that's farther away."
   too_long        | "That's too long for a bypass."
-  too_many        | "There's no room for another bypass. Start over to clear them."
+  too_many        | "There's no room for another bypass. Click one to take it out."
+  none_there      | "There's no bypass there. Drag from one vessel to another to draw one."
 }
 
 // The junction where a bypass would be sewn on, if it ended here. That's the nearer end of the

@@ -150,18 +150,30 @@ fn number_of(edit numbers: Map<Spot, Size>, place: Vec2) -> Size {
 pub fn Network.of(take vessels: List<Vessel>, junction_count: Size) -> Network {
   var junctions = List.filled(junction_count, Junction { at: Vec2.zero() })
   for index, vessel in vessels {
+    if vessel.kind == :removed { continue }
     junctions[vessel.inlet].at = vessel.course.start()
     junctions[vessel.inlet].mouths.push(Mouth { vessel: index, end: :inlet })
     junctions[vessel.outlet].at = vessel.course.finish()
     junctions[vessel.outlet].mouths.push(Mouth { vessel: index, end: :outlet })
   }
 
-  solver = Solver(junction_count, vessels.map(vessel => (vessel.inlet, vessel.outlet)))
-  Network { vessels, junctions, solver }
+  ends = vessels.map(vessel => if vessel.kind == :removed {
+    none
+  } else {
+    some((vessel.inlet, vessel.outlet))
+  })
+
+  Network { vessels, junctions, solver: Solver(junction_count, ends) }
 }
 
 pub fn Network.add(edit self, vessel: Vessel) {
   self = Network.of(@vessels + [vessel], @junctions.size)
+}
+
+pub fn Network.take_out(edit self, bypass: Size) {
+  var vessels = @vessels
+  vessels[bypass].kind = :removed
+  self = Network.of(vessels, @junctions.size)
 }
 
 // The indexes of the vessels of these kinds.
@@ -182,7 +194,8 @@ pub fn Network.site_near(self, place: Vec2, reach: F32, only: Kind? = none) -> S
 
   var best: Site? = none, least = reach
   for index, vessel in @vessels {
-    if index == heart or (only is some(kind) and vessel.kind != kind) { continue }
+    if index == heart or vessel.kind == :removed { continue }
+    if only is some(kind) and vessel.kind != kind { continue }
     (point, gap) = vessel.clearance(place)
     if gap < least { (best, least) = (Site { vessel: index, point }, gap) }
   }

@@ -14,7 +14,7 @@ data Arm { neighbor: Size, link: Size }
 data Star { junction: Size, arms: List<Arm>, bridges: List<Size> }
 
 // The order of the work depends only on what's joined to what, so it's planned once.
-pub type Solver { stars: List<Star>, vessel_links: List<Size>, link_count: Size }
+pub type Solver { stars: List<Star>, vessel_links: List<Size?>, link_count: Size }
 
 // For each junction, a map from its neighbors to the links that lead to them.
 type Links { around: List<Map<Size, Size>>, count: Size = 0 }
@@ -38,12 +38,13 @@ fn Links.take_out(edit self, junction: Size) -> Star {
   Star { junction, arms, bridges }
 }
 
-// `vessels` has the two junctions that each one joins.
-pub fn Solver.new(junction_count: Size, vessels: [(Size, Size)]) -> Solver {
-  require junction_count >= 2 and vessels.all(((one, other)) => one != other)
+// `vessels` has the two junctions that each one joins, or none for one that's been taken out.
+pub fn Solver.new(junction_count: Size, vessels: [(Size, Size)?]) -> Solver {
+  require junction_count >= 2
+    and vessels.all(ends => ends is not some((one, other)) or one != other)
 
   var links = Links { around: List.filled(junction_count, Map<Size, Size>()) }
-  vessel_links = vessels.map(((one, other)) => links.between(one, other))
+  vessel_links = vessels.map(ends => ends.map(((one, other)) => links.between(one, other)))
 
   // Taking out the junctions with few neighbors first keeps the number of new links small.
   var stars = List<Star>(), most_arms = 1
@@ -64,7 +65,10 @@ pub fn Solver.new(junction_count: Size, vessels: [(Size, Size)]) -> Solver {
 // from the heart gets a pressure of 0.0.
 pub fn Solver.pressures(self, conductances: [F64]) -> List<F64> {
   var links = List.filled(@link_count, 0.0)
-  for vessel, link in @vessel_links { links[link] += conductances[vessel] }
+  for vessel, linked in @vessel_links {
+    if linked is some(link) { links[link] += conductances[vessel] }
+  }
+
   for star in @stars { star.bridge(edit links) }
 
   var pressures = List.filled(@stars.size + 2, 0.0)

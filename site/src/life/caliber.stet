@@ -23,7 +23,7 @@ fn reserve(vessel: Vessel) -> F64 {
   match vessel.kind {
     :capillary => 0.36
     :artery => min(4.0 / F64(vessel.radius), 0.5)
-    :heart | :vein | :lung | :lung_vein | :bypass => 0.0
+    :heart | :vein | :lung | :lung_vein | :bypass | :removed => 0.0
   }
 }
 
@@ -43,7 +43,7 @@ pub fn answer_hunger(
   heard = calls_at_junctions(calibers, body, flow)
   for k, edit caliber in calibers {
     vessel = body.vessels[k]
-    if vessel.kind == :heart { continue }
+    if vessel.kind is :heart | :removed { continue }
     fading = (-F64(vessel.course.length) / call_reach).exp()
     caliber.call = max(F64(hungers[k]), heard[vessel.junction(flow.exit(k).end)] * fading)
     goal = 1.0 + reserve(vessel) * caliber.call

@@ -24,7 +24,7 @@ table whereabouts(kind: Kind) -> Str {
   :vein      => "a vein"
   :lung      => "a lung"
   :lung_vein => "a lung's vein"
-  :bypass    => "a bypass"
+  :bypass or :removed => "a bypass"
 }
 
 view Microscope() {
