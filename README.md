@@ -46,9 +46,10 @@ call for blood. If the microscope's cell was in it, the microscope turns to the 
 **Its red cells go back into the body.** No cell may be lost, and no tool may move one, so they
 leave as time passes. Nothing more enters the bypass, and what it held is squeezed out, unseen and
 in order, at whichever of its two junctions has more blood leaving. Into an artery or a vein that
-takes a second or so, and into the lace it takes longer. While the body is paused, or clips keep
-both junctions still, the cells wait. Until they're back they keep their oxygen, and the census and
-the ledger count them.
+takes a few seconds. Capillaries take them more slowly, and are crowded meanwhile, which in a
+sluggish part of the lace can last some minutes. While the body is paused, or clips keep both
+junctions still, the cells wait. Until they're back they keep their oxygen, and the census and the
+ledger count them.
 
 ## Probes
 

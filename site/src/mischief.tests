@@ -17,6 +17,7 @@ fn meddle(edit rng: Rng, edit body: World) {
   match rng.below(6) {
     0 => body.work(Stroke { from, to, radius: 200 })
     1 => body.rest(Stroke { from, to, radius: 200 })
+    2 if from == to => expect body.add_bypass([from, to]) fails _
     2 => body.add_bypass([from, to]) catch :too_many {}
     else => body.toggle_pinch(from, 30)
   }
@@ -153,5 +154,49 @@ test "the rules survive the heart being shorted by every bypass there is" {
   for _ in 0..24 { body.add_bypass(trail) }
   for _ in 0..600 { body.tick() }
   expect is_balanced(body)
+  expect_all_there(body)
+}
+
+test "as bypasses come and go, no cell is lost or enters one that's out, and the rest stay put" {
+  set_time_limit(5m)
+  seed = each(1, 2, 3)
+  var body = World(seed), rng = random.new(seed), given_back = 0
+  own = copy body.network.vessels
+  for tick in 0..900 {
+    if tick % 8 == 0 { meddle(edit rng, edit body) }
+    bypasses = body.network.vessels_of([:bypass])
+    if tick % 60 == 59 and not bypasses.is_empty() {
+      place = copy body.network.vessels[bypasses[rng.below(bypasses.size)]].course.place_at(0.5)
+      if rng.below(2) == 0 { body.toggle_pinch(place, 1) }
+      earlier = copy body
+      body.remove_bypass(place, 41)
+      [gone] =
+        bypasses.filter(k => body.network.vessels[k].kind != :bypass) else panic("just one goes")
+      expect body.blood == earlier.blood
+      expect body.pinches() == earlier.pinches().filter(site => site.vessel != gone)
+      expect every k, vessel in earlier.network.vessels {
+        k == gone or body.network.vessels[k] == vessel
+      }
+    }
+
+    before = files(body)
+    body.tick()
+    after = files(body)
+    expect body.pinches().all(site => after[site.vessel] == before[site.vessel])
+    for k in body.network.vessels_of([:removed]) {
+      expect after[k].all(id => before[k].has(id))
+      expect went_with_blood(before[k], after[k], body.flow.rates[k])
+      given_back += before[k].size - after[k].size
+    }
+
+    // It takes no blood from either junction, so each still balances without it.
+    for junction in body.network.junctions {
+      var gain = 0.0
+      for mouth in junction.mouths { gain += body.flow.into(mouth) }
+      expect gain.abs() < 1e-5
+    }
+  }
+
+  expect given_back > 50 and body.network.vessels[..own.size] == own
   expect_all_there(body)
 }

@@ -150,7 +150,12 @@ fn flow_through(body: Network, calibers: [Caliber], lanes: [Lane]) -> Flow {
     calibers[k].ease() / flow.viscosity(flow.crowding(lanes[k]))
   })
 
-  Flow(body, ease)
+  var current = Flow(body, ease)
+  for k, vessel in body.vessels {
+    if vessel.kind == :removed and not lanes[k].cells.is_empty() { current.drain(body, k) }
+  }
+
+  current
 }
 
 fn World.answer_hunger(edit self) {

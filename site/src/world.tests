@@ -495,3 +495,46 @@ test "neither Pinch nor Bypass can find a bypass that's out" {
   expect world.pinch_site(over_dark, 41) is none
   expect world.add_bypass([over_dark, vec2(0, 0)]) fails bypass.Refusal.loose_end
 }
+
+// A body whose one bypass has run for ten seconds, and the middle of that.
+fn with_full_bypass(trail: [Vec2]) -> (World, Vec2) {
+  var world = World(1)
+  world.add_bypass(trail)
+  world.run(10)
+  middle = copy world.network.vessels[world.network.vessels.size - 1].course.place_at(0.5)
+  (world, middle)
+}
+
+test "a bypass that's out takes in nothing, and gives back all of its cells, oxygen and all" {
+  set_time_limit(120s)
+  in_lace: List<Vec2> = [vec2(311, 122), vec2(420, 330)]
+  (trail, seconds) = each((upper, 1), (upper.reversed(), 1), (in_lace, 12))
+  var (world, middle) = with_full_bypass(trail)
+  (graft, before) = (world.network.vessels.size - 1, copy world.blood)
+  world.remove_bypass(middle, 41)
+  expect world.blood == before
+
+  world.run(seconds)
+  (was, now) = (before.lanes[graft], world.blood.lanes[graft])
+  expect was.cells.size > 20 and now.cells.is_empty()
+  expect now.counts.entered() == was.counts.entered()
+  expect now.counts.oxygen_left - was.counts.oxygen_left == was.cells.sum(cell => cell.oxygen)
+  expect world.flow.rates[graft] == 0.0
+}
+
+test "the cells of a bypass that's out wait while both its ends are still, and leave by either" {
+  set_time_limit(120s)
+  var (world, middle) = with_full_bypass(each(upper, upper.reversed()))
+  graft = world.network.vessels.size - 1
+  for place in [middle, vec2(-980, 0)] { world.toggle_pinch(place, 10) }
+  before = world.places_in(graft)
+  world.remove_bypass(middle, 41)
+  world.run(2)
+  expect before.size > 100 and world.places_in(graft) == before
+
+  // Blood now goes round the artery's end of it, which stays still, and gets to the vein's.
+  world.toggle_pinch(vec2(-883, -6), 10)
+  world.add_bypass([vec2(-1035, 0), vec2(-900, 150), vec2(-700, 0)])
+  world.run(5)
+  expect world.places_in(graft).is_empty()
+}

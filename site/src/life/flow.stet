@@ -11,6 +11,9 @@ pub data Flow { pressures: List<F64>, rates: List<F64> }
 // This makes the blood in a typical capillary slow enough to follow by eye.
 const heart_pressure = 26_000.0
 
+// In a dead end, the solver's rounding leaves a rate that isn't quite zero, but is far below this.
+pub const least_rate = 1e-6
+
 // The share of a lane's length that its cells take up.
 pub fn crowding(file: Lane) -> F64 {
   min(F64(file.cells.size * file.spacing) / F64(file.length), 1.0)
@@ -45,6 +48,26 @@ pub fn Flow.new(body: Network, ease: [F64]) -> Flow {
 // The rate at which blood leaves a junction by this mouth. It's negative if blood arrives by it.
 pub fn Flow.into(self, mouth: Mouth) -> F64 {
   if mouth.end == :inlet { @rates[mouth.vessel] } else { -@rates[mouth.vessel] }
+}
+
+// All of the blood that leaves a junction by these mouths.
+pub fn Flow.out_of(self, mouths: [Mouth]) -> F64 {
+  var total = 0.0
+  for mouth in mouths { total += max(@into(mouth), 0.0) }
+  total
+}
+
+// A bypass that's been taken out is squeezed empty at this many micrometers a second.
+const drain_speed = 1000.0
+
+// Sends what a removed bypass holds toward the junction that can better carry it off, if either
+// can. Nothing follows it in, and it's too little to change any other flow.
+pub fn Flow.drain(edit self, body: Network, removed: Size) {
+  vessel = body.vessels[removed]
+  at_inlet = @out_of(body.junctions[vessel.inlet].mouths)
+  at_outlet = @out_of(body.junctions[vessel.outlet].mouths)
+  if max(at_inlet, at_outlet) < least_rate { return }
+  @rates[removed] = vessel.abreast() * (if at_inlet > at_outlet { -drain_speed } else { drain_speed })
 }
 
 // The mouth by which blood is leaving a vessel.

@@ -1,7 +1,7 @@
 // One probe, which watches a stretch of vessel from tick to tick. It can only read the body.
 import math { pi }
 import ../body/network { Site, capillary_radius }
-import ../life/flow { crowding }
+import ../life/flow { crowding, least_rate }
 import ../rules/circulation { Mouth }
 import ../rules/lane { Counts, End, Lane }
 import ../world { World, ticks_per_second }
@@ -13,9 +13,6 @@ const picoliters_per_rate = pi * F64(capillary_radius * capillary_radius) / 1000
 
 // The least flow that points the arrow, in picoliters a second.
 const least_for_arrow = 0.01
-
-// In a dead end, the solver's rounding leaves a rate that isn't quite zero, but is far below this.
-const least_rate = 1e-6
 
 // What a probe has gathered since `tick`, when its lane had these counts. The rates are summed over
 // the ticks.
@@ -118,9 +115,7 @@ fn Probe.gather(edit self, body: World) {
   fork = body.flow.exit(vessel).end.opposite()
   @sample.rates += body.flow.rates[vessel]
   @sample.fork_cells += @departed[Int(fork)] - earlier[Int(fork)]
-  for mouth in mouths_at(body, vessel, fork) {
-    @sample.fork_rates += max(body.flow.into(mouth), 0.0)
-  }
+  @sample.fork_rates += body.flow.out_of(mouths_at(body, vessel, fork))
 }
 
 fn Probe.reading(self, body: World, actions: [Deed]) -> Reading {
