@@ -25,13 +25,13 @@ data Sample {
 }
 
 // `arrow` is the end that the arrow points to. `departed` has the cells that had ever left the
-// junction at each end, as of the last tick.
+// junction at either end by each of its mouths, as of the last tick. A bypass's mouths come and go.
 pub type Probe {
   pub readonly number: Int,
   pub readonly site: Site,
   pub readonly arrow: End?,
   sample: Sample,
-  departed: List<Int>,
+  departed: Map<Mouth, Int>,
 }
   // A probe keeps its number and its stretch, and its arrow never turns.
   claim every method { @number == old @number and @site == old @site }
@@ -61,11 +61,9 @@ fn mouths_at(body: World, vessel: Size, end: End) -> [Mouth] {
   body.network.junctions[body.network.vessels[vessel].junction(end)].mouths
 }
 
-fn departures(body: World, vessel: Size) -> List<Int> {
-  End.all.map(end => {
-    mouths_at(body, vessel, end)
-      .sum(mouth => body.blood.lanes[mouth.vessel].counts.entered_by(mouth.end))
-  })
+fn departures(body: World, vessel: Size) -> Map<Mouth, Int> {
+  mouths = mouths_at(body, vessel, :inlet) + mouths_at(body, vessel, :outlet)
+  Map.of(mouths, mouth => (mouth, body.blood.lanes[mouth.vessel].counts.entered_by(mouth.end)))
 }
 
 // Takes in the tick that the body has just run. If that ends a second, and the probe was on for all
@@ -112,10 +110,12 @@ fn Probe.gather(edit self, body: World) {
   earlier = replace(edit @departed, departures(body, vessel))
   if body.flow.rates[vessel].abs() < least_rate { return }
 
-  fork = body.flow.exit(vessel).end.opposite()
+  fork = mouths_at(body, vessel, body.flow.exit(vessel).end.opposite())
   @sample.rates += body.flow.rates[vessel]
-  @sample.fork_cells += @departed[Int(fork)] - earlier[Int(fork)]
-  @sample.fork_rates += body.flow.out_of(mouths_at(body, vessel, fork))
+  @sample.fork_rates += body.flow.out_of(fork)
+
+  // No cell had left by a mouth that's new.
+  @sample.fork_cells += fork.sum(mouth => @departed[mouth] - (earlier.get(mouth) else 0))
 }
 
 fn Probe.reading(self, body: World, actions: [Deed]) -> Reading {

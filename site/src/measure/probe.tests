@@ -155,3 +155,24 @@ test "in the lace, readings agree with a model that follows each cell by its id"
 
   expect probes.size > 500 and reversals > 50
 }
+
+test "a fork's count is right as one of its branches is taken out" {
+  var body = World(1)
+  body.add_bypass([vec2(-900, -6), vec2(-848, -841)])
+  fork = body.network.vessels[body.network.vessels.size - 1].inlet
+  mouths = copy body.network.junctions[fork].mouths
+  var probe = probe_at(body, vec2(-883, -6))
+  expect fork_of(body, probe.site.vessel) == fork
+  _ = probe.run_to(edit body, 2)
+
+  before = mouths.map(mouth => body.blood.lanes[mouth.vessel].counts.entered_by(mouth.end))
+  for _ in 0..30 {
+    body.tick()
+    _ = probe.watch(body, [])
+  }
+
+  body.remove_bypass(vec2(-874, -423), 41)
+  [taken] = probe.run_to(edit body, 3) else panic("there's one reading")
+  after = mouths.map(mouth => body.blood.lanes[mouth.vessel].counts.entered_by(mouth.end))
+  expect after.last() != before.last() and taken.fork_cells == after.sum() - before.sum()
+}
