@@ -68,6 +68,13 @@ pub fn Probes.remove(edit self, number: Int) {
   if @on.find_where(one => one.number == number) is some(k) { @on.remove(k) }
 }
 
+// Takes off any probe whose bypass has been taken out.
+pub fn Probes.drop_removed(edit self, body: Network) {
+  claim identical(@on, (old @on).filter(one => body.vessels[one.site.vessel].kind != :removed))
+
+  @on.retain(one => body.vessels[one.site.vessel].kind != :removed)
+}
+
 // A deed belongs to the second of the body's next tick.
 pub fn Probes.note(edit self, deed: Deed) { @deeds.add(deed) }
 

@@ -6,7 +6,7 @@ import ../body/anatomy { Kind }
 pub type Picoliters = Decimal(3)
 
 // What a student can do to the body, in the order that a reading lists them.
-pub type Deed = work | rest | pinch | release | bypass
+pub type Deed = work | rest | pinch | release | bypass | removal
 
 pub fn names(deeds: [Deed]) -> Text { deeds.map(deed => deed.name).join(" ") }
 

@@ -28,7 +28,7 @@ pub type Bench {
   // An experiment keeps its ledger, and neither an order nor a drawing touches the blood.
   claim every method { @body.blood.follows(old @body.blood) }
   claim every method except [run] { @body.blood.is_untouched(old @body.blood) }
-  // Only an order changes a pinch, and only the Pinch tool's.
+  // Only an order changes a pinch, and only the Pinch tool's or a bypass's removal.
   claim every method except [obey] { @body.has_same_pinches(old @body) }
 
 pub fn Bench.new(seed: Int) -> Bench {
@@ -39,7 +39,7 @@ pub fn Bench.new(seed: Int) -> Bench {
 
 // Returns what to tell the student, if the order won't do.
 pub fn Bench.obey(edit self, order: Order, reach: F32) -> Str? {
-  claim order is :pinch(_) or @body.has_same_pinches(old @body)
+  claim order is :pinch(_) | :remove_bypass(_) or @body.has_same_pinches(old @body)
   claim if order is :work(stroke) | :rest(stroke) { @body.is_same_outside(stroke, old @body) }
 
   // Measuring changes nothing, not even when the next tick comes.
@@ -64,6 +64,11 @@ pub fn Bench.obey(edit self, order: Order, reach: F32) -> Str? {
     :bypass(trail) => {
       @body.add_bypass(trail) catch refusal { return refusal.message }
       @probes.note(:bypass)
+    }
+    :remove_bypass(place) => {
+      @body.remove_bypass(place, reach) catch refusal { return refusal.message }
+      @probes.drop_removed(@body.network)
+      @probes.note(:removal)
     }
     :measure(place) => @probes.toggle(@body, place, reach) catch refusal { return refusal.message }
     :remove_probe(number) => @probes.remove(number)

@@ -132,7 +132,7 @@ test "misses and refusals aren't actions, and nor are Look and Measure" {
 
 test "whatever students do, the counts add up, and the body runs as it would with no probes" {
   set_time_limit(120s)
-  seed = each(1, 2, 3)
+  (seed, has_removals) = (each(1, 2, 3), each(false, true))
   var bench = Bench(seed), twin = Bench(seed), rng = random.new(seed), readings = List<Reading>()
   places = List.filled_by(8, k => bench.body.network.junctions[k * k * 19].at)
   for _ in 0..900 {
@@ -144,6 +144,9 @@ test "whatever students do, the counts add up, and the body runs as it would wit
         order = if rng.below(3) == 0 { Order.bypass([from, to]) } else { :pinch(from) }
         expect bench.obey(order, 41) == twin.obey(order, 41)
       }
+      6 if has_removals => {
+        expect bench.obey(:remove_bypass(from), 41) == twin.obey(:remove_bypass(from), 41)
+      }
       else => {}
     }
 
@@ -153,6 +156,7 @@ test "whatever students do, the counts add up, and the body runs as it would wit
   }
 
   expect bench.body == twin.body
+  expect bench.body.network.vessels.any(vessel => vessel.kind == :removed) == has_removals
   expect readings.size > 30 and readings == readings.sorted_by(taken => (taken.second, taken.probe))
   for k, taken in readings {
     expect taken.flow.abs() <= taken.fork_flow and taken.cells_in <= taken.fork_cells
@@ -160,4 +164,85 @@ test "whatever students do, the counts add up, and the body runs as it would wit
     expect taken.second == earlier.second + 1
     expect taken.cells_in - taken.cells_out == taken.cells_inside - earlier.cells_inside
   }
+}
+
+// ## Taking a bypass out
+
+const upper: List<Vec2> = [vec2(-900, -6), vec2(-848, -841)]
+const lower: List<Vec2> = [vec2(-900, -6), vec2(-848, 841)]
+const upper_middle = vec2(-874, -423)
+const lower_middle = vec2(-874, 418)
+const no_bypass = "There's no bypass there. Drag from one vessel to another to draw one."
+const no_room = "There's no room for another bypass. Click one to take it out."
+
+fn Bench.bypass_count(self) -> Int { @body.network.vessels_of([:bypass]).size }
+
+test "a slip of the hand that's undone before Play leaves the flow as it would have been" {
+  set_time_limit(120s)
+  (orders, flow, named) = each(
+    (0, Picoliters(530.8), ""),
+    (1, Picoliters(605.9), "bypass"),
+    (2, Picoliters(530.8), "bypass removal"),
+  )
+
+  var bench = bench_with([artery])
+  _ = bench.run_to(20)
+  for order in [Order.bypass(upper), :remove_bypass(upper_middle)][..orders] { bench.give(order) }
+  [taken] = bench.run_to(21) else panic("there's one reading")
+  expect is_near(taken.flow, flow) and actions(taken) == named
+}
+
+test "one of two bypasses goes with its probe, and the other keeps its own" {
+  var bench = Bench(1)
+  for order in [
+    Order.bypass(upper),
+    :bypass(lower),
+    :measure(upper_middle),
+    :measure(lower_middle),
+  ] {
+    bench.give(order)
+  }
+
+  bench.give(:remove_bypass(vec2(-880, -30)))
+  [kept] = copy bench.probes.on else panic("there's one probe")
+  expect kept.number == 2 and bench.body.network.vessels_of([:bypass]) == [kept.site.vessel]
+  expect (bench.body.network.place_of(kept.site) - lower_middle).length() < 10
+  [first, second] = bench.run_to(2) else panic("there are two readings")
+  expect is_near(first.flow, 79.1) and is_near(second.flow, 45.9)
+
+  expect bench.obey(:measure(upper_middle), 41) == "There's no vessel there to measure."
+  bench.give(:measure(artery))
+  expect bench.probes.on.map(one => one.number) == [2, 3]
+}
+
+test "a clip that goes with its bypass isn't a release" {
+  var bench = Bench(1)
+  for order in [Order.bypass(upper), :pinch(upper_middle), :bypass(upper)] { bench.give(order) }
+  for left in [1, 0] {
+    bench.give(:remove_bypass(upper_middle))
+    expect bench.bypass_count() == left and bench.body.pinches().size == left
+  }
+
+  bench.give(:measure(artery))
+  expect bench.run_to(1).map(actions) == ["pinch bypass removal"]
+}
+
+test "a click with no bypass in reach changes nothing, and isn't an action" {
+  var bench = bench_with([artery])
+  bench.give(:bypass(upper))
+  before = copy bench.body
+  for place in [artery, vec2(-700, -423), vec2(1400, 900)] {
+    expect bench.obey(:remove_bypass(place), 41) == no_bypass
+  }
+
+  expect bench.body == before and bench.run_to(1).map(actions) == ["bypass"]
+}
+
+test "taking out one of 24 bypasses makes room for just one more" {
+  var bench = Bench(1)
+  for _ in 0..24 { bench.give(:bypass(upper)) }
+  expect bench.obey(:bypass(lower), 41) == no_room
+  bench.give(:remove_bypass(upper_middle))
+  bench.give(:bypass(lower))
+  expect bench.obey(:bypass(lower), 41) == no_room and bench.bypass_count() == 24
 }

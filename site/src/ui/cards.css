@@ -25,6 +25,7 @@ tspan { fill: currentColor; }
 .deed-pinch { color: #8ef03c; }
 .deed-release { color: #ff8fc8; }
 .deed-bypass { color: #30e8d0; }
+.deed-removal { color: #ff5c48; }
 path { fill: none; stroke: #38c8ff; stroke-width: 1.8; stroke-linecap: round; stroke-linejoin: round; }
 
 /* Each column has room for its widest figure, so a card keeps its shape as they change. */

@@ -18,12 +18,12 @@ pub view Panel() {
 }
 
 table whereabouts(kind: Kind) -> Str {
-  :heart     => "the heart"
-  :artery    => "an artery"
-  :capillary => "a capillary"
-  :vein      => "a vein"
-  :lung      => "a lung"
-  :lung_vein => "a lung's vein"
+  :heart              => "the heart"
+  :artery             => "an artery"
+  :capillary          => "a capillary"
+  :vein               => "a vein"
+  :lung               => "a lung"
+  :lung_vein          => "a lung's vein"
   :bypass or :removed => "a bypass"
 }
 

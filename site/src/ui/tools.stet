@@ -19,6 +19,7 @@ pub type Order =
   | rest(Stroke)
   | pinch(Vec2)
   | bypass(List<Vec2>)
+  | remove_bypass(Vec2)
   | follow(Vec2)
   | measure(Vec2)
   | remove_probe(Int)
