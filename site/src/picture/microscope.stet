@@ -31,6 +31,8 @@ pub fn Microscope.new(world: World) -> Microscope {
 pub fn Microscope.aim(edit self, world: World, place: Vec2, reach: F32) -> Bool {
   var candidates = List<Sighting>()
   for index, vessel in world.network.vessels {
+    if vessel.kind == :removed { continue }
+
     // Where a vessel flares, its cells stray beyond its usual wall.
     spread = vessel.radius * F32(world.calibers[index].width) * 1.5
     if vessel.course.nearest(place).1 < spread + reach {
@@ -45,6 +47,9 @@ pub fn Microscope.aim(edit self, world: World, place: Vec2, reach: F32) -> Bool 
 // The view trails a little behind the cell, and draws back when it's going fast.
 pub fn Microscope.track(edit self, world: World, seconds: F32) {
   @subject = find(world, @subject.id, @subject.vessel)
+
+  // A cell can't be seen in a bypass that's been taken out, so the nearest other takes its place.
+  if @subject.kind == :removed { _ = @aim(world, @subject.at, anatomy.extent.length()) }
   speed = world.flow.rates[@subject.vessel].abs() / world.network.vessels[@subject.vessel].abreast()
   @field = mix(@field, min(closest_field + F32(speed) * 0.2, 220), 1 - (seconds * -2).exp())
   lag = (@center - @subject.at) * (seconds * -8).exp()

@@ -44,3 +44,18 @@ test "a click on any cell follows the cell that's drawn there, at any zoom" {
     }
   }
 }
+
+test "when its cell's bypass is taken out, the microscope turns to the nearest cell that's drawn" {
+  var body = World(1)
+  over_dark = vec2(1300, -600)
+  body.add_bypass([vec2(1030, -150), vec2(1300, -500), vec2(1300, -700), vec2(1000, -590)])
+  for _ in 0..5 * 60 { body.tick() }
+  var lens = Microscope(body)
+  expect lens.aim(body, over_dark, 41) and lens.subject.kind == :bypass
+
+  body.remove_bypass(over_dark, 41)
+  lens.track(body, 1.0 / 60.0)
+  expect lens.subject.kind == :vein and (lens.subject.at - over_dark).length() < 200
+  expect (lens.subject.at - lens.center).length() < lens.camera().size.x / 4
+  expect not lens.aim(body, over_dark, 41)
+}
