@@ -1,4 +1,5 @@
 // Helpers for the tests that open the page, which work in the body's own micrometers.
+import csv
 import shading { Vec2, direction }
 import test_tabs { BrowserTab, TestColor, css, open_blank_tab, wait }
 import ./body/anatomy { extent }
@@ -93,4 +94,39 @@ pub fn colors_in_eyepiece(tab: BrowserTab) -> List<TestColor> {
     spot = direction(F32(k) * 2.4) * (0.4 * (F32(k) / 60).sqrt()) + 0.5
     tab.color_at(css(".eyepiece"), F64(spot.x) * size, F64(spot.y) * size)
   })
+}
+
+// Uses the tool in hand at each place, and waits for a frame to carry that out.
+pub fn click_on(tab: BrowserTab, places: [Vec2]) {
+  for place in places { sweep(tab, [place]) }
+  wait(100ms)
+}
+
+// Opens the first body, paused at 0 seconds with Cramps off, and with Measure in hand.
+pub fn open_at_zero() -> BrowserTab {
+  tab = open_blank_tab()
+  tab.add_gpu()
+  tab.resize(1366, 768)
+  tab.set_frame_rate(15)
+  tab.set_gpu_drawing(false)
+  tab.visit("/")
+  for control in ["Pause", "Cramps", "Measure"] { tab.click(control) }
+  wait(200ms)
+  tab
+}
+
+pub fn play_for(tab: BrowserTab, time: Duration) {
+  tab.click("Play")
+  wait(time)
+  tab.click("Pause")
+}
+
+// The rows of the file, under its header.
+pub fn download(tab: BrowserTab) -> List<List<Text>> {
+  tab.click("Download readings")
+  file = tab.downloads().last() else panic("there's no file")
+  expect file.name == "readings.csv"
+  expect file.text().lines()[0]
+    == "second,probe,vessel,flow,cells_in,cells_out,cells_inside,oxygen_out,crowding,width,fork_flow,fork_cells,actions"
+  csv.rows(file.text(), ',')[1..]
 }

@@ -1,8 +1,10 @@
 // Probes, as a student meets them on the page.
-import csv
 import shading { Vec2, vec2 }
-import test_tabs { BrowserTab, TestColor, css, open_blank_tab, open_tab, wait }
-import ./helpers { canvas, color_of, colors_near, open_body, pixel_of, show, sweep }
+import test_tabs { BrowserTab, TestColor, css, open_tab, wait }
+import ./helpers {
+  canvas, click_on, color_of, colors_near, download, open_at_zero, open_body, pixel_of, play_for,
+  show, sweep,
+}
 
 with test_tabs
 
@@ -10,12 +12,6 @@ const artery = vec2(-980, 0)
 
 fn is_sky_blue(c: TestColor) -> Bool { c.b > 220 and c.g > 160 and c.r < 100 }
 fn is_white(c: TestColor) -> Bool { min(c.r, min(c.g, c.b)) > 200 }
-
-// Uses the tool in hand at each place, and waits for a frame to carry that out.
-fn click_on(tab: BrowserTab, places: [Vec2]) {
-  for place in places { sweep(tab, [place]) }
-  wait(100ms)
-}
 
 // Whether there's a probe's outline just outside the main artery, at this x.
 fn is_outlined(tab: BrowserTab, x: F32) -> Bool {
@@ -42,35 +38,6 @@ test "the picture shows a probe's stretch, number and arrow, until it's clicked 
   click_on(tab, [vec2(-930, 0)])
   show(tab)
   expect not is_outlined(tab, -1020) and tab.count(css(".tag")) == 0
-}
-
-// Opens the first body, paused at 0 seconds with Cramps off, and with Measure in hand.
-fn open_at_zero() -> BrowserTab {
-  tab = open_blank_tab()
-  tab.add_gpu()
-  tab.resize(1366, 768)
-  tab.set_frame_rate(15)
-  tab.set_gpu_drawing(false)
-  tab.visit("/")
-  for control in ["Pause", "Cramps", "Measure"] { tab.click(control) }
-  wait(200ms)
-  tab
-}
-
-fn play_for(tab: BrowserTab, time: Duration) {
-  tab.click("Play")
-  wait(time)
-  tab.click("Pause")
-}
-
-// The rows of the file, under its header.
-fn download(tab: BrowserTab) -> List<List<Text>> {
-  tab.click("Download readings")
-  file = tab.downloads().last() else panic("there's no file")
-  expect file.name == "readings.csv"
-  expect file.text().lines()[0]
-    == "second,probe,vessel,flow,cells_in,cells_out,cells_inside,oxygen_out,crowding,width,fork_flow,fork_cells,actions"
-  csv.rows(file.text(), ',')[1..]
 }
 
 test "there can be four probes, and the record keeps every whole second of each" {

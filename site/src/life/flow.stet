@@ -67,7 +67,8 @@ pub fn Flow.drain(edit self, body: Network, removed: Size) {
   at_inlet = @out_of(body.junctions[vessel.inlet].mouths)
   at_outlet = @out_of(body.junctions[vessel.outlet].mouths)
   if max(at_inlet, at_outlet) < least_rate { return }
-  @rates[removed] = vessel.abreast() * (if at_inlet > at_outlet { -drain_speed } else { drain_speed })
+  @rates[removed] =
+    vessel.abreast() * (if at_inlet > at_outlet { -drain_speed } else { drain_speed })
 }
 
 // The mouth by which blood is leaving a vessel.

@@ -25,6 +25,8 @@ pub fn Layer.new(body: Network, kinds: [Kind]) -> Layer {
   Layer { members, pieces: gpu.Buffer.of(pieces), beads: gpu.Buffer.of(List<Bead>()) }
 }
 
+pub fn Layer.has_just(self, indexes: [Size]) -> Bool { @members.sorted() == indexes }
+
 pub fn Layer.update(edit self, world: World, ease: F32) {
   looks = gpu.Buffer.of(
     @members.map(k => Look.of(world.network.vessels[k], world.calibers[k], world.blood.lanes[k]))

@@ -13,14 +13,7 @@ import ./sparks
 const backdrop = srgb(0x1c1220)
 
 // What the GPU holds of the world. It can be made again at any time.
-pub type Scene {
-  flesh: Flesh,
-  sacs: gpu.Buffer<Sac>,
-  lace: Layer,
-  trunks: Layer,
-  bypasses: Layer,
-  vessel_count: Size,
-}
+pub type Scene { flesh: Flesh, sacs: gpu.Buffer<Sac>, lace: Layer, trunks: Layer, bypasses: Layer }
 
 pub fn Scene.new(world: World) -> Scene {
   Scene {
@@ -29,12 +22,11 @@ pub fn Scene.new(world: World) -> Scene {
     lace: Layer(world.network, [:capillary, :lung]),
     trunks: Layer(world.network, [:artery, :vein, :lung_vein, :heart]),
     bypasses: Layer(world.network, [:bypass]),
-    vessel_count: world.network.vessels.size,
   }
 }
 
 pub fn Scene.update(edit self, world: World, seconds: F32) {
-  if replace(edit @vessel_count, world.network.vessels.size) != world.network.vessels.size {
+  if not @bypasses.has_just(world.network.vessels_of([:bypass])) {
     @bypasses = Layer(world.network, [:bypass])
   }
 

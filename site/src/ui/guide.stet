@@ -29,7 +29,8 @@ pub view Guide() {
     </li>
     <li>
       <b>"Make a shunt. "</b>
-      "Join an artery straight to a vein, and see red cells go home with their oxygen unspent."
+      "Join an artery straight to a vein, and see red cells go home with their oxygen unspent. Then "
+      "click the shunt with Bypass to take it out."
     </li>
   </ol>
   <p>"Tab to the picture to use it without a mouse. " <PictureKeys/></p>
@@ -37,5 +38,5 @@ pub view Guide() {
 
 pub view PictureKeys() {
   "Shift and the arrows aim, and Enter uses the tool. A bypass takes Enter at each end, or Escape. "
-  "The arrows alone move the picture, and +, - and 0 zoom it."
+  "Enter twice on one takes it out. The arrows alone move the picture, and +, - and 0 zoom it."
 }

@@ -9,7 +9,7 @@ pub table Tool | label: Str | hint: Str {
   work         | "Work"     | "Brush tissue to make it work hard, and watch its vessels widen."
   rest         | "Rest"     | "Brush working tissue to let it rest."
   pinch        | "Pinch"    | "Click a vessel to pinch it shut, and again to let go. Try a branch of the artery."
-  bypass       | "Bypass"   | "Draw from one vessel to another. Go round a pinch, or join an artery to a vein."
+  bypass       | "Bypass"   | "Draw from one vessel to another, such as round a pinch. Click a bypass to take it out."
   look         | "Look"     | "Click a red cell to follow it in the microscope. Scroll to zoom, and drag to move."
   measure      | "Measure"  | "Click a vessel to put a probe on it, and again to take it off."
 }
@@ -43,9 +43,9 @@ pub fn take_orders() -> List<Order> { replace(edit @orders, []) }
 
 pub fn remove_probe(number: Int) { @orders.push(:remove_probe(number)) }
 
-// Whether an order that could add to a student's work has yet to be carried out.
+// Whether a use of a tool that could add to a student's work has yet to be carried out.
 pub fn has_waiting_work() -> Bool {
-  @orders.any(order => order is :work(_) | :pinch(_) | :bypass(_) | :measure(_))
+  @orders.any(order => order is :work(_) | :pinch(_) | :bypass(_) | :remove_bypass(_) | :measure(_))
 }
 
 // Drops whatever was meant for a body that has gone.
@@ -92,6 +92,7 @@ fn finish(is_tap: Bool) {
     :pinch => if is_tap { @orders.push(:pinch(start)) }
     :look => if is_tap { @orders.push(:follow(start)) }
     :measure => if is_tap { @orders.push(:measure(start)) }
+    :bypass if is_tap and places.all(place => place == start) => @orders.push(:remove_bypass(start))
     :bypass => @orders.push(:bypass(places))
     :work | :rest => if is_tap { brush(start, start) }
   }
@@ -131,7 +132,8 @@ fn steer(right: F64, down: F64) {
   if not @trail.is_empty() and hovered_place() is some(place) { stroke_to(place) }
 }
 
-// One press is a tap, except that a bypass takes one to begin it and another to end it.
+// One press is a tap, except that a bypass takes one to begin it and another to end it. Those
+// two are a tap if the crosshair hasn't moved.
 fn use_at_crosshair() {
   is_begun = not @trail.is_empty()
   steer(0.0, 0.0)

@@ -1,0 +1,188 @@
+// Taking a bypass out, as a student meets it on the page.
+import shading { Vec2, vec2 }
+import test_tabs { BrowserTab, css, open_tab, wait }
+import ./helpers {
+  canvas, click_on, color_of, colors_near, download, is_dark, is_lime, is_teal, numbers,
+  open_at_zero, open_body, pixel_of, play_for, show, sweep,
+}
+
+with test_tabs
+
+const artery = vec2(-980, 0)
+const upper: List<Vec2> = [vec2(-900, -6), vec2(-848, -841)]
+const lower: List<Vec2> = [vec2(-900, -6), vec2(-848, 841)]
+const upper_middle = vec2(-874, -423)
+const lower_middle = vec2(-874, 418)
+const no_bypass = "There's no bypass there. Drag from one vessel to another to draw one."
+
+fn draw(tab: BrowserTab, trail: [Vec2]) {
+  tab.click("Bypass")
+  sweep(tab, trail)
+  wait(100ms)
+}
+
+fn use_on(tab: BrowserTab, tool: Str, places: [Vec2]) {
+  tab.click(tool)
+  click_on(tab, places)
+}
+
+// Whether the last picture has a bypass's wall to the left or the right of a place.
+fn has_wall(tab: BrowserTab, place: Vec2) -> Bool {
+  any x in -20..20 { is_teal(color_of(tab, place + vec2(F32(x), 0))) }
+}
+
+// If there's nothing to ask about, this does start over.
+fn does_start_over_ask(tab: BrowserTab) -> Bool {
+  wait(100ms)
+  tab.click("Start over")
+  asks = tab.is_visible("Keep going")
+  if asks { tab.click("Keep going") }
+  asks
+}
+
+fn is_near(flow: Str, expected: F64) -> Bool {
+  ((flow.to_float() else panic("not a number")) / expected - 1.0).abs() <= 0.01
+}
+
+test "a slip of the hand is gone before Play, and the chart marks it and its removal" {
+  set_time_limit(10m)
+  tab = open_at_zero()
+  click_on(tab, [artery])
+
+  // The body runs a little slow at this frame rate, so this goes on until reading 20 shows.
+  play_for(tab, 19_500ms)
+  while tab.texts(css(".probe dd"))[0] != "526.030 pL/s" { play_for(tab, 67ms) }
+  draw(tab, upper)
+  click_on(tab, [upper_middle])
+  show(tab)
+  expect colors_near(tab, upper_middle, 10).all(is_dark)
+
+  play_for(tab, 1200ms)
+  row = download(tab)[20]
+  expect row[0] == "21" and is_near(row[3], 530.8) and row[12] == "bypass removal"
+  expect tab.count(css("line.deed-bypass")) == 1 and tab.count(css("line.deed-removal")) == 1
+  expect tab.texts(css(".probe text.flag")) == ["bypass removal"]
+}
+
+test "one of two bypasses goes with its probe's card, and no number is used again" {
+  set_time_limit(10m)
+  tab = open_at_zero()
+  for trail in [upper, lower] { draw(tab, trail) }
+  use_on(tab, "Measure", [upper_middle, lower_middle])
+  use_on(tab, "Bypass", [vec2(-880, -30)])
+  expect tab.texts(css(".probe h3")) == ["Probe 2 bypass"] and tab.texts(css(".tags .tag")) == ["2"]
+  show(tab)
+  expect not has_wall(tab, upper_middle) and has_wall(tab, lower_middle + vec2(0, 100))
+
+  play_for(tab, 2200ms)
+  [first, second] = download(tab) else panic("there are two readings")
+  expect first[1] == "2" and is_near(first[3], 79.1) and is_near(second[3], 45.9)
+
+  // The lower has cells in it by now, and readings, and neither are lost with it.
+  use_on(tab, "Measure", [artery])
+  use_on(tab, "Bypass", [lower_middle])
+  expect tab.texts(css(".probe h3")) == ["Probe 3 artery"] and download(tab) == [first, second]
+  wait(300ms)
+  show(tab)
+  expect colors_near(tab, lower_middle - vec2(6, 0), 6).all(is_dark)
+  expect numbers(tab, ".census h2 b") == [24_000]
+}
+
+test "a clip goes only with its own bypass, and then Start over doesn't ask" {
+  set_time_limit(10m)
+  tab = open_at_zero()
+  draw(tab, upper)
+  use_on(tab, "Pinch", [upper_middle])
+  draw(tab, upper)
+  click_on(tab, [upper_middle])
+  show(tab)
+  expect colors_near(tab, upper_middle, 12).any(is_lime) and does_start_over_ask(tab)
+  click_on(tab, [upper_middle])
+  show(tab)
+  expect colors_near(tab, upper_middle, 10).all(is_dark) and not does_start_over_ask(tab)
+}
+
+test "a miss is explained, and a drag from a bypass draws another" {
+  set_time_limit(10m)
+  tab = open_at_zero()
+  draw(tab, upper)
+  expect not tab.is_visible(no_bypass)
+  click_on(tab, [each(artery, vec2(-700, -423), vec2(1400, 900))])
+  expect tab.is_visible(no_bypass)
+
+  draw(tab, [upper_middle, vec2(-600, -400)])
+  use_on(tab, "Measure", [upper_middle, vec2(-724, -620)])
+  expect tab.texts(css(".probe h3")) == ["Probe 1 bypass", "Probe 2 bypass"]
+}
+
+test "at the limit, the refusal says how to make room" {
+  set_time_limit(10m)
+  tab = open_at_zero()
+  no_room = "There's no room for another bypass. Click one to take it out."
+  for _ in 0..24 { draw(tab, upper) }
+  expect not tab.is_visible(no_room)
+  draw(tab, lower)
+  expect tab.is_visible(no_room)
+
+  // These come within one frame, which ends with as many bypasses as it began with.
+  for trail in [[upper_middle], lower] { sweep(tab, trail) }
+  show(tab)
+  expect has_wall(tab, lower_middle)
+}
+
+test "by the keys, Enter twice takes a bypass out, and Enter and Escape leave it" {
+  set_time_limit(10m)
+  tab = open_body()
+  tab.click("Pause")
+  tab.press_in(canvas(), "b")
+  tab.press("enter")
+  for _ in 0..8 { tab.press("shift+up") }
+  tab.press("enter")
+  for _ in 0..4 { tab.press("shift+down") }
+  for key in ["enter", "escape"] { tab.press(key) }
+
+  // Going away and coming back is a line, and not a click.
+  for key in ["enter", "shift+up", "shift+down", "enter"] { tab.press(key) }
+  expect does_start_over_ask(tab)
+  expect tab.is_visible("Drag from one vessel to another that's farther away.")
+
+  for _ in 0..2 { tab.press_in(canvas(), "enter") }
+  expect not does_start_over_ask(tab)
+}
+
+test "on a phone, a tap takes a bypass out, and two fingers that begin on it don't" {
+  set_time_limit(10m)
+  tab = open_body(is_phone: true)
+  for control in ["Pause", "Bypass"] { tab.tap(control) }
+  [from, to, (x, y)] =
+    (upper + [upper_middle]).map(place => pixel_of(tab, place)) else panic("there are three")
+  tab.finger_down(canvas(), from.0, from.1)
+  tab.finger_move(canvas(), to.0, to.1)
+  tab.finger_up()
+
+  tab.finger_down(canvas(), x, y)
+  tab.finger_down(canvas(), x, y + 20.0, finger: 2)
+  tab.finger_move(canvas(), x, y + 90.0, finger: 2)
+  tab.finger_up(finger: 2)
+  tab.finger_up()
+  expect tab.is_enabled("Zoom out") and does_start_over_ask(tab)
+
+  // A finger seldom keeps quite still.
+  tab.click("Show all")
+  tab.finger_down(canvas(), x, y)
+  tab.finger_move(canvas(), x + 2.0, y + 1.0)
+  tab.finger_up()
+  expect not does_start_over_ask(tab)
+}
+
+test "the hint and the guide say how to take a bypass out, and the hint doesn't shift the picture" {
+  set_time_limit(10m)
+  tab = open_tab("/")
+  tab.resize(each(1100, 1366), 700)
+  picture = tab.bounding_box(canvas())
+  tab.click("Bypass")
+  expect tab.has_text(css(".hint"), "Click a bypass to take it out.")
+  expect tab.bounding_box(canvas()) == picture
+  tab.click("Things to try")
+  expect tab.texts(css(".guide li"))[4].ends_with("click the shunt with Bypass to take it out.")
+}
