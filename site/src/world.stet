@@ -55,6 +55,28 @@ pub type World {
     every k, state in @calibers { state.pinch == (old @calibers).get(k)?.pinch }
   }
   claim every method except [add_bypass, remove_bypass] { identical(@network, old @network) }
+  // The body's own vessels are never taken out or changed, and a bypass that's out stays out.
+  claim every method {
+    every k, vessel in old @network.vessels {
+      k < @network.vessels.size
+        and (vessel.kind == :bypass or identical(@network.vessels[k], vessel))
+    }
+  }
+  // A bypass that's out has no clip. Once it's empty and still, it stays so.
+  claim every k, state in @calibers { state.pinch is none or @network.has(k) }
+  claim every method {
+    every k in 0..old @calibers.size {
+      if (old self).has_drained(k) { @has_drained(k) }
+    }
+  }
+
+spec fn World.has_drained(self, vessel: Int) -> Bool {
+  file = @blood.lanes.get(vessel) else return false
+  vessel != network.heart
+    and not @network.has(vessel)
+    and file.cells.is_empty()
+    and @flow.is_still(vessel)
+}
 
 pub fn World.new(seed: Int) -> World {
   body = Network(seed)
@@ -141,8 +163,19 @@ fn World.take_turn(edit self, turn: Int) {
 }
 
 fn flow_through(body: Network, calibers: [Caliber], lanes: [Lane]) -> Flow {
+  proved require calibers.size == body.vessels.size and lanes.size == body.vessels.size
+  proved require every k, state in calibers { state.pinch is none or body.has(k) }
   claim every k, state in calibers {
     if state.pinch is not none and k != network.heart { result.is_still(k) }
+  }
+
+  // No pressure drives blood through a bypass that's out. Only what it still holds can move.
+  claim before Flow.new(_, ease) {
+    every k in 0..ease.size { body.has(k) or ease[k] == 0.0 }
+  }
+
+  claim every k in 0..calibers.size {
+    if k != network.heart and not body.has(k) and lanes[k].cells.is_empty() { result.is_still(k) }
   }
 
   ease = List.filled_by(calibers.size, k => {
@@ -215,7 +248,7 @@ pub fn World.pinches(self) -> List<Site> {
 
 // The pinch that a touch here would undo, or else the one that it would make.
 pub fn World.pinch_site(self, place: Vec2, reach: F32) -> Site? {
-  claim if result is some(site) { site.vessel != network.heart }
+  claim if result is some(site) { site.vessel != network.heart and @network.has(site.vessel) }
 
   held = @pinches().min_by(site => (@network.place_of(site) - place).length())
   if held is some(site) and (@network.place_of(site) - place).length() < reach { return site }

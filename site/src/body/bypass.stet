@@ -58,6 +58,8 @@ const tie: F32 = 0.01
 
 // Of the bypasses within reach, the one whose middle line is nearest, or on a tie, the last drawn.
 pub fn nearest(body: Network, place: Vec2, reach: F32) -> Size? {
+  claim if result is some(k) { k < body.vessels.size and body.vessels[k].kind == :bypass }
+
   in_reach = body.vessels_of([:bypass]).filter(k => body.vessels[k].clearance(place).1 < reach)
   least = try in_reach.map(k => body.vessels[k].course.distance_to(place)).min()
   in_reach.last_where(k => body.vessels[k].course.distance_to(place) <= least + tie)

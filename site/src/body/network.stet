@@ -29,6 +29,15 @@ pub type Network {
       mouth.vessel < @vessels.size and @vessels[mouth.vessel].junction(mouth.end) == number
     }
   }
+  // No junction opens into a bypass that's been taken out.
+  claim every junction in @junctions {
+    every mouth in junction.mouths { @has(mouth.vessel) }
+  }
+
+// Whether this vessel is in the body, and hasn't been taken out.
+pub spec fn Network.has(self, vessel: Int) -> Bool {
+  0 <= vessel < @vessels.size and @vessels[vessel].kind != :removed
+}
 
 // Whether two mouths open into the same junction.
 pub spec fn Network.joins(self, one: Mouth, other: Mouth) -> Bool {
@@ -148,6 +157,8 @@ fn number_of(edit numbers: Map<Spot, Size>, place: Vec2) -> Size {
 }
 
 pub fn Network.of(take vessels: List<Vessel>, junction_count: Size) -> Network {
+  claim identical(result.vessels, old vessels)
+
   var junctions = List.filled(junction_count, Junction { at: Vec2.zero() })
   for index, vessel in vessels {
     if vessel.kind == :removed { continue }
@@ -167,10 +178,16 @@ pub fn Network.of(take vessels: List<Vessel>, junction_count: Size) -> Network {
 }
 
 pub fn Network.add(edit self, vessel: Vessel) {
+  claim identical(@vessels, old @vessels + [vessel])
+
   self = Network.of(@vessels + [vessel], @junctions.size)
 }
 
 pub fn Network.take_out(edit self, bypass: Size) {
+  require bypass < @vessels.size
+  claim @vessels.size == old @vessels.size and @vessels[bypass].kind == :removed
+  claim every k, vessel in old @vessels { k == bypass or identical(@vessels[k], vessel) }
+
   var vessels = @vessels
   vessels[bypass].kind = :removed
   self = Network.of(vessels, @junctions.size)
@@ -190,7 +207,7 @@ pub fn Network.place_of(self, site: Site) -> Vec2 {
 
 // Where the wall that's nearest to a place is, if that's within reach. It's never the heart's.
 pub fn Network.site_near(self, place: Vec2, reach: F32, only: Kind? = none) -> Site? {
-  claim if result is some(site) { site.vessel != heart }
+  claim if result is some(site) { site.vessel != heart and @has(site.vessel) }
 
   var best: Site? = none, least = reach
   for index, vessel in @vessels {
@@ -205,7 +222,7 @@ pub fn Network.site_near(self, place: Vec2, reach: F32, only: Kind? = none) -> S
 
 // The vessel that a touch here lands on. A bypass is drawn over whatever it crosses.
 pub fn Network.site_on_top(self, place: Vec2, reach: F32) -> Site? {
-  claim if result is some(site) { site.vessel != heart }
+  claim if result is some(site) { site.vessel != heart and @has(site.vessel) }
 
   if @site_near(place, 0, only: :bypass) is some(site) { site } else { @site_near(place, reach) }
 }

@@ -69,6 +69,9 @@ pub fn drive(edit blood: Circulation, body: Network, flow: Flow, seconds: F64, t
     flow.runs_toward(from.vessel, from.end) and flow.runs_toward(to.vessel, to.end.opposite())
   }
 
+  // No cell enters a bypass that's been taken out.
+  claim before Circulation.cross(_, _, to, _) { body.has(to.vessel) }
+
   // A cell doesn't leap at a fork. It goes no deeper than its new vessel's blood does in two ticks.
   claim before Circulation.cross(_, _, to, depth) {
     depth <= 2 * stride_in(body.vessels[to.vessel], flow.rates[to.vessel], seconds)
@@ -107,7 +110,7 @@ const most_attempts = 4
 // Sends on the cell that has gone past the end of a vessel, and returns whether one went.
 fn Current.hand_on(self, edit blood: Circulation, exit: Mouth) -> Bool {
   claim before Circulation.cross(now, from, to, _) {
-    @body.joins(from, to) and now.has_cell_past(from)
+    @body.joins(from, to) and now.has_cell_past(from) and @body.has(to.vessel)
   }
 
   claim before Circulation.cross(_, _, to, depth) { depth <= 2 * @strides[to.vessel] }
@@ -160,6 +163,8 @@ fn Current.choose(self, exit: Mouth, roll: F64) -> Mouth? {
   claim if result is some(branch) {
     @body.joins(exit, branch) and @flow.runs_toward(branch.vessel, branch.end.opposite())
   }
+
+  claim if result is some(branch) { @body.has(branch.vessel) }
 
   parent = @body.vessels[exit.vessel]
   fork = @body.junctions[parent.junction(exit.end)]

@@ -38,7 +38,7 @@ pub fn Probes.new() -> Probes { Probes {} }
 // The stretch that a touch here would measure. Unlike a clip, a probe doesn't draw a touch to
 // itself, or its neighbor could never have one.
 pub fn site_at(body: Network, place: Vec2, reach: F32) -> Site? {
-  claim if result is some(site) { site.vessel != heart }
+  claim if result is some(site) { site.vessel != heart and body.has(site.vessel) }
 
   site = try body.site_on_top(place, reach)
 

@@ -29,6 +29,8 @@ pub fn Microscope.new(world: World) -> Microscope {
 
 // Turns to the nearest cell in any of the vessels within reach. Returns false if they have none.
 pub fn Microscope.aim(edit self, world: World, place: Vec2, reach: F32) -> Bool {
+  claim if result { world.network.has(@subject.vessel) }
+
   var candidates = List<Sighting>()
   for index, vessel in world.network.vessels {
     if vessel.kind == :removed { continue }

@@ -30,6 +30,8 @@ pub type Bench {
   claim every method except [run] { @body.blood.is_untouched(old @body.blood) }
   // Only an order changes a pinch, and only the Pinch tool's or a bypass's removal.
   claim every method except [obey] { @body.has_same_pinches(old @body) }
+  // No probe is ever on a bypass that's been taken out.
+  claim every one in @probes.on { @body.network.has(one.site.vessel) }
 
 pub fn Bench.new(seed: Int) -> Bench {
   body = World(seed)
@@ -41,6 +43,11 @@ pub fn Bench.new(seed: Int) -> Bench {
 pub fn Bench.obey(edit self, order: Order, reach: F32) -> Str? {
   claim order is :pinch(_) | :remove_bypass(_) or @body.has_same_pinches(old @body)
   claim if order is :work(stroke) | :rest(stroke) { @body.is_same_outside(stroke, old @body) }
+
+  // Taking a bypass out costs no other vessel its probe.
+  claim if order is :remove_bypass(_) {
+    identical(@probes.on, (old @probes.on).filter(one => @body.network.has(one.site.vessel)))
+  }
 
   // Measuring changes nothing, not even when the next tick comes.
   claim if order is :measure(_) | :remove_probe(_) {
