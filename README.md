@@ -84,6 +84,8 @@ the tools, Remove waits while the GPU is away.
 - A bypass is sewn to junctions, where the rings show.
 - Cells of different vessels may overlap at a junction.
 - There can be 24 bypasses, and long ones draw cells away from the rest of the body.
+- Each bypass that's been taken out keeps an empty place in the body's lists until Start over. Three
+  hundred of them add about 2% to the work of a tick.
 
 ## The rules
 
@@ -112,10 +114,23 @@ make. These are **proved**, for every body and whatever students do to it:
   releasing changes what a cell holds.
 - **No blood flows in a pinched vessel, and no cell moves in it, enters it or leaves it,** whatever
   its kind. Its cells still exchange oxygen. Only the Pinch tool makes or undoes a pinch, one vessel
-  at a time, and never the heart's. Finding the vessel under the pointer is only tested.
+  at a time, and never the heart's, except that a clip goes with its bypass. Finding the vessel
+  under the pointer is only tested.
 - **No tool moves a cell or any oxygen,** or changes the ledger. A bypass adds one empty vessel, and
   leaves the others, their pinches and widths, and the tissue as they were. One that's refused
   changes nothing. Which lines are accepted, and the limit of 24, are only tested.
+- **The body's own vessels can never be taken out,** or changed in their course. Only a bypass can,
+  and one that's out stays out.
+- **No blood runs through a bypass that's out.** No junction opens into it, no cell enters it, and
+  pressure drives nothing along it. Only what it still held runs out of it, by the rules above, and
+  once it's empty and still it stays so. That it does empty, and that one that never held a cell
+  leaves the body running as if it had never been drawn, are only tested.
+- **No tool can find a bypass that's out.** Pinch, Measure, Look and a click with Bypass never pick
+  it, and it has no clip or probe. That a new bypass can't be sewn to it, and that it's gone from
+  the picture, are only tested.
+- **Taking a bypass out leaves every other vessel its course, its width, its clip and its probe,**
+  and the tissue as it was. A miss changes nothing in the body. Which bypass a click takes is only
+  tested.
 - **A brush changes only the tissue that it crosses,** and the tissue that Rest is applied to stops
   working, whatever made it work. Measuring a patch's distance from the stroke, and how long a patch
   stays free of its cramp, are only tested.
@@ -168,7 +183,8 @@ world that stood still would keep every rule above. So these are **only tested**
 Blood runs far slower than it does in a body, so that the eye can follow it, and spent blood is a
 textbook's blue. Oxygen binds in a straight line, without hemoglobin's S-shaped curve. The heart has
 one chamber, and keeps the same mean pressure. A wide vessel is still one file, whose cells are
-closer together and drawn side by side, and whose oxygen leaves from its middle line.
+closer together and drawn side by side, and whose oxygen leaves from its middle line. The plasma
+that fills a new bypass, or drains from one that's out, isn't counted in any other vessel's flow.
 
 ## The code
 

@@ -61,7 +61,7 @@ pub fn Flow.out_of(self, mouths: [Mouth]) -> F64 {
 const drain_speed = 1000.0
 
 // Sends what a removed bypass holds toward the junction that can better carry it off, if either
-// can. Nothing follows it in, and it's too little to change any other flow.
+// can. Nothing follows it in, and no other vessel's flow changes for it.
 pub fn Flow.drain(edit self, body: Network, removed: Size) {
   vessel = body.vessels[removed]
   at_inlet = @out_of(body.junctions[vessel.inlet].mouths)
