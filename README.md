@@ -89,78 +89,86 @@ the tools, Remove waits while the GPU is away.
 
 ## The rules
 
-All of the cells and the oxygen are kept in whole numbers, in site/src/rules, whose claims say what
-one move can do. Those in world.stet and life/traffic.stet say which moves a tick or a tool may
-make. These are **proved**, for every body and whatever students do to it:
+These are **proved**, for every body and whatever students do to it, apart from the parts that are
+called only tested. A tick is one step of the body, a sixtieth of a second. A patch is one small
+piece of tissue, and the ledger is the panel's account of the oxygen.
+
+### Cells and oxygen
 
 - **The number of red cells never changes.** That there are 24,000 to begin with is checked each
-  time that a body is made, and that each starts with its own id is only tested.
+  time that a body is made. That no two start with the same id is only tested.
 - **Oxygen loaded equals oxygen carried, stored and used.** The oxygen that a body starts with
   counts as loaded. Neither "loaded" nor "used" ever falls, until Start over makes another body.
-- **Cells never pass in a capillary,** or in any other vessel. They keep their order and a least
-  distance, move only the way that the blood runs, and join a file only at its back. A cell leaves
-  only from the front, once it's past the vessel's end, and only by a mouth of that same junction.
-  It arrives as the same cell, with the same oxygen. That a junction's vessels are drawn as meeting,
-  and that a file's length and spacing suit its vessel, are only tested.
+- **Cells never pass in a capillary,** or in any other vessel. They keep their order and a gap, and
+  move only the way that the blood runs. Only the front cell can leave, once it's past the vessel's
+  end. It joins the back of a vessel that meets its own there, with the same oxygen. That the gaps
+  and lengths suit each vessel, and that vessels which meet are drawn so, are only tested.
 - **A cell doesn't leap at a fork.** It enters its next vessel no deeper than that vessel's blood
-  travels in two ticks, at its speed in that tick. Working out that travel, and that the cell goes
-  no farther in the same tick, are only tested.
-- **A cell releases oxygen only to tissue that's poorer than it is,** where each is judged by the
-  share that it holds of what it could. An offer to tissue that's an eighth poorer or more is never
-  refused. When offers are made, and that they go to the patch beside the cell, are only tested.
-- **Oxygen seeps only between patches that are side by side,** which means that their squares of the
-  grid share a side. That one breath takes little from a patch 56 micrometers away is only tested.
+  travels in two ticks. Working out that distance, and that the cell goes no farther in the same
+  tick, are only tested.
+- **A cell releases oxygen only to tissue that's poorer than it is,** which means less full. Tissue
+  that's emptier by an eighth of its capacity or more takes any unit that it's offered. When a cell
+  offers one, and that it goes to the patch beside the cell, are only tested.
+- **Oxygen seeps only between patches that are side by side** in the tissue's grid. That little gets
+  farther than that in one step is only tested.
 - **Cells load oxygen only in a lung,** and never release it there. Nothing but loading and
   releasing changes what a cell holds.
-- **No blood flows in a pinched vessel, and no cell moves in it, enters it or leaves it,** whatever
-  its kind. Its cells still exchange oxygen. Only the Pinch tool makes or undoes a pinch, one vessel
-  at a time, and never the heart's, except that a clip goes with its bypass. Finding the vessel
-  under the pointer is only tested.
-- **No tool moves a cell or any oxygen,** or changes the ledger. A bypass adds one empty vessel, and
-  leaves the others, their pinches and widths, and the tissue as they were. One that's refused
-  changes nothing. Which lines are accepted, and the limit of 24, are only tested.
-- **The body's own vessels can never be taken out,** or changed in their course. Only a bypass can,
-  and one that's out stays out.
-- **No blood runs through a bypass that's out.** No junction opens into it, no cell enters it, and
-  pressure drives nothing along it. Only what it still held runs out of it, by the rules above, and
-  once it's empty and still it stays so. That it does empty, and that one that never held a cell
-  leaves the body running as if it had never been drawn, are only tested.
+- **Every patch has a vessel to call to when it's hungry.** That it's the right one, and that it
+  widens, are only tested.
+- **The panel's census and ledger are the blood's own.** The census counts every cell by the oxygen
+  that it holds, even one that's out of sight in a removed bypass. The ledger's figures are rounded
+  to whole units, and still add up. The share of tissue that's hungry is only tested.
+
+### The tools
+
+The rules here and under Measuring say what one change does, such as one pinch or one removal. That
+a click or a key makes the change that it should, just once and with no other, is only tested. So is
+finding the vessel, the cell or the tissue that's under the pointer.
+
+- **No tool moves a cell or any oxygen,** or changes the ledger.
+- **No blood flows in a pinched vessel, and no cell moves in it, enters it or leaves it.** Its cells
+  can still exchange oxygen. Pinch clips or frees one vessel, and never the heart. Nothing else
+  does, except that a clip goes with its bypass.
+- **A new bypass adds one empty vessel,** and leaves the others, their clips and widths, and the
+  tissue as they were. One that's refused changes nothing. Which lines are accepted, and the limit
+  of 24, are only tested.
+- **The body's own vessels can never be taken out,** or change their course. A bypass that's out
+  stays out.
+- **No blood runs through a bypass that's out,** apart from the cells that it still held. No cell
+  enters it, the heart drives nothing along it, and once it's empty and still it stays so. That
+  those cells ever come back, and keep their oxygen meanwhile, is only tested, and no time limit is
+  proved.
 - **No tool can find a bypass that's out.** Pinch, Measure, Look and a click with Bypass never pick
   it, and it has no clip or probe. That a new bypass can't be sewn to it, and that it's gone from
   the picture, are only tested.
 - **Taking a bypass out leaves every other vessel its course, its width, its clip and its probe,**
-  and the tissue as it was. A miss changes nothing in the body. Which bypass a click takes is only
-  tested.
-- **A brush changes only the tissue that it crosses,** and the tissue that Rest is applied to stops
-  working, whatever made it work. Measuring a patch's distance from the stroke, and how long a patch
-  stays free of its cramp, are only tested.
-- **Switching Cramps off stops the cramps.** Unless it's paused, the body is run with the switch's
-  setting. While that's off, one tick in every six ends any cramp, and once none is left, no tick
-  begins one. That the switch on the screen changes the setting is only tested.
+  and the tissue as it was. A miss changes nothing in the body. That the other vessels stay joined,
+  and that undoing a bypass at once leaves the flow as it was, are only tested.
+- **A brush changes only the tissue that it crosses,** and Rest stops that tissue working, whatever
+  made it work. How long a patch then stays free of its cramp is only tested.
+- **Switching Cramps off stops the cramps.** While the body plays with Cramps off, every sixth tick
+  ends any cramp, and no new one begins after that.
 - **Start over grows the next body only after a yes,** or after finding no work to lose. Finding the
   work, and that nothing else replaces the body, are only tested.
-- **A probe counts every cell exactly once,** however fast it passes. Each crossing is counted once
-  out of one stretch, with the cell's oxygen, and once into the next, and nothing else is. A reading
-  has the counts since its second began, and the next second begins where that one ended, so
-  cells_in less cells_out is the change in cells_inside. That each reading reaches the record is
-  only tested.
+
+### Measuring
+
+- **A probe counts every cell exactly once,** however fast it passes. So cells_in less cells_out is
+  the change in cells_inside, and oxygen_out is just what the leaving cells held. That each reading
+  reaches the record as it was taken is only tested.
 - **Measuring changes nothing.** Putting a probe on or taking it off leaves the body and its clock
-  just as they were, and a probe can only read the body. That it then runs as its unmeasured twin
-  does is tested too.
-- **A reading never changes once it's in the record.** It keeps up to 10,000, and drops only its
-  oldest, and only when it's full. That nothing but Start over begins a new record is only tested.
+  just as they were, and a probe can only read the body.
+- **A reading never changes once it's in the record.** The record keeps up to 10,000, and drops its
+  oldest only when it's full. That nothing but Start over begins a new record is only tested.
 - **There are at most four probes,** none on the heart and no two on one stretch. A new probe's
   number is above all that came before it, an arrow never turns, and a refusal changes nothing.
-  Which stretch a click takes, and which way the arrow first points, are only tested.
-- **The panel's census and ledger are the blood's own.** The census has every cell, under the oxygen
-  that it holds. The ledger's figures are rounded to whole units, and still add up. The share of
-  tissue that's hungry, and that the panel prints each figure in its place, are only tested.
-- **Every patch has a vessel to call to when it's hungry.** That it's the right one, and that it
-  widens, are only tested.
+  Which way the arrow first points is only tested.
 
-The proofs say nothing of a call that panics or never ends, and the indexes and sums that the
-compiler can't prove safe are checked at run time. Nor do they say that anything happens, since a
-world that stood still would keep every rule above. So these are **only tested**:
+### What isn't proved
+
+The proofs don't rule out a crash or a hang. Nor do they say that anything happens: a body whose
+cells had all jammed would keep every rule above, and REVIEWS.md has a way to jam one. So these are
+**only tested**:
 
 - Cells move at the blood's speed, all the way round the body, and favor the faster branch.
 - As much blood leaves a junction as arrives, crowding slows a vessel, and flows waver.
@@ -188,7 +196,9 @@ that fills a new bypass, or drains from one that's out, isn't counted in any oth
 
 ## The code
 
-It's in site/src. Start with world.stet, which runs one tick and takes the students' changes.
+It's in site/src. Start with world.stet, which runs one tick and takes the students' changes. The
+cells and the oxygen are kept in whole numbers, in rules, whose claims say what one move can do.
+Those in world.stet and life/traffic.stet say which moves a tick or a tool may make.
 
 | Folder | What's in it |
 |-|-|
