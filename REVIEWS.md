@@ -65,3 +65,60 @@ README.md names both of these gaps.
   resizing while zoomed in, and where Start over's question lies in 31 windows. At 320 by 454 its
   yes lies over the toolbar's button, but a double tap there was ignored.
 - A real GPU wasn't tried.
+
+## 2027-01-08, of dc23c83
+
+This one looked where the first didn't: at what a click lands on, at the guide's experiments, and at
+the served page in a plain Chromium, with a software GPU. The code hasn't changed, so the bugs above
+still stand. Those below are smaller than the jam. Each was seen on the page, on the first body at
+1366 by 768 with Cramps off. Places are in micrometers, and pixels are the picture's.
+
+### Bugs, worst first
+
+**4. A bypass that's drawn over another can't be pinched or measured.**
+
+- Input: pause, and draw a bypass from (-900, -6) to (-848, -841). Put a probe on its middle, at
+  (-874, -423). Draw it again along the same line, as the ticket's cases do. Pinch its middle, and
+  play for ten seconds.
+- Right answer: the bypass that shows is shut, or at least a second click can shut it. README.md
+  says that Pinch "clips a vessel shut", and that Measure takes "any vessel but the heart".
+- What it did: the clip went on the first bypass, which is hidden. The picture has red cells running
+  right through the clip, inside the outline of a probe whose card says 0.000 pL/s and 0% crowding.
+  Eight more clicks along the line only freed and shut the hidden one in turn. With both drawn
+  first, Measure took the hidden one too, and a second click took that probe off.
+
+**5. A click on the ring of an artery's clip adds another clip, and leaves the artery shut.**
+
+- Input: with the whole leaf in view, put a probe at (-980, 0), and pinch the main artery at
+  (-500, 10). Click the green ring at the clip's end, at pixel (334, 367).
+- Right answer: the clip lets go, since the click is on it. The same click frees nearly any clip on
+  a branch or a capillary in this view, so a student has learned that it does.
+- What it did: it pinched a capillary, whose clip lies half under the first. The flow stayed at
+  about 165 pL/s, where it had been 506, and the chart marked a second "pinch" and no "release".
+- Off the page, that happened on 27 of the main artery's 41 stretches. At four times the size, the
+  ring freed none of the 41, and at eight times it freed none of 809 clips on arteries, veins and
+  capillaries. Where it doesn't pinch a neighbor, it does nothing and says nothing.
+
+**6. Close up, a click in a widened artery's blood misses it, or takes a capillary that it hides.**
+
+- Input: pinch (-980, 0), play for 30 seconds, and pause. Press Zoom in until it's disabled. With
+  Measure, click pixels (505, 170) and (505, 660), which are both in the main artery's blood.
+- Right answer: each is a click on the artery. The guide has a class widen vessels and measure them.
+- What it did: the first put a probe on a capillary, and Pinch there clipped that capillary. The
+  second said "There's no vessel there to measure."
+- Off the page, of 5,000 such clicks in that body's arteries, 8% missed and 3% took a capillary. In
+  a fresh body none missed, and 1% took a capillary. Bug 3 is like this, but is of a bypass's wall.
+
+### What else was tried, and held
+
+- Off the page: a clip and then a bypass beside it at some 90 places on the large vessels, and a
+  clip near the root of seven of the artery's branches. Also four minutes with the whole leaf
+  working, alone and with a clip on a vein, a shunt, or one bypass round the heart. None jammed.
+- At 429 busy capillary forks, at rest or working, the faster branch's share of two minutes' cells
+  was never over 3 points below its share of the blood, except at four where the blood split evenly.
+- On the page: destroying the GPU's device three times, crashing the GPU's process, leaving and
+  coming back, and windows from 300 by 20 to 5000 by 2800. The body and its probe ran on.
+- Shortcuts with Caps Lock, after Remove and under a dialog, opening the guide in the middle of a
+  drag or a touch, letting a drag go over the panel, a shaky click, a tablet and a phone.
+- Five minutes with four probes, a real download, and 30 uses of Start over. Memory stayed level.
+- A real GPU still wasn't tried, nor any browser but Chromium.
