@@ -246,3 +246,30 @@ test "taking out one of 24 bypasses makes room for just one more" {
   bench.give(:bypass(lower))
   expect bench.obey(:bypass(lower), 41) == no_room and bench.bypass_count() == 24
 }
+
+// ## Bypasses round the heart
+
+const round_heart: List<Vec2> = [vec2(-1030, 0), vec2(-1225, 0)]
+
+test "cells keep going round, however many bypasses short the heart" {
+  set_time_limit(120s)
+  bowed: List<Vec2> = [round_heart[0], vec2(-1100, -100), round_heart[1]]
+  (count, trail) = each((5, round_heart), (24, round_heart), (8, bowed))
+  var bench = bench_with([artery])
+  for _ in 0..count { bench.give(:bypass(trail)) }
+  cells_out = bench.run_to(60).map(taken => taken.cells_out)
+  expect cells_out.size == 60 and not cells_out.has(0)
+  expect cells_out[30..].sum() >= 800 * 30
+}
+
+test "cells keep going round with two bypasses round the heart and a clip on the artery" {
+  set_time_limit(120s)
+  var bench = bench_with([artery])
+  for order in [Order.bypass(round_heart), :bypass(round_heart), :pinch(vec2(-800, 0))] {
+    bench.give(order)
+  }
+
+  cells_out = bench.run_to(60)[30..].map(taken => taken.cells_out)
+  expect cells_out.size == 30 and not cells_out.has(0)
+  expect cells_out.sum() >= 45 * 30
+}
