@@ -167,9 +167,10 @@ finding the vessel, the cell or the tissue that's under the pointer.
 ### What isn't proved
 
 The proofs don't rule out a crash or a hang. Nor do they say that anything happens: a body whose
-cells had all jammed would keep every rule above, and REVIEWS.md has a way to jam one. So these are
-**only tested**:
+cells had all jammed would keep every rule above. So these are **only tested**:
 
+- Whatever bypasses and clips there are, red cells never jam for good where the blood runs on. A
+  ring of packed vessels moves as one, and a cell that's been kept waiting at a merge goes first.
 - Cells move at the blood's speed, all the way round the body, and favor the faster branch.
 - As much blood leaves a junction as arrives, crowding slows a vessel, and flows waver.
 - Cells fill up in the lungs, and feed the tissue from capillaries, arteries, veins and bypasses.

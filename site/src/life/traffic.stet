@@ -85,9 +85,53 @@ pub fn drive(edit blood: Circulation, body: Network, flow: Flow, seconds: F64, t
   for k, stride in strides { blood.advance(k, flow.exit(k).end, stride) }
 
   current = Current { body, flow, strides, luck: tick / ticks_per_luck }
-  for k in 0..body.vessels.size {
-    while current.hand_on(edit blood, flow.exit(k)) {}
+  for k in overdue(body, blood.lanes) { current.hand_on_all(edit blood, k) }
+  for k in 0..body.vessels.size { current.hand_on_all(edit blood, k) }
+
+  // No cell in a ring could ever go first, so they all go together.
+  while current.ring(blood.lanes) is some(ring) {
+    for k in ring {
+      _ = current.hand_on(edit blood, flow.exit(k), is_in_ring: true)
+    }
+
+    for k in ring { current.hand_on_all(edit blood, k) }
   }
+}
+
+// A cell is overdue once this many nanometers of plasma have run past it. That's about twice the
+// most that one ever waits in a body that's left alone.
+const patience = 200_000
+
+// Vessels take their turns in a fixed order, so at a crowded merge the last might never get one.
+// These go before all the rest, the longest held up first. A removed bypass has no blood to keep up
+// with, so its cells only take the room that's left.
+fn overdue(body: Network, lanes: [Lane]) -> List<Size> {
+  claim every k in result { k < body.vessels.size }
+
+  var late = List<Size>()
+  for k, file in lanes {
+    if file.held_up > patience and body.vessels[k].kind != :removed { late.push(k) }
+  }
+
+  late.sorted_by(k => -lanes[k].held_up)
+}
+
+// The vessels of a ring in which each one's front cell waits for the next, which is full. Blood
+// only runs downhill outside the heart, so any ring goes through that.
+fn Current.ring(self, lanes: [Lane]) -> List<Size>? {
+  claim if result is some(ring) { ring.all(k => k < @strides.size) }
+
+  var ring: List<Size> = [network.heart]
+  for step in 0..lanes.size {
+    exit = @flow.exit(ring[step])
+    (id, _) = try arrival(lanes[exit.vessel], exit.end)
+    branch = try @choose(exit, @roll(id, exit, 0))
+    if @strides[exit.vessel] == 0 or lanes[branch.vessel].room(branch.end) >= 0 { return none }
+    if branch.vessel == network.heart { return ring }
+    ring.push(branch.vessel)
+  }
+
+  none
 }
 
 spec fn spares_still_lanes(flow: Flow, before: [Lane], after: [Lane]) -> Bool {
@@ -107,13 +151,35 @@ fn stride_in(vessel: Vessel, rate: F64, seconds: F64) -> Size {
 // up all of the others, so there it may pick this many times.
 const most_attempts = 4
 
-// Sends on the cell that has gone past the end of a vessel, and returns whether one went.
-fn Current.hand_on(self, edit blood: Circulation, exit: Mouth) -> Bool {
+// Each of many bypasses at a fork takes a small share, and is soon full for the tick. So a cell has
+// its picks over again for each, or it would often miss the one wide branch that's open.
+fn Current.attempts(self, exit: Mouth) -> Int {
+  parent = @body.vessels[exit.vessel]
+  if parent.abreast() < 1.5 { return 1 }
+  fork = @body.junctions[parent.junction(exit.end)]
+  most_attempts * max(fork.mouths.count(mouth => @body.vessels[mouth.vessel].kind == :bypass), 1)
+}
+
+fn Current.roll(self, id: Size, exit: Mouth, attempt: Int) -> F64 {
+  random(id * 7919 + exit.vessel * 31 + @luck * most_attempts + attempt)
+}
+
+fn Current.hand_on_all(self, edit blood: Circulation, vessel: Size) {
+  claim if @strides.get(vessel) == 0 or not @flow.is_still(vessel) {
+    spares_still_lanes(@flow, old blood.lanes, blood.lanes)
+  }
+
+  while @hand_on(edit blood, @flow.exit(vessel)) {}
+}
+
+// Sends on the cell that has gone past the end of a vessel, and returns whether one went. In a ring
+// it needs no room, since the cell at the front of its branch is leaving too.
+fn Current.hand_on(self, edit blood: Circulation, exit: Mouth, is_in_ring: Bool = false) -> Bool {
   claim before Circulation.cross(now, from, to, _) {
     @body.joins(from, to) and now.has_cell_past(from) and @body.has(to.vessel)
   }
 
-  claim before Circulation.cross(_, _, to, depth) { depth <= 2 * @strides[to.vessel] }
+  claim before Circulation.cross(_, _, to, depth) { depth <= 0 or depth <= 2 * @strides[to.vessel] }
 
   claim if @strides.get(exit.vessel) == 0 or not @flow.is_still(exit.vessel) {
     spares_still_lanes(@flow, old blood.lanes, blood.lanes)
@@ -121,11 +187,15 @@ fn Current.hand_on(self, edit blood: Circulation, exit: Mouth) -> Bool {
 
   (id, overshoot) = arrival(blood.lanes[exit.vessel], exit.end) else return false
   if @strides[exit.vessel] == 0 { return false }
-  attempts = if @body.vessels[exit.vessel].abreast() < 1.5 { 1 } else { most_attempts }
-  for attempt in 0..attempts {
-    roll = random(id * 7919 + exit.vessel * 31 + @luck * most_attempts + attempt)
-    branch = @choose(exit, roll) else return false
-    if blood.cross(exit, branch, @depth(exit, branch, overshoot)) { return true }
+  for attempt in 0..@attempts(exit) {
+    branch = @choose(exit, @roll(id, exit, attempt)) else return false
+    depth: Int = if is_in_ring {
+      min(blood.lanes[branch.vessel].room(branch.end), 0)
+    } else {
+      @depth(exit, branch, overshoot)
+    }
+
+    if blood.cross(exit, branch, depth) { return true }
   }
 
   false

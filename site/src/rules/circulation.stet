@@ -115,13 +115,14 @@ pub spec fn Circulation.has_cell_past(self, mouth: Mouth) -> Bool {
 }
 
 // Moves the cell that's nearest to one mouth into another, as far as `depth` if there's room for
-// that. Returns false if there's no cell to move, or no room at all.
-pub fn Circulation.cross(edit self, from: Mouth, to: Mouth, depth: Size) -> Bool {
+// that. Returns false if there's no cell to move, or no room at all. A negative depth lets the cell
+// join the back of the file that far out in the junction.
+pub fn Circulation.cross(edit self, from: Mouth, to: Mouth, depth: Int) -> Bool {
   require from.vessel < @lanes.size and to.vessel < @lanes.size and from.vessel != to.vessel
   spec source = (old @lanes)[from.vessel]
   spec target = (old @lanes)[to.vessel]
   claim identical(self, Circulation { ..old self, lanes: @lanes })
-  claim result == (source.cells.size > 0 and target.room(to.end) >= 0)
+  claim result == (source.cells.size > 0 and target.room(to.end) >= min(depth, 0))
   claim result or @lanes == old @lanes
   claim if result and source.nearest(from.end) is some(cell) {
     source.is_joined(@lanes[from.vessel], from.end, cell)
@@ -143,7 +144,7 @@ pub fn Circulation.cross(edit self, from: Mouth, to: Mouth, depth: Size) -> Bool
   }
 
   room = @lanes[to.vessel].room(to.end)
-  if room < 0 or @lanes[from.vessel].cells.is_empty() { return false }
+  if room < min(depth, 0) or @lanes[from.vessel].cells.is_empty() { return false }
   cell = @lanes[from.vessel].leave(from.end)
   @lanes[to.vessel].enter(to.end, cell.id, cell.oxygen, min(depth, room))
   true

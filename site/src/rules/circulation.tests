@@ -25,6 +25,13 @@ test "a cell waits while another is in the mouth of its branch" {
   expect blood.ids() == [[], [1, 0]]
 }
 
+test "with a negative depth, a cell joins a full lane's file out in the junction, but no farther" {
+  var blood = two_lanes(4)
+  (from, to) = (Mouth { vessel: 0, end: :inlet }, Mouth { vessel: 1, end: :outlet })
+  expect not blood.cross(from, to, -2999) and blood.cross(from, to, -3000)
+  expect blood.lanes[1].cells.map(cell => (cell.id, cell.at)) == [(1, 20_000), (0, 23_000)]
+}
+
 test "a cell is counted as it crosses, with its oxygen, and not while it waits" {
   var blood = two_lanes(3)
   (from, to) = (Mouth { vessel: 0, end: :inlet }, Mouth { vessel: 1, end: :outlet })

@@ -42,11 +42,13 @@ pub spec fn Counts.is_one_more_out(self, earlier: Counts, cell: Cell) -> Bool {
     and (@by_inlet, @by_outlet) == (earlier.by_inlet, earlier.by_outlet)
 }
 
+// `held_up` is how far the plasma has run since the front cell began to wait in the junction.
 pub type Lane {
   pub readonly length: Size,
   pub readonly spacing: Spacing,
   pub readonly cells: List<Cell> = [],
   pub readonly counts: Counts = Counts {},
+  pub readonly held_up: Int = 0,
 }
   // Each cell is a full spacing beyond the one before it in the list.
   claim every k in 1..@cells.size { @cells[k - 1].at + @spacing <= @cells[k].at }
@@ -105,6 +107,8 @@ pub fn Lane.advance(edit self, toward: End, distance: Size) {
   claim @oxygen() == (old self).oxygen()
   claim @has_drifted(old self, toward, distance)
 
+  is_waiting = @nearest(toward) is some(cell) and @depth(cell, toward) < 0
+  @held_up = if is_waiting { @held_up + distance } else { 0 }
   match toward {
     :inlet => @advance_to_inlet(distance)
     :outlet => @advance_to_outlet(distance)
@@ -175,6 +179,7 @@ pub fn Lane.leave(edit self, end: End) -> Cell {
   claim @counts.is_one_more_out(old @counts, result)
 
   cell = @cells.remove(if end == :inlet { 0 } else { @cells.size - 1 })
+  @held_up = 0
   @counts.left += 1
   @counts.oxygen_left += cell.oxygen
   cell

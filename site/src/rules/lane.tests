@@ -30,6 +30,18 @@ test "cells queue at the far end, and leave in the order that they came" {
   expect lane.room(exit) == 100_000
 }
 
+test "a lane is held up by the plasma that runs past a waiting cell, until that one leaves" {
+  var lane = Lane(10_000, 3000)
+  lane.enter(:inlet, 0, 4, 9500)
+  for held_up in [0, 640, 1280] {
+    lane.advance(:outlet, 640)
+    expect lane.held_up == held_up
+  }
+
+  _ = lane.leave(:outlet)
+  expect lane.held_up == 0
+}
+
 test "a waiting cell isn't pulled back when the flow slackens" {
   entrance = each(End.inlet, End.outlet)
   var lane = slow_cell_ahead(entrance)

@@ -259,7 +259,9 @@ test "cells keep going round, however many bypasses short the heart" {
   for _ in 0..count { bench.give(:bypass(trail)) }
   cells_out = bench.run_to(60).map(taken => taken.cells_out)
   expect cells_out.size == 60 and not cells_out.has(0)
-  expect cells_out[30..].sum() >= 800 * 30
+
+  // That's what the artery carries with four of them.
+  expect (cells_out[30..].sum() / 30 - 1080).abs() < 50
 }
 
 test "cells keep going round with two bypasses round the heart and a clip on the artery" {
