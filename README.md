@@ -10,7 +10,8 @@ arteries and capillaries upstream of them. A vein or a bypass passes the call on
   each cramping patch that it crosses, even while paused. That patch stays free until that cramp is
   over, whatever is done with the Cramps switch. Work can still make it work, and a later cramp can
   seize it. A patch that the cramp hadn't yet reached isn't spared.
-- **Pinch** clips a vessel shut, or lets it go.
+- **Pinch** clips a vessel shut, or lets it go. A click anywhere on a clip, on its bar or on or
+  inside its ring, frees it. Where clips overlap, that's the one on top.
 - **Bypass** draws a new vessel from any vessel to another. Each end is sewn to the nearer
   junction of its vessel, or on a pinched one, to the junction on its side of the clip. There can
   be 24. A click on one takes it out. See Taking a bypass out, below.
@@ -206,6 +207,7 @@ Those in world.stet and life/traffic.stet say which moves a tick or a tool may m
 | rules | The files of cells and the oxygen's ledger, with their claims |
 | body | The anatomy, the lace, bypasses, and the solver for pressure |
 | life | Flow, forks, tissue, the exchange of oxygen, and widening |
+| shape | The shapes that the picture draws, and what a click on them takes |
 | measure | Probes, their readings and the record, and the cards' figures and charts |
 | picture | The shaders, the microscope, and how a probe looks |
 | ui | The tools, the panel and its cards, and the loop of frames |

@@ -1,7 +1,10 @@
 // A click takes what shows under it. These are the ticket's cases, as a student meets them.
 import shading { vec2 }
 import test_tabs { BrowserTab, css, wait }
-import ./helpers { canvas, click_on, colors_near, download, is_lime, open_at_zero, play_for, show }
+import ./helpers {
+  canvas, click_on, colors_near, download, is_lime, open_at_zero, open_body, pixel_of, play_for,
+  show,
+}
 
 with test_tabs
 
@@ -31,7 +34,24 @@ test "a click on the ring of the main artery's clip lets it go" {
   click_pixel(tab, 334.0, 367.0)
   show(tab)
   expect not colors_near(tab, vec2(-500, 40), 60).any(is_lime)
-  play_for(tab, 2s)
-  [pinched, released, open] = download(tab)[5..] else panic("there are eight readings")
+  before = download(tab).size
+  play_for(tab, 2200ms)
+  [pinched, released, open, ..] = download(tab)[before - 1..] else panic("there are two more")
   expect 150.0 < flow_of(pinched) < 175.0 and released[12] == "release" and flow_of(open) > 400.0
+}
+
+test "from afar, a clip is drawn larger, and a click on its very tip still frees it" {
+  set_time_limit(10m)
+  tab = open_body()
+  for control in ["Pause", "Pinch"] { tab.click(control) }
+  click_on(tab, [vec2(-500, 10)])
+  show(tab)
+
+  (x, y) = pixel_of(tab, vec2(-500, 10))
+  tip = List
+    .filled_by(35, k => y + F64(k))
+    .last_where(row => is_lime(tab.color_at(canvas(), x, row)))
+  click_pixel(tab, x, tip else panic("there's a clip"))
+  tab.click("Start over")
+  expect not tab.is_visible("Keep going")
 }

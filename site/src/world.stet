@@ -11,6 +11,7 @@ import ./life/tissue { Stroke, Tissue }
 import ./life/traffic
 import ./rules/circulation { Circulation }
 import ./rules/lane { Lane }
+import ./shape/clip { Clip }
 
 pub const cell_count = 24_000
 pub const ticks_per_second = 60
@@ -246,11 +247,18 @@ pub fn World.pinches(self) -> List<Site> {
   sites
 }
 
-// The pinch that a touch here would undo, or else the one that it would make.
-pub fn World.pinch_site(self, place: Vec2, reach: F32) -> Site? {
+// The pinch that a touch here would undo, or else the one that it would make. A clip is drawn
+// larger from afar, so this needs `blur`, the width of one of the screen's pixels.
+pub fn World.pinch_site(self, place: Vec2, reach: F32, blur: F32 = 0) -> Site? {
   claim if result is some(site) { site.vessel != network.heart and @network.has(site.vessel) }
 
-  held = @pinches().min_by(site => (@network.place_of(site) - place).length())
+  // Later clips are drawn over earlier ones.
+  clips = @pinches()
+  if clips.last_where(site => Clip(@network, site, blur).covers(place)) is some(site) {
+    return site
+  }
+
+  held = clips.min_by(site => (@network.place_of(site) - place).length())
   if held is some(site) and (@network.place_of(site) - place).length() < reach { return site }
 
   Site { vessel, point } = try @network.site_on_top(place, reach)
@@ -260,9 +268,9 @@ pub fn World.pinch_site(self, place: Vec2, reach: F32) -> Site? {
   Site { vessel, point: @calibers[vessel].pinch else inner }
 }
 
-pub fn World.toggle_pinch(edit self, place: Vec2, reach: F32) {
+pub fn World.toggle_pinch(edit self, place: Vec2, reach: F32, blur: F32 = 0) {
   // It's the vessel that the cursor has ringed that's pinched or let go, and no other.
-  spec ringed = (old self).pinch_site(place, reach)
+  spec ringed = (old self).pinch_site(place, reach, blur: blur)
   claim every k, state in old @calibers {
     if ringed?.vessel == k {
       (@calibers[k].pinch is none) != (state.pinch is none)
@@ -271,7 +279,7 @@ pub fn World.toggle_pinch(edit self, place: Vec2, reach: F32) {
     }
   }
 
-  site = @pinch_site(place, reach) else return
+  site = @pinch_site(place, reach, blur: blur) else return
   edit state = @calibers[site.vessel]
   state.pinch = if state.pinch is none { site.point } else { none }
   @flow = flow_through(@network, @calibers, @blood.lanes)

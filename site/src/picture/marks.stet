@@ -4,6 +4,7 @@ import graphics { RenderPass }
 import shading { Quad, Rgb, Rgba, Vec2, saturate, srgb }
 import ../body/course { distance_to_line }
 import ../body/network { Network, Site }
+import ../shape/clip { Clip, edge_pixels }
 
 const clip_color = srgb(0x8ef03c)
 const outline = srgb(0x20142c)
@@ -26,15 +27,11 @@ pub fn joined(corners: [Vec2], half_width: F32, color: Rgb) -> List<Mark> {
   bars + bars.map(mark => Mark { ..mark, edge: 0 })
 }
 
-// A surgeon's clip across a pinched vessel. It's never too small to find again.
 pub fn clip(body: Network, site: Site, blur: F32) -> List<Mark> {
-  (vessel, center) = (body.vessels[site.vessel], body.place_of(site))
-  across = vessel.course.heading(site.point).perpendicular()
-  thickness = max(1 + vessel.radius * 0.2, blur * 2.2)
-  reach = vessel.radius * 1.2 + thickness
+  shape = Clip(body, site, blur)
   [
-    ring(center + across * (reach + thickness * 2), thickness * 1.7, thickness * 0.6, clip_color),
-    bar(center - across * reach, center + across * reach, thickness, clip_color),
+    ring(shape.ring.center, shape.ring.radius, shape.ring.half_width, clip_color),
+    bar(shape.bar.from, shape.bar.to, shape.bar.half_width, clip_color),
   ]
 }
 
@@ -42,7 +39,7 @@ pub fn clip(body: Network, site: Site, blur: F32) -> List<Mark> {
 fn Mark.color_at(self, place: Vec2, blur: F32) -> Rgba {
   outside = ((distance_to_line(place, @from, @to) - @radius).abs() - @half_width) / blur
   @color.mix(outline, saturate(outside + 0.7) * @edge)
-    .with_alpha(saturate(0.5 + 1.5 * @edge - outside))
+    .with_alpha(saturate(0.5 + edge_pixels * @edge - outside))
 }
 
 pub fn draw(edit pass: RenderPass, marks: [Mark], blur: F32) {

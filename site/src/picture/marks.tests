@@ -32,7 +32,7 @@ test "at any zoom, Pinch frees the clip that's drawn on top, whatever it's on" {
       offset = vec2(F32(rng.float()), F32(rng.float())) * 2 - 1
       place = mark.from.mix(mark.to, F32(rng.float())) + offset * spread
       top = drawn.find_last_where(marks => is_on(marks, place, blur)) else continue
-      expect body.pinch_site(place, 14 * pixel) == clips[top]
+      expect body.pinch_site(place, 14 * pixel, blur: blur) == clips[top]
       hits += 1
       if drawn[..top].any(marks => is_on(marks, place, blur)) { overlaps += 1 }
     }

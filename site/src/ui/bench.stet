@@ -40,7 +40,7 @@ pub fn Bench.new(seed: Int) -> Bench {
 }
 
 // Returns what to tell the student, if the order won't do.
-pub fn Bench.obey(edit self, order: Order, reach: F32) -> Str? {
+pub fn Bench.obey(edit self, order: Order, reach: F32, blur: F32 = 0) -> Str? {
   claim order is :pinch(_) | :remove_bypass(_) or @body.has_same_pinches(old @body)
   claim if order is :work(stroke) | :rest(stroke) { @body.is_same_outside(stroke, old @body) }
 
@@ -64,9 +64,9 @@ pub fn Bench.obey(edit self, order: Order, reach: F32) -> Str? {
       if @body.tissue.is_crossed_by(stroke) { @probes.note(:rest) }
     }
     :pinch(place) => {
-      site = @body.pinch_site(place, reach) else return none
+      site = @body.pinch_site(place, reach, blur: blur) else return none
       @probes.note(if @body.calibers[site.vessel].pinch is none { :pinch } else { :release })
-      @body.toggle_pinch(place, reach)
+      @body.toggle_pinch(place, reach, blur: blur)
     }
     :bypass(trail) => {
       @body.add_bypass(trail) catch refusal { return refusal.message }
@@ -117,7 +117,7 @@ pub fn Bench.draw(edit self, screen: HTMLCanvasElement, eyepiece: HTMLCanvasElem
   ready.update(@body, F32(seconds))
 
   graphics.resize_to_display(screen)
-  viewport.resize(F64(screen.client_width), F64(screen.client_height))
+  viewport.resize(F64(screen.client_width), F64(screen.client_height), screen.height)
   pen = viewport.micrometers(1.5)
   followed = ring(@lens.subject.at, max(6, pen * 6), pen, white)
   probed = gauges.marks_of(@body, @probes.on, viewport.micrometers(1))

@@ -24,7 +24,7 @@ fn outline(body: World, place: Vec2, pen: F32) -> List<Mark> {
     :work => [ring(place, tools.brush_radius(), pen, srgb(0xffb020))]
     :rest => [ring(place, tools.brush_radius(), pen, white)]
     :pinch => {
-      site = body.pinch_site(place, tools.reach()) else return []
+      site = body.pinch_site(place, tools.reach(), blur: viewport.blur()) else return []
       radius = body.network.vessels[site.vessel].radius + 5 * pen
       [ring(body.network.place_of(site), radius, pen, white)]
     }

@@ -72,7 +72,8 @@ task play {
     if @has_gpu != true { continue }
 
     for order in tools.take_orders() {
-      if experiment.obey(order, tools.reach()) is some(message) { toasts.show(message) }
+      refusal = experiment.obey(order, tools.reach(), blur: viewport.blur())
+      if refusal is some(message) { toasts.show(message) }
     }
 
     @body_has_work = experiment.body.has_student_work() or not experiment.probes.on.is_empty()

@@ -13,13 +13,16 @@ var shown = Zoom.new()
 var width = 1.0
 var height = 1.0
 
+// Its height in the screen's own pixels, which may be finer.
+var rows = 1
+
 // Pixels to a micrometer when the whole body is in view.
 live fit = min(@width / F64(extent.x), @height / F64(extent.y))
 live across = Extent(@width, F64(extent.x) * @fit)
 live down = Extent(@height, F64(extent.y) * @fit)
 
-pub fn resize(new_width: F64, new_height: F64) {
-  (@width, @height) = (max(new_width, 1.0), max(new_height, 1.0))
+pub fn resize(new_width: F64, new_height: F64, new_rows: Int) {
+  (@width, @height, @rows) = (max(new_width, 1.0), max(new_height, 1.0), max(new_rows, 1))
 }
 
 pub fn follow(motion: Motion) { @shown.follow(motion, @across, @down, most_scale) }
@@ -42,6 +45,9 @@ pub fn pixel_at(place: Vec2) -> Vec2 { (place - place_at(0.0, 0.0)) / micrometer
 
 // The length in the body that this many pixels cover.
 pub fn micrometers(pixels: F32) -> F32 { pixels / F32(@fit * @shown.scale) }
+
+// The length in the body that one of the screen's own pixels covers.
+pub fn blur() -> F32 { micrometers(F32(@height) / F32(@rows)) }
 
 pub fn camera() -> Camera2d {
   top_left = place_at(0.0, 0.0)
