@@ -2,8 +2,8 @@
 import shading { vec2 }
 import test_tabs { BrowserTab, css, wait }
 import ./helpers {
-  canvas, click_on, colors_near, download, is_lime, open_at_zero, open_body, pixel_of, play_for,
-  show,
+  canvas, click_on, colors_near, download, is_lime, is_teal, open_at_zero, open_body, pixel_of,
+  play_for, show, sweep,
 }
 
 with test_tabs
@@ -54,4 +54,49 @@ test "from afar, a clip is drawn larger, and a click on its very tip still frees
   click_pixel(tab, x, tip else panic("there's a clip"))
   tab.click("Start over")
   expect not tab.is_visible("Keep going")
+}
+
+fn zoom_all_the_way_in(tab: BrowserTab) {
+  while tab.is_enabled("Zoom in") { tab.click("Zoom in") }
+  wait(100ms)
+}
+
+test "close up, a click in a widened artery takes the artery, and not what it hides" {
+  set_time_limit(10m)
+  tab = open_at_zero()
+  tab.click("Pinch")
+  click_on(tab, [artery])
+  play_for(tab, 30s)
+  zoom_all_the_way_in(tab)
+
+  tab.click("Measure")
+  click_pixel(tab, 505.0, 170.0)
+  expect tab.texts(css(".probe h3")) == ["Probe 1 artery"]
+  tab.click("Remove probe 1")
+  click_pixel(tab, 505.0, 660.0)
+  click_pixel(tab, 495.0, 50.0)
+  expect tab.texts(css(".probe h3")) == ["Probe 2 artery", "Probe 3 capillary"]
+
+  // Only the artery's clip would reach across the middle of the picture.
+  tab.click("Pinch")
+  click_pixel(tab, 505.0, 170.0)
+  show(tab)
+  expect is_lime(tab.color_at(canvas(), 505.0, 415.0))
+}
+
+test "close up, a click on a bypass's wall takes the bypass, with Measure or to take it out" {
+  set_time_limit(10m)
+  tab = open_at_zero()
+  tab.click("Bypass")
+  sweep(tab, [vec2(0, -300), vec2(0, 300)])
+  zoom_all_the_way_in(tab)
+  show(tab)
+  expect is_teal(tab.color_at(canvas(), 445.0, 300.0))
+
+  tab.click("Measure")
+  click_pixel(tab, 445.0, 300.0)
+  expect tab.texts(css(".probe h3")) == ["Probe 1 bypass"]
+  tab.click("Bypass")
+  click_pixel(tab, 445.0, 300.0)
+  expect tab.count(css(".probe")) == 0
 }
