@@ -34,11 +34,22 @@ It needs a browser that has WebGPU.
     stet prove    # proves the claims
     stet test     # takes some minutes, since the tests' GPU is drawn in software
 
+## What a click takes
+
+At any zoom, a click on a vessel as it's drawn just then, blood or wall, is a click on that vessel,
+and never on one that it hides. With Pinch, a clip comes before any vessel. The cursor's outline
+shows what Pinch or Measure will take. Taps and keys follow the same rules.
+
+- On bare tissue, a click reaches 14 pixels, to the nearest vessel's resting wall. Pinch first looks
+  that far for the middle of a clip.
+- Where two stretches open into each other, a click takes the one that it's beside.
+- The heart's channel takes no clip or probe. Its muscle isn't a vessel, so a click goes through it.
+
 ## Taking a bypass out
 
-With Bypass in hand, a click or a tap takes out a bypass, even while paused. It has to come as near
-as Pinch needs. Of several, it takes the one whose middle line is nearest, or on a tie, the last
-drawn. Lines that are as near to within a hundredth of a micrometer tie. A drag still draws.
+With Bypass in hand, a click or a tap takes out a bypass, even while paused. It has to be on one, or
+else as near as Pinch needs. Of several, it takes the one whose middle line is nearest, or on a tie,
+the last drawn. Lines that are as near to within a hundredth of a micrometer tie. A drag still draws.
 
 The bypass goes from the picture, with its clip and its probe, whose readings stay. The action is a
 removal, and not a release. It no longer counts toward the 24, makes Start over ask, or passes on a

@@ -81,7 +81,12 @@ test "close up, a click in a widened artery takes the artery, and not what it hi
   tab.click("Pinch")
   click_pixel(tab, 505.0, 170.0)
   show(tab)
-  expect is_lime(tab.color_at(canvas(), 505.0, 415.0))
+  expect is_lime(tab.color_at(canvas(), 410.0, 415.0))
+
+  // The clip keeps clear of the junction, so this isn't on it, but it's on the same stretch.
+  click_pixel(tab, 505.0, 170.0)
+  show(tab)
+  expect not [410.0, 710.0].any(x => is_lime(tab.color_at(canvas(), x, 415.0)))
 }
 
 test "close up, a click on a bypass's wall takes the bypass, with Measure or to take it out" {

@@ -103,7 +103,6 @@ test "among many clips and bypasses, Pinch takes what's on top under the pointer
 
   for _ in 0..150 { body.toggle_pinch(some_place(edit rng, body), 5) }
 
-  clips = body.pinches().map(site => body.network.place_of(site))
   shapes = body.pinches().map(site => Clip(body.network, site, 0))
   for site in body.pinches() {
     expect body.pinch_site(body.network.place_of(site), reach) == site
@@ -113,7 +112,6 @@ test "among many clips and bypasses, Pinch takes what's on top under the pointer
     if vessel.kind == :heart or (vessel.kind != :bypass and k % 9 != 0) { continue }
     for point in vessel.course.stations() + [vessel.course.index_at(0.5)] {
       place = vessel.course.points[point]
-      if clips.any(clip => (clip - place).length() < reach) { continue }
       if shapes.any(shape => shape.covers(place)) { continue }
       expect not is_plainly_on_top(body, k, place) or body.pinch_site(place, reach)?.vessel == k
     }

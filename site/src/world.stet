@@ -12,6 +12,7 @@ import ./life/traffic
 import ./rules/circulation { Circulation }
 import ./rules/lane { Lane }
 import ./shape/clip { Clip }
+import ./shape/touch
 
 pub const cell_count = 24_000
 pub const ticks_per_second = 60
@@ -247,6 +248,11 @@ pub fn World.pinches(self) -> List<Site> {
   sites
 }
 
+// The vessel that a touch here lands on, whatever clips there are.
+pub fn World.site_at(self, place: Vec2, reach: F32) -> Site? {
+  touch.site_at(@network, @calibers, place, reach)
+}
+
 // The pinch that a touch here would undo, or else the one that it would make. A clip is drawn
 // larger from afar, so this needs `blur`, the width of one of the screen's pixels.
 pub fn World.pinch_site(self, place: Vec2, reach: F32, blur: F32 = 0) -> Site? {
@@ -258,10 +264,13 @@ pub fn World.pinch_site(self, place: Vec2, reach: F32, blur: F32 = 0) -> Site? {
     return site
   }
 
+  // A near miss goes to a clip too, unless it's on a vessel.
   held = clips.min_by(site => (@network.place_of(site) - place).length())
-  if held is some(site) and (@network.place_of(site) - place).length() < reach { return site }
+  if held is some(site) and (@network.place_of(site) - place).length() < reach {
+    if touch.top_cover(@network, @calibers, place) is none { return site }
+  }
 
-  Site { vessel, point } = try @network.site_on_top(place, reach)
+  Site { vessel, point } = try @site_at(place, reach)
 
   // A pinch stays clear of the junctions, so that it's plain which vessel is shut.
   inner = point.clamp(2, @network.vessels[vessel].course.piece_count() - 2)
@@ -309,7 +318,7 @@ pub fn World.add_bypass(edit self, trail: [Vec2]) {
 // Fails with a bypass.Refusal if there's none within reach.
 pub fn World.remove_bypass(edit self, place: Vec2, reach: F32) {
   // It's the bypass that was clicked that goes, with its clip, and nothing else changes.
-  spec clicked = bypass.nearest(old @network, place, reach)
+  spec clicked = touch.bypass_at(old @network, old @calibers, place, reach)
   claim fails == (clicked is none)
   claim if fails { identical(self, old self) }
   claim if clicked is some(gone) {
@@ -323,7 +332,7 @@ pub fn World.remove_bypass(edit self, place: Vec2, reach: F32) {
 
   claim @network.vessels.size == old @network.vessels.size and identical(@tissue, old @tissue)
 
-  graft = bypass.nearest(@network, place, reach) else fail bypass.Refusal.none_there
+  graft = touch.bypass_at(@network, @calibers, place, reach) else fail bypass.Refusal.none_there
   @network.take_out(graft)
   @calibers[graft] = Caliber {}
   @walls[graft] = Wall(@network, graft, @tissue)

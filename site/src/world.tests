@@ -131,7 +131,7 @@ fn World.places_in(self, vessel: Size) -> List<(Size, Int)> {
   @blood.lanes[vessel].cells.map(cell => (cell.id, cell.at))
 }
 
-test "no cell moves in a pinched capillary, and a touch nearby lets it go" {
+test "no cell moves in a pinched capillary, and a touch on bare tissue nearby lets it go" {
   var world = World(1)
   busy = world.network.vessels_of([:capillary]).first_where(k => world.flow.rates[k] > 60.0)
     else panic("some are busy")
@@ -142,7 +142,9 @@ test "no cell moves in a pinched capillary, and a touch nearby lets it go" {
   expect world.pinches().map(site => site.vessel) == [busy]
   expect world.places_in(busy) == before
 
-  world.toggle_pinch(place + vec2(25, 0), 30)
+  // That's as near, but is on another capillary.
+  expect world.pinch_site(place + vec2(25, 0), 30)?.vessel == 220
+  world.toggle_pinch(place + vec2(0, 20), 30)
   world.run(1)
   expect world.pinches().is_empty() and world.places_in(busy) != before
   world.toggle_pinch(vec2(1400, 900), 30)

@@ -56,11 +56,16 @@ fn smoothed(drawn: Course, from: Vec2, to: Vec2) -> Course {
 // One line that's drawn twice can differ by rounding, so distances that are this close are a tie.
 const tie: F32 = 0.01
 
-// Of the bypasses within reach, the one whose middle line is nearest, or on a tie, the last drawn.
+// The nearest of the bypasses within reach.
 pub fn nearest(body: Network, place: Vec2, reach: F32) -> Size? {
   claim if result is some(k) { k < body.vessels.size and body.vessels[k].kind == :bypass }
 
   in_reach = body.vessels_of([:bypass]).filter(k => body.vessels[k].clearance(place).1 < reach)
-  least = try in_reach.map(k => body.vessels[k].course.distance_to(place)).min()
-  in_reach.last_where(k => body.vessels[k].course.distance_to(place) <= least + tie)
+  nearest_of(body, in_reach, place)
+}
+
+// Of these bypasses, the one whose middle line is nearest, or on a tie, the last drawn.
+pub fn nearest_of(body: Network, bypasses: [Size], place: Vec2) -> Size? {
+  least = try bypasses.map(k => body.vessels[k].course.distance_to(place)).min()
+  bypasses.last_where(k => body.vessels[k].course.distance_to(place) <= least + tie)
 }

@@ -42,7 +42,7 @@ test "a click finds only a bypass, and just as far away as Pinch would" {
 
   places = List.filled_by(400, k => vec2(1250 + F32(k) * 0.3, -600))
   found = places.map(place => nearest(body, place, reach))
-  expect found == places.map(place => body.site_on_top(place, reach)?.vessel)
+  expect found == places.map(place => body.site_near(place, reach)?.vessel)
   expect found.has(first) and found.has(none)
 }
 

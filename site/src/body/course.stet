@@ -115,6 +115,13 @@ pub fn Course.distance_to(self, place: Vec2) -> F32 {
   least
 }
 
+// Whether a place is beside the line, and not beyond either end of it.
+pub fn Course.runs_past(self, place: Vec2) -> Bool {
+  point = @nearest(place).0
+  ahead = (place - @points[point]).dot(@heading(point))
+  (point > 0 or ahead >= 0) and (point < @piece_count() or ahead <= 0)
+}
+
 // The stretch from one of the points to a later one.
 pub fn Course.part(self, from: Size, to: Size) -> Course { Course.through(@points[from..to + 1]) }
 

@@ -206,25 +206,17 @@ pub fn Network.place_of(self, site: Site) -> Vec2 {
 }
 
 // Where the wall that's nearest to a place is, if that's within reach. It's never the heart's.
-pub fn Network.site_near(self, place: Vec2, reach: F32, only: Kind? = none) -> Site? {
+pub fn Network.site_near(self, place: Vec2, reach: F32) -> Site? {
   claim if result is some(site) { site.vessel != heart and @has(site.vessel) }
 
   var best: Site? = none, least = reach
   for index, vessel in @vessels {
     if index == heart or vessel.kind == :removed { continue }
-    if only is some(kind) and vessel.kind != kind { continue }
     (point, gap) = vessel.clearance(place)
     if gap < least { (best, least) = (Site { vessel: index, point }, gap) }
   }
 
   best
-}
-
-// The vessel that a touch here lands on. A bypass is drawn over whatever it crosses.
-pub fn Network.site_on_top(self, place: Vec2, reach: F32) -> Site? {
-  claim if result is some(site) { site.vessel != heart and @has(site.vessel) }
-
-  if @site_near(place, 0, only: :bypass) is some(site) { site } else { @site_near(place, reach) }
 }
 
 // A trunk grows to suit its share of all the blood, as Murray's law says.

@@ -35,25 +35,12 @@ pub type Probes {
 
 pub fn Probes.new() -> Probes { Probes {} }
 
-// The stretch that a touch here would measure. Unlike a clip, a probe doesn't draw a touch to
-// itself, or its neighbor could never have one.
-pub fn site_at(body: Network, place: Vec2, reach: F32) -> Site? {
-  claim if result is some(site) { site.vessel != heart and body.has(site.vessel) }
-
-  site = try body.site_on_top(place, reach)
-
-  // A touch on the heart isn't meant for the vessel beside it.
-  (pump, touched) = (body.vessels[heart], body.vessels[site.vessel])
-  is_in_heart = pump.course.nearest(place).1 < pump.radius
-  is_in_vessel = (body.place_of(site) - place).length() < touched.radius
-  if is_in_heart and not is_in_vessel { none } else { site }
-}
-
-// Puts a probe on the stretch that's here, or takes its probe off. Fails with a Refusal.
+// Puts a probe on the stretch that's here, or takes its probe off. Fails with a Refusal. Unlike a
+// clip, a probe doesn't draw a touch to itself, or its neighbor could never have one.
 pub fn Probes.toggle(edit self, body: World, place: Vec2, reach: F32) {
   claim if fails { identical(self, old self) }
 
-  site = site_at(body.network, place, reach) else fail Refusal.no_vessel
+  site = body.site_at(place, reach) else fail Refusal.no_vessel
   if @on.find_where(one => one.site.vessel == site.vessel) is some(k) {
     @on.remove(k)
     return

@@ -32,12 +32,11 @@ test "any kind of vessel will do but the heart, even a pinched one" {
     vec2(-450, 20), vec2(311, 122), vec2(-980, 800), vec2(-1160, 400), vec2(-1255, 70),
     vec2(-970, -2),
   ].map(
-    place => site_at(body.network, place, reach)
-      .map(site => body.network.vessels[site.vessel].kind.name)
+    place => body.site_at(place, reach).map(site => body.network.vessels[site.vessel].kind.name)
   )
 
   expect kinds == ["artery", "capillary", "vein", "lung", "lung_vein", "bypass"]
-  expect site_at(body.network, vec2(each(F32(-1180), -1130, -1080), 0), 110) is none
+  expect body.site_at(vec2(each(F32(-1180), -1130, -1080), 0), 110) is none
 }
 
 test "a reading lists its own second's actions once each, in order, even from before the probe" {

@@ -3,6 +3,7 @@ import gpu
 import graphics { RenderPass }
 import ../body/anatomy { Kind }
 import ../body/network { Network }
+import ../shape/channel
 import ../world { World }
 import ./cells { Bead }
 import ./vessels { Look, Piece }
@@ -15,8 +16,7 @@ pub type Layer {
 }
 
 pub fn Layer.new(body: Network, kinds: [Kind]) -> Layer {
-  // Where two meet, the wider is drawn over the narrower.
-  members = body.vessels_of(kinds).sorted_by(k => (body.vessels[k].radius * 10).to_int_clamped())
+  members = body.vessels_of(kinds).sorted_by(k => channel.girth(body.vessels[k]))
   var pieces = List<Piece>()
   for k, index in members {
     pieces.append(vessels.pieces(body, body.vessels[index], u32(k)))

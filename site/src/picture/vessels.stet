@@ -7,6 +7,7 @@ import ../body/network { Network, Vessel, capillary_radius }
 import ../life/caliber { Caliber, can_widen }
 import ../life/flow { crowding }
 import ../rules/lane { Lane }
+import ../shape/channel { Joint, Pose }
 
 const plasma = srgb(0xffe9d6)
 const fresh_blood = srgb(0x9c0e26)
@@ -22,29 +23,18 @@ table wall_color(kind: Kind) -> u32 {
   :bypass or :removed             => 0x06b0a0
 }
 
-// What has changed about a vessel since its pieces were made. `oxygen` is its cells' mean, and
-// `grip` is 1.0 if it's pinched at `pinch_at`.
-pub data Look { width: F32, call: F32, crowding: F32, oxygen: F32, grip: F32, pinch_at: Vec2 }
+// What has changed about a vessel since its pieces were made. `oxygen` is its cells' mean.
+pub data Look { pose: Pose, call: F32, crowding: F32, oxygen: F32 }
 
 pub fn Look.of(vessel: Vessel, caliber: Caliber, file: Lane) -> Look {
   var units = 0
   for cell in file.cells { units += cell.oxygen }
   Look {
-    width: F32(caliber.width),
+    pose: Pose.of(vessel, caliber),
     call: if can_widen(vessel) { F32(caliber.call) } else { 0 },
     crowding: F32(crowding(file)),
     oxygen: F32(units) / F32(max(file.cells.size, 1)),
-    grip: if caliber.pinch is none { 0 } else { 1 },
-    pinch_at: vessel.course.points[caliber.pinch else 0],
   }
-}
-
-// One end of a piece.
-pub data Joint { at: Vec2, heading: Vec2, resting_radius: F32, radius: F32 = 0 }
-
-fn Joint.follow(edit self, look: Look) {
-  squeeze = look.grip * smoothstep(8 + @resting_radius * 2, 0, (@at - look.pinch_at).length())
-  @radius = @resting_radius * look.width * (1 - squeeze * 0.8)
 }
 
 // `look` is the index of the vessel's Look.
@@ -59,47 +49,20 @@ pub data Piece {
 }
 
 pub fn pieces(network: Network, vessel: Vessel, look: u32) -> List<Piece> {
-  (ends, wall) = (joints(network, vessel), srgb(wall_color(vessel.kind)))
+  (ends, wall) = (channel.joints(network, vessel), srgb(wall_color(vessel.kind)))
   List.filled_by(ends.size - 1, k => Piece {
     from: ends[k],
     to: ends[k + 1],
     look,
     wall,
-    wall_width: wall_width(vessel, k),
+    wall_width: channel.wall_width(vessel, k),
   })
-}
-
-// A bypass has a thick wall, which thins out at its ends so that they don't look sealed.
-fn wall_width(vessel: Vessel, piece: Int) -> F32 {
-  if vessel.kind != :bypass { return 0.2 + vessel.radius * 0.14 }
-  3.5 * smoothstep(0, 3, F32(min(piece, vessel.course.piece_count() - 1 - piece)))
-}
-
-// A vessel flares where it meets a wider one.
-fn joints(network: Network, vessel: Vessel) -> List<Joint> {
-  line = vessel.course
-  reach = min(line.length, vessel.radius * 5) / line.length
-  (first, last) = (flare(network, vessel, vessel.inlet), flare(network, vessel, vessel.outlet))
-  List.filled_by(line.points.size, k => {
-    t = F32(k) / F32(line.piece_count())
-    extra = first * smoothstep(reach, 0, t) + last * smoothstep(reach, 0, 1 - t)
-    Joint { at: line.points[k], heading: line.heading(k), resting_radius: vessel.radius + extra }
-  })
-}
-
-fn flare(network: Network, vessel: Vessel, junction: Size) -> F32 {
-  var widest = vessel.radius
-  for mouth in network.junctions[junction].mouths {
-    widest = max(widest, network.vessels[mouth.vessel].radius)
-  }
-
-  min(widest - vessel.radius, vessel.radius * 0.25)
 }
 
 // The color moves only `ease` of the way, or it would flicker as each cell came and went.
 pub fn Piece.follow(edit self, look: Look, ease: F32) {
-  @from.follow(look)
-  @to.follow(look)
+  @from.follow(look.pose)
+  @to.follow(look.pose)
   @call = mix(@call, look.call, ease)
   @blood = @blood.mix(blood_color(look, @from.resting_radius), ease)
 }
@@ -116,11 +79,7 @@ fn blood_color(look: Look, radius: F32) -> Rgb {
 }
 
 // How far a place is outside the piece's channel. It's negative inside.
-fn Piece.distance(self, place: Vec2) -> F32 {
-  (span, offset) = (@to.at - @from.at, place - @from.at)
-  t = saturate(offset.dot(span) / max(span.dot(span), 1e-6))
-  (offset - span * t).length() - mix(@from.radius, @to.radius, t)
-}
+fn Piece.distance(self, place: Vec2) -> F32 { channel.distance(@from, @to, place) }
 
 fn Piece.quad(self, margin: F32) -> Quad {
   Quad.stroke(@from.at, @to.at, max(@from.radius, @to.radius) + margin)

@@ -90,11 +90,13 @@ test "at any zoom, Pinch and Measure take the vessel that's painted under a clic
 
       // Only the heart refuses a probe.
       taken = probes.on.first()?.site.vessel else network.heart
-      expect painted.any(stroke => stroke.vessel == taken and stroke.coat == top.coat)
 
-      // A vessel doesn't hide one that's as wide, nor one that it opens into by its round end.
+      // A vessel doesn't hide one that's as wide, nor one that it opens into by its round end, even
+      // where a clip has squeezed that one.
       line = body.network.vessels[top.vessel].course
       is_at_end = [0, line.piece_count()].has(line.nearest(place).0)
+      expect painted.any(stroke => stroke.vessel == taken and stroke.coat == top.coat)
+        or (is_at_end and body.calibers[taken].pinch is not none)
       expect taken == top.vessel or tenths(body, taken) == tenths(body, top.vessel) or is_at_end
       if painted.any(stroke => stroke.coat < top.coat and stroke.vessel != top.vessel) {
         hidden += 1

@@ -1,7 +1,6 @@
 // The marks that show what the tool in hand is about to do.
 import shading { Vec2, srgb, vec2, white }
 import ../body/bypass
-import ../measure/probes
 import ../picture/gauges
 import ../picture/marks { Mark, bar, ring }
 import ../world { World }
@@ -31,7 +30,7 @@ fn outline(body: World, place: Vec2, pen: F32) -> List<Mark> {
     :bypass => sketch(body, tools.trail + [place], pen)
     :look => []
     :measure => {
-      site = probes.site_at(body.network, place, tools.reach()) else return []
+      site = body.site_at(place, tools.reach()) else return []
       gauges.outline(body, site.vessel, viewport.micrometers(1), white)
     }
   }
