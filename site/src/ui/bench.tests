@@ -275,3 +275,27 @@ test "cells keep going round with two bypasses round the heart and a clip on the
   expect cells_out.size == 30 and not cells_out.has(0)
   expect cells_out.sum() >= 45 * 30
 }
+
+// ## One bypass over another
+
+test "of two bypasses along one line, Pinch and Measure take the second" {
+  var bench = Bench(1)
+  first = bench.body.network.vessels.size
+  for order in [
+    Order.bypass(upper),
+    :measure(upper_middle),
+    :bypass(upper),
+    :measure(vec2(-861, -632)),
+    :pinch(upper_middle),
+  ] {
+    bench.give(order)
+  }
+
+  expect bench.probes.on.map(one => (one.number, one.site.vessel)) == [(1, first), (2, first + 1)]
+  readings = bench.run_to(10)
+  expect readings.count(taken => taken.probe == 2 and taken.flow == 0) == 10
+  expect is_near(readings[0].flow, 79.5) and is_near(readings[2].flow, 47.6)
+
+  bench.give(:pinch(upper_middle))
+  expect bench.run_to(11).map(taken => taken.flow > 10) == [true, true]
+}
