@@ -6,6 +6,7 @@ import ./body/anatomy { Kind }
 import ./body/network { Site }
 import ./life/tally { Tally }
 import ./life/tissue { Stroke }
+import ./measure/probes { Probes }
 import ./shape/clip { Clip }
 import ./world { World }
 
@@ -200,4 +201,34 @@ test "as bypasses come and go, no cell is lost or enters one that's out, and the
 
   expect given_back > 50 and body.network.vessels[..own.size] == own
   expect_all_there(body)
+}
+
+test "where bypasses cross or lie along each other, every tool takes the one that a removal does" {
+  set_time_limit(120s)
+  (seed, reach) = (each(1, 2), each(F32(1.3), 41))
+  var body = World(seed), rng = random.new(seed), shared = 0
+
+  // They go out over the dark, so that a near miss there can only be meant for one of them.
+  for _ in 0..12 {
+    trail: List<Vec2> = [
+      vec2(1030, -150),
+      vec2(1500, -600 + F32(rng.below(3)) * 30),
+      vec2(900, -700),
+    ]
+    body.add_bypass(if rng.below(2) == 0 { trail } else { trail.reversed() })
+  }
+
+  bypasses = body.network.vessels_of([:bypass])
+  for _ in 0..150 {
+    line = body.network.vessels[bypasses[rng.below(12)]].course
+    place = line.place_at(0.4 + F32(rng.float()) * 0.2) + vec2(F32(rng.float()) * 50 - 25, 0)
+    var removed = copy body, probes = Probes()
+    removed.remove_bypass(place, reach) catch _ {}
+    probes.toggle(body, place, reach) catch _ {}
+    gone = removed.network.vessels_of([:removed]).first()
+    expect body.pinch_site(place, reach)?.vessel == gone and probes.on.first()?.site.vessel == gone
+    if bypasses.count(k => body.network.vessels[k].clearance(place).1 < 0) > 1 { shared += 1 }
+  }
+
+  expect shared > 30
 }
