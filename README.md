@@ -40,6 +40,9 @@ At any zoom, a click on a vessel as it's drawn just then, blood or wall, is a cl
 and never on one that it hides. With Pinch, a clip comes before any vessel. The cursor's outline
 shows what Pinch or Measure will take. Taps and keys follow the same rules.
 
+- Of several bypasses under a click, Pinch and Measure take the one that a removal would: the
+  nearest middle line, or on a tie, the last drawn. So one that's wholly covered has to be uncovered
+  first, by taking out those that lie over it. Its clip, if it has one, can still be freed.
 - On bare tissue, a click reaches 14 pixels, to the nearest vessel's resting wall. Pinch first looks
   that far for the middle of a clip.
 - Where two stretches open into each other, a click takes the one that it's beside.

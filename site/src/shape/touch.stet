@@ -79,13 +79,17 @@ pub fn top_cover(body: Network, calibers: [Caliber], place: Vec2) -> Cover? {
 // Where a touch would put a clip or a probe. It's never on the heart.
 pub fn site_at(body: Network, calibers: [Caliber], place: Vec2, reach: F32) -> Site? {
   claim if result is some(site) { site.vessel != heart and body.has(site.vessel) }
+  claim if result is some(site) and body.vessels[site.vessel].kind == :bypass {
+    site.vessel == bypass_at(body, calibers, place, reach)
+  }
 
-  top = top_cover(body, calibers, place) else return body.site_near(place, reach)
-  if top.vessel == heart { return none }
-  Site { vessel: top.vessel, point: body.vessels[top.vessel].course.nearest(place).0 }
+  var vessel = top_cover(body, calibers, place)?.vessel else (try body.site_near(place, reach)).vessel
+  if body.vessels[vessel].kind == :bypass { vessel = try bypass_at(body, calibers, place, reach) }
+  if vessel == heart { return none }
+  Site { vessel, point: body.vessels[vessel].course.nearest(place).0 }
 }
 
-// The bypass that a touch would take out.
+// Which of the bypasses a touch is meant for, whatever the tool.
 pub fn bypass_at(body: Network, calibers: [Caliber], place: Vec2, reach: F32) -> Size? {
   claim if result is some(k) { k < body.vessels.size and body.vessels[k].kind == :bypass }
 
