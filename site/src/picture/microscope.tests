@@ -59,3 +59,18 @@ test "when its cell's bypass is taken out, the microscope turns to the nearest c
   expect (lens.subject.at - lens.center).length() < lens.camera().size.x / 4
   expect not lens.aim(body, over_dark, 41)
 }
+
+test "a click in an artery never follows a cell in a capillary that the artery hides" {
+  body = World(1)
+  var lens = Microscope(body), hidden = 0
+  arteries = body.network.vessels_of([:artery]).filter(k => body.network.vessels[k].radius > 20)
+  for vessel in body.network.vessels_of([:capillary]) {
+    for seen in sightings(body, vessel, body.blood.lanes[vessel].cells) {
+      if not arteries.any(k => body.network.vessels[k].clearance(seen.at).1 < -10) { continue }
+      expect lens.aim(body, seen.at, 1.3) and lens.subject.kind == :artery
+      hidden += 1
+    }
+  }
+
+  expect hidden > 20
+}
