@@ -15,7 +15,7 @@ arteries and capillaries upstream of them. A vein or a bypass passes the call on
 - **Bypass** draws a new vessel from any vessel to another. Each end is sewn to the nearer
   junction of its vessel, or on a pinched one, to the junction on its side of the clip. There can
   be 24. A click on one takes it out. See Taking a bypass out, below.
-- **Look** picks the cell that the microscope rides along with.
+- **Look** picks the cell that the microscope rides along with, and never one that a vessel hides.
 - **Measure** puts a probe on a stretch of vessel, or takes it off. See Probes, below.
 - Scroll or spread two fingers to zoom, until you can see each unit of oxygen leave its cell.
 - Without a mouse, Tab to the picture. Shift and the arrows aim, and Enter uses the tool. A bypass

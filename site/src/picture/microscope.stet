@@ -2,6 +2,7 @@
 import shading { Camera2d, Vec2, mix, vec2 }
 import ../body/anatomy { Kind }
 import ../rules/lane { Cell, Oxygen }
+import ../shape/touch
 import ../world { World }
 import ./cells
 import ./vessels { Look }
@@ -27,7 +28,7 @@ pub fn Microscope.new(world: World) -> Microscope {
   Microscope { subject, center: subject.at }
 }
 
-// Turns to the nearest cell in any of the vessels within reach. Returns false if they have none.
+// Turns to the nearest cell that shows in a vessel within reach. Returns false if there's none.
 pub fn Microscope.aim(edit self, world: World, place: Vec2, reach: F32) -> Bool {
   claim if result { world.network.has(@subject.vessel) }
 
@@ -42,8 +43,15 @@ pub fn Microscope.aim(edit self, world: World, place: Vec2, reach: F32) -> Bool 
     }
   }
 
-  @subject = candidates.min_by(seen => (seen.at - place).length()) else return false
+  candidates.sort_with((one, other) => (one.at - place).length() < (other.at - place).length())
+  @subject = candidates.first_where(seen => not is_hidden(world, seen)) else return false
   true
+}
+
+// A layer's cells are drawn over all of its blood, and under the next layer.
+fn is_hidden(world: World, seen: Sighting) -> Bool {
+  top = touch.top_cover(world.network, world.calibers, seen.at) else return false
+  top.coat > touch.coat(seen.kind, :blood)
 }
 
 // The view trails a little behind the cell, and draws back when it's going fast.

@@ -27,22 +27,24 @@ test "a cell in the heart can be followed" {
   expect lens.subject.kind == :heart
 }
 
-test "a click on any cell follows the cell that's drawn there, at any zoom" {
+test "a click on any cell that shows follows the cell that's drawn there, at any zoom" {
   set_time_limit(120s)
   var body = World(1)
   body.work(Stroke { from: vec2(-600, 0), to: vec2(0, 0), radius: 500 })
   body.add_bypass([vec2(-800, -450), vec2(-650, 130)])
   for _ in 0..10 * 60 { body.tick() }
 
-  var lens = Microscope(body)
+  var lens = Microscope(body), hidden = 0
   reach = each(F32(1), 50)
   for vessel, file in body.blood.lanes {
     for cell in file.cells.filter(cell => cell.id % 23 == 0) {
-      place = sighting(body, vessel, cell).at
-      expect lens.aim(body, place, reach)
-      expect lens.subject.at == place
+      seen = sighting(body, vessel, cell)
+      expect lens.aim(body, seen.at, reach)
+      if is_hidden(body, seen) { hidden += 1 } else { expect lens.subject.at == seen.at }
     }
   }
+
+  expect hidden < 24_000 / 23 / 10
 }
 
 test "when its cell's bypass is taken out, the microscope turns to the nearest cell that's drawn" {
