@@ -2,8 +2,8 @@
 import shading { Vec2, vec2 }
 import test_tabs { BrowserTab, css, open_tab, wait }
 import ./helpers {
-  canvas, click_on, color_of, colors_near, download, is_dark, is_lime, is_teal, numbers,
-  open_at_zero, open_body, pixel_of, play_for, show, sweep,
+  canvas, click_on, color_of, colors_near, confirm_start_over, download, is_dark, is_lime, is_teal,
+  numbers, open_at_zero, open_body, pixel_of, play_for, show, sweep,
 }
 
 with test_tabs
@@ -185,4 +185,70 @@ test "the hint and the guide say how to take a bypass out, and the hint doesn't 
   expect tab.bounding_box(canvas()) == picture
   tab.click("Things to try")
   expect tab.texts(css(".guide li"))[4].ends_with("click the shunt with Bypass to take it out.")
+}
+
+// ## The cells that are still to come back
+
+// The number that the page gives, or none if it has no such line.
+fn still_to_come(tab: BrowserTab) -> Int? {
+  line = try tab.texts(css(".to-come")).first()
+  number = line.strip_prefix("Red cells still to come back from removed bypasses: ")
+  number?.replace(",", "").to_int() else panic("the line is misworded")
+}
+
+test "the page counts the cells that a clip keeps in a removed bypass, until they're back" {
+  set_time_limit(10m)
+  tab = open_at_zero()
+  draw(tab, lower)
+  click_on(tab, [lower_middle])
+  expect still_to_come(tab) is none
+
+  draw(tab, upper)
+  play_for(tab, 20s)
+  use_on(tab, "Pinch", [artery])
+  use_on(tab, "Bypass", [upper_middle])
+  held = still_to_come(tab) else 0
+  expect 280 < held < 300
+  play_for(tab, 3s)
+  expect still_to_come(tab) == held and numbers(tab, ".census h2 b") == [24_000]
+
+  use_on(tab, "Pinch", [artery])
+  play_for(tab, 200ms)
+  expect 0 < (still_to_come(tab) else 0) < held
+  play_for(tab, 4s)
+  expect still_to_come(tab) is none
+}
+
+test "that line is in sight with four probes, blocks no tool, and goes at Start over" {
+  set_time_limit(10m)
+  tab = open_at_zero()
+  (width, height) = each((1366, 768), (390, 700), (320, 568))
+  draw(tab, upper)
+  use_on(tab, "Measure", [artery, vec2(-980, 800), vec2(311, 122), vec2(-980, -800)])
+  play_for(tab, 1s)
+  tab.resize(width, height)
+  tab.click("Bypass")
+  wait(100ms)
+  picture = tab.bounding_box(canvas())
+  click_on(tab, [upper_middle])
+  expect still_to_come(tab) is not none and tab.count(css(".probe")) == 4
+  expect tab.bounding_box(canvas()) == picture
+
+  // On a phone, the cards are far down the page.
+  for target in [canvas(), "Remove probe 4"] {
+    tab.hover(target)
+    line = tab.bounding_box(css(".to-come"))
+    expect 0.0 <= line.y and line.y + line.height < F64(height) and line.x + line.width < F64(width)
+  }
+
+  tab.point_at(canvas(), 20.0, 20.0)
+  tab.pointer_down()
+  tab.pointer_up()
+  wait(100ms)
+  expect tab.is_visible(no_bypass)
+
+  // That needs no frame.
+  tab.lose_gpu(missing_for: 5s)
+  confirm_start_over(tab)
+  expect still_to_come(tab) is none
 }
