@@ -191,6 +191,10 @@ test "as bypasses come and go, no cell is lost or enters one that's out, and the
       given_back += before[k].size - after[k].size
     }
 
+    drawn =
+      body.network.vessels_of([:capillary, :lung, :artery, :vein, :lung_vein, :heart, :bypass])
+    expect body.cells_to_come_back() == 24_000 - drawn.sum(k => after[k].size)
+
     // It takes no blood from either junction, so each still balances without it.
     for junction in body.network.junctions {
       var gain = 0.0

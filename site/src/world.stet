@@ -338,3 +338,22 @@ pub fn World.remove_bypass(edit self, place: Vec2, reach: F32) {
   @walls[graft] = Wall(@network, graft, @tissue)
   @flow = flow_through(@network, @calibers, @blood.lanes)
 }
+
+// The cells that are out of sight in bypasses that have been taken out.
+pub fn World.cells_to_come_back(self) -> Int {
+  claim result + @cells_in_body(@blood.lanes.size) == cell_count
+
+  var total = 0
+  for k, file in @blood.lanes {
+    invariant total + @cells_in_body(k) == @blood.lanes[..k].sum(other => other.cells.size)
+
+    if @network.vessels[k].kind == :removed { total += file.cells.size }
+  }
+
+  total
+}
+
+// The cells in those of the first `count` vessels that are still in the body.
+spec fn World.cells_in_body(self, count: Int) -> Int {
+  range_list(0, count).sum(k => if @network.has(k) { @blood.lanes[k].cells.size } else { 0 })
+}

@@ -247,6 +247,36 @@ test "taking out one of 24 bypasses makes room for just one more" {
   expect bench.obey(:bypass(lower), 41) == no_room and bench.bypass_count() == 24
 }
 
+test "the cells that are still to come back are all that a bypass held, and then only fewer" {
+  set_time_limit(120s)
+  var bench = Bench(1)
+  bench.give(:bypass([vec2(203, -847), vec2(-513, 637)]))
+  _ = bench.run_to(60)
+  expect bench.body.cells_to_come_back() == 0
+  bench.give(:remove_bypass(vec2(-162, -110)))
+  var left = bench.body.cells_to_come_back()
+  expect left == 467
+  while left > 0 {
+    _ = bench.run(4.0 / 60.0, false)
+    expect bench.body.cells_to_come_back() <= replace(edit left, bench.body.cells_to_come_back())
+    expect bench.body.ticks < (60 + 90) * 60
+  }
+}
+
+test "a clip keeps the cells that are still to come back for as long as it's on" {
+  set_time_limit(120s)
+  var bench = Bench(1)
+  bench.give(:bypass(upper))
+  _ = bench.run_to(20)
+  for order in [Order.pinch(artery), :remove_bypass(upper_middle)] { bench.give(order) }
+  held = bench.body.cells_to_come_back()
+  _ = bench.run_to(80)
+  expect 280 < held < 300 and bench.body.cells_to_come_back() == held
+  bench.give(:pinch(artery))
+  _ = bench.run_to(85)
+  expect bench.body.cells_to_come_back() == 0
+}
+
 // ## Bypasses round the heart
 
 const round_heart: List<Vec2> = [vec2(-1030, 0), vec2(-1225, 0)]
