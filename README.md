@@ -60,11 +60,18 @@ call for blood. If the microscope's cell was in it, the microscope turns to the 
 
 **Its red cells go back into the body.** No cell may be lost, and no tool may move one, so they
 leave as time passes. Nothing more enters the bypass, and what it held is squeezed out, unseen and
-in order, at whichever of its two junctions has more blood leaving. Into an artery or a vein that
-takes a few seconds. Capillaries take them more slowly, and are crowded meanwhile, which in a
-sluggish part of the lace can last some minutes. While the body is paused, or clips keep both
-junctions still, the cells wait. Until they're back they keep their oxygen, and the census and the
-ledger count them.
+in order, at whichever of its two junctions has more blood leaving. Until they're back they keep
+their oxygen, and the census and the ledger count them.
+
+**That has no time limit.** They only take the room that the passing blood leaves, and the vessels
+beyond are crowded meanwhile. Into the main artery or a great vein it takes a few seconds. Into a
+small artery it can take most of a minute, and into a sluggish part of the lace, ten minutes or
+more. While the body is paused, or clips keep both junctions still or leave no room beyond them, the
+cells wait.
+
+So while any cell is still in a removed bypass, the top of the page says "Red cells still to come
+back from removed bypasses: 467", with the number in all of them just then. It goes when the last is
+back, or at Start over. The crowd that they made still has to pass on after that.
 
 ## Probes
 
@@ -153,6 +160,8 @@ finding the vessel, the cell or the tissue that's under the pointer.
   enters it, the heart drives nothing along it, and once it's empty and still it stays so. That
   those cells ever come back, and keep their oxygen meanwhile, is only tested, and no time limit is
   proved.
+- **The number that's still to come back is exactly the cells in removed bypasses.** It and the cells
+  in all other vessels make 24,000. That the page shows that number is only tested.
 - **No tool can find a bypass that's out.** Pinch, Measure, Look and a click with Bypass never pick
   it, and it has no clip or probe. That a new bypass can't be sewn to it, and that it's gone from
   the picture, are only tested.

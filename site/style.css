@@ -17,6 +17,10 @@ main {
 .tags { position: absolute; inset: 0; overflow: hidden; pointer-events: none; }
 .tags > .tag { position: absolute; translate: -50% -50%; box-shadow: 0 0 0 1.5px #20142c; }
 .tag { display: inline-block; min-width: 18px; padding-inline: 4px; border-radius: 9px; background: #38c8ff; color: #20142c; font-size: 12px; line-height: 18px; text-align: center; }
+
+/* It's fixed, so that it stays in sight when a phone has scrolled down to the cards. */
+.to-come { position: fixed; top: 0.4rem; left: 0.5rem; z-index: 1; max-width: calc(100vw - 1rem); margin: 0; padding: 0.2rem 0.5rem; border-radius: 6px; background: #1c1220e0; box-shadow: 0 0 0 1px #ff5c48; font-size: 0.8rem; font-variant-numeric: tabular-nums; line-height: 1.3; pointer-events: none; }
+
 .stage.movable > canvas { cursor: grab; }
 
 .toolbar { display: flex; flex-wrap: wrap; align-items: center; justify-content: space-between; gap: 0.4rem 1rem; padding: 0.5rem 1rem 0.8rem; }

@@ -40,6 +40,7 @@ view Page() {
         on.wheel.prevent={viewport.follow(gestures.wheel(event, always_zooms: true))}
       />
       <session.Tags/>
+      <session.StillToCome/>
       <p id="keys" class="keys"><PictureKeys/></p>
       <ZoomButtons/>
       if session.has_gpu == false { <p class="alert danger">"This page needs WebGPU."</p> }

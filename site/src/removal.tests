@@ -247,7 +247,10 @@ test "that line is in sight with four probes, blocks no tool, and goes at Start 
   wait(100ms)
   expect tab.is_visible(no_bypass)
 
-  // That needs no frame.
+  // On a phone, that message lies over the question's yes.
+  wait(10s)
+
+  // The line goes without waiting for a frame.
   tab.lose_gpu(missing_for: 5s)
   confirm_start_over(tab)
   expect still_to_come(tab) is none

@@ -18,6 +18,7 @@ pub var figures: Tally? = none
 pub var followed: Sighting? = none
 pub var record = Record()
 pub var tags: List<Tag> = []
+var cells_to_come_back = 0
 pub var has_gpu: Bool? = none
 var screen: HTMLCanvasElement? = none
 var eyepiece: HTMLCanvasElement? = none
@@ -45,6 +46,15 @@ pub view Tags() {
   </div>
 }
 
+// This tells a class when it can measure again. It changes too often to be read aloud each time.
+pub view StillToCome() {
+  if @cells_to_come_back > 0 {
+    <p class="to-come">
+      "Red cells still to come back from removed bypasses: {@cells_to_come_back.with_commas()}"
+    </p>
+  }
+}
+
 // A browser may take its GPU away, as after a long sleep, and then have none for a while.
 task find_gpu {
   loop {
@@ -63,7 +73,7 @@ task play {
   restart on toolbar.seed
 
   tools.start_over()
-  (@body_has_work, @record, @tags) = (false, Record(), [])
+  (@body_has_work, @record, @tags, @cells_to_come_back) = (false, Record(), [], 0)
   var experiment = Bench(toolbar.seed), last_frame = await Window.next_frame()
   loop {
     now = await Window.next_frame()
@@ -81,6 +91,7 @@ task play {
     readings = if toolbar.is_paused { [] } else { experiment.run(seconds, toolbar.has_cramps) }
     experiment.draw(screen, eyepiece, seconds)
     for taken in readings { @record.add(taken) }
+    @cells_to_come_back = experiment.body.cells_to_come_back()
     @followed = experiment.lens.subject
     @tags = gauges.tags(experiment.body, experiment.probes.on, viewport.micrometers(1))
     if @figures is none or now % milliseconds_per_reading < milliseconds {
