@@ -145,8 +145,10 @@ piece of tissue, and the ledger is the panel's account of the oxygen.
 
 The rules here and under Measuring say what one change does, such as one pinch or one removal. That
 a click or a key makes the change that it should, just once and with no other, is only tested. So is
-finding the vessel, the cell or the tissue that's under the pointer.
+finding the clip, the vessel, the cell or the tissue that's under the pointer.
 
+- **With Pinch, a click on a clip frees a clip that's there,** and never adds another. That it's the
+  one on top, and that a clip's shape is what's drawn, are only tested.
 - **No tool moves a cell or any oxygen,** or changes the ledger.
 - **No blood flows in a pinched vessel, and no cell moves in it, enters it or leaves it.** Its cells
   can still exchange oxygen. Pinch clips or frees one vessel, and never the heart. Nothing else
@@ -204,6 +206,8 @@ cells had all jammed would keep every rule above. So these are **only tested**:
   whichever way it's drawn.
 - A reading's flows, fork, crowding, width and actions are right, and so are the cards, the charts
   and the file. Four cards fit a laptop and a phone, and don't shift the picture.
+- A click takes the clip or the vessel that shows under it. The tests compare clicks with the
+  shaders' own shapes, at several zooms. Among bypasses, Pinch, Measure and a removal agree.
 - The page keeps one body until Start over, and hands it what the pointer and the keys do. Look
   follows the cell that's under the pointer. Start over's question works by the keys, and fits a
   phone.

@@ -258,11 +258,18 @@ pub fn World.site_at(self, place: Vec2, reach: F32) -> Site? {
 pub fn World.pinch_site(self, place: Vec2, reach: F32, blur: F32 = 0) -> Site? {
   claim if result is some(site) { site.vessel != network.heart and @network.has(site.vessel) }
 
-  // Later clips are drawn over earlier ones.
-  clips = @pinches()
-  if clips.last_where(site => Clip(@network, site, blur).covers(place)) is some(site) {
-    return site
+  // A touch on a clip is always meant for a clip that's there, and never makes another.
+  claim every k, state in @calibers {
+    if state.pinch is some(point)
+        and Clip(@network, Site { vessel: k, point }, blur).covers(place) {
+      result is some(site)
+        and @calibers[site.vessel].pinch == site.point
+        and Clip(@network, site, blur).covers(place)
+    }
   }
+
+  clips = @pinches()
+  if clip.on_top(@network, clips, place, blur) is some(site) { return site }
 
   // A near miss goes to a clip too, unless it's on a vessel.
   held = clips.min_by(site => (@network.place_of(site) - place).length())

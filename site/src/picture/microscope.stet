@@ -34,6 +34,8 @@ pub fn Microscope.aim(edit self, world: World, place: Vec2, reach: F32) -> Bool 
 
   var candidates = List<Sighting>()
   for index, vessel in world.network.vessels {
+    invariant every seen in candidates { world.network.has(seen.vessel) }
+
     if vessel.kind == :removed { continue }
 
     // Where a vessel flares, its cells stray beyond its usual wall.
@@ -89,6 +91,8 @@ fn sighting(world: World, index: Size, cell: Cell) -> Sighting {
 
 // This places some of a vessel's cells, by the same steps as the GPU does.
 fn sightings(world: World, index: Size, chosen: [Cell]) -> List<Sighting> {
+  claim every seen in result { seen.vessel == index }
+
   vessel = world.network.vessels[index]
   file = world.blood.lanes[index]
   look = Look.of(vessel, world.calibers[index], file)

@@ -30,6 +30,14 @@ pub fn Clip.new(body: Network, site: Site, blur: F32) -> Clip {
   }
 }
 
+// Of the clips at these sites, the one that a place is on. Later ones are drawn over earlier ones.
+pub fn on_top(body: Network, sites: [Site], place: Vec2, blur: F32) -> Site? {
+  claim (result is none) == sites.all(site => not Clip(body, site, blur).covers(place))
+  claim if result is some(site) { sites.has(site) and Clip(body, site, blur).covers(place) }
+
+  sites.last_where(site => Clip(body, site, blur).covers(place))
+}
+
 // Whether a place is on the bar, or on or inside the ring.
 pub fn Clip.covers(self, place: Vec2) -> Bool {
   distance_to_line(place, @bar.from, @bar.to) <= @bar.half_width + @edge

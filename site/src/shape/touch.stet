@@ -83,7 +83,8 @@ pub fn site_at(body: Network, calibers: [Caliber], place: Vec2, reach: F32) -> S
     site.vessel == bypass_at(body, calibers, place, reach)
   }
 
-  var vessel = top_cover(body, calibers, place)?.vessel else (try body.site_near(place, reach)).vessel
+  var vessel =
+    top_cover(body, calibers, place)?.vessel else (try body.site_near(place, reach)).vessel
   if body.vessels[vessel].kind == :bypass { vessel = try bypass_at(body, calibers, place, reach) }
   if vessel == heart { return none }
   Site { vessel, point: body.vessels[vessel].course.nearest(place).0 }
