@@ -52,7 +52,8 @@ shows what Pinch or Measure will take. Taps and keys follow the same rules.
 
 With Bypass in hand, a click or a tap takes out a bypass, even while paused. It has to be on one, or
 else as near as Pinch needs. Of several, it takes the one whose middle line is nearest, or on a tie,
-the last drawn. Lines that are as near to within a hundredth of a micrometer tie. A drag still draws.
+the last drawn. Lines that are as near to within a hundredth of a micrometer tie. A drag still
+draws.
 
 The bypass goes from the picture, with its clip and its probe, whose readings stay. The action is a
 removal, and not a release. It no longer counts toward the 24, makes Start over ask, or passes on a
@@ -64,10 +65,10 @@ in order, at whichever of its two junctions has more blood leaving. Until they'r
 their oxygen, and the census and the ledger count them.
 
 **That has no time limit.** They only take the room that the passing blood leaves, and the vessels
-beyond are crowded meanwhile. Into the main artery or a great vein it takes a few seconds. Into a
-small artery it can take most of a minute, and into a sluggish part of the lace, ten minutes or
-more. While the body is paused, or clips keep both junctions still or leave no room beyond them, the
-cells wait.
+beyond are crowded meanwhile. Into the main artery or a great vein, at its full flow, it takes a few
+seconds. Into a small artery it can take most of a minute, and into a sluggish part of the lace, ten
+minutes or more. While the body is paused, or clips keep both junctions still or leave no room
+beyond them, the cells wait.
 
 So while any cell is still in a removed bypass, the top of the page says "Red cells still to come
 back from removed bypasses: 467", with the number in all of them just then. It goes when the last is
@@ -162,8 +163,8 @@ finding the clip, the vessel, the cell or the tissue that's under the pointer.
   enters it, the heart drives nothing along it, and once it's empty and still it stays so. That
   those cells ever come back, and keep their oxygen meanwhile, is only tested, and no time limit is
   proved.
-- **The number that's still to come back is exactly the cells in removed bypasses.** It and the cells
-  in all other vessels make 24,000. That the page shows that number is only tested.
+- **The number that's still to come back is exactly the cells in removed bypasses.** It and the
+  cells in all other vessels make 24,000. That the page shows that number is only tested.
 - **No tool can find a bypass that's out.** Pinch, Measure, Look and a click with Bypass never pick
   it, and it has no clip or probe. That a new bypass can't be sewn to it, and that it's gone from
   the picture, are only tested.

@@ -1,5 +1,7 @@
 # Reviews
 
+Bugs 1 to 6 have since been dealt with, and README.md says what holds today.
+
 ## 2027-01-08, of 0188ea3
 
 Places are in the body's micrometers. Each bug was seen on the page, in Chromium with the tests'
