@@ -2,8 +2,8 @@
 import shading { vec2 }
 import test_tabs { BrowserTab, css, wait }
 import ./helpers {
-  canvas, click_on, colors_near, download, is_lime, is_teal, open_at_zero, open_body, pixel_of,
-  play_for, show, sweep,
+  canvas, click_on, colors_near, does_start_over_ask, download, is_lime, is_near, is_teal,
+  open_at_zero, open_body, pixel_of, play_for, show, sweep,
 }
 
 with test_tabs
@@ -104,4 +104,122 @@ test "close up, a click on a bypass's wall takes the bypass, with Measure or to 
   tab.click("Bypass")
   click_pixel(tab, 445.0, 300.0)
   expect tab.count(css(".probe")) == 0
+}
+
+// ## A second click with Pinch
+
+fn zoom_in(tab: BrowserTab, presses: Int) {
+  for _ in 0..presses { tab.click("Zoom in") }
+  wait(100ms)
+}
+
+// Which of the pixels round this one show a clip.
+fn clips_round(tab: BrowserTab, x: F64, y: F64) -> List<Bool> {
+  show(tab)
+  List.filled_by(13 * 13, k => {
+    is_lime(tab.color_at(canvas(), x + F64(k % 13 - 6) * 4.0, y + F64(k / 13 - 6) * 4.0))
+  })
+}
+
+test "a second click lets the main artery go, though its squeeze has uncovered a capillary" {
+  set_time_limit(10m)
+  (x, y) = each((343.0, 312.0), (349.0, 450.0))
+  tab = open_at_zero()
+  click_on(tab, [artery])
+  zoom_in(tab, 3)
+  tab.click("Pinch")
+  for _ in 0..2 { click_pixel(tab, x, y) }
+  expect not clips_round(tab, x, y).has(true)
+
+  play_for(tab, 2500ms)
+  [first, second] = download(tab) else panic("there are two readings")
+  expect first[12] == "pinch release" and is_near(first[3], 512.2) and is_near(second[3], 507.8)
+}
+
+test "from farther off, two clicks leave no clip, and three leave the clip that one does" {
+  set_time_limit(10m)
+  (presses, x, y) = each((0, 501.0, 301.0), (0, 489.0, 334.0), (2, 317.0, 220.0))
+  tab = open_at_zero()
+  zoom_in(tab, presses)
+  tab.click("Pinch")
+  click_pixel(tab, x, y)
+  after_one = clips_round(tab, x, y)
+  expect after_one.has(true)
+
+  for _ in 0..2 { click_pixel(tab, x, y) }
+  expect clips_round(tab, x, y) == after_one
+  expect does_start_over_ask(tab)
+  click_pixel(tab, x, y)
+  expect not does_start_over_ask(tab)
+}
+
+type Means = mouse | finger | keys
+
+test "a second click, tap or Enter leaves nothing for Start over to ask about" {
+  set_time_limit(10m)
+  (means, tab) = (each(Means.all), open_at_zero())
+  tab.press_in(canvas(), "p")
+  tab.press("shift+up")
+  for has_clip in [true, false] {
+    match means {
+      :mouse => click_pixel(tab, 501.0, 301.0)
+      :finger => {
+        tab.finger_down(canvas(), 501.0, 301.0)
+        tab.finger_up()
+      }
+      :keys => tab.press_in(canvas(), "enter")
+    }
+
+    expect does_start_over_ask(tab) == has_clip
+  }
+}
+
+test "of two bypasses along one line, a second click frees the second, and never shuts the first" {
+  set_time_limit(10m)
+  tab = open_at_zero()
+  for _ in 0..2 {
+    tab.click("Bypass")
+    sweep(tab, [vec2(0, -300), vec2(0, 300)])
+    tab.click("Measure")
+    click_on(tab, [vec2(0, 150)])
+  }
+
+  zoom_all_the_way_in(tab)
+  tab.click("Pinch")
+  for _ in 0..2 {
+    click_pixel(tab, 460.0, 168.0)
+    play_for(tab, 1200ms)
+  }
+
+  expect download(tab).map(row => (row[1], row[2], flow_of(row) > 0.0, row[12])) == [
+    ("1", "bypass", true, "pinch bypass"),
+    ("2", "bypass", false, "pinch bypass"),
+    ("1", "bypass", true, "release"),
+    ("2", "bypass", true, "release"),
+  ]
+}
+
+test "Measure takes the capillary that a squeeze has uncovered, while Pinch rings the clip" {
+  set_time_limit(10m)
+  tab = open_at_zero()
+  zoom_in(tab, 3)
+  tab.click("Pinch")
+  tab.point_at(canvas(), 343.0, 312.0)
+  before = ringed_round(tab, 343.0, 312.0)
+  click_pixel(tab, 343.0, 312.0)
+  tab.point_at(canvas(), 343.0, 312.0)
+  expect before.has(true) and ringed_round(tab, 343.0, 312.0) == before
+
+  tab.click("Measure")
+  click_pixel(tab, 343.0, 312.0)
+  expect tab.texts(css(".probe h3")) == ["Probe 1 capillary"]
+}
+
+// Which of the pixels in a line down through this one show the cursor's white outline.
+fn ringed_round(tab: BrowserTab, x: F64, y: F64) -> List<Bool> {
+  show(tab)
+  List.filled_by(120, k => {
+    color = tab.color_at(canvas(), x, y + F64(k - 30))
+    min(color.r, min(color.g, color.b)) == 255
+  })
 }

@@ -130,3 +130,16 @@ pub fn download(tab: BrowserTab) -> List<List<Text>> {
     == "second,probe,vessel,flow,cells_in,cells_out,cells_inside,oxygen_out,crowding,width,fork_flow,fork_cells,actions"
   csv.rows(file.text(), ',')[1..]
 }
+
+// If there's nothing to ask about, this does start over.
+pub fn does_start_over_ask(tab: BrowserTab) -> Bool {
+  wait(100ms)
+  tab.click("Start over")
+  asks = tab.is_visible("Keep going")
+  if asks { tab.click("Keep going") }
+  asks
+}
+
+pub fn is_near(flow: Str, expected: F64) -> Bool {
+  ((flow.to_float() else panic("not a number")) / expected - 1.0).abs() <= 0.01
+}

@@ -2,7 +2,7 @@
 import shading { Vec2, vec2 }
 import test_tabs { BrowserTab, css, open_tab, wait }
 import ./helpers {
-  canvas, click_on, color_of, colors_near, confirm_start_over, download, is_dark, is_lime, is_teal,
+  canvas, click_on, color_of, colors_near, confirm_start_over, does_start_over_ask, download, is_dark, is_lime, is_near, is_teal,
   numbers, open_at_zero, open_body, pixel_of, play_for, show, sweep,
 }
 
@@ -29,19 +29,6 @@ fn use_on(tab: BrowserTab, tool: Str, places: [Vec2]) {
 // Whether the last picture has a bypass's wall to the left or the right of a place.
 fn has_wall(tab: BrowserTab, place: Vec2) -> Bool {
   any x in -20..20 { is_teal(color_of(tab, place + vec2(F32(x), 0))) }
-}
-
-// If there's nothing to ask about, this does start over.
-fn does_start_over_ask(tab: BrowserTab) -> Bool {
-  wait(100ms)
-  tab.click("Start over")
-  asks = tab.is_visible("Keep going")
-  if asks { tab.click("Keep going") }
-  asks
-}
-
-fn is_near(flow: Str, expected: F64) -> Bool {
-  ((flow.to_float() else panic("not a number")) / expected - 1.0).abs() <= 0.01
 }
 
 test "a slip of the hand is gone before Play, and the chart marks it and its removal" {

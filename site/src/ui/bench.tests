@@ -329,3 +329,13 @@ test "of two bypasses along one line, Pinch and Measure take the second" {
   bench.give(:pinch(upper_middle))
   expect bench.run_to(11).map(taken => taken.flow > 10) == [true, true]
 }
+
+test "a click on each of two capillaries that are close together leaves a clip on both" {
+  var bench = Bench(1)
+  for place in [vec2(311, 122), vec2(334, 147)] {
+    expect bench.obey(:pinch(place), 41, blur: 2.93) is none
+  }
+
+  expect bench.body.pinches().map(site => bench.body.network.vessels[site.vessel].kind)
+    == [:capillary, :capillary]
+}
