@@ -8,6 +8,7 @@ import ./life/tally { Tally }
 import ./life/tissue { Stroke }
 import ./measure/probes { Probes }
 import ./shape/clip { Clip }
+import ./shape/touch
 import ./world { World }
 
 fn some_place(edit rng: Rng, body: World) -> Vec2 {
@@ -235,4 +236,81 @@ test "where bypasses cross or lie along each other, every tool takes the one tha
   }
 
   expect shared > 30
+}
+
+// The clips and bypasses are all near one spot, so that they lie over and beside each other.
+fn crowded_body(edit rng: Rng, spot: Vec2) -> World {
+  var body = World(1)
+  for _ in 0..3 {
+    trail: List<Vec2> = [place_round(edit rng, spot, 60), place_round(edit rng, spot, 300)]
+    for _ in 0..1 + rng.below(2) {
+      body.add_bypass(trail) catch _ {}
+    }
+  }
+
+  for _ in 0..12 {
+    place = place_round(edit rng, spot, 80)
+    if not body.pinches().any(site => body.pinch_site(place, 5) == site) {
+      body.toggle_pinch(place, 5)
+    }
+  }
+
+  body
+}
+
+fn place_round(edit rng: Rng, spot: Vec2, spread: F32) -> Vec2 {
+  spot + (vec2(F32(rng.float()), F32(rng.float())) * 2 - 1) * spread
+}
+
+test "at any zoom, among any clips and bypasses, a second click frees just the first one's clip" {
+  set_time_limit(5m)
+  spot = each(vec2(-1000, 0), vec2(-500, 10), vec2(0, 0), vec2(320, 130), vec2(-850, -800))
+  var rng = random.new(1), added = 0, uncovered = 0
+  var body = crowded_body(edit rng, spot)
+  before = body.pinches()
+  for _ in 0..200 {
+    // This many micrometers make a pixel.
+    (place, blur) = (place_round(edit rng, spot, 80), 2.93 / F32(1 << rng.below(6)))
+    site = body.pinch_site(place, 14 * blur, blur: blur) else continue
+    if before.has(site) { continue }
+    body.toggle_pinch(place, 14 * blur, blur: blur)
+    expect body.pinches().size == before.size + 1
+    added += 1
+    if body.site_at(place, 14 * blur)?.vessel != site.vessel { uncovered += 1 }
+    body.toggle_pinch(place, 14 * blur, blur: blur)
+    expect body.pinches() == before
+  }
+
+  expect added > 50 and uncovered > 0
+}
+
+test "a pinched vessel keeps just the places where it would be on top without its clip" {
+  set_time_limit(5m)
+  spot = each(vec2(-1000, 0), vec2(-500, 10), vec2(0, 0), vec2(320, 130), vec2(-850, -800))
+  var rng = random.new(2), kept = 0, others = 0
+  body = crowded_body(edit rng, spot)
+  clips = body.pinches()
+  for _ in 0..150 {
+    place = place_round(edit rng, body.network.place_of(clips[rng.below(clips.size)]), 25)
+    if clips.any(site => Clip(body.network, site, 0).covers(place)) { continue }
+
+    // With no reach, a click only takes what it's on.
+    keepers = clips.filter(site => {
+      var calibers = copy body.calibers
+      calibers[site.vessel].pinch = none
+      touch.top_cover(body.network, calibers, place) is not none
+        and touch.site_at(body.network, calibers, place, 0)?.vessel == site.vessel
+    })
+
+    (taken, shown) = (body.pinch_site(place, 0), body.site_at(place, 0)?.vessel)
+    if keepers.is_empty() {
+      expect taken?.vessel == shown
+      others += 1
+    } else {
+      expect keepers.any(site => taken == site)
+      if taken?.vessel != shown { kept += 1 }
+    }
+  }
+
+  expect kept > 0 and others > 20
 }

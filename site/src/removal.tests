@@ -2,8 +2,9 @@
 import shading { Vec2, vec2 }
 import test_tabs { BrowserTab, css, open_tab, wait }
 import ./helpers {
-  canvas, click_on, color_of, colors_near, confirm_start_over, does_start_over_ask, download, is_dark, is_lime, is_near, is_teal,
-  numbers, open_at_zero, open_body, pixel_of, play_for, show, sweep,
+  canvas, click_on, color_of, colors_near, confirm_start_over, does_start_over_ask, download,
+  is_dark, is_lime, is_near, is_teal, numbers, open_at_zero, open_body, pixel_of, play_for, show,
+  sweep,
 }
 
 with test_tabs

@@ -295,6 +295,11 @@ pub fn World.toggle_pinch(edit self, place: Vec2, reach: F32, blur: F32 = 0) {
     }
   }
 
+  // A touch that makes a pinch is undone by another at the same place.
+  claim if ringed is some(site) and (old @calibers)[site.vessel].pinch is none {
+    @pinch_site(place, reach, blur: blur) == site
+  }
+
   site = @pinch_site(place, reach, blur: blur) else return
   edit state = @calibers[site.vessel]
   state.pinch = if state.pinch is none { site.point } else { none }
