@@ -11,7 +11,8 @@ arteries and capillaries upstream of them. A vein or a bypass passes the call on
   over, whatever is done with the Cramps switch. Work can still make it work, and a later cramp can
   seize it. A patch that the cramp hadn't yet reached isn't spared.
 - **Pinch** clips a vessel shut, or lets it go. A click anywhere on a clip, on its bar or on or
-  inside its ring, frees it. Where clips overlap, that's the one on top.
+  inside its ring, frees it. Where clips overlap, that's the one on top. A second click on the spot
+  that made a clip frees it too.
 - **Bypass** draws a new vessel from any vessel to another. Each end is sewn to the nearer
   junction of its vessel, or on a pinched one, to the junction on its side of the clip. There can
   be 24. A click on one takes it out. See Taking a bypass out, below.
@@ -40,6 +41,11 @@ At any zoom, a click on a vessel as it's drawn just then, blood or wall, is a cl
 and never on one that it hides. With Pinch, a clip comes before any vessel. The cursor's outline
 shows what Pinch or Measure will take. Taps and keys follow the same rules.
 
+- **For Pinch, a pinched vessel keeps every place that it would cover without its clip,** so a click
+  there frees it, even where its squeeze has uncovered a neighbor. That's the one exception to a
+  click taking what shows, and to the rule for bypasses, below. It gains no place where another
+  vessel would hide it anyway, or another bypass would be chosen. Where two pinched vessels keep a
+  place, a click frees the one that it would take if neither had a clip.
 - Of several bypasses under a click, Pinch and Measure take the one that a removal would: the
   nearest middle line, or on a tie, the last drawn. So one that's wholly covered has to be uncovered
   first, by taking out those that lie over it. Its clip, if it has one, can still be freed.
@@ -150,6 +156,9 @@ finding the clip, the vessel, the cell or the tissue that's under the pointer.
 
 - **With Pinch, a click on a clip frees a clip that's there,** and never adds another. That it's the
   one on top, and that a clip's shape is what's drawn, are only tested.
+- **Where a click with Pinch adds a clip, a second on the same spot frees that clip and changes no
+  other,** if nothing else has changed meanwhile. That's at any zoom, whatever clips and bypasses
+  there are.
 - **No tool moves a cell or any oxygen,** or changes the ledger.
 - **No blood flows in a pinched vessel, and no cell moves in it, enters it or leaves it.** Its cells
   can still exchange oxygen. Pinch clips or frees one vessel, and never the heart. Nothing else
@@ -208,7 +217,8 @@ cells had all jammed would keep every rule above. So these are **only tested**:
 - A reading's flows, fork, crowding, width and actions are right, and so are the cards, the charts
   and the file. Four cards fit a laptop and a phone, and don't shift the picture.
 - A click takes the clip or the vessel that shows under it. The tests compare clicks with the
-  shaders' own shapes, at several zooms. Among bypasses, Pinch, Measure and a removal agree.
+  shaders' own shapes, at several zooms. Among bypasses, Pinch, Measure and a removal agree. The
+  exception is that a pinched vessel keeps its places for Pinch, and the cursor shows that.
 - The page keeps one body until Start over, and hands it what the pointer and the keys do. Look
   follows the cell that's under the pointer. Start over's question works by the keys, and fits a
   phone.

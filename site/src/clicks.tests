@@ -136,18 +136,13 @@ test "a second click lets the main artery go, though its squeeze has uncovered a
   expect first[12] == "pinch release" and is_near(first[3], 512.2) and is_near(second[3], 507.8)
 }
 
-test "from farther off, two clicks leave no clip, and three leave the clip that one does" {
+test "from farther off, one click or three leave a clip, and two or four leave none" {
   set_time_limit(10m)
   (presses, x, y) = each((0, 501.0, 301.0), (0, 489.0, 334.0), (2, 317.0, 220.0))
-  tab = open_at_zero()
+  (clicks, tab) = (each(2, 4), open_at_zero())
   zoom_in(tab, presses)
   tab.click("Pinch")
-  click_pixel(tab, x, y)
-  after_one = clips_round(tab, x, y)
-  expect after_one.has(true)
-
-  for _ in 0..2 { click_pixel(tab, x, y) }
-  expect clips_round(tab, x, y) == after_one
+  for _ in 1..clicks { click_pixel(tab, x, y) }
   expect does_start_over_ask(tab)
   click_pixel(tab, x, y)
   expect not does_start_over_ask(tab)

@@ -268,7 +268,7 @@ test "at any zoom, among any clips and bypasses, a second click frees just the f
   var rng = random.new(1), added = 0, uncovered = 0
   var body = crowded_body(edit rng, spot)
   before = body.pinches()
-  for _ in 0..200 {
+  while added < 150 {
     // This many micrometers make a pixel.
     (place, blur) = (place_round(edit rng, spot, 80), 2.93 / F32(1 << rng.below(6)))
     site = body.pinch_site(place, 14 * blur, blur: blur) else continue
@@ -281,7 +281,7 @@ test "at any zoom, among any clips and bypasses, a second click frees just the f
     expect body.pinches() == before
   }
 
-  expect added > 50 and uncovered > 0
+  expect uncovered > 0
 }
 
 test "a pinched vessel keeps just the places where it would be on top without its clip" {

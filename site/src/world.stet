@@ -253,6 +253,13 @@ pub fn World.site_at(self, place: Vec2, reach: F32) -> Site? {
   touch.site_at(@network, @calibers, place, reach)
 }
 
+// Whether a touch is on a clip at this site, or on bare tissue that's within reach of it.
+spec fn World.finds_clip(self, site: Site, place: Vec2, reach: F32, blur: F32) -> Bool {
+  is_bare = touch.top_cover(@network, touch.without_clips(@calibers), place) is none
+  Clip(@network, site, blur).covers(place)
+    or (is_bare and (@network.place_of(site) - place).length() < reach)
+}
+
 // The pinch that a touch here would undo, or else the one that it would make. A clip is drawn
 // larger from afar, so this needs `blur`, the width of one of the screen's pixels.
 pub fn World.pinch_site(self, place: Vec2, reach: F32, blur: F32 = 0) -> Site? {
@@ -268,16 +275,33 @@ pub fn World.pinch_site(self, place: Vec2, reach: F32, blur: F32 = 0) -> Site? {
     }
   }
 
+  // Unless it finds a clip, it takes the vessel that it would if there were no clips at all.
+  spec aimed = touch.site_at(@network, touch.without_clips(@calibers), place, reach)?.vessel
+  claim if result is none { aimed is none }
+  claim if result is some(site) and @calibers[site.vessel].pinch is some(point) {
+    site.point == point and (aimed == site.vessel or @finds_clip(site, place, reach, blur))
+  }
+
+  claim if result is some(site) and @calibers[site.vessel].pinch is none {
+    aimed == site.vessel and every vessel, state in @calibers {
+      if state.pinch is some(point) { not @finds_clip(Site { vessel, point }, place, reach, blur) }
+    }
+  }
+
   clips = @pinches()
   if clip.on_top(@network, clips, place, blur) is some(site) { return site }
 
+  // A pinched vessel keeps the places that its squeeze has uncovered, so this looks at every
+  // vessel as it would be without its clip.
+  unpinched = touch.without_clips(@calibers)
+
   // A near miss goes to a clip too, unless it's on a vessel.
-  held = clips.min_by(site => (@network.place_of(site) - place).length())
-  if held is some(site) and (@network.place_of(site) - place).length() < reach {
-    if touch.top_cover(@network, @calibers, place) is none { return site }
+  in_reach = clips.filter(site => (@network.place_of(site) - place).length() < reach)
+  if in_reach.min_by(site => (@network.place_of(site) - place).length()) is some(site) {
+    if touch.top_cover(@network, unpinched, place) is none { return site }
   }
 
-  Site { vessel, point } = try @site_at(place, reach)
+  Site { vessel, point } = try touch.site_at(@network, unpinched, place, reach)
 
   // A pinch stays clear of the junctions, so that it's plain which vessel is shut.
   inner = point.clamp(2, @network.vessels[vessel].course.piece_count() - 2)
@@ -297,12 +321,13 @@ pub fn World.toggle_pinch(edit self, place: Vec2, reach: F32, blur: F32 = 0) {
 
   // A touch that makes a pinch is undone by another at the same place.
   claim if ringed is some(site) and (old @calibers)[site.vessel].pinch is none {
-    @pinch_site(place, reach, blur: blur) == site
+    if @pinch_site(place, reach, blur: blur) returns again { again == site }
   }
 
   site = @pinch_site(place, reach, blur: blur) else return
   edit state = @calibers[site.vessel]
   state.pinch = if state.pinch is none { site.point } else { none }
+  prove identical(touch.without_clips(@calibers), touch.without_clips(old @calibers))
   @flow = flow_through(@network, @calibers, @blood.lanes)
 }
 

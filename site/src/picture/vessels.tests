@@ -78,7 +78,9 @@ test "at any zoom, Pinch and Measure take the vessel that's painted under a clic
   set_time_limit(5m)
   (body, reach) = (widened_body(), each(F32(1.3), 41))
   all = strokes(body)
-  var rng = random.new(1), hidden = 0
+  var rng = random.new(1), hidden = 0, freed = copy body
+  for site in body.pinches() { freed.toggle_pinch(body.network.place_of(site), reach) }
+  expect freed.pinches().is_empty()
   for kind in [Kind.artery, :vein, :capillary, :lung, :lung_vein, :heart, :bypass] {
     members = body.network.vessels_of([kind])
     for _ in 0..250 {
@@ -103,7 +105,12 @@ test "at any zoom, Pinch and Measure take the vessel that's painted under a clic
       }
 
       if body.pinches().any(site => Clip(body.network, site, 0).covers(place)) { continue }
-      expect (body.pinch_site(place, reach)?.vessel else network.heart) == taken
+
+      // For Pinch, a pinched vessel keeps the places that it has once it's freed.
+      keeper =
+        body.pinches().first_where(site => freed.site_at(place, reach)?.vessel == site.vessel)
+      expect (body.pinch_site(place, reach)?.vessel else network.heart)
+        == (keeper?.vessel else taken)
     }
   }
 

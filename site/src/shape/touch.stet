@@ -61,6 +61,10 @@ fn topmost(body: Network, all: [Cover], place: Vec2) -> Cover? {
   })
 }
 
+pub fn without_clips(calibers: [Caliber]) -> List<Caliber> {
+  calibers.map(state => Caliber { ..state, pinch: none })
+}
+
 // The vessel that shows at a place, if any does.
 pub fn top_cover(body: Network, calibers: [Caliber], place: Vec2) -> Cover? {
   claim if result is some(top) { body.has(top.vessel) }
@@ -69,9 +73,8 @@ pub fn top_cover(body: Network, calibers: [Caliber], place: Vec2) -> Cover? {
   if body.vessels[top.vessel].course.runs_past(place) { return top }
 
   // A round end also fills in where a clip has squeezed the next stretch, which keeps that place.
-  unpinched = calibers.map(state => Caliber { ..state, pinch: none })
   layer = coat(body.vessels[top.vessel].kind, :blood)
-  same_layer = covers(body, unpinched, place)
+  same_layer = covers(body, without_clips(calibers), place)
     .filter(found => coat(body.vessels[found.vessel].kind, :blood) == layer)
   topmost(body, same_layer, place)
 }
