@@ -1,8 +1,9 @@
 // Start over asks before it clears a student's work, and only then.
-import shading { vec2 }
+import shading { Vec2, vec2 }
 import test_tabs { BrowserTab, css, wait }
 import ./helpers {
-  canvas, colors_near, confirm_start_over, is_lime, numbers, open_body, show, sweep,
+  canvas, colors_near, confirm_start_over, does_start_over_ask, is_lime, numbers, open_body,
+  pixel_of, show, sweep,
 }
 
 with test_tabs
@@ -166,4 +167,57 @@ test "on a phone the question fits, and a double tap on Start over isn't taken f
       or opener.y >= yes.y + yes.height
     tab.tap("Keep going")
   }
+}
+
+// ## Nothing covers the question
+
+const yes_button = "dialog .confirm-buttons .danger"
+
+fn tap_with(tab: BrowserTab, tool: Str, place: Vec2) {
+  tab.tap(tool)
+  (x, y) = pixel_of(tab, place)
+  tab.finger_down(canvas(), x, y)
+  tab.finger_up()
+  wait(100ms)
+}
+
+// The question is in the window with both of its answers, and none of the page's popups is over it.
+fn expect_in_sight(tab: BrowserTab, width: Int, height: Int) {
+  box = tab.bounding_box(css("dialog"))
+  expect 0.0 <= box.x and box.x + box.width <= F64(width)
+  expect 0.0 <= box.y and box.y + box.height <= F64(height)
+  for popup in [css(".toast"), css("[popover]")] {
+    if tab.is_visible(popup) {
+      expect not tab.bounding_boxes(popup).any(other => other.overlaps(box))
+    }
+  }
+
+  // The pointer only gets to a point that nothing else is at.
+  for part in [css("dialog h2", text: question), "Keep going", css(yes_button)] {
+    size = tab.bounding_box(part)
+    for x in [6.0, size.width - 6.0] {
+      for y in [6.0, size.height - 6.0] { tab.point_at(part, x, y) }
+    }
+  }
+}
+
+test "on a phone, no message lies over the question, and either answer works at once" {
+  set_time_limit(10m)
+  ((width, height), is_yes) = (each((390, 700), (320, 568), (667, 375)), each(false, true))
+  tab = open_body(is_phone: true)
+  tab.resize(width, height)
+  pause(tab)
+  tap_with(tab, "Pinch", vec2(-980, 0))
+
+  // On the narrowest, the zoom buttons lie over the lower corner.
+  dark = vec2(1400, if width == 320 { -900 } else { 900 })
+  for tool in ["Measure", "Bypass"] { tap_with(tab, tool, dark) }
+  expect tab.texts(css(".toast")).size == 2
+
+  tab.tap("Start over")
+  expect_in_sight(tab, width, height)
+  tab.tap(if is_yes { css(yes_button) } else { "Keep going" })
+  expect not tab.is_visible(question) and is_fresh(tab) == is_yes
+  expect tab.texts(css(".toast")).size == 2
+  expect does_start_over_ask(tab) != is_yes
 }
