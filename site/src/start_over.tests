@@ -1,9 +1,9 @@
 // Start over asks before it clears a student's work, and only then.
 import shading { Vec2, vec2 }
-import test_tabs { BrowserTab, css, wait }
+import test_tabs { BrowserTab, becomes_true, css, role, wait }
 import ./helpers {
-  canvas, colors_near, confirm_start_over, does_start_over_ask, is_lime, numbers, open_body,
-  pixel_of, show, sweep,
+  canvas, click_on, colors_near, confirm_start_over, does_start_over_ask, is_lime, numbers,
+  open_body, pixel_of, show, sweep,
 }
 
 with test_tabs
@@ -220,4 +220,62 @@ test "on a phone, no message lies over the question, and either answer works at 
   expect not tab.is_visible(question) and is_fresh(tab) == is_yes
   expect tab.texts(css(".toast")).size == 2
   expect does_start_over_ask(tab) != is_yes
+}
+
+// Whatever the page can put in the browser's top layer, where the question is.
+type Popup = messages | late_messages | tooltip | late_tooltip | guide
+
+test "whatever pops up before or after it opens, the question stays in sight in any window" {
+  set_time_limit(10m)
+  (popup, tab) = (each(Popup.all), open_body())
+  pause(tab)
+  use_tool(tab, "Pinch")
+  for (width, height) in [(390, 700), (320, 454), (667, 375), (800, 360), (1366, 768)] {
+    tab.resize(width, height)
+    tab.click("Measure")
+    match popup {
+      :messages | :late_messages => {
+        // A click waits while the GPU is away, so it's only refused once the question is open.
+        if popup == :late_messages { tab.lose_gpu(missing_for: 1s) }
+        wait(100ms)
+        click_on(tab, List.filled(3, vec2(-1400, -900)))
+      }
+      :tooltip | :late_tooltip => {
+        tab.hover(css(".toolbar label"))
+        if popup == :tooltip { wait(1s) }
+      }
+      :guide => {}
+    }
+
+    expect tab.is_visible(css(".toast")) == (popup == :messages)
+    expect tab.is_visible(role(:tooltip)) == (popup == :tooltip)
+    tab.press_in("Start over", "enter")
+    if popup == :guide { tab.press("?") }
+    for _ in 0..3 {
+      wait(if popup == :late_messages { 1s } else { 400ms })
+      expect_in_sight(tab, width, height)
+    }
+
+    // Messages show as usual once it's answered, and go by themselves.
+    tab.press("escape")
+    expect tab.is_visible(css(".toast")) == (popup is :messages | :late_messages)
+    tab.hover(css(".hint"))
+    expect becomes_true(6s, () => not tab.is_visible(css(".toast")))
+  }
+}
+
+test "a double tap on Start over leaves the question open, with or without a message" {
+  set_time_limit(10m)
+  (has_message, tab) = (each(false, true), open_body(is_phone: true))
+  pause(tab)
+  use_tool(tab, "Pinch")
+  for (width, height) in [(390, 700), (320, 568), (667, 375)] {
+    tab.resize(width, height)
+    wait(100ms)
+    if has_message { tap_with(tab, "Measure", vec2(-1400, -900)) }
+    tab.double_click("Start over")
+    expect not is_fresh(tab) and tab.is_visible(question)
+    tab.tap("Keep going")
+    wait(6s)
+  }
 }
