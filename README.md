@@ -26,7 +26,8 @@ arteries and capillaries upstream of them. A vein or a bypass passes the call on
 - **Start over** grows a different body. It asks first if this one has a pinch, a bypass, a probe, a
   reading, or tissue that Work has left working. A cramp doesn't count. It also asks if a use of
   Work, Pinch, Bypass or Measure is still waiting, as they do while the GPU is away. Keep going, or
-  Escape, changes nothing.
+  Escape, changes nothing. Nothing covers the question while it's open. Messages are hidden
+  meanwhile, and any that has some of its five seconds left shows again afterward.
 - **Things to try** has five experiments and the keys.
 
 It needs a browser that has WebGPU.
@@ -220,8 +221,8 @@ cells had all jammed would keep every rule above. So these are **only tested**:
   shaders' own shapes, at several zooms. Among bypasses, Pinch, Measure and a removal agree. The
   exception is that a pinched vessel keeps its places for Pinch, and the cursor shows that.
 - The page keeps one body until Start over, and hands it what the pointer and the keys do. Look
-  follows the cell that's under the pointer. Start over's question works by the keys, and fits a
-  phone.
+  follows the cell that's under the pointer. Start over's question works by the keys, fits a
+  phone, and is never covered by a message, a tooltip or the guide.
 - The picture and the panel show what's in the world, and a capillary's cells are drawn in their
   order. The tests look for each kind of thing by its color, and check one close view cell by cell.
   They use a software GPU, so the frame rate on a real one hasn't been measured.

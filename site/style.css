@@ -34,6 +34,9 @@ main {
 .guide dl { display: block; columns: 16rem; column-gap: 2rem; margin-block: 1rem; }
 .guide dl > div { break-inside: avoid; }
 
+/* Toasts are drawn over a dialog, so they'd hide Start over's question and its answers. */
+:root:has(dialog.confirm[open]) .toasts { display: none; }
+
 /* This keeps the controls in one row in a smaller window, and leaves the height to the picture. */
 @media (max-width: 1240px) {
   .toolbar { column-gap: 0.5rem; }
