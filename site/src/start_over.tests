@@ -191,8 +191,10 @@ fn expect_in_sight(tab: BrowserTab, width: Int, height: Int) {
       expect not tab.bounding_boxes(popup).any(other => other.overlaps(box))
     }
   }
+}
 
-  // The pointer only gets to a point that nothing else is at.
+// The pointer only gets to a point that nothing else is at.
+fn expect_in_reach(tab: BrowserTab) {
   for part in [css("dialog h2", text: question), "Keep going", css(yes_button)] {
     size = tab.bounding_box(part)
     for x in [6.0, size.width - 6.0] {
@@ -216,6 +218,7 @@ test "on a phone, no message lies over the question, and either answer works at 
 
   tab.tap("Start over")
   expect_in_sight(tab, width, height)
+  expect_in_reach(tab)
   tab.tap(if is_yes { css(yes_button) } else { "Keep going" })
   expect not tab.is_visible(question) and is_fresh(tab) == is_yes
   expect tab.texts(css(".toast")).size == 2
@@ -255,6 +258,8 @@ test "whatever pops up before or after it opens, the question stays in sight in 
       wait(if popup == :late_messages { 1s } else { 400ms })
       expect_in_sight(tab, width, height)
     }
+
+    expect_in_reach(tab)
 
     // Messages show as usual once it's answered, and go by themselves.
     tab.press("escape")
