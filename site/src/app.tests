@@ -1,5 +1,6 @@
 import shading { vec2 }
 import test_tabs { css, open_tab, wait }
+import ./fixtures { artery, dark, detour, detour_middle, loose_end }
 import ./helpers {
   canvas, colors_in_eyepiece, colors_near, confirm_start_over, is_airy, is_ashen, is_blue, is_dark,
   is_lime, is_muscle, is_orange, is_pink, is_scarlet, is_teal, numbers, open_body, pixel_of, show,
@@ -59,7 +60,7 @@ test "the brush shows its outline, stripes the tissue that it crosses, and Rest 
 test "a clip on the main artery turns the tissue ashen and the starved vessels gold" {
   set_time_limit(10m)
   tab = open_body()
-  (artery, flesh) = (vec2(-950, 0), vec2(-250, -450))
+  flesh = vec2(-250, -450)
   tab.click("Cramps")
   tab.click("Pinch")
   sweep(tab, [artery])
@@ -79,35 +80,32 @@ test "a bypass is drawn where the hand went and fills with blood, and a bad one 
   set_time_limit(10m)
   tab = open_body()
   tab.click("Bypass")
-  sweep(tab, [vec2(0, 0), vec2(1400, 900)])
+  sweep(tab, [vec2(0, 0), dark])
   wait(100ms)
-  expect tab.is_visible("A bypass has to start and end on a vessel.")
+  expect tab.is_visible(loose_end)
 
-  // It goes out over the dark, where nothing else could give these colors.
-  sweep(tab, [vec2(1030, -150), vec2(1300, -500), vec2(1300, -700), vec2(1000, -590)])
+  sweep(tab, detour)
   wait(5s)
   show(tab)
-  expect colors_near(tab, vec2(1300, -600), 30).any(is_teal)
-  expect colors_near(tab, vec2(1300, -600), 30).any(is_scarlet)
+  expect colors_near(tab, detour_middle, 30).any(is_teal)
+  expect colors_near(tab, detour_middle, 30).any(is_scarlet)
 }
 
 test "a second bypass doesn't blanch the blood in the first" {
   set_time_limit(10m)
   tab = open_body()
   tab.click("Bypass")
-  sweep(tab, [vec2(1030, -150), vec2(1300, -500), vec2(1300, -700), vec2(1000, -590)])
+  sweep(tab, detour)
   wait(5s)
   tab.click("Pause")
   wait(2s)
   show(tab)
-  before = colors_near(tab, vec2(1300, -600), 12)
+  before = colors_near(tab, detour_middle, 12)
   expect before.any(is_scarlet)
 
   sweep(tab, [vec2(-650, 130), vec2(-800, 450)])
   show(tab)
-  for k, color in colors_near(tab, vec2(1300, -600), 12) {
-    expect (color.g - before[k].g).abs() < 3
-  }
+  for k, color in colors_near(tab, detour_middle, 12) { expect (color.g - before[k].g).abs() < 3 }
 }
 
 test "the panel's figures move on, and always add up" {
@@ -176,11 +174,11 @@ test "a bypass that was drawn for the last body isn't tried on the next" {
   tab.click("Bypass")
   tab.lose_gpu(missing_for: 1s)
   wait(200ms)
-  sweep(tab, [vec2(0, 0), vec2(1400, 900)])
+  sweep(tab, [vec2(0, 0), dark])
   confirm_start_over(tab)
   wait(2500ms)
   expect not tab.is_visible("This page needs WebGPU.")
-  expect not tab.is_visible("A bypass has to start and end on a vessel.")
+  expect not tab.is_visible(loose_end)
 }
 
 test "on a phone, one finger brushes, and two zoom without leaving a mark" {

@@ -1,14 +1,13 @@
 // A click takes what shows under it. These are the ticket's cases, as a student meets them.
 import shading { vec2 }
 import test_tabs { BrowserTab, css, wait }
+import ./fixtures { artery, is_near }
 import ./helpers {
-  canvas, click_on, colors_near, does_start_over_ask, download, is_lime, is_near, is_teal,
-  open_at_zero, open_body, pixel_of, play_for, show, sweep,
+  canvas, click_on, colors_near, does_start_over_ask, download, is_lime, is_teal, open_at_zero,
+  open_body, pixel_of, play_for, show, sweep,
 }
 
 with test_tabs
-
-const artery = vec2(-980, 0)
 
 fn click_pixel(tab: BrowserTab, x: F64, y: F64) {
   tab.point_at(canvas(), x, y)
@@ -17,8 +16,6 @@ fn click_pixel(tab: BrowserTab, x: F64, y: F64) {
   tab.hover(css(".hint"))
   wait(100ms)
 }
-
-fn flow_of(row: [Text]) -> F64 { row[3].to_float() else panic("not a number") }
 
 test "a click on the ring of the main artery's clip lets it go" {
   set_time_limit(10m)
@@ -37,7 +34,7 @@ test "a click on the ring of the main artery's clip lets it go" {
   before = download(tab).size
   play_for(tab, 2200ms)
   [pinched, released, open, ..] = download(tab)[before - 1..] else panic("there are two more")
-  expect 150.0 < flow_of(pinched) < 175.0 and released[12] == "release" and flow_of(open) > 400.0
+  expect 150.0 < pinched.flow < 175.0 and released.actions == "release" and open.flow > 400.0
 }
 
 test "from afar, a clip is drawn larger, and a click on its very tip still frees it" {
@@ -133,7 +130,9 @@ test "a second click lets the main artery go, though its squeeze has uncovered a
 
   play_for(tab, 2500ms)
   [first, second] = download(tab) else panic("there are two readings")
-  expect first[12] == "pinch release" and is_near(first[3], 512.2) and is_near(second[3], 507.8)
+  expect first.actions == "pinch release"
+    and is_near(first.flow, 512.2)
+    and is_near(second.flow, 507.8)
 }
 
 test "from farther off, one click or three leave a clip, and two or four leave none" {
@@ -186,11 +185,11 @@ test "of two bypasses along one line, a second click frees the second, and never
     play_for(tab, 1200ms)
   }
 
-  expect download(tab).map(row => (row[1], row[2], flow_of(row) > 0.0, row[12])) == [
-    ("1", "bypass", true, "pinch bypass"),
-    ("2", "bypass", false, "pinch bypass"),
-    ("1", "bypass", true, "release"),
-    ("2", "bypass", true, "release"),
+  expect download(tab).map(row => (row.probe, row.vessel, row.flow > 0.0, row.actions)) == [
+    (1, "bypass", true, "pinch bypass"),
+    (2, "bypass", false, "pinch bypass"),
+    (1, "bypass", true, "release"),
+    (2, "bypass", true, "release"),
   ]
 }
 

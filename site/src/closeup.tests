@@ -3,6 +3,7 @@
 import math { tau }
 import shading { Vec2, direction, vec2 }
 import test_tabs { BrowserTab, TestColor, css, wait }
+import ./fixtures { artery, shunt }
 import ./helpers {
   canvas, color_of, confirm_start_over, is_blue, is_scarlet, numbers, open_body, pixel_of, show,
   sweep,
@@ -132,8 +133,8 @@ test "after Start over, the page's body is a fresh one, whatever tools were used
   wait(200ms)
   for tool in ["Work", "Pinch", "Bypass", "Look"] {
     tab.click(tool)
-    sweep(tab, [vec2(-950, 0)])
-    sweep(tab, [vec2(-650, -130), vec2(-800, -450)])
+    sweep(tab, [artery])
+    sweep(tab, shunt)
   }
 
   confirm_start_over(tab)

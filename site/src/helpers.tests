@@ -3,6 +3,7 @@ import csv
 import shading { Vec2, direction }
 import test_tabs { BrowserTab, TestColor, css, open_blank_tab, wait }
 import ./body/anatomy { extent }
+import ./measure/reading { Picoliters }
 
 pub fn canvas() -> Text { css("#body") }
 
@@ -84,7 +85,7 @@ pub fn is_teal(c: TestColor) -> Bool { c.g > c.r + 40 and c.g > c.b > c.r }
 
 // The numbers that these elements show.
 pub fn numbers(tab: BrowserTab, selector: Str) -> List<Int> {
-  tab.texts(css(selector)).map(text => text.replace(",", "").to_int() else panic("not a number"))
+  tab.texts(css(selector)).map(text => whole_number(text.replace(",", "")))
 }
 
 // Colors from all over the middle of the microscope's view.
@@ -121,14 +122,59 @@ pub fn play_for(tab: BrowserTab, time: Duration) {
   tab.click("Pause")
 }
 
-// The rows of the file, under its header.
-pub fn download(tab: BrowserTab) -> List<List<Text>> {
+// One row of the downloaded file.
+pub data Row {
+  second: Int,
+  probe: Int,
+  vessel: Text,
+  flow: Picoliters,
+  cells_in: Int,
+  cells_out: Int,
+  cells_inside: Int,
+  oxygen_out: Int,
+  crowding: Int,
+  width: Int,
+  fork_flow: Picoliters,
+  fork_cells: Int,
+  actions: Text,
+}
+
+fn whole_number(text: Str) -> Int { text.to_int() else panic("not a whole number") }
+
+// A flow has to be written just as it prints, with three decimals.
+fn picoliters(text: Str) -> Picoliters {
+  flow = Picoliters.read(text) else panic("not a flow")
+  expect "{flow}" == text
+  flow
+}
+
+fn Row.of(header: [Text], cells: [Text]) -> Row {
+  named = Map.of(List.filled_by(header.size, k => (header[k], cells[k])), pair => pair)
+  Row {
+    second: whole_number(named["second"]),
+    probe: whole_number(named["probe"]),
+    vessel: named["vessel"],
+    flow: picoliters(named["flow"]),
+    cells_in: whole_number(named["cells_in"]),
+    cells_out: whole_number(named["cells_out"]),
+    cells_inside: whole_number(named["cells_inside"]),
+    oxygen_out: whole_number(named["oxygen_out"]),
+    crowding: whole_number(named["crowding"]),
+    width: whole_number(named["width"]),
+    fork_flow: picoliters(named["fork_flow"]),
+    fork_cells: whole_number(named["fork_cells"]),
+    actions: named["actions"],
+  }
+}
+
+pub fn download(tab: BrowserTab) -> List<Row> {
   tab.click("Download readings")
   file = tab.downloads().last() else panic("there's no file")
   expect file.name == "readings.csv"
   expect file.text().lines()[0]
     == "second,probe,vessel,flow,cells_in,cells_out,cells_inside,oxygen_out,crowding,width,fork_flow,fork_cells,actions"
-  csv.rows(file.text(), ',')[1..]
+  rows = csv.rows(file.text(), ',')
+  rows[1..].map(cells => Row.of(rows[0], cells))
 }
 
 // If there's nothing to ask about, this does start over.
@@ -138,8 +184,4 @@ pub fn does_start_over_ask(tab: BrowserTab) -> Bool {
   asks = tab.is_visible("Keep going")
   if asks { tab.click("Keep going") }
   asks
-}
-
-pub fn is_near(flow: Str, expected: F64) -> Bool {
-  ((flow.to_float() else panic("not a number")) / expected - 1.0).abs() <= 0.01
 }

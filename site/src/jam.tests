@@ -5,6 +5,7 @@ import shading { Vec2, vec2 }
 import ./body/anatomy { Kind }
 import ./body/course { Course }
 import ./body/network { Network, Vessel, capillary_radius }
+import ./fixtures { whole_leaf }
 import ./life/flow { Flow }
 import ./life/traffic
 import ./rules/circulation { Circulation }
@@ -104,7 +105,10 @@ test "whatever bypasses and clips there are near the heart, the large vessels' c
     }
   }
 
-  if seed % 2 == 0 { body.toggle_pinch(vec2(F32(-1000 + rng.below(300)), 0), 41) }
+  if seed % 2 == 0 {
+    body.toggle_pinch(vec2(F32(-1000 + rng.below(300)), 0), whole_leaf)
+  }
+
   large = body.network.vessels_of([:heart, :artery, :vein, :lung, :lung_vein, :bypass])
   for _ in 0..25 * 60 {
     body.tick()

@@ -1,14 +1,15 @@
 // Probes, as a student meets them on the page.
 import shading { Vec2, vec2 }
 import test_tabs { BrowserTab, TestColor, css, open_tab, wait }
+import ./fixtures {
+  artery, dark, detour, detour_middle, fast_branch, lower_vein, no_vessel, slow_branch, upper_vein,
+}
 import ./helpers {
   canvas, click_on, color_of, colors_near, download, open_at_zero, open_body, pixel_of, play_for,
   show, sweep,
 }
 
 with test_tabs
-
-const artery = vec2(-980, 0)
 
 fn is_sky_blue(c: TestColor) -> Bool { c.b > 220 and c.g > 160 and c.r < 100 }
 fn is_white(c: TestColor) -> Bool { min(c.r, min(c.g, c.b)) > 200 }
@@ -44,31 +45,30 @@ test "there can be four probes, and the record keeps every whole second of each"
   set_time_limit(10m)
   tab = open_at_zero()
   tab.click("Bypass")
-  sweep(tab, [vec2(1030, -150), vec2(1300, -500), vec2(1300, -700), vec2(1000, -590)])
+  sweep(tab, detour)
   tab.click("Measure")
-  vein = vec2(-980, 800)
-  click_on(tab, [artery, vein, vec2(311, 122), vec2(1300, -600), vec2(-980, -800), vec2(1400, 900)])
+  click_on(tab, [artery, lower_vein, slow_branch, detour_middle, upper_vein, dark])
   expect tab.is_visible("There are four probes already. Take one off first.")
-  expect tab.is_visible("There's no vessel there to measure.")
+  expect tab.is_visible(no_vessel)
   expect tab.texts(css(".probe h3"))
     == ["Probe 1 artery", "Probe 2 vein", "Probe 3 capillary", "Probe 4 bypass"]
   expect tab.is_disabled("Download readings")
 
   play_for(tab, 3500ms)
   tab.click("Remove probe 2")
-  click_on(tab, [vein])
+  click_on(tab, [lower_vein])
   expect tab.texts(css(".tags .tag")) == ["1", "3", "4", "5"]
   play_for(tab, 1700ms)
   rows = download(tab)
-  expect rows.map(row => "{row[0]}:{row[1]}").join(" ")
+  expect rows.map(row => "{row.second}:{row.probe}").join(" ")
     == "1:1 1:2 1:3 1:4 2:1 2:2 2:3 2:4 3:1 3:2 3:3 3:4 4:1 4:3 4:4 5:1 5:3 5:4 5:5"
-  expect rows.all(row => row[12] == if row[0] == "1" { "bypass" } else { "" })
+  expect rows.all(row => row.actions == if row.second == 1 { "bypass" } else { "" })
 
   // Each card has its own probe's latest reading.
   for row in rows[15..] {
-    shown = tab.texts(css(".probe[aria-label='Probe {row[1]}'] dd"))
+    shown = tab.texts(css(".probe[aria-label='Probe {row.probe}'] dd"))
     expect shown[..2] + shown[3..]
-      == ["{row[3]} pL/s", "{row[5]} cells/s", "{row[8]}%", "{row[9]}%"]
+      == ["{row.flow} pL/s", "{row.cells_out} cells/s", "{row.crowding}%", "{row.width}%"]
   }
 
   wait(2s)
@@ -87,13 +87,13 @@ test "losing the GPU loses no reading, and the probe goes on when it's back" {
   expect before.size == 1 and download(tab) == before
   wait(2500ms)
   after = download(tab)
-  expect after.size == 2 and after[0] == before[0] and after[1][..2] == ["2", "1"]
+  expect after.size == 2 and after[0] == before[0] and (after[1].second, after[1].probe) == (2, 1)
 }
 
 test "one control picks what every card charts, and each chart marks a pinch and its release" {
   set_time_limit(10m)
   tab = open_at_zero()
-  click_on(tab, [artery, vec2(311, 122)])
+  click_on(tab, [artery, slow_branch])
   tab.click("Pinch")
   for _ in 0..2 {
     play_for(tab, 1100ms)
@@ -115,7 +115,7 @@ test "one control picks what every card charts, and each chart marks a pinch and
     == "M38.3 12.0h0L40.7 12.0L43.0 12.0"
 }
 
-const four_places: List<Vec2> = [artery, vec2(-980, 800), vec2(311, 122), vec2(-980, -800)]
+const four_places: List<Vec2> = [artery, lower_vein, slow_branch, upper_vein]
 
 test "at 1366 by 768, the whole leaf and four cards show, and no probe shifts the picture" {
   set_time_limit(10m)
@@ -191,7 +191,7 @@ test "the guide's experiments use probes, and it still fits a small laptop" {
 test "at 22 seconds, the cards of two branches give their shares of one fork" {
   set_time_limit(10m)
   tab = open_at_zero()
-  click_on(tab, [vec2(311, 122), vec2(334, 147)])
+  click_on(tab, [slow_branch, fast_branch])
   play_for(tab, 22_500ms)
   expect tab.texts(css(".shares")) == [
     "Took 30% of the blood and 11% of the cells at its fork.",

@@ -4,6 +4,7 @@ import random { Rng }
 import shading { Vec2, vec2 }
 import ./body/anatomy { Kind }
 import ./body/network { Site }
+import ./fixtures { detour, whole_leaf }
 import ./life/tally { Tally }
 import ./life/tissue { Stroke }
 import ./measure/probes { Probes }
@@ -124,7 +125,7 @@ test "an end of a bypass is sewn on the side of a clip where it was drawn, in an
   set_time_limit(120s)
   kind = each(Kind.artery, :capillary, :vein, :lung, :lung_vein, :bypass)
   var unpinched = World(1), rng = random.new(1)
-  unpinched.add_bypass([vec2(1030, -150), vec2(1300, -500), vec2(1300, -700), vec2(1000, -590)])
+  unpinched.add_bypass(detour)
   vessels = unpinched.network.vessels
   long = unpinched.network.vessels_of([kind]).filter(k => vessels[k].course.piece_count() > 9)
   var tried = 0
@@ -172,7 +173,7 @@ test "as bypasses come and go, no cell is lost or enters one that's out, and the
       place = copy body.network.vessels[bypasses[rng.below(bypasses.size)]].course.place_at(0.5)
       if rng.below(2) == 0 { body.toggle_pinch(place, 1) }
       earlier = copy body
-      body.remove_bypass(place, 41)
+      body.remove_bypass(place, whole_leaf)
       [gone] =
         bypasses.filter(k => body.network.vessels[k].kind != :bypass) else panic("just one goes")
       expect body.blood == earlier.blood
@@ -210,7 +211,7 @@ test "as bypasses come and go, no cell is lost or enters one that's out, and the
 
 test "where bypasses cross or lie along each other, every tool takes the one that a removal does" {
   set_time_limit(120s)
-  (seed, reach) = (each(1, 2), each(F32(1.3), 41))
+  (seed, reach) = (each(1, 2), each(F32(1.3), whole_leaf))
   var body = World(seed), rng = random.new(seed), shared = 0
 
   // They go out over the dark, so that a near miss there can only be meant for one of them.

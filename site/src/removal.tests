@@ -1,20 +1,16 @@
 // Taking a bypass out, as a student meets it on the page.
 import shading { Vec2, vec2 }
 import test_tabs { BrowserTab, css, open_tab, wait }
+import ./fixtures {
+  artery, dark, is_near, lower, lower_middle, lower_vein, no_bypass, no_room, slow_branch, upper,
+  upper_middle, upper_vein,
+}
 import ./helpers {
   canvas, click_on, color_of, colors_near, confirm_start_over, does_start_over_ask, download,
-  is_dark, is_lime, is_near, is_teal, numbers, open_at_zero, open_body, pixel_of, play_for, show,
-  sweep,
+  is_dark, is_lime, is_teal, numbers, open_at_zero, open_body, pixel_of, play_for, show, sweep,
 }
 
 with test_tabs
-
-const artery = vec2(-980, 0)
-const upper: List<Vec2> = [vec2(-900, -6), vec2(-848, -841)]
-const lower: List<Vec2> = [vec2(-900, -6), vec2(-848, 841)]
-const upper_middle = vec2(-874, -423)
-const lower_middle = vec2(-874, 418)
-const no_bypass = "There's no bypass there. Drag from one vessel to another to draw one."
 
 fn draw(tab: BrowserTab, trail: [Vec2]) {
   tab.click("Bypass")
@@ -47,7 +43,7 @@ test "a slip of the hand is gone before Play, and the chart marks it and its rem
 
   play_for(tab, 1200ms)
   row = download(tab)[20]
-  expect row[0] == "21" and is_near(row[3], 530.8) and row[12] == "bypass removal"
+  expect row.second == 21 and is_near(row.flow, 530.8) and row.actions == "bypass removal"
   expect tab.count(css("line.deed-bypass")) == 1 and tab.count(css("line.deed-removal")) == 1
   expect tab.texts(css(".probe text.flag")) == ["bypass removal"]
 }
@@ -64,7 +60,7 @@ test "one of two bypasses goes with its probe's card, and no number is used agai
 
   play_for(tab, 2200ms)
   [first, second] = download(tab) else panic("there are two readings")
-  expect first[1] == "2" and is_near(first[3], 79.1) and is_near(second[3], 45.9)
+  expect first.probe == 2 and is_near(first.flow, 79.1) and is_near(second.flow, 45.9)
 
   // The lower has cells in it by now, and readings, and neither are lost with it.
   use_on(tab, "Measure", [artery])
@@ -95,7 +91,7 @@ test "a miss is explained, and a drag from a bypass draws another" {
   tab = open_at_zero()
   draw(tab, upper)
   expect not tab.is_visible(no_bypass)
-  click_on(tab, [each(artery, vec2(-700, -423), vec2(1400, 900))])
+  click_on(tab, [each(artery, vec2(-700, -423), dark)])
   expect tab.is_visible(no_bypass)
 
   draw(tab, [upper_middle, vec2(-600, -400)])
@@ -106,7 +102,6 @@ test "a miss is explained, and a drag from a bypass draws another" {
 test "at the limit, the refusal says how to make room" {
   set_time_limit(10m)
   tab = open_at_zero()
-  no_room = "There's no room for another bypass. Click one to take it out."
   for _ in 0..24 { draw(tab, upper) }
   expect not tab.is_visible(no_room)
   draw(tab, lower)
@@ -212,7 +207,7 @@ test "that line is in sight with four probes, blocks no tool, and goes at Start 
   tab = open_at_zero()
   (width, height) = each((1366, 768), (390, 700), (320, 568))
   draw(tab, upper)
-  use_on(tab, "Measure", [artery, vec2(-980, 800), vec2(311, 122), vec2(-980, -800)])
+  use_on(tab, "Measure", [artery, lower_vein, slow_branch, upper_vein])
   play_for(tab, 1s)
   tab.resize(width, height)
   tab.click("Bypass")

@@ -1,6 +1,7 @@
 // Start over asks before it clears a student's work, and only then.
 import shading { Vec2, vec2 }
 import test_tabs { BrowserTab, becomes_true, css, role, wait }
+import ./fixtures { artery, shunt }
 import ./helpers {
   canvas, click_on, colors_near, confirm_start_over, does_start_over_ask, is_lime, numbers,
   open_body, pixel_of, show, sweep,
@@ -9,7 +10,6 @@ import ./helpers {
 with test_tabs
 
 const question = "Start over? This clears your pinches, bypasses, brushwork and readings."
-const artery = vec2(-950, 0)
 
 // Pauses the page, and waits for the panel to catch up.
 fn pause(tab: BrowserTab) {
@@ -25,10 +25,7 @@ fn is_fresh(tab: BrowserTab) -> Bool {
 
 fn use_tool(tab: BrowserTab, tool: Str) {
   tab.click(tool)
-  sweep(
-    tab,
-    if tool is "Pinch" | "Measure" { [artery] } else { [vec2(-650, -130), vec2(-800, -450)] },
-  )
+  sweep(tab, if tool is "Pinch" | "Measure" { [artery] } else { shunt })
 }
 
 test "Escape and Keep going change nothing, and a yes brings a fresh body with no clip" {
@@ -209,11 +206,11 @@ test "on a phone, no message lies over the question, and either answer works at 
   tab = open_body(is_phone: true)
   tab.resize(width, height)
   pause(tab)
-  tap_with(tab, "Pinch", vec2(-980, 0))
+  tap_with(tab, "Pinch", artery)
 
   // On the narrowest, the zoom buttons lie over the lower corner.
-  dark = vec2(1400, if width == 320 { -900 } else { 900 })
-  for tool in ["Measure", "Bypass"] { tap_with(tab, tool, dark) }
+  corner = vec2(1400, if width == 320 { -900 } else { 900 })
+  for tool in ["Measure", "Bypass"] { tap_with(tab, tool, corner) }
   expect tab.texts(css(".toast")).size == 2
 
   tab.tap("Start over")

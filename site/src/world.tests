@@ -2,6 +2,9 @@ import random
 import shading { Vec2, smoothstep, vec2 }
 import ./body/anatomy { Kind }
 import ./body/course { distance_to_line }
+import ./fixtures {
+  artery, dark, detour, detour_middle, shunt, slow_branch, upper, upper_middle, whole_leaf,
+}
 
 fn World.run(edit self, seconds: Int) {
   for _ in 0..seconds * ticks_per_second { @tick() }
@@ -147,7 +150,7 @@ test "no cell moves in a pinched capillary, and a touch on bare tissue nearby le
   world.toggle_pinch(place + vec2(0, 20), 30)
   world.run(1)
   expect world.pinches().is_empty() and world.places_in(busy) != before
-  world.toggle_pinch(vec2(1400, 900), 30)
+  world.toggle_pinch(dark, 30)
   expect world.pinches().is_empty()
 }
 
@@ -169,7 +172,7 @@ test "a bypass that lies along the main artery can be pinched" {
 test "a pinch stops every kind of vessel, until it's let go" {
   kind = each(Kind.artery, :capillary, :vein, :lung, :lung_vein, :bypass)
   var world = World(1)
-  world.add_bypass([vec2(-650, -130), vec2(-800, -450)])
+  world.add_bypass(shunt)
   world.run(1)
   busiest = world.network.vessels_of([kind]).max_by(k => world.flow.rates[k].abs())
     else panic("there's one of each kind")
@@ -194,14 +197,14 @@ test "pinching the main artery starves the tissue, and blood rushes back when it
   var world = World(1)
   world.run(5)
   output = world.flow.rates[network.heart]
-  world.toggle_pinch(vec2(-980, 0), 10)
+  world.toggle_pinch(artery, 10)
 
   // The stranded cells go on feeding the tissue for about half a minute.
   world.run(45)
   expect world.flow.rates[network.heart] == 0.0
   expect world.richness_near(vec2(0, 400)) < 0.05
 
-  world.toggle_pinch(vec2(-980, 0), 10)
+  world.toggle_pinch(artery, 10)
   world.run(1)
   expect world.flow.rates[network.heart] > output * 1.5
   world.run(25)
@@ -231,16 +234,15 @@ test "a short bypass round a clip on the main artery gets the heart pumping agai
 
 test "a bypass from an artery to a vein sends blood back with its oxygen unspent" {
   var world = World(1)
-  world.add_bypass([vec2(-650, -130), vec2(-800, -450)])
+  world.add_bypass(shunt)
   world.run(10)
   expect world.mean_oxygen(:bypass) > 3.5
   expect world.flow.rates[world.flow.rates.size - 1] > world.flow.rates[network.heart] / 15.0
 }
 
 test "a bypass carries cells along its whole length and feeds tissue, whichever way it's drawn" {
-  ends: List<Vec2> = [vec2(-650, -130), vec2(-800, -450)]
   var world = World(1)
-  world.add_bypass(each(ends, ends.reversed()))
+  world.add_bypass(each(shunt, shunt.reversed()))
   world.run(5)
   last = world.network.vessels.size - 1
   (graft, file) = (world.network.vessels[last], world.blood.lanes[last])
@@ -260,7 +262,7 @@ test "a bypass carries cells along its whole length and feeds tissue, whichever 
 
 test "each vessel's flow answers to its own width and crowding" {
   var world = World(1)
-  world.add_bypass([vec2(-650, -130), vec2(-800, -450)])
+  world.add_bypass(shunt)
   world.work(Stroke { from: vec2(0, 0), to: vec2(300, 0), radius: 200 })
   world.run(5)
   before = copy world
@@ -276,7 +278,7 @@ test "each vessel's flow answers to its own width and crowding" {
 
 test "a unit only ever goes to a patch that's beside its vessel" {
   var world = World(1)
-  world.add_bypass([vec2(1030, -150), vec2(1300, -500), vec2(1300, -700), vec2(1000, -590)])
+  world.add_bypass(detour)
   world.run(5)
   expect world.handovers.size > 1000
   for handover in world.handovers {
@@ -419,9 +421,9 @@ test "a pinch, a bypass and Work are a student's work, but a cramp and what's un
   world.rest(dab)
   expect not world.has_student_work()
 
-  expect world.add_bypass([vec2(0, 0), vec2(1400, 900)]) fails _
+  expect world.add_bypass([vec2(0, 0), dark]) fails _
   expect not world.has_student_work()
-  world.add_bypass([vec2(-650, -130), vec2(-800, -450)])
+  world.add_bypass(shunt)
   expect world.has_student_work()
 }
 
@@ -434,7 +436,7 @@ test "no tool moves a cell or changes the ledger" {
   world.rest(stroke)
   world.allow_cramps(true)
   world.toggle_pinch(vec2(-450, 20), 10)
-  world.add_bypass([vec2(-650, -130), vec2(-800, -450)])
+  world.add_bypass(shunt)
 
   after = world.blood
   expect before.used > 0
@@ -442,9 +444,6 @@ test "no tool moves a cell or changes the ledger" {
   expect after.lanes[..before.lanes.size] == before.lanes
   expect after.lanes[before.lanes.size..].map(file => file.cells.size) == [0]
 }
-
-const upper: List<Vec2> = [vec2(-900, -6), vec2(-848, -841)]
-const upper_middle = vec2(-874, -423)
 
 test "after bypasses that were taken out at once, a hungry body runs as one that never had them" {
   set_time_limit(120s)
@@ -457,7 +456,7 @@ test "after bypasses that were taken out at once, a hungry body runs as one that
   ends: List<Vec2> = [vec2(100, 400), vec2(100, -400)]
   for trail in [ends, ends.reversed()] {
     world.add_bypass(trail)
-    world.remove_bypass(vec2(100, 0), 41)
+    world.remove_bypass(vec2(100, 0), whole_leaf)
   }
 
   world.run(5)
@@ -475,27 +474,26 @@ test "of two bypasses along one line, the second goes first, and each takes only
   var world = World(1)
   first = world.network.vessels.size
   world.add_bypass(upper)
-  world.toggle_pinch(upper_middle, 41)
+  world.toggle_pinch(upper_middle, whole_leaf)
   world.add_bypass(upper)
-  world.remove_bypass(upper_middle, 41)
+  world.remove_bypass(upper_middle, whole_leaf)
   expect world.network.vessels_of([:bypass]) == [first]
   expect world.pinches().map(site => site.vessel) == [first] and world.has_student_work()
 
-  world.remove_bypass(upper_middle, 41)
+  world.remove_bypass(upper_middle, whole_leaf)
   expect world.network.vessels_of([:bypass]).is_empty() and world.pinches().is_empty()
   expect not world.has_student_work()
-  expect world.remove_bypass(upper_middle, 41) fails bypass.Refusal.none_there
+  expect world.remove_bypass(upper_middle, whole_leaf) fails bypass.Refusal.none_there
 }
 
 test "neither Pinch nor Bypass can find a bypass that's out" {
   var world = World(1)
-  over_dark = vec2(1300, -600)
-  world.add_bypass([vec2(1030, -150), vec2(1300, -500), vec2(1300, -700), vec2(1000, -590)])
-  world.toggle_pinch(over_dark, 41)
-  expect world.pinch_site(over_dark, 41) is not none
-  world.remove_bypass(over_dark, 41)
-  expect world.pinch_site(over_dark, 41) is none
-  expect world.add_bypass([over_dark, vec2(0, 0)]) fails bypass.Refusal.loose_end
+  world.add_bypass(detour)
+  world.toggle_pinch(detour_middle, whole_leaf)
+  expect world.pinch_site(detour_middle, whole_leaf) is not none
+  world.remove_bypass(detour_middle, whole_leaf)
+  expect world.pinch_site(detour_middle, whole_leaf) is none
+  expect world.add_bypass([detour_middle, vec2(0, 0)]) fails bypass.Refusal.loose_end
 }
 
 // A body whose one bypass has run for ten seconds, and the middle of that.
@@ -509,11 +507,11 @@ fn with_full_bypass(trail: [Vec2]) -> (World, Vec2) {
 
 test "a bypass that's out takes in nothing, and gives back all of its cells, oxygen and all" {
   set_time_limit(120s)
-  in_lace: List<Vec2> = [vec2(311, 122), vec2(420, 330)]
+  in_lace: List<Vec2> = [slow_branch, vec2(420, 330)]
   (trail, seconds) = each((upper, 1), (upper.reversed(), 1), (in_lace, 12))
   var (world, middle) = with_full_bypass(trail)
   (graft, before) = (world.network.vessels.size - 1, copy world.blood)
-  world.remove_bypass(middle, 41)
+  world.remove_bypass(middle, whole_leaf)
   expect world.blood == before
 
   world.run(seconds)
@@ -528,9 +526,9 @@ test "the cells of a bypass that's out wait while both its ends are still, and l
   set_time_limit(120s)
   var (world, middle) = with_full_bypass(each(upper, upper.reversed()))
   graft = world.network.vessels.size - 1
-  for place in [middle, vec2(-980, 0)] { world.toggle_pinch(place, 10) }
+  for place in [middle, artery] { world.toggle_pinch(place, 10) }
   before = world.places_in(graft)
-  world.remove_bypass(middle, 41)
+  world.remove_bypass(middle, whole_leaf)
   world.run(2)
   expect before.size > 100 and world.places_in(graft) == before
 

@@ -1,4 +1,5 @@
 import shading { vec2 }
+import ../fixtures { artery, dark, detour, lower, upper, whole_leaf }
 
 test "a bypass follows the hand, and ends on the junctions nearby" {
   body = Network(1)
@@ -15,7 +16,7 @@ test "a line that can't be a bypass is refused, with the reason" {
   (here, there) = (vec2(-300, -300), vec2(800, 300))
   expect along(body, [], [here]) fails Refusal.too_short
   expect along(body, [], [here, there, here]) fails Refusal.too_short
-  expect along(body, [], [here, vec2(1400, 900)]) fails Refusal.loose_end
+  expect along(body, [], [here, dark]) fails Refusal.loose_end
   expect along(body, [], [here, there, here, there, here, there]) fails Refusal.too_long
   for _ in 0..24 { body.add(along(body, [], [here, there])) }
   expect along(body, [], [here, there]) fails Refusal.too_many
@@ -29,16 +30,10 @@ fn with_bypasses(trails: [List<Vec2>]) -> (Network, Size) {
   (body, first)
 }
 
-const upper: List<Vec2> = [vec2(-900, -6), vec2(-848, -841)]
-const lower: List<Vec2> = [vec2(-900, -6), vec2(-848, 841)]
-
 test "a click finds only a bypass, and just as far away as Pinch would" {
-  over_dark: List<Vec2> = [vec2(1030, -150), vec2(1300, -500), vec2(1300, -700), vec2(1000, -590)]
-  (body, first) = with_bypasses([over_dark])
-  reach = each(F32(1), 41)
-  for place in [vec2(-980, 0), vec2(-700, -423), vec2(1400, 900)] {
-    expect nearest(body, place, reach) is none
-  }
+  (body, first) = with_bypasses([detour])
+  reach = each(F32(1), whole_leaf)
+  for place in [artery, vec2(-700, -423), dark] { expect nearest(body, place, reach) is none }
 
   places = List.filled_by(400, k => vec2(1250 + F32(k) * 0.3, -600))
   found = places.map(place => nearest(body, place, reach))
@@ -48,8 +43,8 @@ test "a click finds only a bypass, and just as far away as Pinch would" {
 
 test "of two in reach, a click finds the nearer, whichever was drawn last" {
   (body, first) = with_bypasses([upper, lower])
-  expect nearest(body, vec2(-880, -30), 41) == first
-  expect nearest(body, vec2(-880, 20), 41) == first + 1
+  expect nearest(body, vec2(-880, -30), whole_leaf) == first
+  expect nearest(body, vec2(-880, 20), whole_leaf) == first + 1
 }
 
 test "where two cross, a click on the line of one finds it, even beside a point of the other" {
@@ -61,7 +56,7 @@ test "where two cross, a click on the line of one finds it, even beside a point 
       place = line.place_at(0.3 + F32(k) / 5000)
       if other.distance_to(place) < 0.1 { continue }
       if other.nearest(place).1 < line.nearest(place).1 { close_calls += 1 }
-      expect nearest(body, place, 41) == first
+      expect nearest(body, place, whole_leaf) == first
     }
   }
 
@@ -72,6 +67,6 @@ test "of two along one line, a click finds the last drawn, however the hand went
   again = each(upper, upper.reversed(), [vec2(-903, -4), vec2(-846, -843)])
   (body, first) = with_bypasses([upper, again])
   for k in 0..100 {
-    expect nearest(body, vec2(-874 + F32(k % 7), -100 - F32(k) * 6), 41) == first + 1
+    expect nearest(body, vec2(-874 + F32(k % 7), -100 - F32(k) * 6), whole_leaf) == first + 1
   }
 }

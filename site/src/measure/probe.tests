@@ -1,4 +1,5 @@
 import shading { Vec2, vec2 }
+import ../fixtures { artery, upper, upper_middle, whole_leaf }
 
 fn probe_at(body: World, place: Vec2) -> Probe {
   Probe(1, body.network.site_near(place, 10) else panic("there's a vessel"), body)
@@ -33,10 +34,10 @@ test "a flow that reverses is negative, and the arrow stays as it was" {
 
 test "a pinched vessel has no arrow until blood runs there" {
   var body = World(1)
-  body.toggle_pinch(vec2(-980, 0), 10)
-  var probe = probe_at(body, vec2(-980, 0))
+  body.toggle_pinch(artery, 10)
+  var probe = probe_at(body, artery)
   expect probe.run_to(edit body, 1)[0].flow == 0 and probe.arrow is none
-  body.toggle_pinch(vec2(-980, 0), 10)
+  body.toggle_pinch(artery, 10)
   expect probe.run_to(edit body, 2)[0].flow > 400 and probe.arrow == :outlet
 }
 
@@ -158,7 +159,7 @@ test "in the lace, readings agree with a model that follows each cell by its id"
 
 test "a fork's count is right as one of its branches is taken out" {
   var body = World(1)
-  body.add_bypass([vec2(-900, -6), vec2(-848, -841)])
+  body.add_bypass(upper)
   fork = body.network.vessels[body.network.vessels.size - 1].inlet
   mouths = copy body.network.junctions[fork].mouths
   var probe = probe_at(body, vec2(-883, -6))
@@ -171,7 +172,7 @@ test "a fork's count is right as one of its branches is taken out" {
     _ = probe.watch(body, [])
   }
 
-  body.remove_bypass(vec2(-874, -423), 41)
+  body.remove_bypass(upper_middle, whole_leaf)
   [taken] = probe.run_to(edit body, 3) else panic("there's one reading")
   after = mouths.map(mouth => body.blood.lanes[mouth.vessel].counts.entered_by(mouth.end))
   expect after.last() != before.last() and taken.fork_cells == after.sum() - before.sum()

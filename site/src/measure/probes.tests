@@ -1,26 +1,24 @@
 import shading { vec2 }
-
-// This is a click's reach while the whole body is in view on a laptop.
-const reach: F32 = 41
+import ../fixtures { artery, dark, fast_branch, lower_vein, slow_branch, whole_leaf }
 
 fn Probes.numbers(self) -> List<Int> { @on.map(one => one.number) }
 
 test "four probes can be on, even side by side, and no number is used twice" {
   body = World(1)
   var probes = Probes()
-  for place in [vec2(311, 122), vec2(334, 147), vec2(-980, 0), vec2(-883, -6)] {
-    probes.toggle(body, place, reach)
+  for place in [slow_branch, fast_branch, artery, vec2(-883, -6)] {
+    probes.toggle(body, place, whole_leaf)
   }
 
-  expect probes.toggle(body, vec2(-980, 800), reach) fails Refusal.too_many
-  expect probes.toggle(body, vec2(1400, 900), reach) fails Refusal.no_vessel
+  expect probes.toggle(body, lower_vein, whole_leaf) fails Refusal.too_many
+  expect probes.toggle(body, dark, whole_leaf) fails Refusal.no_vessel
   expect probes.numbers() == [1, 2, 3, 4]
 
   // Anywhere on its stretch will take a probe off.
-  probes.toggle(body, vec2(-1020, 10), reach)
+  probes.toggle(body, vec2(-1020, 10), whole_leaf)
   for _ in 0..2 { probes.remove(4) }
   expect probes.numbers() == [1, 2]
-  probes.toggle(body, vec2(-980, 0), reach)
+  probes.toggle(body, artery, whole_leaf)
   expect probes.numbers() == [1, 2, 5]
 }
 
@@ -29,10 +27,15 @@ test "any kind of vessel will do but the heart, even a pinched one" {
   body.add_bypass([vec2(-1035, 0), vec2(-905, -5)])
   body.toggle_pinch(vec2(-450, 20), 10)
   kinds = [
-    vec2(-450, 20), vec2(311, 122), vec2(-980, 800), vec2(-1160, 400), vec2(-1255, 70),
+    vec2(-450, 20),
+    slow_branch,
+    lower_vein,
+    vec2(-1160, 400),
+    vec2(-1255, 70),
     vec2(-970, -2),
   ].map(
-    place => body.site_at(place, reach).map(site => body.network.vessels[site.vessel].kind.name)
+    place => body.site_at(place, whole_leaf)
+      .map(site => body.network.vessels[site.vessel].kind.name)
   )
 
   expect kinds == ["artery", "capillary", "vein", "lung", "lung_vein", "bypass"]
@@ -43,7 +46,7 @@ test "a reading lists its own second's actions once each, in order, even from be
   var body = World(1), probes = Probes(), readings = List<Reading>()
   for tick in 0..240 {
     if tick == 0 { probes.note(:bypass) }
-    if tick == 0 { probes.toggle(body, vec2(-980, 0), reach) }
+    if tick == 0 { probes.toggle(body, artery, whole_leaf) }
     if tick == 59 { probes.note(:rest) }
     if tick == 60 {
       for deed in [Deed.release, :pinch, :work, :pinch] { probes.note(deed) }

@@ -1,6 +1,7 @@
 import random
 import shading { vec2 }
 import ../body/anatomy { Kind }
+import ../fixtures { upper }
 import ../world { World }
 
 // Whether these marks paint a place, or one of them is a ring round it.
@@ -13,7 +14,7 @@ fn is_on(marks: [Mark], place: Vec2, blur: F32) -> Bool {
 test "at any zoom, Pinch frees the clip that's drawn on top, whatever it's on" {
   set_time_limit(120s)
   var body = World(1), rng = random.new(1), hits = 0, overlaps = 0
-  body.add_bypass([vec2(-900, -6), vec2(-848, -841)])
+  body.add_bypass(upper)
   for kind in [Kind.artery, :vein, :capillary, :lung, :lung_vein, :bypass] {
     some_vessels = body.network.vessels_of([kind])
     for _ in 0..5 {

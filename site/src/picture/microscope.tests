@@ -1,10 +1,11 @@
+import ../fixtures { dark, detour, detour_middle, whole_leaf }
 import ../life/tissue { Stroke }
 
 test "the microscope stays on one cell, all the way round the body" {
   set_time_limit(120s)
   var body = World(1)
   var lens = Microscope(body), kinds = Set<Kind>()
-  expect not lens.aim(body, vec2(1400, 900), 20)
+  expect not lens.aim(body, dark, 20)
   expect lens.aim(body, vec2(-900, 830), 20)
   expect (lens.subject.at - vec2(-900, 830)).length() < 15
   id = lens.subject.id
@@ -49,17 +50,16 @@ test "a click on any cell that shows follows the cell that's drawn there, at any
 
 test "when its cell's bypass is taken out, the microscope turns to the nearest cell that's drawn" {
   var body = World(1)
-  over_dark = vec2(1300, -600)
-  body.add_bypass([vec2(1030, -150), vec2(1300, -500), vec2(1300, -700), vec2(1000, -590)])
+  body.add_bypass(detour)
   for _ in 0..5 * 60 { body.tick() }
   var lens = Microscope(body)
-  expect lens.aim(body, over_dark, 41) and lens.subject.kind == :bypass
+  expect lens.aim(body, detour_middle, whole_leaf) and lens.subject.kind == :bypass
 
-  body.remove_bypass(over_dark, 41)
+  body.remove_bypass(detour_middle, whole_leaf)
   lens.track(body, 1.0 / 60.0)
-  expect lens.subject.kind == :vein and (lens.subject.at - over_dark).length() < 200
+  expect lens.subject.kind == :vein and (lens.subject.at - detour_middle).length() < 200
   expect (lens.subject.at - lens.center).length() < lens.camera().size.x / 4
-  expect not lens.aim(body, over_dark, 41)
+  expect not lens.aim(body, detour_middle, whole_leaf)
 }
 
 test "a click in an artery never follows a cell in a capillary that the artery hides" {

@@ -1,6 +1,7 @@
 import random { Rng }
 import shading { vec2 }
 import ../body/course { Course }
+import ../fixtures { artery, shunt, whole_leaf }
 import ../measure/probes { Probes }
 import ../shape/clip { Clip }
 import ../world { World }
@@ -61,9 +62,9 @@ fn Stroke.paints(self, place: Vec2) -> Bool {
 // A body whose vessels have widened, with two clips and two bypasses that are far apart.
 fn widened_body() -> World {
   var body = World(1)
-  body.add_bypass([vec2(-650, -130), vec2(-800, -450)])
+  body.add_bypass(shunt)
   body.add_bypass([vec2(0, -300), vec2(0, 300)])
-  for place in [vec2(-980, 0), vec2(0, 150)] { body.toggle_pinch(place, 20) }
+  for place in [artery, vec2(0, 150)] { body.toggle_pinch(place, 20) }
   for _ in 0..25 * 60 { body.tick() }
   body
 }
@@ -76,7 +77,7 @@ fn place_near(edit rng: Rng, vessel: Vessel) -> Vec2 {
 
 test "at any zoom, Pinch and Measure take the vessel that's painted under a click" {
   set_time_limit(5m)
-  (body, reach) = (widened_body(), each(F32(1.3), 41))
+  (body, reach) = (widened_body(), each(F32(1.3), whole_leaf))
   all = strokes(body)
   var rng = random.new(1), hidden = 0, freed = copy body
   for site in body.pinches() { freed.toggle_pinch(body.network.place_of(site), reach) }

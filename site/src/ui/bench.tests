@@ -1,15 +1,16 @@
 // The ticket's cases, on the first body, with the orders that the page's tools would give.
 import random
 import shading { Vec2, vec2 }
+import ../fixtures {
+  artery, dark, fast_branch, is_near, loose_end, lower, lower_middle, lower_vein, no_bypass,
+  no_room, no_vessel, slow_branch, upper, upper_middle, upper_vein, whole_leaf,
+}
 import ../life/tally { Tally }
 import ../life/tissue { Stroke }
 import ../measure/figures { Figure, shares }
 import ../measure/reading { Picoliters }
 
-const artery = vec2(-980, 0)
-
-// A click reaches 41 micrometers while the whole body is in view on a laptop.
-fn Bench.give(edit self, order: Order) { expect @obey(order, 41) is none }
+fn Bench.give(edit self, order: Order) { expect @obey(order, whole_leaf) is none }
 
 fn bench_with(places: [Vec2]) -> Bench {
   var bench = Bench(1)
@@ -22,11 +23,6 @@ fn Bench.run_to(edit self, seconds: Int) -> List<Reading> {
   var readings = List<Reading>()
   while @body.ticks < seconds * 60 { readings.append(@run(4.0 / 60.0, false)) }
   readings
-}
-
-// A flow may differ by 1%, or by 0.01 if that's more.
-fn is_near(flow: Picoliters, expected: Picoliters) -> Bool {
-  (flow - expected).units.abs() <= max(expected.units.abs() / 100, 10)
 }
 
 fn cells(taken: Reading) -> (Int, Int, Int) {
@@ -79,7 +75,7 @@ test "cells that pass in a blink are counted" {
 
 test "at a fork, the faster branch takes more than its share of the cells" {
   set_time_limit(120s)
-  var bench = bench_with([vec2(311, 122), vec2(334, 147)])
+  var bench = bench_with([slow_branch, fast_branch])
   readings = bench.run_to(22)
   for (probe, blood, cells_share, count) in [(1, 30, 11, 5), (2, 70, 89, 41)] {
     history = readings.filter(taken => taken.probe == probe)
@@ -92,7 +88,7 @@ test "at a fork, the faster branch takes more than its share of the cells" {
 
 test "the oxygen that the artery brings and the veins don't take away is what's used" {
   set_time_limit(120s)
-  var bench = bench_with([artery, vec2(-980, -800), vec2(-980, 800)]), unmeasured = World(1)
+  var bench = bench_with([artery, upper_vein, lower_vein]), unmeasured = World(1)
   _ = bench.run_to(20)
   before = Tally.of(bench.body.blood).used
   readings = bench.run_to(50)
@@ -107,14 +103,14 @@ test "the oxygen that the artery brings and the veins don't take away is what's 
 
 test "misses and refusals aren't actions, and nor are Look and Measure" {
   var bench = bench_with([artery])
-  (dark, flesh) = (vec2(1400, 900), vec2(0, 400))
+  flesh = vec2(0, 400)
   (miss, hit) =
     (Stroke { from: dark, to: dark, radius: 99 }, Stroke { from: flesh, to: flesh, radius: 99 })
   for order in [Order.work(miss), :rest(miss), :pinch(dark), :follow(artery), :measure(flesh)] {
     bench.give(order)
   }
 
-  expect bench.obey(:bypass([flesh, dark]), 41) == "A bypass has to start and end on a vessel."
+  expect bench.obey(:bypass([flesh, dark]), whole_leaf) == loose_end
   expect bench.run_to(1).map(actions) == ["", ""]
 
   for order in [
@@ -138,14 +134,15 @@ test "whatever students do, the counts add up, and the body runs as it would wit
   for _ in 0..900 {
     (from, to) = (places[rng.below(8)], places[rng.below(8)])
     match rng.below(60) {
-      0 | 1 => _ = bench.obey(:measure(from), 41)
+      0 | 1 => _ = bench.obey(:measure(from), whole_leaf)
       2 => bench.give(:remove_probe(rng.below(12)))
       3..=5 => {
         order = if rng.below(3) == 0 { Order.bypass([from, to]) } else { :pinch(from) }
-        expect bench.obey(order, 41) == twin.obey(order, 41)
+        expect bench.obey(order, whole_leaf) == twin.obey(order, whole_leaf)
       }
       6 if has_removals => {
-        expect bench.obey(:remove_bypass(from), 41) == twin.obey(:remove_bypass(from), 41)
+        expect bench.obey(:remove_bypass(from), whole_leaf)
+          == twin.obey(:remove_bypass(from), whole_leaf)
       }
       else => {}
     }
@@ -167,13 +164,6 @@ test "whatever students do, the counts add up, and the body runs as it would wit
 }
 
 // ## Taking a bypass out
-
-const upper: List<Vec2> = [vec2(-900, -6), vec2(-848, -841)]
-const lower: List<Vec2> = [vec2(-900, -6), vec2(-848, 841)]
-const upper_middle = vec2(-874, -423)
-const lower_middle = vec2(-874, 418)
-const no_bypass = "There's no bypass there. Drag from one vessel to another to draw one."
-const no_room = "There's no room for another bypass. Click one to take it out."
 
 fn Bench.bypass_count(self) -> Int { @body.network.vessels_of([:bypass]).size }
 
@@ -210,7 +200,7 @@ test "one of two bypasses goes with its probe, and the other keeps its own" {
   [first, second] = bench.run_to(2) else panic("there are two readings")
   expect is_near(first.flow, 79.1) and is_near(second.flow, 45.9)
 
-  expect bench.obey(:measure(upper_middle), 41) == "There's no vessel there to measure."
+  expect bench.obey(:measure(upper_middle), whole_leaf) == no_vessel
   bench.give(:measure(artery))
   expect bench.probes.on.map(one => one.number) == [2, 3]
 }
@@ -231,8 +221,8 @@ test "a click with no bypass in reach changes nothing, and isn't an action" {
   var bench = bench_with([artery])
   bench.give(:bypass(upper))
   before = copy bench.body
-  for place in [artery, vec2(-700, -423), vec2(1400, 900)] {
-    expect bench.obey(:remove_bypass(place), 41) == no_bypass
+  for place in [artery, vec2(-700, -423), dark] {
+    expect bench.obey(:remove_bypass(place), whole_leaf) == no_bypass
   }
 
   expect bench.body == before and bench.run_to(1).map(actions) == ["bypass"]
@@ -241,10 +231,10 @@ test "a click with no bypass in reach changes nothing, and isn't an action" {
 test "taking out one of 24 bypasses makes room for just one more" {
   var bench = Bench(1)
   for _ in 0..24 { bench.give(:bypass(upper)) }
-  expect bench.obey(:bypass(lower), 41) == no_room
+  expect bench.obey(:bypass(lower), whole_leaf) == no_room
   bench.give(:remove_bypass(upper_middle))
   bench.give(:bypass(lower))
-  expect bench.obey(:bypass(lower), 41) == no_room and bench.bypass_count() == 24
+  expect bench.obey(:bypass(lower), whole_leaf) == no_room and bench.bypass_count() == 24
 }
 
 test "the cells that are still to come back are all that a bypass held, and then only fewer" {
@@ -332,8 +322,8 @@ test "of two bypasses along one line, Pinch and Measure take the second" {
 
 test "a click on each of two capillaries that are close together leaves a clip on both" {
   var bench = Bench(1)
-  for place in [vec2(311, 122), vec2(334, 147)] {
-    expect bench.obey(:pinch(place), 41, blur: 2.93) is none
+  for place in [slow_branch, fast_branch] {
+    expect bench.obey(:pinch(place), whole_leaf, blur: 2.93) is none
   }
 
   expect bench.body.pinches().map(site => bench.body.network.vessels[site.vessel].kind)
