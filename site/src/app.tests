@@ -183,12 +183,10 @@ test "a bypass that was drawn for the last body isn't tried on the next" {
 
 test "on a phone, one finger brushes, and two zoom without leaving a mark" {
   set_time_limit(10m)
-  tab = open_body(is_phone: true)
+  tab = open_body(device: :phone)
   expect not tab.overflows_horizontally(css("html"))
   (tapped, spread) = (vec2(-250, -450), vec2(300, 450))
-  (tap_x, tap_y) = pixel_of(tab, tapped)
-  tab.finger_down(canvas(), tap_x, tap_y)
-  tab.finger_up()
+  sweep(tab, [tapped], pointer: :finger)
 
   (x, y) = pixel_of(tab, spread)
   tab.finger_down(canvas(), x, y)

@@ -1,29 +1,20 @@
-// A click takes what shows under it. These are the ticket's cases, as a student meets them.
+// What a click takes, as a student meets it on the page.
 import shading { vec2 }
 import test_tabs { BrowserTab, css, wait }
 import ./fixtures { artery, is_near }
 import ./helpers {
-  canvas, click_on, colors_near, does_start_over_ask, download, is_lime, is_teal, open_at_zero,
-  open_body, pixel_of, play_for, show, sweep,
+  canvas, click_on, click_pixel, closest, colors_near, does_start_over_ask, download, is_lime,
+  is_teal, open_at_zero, open_body, pixel_of, play_for, show, sweep, use_tool, zoom_in,
 }
 
 with test_tabs
-
-fn click_pixel(tab: BrowserTab, x: F64, y: F64) {
-  tab.point_at(canvas(), x, y)
-  tab.pointer_down()
-  tab.pointer_up()
-  tab.hover(css(".hint"))
-  wait(100ms)
-}
 
 test "a click on the ring of the main artery's clip lets it go" {
   set_time_limit(10m)
   tab = open_at_zero()
   click_on(tab, [artery])
   play_for(tab, 3100ms)
-  tab.click("Pinch")
-  click_on(tab, [vec2(-500, 10)])
+  use_tool(tab, "Pinch", [vec2(-500, 10)])
   play_for(tab, 3s)
   show(tab)
   expect colors_near(tab, vec2(-500, 10), 60).any(is_lime)
@@ -53,18 +44,12 @@ test "from afar, a clip is drawn larger, and a click on its very tip still frees
   expect not tab.is_visible("Keep going")
 }
 
-fn zoom_all_the_way_in(tab: BrowserTab) {
-  while tab.is_enabled("Zoom in") { tab.click("Zoom in") }
-  wait(100ms)
-}
-
 test "close up, a click in a widened artery takes the artery, and not what it hides" {
   set_time_limit(10m)
   tab = open_at_zero()
-  tab.click("Pinch")
-  click_on(tab, [artery])
+  use_tool(tab, "Pinch", [artery])
   play_for(tab, 30s)
-  zoom_all_the_way_in(tab)
+  zoom_in(tab, closest)
 
   tab.click("Measure")
   click_pixel(tab, 505.0, 170.0)
@@ -91,7 +76,7 @@ test "close up, a click on a bypass's wall takes the bypass, with Measure or to 
   tab = open_at_zero()
   tab.click("Bypass")
   sweep(tab, [vec2(0, -300), vec2(0, 300)])
-  zoom_all_the_way_in(tab)
+  zoom_in(tab, closest)
   show(tab)
   expect is_teal(tab.color_at(canvas(), 445.0, 300.0))
 
@@ -104,11 +89,6 @@ test "close up, a click on a bypass's wall takes the bypass, with Measure or to 
 }
 
 // ## A second click with Pinch
-
-fn zoom_in(tab: BrowserTab, presses: Int) {
-  for _ in 0..presses { tab.click("Zoom in") }
-  wait(100ms)
-}
 
 // Which of the pixels round this one show a clip.
 fn clips_round(tab: BrowserTab, x: F64, y: F64) -> List<Bool> {
@@ -157,10 +137,7 @@ test "a second click, tap or Enter leaves nothing for Start over to ask about" {
   for has_clip in [true, false] {
     match means {
       :mouse => click_pixel(tab, 501.0, 301.0)
-      :finger => {
-        tab.finger_down(canvas(), 501.0, 301.0)
-        tab.finger_up()
-      }
+      :finger => click_pixel(tab, 501.0, 301.0, pointer: :finger)
       :keys => tab.press_in(canvas(), "enter")
     }
 
@@ -172,13 +149,11 @@ test "of two bypasses along one line, a second click frees the second, and never
   set_time_limit(10m)
   tab = open_at_zero()
   for _ in 0..2 {
-    tab.click("Bypass")
-    sweep(tab, [vec2(0, -300), vec2(0, 300)])
-    tab.click("Measure")
-    click_on(tab, [vec2(0, 150)])
+    use_tool(tab, "Bypass", [vec2(0, -300), vec2(0, 300)])
+    use_tool(tab, "Measure", [vec2(0, 150)])
   }
 
-  zoom_all_the_way_in(tab)
+  zoom_in(tab, closest)
   tab.click("Pinch")
   for _ in 0..2 {
     click_pixel(tab, 460.0, 168.0)

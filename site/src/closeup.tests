@@ -105,7 +105,7 @@ fn count_dots(tab: BrowserTab, radius: F32) -> Int {
 
 test "the followed cell has a lit dot for each unit that its caption gives it" {
   set_time_limit(10m)
-  tab = open_body(is_phone: true)
+  tab = open_body(device: :phone)
   tab.click("Pause")
   wait(1s)
   show(tab)

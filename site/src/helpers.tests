@@ -7,67 +7,43 @@ import ./measure/reading { Picoliters }
 
 pub fn canvas() -> Text { css("#body") }
 
-// The tests' GPU is slow, so it only draws when `show` asks it to.
-pub fn open_body(is_phone: Bool = false) -> BrowserTab {
+// ## Opening the page
+
+pub type Device = small_laptop | laptop | phone
+
+// These controls are clicked before the first frame. The tests' GPU is slow, so it only draws when
+// `show` asks it to.
+pub fn open_body(device: Device = :small_laptop, controls: [Str] = []) -> BrowserTab {
   tab = open_blank_tab()
   tab.add_gpu()
-  if is_phone {
-    tab.add_touch_screen()
-    tab.resize(390, 900, pixel_ratio: 3.0)
-  } else {
-    tab.resize(1100, 700)
+  match device {
+    :small_laptop => tab.resize(1100, 700)
+    :laptop => tab.resize(1366, 768)
+    :phone => {
+      tab.add_touch_screen()
+      tab.resize(390, 900, pixel_ratio: 3.0)
+    }
   }
 
   tab.set_frame_rate(15)
   tab.set_gpu_drawing(false)
   tab.visit("/")
+  for control in controls { tab.click(control) }
   wait(200ms)
   tab
 }
 
-pub fn show(tab: BrowserTab) {
-  tab.set_gpu_drawing(true)
-  wait(140ms)
-  tab.set_gpu_drawing(false)
+// Opens the first body, paused at 0 seconds with Cramps off, and with Measure in hand.
+pub fn open_at_zero() -> BrowserTab {
+  open_body(device: :laptop, controls: ["Pause", "Cramps", "Measure"])
 }
 
-// The pixel at which a place is drawn, while the whole body is in view.
-pub fn pixel_of(tab: BrowserTab, place: Vec2) -> (F64, F64) {
-  box = tab.bounding_box(canvas())
-  scale = min(box.width / F64(extent.x), box.height / F64(extent.y))
-  (box.width / 2.0 + F64(place.x) * scale, box.height / 2.0 + F64(place.y) * scale)
-}
+// ## Using the controls and the tools
 
-// Twenty colors from a disc round a place.
-pub fn colors_near(tab: BrowserTab, place: Vec2, radius: F32) -> List<TestColor> {
-  List.filled_by(
-    20,
-    k => color_of(tab, place + direction(F32(k) * 2.4) * (radius * (F32(k) / 20).sqrt())),
-  )
-}
-
-pub fn is_lime(c: TestColor) -> Bool { c.g > 200 and c.r < 170 and c.b < 100 }
-pub fn is_ashen(c: TestColor) -> Bool { c.b > c.r and c.r > 110 and (c.g - c.r).abs() < 20 }
-pub fn is_dark(c: TestColor) -> Bool { c.r + c.g + c.b < 130 }
-pub fn is_scarlet(c: TestColor) -> Bool { c.r > 140 and c.g < 90 and c.r > c.b + 70 }
-pub fn is_blue(c: TestColor) -> Bool { c.b > c.r and c.b > c.g + 50 }
-pub fn is_pink(c: TestColor) -> Bool { c.r > 220 and c.g > 140 and c.r > c.g + 25 and c.b > 140 }
-pub fn is_airy(c: TestColor) -> Bool { c.b > 200 and c.b > c.g > c.r }
-pub fn is_muscle(c: TestColor) -> Bool { c.r > 180 and 70 < c.g < 110 and c.b < 120 }
-pub fn is_orange(c: TestColor) -> Bool { c.r > 200 and c.g > 100 and c.g > c.b + 25 }
-
-fn point_at(tab: BrowserTab, place: Vec2) {
-  (x, y) = pixel_of(tab, place)
-  tab.point_at(canvas(), x, y)
-}
-
-// Presses at the first place and lets go at the last, and then moves off the picture.
-pub fn sweep(tab: BrowserTab, places: [Vec2]) {
-  point_at(tab, places[0])
-  tab.pointer_down()
-  for place in places[1..] { point_at(tab, place) }
-  tab.pointer_up()
-  tab.hover(css(".hint"))
+pub fn play_for(tab: BrowserTab, time: Duration) {
+  tab.click("Play")
+  wait(time)
+  tab.click("Pause")
 }
 
 // Clicks Start over, and says yes to its question.
@@ -76,16 +52,98 @@ pub fn confirm_start_over(tab: BrowserTab) {
   tab.click(css("dialog button", text: "Start over"))
 }
 
+// If there's nothing to ask about, this does start over.
+pub fn does_start_over_ask(tab: BrowserTab) -> Bool {
+  wait(100ms)
+  tab.click("Start over")
+  asks = tab.is_visible("Keep going")
+  if asks { tab.click("Keep going") }
+  asks
+}
+
+// This many presses of Zoom in go all the way.
+pub const closest = 5
+
+pub fn zoom_in(tab: BrowserTab, presses: Int) {
+  for _ in 0..presses { tab.click("Zoom in") }
+  wait(100ms)
+  expect tab.is_disabled("Zoom in") == (presses == closest)
+}
+
+pub type Pixel = (F64, F64)
+
+// The pixel at which a place is drawn, while the whole body is in view.
+pub fn pixel_of(tab: BrowserTab, place: Vec2) -> Pixel {
+  box = tab.bounding_box(canvas())
+  scale = min(box.width / F64(extent.x), box.height / F64(extent.y))
+  (box.width / 2.0 + F64(place.x) * scale, box.height / 2.0 + F64(place.y) * scale)
+}
+
+pub type Pointer = mouse | finger
+
+// Presses at the first pixel and lets go at the last. A mouse then moves off the picture.
+fn press_along(tab: BrowserTab, pixels: [Pixel], pointer: Pointer) {
+  (first_x, first_y) = pixels[0]
+  match pointer {
+    :mouse => {
+      tab.point_at(canvas(), first_x, first_y)
+      tab.pointer_down()
+      for (x, y) in pixels[1..] { tab.point_at(canvas(), x, y) }
+      tab.pointer_up()
+      tab.hover(css(".hint"))
+    }
+    :finger => {
+      tab.finger_down(canvas(), first_x, first_y)
+      for (x, y) in pixels[1..] { tab.finger_move(canvas(), x, y) }
+      tab.finger_up()
+    }
+  }
+}
+
+// Drags the tool in hand along a trail, or clicks if that has one place. Unlike the helpers below,
+// it doesn't wait for the frame that will carry that out.
+pub fn sweep(tab: BrowserTab, trail: [Vec2], pointer: Pointer = :mouse) {
+  press_along(tab, trail.map(place => pixel_of(tab, place)), pointer)
+}
+
+// Picks a tool, and uses it once.
+pub fn use_tool(tab: BrowserTab, tool: Str, trail: [Vec2], pointer: Pointer = :mouse) {
+  if pointer == :finger { tab.tap(tool) } else { tab.click(tool) }
+  sweep(tab, trail, pointer: pointer)
+  wait(100ms)
+}
+
+// Clicks a pixel with the tool in hand, for when the picture is zoomed in.
+pub fn click_pixel(tab: BrowserTab, x: F64, y: F64, pointer: Pointer = :mouse) {
+  press_along(tab, [(x, y)], pointer)
+  wait(100ms)
+}
+
+// Clicks each place with the tool in hand, all within one frame.
+pub fn click_on(tab: BrowserTab, places: [Vec2]) {
+  for place in places { sweep(tab, [place]) }
+  wait(100ms)
+}
+
+// ## Looking at the picture
+
+pub fn show(tab: BrowserTab) {
+  tab.set_gpu_drawing(true)
+  wait(140ms)
+  tab.set_gpu_drawing(false)
+}
+
 pub fn color_of(tab: BrowserTab, place: Vec2) -> TestColor {
   (x, y) = pixel_of(tab, place)
   tab.color_at(canvas(), x, y)
 }
 
-pub fn is_teal(c: TestColor) -> Bool { c.g > c.r + 40 and c.g > c.b > c.r }
-
-// The numbers that these elements show.
-pub fn numbers(tab: BrowserTab, selector: Str) -> List<Int> {
-  tab.texts(css(selector)).map(text => whole_number(text.replace(",", "")))
+// Twenty colors from a disc round a place.
+pub fn colors_near(tab: BrowserTab, place: Vec2, radius: F32) -> List<TestColor> {
+  List.filled_by(
+    20,
+    k => color_of(tab, place + direction(F32(k) * 2.4) * (radius * (F32(k) / 20).sqrt())),
+  )
 }
 
 // Colors from all over the middle of the microscope's view.
@@ -97,29 +155,24 @@ pub fn colors_in_eyepiece(tab: BrowserTab) -> List<TestColor> {
   })
 }
 
-// Uses the tool in hand at each place, and waits for a frame to carry that out.
-pub fn click_on(tab: BrowserTab, places: [Vec2]) {
-  for place in places { sweep(tab, [place]) }
-  wait(100ms)
-}
+pub fn is_lime(c: TestColor) -> Bool { c.g > 200 and c.r < 170 and c.b < 100 }
+pub fn is_ashen(c: TestColor) -> Bool { c.b > c.r and c.r > 110 and (c.g - c.r).abs() < 20 }
+pub fn is_dark(c: TestColor) -> Bool { c.r + c.g + c.b < 130 }
+pub fn is_scarlet(c: TestColor) -> Bool { c.r > 140 and c.g < 90 and c.r > c.b + 70 }
+pub fn is_blue(c: TestColor) -> Bool { c.b > c.r and c.b > c.g + 50 }
+pub fn is_pink(c: TestColor) -> Bool { c.r > 220 and c.g > 140 and c.r > c.g + 25 and c.b > 140 }
+pub fn is_airy(c: TestColor) -> Bool { c.b > 200 and c.b > c.g > c.r }
+pub fn is_muscle(c: TestColor) -> Bool { c.r > 180 and 70 < c.g < 110 and c.b < 120 }
+pub fn is_orange(c: TestColor) -> Bool { c.r > 200 and c.g > 100 and c.g > c.b + 25 }
+pub fn is_teal(c: TestColor) -> Bool { c.g > c.r + 40 and c.g > c.b > c.r }
 
-// Opens the first body, paused at 0 seconds with Cramps off, and with Measure in hand.
-pub fn open_at_zero() -> BrowserTab {
-  tab = open_blank_tab()
-  tab.add_gpu()
-  tab.resize(1366, 768)
-  tab.set_frame_rate(15)
-  tab.set_gpu_drawing(false)
-  tab.visit("/")
-  for control in ["Pause", "Cramps", "Measure"] { tab.click(control) }
-  wait(200ms)
-  tab
-}
+// ## Reading the panel and the file
 
-pub fn play_for(tab: BrowserTab, time: Duration) {
-  tab.click("Play")
-  wait(time)
-  tab.click("Pause")
+fn whole_number(text: Str) -> Int { text.to_int() else panic("not a whole number") }
+
+// The numbers that these elements show.
+pub fn numbers(tab: BrowserTab, selector: Str) -> List<Int> {
+  tab.texts(css(selector)).map(text => whole_number(text.replace(",", "")))
 }
 
 // One row of the downloaded file.
@@ -138,8 +191,6 @@ pub data Row {
   fork_cells: Int,
   actions: Text,
 }
-
-fn whole_number(text: Str) -> Int { text.to_int() else panic("not a whole number") }
 
 // A flow has to be written just as it prints, with three decimals.
 fn picoliters(text: Str) -> Picoliters {
@@ -175,13 +226,4 @@ pub fn download(tab: BrowserTab) -> List<Row> {
     == "second,probe,vessel,flow,cells_in,cells_out,cells_inside,oxygen_out,crowding,width,fork_flow,fork_cells,actions"
   rows = csv.rows(file.text(), ',')
   rows[1..].map(cells => Row.of(rows[0], cells))
-}
-
-// If there's nothing to ask about, this does start over.
-pub fn does_start_over_ask(tab: BrowserTab) -> Bool {
-  wait(100ms)
-  tab.click("Start over")
-  asks = tab.is_visible("Keep going")
-  if asks { tab.click("Keep going") }
-  asks
 }

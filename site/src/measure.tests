@@ -150,18 +150,13 @@ test "with six tools, the controls still take one row in a smaller window" {
 
 test "on a phone, a tap places a probe and a drag doesn't, and four cards fit" {
   set_time_limit(10m)
-  tab = open_body(is_phone: true)
+  tab = open_body(device: :phone)
   tab.tap("Measure")
   picture = tab.bounding_box(canvas())
   tab.finger_down(canvas(), 200.0, 150.0)
   tab.finger_move(canvas(), 260.0, 150.0)
   tab.finger_up()
-  for place in four_places {
-    (x, y) = pixel_of(tab, place)
-    tab.finger_down(canvas(), x, y)
-    tab.finger_up()
-  }
-
+  for place in four_places { sweep(tab, [place], pointer: :finger) }
   wait(2s)
   expect tab.texts(css(".probe h3"))
     == ["Probe 1 artery", "Probe 2 vein", "Probe 3 capillary", "Probe 4 vein"]

@@ -6,22 +6,12 @@ import ./fixtures {
   upper_middle, upper_vein,
 }
 import ./helpers {
-  canvas, click_on, color_of, colors_near, confirm_start_over, does_start_over_ask, download,
-  is_dark, is_lime, is_teal, numbers, open_at_zero, open_body, pixel_of, play_for, show, sweep,
+  canvas, click_on, click_pixel, color_of, colors_near, confirm_start_over, does_start_over_ask,
+  download, is_dark, is_lime, is_teal, numbers, open_at_zero, open_body, pixel_of, play_for, show,
+  sweep, use_tool,
 }
 
 with test_tabs
-
-fn draw(tab: BrowserTab, trail: [Vec2]) {
-  tab.click("Bypass")
-  sweep(tab, trail)
-  wait(100ms)
-}
-
-fn use_on(tab: BrowserTab, tool: Str, places: [Vec2]) {
-  tab.click(tool)
-  click_on(tab, places)
-}
 
 // Whether the last picture has a bypass's wall to the left or the right of a place.
 fn has_wall(tab: BrowserTab, place: Vec2) -> Bool {
@@ -36,7 +26,7 @@ test "a slip of the hand is gone before Play, and the chart marks it and its rem
   // The body runs a little slow at this frame rate, so this goes on until reading 20 shows.
   play_for(tab, 19_500ms)
   while tab.texts(css(".probe dd"))[0] != "526.030 pL/s" { play_for(tab, 67ms) }
-  draw(tab, upper)
+  use_tool(tab, "Bypass", upper)
   click_on(tab, [upper_middle])
   show(tab)
   expect colors_near(tab, upper_middle, 10).all(is_dark)
@@ -51,9 +41,10 @@ test "a slip of the hand is gone before Play, and the chart marks it and its rem
 test "one of two bypasses goes with its probe's card, and no number is used again" {
   set_time_limit(10m)
   tab = open_at_zero()
-  for trail in [upper, lower] { draw(tab, trail) }
-  use_on(tab, "Measure", [upper_middle, lower_middle])
-  use_on(tab, "Bypass", [vec2(-880, -30)])
+  for trail in [upper, lower] { use_tool(tab, "Bypass", trail) }
+  tab.click("Measure")
+  click_on(tab, [upper_middle, lower_middle])
+  use_tool(tab, "Bypass", [vec2(-880, -30)])
   expect tab.texts(css(".probe h3")) == ["Probe 2 bypass"] and tab.texts(css(".tags .tag")) == ["2"]
   show(tab)
   expect not has_wall(tab, upper_middle) and has_wall(tab, lower_middle + vec2(0, 100))
@@ -63,8 +54,8 @@ test "one of two bypasses goes with its probe's card, and no number is used agai
   expect first.probe == 2 and is_near(first.flow, 79.1) and is_near(second.flow, 45.9)
 
   // The lower has cells in it by now, and readings, and neither are lost with it.
-  use_on(tab, "Measure", [artery])
-  use_on(tab, "Bypass", [lower_middle])
+  use_tool(tab, "Measure", [artery])
+  use_tool(tab, "Bypass", [lower_middle])
   expect tab.texts(css(".probe h3")) == ["Probe 3 artery"] and download(tab) == [first, second]
   wait(300ms)
   show(tab)
@@ -75,9 +66,9 @@ test "one of two bypasses goes with its probe's card, and no number is used agai
 test "a clip goes only with its own bypass, and then Start over doesn't ask" {
   set_time_limit(10m)
   tab = open_at_zero()
-  draw(tab, upper)
-  use_on(tab, "Pinch", [upper_middle])
-  draw(tab, upper)
+  use_tool(tab, "Bypass", upper)
+  use_tool(tab, "Pinch", [upper_middle])
+  use_tool(tab, "Bypass", upper)
   click_on(tab, [upper_middle])
   show(tab)
   expect colors_near(tab, upper_middle, 12).any(is_lime) and does_start_over_ask(tab)
@@ -89,22 +80,23 @@ test "a clip goes only with its own bypass, and then Start over doesn't ask" {
 test "a miss is explained, and a drag from a bypass draws another" {
   set_time_limit(10m)
   tab = open_at_zero()
-  draw(tab, upper)
+  use_tool(tab, "Bypass", upper)
   expect not tab.is_visible(no_bypass)
   click_on(tab, [each(artery, vec2(-700, -423), dark)])
   expect tab.is_visible(no_bypass)
 
-  draw(tab, [upper_middle, vec2(-600, -400)])
-  use_on(tab, "Measure", [upper_middle, vec2(-724, -620)])
+  use_tool(tab, "Bypass", [upper_middle, vec2(-600, -400)])
+  tab.click("Measure")
+  click_on(tab, [upper_middle, vec2(-724, -620)])
   expect tab.texts(css(".probe h3")) == ["Probe 1 bypass", "Probe 2 bypass"]
 }
 
 test "at the limit, the refusal says how to make room" {
   set_time_limit(10m)
   tab = open_at_zero()
-  for _ in 0..24 { draw(tab, upper) }
+  for _ in 0..24 { use_tool(tab, "Bypass", upper) }
   expect not tab.is_visible(no_room)
-  draw(tab, lower)
+  use_tool(tab, "Bypass", lower)
   expect tab.is_visible(no_room)
 
   // These come within one frame, which ends with as many bypasses as it began with.
@@ -135,14 +127,11 @@ test "by the keys, Enter twice takes a bypass out, and Enter and Escape leave it
 
 test "on a phone, a tap takes a bypass out, and two fingers that begin on it don't" {
   set_time_limit(10m)
-  tab = open_body(is_phone: true)
+  tab = open_body(device: :phone)
   for control in ["Pause", "Bypass"] { tab.tap(control) }
-  [from, to, (x, y)] =
-    (upper + [upper_middle]).map(place => pixel_of(tab, place)) else panic("there are three")
-  tab.finger_down(canvas(), from.0, from.1)
-  tab.finger_move(canvas(), to.0, to.1)
-  tab.finger_up()
+  sweep(tab, upper, pointer: :finger)
 
+  (x, y) = pixel_of(tab, upper_middle)
   tab.finger_down(canvas(), x, y)
   tab.finger_down(canvas(), x, y + 20.0, finger: 2)
   tab.finger_move(canvas(), x, y + 90.0, finger: 2)
@@ -182,20 +171,20 @@ fn still_to_come(tab: BrowserTab) -> Int? {
 test "the page counts the cells that a clip keeps in a removed bypass, until they're back" {
   set_time_limit(10m)
   tab = open_at_zero()
-  draw(tab, lower)
+  use_tool(tab, "Bypass", lower)
   click_on(tab, [lower_middle])
   expect still_to_come(tab) is none
 
-  draw(tab, upper)
+  use_tool(tab, "Bypass", upper)
   play_for(tab, 20s)
-  use_on(tab, "Pinch", [artery])
-  use_on(tab, "Bypass", [upper_middle])
+  use_tool(tab, "Pinch", [artery])
+  use_tool(tab, "Bypass", [upper_middle])
   held = still_to_come(tab) else 0
   expect 280 < held < 300
   play_for(tab, 3s)
   expect still_to_come(tab) == held and numbers(tab, ".census h2 b") == [24_000]
 
-  use_on(tab, "Pinch", [artery])
+  use_tool(tab, "Pinch", [artery])
   play_for(tab, 200ms)
   expect 0 < (still_to_come(tab) else 0) < held
   play_for(tab, 4s)
@@ -206,8 +195,9 @@ test "that line is in sight with four probes, blocks no tool, and goes at Start 
   set_time_limit(10m)
   tab = open_at_zero()
   (width, height) = each((1366, 768), (390, 700), (320, 568))
-  draw(tab, upper)
-  use_on(tab, "Measure", [artery, lower_vein, slow_branch, upper_vein])
+  use_tool(tab, "Bypass", upper)
+  tab.click("Measure")
+  click_on(tab, [artery, lower_vein, slow_branch, upper_vein])
   play_for(tab, 1s)
   tab.resize(width, height)
   tab.click("Bypass")
@@ -224,14 +214,8 @@ test "that line is in sight with four probes, blocks no tool, and goes at Start 
     expect 0.0 <= line.y and line.y + line.height < F64(height) and line.x + line.width < F64(width)
   }
 
-  tab.point_at(canvas(), 20.0, 20.0)
-  tab.pointer_down()
-  tab.pointer_up()
-  wait(100ms)
+  click_pixel(tab, 20.0, 20.0)
   expect tab.is_visible(no_bypass)
-
-  // On a phone, that message lies over the question's yes.
-  wait(10s)
 
   // The line goes without waiting for a frame.
   tab.lose_gpu(missing_for: 5s)

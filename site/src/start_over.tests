@@ -4,7 +4,7 @@ import test_tabs { BrowserTab, becomes_true, css, role, wait }
 import ./fixtures { artery, shunt }
 import ./helpers {
   canvas, click_on, colors_near, confirm_start_over, does_start_over_ask, is_lime, numbers,
-  open_body, pixel_of, show, sweep,
+  open_body, show, sweep, use_tool,
 }
 
 with test_tabs
@@ -23,16 +23,16 @@ fn is_fresh(tab: BrowserTab) -> Bool {
   numbers(tab, ".ledger dd")[2] == 0
 }
 
-fn use_tool(tab: BrowserTab, tool: Str) {
-  tab.click(tool)
-  sweep(tab, if tool is "Pinch" | "Measure" { [artery] } else { shunt })
+// Where to use a tool, for it to leave something that could be lost.
+fn trail_for(tool: Str) -> List<Vec2> {
+  if tool is "Pinch" | "Measure" { [artery] } else { shunt }
 }
 
 test "Escape and Keep going change nothing, and a yes brings a fresh body with no clip" {
   set_time_limit(10m)
   tab = open_body()
   pause(tab)
-  use_tool(tab, "Pinch")
+  use_tool(tab, "Pinch", [artery])
   wait(400ms)
   before = tab.screen()
   for is_escape in [true, false] {
@@ -65,7 +65,8 @@ test "Start over asks after any one piece of work, even one that's yet to be car
     wait(200ms)
   }
 
-  use_tool(tab, tool)
+  tab.click(tool)
+  sweep(tab, trail_for(tool))
   if timing != :before_next_frame { wait(200ms) }
   tab.click("Start over")
   expect not is_fresh(tab) and tab.is_visible(question)
@@ -86,8 +87,7 @@ test "Start over doesn't ask once a pinch, a stroke and a probe with no reading 
   tab = open_body()
   pause(tab)
   for tool in ["Pinch", "Work", "Pinch", "Rest", "Look", "Measure", "Measure"] {
-    use_tool(tab, tool)
-    wait(200ms)
+    use_tool(tab, tool, trail_for(tool))
   }
 
   expect not is_fresh(tab)
@@ -144,9 +144,9 @@ test "a reading alone makes Start over ask, and a yes clears probes and readings
 
 test "on a phone the question fits, and a double tap on Start over isn't taken for a yes" {
   set_time_limit(10m)
-  tab = open_body(is_phone: true)
+  tab = open_body(device: :phone)
   pause(tab)
-  use_tool(tab, "Work")
+  use_tool(tab, "Work", shunt)
   for (width, height) in [(390, 900), (390, 800), (390, 664), (360, 740), (320, 568), (667, 375)] {
     tab.resize(width, height)
     tab.focus("Start over")
@@ -169,14 +169,6 @@ test "on a phone the question fits, and a double tap on Start over isn't taken f
 // ## Nothing covers the question
 
 const yes_button = "dialog .confirm-buttons .danger"
-
-fn tap_with(tab: BrowserTab, tool: Str, place: Vec2) {
-  tab.tap(tool)
-  (x, y) = pixel_of(tab, place)
-  tab.finger_down(canvas(), x, y)
-  tab.finger_up()
-  wait(100ms)
-}
 
 // The question is in the window with both of its answers, and none of the page's popups is over it.
 fn expect_in_sight(tab: BrowserTab, width: Int, height: Int) {
@@ -203,14 +195,14 @@ fn expect_in_reach(tab: BrowserTab) {
 test "on a phone, no message lies over the question, and either answer works at once" {
   set_time_limit(10m)
   ((width, height), is_yes) = (each((390, 700), (320, 568), (667, 375)), each(false, true))
-  tab = open_body(is_phone: true)
+  tab = open_body(device: :phone)
   tab.resize(width, height)
   pause(tab)
-  tap_with(tab, "Pinch", artery)
+  use_tool(tab, "Pinch", [artery], pointer: :finger)
 
   // On the narrowest, the zoom buttons lie over the lower corner.
   corner = vec2(1400, if width == 320 { -900 } else { 900 })
-  for tool in ["Measure", "Bypass"] { tap_with(tab, tool, corner) }
+  for tool in ["Measure", "Bypass"] { use_tool(tab, tool, [corner], pointer: :finger) }
   expect tab.texts(css(".toast")).size == 2
 
   tab.tap("Start over")
@@ -229,7 +221,7 @@ test "whatever pops up before or after it opens, the question stays in sight in 
   set_time_limit(10m)
   (popup, tab) = (each(Popup.all), open_body())
   pause(tab)
-  use_tool(tab, "Pinch")
+  use_tool(tab, "Pinch", [artery])
   for (width, height) in [(390, 700), (320, 454), (667, 375), (800, 360), (1366, 768)] {
     tab.resize(width, height)
     tab.click("Measure")
@@ -268,13 +260,16 @@ test "whatever pops up before or after it opens, the question stays in sight in 
 
 test "a double tap on Start over leaves the question open, with or without a message" {
   set_time_limit(10m)
-  (has_message, tab) = (each(false, true), open_body(is_phone: true))
+  (has_message, tab) = (each(false, true), open_body(device: :phone))
   pause(tab)
-  use_tool(tab, "Pinch")
+  use_tool(tab, "Pinch", [artery])
   for (width, height) in [(390, 700), (320, 568), (667, 375)] {
     tab.resize(width, height)
     wait(100ms)
-    if has_message { tap_with(tab, "Measure", vec2(-1400, -900)) }
+    if has_message {
+      use_tool(tab, "Measure", [vec2(-1400, -900)], pointer: :finger)
+    }
+
     tab.double_click("Start over")
     expect not is_fresh(tab) and tab.is_visible(question)
     tab.tap("Keep going")
