@@ -1,7 +1,7 @@
 import shading { vec2 }
 import test_tabs { css, open_tab, wait }
 import ./fixtures { artery, dark, detour, detour_middle, loose_end }
-import ./helpers {
+import ./page/helpers {
   canvas, colors_in_eyepiece, colors_near, confirm_start_over, is_airy, is_ashen, is_blue, is_dark,
   is_lime, is_muscle, is_orange, is_pink, is_scarlet, is_teal, numbers, open_body, pixel_of, show,
   sweep,

@@ -1,8 +1,8 @@
 // What the picture shows of the first cramp, which is at its widest from 7 seconds to 16.
 import shading { Vec2, vec2 }
 import test_tabs { BrowserTab, wait }
+import ../life/tissue { Tissue }
 import ./helpers { color_of, is_orange, open_body, show, sweep }
-import ./life/tissue { Tissue }
 
 with test_tabs
 

@@ -1,7 +1,7 @@
 // Probes, as a student meets them on the page.
 import shading { Vec2, vec2 }
 import test_tabs { BrowserTab, TestColor, css, open_tab, wait }
-import ./fixtures {
+import ../fixtures {
   artery, dark, detour, detour_middle, fast_branch, lower_vein, no_vessel, slow_branch, upper_vein,
 }
 import ./helpers {

@@ -1,7 +1,7 @@
 // What a click takes, as a student meets it on the page.
 import shading { vec2 }
 import test_tabs { BrowserTab, css, wait }
-import ./fixtures { artery, is_near }
+import ../fixtures { artery, is_near }
 import ./helpers {
   canvas, click_on, click_pixel, closest, colors_near, does_start_over_ask, download, is_lime,
   is_teal, open_at_zero, open_body, pixel_of, play_for, show, sweep, use_tool, zoom_in,

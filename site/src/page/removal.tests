@@ -1,7 +1,7 @@
 // Taking a bypass out, as a student meets it on the page.
 import shading { Vec2, vec2 }
 import test_tabs { BrowserTab, css, open_tab, wait }
-import ./fixtures {
+import ../fixtures {
   artery, dark, is_near, lower, lower_middle, lower_vein, no_bypass, no_room, slow_branch, upper,
   upper_middle, upper_vein,
 }

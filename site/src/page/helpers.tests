@@ -2,8 +2,8 @@
 import csv
 import shading { Vec2, direction }
 import test_tabs { BrowserTab, TestColor, css, open_blank_tab, wait }
-import ./body/anatomy { extent }
-import ./measure/reading { Picoliters }
+import ../body/anatomy { extent }
+import ../measure/reading { Picoliters }
 
 pub fn canvas() -> Text { css("#body") }
 

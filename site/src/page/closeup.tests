@@ -3,14 +3,14 @@
 import math { tau }
 import shading { Vec2, direction, vec2 }
 import test_tabs { BrowserTab, TestColor, css, wait }
-import ./fixtures { artery, shunt }
+import ../fixtures { artery, shunt }
+import ../life/tally { Tally }
+import ../picture/microscope { Microscope }
+import ../world { World }
 import ./helpers {
   canvas, color_of, confirm_start_over, is_blue, is_scarlet, numbers, open_body, pixel_of, show,
   sweep,
 }
-import ./life/tally { Tally }
-import ./picture/microscope { Microscope }
-import ./world { World }
 
 with test_tabs
 

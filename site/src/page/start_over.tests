@@ -1,7 +1,7 @@
 // Start over asks before it clears a student's work, and only then.
 import shading { Vec2, vec2 }
 import test_tabs { BrowserTab, becomes_true, css, role, wait }
-import ./fixtures { artery, shunt }
+import ../fixtures { artery, shunt }
 import ./helpers {
   canvas, click_on, colors_near, confirm_start_over, does_start_over_ask, is_lime, numbers,
   open_body, show, sweep, use_tool,
