@@ -7,6 +7,11 @@ pub const artery = vec2(-980, 0)
 pub const upper_vein = vec2(-980, -800)
 pub const lower_vein = vec2(-980, 800)
 
+// The channel through the heart, a strand of a lung, and the vein between them.
+pub const in_heart = vec2(-1130, 0)
+pub const lung = vec2(-1160, 400)
+pub const lung_vein = vec2(-1255, 70)
+
 // Two capillaries that leave one fork.
 pub const slow_branch = vec2(311, 122)
 pub const fast_branch = vec2(334, 147)
@@ -34,6 +39,7 @@ pub const detour_middle = vec2(1300, -600)
 pub const whole_leaf: F32 = 41
 
 pub const loose_end = "A bypass has to start and end on a vessel."
+pub const too_long = "That's too long for a bypass."
 pub const no_bypass = "There's no bypass there. Drag from one vessel to another to draw one."
 pub const no_room = "There's no room for another bypass. Click one to take it out."
 pub const no_vessel = "There's no vessel there to measure."

@@ -5,7 +5,7 @@ import shading { Vec2, vec2 }
 import ./body/anatomy { Kind }
 import ./body/course { Course }
 import ./body/network { Network, Vessel, capillary_radius }
-import ./fixtures { whole_leaf }
+import ./fixtures { in_heart, whole_leaf }
 import ./life/flow { Flow }
 import ./life/traffic
 import ./rules/circulation { Circulation }
@@ -89,8 +89,7 @@ test "in any small network, however packed and whatever is shut, no cell waits f
 }
 
 fn junction_within(edit rng: Rng, body: World, distance: F32) -> Vec2 {
-  near =
-    body.network.junctions.filter(junction => (junction.at - vec2(-1130, 0)).length() < distance)
+  near = body.network.junctions.filter(junction => (junction.at - in_heart).length() < distance)
   near[rng.below(near.size)].at
 }
 

@@ -1,5 +1,7 @@
 import shading { vec2 }
-import ../fixtures { artery, dark, fast_branch, lower_vein, slow_branch, whole_leaf }
+import ../fixtures {
+  artery, dark, fast_branch, lower_vein, lung, lung_vein, slow_branch, whole_leaf,
+}
 
 fn Probes.numbers(self) -> List<Int> { @on.map(one => one.number) }
 
@@ -26,14 +28,7 @@ test "any kind of vessel will do but the heart, even a pinched one" {
   var body = World(1)
   body.add_bypass([vec2(-1035, 0), vec2(-905, -5)])
   body.toggle_pinch(vec2(-450, 20), 10)
-  kinds = [
-    vec2(-450, 20),
-    slow_branch,
-    lower_vein,
-    vec2(-1160, 400),
-    vec2(-1255, 70),
-    vec2(-970, -2),
-  ].map(
+  kinds = [vec2(-450, 20), slow_branch, lower_vein, lung, lung_vein, vec2(-970, -2)].map(
     place => body.site_at(place, whole_leaf)
       .map(site => body.network.vessels[site.vessel].kind.name)
   )

@@ -1,7 +1,7 @@
 // What a click takes, as a student meets it on the page.
 import shading { vec2 }
 import test_tabs { BrowserTab, css, wait }
-import ../fixtures { artery, is_near }
+import ../fixtures { artery, in_heart, is_near, no_vessel }
 import ./helpers {
   canvas, click_on, click_pixel, closest, colors_near, does_start_over_ask, download, is_lime,
   is_teal, open_at_zero, open_body, pixel_of, play_for, show, sweep, use_tool, zoom_in,
@@ -86,6 +86,16 @@ test "close up, a click on a bypass's wall takes the bypass, with Measure or to 
   tab.click("Bypass")
   click_pixel(tab, 445.0, 300.0)
   expect tab.count(css(".probe")) == 0
+}
+
+test "the heart's channel takes no probe and no clip, and only Measure says so" {
+  set_time_limit(10m)
+  tab = open_at_zero()
+  click_on(tab, [in_heart])
+  expect tab.is_visible(no_vessel) and tab.count(css(".probe")) == 0
+
+  use_tool(tab, "Pinch", [in_heart])
+  expect tab.count(css(".toast")) == 1 and not does_start_over_ask(tab)
 }
 
 // ## A second click with Pinch

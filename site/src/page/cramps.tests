@@ -2,7 +2,7 @@
 import shading { Vec2, vec2 }
 import test_tabs { BrowserTab, wait }
 import ../life/tissue { Tissue }
-import ./helpers { color_of, is_orange, open_body, show, sweep }
+import ./helpers { color_of, is_orange, open_at_zero, open_body, play_for, show, sweep }
 
 with test_tabs
 
@@ -25,6 +25,25 @@ test "there are embers of a cramp only while Cramps is on" {
     embers = embers_near(tab, in_cramp)
     expect if has_embers { embers > 3 } else { embers == 0 }
   }
+}
+
+test "while paused, the Cramps switch waits for Play" {
+  set_time_limit(10m)
+  tab = open_at_zero()
+  tab.click("Cramps")
+  play_for(tab, 8s)
+  show(tab)
+  embers = embers_near(tab, in_cramp)
+  expect embers > 3
+
+  tab.click("Cramps")
+  wait(2s)
+  show(tab)
+  expect embers_near(tab, in_cramp) == embers
+
+  play_for(tab, 500ms)
+  show(tab)
+  expect embers_near(tab, in_cramp) == 0
 }
 
 test "Rest puts out the embers of a cramp where it's dabbed, even while paused" {

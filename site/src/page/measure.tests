@@ -2,7 +2,8 @@
 import shading { Vec2, vec2 }
 import test_tabs { BrowserTab, TestColor, css, open_tab, wait }
 import ../fixtures {
-  artery, dark, detour, detour_middle, fast_branch, lower_vein, no_vessel, slow_branch, upper_vein,
+  artery, dark, detour, detour_middle, fast_branch, lower_vein, lung, lung_vein, no_vessel,
+  slow_branch, upper_vein,
 }
 import ./helpers {
   canvas, click_on, color_of, colors_near, download, open_at_zero, open_body, pixel_of, play_for,
@@ -73,6 +74,16 @@ test "there can be four probes, and the record keeps every whole second of each"
 
   wait(2s)
   expect download(tab) == rows
+}
+
+test "probes in a lung and its vein are named so, on their cards and in the file" {
+  set_time_limit(10m)
+  tab = open_at_zero()
+  click_on(tab, [lung, lung_vein])
+  play_for(tab, 2s)
+  expect tab.texts(css(".probe h3")) == ["Probe 1 lung", "Probe 2 lung vein"]
+  expect download(tab)[..2].map(row => "{row.second} {row.vessel} {row.flow}")
+    == ["1 lung 21.058", "1 lung_vein 247.922"]
 }
 
 test "losing the GPU loses no reading, and the probe goes on when it's back" {

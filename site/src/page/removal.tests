@@ -191,6 +191,21 @@ test "the page counts the cells that a clip keeps in a removed bypass, until the
   expect still_to_come(tab) is none
 }
 
+test "one number counts the cells of several removed bypasses" {
+  set_time_limit(10m)
+  tab = open_at_zero()
+  for _ in 0..4 { use_tool(tab, "Bypass", upper) }
+  play_for(tab, 20s)
+  use_tool(tab, "Pinch", [artery])
+  for total in [281, 546, 815, 1073] {
+    use_tool(tab, "Bypass", [upper_middle])
+    expect still_to_come(tab) == total
+  }
+
+  expect tab.texts(css(".to-come"))[0].ends_with(": 1,073")
+  expect tab.texts(css(".census h2 b")) == ["24,000"]
+}
+
 test "that line is in sight with four probes, blocks no tool, and goes at Start over" {
   set_time_limit(10m)
   tab = open_at_zero()

@@ -1,4 +1,4 @@
-import ../fixtures { dark, detour, detour_middle, whole_leaf }
+import ../fixtures { dark, detour, detour_middle, in_heart, whole_leaf }
 import ../life/tissue { Stroke }
 
 test "the microscope stays on one cell, all the way round the body" {
@@ -24,7 +24,7 @@ test "the microscope stays on one cell, all the way round the body" {
 test "a cell in the heart can be followed" {
   body = World(1)
   var lens = Microscope(body)
-  expect lens.aim(body, vec2(-1130, 0), 2)
+  expect lens.aim(body, in_heart, 2)
   expect lens.subject.kind == :heart
 }
 
