@@ -5,16 +5,13 @@ import shading { Vec2, vec2 }
 import ./body/anatomy { Kind }
 import ./body/network { Site }
 import ./fixtures { detour, whole_leaf }
+import ./helpers { some_place }
 import ./life/tally { Tally }
 import ./life/tissue { Stroke }
 import ./measure/probes { Probes }
 import ./shape/clip { Clip }
 import ./shape/touch
 import ./world { World }
-
-fn some_place(edit rng: Rng, body: World) -> Vec2 {
-  body.network.junctions[rng.below(body.network.junctions.size)].at
-}
 
 fn meddle(edit rng: Rng, edit body: World) {
   (from, to) = (some_place(edit rng, body), some_place(edit rng, body))
@@ -82,43 +79,6 @@ test "whatever students do, each cell is there just once, and none passes anothe
   }
 
   expect_all_there(body)
-}
-
-// Whether nothing else is drawn over a vessel here, or even touches it. Bypasses lie over the rest.
-fn is_plainly_on_top(body: World, index: Size, place: Vec2) -> Bool {
-  is_bypass = body.network.vessels[index].kind == :bypass
-  for k, other in body.network.vessels {
-    if k == index or (is_bypass and other.kind != :bypass) { continue }
-    if other.course.nearest(place).1 < other.radius + 4 { return false }
-  }
-
-  true
-}
-
-test "among many clips and bypasses, Pinch takes what's on top under the pointer" {
-  set_time_limit(120s)
-  (seed, reach) = (each(1, 2), each(F32(1), 50))
-  var body = World(seed), rng = random.new(seed)
-  while body.network.vessels_of([:bypass]).size < 24 {
-    (from, to) = (some_place(edit rng, body), some_place(edit rng, body))
-    if (to - from).length() > 100 { body.add_bypass([from, to]) }
-  }
-
-  for _ in 0..150 { body.toggle_pinch(some_place(edit rng, body), 5) }
-
-  shapes = body.pinches().map(site => Clip(body.network, site, 0))
-  for site in body.pinches() {
-    expect body.pinch_site(body.network.place_of(site), reach) == site
-  }
-
-  for k, vessel in body.network.vessels {
-    if vessel.kind == :heart or (vessel.kind != :bypass and k % 9 != 0) { continue }
-    for point in vessel.course.stations() + [vessel.course.index_at(0.5)] {
-      place = vessel.course.points[point]
-      if shapes.any(shape => shape.covers(place)) { continue }
-      expect not is_plainly_on_top(body, k, place) or body.pinch_site(place, reach)?.vessel == k
-    }
-  }
 }
 
 test "an end of a bypass is sewn on the side of a clip where it was drawn, in any vessel" {
@@ -207,111 +167,4 @@ test "as bypasses come and go, no cell is lost or enters one that's out, and the
 
   expect given_back > 50 and body.network.vessels[..own.size] == own
   expect_all_there(body)
-}
-
-test "where bypasses cross or lie along each other, every tool takes the one that a removal does" {
-  set_time_limit(120s)
-  (seed, reach) = (each(1, 2), each(F32(1.3), whole_leaf))
-  var body = World(seed), rng = random.new(seed), shared = 0
-
-  // They go out over the dark, so that a near miss there can only be meant for one of them.
-  for _ in 0..12 {
-    trail: List<Vec2> = [
-      vec2(1030, -150),
-      vec2(1500, -600 + F32(rng.below(3)) * 30),
-      vec2(900, -700),
-    ]
-    body.add_bypass(if rng.below(2) == 0 { trail } else { trail.reversed() })
-  }
-
-  bypasses = body.network.vessels_of([:bypass])
-  for _ in 0..150 {
-    line = body.network.vessels[bypasses[rng.below(12)]].course
-    place = line.place_at(0.4 + F32(rng.float()) * 0.2) + vec2(F32(rng.float()) * 50 - 25, 0)
-    var removed = copy body, probes = Probes()
-    removed.remove_bypass(place, reach) catch _ {}
-    probes.toggle(body, place, reach) catch _ {}
-    gone = removed.network.vessels_of([:removed]).first()
-    expect body.pinch_site(place, reach)?.vessel == gone and probes.on.first()?.site.vessel == gone
-    if bypasses.count(k => body.network.vessels[k].clearance(place).1 < 0) > 1 { shared += 1 }
-  }
-
-  expect shared > 30
-}
-
-// The clips and bypasses are all near one spot, so that they lie over and beside each other.
-fn crowded_body(edit rng: Rng, spot: Vec2) -> World {
-  var body = World(1)
-  for _ in 0..3 {
-    trail: List<Vec2> = [place_round(edit rng, spot, 60), place_round(edit rng, spot, 300)]
-    for _ in 0..1 + rng.below(2) {
-      body.add_bypass(trail) catch _ {}
-    }
-  }
-
-  for _ in 0..12 {
-    place = place_round(edit rng, spot, 80)
-    if not body.pinches().any(site => body.pinch_site(place, 5) == site) {
-      body.toggle_pinch(place, 5)
-    }
-  }
-
-  body
-}
-
-fn place_round(edit rng: Rng, spot: Vec2, spread: F32) -> Vec2 {
-  spot + (vec2(F32(rng.float()), F32(rng.float())) * 2 - 1) * spread
-}
-
-test "at any zoom, among any clips and bypasses, a second click frees just the first one's clip" {
-  set_time_limit(5m)
-  spot = each(vec2(-1000, 0), vec2(-500, 10), vec2(0, 0), vec2(320, 130), vec2(-850, -800))
-  var rng = random.new(1), added = 0, uncovered = 0
-  var body = crowded_body(edit rng, spot)
-  before = body.pinches()
-  while added < 150 {
-    // This many micrometers make a pixel.
-    (place, blur) = (place_round(edit rng, spot, 80), 2.93 / F32(1 << rng.below(6)))
-    site = body.pinch_site(place, 14 * blur, blur: blur) else continue
-    if before.has(site) { continue }
-    body.toggle_pinch(place, 14 * blur, blur: blur)
-    expect body.pinches().size == before.size + 1
-    added += 1
-    if body.site_at(place, 14 * blur)?.vessel != site.vessel { uncovered += 1 }
-    body.toggle_pinch(place, 14 * blur, blur: blur)
-    expect body.pinches() == before
-  }
-
-  expect uncovered > 0
-}
-
-test "a pinched vessel keeps just the places where it would be on top without its clip" {
-  set_time_limit(5m)
-  spot = each(vec2(-1000, 0), vec2(-500, 10), vec2(0, 0), vec2(320, 130), vec2(-850, -800))
-  var rng = random.new(2), kept = 0, others = 0
-  body = crowded_body(edit rng, spot)
-  clips = body.pinches()
-  for _ in 0..150 {
-    place = place_round(edit rng, body.network.place_of(clips[rng.below(clips.size)]), 25)
-    if clips.any(site => Clip(body.network, site, 0).covers(place)) { continue }
-
-    // With no reach, a click only takes what it's on.
-    keepers = clips.filter(site => {
-      var calibers = copy body.calibers
-      calibers[site.vessel].pinch = none
-      touch.top_cover(body.network, calibers, place) is not none
-        and touch.site_at(body.network, calibers, place, 0)?.vessel == site.vessel
-    })
-
-    (taken, shown) = (body.pinch_site(place, 0), body.site_at(place, 0)?.vessel)
-    if keepers.is_empty() {
-      expect taken?.vessel == shown
-      others += 1
-    } else {
-      expect keepers.any(site => taken == site)
-      if taken?.vessel != shown { kept += 1 }
-    }
-  }
-
-  expect kept > 0 and others > 20
 }

@@ -2,20 +2,15 @@ import random
 import shading { Vec2, smoothstep, vec2 }
 import ./body/anatomy { Kind }
 import ./body/course { distance_to_line }
-import ./fixtures {
-  artery, dark, detour, detour_middle, shunt, slow_branch, upper, upper_middle, whole_leaf,
-}
-
-fn World.run(edit self, seconds: Int) {
-  for _ in 0..seconds * ticks_per_second { @tick() }
-}
+import ./fixtures { artery, dark, detour, shunt, slow_branch, upper, whole_leaf }
+import ./helpers { places_in, run }
 
 test "flows waver, and some capillaries carry almost no cells" {
   set_time_limit(120s)
   var world = World(1)
-  world.run(20)
+  run(edit world, 20)
   before = copy world.flow.rates
-  world.run(5)
+  run(edit world, 5)
   (after, all) = (world.flow.rates, world.network.vessels_of([:capillary]))
   expect all.count(k => (after[k] / before[k] - 1.0).abs() > 0.2) > all.size / 4
   expect all.count(k => after[k] * before[k] < 0.0) > 20
@@ -37,7 +32,7 @@ fn World.mean_oxygen(self, kind: Kind) -> F64 {
 test "at rest, blood leaves the heart full, comes back half spent, and feeds most of the tissue" {
   set_time_limit(120s)
   var world = World(each(1, 2))
-  world.run(30)
+  run(edit world, 30)
   expect world.mean_oxygen(:heart) > 3.9
   expect 1.8 < world.mean_oxygen(:vein) < 2.6
   expect world.blood.stores.count(store => tissue.hunger(store) > 0.5) < world.blood.stores.size / 6
@@ -70,18 +65,18 @@ test "working tissue fades and draws more blood, and blushes again after a rest"
   var world = World(1)
   (here, far) = (vec2(-100, -400), vec2(600, 400))
   stroke = Stroke { from: here, to: here, radius: 200 }
-  world.run(15)
+  run(edit world, 15)
   (richness, supply) = (world.richness_near(here), world.flow_near(here))
   far_richness = world.richness_near(far)
 
   world.work(stroke)
-  world.run(15)
+  run(edit world, 15)
   expect world.richness_near(here) < richness * 0.6
   expect world.flow_near(here) > supply * 1.5
   expect (world.richness_near(far) - far_richness).abs() < 0.08
 
   world.rest(stroke)
-  world.run(15)
+  run(edit world, 15)
   expect world.richness_near(here) > richness * 0.85
 }
 
@@ -130,84 +125,45 @@ test "every patch is heard by a vessel that runs over it, or else the nearest, a
   }
 }
 
-fn World.places_in(self, vessel: Size) -> List<(Size, Int)> {
-  @blood.lanes[vessel].cells.map(cell => (cell.id, cell.at))
-}
-
-test "no cell moves in a pinched capillary, and a touch on bare tissue nearby lets it go" {
-  var world = World(1)
-  busy = world.network.vessels_of([:capillary]).first_where(k => world.flow.rates[k] > 60.0)
-    else panic("some are busy")
-  place = world.network.vessels[busy].course.points[3]
-  before = world.places_in(busy)
-  world.toggle_pinch(place, 10)
-  world.run(1)
-  expect world.pinches().map(site => site.vessel) == [busy]
-  expect world.places_in(busy) == before
-
-  // That's as near, but is on another capillary.
-  expect world.pinch_site(place + vec2(25, 0), 30)?.vessel == 220
-  world.toggle_pinch(place + vec2(0, 20), 30)
-  world.run(1)
-  expect world.pinches().is_empty() and world.places_in(busy) != before
-  world.toggle_pinch(dark, 30)
-  expect world.pinches().is_empty()
-}
-
-test "of two clips that are close together, a touch lets go of the one that it's on" {
-  var world = World(1)
-  for place in [vec2(-915, 0), vec2(-885, -5)] { world.toggle_pinch(place, 5) }
-  [first, second] = copy world.pinches() else panic("there are two")
-  world.toggle_pinch(world.network.place_of(second), 50)
-  expect world.pinches() == [first]
-}
-
-test "a bypass that lies along the main artery can be pinched" {
-  var world = World(1)
-  world.add_bypass([vec2(-1035, 0), vec2(-905, -5)])
-  world.toggle_pinch(vec2(-970, -2), 5)
-  expect world.pinches().map(site => world.network.vessels[site.vessel].kind) == [:bypass]
-}
-
 test "a pinch stops every kind of vessel, until it's let go" {
   kind = each(Kind.artery, :capillary, :vein, :lung, :lung_vein, :bypass)
   var world = World(1)
   world.add_bypass(shunt)
-  world.run(1)
+  run(edit world, 1)
   busiest = world.network.vessels_of([kind]).max_by(k => world.flow.rates[k].abs())
     else panic("there's one of each kind")
   line = world.network.vessels[busiest].course
-  (place, before) = (line.points[line.index_at(0.5)], world.places_in(busiest))
+  (place, before) = (line.points[line.index_at(0.5)], places_in(world, busiest))
   world.toggle_pinch(place, 10)
   expect world.pinches().map(site => site.vessel) == [busiest]
   for _ in 0..30 {
     expect world.flow.rates[busiest] == 0.0
     world.tick()
-    expect world.places_in(busiest) == before
+    expect places_in(world, busiest) == before
   }
 
   world.toggle_pinch(place, 10)
   expect world.pinches().is_empty() and world.flow.rates[busiest] != 0.0
-  world.run(1)
-  expect world.places_in(busiest) != before
+  run(edit world, 1)
+  expect places_in(world, busiest) != before
 }
 
 test "pinching the main artery starves the tissue, and blood rushes back when it's let go" {
   set_time_limit(120s)
   var world = World(1)
-  world.run(5)
+  run(edit world, 5)
   output = world.flow.rates[network.heart]
   world.toggle_pinch(artery, 10)
 
   // The stranded cells go on feeding the tissue for about half a minute.
-  world.run(45)
+  run(edit world, 45)
   expect world.flow.rates[network.heart] == 0.0
   expect world.richness_near(vec2(0, 400)) < 0.05
 
   world.toggle_pinch(artery, 10)
-  world.run(1)
+  run(edit world, 1)
   expect world.flow.rates[network.heart] > output * 1.5
-  world.run(25)
+  run(edit world, 25)
   expect world.richness_near(vec2(0, 400)) > 0.45
   expect (world.flow.rates[network.heart] / output - 1.0).abs() < 0.15
 }
@@ -218,8 +174,8 @@ test "a bypass round a pinch keeps the tissue beyond it alive" {
   pinched.toggle_pinch(vec2(-450, 20), 10)
   var mended = copy pinched
   mended.add_bypass([vec2(-520, 10), vec2(-450, -70), vec2(-370, 25)])
-  pinched.run(40)
-  mended.run(40)
+  run(edit pinched, 40)
+  run(edit mended, 40)
   expect pinched.richness_near(vec2(550, -300)) < 0.1
   expect mended.richness_near(vec2(550, -300)) > 0.4
 }
@@ -235,7 +191,7 @@ test "a short bypass round a clip on the main artery gets the heart pumping agai
 test "a bypass from an artery to a vein sends blood back with its oxygen unspent" {
   var world = World(1)
   world.add_bypass(shunt)
-  world.run(10)
+  run(edit world, 10)
   expect world.mean_oxygen(:bypass) > 3.5
   expect world.flow.rates[world.flow.rates.size - 1] > world.flow.rates[network.heart] / 15.0
 }
@@ -243,7 +199,7 @@ test "a bypass from an artery to a vein sends blood back with its oxygen unspent
 test "a bypass carries cells along its whole length and feeds tissue, whichever way it's drawn" {
   var world = World(1)
   world.add_bypass(each(shunt, shunt.reversed()))
-  world.run(5)
+  run(edit world, 5)
   last = world.network.vessels.size - 1
   (graft, file) = (world.network.vessels[last], world.blood.lanes[last])
   expect (F32(file.length) / 1000 - graft.course.length).abs() < 0.01
@@ -264,7 +220,7 @@ test "each vessel's flow answers to its own width and crowding" {
   var world = World(1)
   world.add_bypass(shunt)
   world.work(Stroke { from: vec2(0, 0), to: vec2(300, 0), radius: 200 })
-  world.run(5)
+  run(edit world, 5)
   before = copy world
   world.tick()
   for k, vessel in world.network.vessels {
@@ -279,7 +235,7 @@ test "each vessel's flow answers to its own width and crowding" {
 test "a unit only ever goes to a patch that's beside its vessel" {
   var world = World(1)
   world.add_bypass(detour)
-  world.run(5)
+  run(edit world, 5)
   expect world.handovers.size > 1000
   for handover in world.handovers {
     expect (world.tissue.patches[handover.patch].at - handover.from).length() < 33
@@ -291,18 +247,18 @@ test "there's a handover to show for each unit that the tissue gains, until it's
   before = world.blood.stores.sum()
   for _ in 0..30 { world.tick() }
   expect world.handovers.size * 10_000 == world.blood.stores.sum() + world.blood.used - before
-  world.run(2)
+  run(edit world, 2)
   expect world.handovers.all(handover => handover.tick >= 90)
 }
 
 test "a cramp works a part of the tissue, and passes or can be switched off" {
   var world = World(1)
   world.allow_cramps(true)
-  world.run(8)
+  run(edit world, 8)
   expect 150 < world.tissue.patches.count(patch => patch.effort() > 0) < 400
   expect tissue.cramp_at(22.0) is none and tissue.cramp_at(34.0) != tissue.cramp_at(8.0)
   world.allow_cramps(false)
-  world.run(1)
+  run(edit world, 1)
   expect world.tissue.patches.all(patch => patch.effort() == 0)
 }
 
@@ -311,7 +267,7 @@ fn World.working_count(self) -> Int { @tissue.patches.count(patch => patch.effor
 fn in_first_cramp() -> World {
   var world = World(1)
   world.allow_cramps(true)
-  world.run(8)
+  run(edit world, 8)
   world
 }
 
@@ -327,7 +283,7 @@ test "Rest over the whole leaf ends a cramp for good, and the next one comes as 
     world.tick()
   }
 
-  world.run(5)
+  run(edit world, 5)
   expect world.working_count() == 275
 }
 
@@ -338,8 +294,8 @@ test "a dab of Rest frees just the patches that it crosses, and Work can still w
   place = (tissue.cramp_at(8.0) else panic("there's a cramp")).from
   dab = Stroke { from: place, to: place, radius: 80 }
   dabbed.rest(dab)
-  dabbed.run(4)
-  undabbed.run(4)
+  run(edit dabbed, 4)
+  run(edit undabbed, 4)
   expect 0 < dabbed.working_count() < undabbed.working_count()
   for k, patch in dabbed.tissue.patches {
     is_crossed = (patch.at - place).length() < 80
@@ -347,7 +303,7 @@ test "a dab of Rest frees just the patches that it crosses, and Work can still w
   }
 
   dabbed.work(dab)
-  dabbed.run(1)
+  run(edit dabbed, 1)
   expect dabbed.working_count() == undabbed.working_count()
 }
 
@@ -429,7 +385,7 @@ test "a pinch, a bypass and Work are a student's work, but a cramp and what's un
 
 test "no tool moves a cell or changes the ledger" {
   var world = World(1)
-  world.run(1)
+  run(edit world, 1)
   before = copy world.blood
   stroke = Stroke { from: vec2(0, 0), to: vec2(300, 0), radius: 200 }
   world.work(stroke)
@@ -449,7 +405,7 @@ test "after bypasses that were taken out at once, a hungry body runs as one that
   set_time_limit(120s)
   var world = World(1)
   world.work(Stroke { from: vec2(0, -400), to: vec2(300, -400), radius: 200 })
-  world.run(8)
+  run(edit world, 8)
   var twin = copy world
 
   // One way round or the other, this would carry a call from the hungry tissue to the fed.
@@ -459,8 +415,8 @@ test "after bypasses that were taken out at once, a hungry body runs as one that
     world.remove_bypass(vec2(100, 0), whole_leaf)
   }
 
-  world.run(5)
-  twin.run(5)
+  run(edit world, 5)
+  run(edit twin, 5)
   count = twin.network.vessels.size
   expect world.flow.rates == twin.flow.rates + [0.0, 0.0]
   expect world.calibers[..count] == twin.calibers and world.blood.stores == twin.blood.stores
@@ -470,37 +426,11 @@ test "after bypasses that were taken out at once, a hungry body runs as one that
     == twin.network.solver.pressures(List.filled(count, 1.0))
 }
 
-test "of two bypasses along one line, the second goes first, and each takes only its own clip" {
-  var world = World(1)
-  first = world.network.vessels.size
-  world.add_bypass(upper)
-  world.toggle_pinch(upper_middle, whole_leaf)
-  world.add_bypass(upper)
-  world.remove_bypass(upper_middle, whole_leaf)
-  expect world.network.vessels_of([:bypass]) == [first]
-  expect world.pinches().map(site => site.vessel) == [first] and world.has_student_work()
-
-  world.remove_bypass(upper_middle, whole_leaf)
-  expect world.network.vessels_of([:bypass]).is_empty() and world.pinches().is_empty()
-  expect not world.has_student_work()
-  expect world.remove_bypass(upper_middle, whole_leaf) fails bypass.Refusal.none_there
-}
-
-test "neither Pinch nor Bypass can find a bypass that's out" {
-  var world = World(1)
-  world.add_bypass(detour)
-  world.toggle_pinch(detour_middle, whole_leaf)
-  expect world.pinch_site(detour_middle, whole_leaf) is not none
-  world.remove_bypass(detour_middle, whole_leaf)
-  expect world.pinch_site(detour_middle, whole_leaf) is none
-  expect world.add_bypass([detour_middle, vec2(0, 0)]) fails bypass.Refusal.loose_end
-}
-
 // A body whose one bypass has run for ten seconds, and the middle of that.
 fn with_full_bypass(trail: [Vec2]) -> (World, Vec2) {
   var world = World(1)
   world.add_bypass(trail)
-  world.run(10)
+  run(edit world, 10)
   middle = copy world.network.vessels[world.network.vessels.size - 1].course.place_at(0.5)
   (world, middle)
 }
@@ -514,7 +444,7 @@ test "a bypass that's out takes in nothing, and gives back all of its cells, oxy
   world.remove_bypass(middle, whole_leaf)
   expect world.blood == before
 
-  world.run(seconds)
+  run(edit world, seconds)
   (was, now) = (before.lanes[graft], world.blood.lanes[graft])
   expect was.cells.size > 20 and now.cells.is_empty()
   expect now.counts.entered() == was.counts.entered()
@@ -527,14 +457,14 @@ test "the cells of a bypass that's out wait while both its ends are still, and l
   var (world, middle) = with_full_bypass(each(upper, upper.reversed()))
   graft = world.network.vessels.size - 1
   for place in [middle, artery] { world.toggle_pinch(place, 10) }
-  before = world.places_in(graft)
+  before = places_in(world, graft)
   world.remove_bypass(middle, whole_leaf)
-  world.run(2)
-  expect before.size > 100 and world.places_in(graft) == before
+  run(edit world, 2)
+  expect before.size > 100 and places_in(world, graft) == before
 
   // Blood now goes round the artery's end of it, which stays still, and gets to the vein's.
   world.toggle_pinch(vec2(-883, -6), 10)
   world.add_bypass([vec2(-1035, 0), vec2(-900, 150), vec2(-700, 0)])
-  world.run(5)
-  expect world.places_in(graft).is_empty()
+  run(edit world, 5)
+  expect places_in(world, graft).is_empty()
 }

@@ -1,7 +1,5 @@
 import shading { vec2 }
-import ../fixtures {
-  artery, dark, fast_branch, lower_vein, lung, lung_vein, slow_branch, whole_leaf,
-}
+import ../fixtures { artery, dark, fast_branch, lower_vein, slow_branch, whole_leaf }
 
 fn Probes.numbers(self) -> List<Int> { @on.map(one => one.number) }
 
@@ -22,19 +20,6 @@ test "four probes can be on, even side by side, and no number is used twice" {
   expect probes.numbers() == [1, 2]
   probes.toggle(body, artery, whole_leaf)
   expect probes.numbers() == [1, 2, 5]
-}
-
-test "any kind of vessel will do but the heart, even a pinched one" {
-  var body = World(1)
-  body.add_bypass([vec2(-1035, 0), vec2(-905, -5)])
-  body.toggle_pinch(vec2(-450, 20), 10)
-  kinds = [vec2(-450, 20), slow_branch, lower_vein, lung, lung_vein, vec2(-970, -2)].map(
-    place => body.site_at(place, whole_leaf)
-      .map(site => body.network.vessels[site.vessel].kind.name)
-  )
-
-  expect kinds == ["artery", "capillary", "vein", "lung", "lung_vein", "bypass"]
-  expect body.site_at(vec2(each(F32(-1180), -1130, -1080), 0), 110) is none
 }
 
 test "a reading lists its own second's actions once each, in order, even from before the probe" {

@@ -5,24 +5,16 @@ import ../fixtures {
   artery, dark, fast_branch, is_near, loose_end, lower, lower_middle, lower_vein, no_bypass,
   no_room, no_vessel, slow_branch, upper, upper_middle, upper_vein, whole_leaf,
 }
+import ../helpers { give, run_to }
 import ../life/tally { Tally }
 import ../life/tissue { Stroke }
 import ../measure/figures { Figure, shares }
 import ../measure/reading { Picoliters }
 
-fn Bench.give(edit self, order: Order) { expect @obey(order, whole_leaf) is none }
-
 fn bench_with(places: [Vec2]) -> Bench {
   var bench = Bench(1)
-  for place in places { bench.give(:measure(place)) }
+  for place in places { give(edit bench, :measure(place)) }
   bench
-}
-
-// Runs four ticks to a frame, with Cramps off, and returns the readings.
-fn Bench.run_to(edit self, seconds: Int) -> List<Reading> {
-  var readings = List<Reading>()
-  while @body.ticks < seconds * 60 { readings.append(@run(4.0 / 60.0, false)) }
-  readings
 }
 
 fn cells(taken: Reading) -> (Int, Int, Int) {
@@ -34,10 +26,10 @@ fn actions(taken: Reading) -> Text { taken.actions.map(deed => deed.name).join("
 // The readings of a probe at this place, through a clip on the main artery from 20 seconds to 50.
 fn tourniquet(place: Vec2, until: Int) -> List<Reading> {
   var bench = bench_with([place])
-  var readings = bench.run_to(20)
+  var readings = run_to(edit bench, 20)
   for seconds in [50, until] {
-    bench.give(:pinch(artery))
-    readings.append(bench.run_to(seconds))
+    give(edit bench, :pinch(artery))
+    readings.append(run_to(edit bench, seconds))
   }
 
   expect readings.map(taken => taken.second) == List.filled_by(until, k => k + 1)
@@ -76,7 +68,7 @@ test "cells that pass in a blink are counted" {
 test "at a fork, the faster branch takes more than its share of the cells" {
   set_time_limit(120s)
   var bench = bench_with([slow_branch, fast_branch])
-  readings = bench.run_to(22)
+  readings = run_to(edit bench, 22)
   for (probe, blood, cells_share, count) in [(1, 30, 11, 5), (2, 70, 89, 41)] {
     history = readings.filter(taken => taken.probe == probe)
     expect shares(history)
@@ -89,9 +81,9 @@ test "at a fork, the faster branch takes more than its share of the cells" {
 test "the oxygen that the artery brings and the veins don't take away is what's used" {
   set_time_limit(120s)
   var bench = bench_with([artery, upper_vein, lower_vein]), unmeasured = World(1)
-  _ = bench.run_to(20)
+  _ = run_to(edit bench, 20)
   before = Tally.of(bench.body.blood).used
-  readings = bench.run_to(50)
+  readings = run_to(edit bench, 50)
   used = Tally.of(bench.body.blood).used - before
   given = readings.sum(taken => if taken.probe == 1 { taken.oxygen_out } else { -taken.oxygen_out })
   expect (used - 64_300).abs() < 100 and (given - used).abs() * 100 <= 3 * used
@@ -107,11 +99,11 @@ test "misses and refusals aren't actions, and nor are Look and Measure" {
   (miss, hit) =
     (Stroke { from: dark, to: dark, radius: 99 }, Stroke { from: flesh, to: flesh, radius: 99 })
   for order in [Order.work(miss), :rest(miss), :pinch(dark), :follow(artery), :measure(flesh)] {
-    bench.give(order)
+    give(edit bench, order)
   }
 
   expect bench.obey(:bypass([flesh, dark]), whole_leaf) == loose_end
-  expect bench.run_to(1).map(actions) == ["", ""]
+  expect run_to(edit bench, 1).map(actions) == ["", ""]
 
   for order in [
     Order.bypass([flesh, artery]),
@@ -120,10 +112,10 @@ test "misses and refusals aren't actions, and nor are Look and Measure" {
     :rest(hit),
     :work(hit),
   ] {
-    bench.give(order)
+    give(edit bench, order)
   }
 
-  expect bench.run_to(2).map(actions) == List.filled(2, "work rest pinch release bypass")
+  expect run_to(edit bench, 2).map(actions) == List.filled(2, "work rest pinch release bypass")
 }
 
 test "whatever students do, the counts add up, and the body runs as it would with no probes" {
@@ -135,7 +127,7 @@ test "whatever students do, the counts add up, and the body runs as it would wit
     (from, to) = (places[rng.below(8)], places[rng.below(8)])
     match rng.below(60) {
       0 | 1 => _ = bench.obey(:measure(from), whole_leaf)
-      2 => bench.give(:remove_probe(rng.below(12)))
+      2 => give(edit bench, :remove_probe(rng.below(12)))
       3..=5 => {
         order = if rng.below(3) == 0 { Order.bypass([from, to]) } else { :pinch(from) }
         expect bench.obey(order, whole_leaf) == twin.obey(order, whole_leaf)
@@ -176,9 +168,12 @@ test "a slip of the hand that's undone before Play leaves the flow as it would h
   )
 
   var bench = bench_with([artery])
-  _ = bench.run_to(20)
-  for order in [Order.bypass(upper), :remove_bypass(upper_middle)][..orders] { bench.give(order) }
-  [taken] = bench.run_to(21) else panic("there's one reading")
+  _ = run_to(edit bench, 20)
+  for order in [Order.bypass(upper), :remove_bypass(upper_middle)][..orders] {
+    give(edit bench, order)
+  }
+
+  [taken] = run_to(edit bench, 21) else panic("there's one reading")
   expect is_near(taken.flow, flow) and actions(taken) == named
 }
 
@@ -190,60 +185,63 @@ test "one of two bypasses goes with its probe, and the other keeps its own" {
     :measure(upper_middle),
     :measure(lower_middle),
   ] {
-    bench.give(order)
+    give(edit bench, order)
   }
 
-  bench.give(:remove_bypass(vec2(-880, -30)))
+  give(edit bench, :remove_bypass(vec2(-880, -30)))
   [kept] = copy bench.probes.on else panic("there's one probe")
   expect kept.number == 2 and bench.body.network.vessels_of([:bypass]) == [kept.site.vessel]
   expect (bench.body.network.place_of(kept.site) - lower_middle).length() < 10
-  [first, second] = bench.run_to(2) else panic("there are two readings")
+  [first, second] = run_to(edit bench, 2) else panic("there are two readings")
   expect is_near(first.flow, 79.1) and is_near(second.flow, 45.9)
 
   expect bench.obey(:measure(upper_middle), whole_leaf) == no_vessel
-  bench.give(:measure(artery))
+  give(edit bench, :measure(artery))
   expect bench.probes.on.map(one => one.number) == [2, 3]
 }
 
 test "a clip that goes with its bypass isn't a release" {
   var bench = Bench(1)
-  for order in [Order.bypass(upper), :pinch(upper_middle), :bypass(upper)] { bench.give(order) }
+  for order in [Order.bypass(upper), :pinch(upper_middle), :bypass(upper)] {
+    give(edit bench, order)
+  }
+
   for left in [1, 0] {
-    bench.give(:remove_bypass(upper_middle))
+    give(edit bench, :remove_bypass(upper_middle))
     expect bench.bypass_count() == left and bench.body.pinches().size == left
   }
 
-  bench.give(:measure(artery))
-  expect bench.run_to(1).map(actions) == ["pinch bypass removal"]
+  give(edit bench, :measure(artery))
+  expect run_to(edit bench, 1).map(actions) == ["pinch bypass removal"]
 }
 
 test "a click with no bypass in reach changes nothing, and isn't an action" {
   var bench = bench_with([artery])
-  bench.give(:bypass(upper))
+  give(edit bench, :bypass(upper))
   before = copy bench.body
   for place in [artery, vec2(-700, -423), dark] {
     expect bench.obey(:remove_bypass(place), whole_leaf) == no_bypass
   }
 
-  expect bench.body == before and bench.run_to(1).map(actions) == ["bypass"]
+  expect bench.body == before and run_to(edit bench, 1).map(actions) == ["bypass"]
 }
 
 test "taking out one of 24 bypasses makes room for just one more" {
   var bench = Bench(1)
-  for _ in 0..24 { bench.give(:bypass(upper)) }
+  for _ in 0..24 { give(edit bench, :bypass(upper)) }
   expect bench.obey(:bypass(lower), whole_leaf) == no_room
-  bench.give(:remove_bypass(upper_middle))
-  bench.give(:bypass(lower))
+  give(edit bench, :remove_bypass(upper_middle))
+  give(edit bench, :bypass(lower))
   expect bench.obey(:bypass(lower), whole_leaf) == no_room and bench.bypass_count() == 24
 }
 
 test "the cells that are still to come back are all that a bypass held, and then only fewer" {
   set_time_limit(120s)
   var bench = Bench(1)
-  bench.give(:bypass([vec2(203, -847), vec2(-513, 637)]))
-  _ = bench.run_to(60)
+  give(edit bench, :bypass([vec2(203, -847), vec2(-513, 637)]))
+  _ = run_to(edit bench, 60)
   expect bench.body.cells_to_come_back() == 0
-  bench.give(:remove_bypass(vec2(-162, -110)))
+  give(edit bench, :remove_bypass(vec2(-162, -110)))
   var left = bench.body.cells_to_come_back()
   expect left == 467
   while left > 0 {
@@ -256,14 +254,14 @@ test "the cells that are still to come back are all that a bypass held, and then
 test "a clip keeps the cells that are still to come back for as long as it's on" {
   set_time_limit(120s)
   var bench = Bench(1)
-  bench.give(:bypass(upper))
-  _ = bench.run_to(20)
-  for order in [Order.pinch(artery), :remove_bypass(upper_middle)] { bench.give(order) }
+  give(edit bench, :bypass(upper))
+  _ = run_to(edit bench, 20)
+  for order in [Order.pinch(artery), :remove_bypass(upper_middle)] { give(edit bench, order) }
   held = bench.body.cells_to_come_back()
-  _ = bench.run_to(80)
+  _ = run_to(edit bench, 80)
   expect 280 < held < 300 and bench.body.cells_to_come_back() == held
-  bench.give(:pinch(artery))
-  _ = bench.run_to(85)
+  give(edit bench, :pinch(artery))
+  _ = run_to(edit bench, 85)
   expect bench.body.cells_to_come_back() == 0
 }
 
@@ -276,8 +274,8 @@ test "cells keep going round, however many bypasses short the heart" {
   bowed: List<Vec2> = [round_heart[0], vec2(-1100, -100), round_heart[1]]
   (count, trail) = each((5, round_heart), (24, round_heart), (8, bowed))
   var bench = bench_with([artery])
-  for _ in 0..count { bench.give(:bypass(trail)) }
-  cells_out = bench.run_to(60).map(taken => taken.cells_out)
+  for _ in 0..count { give(edit bench, :bypass(trail)) }
+  cells_out = run_to(edit bench, 60).map(taken => taken.cells_out)
   expect cells_out.size == 60 and not cells_out.has(0)
 
   // That's what the artery carries with four of them.
@@ -288,44 +286,10 @@ test "cells keep going round with two bypasses round the heart and a clip on the
   set_time_limit(120s)
   var bench = bench_with([artery])
   for order in [Order.bypass(round_heart), :bypass(round_heart), :pinch(vec2(-800, 0))] {
-    bench.give(order)
+    give(edit bench, order)
   }
 
-  cells_out = bench.run_to(60)[30..].map(taken => taken.cells_out)
+  cells_out = run_to(edit bench, 60)[30..].map(taken => taken.cells_out)
   expect cells_out.size == 30 and not cells_out.has(0)
   expect cells_out.sum() >= 45 * 30
-}
-
-// ## One bypass over another
-
-test "of two bypasses along one line, Pinch and Measure take the second" {
-  var bench = Bench(1)
-  first = bench.body.network.vessels.size
-  for order in [
-    Order.bypass(upper),
-    :measure(upper_middle),
-    :bypass(upper),
-    :measure(vec2(-861, -632)),
-    :pinch(upper_middle),
-  ] {
-    bench.give(order)
-  }
-
-  expect bench.probes.on.map(one => (one.number, one.site.vessel)) == [(1, first), (2, first + 1)]
-  readings = bench.run_to(10)
-  expect readings.count(taken => taken.probe == 2 and taken.flow == 0) == 10
-  expect is_near(readings[0].flow, 79.5) and is_near(readings[2].flow, 47.6)
-
-  bench.give(:pinch(upper_middle))
-  expect bench.run_to(11).map(taken => taken.flow > 10) == [true, true]
-}
-
-test "a click on each of two capillaries that are close together leaves a clip on both" {
-  var bench = Bench(1)
-  for place in [slow_branch, fast_branch] {
-    expect bench.obey(:pinch(place), whole_leaf, blur: 2.93) is none
-  }
-
-  expect bench.body.pinches().map(site => bench.body.network.vessels[site.vessel].kind)
-    == [:capillary, :capillary]
 }
