@@ -2,7 +2,6 @@
 // clicks with the shaders' own shapes, and page/clicks.tests tries them on the page.
 import random { Rng }
 import shading { Vec2, vec2 }
-import ../body/anatomy { Kind }
 import ../fixtures { dark, fast_branch, lower_vein, lung, lung_vein, slow_branch, whole_leaf }
 import ../helpers { places_in, run, some_place }
 import ../shape/clip { Clip }

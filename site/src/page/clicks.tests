@@ -1,6 +1,6 @@
 // What a click takes, as a student meets it on the page.
 import shading { vec2 }
-import test_tabs { BrowserTab, css, wait }
+import test_tabs { BrowserTab, css }
 import ../fixtures { artery, in_heart, is_near, no_vessel }
 import ./helpers {
   canvas, click_on, click_pixel, closest, colors_near, does_start_over_ask, download, is_lime,

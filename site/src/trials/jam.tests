@@ -2,15 +2,17 @@
 // goes on running past a cell that waits at its end.
 import random { Rng }
 import shading { Vec2, vec2 }
-import ./body/anatomy { Kind }
-import ./body/course { Course }
-import ./body/network { Network, Vessel, capillary_radius }
-import ./fixtures { in_heart, whole_leaf }
-import ./life/flow { Flow }
-import ./life/traffic
-import ./rules/circulation { Circulation }
-import ./rules/lane { Lane }
-import ./world { World, tick_seconds }
+import ../body/anatomy { Kind }
+import ../body/course { Course }
+import ../body/network { Network, Vessel, capillary_radius }
+import ../fixtures { artery, in_heart, whole_leaf }
+import ../helpers { bench_with, give, run_to }
+import ../life/flow { Flow }
+import ../life/traffic
+import ../rules/circulation { Circulation }
+import ../rules/lane { Lane }
+import ../ui/tools { Order }
+import ../world { World, tick_seconds }
 
 // For each vessel, the cells that have ever left it, and the ticks for which one has now waited.
 type Waits { left: Map<Size, Int> = Map(), ticks: Map<Size, Int> = Map() }
@@ -113,4 +115,33 @@ test "whatever bypasses and clips there are near the heart, the large vessels' c
     body.tick()
     expect waits.watch(body.network, body.flow, body.blood.lanes, large) < 3.0
   }
+}
+
+// ## Bypasses round the heart
+
+const round_heart: List<Vec2> = [vec2(-1030, 0), vec2(-1225, 0)]
+
+test "cells keep going round, however many bypasses short the heart" {
+  set_time_limit(120s)
+  bowed: List<Vec2> = [round_heart[0], vec2(-1100, -100), round_heart[1]]
+  (count, trail) = each((5, round_heart), (24, round_heart), (8, bowed))
+  var bench = bench_with([artery])
+  for _ in 0..count { give(edit bench, :bypass(trail)) }
+  cells_out = run_to(edit bench, 60).map(taken => taken.cells_out)
+  expect cells_out.size == 60 and not cells_out.has(0)
+
+  // That's what the artery carries with four of them.
+  expect (cells_out[30..].sum() / 30 - 1080).abs() < 50
+}
+
+test "cells keep going round with two bypasses round the heart and a clip on the artery" {
+  set_time_limit(120s)
+  var bench = bench_with([artery])
+  for order in [Order.bypass(round_heart), :bypass(round_heart), :pinch(vec2(-800, 0))] {
+    give(edit bench, order)
+  }
+
+  cells_out = run_to(edit bench, 60)[30..].map(taken => taken.cells_out)
+  expect cells_out.size == 30 and not cells_out.has(0)
+  expect cells_out.sum() >= 45 * 30
 }

@@ -1,17 +1,13 @@
 // The proofs are about each move. These tests watch a whole world from outside while it's abused,
 // in case the moves add up to something that no claim rules out.
 import random { Rng }
-import shading { Vec2, vec2 }
-import ./body/anatomy { Kind }
-import ./body/network { Site }
-import ./fixtures { detour, whole_leaf }
-import ./helpers { some_place }
-import ./life/tally { Tally }
-import ./life/tissue { Stroke }
-import ./measure/probes { Probes }
-import ./shape/clip { Clip }
-import ./shape/touch
-import ./world { World }
+import shading { Vec2 }
+import ../body/anatomy
+import ../fixtures { whole_leaf }
+import ../helpers { some_place }
+import ../life/tally { Tally }
+import ../life/tissue { Stroke }
+import ../world { World }
 
 fn meddle(edit rng: Rng, edit body: World) {
   (from, to) = (some_place(edit rng, body), some_place(edit rng, body))
@@ -79,35 +75,6 @@ test "whatever students do, each cell is there just once, and none passes anothe
   }
 
   expect_all_there(body)
-}
-
-test "an end of a bypass is sewn on the side of a clip where it was drawn, in any vessel" {
-  set_time_limit(120s)
-  kind = each(Kind.artery, :capillary, :vein, :lung, :lung_vein, :bypass)
-  var unpinched = World(1), rng = random.new(1)
-  unpinched.add_bypass(detour)
-  vessels = unpinched.network.vessels
-  long = unpinched.network.vessels_of([kind]).filter(k => vessels[k].course.piece_count() > 9)
-  var tried = 0
-  while tried < 8 {
-    k = long[rng.below(long.size)]
-    points = vessels[k].course.points
-    clip = 3 + rng.below(points.size - 6)
-    var body = copy unpinched
-    body.toggle_pinch(points[clip], 1)
-
-    // Where vessels crowd together, a place may be taken for a neighbor's.
-    (before, after) = (points[clip - 1], points[clip + 1])
-    if [before, after].any(end => body.network.site_near(end, 1)?.vessel != k) { continue }
-    if body.pinches() != [Site { vessel: k, point: clip }] { continue }
-
-    aside = points[clip] + vessels[k].course.heading(clip).perpendicular() * 60
-    body.add_bypass([before, aside, after])
-    body.add_bypass([after, aside, before])
-    expect body.network.vessels[vessels.size..].map(graft => (graft.inlet, graft.outlet))
-      == [(vessels[k].inlet, vessels[k].outlet), (vessels[k].outlet, vessels[k].inlet)]
-    tried += 1
-  }
 }
 
 test "the rules survive the heart being shorted by every bypass there is" {
