@@ -8,6 +8,7 @@ import ./life/exchange { Handover, Wall }
 import ./life/flow { Flow }
 import ./life/supply { Supply }
 import ./life/tissue { Stroke, Tissue }
+import ./life/filling
 import ./life/traffic
 import ./rules/circulation { Circulation }
 import ./rules/lane { Lane }
@@ -84,7 +85,7 @@ pub fn World.new(seed: Int) -> World {
   body = Network(seed)
   first_flow = Flow(body, List.filled(body.vessels.size, 1.0 / flow.viscosity(0.5)))
   flesh = Tissue()
-  blood = Circulation(traffic.filled_lanes(body, first_flow, cell_count), flesh.patches.size)
+  blood = Circulation(filling.filled_lanes(body, first_flow, cell_count), flesh.patches.size)
   if blood.cell_count != cell_count { panic("the red cells weren't all shared out") }
   walls = List.filled_by(body.vessels.size, vessel => Wall(body, vessel, flesh))
   calibers = List.filled(body.vessels.size, Caliber {})
@@ -344,7 +345,7 @@ pub fn World.add_bypass(edit self, trail: [Vec2]) {
   }
 
   graft = bypass.along(@network, @pinches(), trail)
-  file = traffic.empty_lane(graft)
+  file = filling.empty_lane(graft)
   @network.add(graft)
   @blood.add_lane(file.length, file.spacing)
   @calibers.push(Caliber {})

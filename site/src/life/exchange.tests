@@ -1,11 +1,11 @@
 import shading
 import ../rules/lane { Oxygen }
 import ./helpers { drain, long_branch, one_fork }
-import ./traffic
+import ./filling
 
 // Leaves one cell for a minute, 150 micrometers along a wall.
 fn after_a_minute(flesh: Tissue, wall: Wall, oxygen: Oxygen) -> Circulation {
-  var lanes = one_fork().vessels.map(traffic.empty_lane), handovers = List<Handover>()
+  var lanes = one_fork().vessels.map(filling.empty_lane), handovers = List<Handover>()
   lanes[wall.vessel].enter(:inlet, 0, oxygen, 150_000)
   var blood = Circulation(lanes, flesh.patches.size)
   for tick in 0..600 { wall.exchange(edit blood, edit handovers, 0.1, tick) }
@@ -45,7 +45,7 @@ test oxygen_behind {
 
 // What a full cell hands over in a minute, this many nanometers along the long branch.
 fn handovers_at(flesh: Tissue, at: Int) -> List<Handover> {
-  var lanes = one_fork().vessels.map(traffic.empty_lane), handovers = List<Handover>()
+  var lanes = one_fork().vessels.map(filling.empty_lane), handovers = List<Handover>()
   lanes[long_branch].enter(:inlet, 0, 4, at)
   var blood = Circulation(lanes, flesh.patches.size)
   wall = Wall(one_fork(), long_branch, flesh)

@@ -1,3 +1,5 @@
+import shading { random }
+import ./filling { empty_lane, filled_lanes }
 import ./helpers { drain, feed, long_branch, one_fork, short_branch }
 
 test "the faster branch gets more than its share of the cells" {
@@ -22,13 +24,6 @@ test "a cell moves at the speed of the blood" {
   var blood = Circulation(lanes, 0)
   drive(edit blood, body, steady, 0.5, 0)
   expect blood.lanes[long_branch].cells[0].at == 15_000
-}
-
-test "the vessels start with exactly the cells that are asked for" {
-  (body, count) = (one_fork(), each(0, 1, 77, 200))
-  lanes = filled_lanes(body, Flow(body, [1.0; 5]), count)
-  ids = lanes.flat_map(file => file.cells.map(cell => Int(cell.id)))
-  expect ids.sorted() == List.filled_by(count, k => k)
 }
 
 // The first five vessels that a lone cell is in, while these rates hold.

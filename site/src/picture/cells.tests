@@ -1,6 +1,6 @@
 import ../body/network { Network, Vessel }
 import ../life/caliber { Caliber }
-import ../life/traffic
+import ../life/filling
 import ./vessels { Look }
 
 // A straight capillary along the x axis, which flares at both ends into a wider vessel.
@@ -21,7 +21,7 @@ fn flared_capillary() -> Network {
 test "no cell seems to pass another in a capillary, since each is drawn at its place in the file" {
   body = flared_capillary()
   capillary = body.vessels[1]
-  file = traffic.empty_lane(capillary)
+  file = filling.empty_lane(capillary)
 
   // The second is as wide as hunger can make it.
   look = Look.of(capillary, Caliber { width: each(1.0, 1.36) }, file)

@@ -16,6 +16,10 @@ pub fn End.opposite(self) -> End {
   if self == :inlet { :outlet } else { :inlet }
 }
 
+pub fn nanometers(micrometers: F64) -> Size {
+  (micrometers * 1000.0).to_int_clamped(0, 1_000_000_000)
+}
+
 pub type Spacing = Int where it >= 1
 
 // The cells that have ever come into a lane by each end, those that have left it by either, and the
@@ -141,6 +145,13 @@ pub fn Lane.nearest(self, end: End) -> read Cell? {
 // How far a cell is inside an end. It's negative once the cell has gone past.
 pub fn Lane.depth(self, cell: Cell, end: End) -> Int {
   if end == :inlet { cell.at } else { @length - cell.at }
+}
+
+// The id of the cell that has gone past this end, and how far it has gone.
+pub fn Lane.arrival(self, end: End) -> (Size, Int)? {
+  cell = try @nearest(end)
+  depth = @depth(cell, end)
+  if depth < 0 { (cell.id, -depth) } else { none }
 }
 
 // How deep a newcomer could go at this end. It's negative if there's no room for one.

@@ -8,6 +8,7 @@ import ../body/network { Network, Vessel, capillary_radius }
 import ../fixtures { artery, in_heart, whole_leaf }
 import ../helpers { bench_with, give, run_to }
 import ../life/flow { Flow }
+import ../life/filling
 import ../life/traffic
 import ../rules/circulation { Circulation }
 import ../rules/lane { Lane }
@@ -59,7 +60,7 @@ fn some_network(edit rng: Rng) -> Network {
 
 // Lanes whose cells take up this share of them, or with 100, that haven't room for one more.
 fn lanes_filled_to(percent: Int, body: Network) -> List<Lane> {
-  var lanes = body.vessels.map(traffic.empty_lane), id = 0
+  var lanes = body.vessels.map(filling.empty_lane), id = 0
   for edit file in lanes {
     for at in reverse 0..file.length by file.spacing * 100 / percent {
       file.enter(:inlet, id, 0, at)
