@@ -62,7 +62,8 @@ pub type World {
   claim every method {
     every k, vessel in old @network.vessels {
       k < @network.vessels.size
-        and (vessel.kind == :bypass or identical(@network.vessels[k], vessel))
+        and ((vessel.kind == :bypass and not vessel.is_out)
+          or identical(@network.vessels[k], vessel))
     }
   }
   // A bypass that's out has no clip. Once it's empty and still, it stays so.
@@ -160,7 +161,8 @@ fn World.take_turn(edit self, turn: Int) {
     else => {}
   }
 
-  for vessel in turn..@walls.size by ticks_per_round {
+  for vessel in @network.in_body {
+    if vessel % ticks_per_round != turn { continue }
     @walls[vessel].exchange(edit @blood, edit @handovers, round_seconds, @ticks)
   }
 }
@@ -181,14 +183,14 @@ fn flow_through(body: Network, calibers: [Caliber], lanes: [Lane]) -> Flow {
     if k != network.heart and not body.has(k) and lanes[k].cells.is_empty() { result.is_still(k) }
   }
 
-  ease = List.filled_by(calibers.size, k => {
-    if body.vessels[k].kind == :removed { return 0.0 }
-    calibers[k].ease() / flow.viscosity(flow.crowding(lanes[k]))
-  })
+  var ease = List.filled(calibers.size, 0.0)
+  for k in body.in_body {
+    ease[k] = calibers[k].ease() / flow.viscosity(flow.crowding(lanes[k]))
+  }
 
   var current = Flow(body, ease)
-  for k, vessel in body.vessels {
-    if vessel.kind == :removed and not lanes[k].cells.is_empty() { current.drain(body, k) }
+  for k in body.taken_out {
+    if not lanes[k].cells.is_empty() { current.drain(body, k) }
   }
 
   current
@@ -224,7 +226,7 @@ pub fn World.rest(edit self, stroke: Stroke) {
 // Whether there's a pinch, a bypass, or tissue that Work has left working. A cramp doesn't count.
 pub fn World.has_student_work(self) -> Bool {
   @calibers.any(state => state.pinch is not none)
-    or @network.vessels.any(vessel => vessel.kind == :bypass)
+    or not @network.vessels_of([:bypass]).is_empty()
     or @tissue.patches.any(patch => patch.brushed > 0)
 }
 
@@ -339,6 +341,7 @@ pub fn World.add_bypass(edit self, trail: [Vec2]) {
     spec count = old @network.vessels.size
     @network.vessels.size == count + 1
       and @network.vessels[count].kind == :bypass
+      and @network.has(count)
       and identical(@network.vessels[..count], old @network.vessels)
       and identical(@calibers[..count], old @calibers)
       and identical(@tissue, old @tissue)
@@ -360,7 +363,7 @@ pub fn World.remove_bypass(edit self, place: Vec2, reach: F32) {
   claim fails == (clicked is none)
   claim if fails { identical(self, old self) }
   claim if clicked is some(gone) {
-    @network.vessels[gone].kind == :removed and @calibers[gone].pinch is none
+    @network.vessels[gone].is_out and @calibers[gone].pinch is none
   }
 
   claim every k, vessel in old @network.vessels {
@@ -373,7 +376,6 @@ pub fn World.remove_bypass(edit self, place: Vec2, reach: F32) {
   graft = touch.bypass_at(@network, @calibers, place, reach) else fail bypass.Refusal.none_there
   @network.take_out(graft)
   @calibers[graft] = Caliber {}
-  @walls[graft] = Wall(@network, graft, @tissue)
   @flow = flow_through(@network, @calibers, @blood.lanes)
 }
 
@@ -381,14 +383,7 @@ pub fn World.remove_bypass(edit self, place: Vec2, reach: F32) {
 pub fn World.cells_to_come_back(self) -> Int {
   claim result + @cells_in_body(@blood.lanes.size) == cell_count
 
-  var total = 0
-  for k, file in @blood.lanes {
-    invariant total + @cells_in_body(k) == @blood.lanes[..k].sum(other => other.cells.size)
-
-    if @network.vessels[k].kind == :removed { total += file.cells.size }
-  }
-
-  total
+  @network.taken_out.sum(k => @blood.lanes[k].cells.size)
 }
 
 // The cells in those of the first `count` vessels that are still in the body.

@@ -6,9 +6,7 @@ import random { Rng }
 import shading { Vec2, direction, mix, noise, sin, vec2 }
 import ./course { Course }
 
-// A bypass that has been taken out is `removed`. It keeps its place in the list of vessels, so that
-// no other vessel's index changes, and any cells that it held have a lane to leave by.
-pub type Kind = heart | artery | capillary | vein | lung | lung_vein | bypass | removed
+pub type Kind = heart | artery | capillary | vein | lung | lung_vein | bypass
 
 // The whole body fits in a rectangle of this size, whose middle is at (0, 0).
 pub const extent = vec2(3000, 2030)

@@ -58,7 +58,7 @@ const tie: F32 = 0.01
 
 // The nearest of the bypasses within reach.
 pub fn nearest(body: Network, place: Vec2, reach: F32) -> Size? {
-  claim if result is some(k) { k < body.vessels.size and body.vessels[k].kind == :bypass }
+  claim if result is some(k) { body.has(k) and body.vessels[k].kind == :bypass }
 
   in_reach = body.vessels_of([:bypass]).filter(k => body.vessels[k].clearance(place).1 < reach)
   nearest_of(body, in_reach, place)

@@ -13,16 +13,30 @@ pub const capillary_radius: F32 = 3.8
 // The heart is the first vessel.
 pub const heart = 0
 
-// `inlet` and `outlet` are junctions, and `radius` is the one that the vessel has at rest.
-pub data Vessel { kind: Kind, course: Course, inlet: Size, outlet: Size, radius: F32 }
+// `inlet` and `outlet` are junctions, and `radius` is the one that the vessel has at rest. `is_out`
+// is explained at the end of this file.
+pub data Vessel {
+  kind: Kind,
+  course: Course,
+  inlet: Size,
+  outlet: Size,
+  radius: F32,
+  is_out: Bool = false,
+}
 
 pub data Junction { at: Vec2, mouths: List<Mouth> = [] }
 
+// `vessels` has every vessel that there has ever been. `in_body` and `taken_out` share out their
+// indexes, in order, and it's usually `in_body` that a loop wants.
 pub type Network {
   pub readonly vessels: List<Vessel>,
+  pub readonly in_body: List<Size>,
+  pub readonly taken_out: List<Size>,
   pub readonly junctions: List<Junction>,
   pub readonly solver: Solver,
 }
+  claim @in_body == range_list(0, @vessels.size).filter(k => @has(k))
+  claim @taken_out == range_list(0, @vessels.size).filter(k => not @has(k))
   // A junction lists only the mouths that open into it.
   claim every number, junction in @junctions {
     every mouth in junction.mouths {
@@ -33,11 +47,6 @@ pub type Network {
   claim every junction in @junctions {
     every mouth in junction.mouths { @has(mouth.vessel) }
   }
-
-// Whether this vessel is in the body, and hasn't been taken out.
-pub spec fn Network.has(self, vessel: Int) -> Bool {
-  0 <= vessel < @vessels.size and @vessels[vessel].kind != :removed
-}
 
 // Whether two mouths open into the same junction.
 pub spec fn Network.joins(self, one: Mouth, other: Mouth) -> Bool {
@@ -159,22 +168,22 @@ fn number_of(edit numbers: Map<Spot, Size>, place: Vec2) -> Size {
 pub fn Network.of(take vessels: List<Vessel>, junction_count: Size) -> Network {
   claim identical(result.vessels, old vessels)
 
+  indexes = List.filled_by(vessels.size, k => Size(k))
+  in_body = indexes.filter(k => not vessels[k].is_out)
+  taken_out = indexes.filter(k => vessels[k].is_out)
+
   var junctions = List.filled(junction_count, Junction { at: Vec2.zero() })
-  for index, vessel in vessels {
-    if vessel.kind == :removed { continue }
+  var ends: List<(Size, Size)?> = List.filled(vessels.size, none)
+  for index in in_body {
+    vessel = vessels[index]
+    ends[index] = (vessel.inlet, vessel.outlet)
     junctions[vessel.inlet].at = vessel.course.start()
     junctions[vessel.inlet].mouths.push(Mouth { vessel: index, end: :inlet })
     junctions[vessel.outlet].at = vessel.course.finish()
     junctions[vessel.outlet].mouths.push(Mouth { vessel: index, end: :outlet })
   }
 
-  ends = vessels.map(vessel => if vessel.kind == :removed {
-    none
-  } else {
-    some((vessel.inlet, vessel.outlet))
-  })
-
-  Network { vessels, junctions, solver: Solver(junction_count, ends) }
+  Network { vessels, in_body, taken_out, junctions, solver: Solver(junction_count, ends) }
 }
 
 pub fn Network.add(edit self, vessel: Vessel) {
@@ -183,19 +192,9 @@ pub fn Network.add(edit self, vessel: Vessel) {
   self = Network.of(@vessels + [vessel], @junctions.size)
 }
 
-pub fn Network.take_out(edit self, bypass: Size) {
-  require bypass < @vessels.size
-  claim @vessels.size == old @vessels.size and @vessels[bypass].kind == :removed
-  claim every k, vessel in old @vessels { k == bypass or identical(@vessels[k], vessel) }
-
-  var vessels = @vessels
-  vessels[bypass].kind = :removed
-  self = Network.of(vessels, @junctions.size)
-}
-
-// The indexes of the vessels of these kinds.
+// The indexes of the vessels of these kinds that are in the body.
 pub fn Network.vessels_of(self, kinds: [Kind]) -> List<Size> {
-  List.filled_by(@vessels.size, k => Size(k)).filter(k => kinds.has(@vessels[k].kind))
+  @in_body.filter(k => kinds.has(@vessels[k].kind))
 }
 
 // One of the points of one vessel's course.
@@ -210,9 +209,9 @@ pub fn Network.site_near(self, place: Vec2, reach: F32) -> Site? {
   claim if result is some(site) { site.vessel != heart and @has(site.vessel) }
 
   var best: Site? = none, least = reach
-  for index, vessel in @vessels {
-    if index == heart or vessel.kind == :removed { continue }
-    (point, gap) = vessel.clearance(place)
+  for index in @in_body {
+    if index == heart { continue }
+    (point, gap) = @vessels[index].clearance(place)
     if gap < least { (best, least) = (Site { vessel: index, point }, gap) }
   }
 
@@ -241,4 +240,32 @@ fn Network.fit_radii_to_flows(edit self) {
 
     vessel.radius = capillary_radius * scale
   }
+}
+
+// ## A bypass that's out
+//
+// A bypass that has been taken out keeps its place in `vessels`, and so in every list that goes by
+// the same indexes. That way no other vessel's index changes under a clip, a probe or the
+// microscope, and the cells that it held still have a lane to leave by.
+//
+// It's in no junction, and isn't among `in_body` or `vessels_of`. So nothing enters it, no pressure
+// drives it, it trades no oxygen and passes on no call, and it can't be seen, clicked or sewn to.
+// Its clip and its probe go at once, and the microscope turns away from it.
+//
+// All that's left is for its cells to come back. The flow drains those that are in `taken_out`,
+// the traffic moves them as it does any others, and the tally counts them meanwhile.
+
+// Whether this vessel is in the body, and hasn't been taken out.
+pub spec fn Network.has(self, vessel: Int) -> Bool {
+  0 <= vessel < @vessels.size and not @vessels[vessel].is_out
+}
+
+pub fn Network.take_out(edit self, bypass: Size) {
+  require bypass < @vessels.size
+  claim @vessels.size == old @vessels.size and @vessels[bypass].is_out
+  claim every k, vessel in old @vessels { k == bypass or identical(@vessels[k], vessel) }
+
+  var vessels = @vessels
+  vessels[bypass].is_out = true
+  self = Network.of(vessels, @junctions.size)
 }

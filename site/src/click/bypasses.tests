@@ -128,7 +128,7 @@ test "where bypasses cross or lie along each other, every tool takes the one tha
     var removed = copy body, probes = Probes()
     removed.remove_bypass(place, reach) catch _ {}
     probes.toggle(body, place, reach) catch _ {}
-    gone = removed.network.vessels_of([:removed]).first()
+    gone = removed.network.taken_out.first()
     expect body.pinch_site(place, reach)?.vessel == gone and probes.on.first()?.site.vessel == gone
     if bypasses.count(k => body.network.vessels[k].clearance(place).1 < 0) > 1 { shared += 1 }
   }

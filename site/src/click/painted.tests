@@ -79,7 +79,7 @@ test "at any zoom, a click on a bypass's paint takes it out" {
       if not stroke.paints(place) { continue }
       var clicked = copy body
       expect clicked.remove_bypass(place, 1.3) succeeds
-      expect clicked.network.vessels[stroke.vessel].kind == :removed
+      expect clicked.network.vessels[stroke.vessel].is_out
     }
   }
 }

@@ -23,7 +23,7 @@ fn reserve(vessel: Vessel) -> F64 {
   match vessel.kind {
     :capillary => 0.36
     :artery => min(4.0 / F64(vessel.radius), 0.5)
-    :heart | :vein | :lung | :lung_vein | :bypass | :removed => 0.0
+    :heart | :vein | :lung | :lung_vein | :bypass => 0.0
   }
 }
 
@@ -41,9 +41,10 @@ pub fn answer_hunger(
   claim every k, caliber in calibers { caliber.pinch == (old calibers)[k].pinch }
 
   heard = calls_at_junctions(calibers, body, flow)
-  for k, edit caliber in calibers {
+  for k in body.in_body {
     vessel = body.vessels[k]
-    if vessel.kind is :heart | :removed { continue }
+    if vessel.kind == :heart { continue }
+    edit caliber = calibers[k]
     fading = (-F64(vessel.course.length) / call_reach).exp()
     caliber.call = max(F64(hungers[k]), heard[vessel.junction(flow.exit(k).end)] * fading)
     goal = 1.0 + reserve(vessel) * caliber.call
@@ -54,9 +55,9 @@ pub fn answer_hunger(
 // Each junction hears the loudest of the vessels that it feeds.
 fn calls_at_junctions(calibers: [Caliber], body: Network, flow: Flow) -> List<F64> {
   var heard = List.filled(body.junctions.size, 0.0)
-  for k, caliber in calibers {
+  for k in body.in_body {
     upstream = body.vessels[k].junction(flow.exit(k).end.opposite())
-    heard[upstream] = max(heard[upstream], caliber.call)
+    heard[upstream] = max(heard[upstream], calibers[k].call)
   }
 
   heard

@@ -9,11 +9,11 @@ import ./tissue { Tissue, richness }
 
 // The units that would pass a wall each second, from a full cell to empty tissue, or from the air.
 table leakiness(kind: Kind) -> F32 {
-  :lung                            => 2
-  :capillary                       => 2.5
-  :bypass                          => 1
-  :artery or :vein                 => 0.5
-  :heart or :lung_vein or :removed => 0
+  :lung                => 2
+  :capillary           => 2.5
+  :bypass              => 1
+  :artery or :vein     => 0.5
+  :heart or :lung_vein => 0
 }
 
 // `beside` has the patch at each of the course's points.

@@ -13,12 +13,7 @@ const patience = 200_000
 pub fn overdue(body: Network, lanes: [Lane]) -> List<Size> {
   claim every k in result { k < body.vessels.size }
 
-  var late = List<Size>()
-  for k, file in lanes {
-    if file.held_up > patience and body.vessels[k].kind != :removed { late.push(k) }
-  }
-
-  late.sorted_by(k => -lanes[k].held_up)
+  body.in_body.filter(k => lanes[k].held_up > patience).sorted_by(k => -lanes[k].held_up)
 }
 
 // The vessels of a ring in which each one's front cell waits for the next, which is full. Blood

@@ -57,9 +57,9 @@ pub fn Probes.remove(edit self, number: Int) {
 
 // Takes off any probe whose bypass has been taken out.
 pub fn Probes.drop_removed(edit self, body: Network) {
-  claim identical(@on, (old @on).filter(one => body.vessels[one.site.vessel].kind != :removed))
+  claim identical(@on, (old @on).filter(one => not body.vessels[one.site.vessel].is_out))
 
-  @on.retain(one => body.vessels[one.site.vessel].kind != :removed)
+  @on.retain(one => not body.vessels[one.site.vessel].is_out)
 }
 
 // A deed belongs to the second of the body's next tick.

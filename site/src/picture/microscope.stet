@@ -33,12 +33,11 @@ pub fn Microscope.aim(edit self, world: World, place: Vec2, reach: F32) -> Bool 
   claim if result { world.network.has(@subject.vessel) }
 
   var candidates = List<Sighting>()
-  for index, vessel in world.network.vessels {
+  for index in world.network.in_body {
     invariant every seen in candidates { world.network.has(seen.vessel) }
 
-    if vessel.kind == :removed { continue }
-
     // Where a vessel flares, its cells stray beyond its usual wall.
+    vessel = world.network.vessels[index]
     spread = vessel.radius * F32(world.calibers[index].width) * 1.5
     if vessel.course.nearest(place).1 < spread + reach {
       candidates.append(sightings(world, index, world.blood.lanes[index].cells))
@@ -61,7 +60,10 @@ pub fn Microscope.track(edit self, world: World, seconds: F32) {
   @subject = find(world, @subject.id, @subject.vessel)
 
   // A cell can't be seen in a bypass that's been taken out, so the nearest other takes its place.
-  if @subject.kind == :removed { _ = @aim(world, @subject.at, anatomy.extent.length()) }
+  if world.network.vessels[@subject.vessel].is_out {
+    _ = @aim(world, @subject.at, anatomy.extent.length())
+  }
+
   speed = world.flow.rates[@subject.vessel].abs() / world.network.vessels[@subject.vessel].abreast()
   @field = mix(@field, min(closest_field + F32(speed) * 0.2, 220), 1 - (seconds * -2).exp())
   lag = (@center - @subject.at) * (seconds * -8).exp()

@@ -20,7 +20,7 @@ table wall_color(kind: Kind) -> u32 {
   :capillary                      => 0xb06a7c
   :vein                           => 0x7468b8
   :lung                           => 0xb07a9c
-  :bypass or :removed             => 0x06b0a0
+  :bypass                         => 0x06b0a0
 }
 
 // What has changed about a vessel since its pieces were made. `oxygen` is its cells' mean.

@@ -11,7 +11,7 @@ pub type Part = wall | blood
 
 // The order in which the scene paints them, from the bottom up.
 pub table coat(kind: Kind, part: Part) -> Int {
-  :bypass or :removed | _      => 4
+  :bypass             | _      => 4
   :capillary or :lung | :wall  => 0
   _                   | :wall  => 1
   :capillary or :lung | :blood => 2
@@ -22,10 +22,9 @@ pub table coat(kind: Kind, part: Part) -> Int {
 pub data Cover { vessel: Size, coat: Int, depth: F32 }
 
 fn cover(body: Network, calibers: [Caliber], index: Size, place: Vec2) -> Cover? {
-  claim if result is some(found) { found.vessel == index and body.has(index) }
+  claim if result is some(found) { found.vessel == index }
 
   (vessel, state) = (body.vessels[index], calibers[index])
-  if vessel.kind == :removed { return none }
   if vessel.course.nearest(place).1 > channel.span(vessel, state) { return none }
 
   var joints = channel.joints(body, vessel)
@@ -46,7 +45,7 @@ fn covers(body: Network, calibers: [Caliber], place: Vec2) -> List<Cover> {
   claim every found in result { body.has(found.vessel) }
 
   var all = List<Cover>()
-  for index in 0..body.vessels.size {
+  for index in body.in_body {
     if cover(body, calibers, index, place) is some(found) { all.push(found) }
   }
 
@@ -95,7 +94,7 @@ pub fn site_at(body: Network, calibers: [Caliber], place: Vec2, reach: F32) -> S
 
 // Which of the bypasses a touch is meant for, whatever the tool.
 pub fn bypass_at(body: Network, calibers: [Caliber], place: Vec2, reach: F32) -> Size? {
-  claim if result is some(k) { k < body.vessels.size and body.vessels[k].kind == :bypass }
+  claim if result is some(k) { body.has(k) and body.vessels[k].kind == :bypass }
 
   under = body.vessels_of([:bypass]).filter(k => cover(body, calibers, k, place) is not none)
   if under.is_empty() {

@@ -101,8 +101,7 @@ test "as bypasses come and go, no cell is lost or enters one that's out, and the
       if rng.below(2) == 0 { body.toggle_pinch(place, 1) }
       earlier = copy body
       body.remove_bypass(place, whole_leaf)
-      [gone] =
-        bypasses.filter(k => body.network.vessels[k].kind != :bypass) else panic("just one goes")
+      [gone] = bypasses.filter(k => body.network.vessels[k].is_out) else panic("just one goes")
       expect body.blood == earlier.blood
       expect body.pinches() == earlier.pinches().filter(site => site.vessel != gone)
       expect every k, vessel in earlier.network.vessels {
@@ -114,7 +113,7 @@ test "as bypasses come and go, no cell is lost or enters one that's out, and the
     body.tick()
     after = files(body)
     expect body.pinches().all(site => after[site.vessel] == before[site.vessel])
-    for k in body.network.vessels_of([:removed]) {
+    for k in body.network.taken_out {
       expect after[k].all(id => before[k].has(id))
       expect went_with_blood(before[k], after[k], body.flow.rates[k])
       given_back += before[k].size - after[k].size

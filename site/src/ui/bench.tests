@@ -57,7 +57,7 @@ test "whatever students do, the counts add up, and the body runs as it would wit
   }
 
   expect bench.body == twin.body
-  expect bench.body.network.vessels.any(vessel => vessel.kind == :removed) == has_removals
+  expect bench.body.network.vessels.any(vessel => vessel.is_out) == has_removals
   expect readings.size > 30 and readings == readings.sorted_by(taken => (taken.second, taken.probe))
   for k, taken in readings {
     expect taken.flow.abs() <= taken.fork_flow and taken.cells_in <= taken.fork_cells

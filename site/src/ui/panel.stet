@@ -18,13 +18,13 @@ pub view Panel() {
 }
 
 table whereabouts(kind: Kind) -> Str {
-  :heart              => "the heart"
-  :artery             => "an artery"
-  :capillary          => "a capillary"
-  :vein               => "a vein"
-  :lung               => "a lung"
-  :lung_vein          => "a lung's vein"
-  :bypass or :removed => "a bypass"
+  :heart     => "the heart"
+  :artery    => "an artery"
+  :capillary => "a capillary"
+  :vein      => "a vein"
+  :lung      => "a lung"
+  :lung_vein => "a lung's vein"
+  :bypass    => "a bypass"
 }
 
 view Microscope() {
