@@ -1,5 +1,6 @@
 // The places, lines and messages that many tests share. Places are in the first body's micrometers.
 import shading { Vec2, vec2 }
+import ./click/click { Tolerance }
 import ./measure/reading { Picoliters }
 
 // The main artery beside the heart, and the two great veins beside the lungs.
@@ -35,8 +36,11 @@ pub const detour: List<Vec2> = [
 
 pub const detour_middle = vec2(1300, -600)
 
-// How far a click reaches while the whole leaf is in view on a laptop.
-pub const whole_leaf: F32 = 41
+// A click's tolerance while the whole leaf is in view on a laptop.
+pub const whole_leaf = Tolerance { reach: 41, blur: 2.93 }
+
+// One that reaches this far, on a screen so fine that each clip is its true size.
+pub fn within(reach: F32) -> Tolerance { Tolerance { reach, blur: 0 } }
 
 pub const loose_end = "A bypass has to start and end on a vessel."
 pub const too_long = "That's too long for a bypass."

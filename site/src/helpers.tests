@@ -2,6 +2,7 @@
 import random { Rng }
 import shading { Vec2 }
 import ./body/anatomy { Kind }
+import ./click/click { Tolerance }
 import ./fixtures { whole_leaf }
 import ./life/tissue
 import ./measure/reading { Reading }
@@ -11,6 +12,11 @@ import ./world { World, ticks_per_second }
 
 pub fn run(edit world: World, seconds: Int) {
   for _ in 0..seconds * ticks_per_second { world.tick() }
+}
+
+// Clicks with Pinch.
+pub fn pinch_at(edit world: World, place: Vec2, tolerance: Tolerance) {
+  _ = click.pinch(edit world, place, tolerance)
 }
 
 pub fn places_in(world: World, vessel: Size) -> List<(Size, Int)> {

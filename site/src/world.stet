@@ -12,8 +12,6 @@ import ./life/filling
 import ./life/traffic
 import ./rules/circulation { Circulation }
 import ./rules/lane { Lane }
-import ./shape/clip { Clip }
-import ./shape/touch
 
 pub const cell_count = 24_000
 pub const ticks_per_second = 60
@@ -251,86 +249,15 @@ pub fn World.pinches(self) -> List<Site> {
   sites
 }
 
-// The vessel that a touch here lands on, whatever clips there are.
-pub fn World.site_at(self, place: Vec2, reach: F32) -> Site? {
-  touch.site_at(@network, @calibers, place, reach)
-}
+// Pinches a vessel at this site, or lets it go if it's pinched already.
+pub fn World.toggle_pinch(edit self, site: Site) {
+  proved require site.vessel != network.heart and @network.has(site.vessel)
+  spec was = (old @calibers)[site.vessel]
+  spec now = Caliber { ..was, pinch: if was.pinch is none { site.point } else { none } }
+  claim identical(@calibers, (old @calibers).with_item_at(site.vessel, now))
 
-// Whether a touch is on a clip at this site, or on bare tissue that's within reach of it.
-spec fn World.finds_clip(self, site: Site, place: Vec2, reach: F32, blur: F32) -> Bool {
-  is_bare = touch.top_cover(@network, touch.without_clips(@calibers), place) is none
-  Clip(@network, site, blur).covers(place)
-    or (is_bare and (@network.place_of(site) - place).length() < reach)
-}
-
-// The pinch that a touch here would undo, or else the one that it would make. A clip is drawn
-// larger from afar, so this needs `blur`, the width of one of the screen's pixels.
-pub fn World.pinch_site(self, place: Vec2, reach: F32, blur: F32 = 0) -> Site? {
-  claim if result is some(site) { site.vessel != network.heart and @network.has(site.vessel) }
-
-  // A touch on a clip is always meant for a clip that's there, and never makes another.
-  claim every k, state in @calibers {
-    if state.pinch is some(point)
-        and Clip(@network, Site { vessel: k, point }, blur).covers(place) {
-      result is some(site)
-        and @calibers[site.vessel].pinch == site.point
-        and Clip(@network, site, blur).covers(place)
-    }
-  }
-
-  // Unless it finds a clip, it takes the vessel that it would if there were no clips at all.
-  spec aimed = touch.site_at(@network, touch.without_clips(@calibers), place, reach)?.vessel
-  claim if result is none { aimed is none }
-  claim if result is some(site) and @calibers[site.vessel].pinch is some(point) {
-    site.point == point and (aimed == site.vessel or @finds_clip(site, place, reach, blur))
-  }
-
-  claim if result is some(site) and @calibers[site.vessel].pinch is none {
-    aimed == site.vessel and every vessel, state in @calibers {
-      if state.pinch is some(point) { not @finds_clip(Site { vessel, point }, place, reach, blur) }
-    }
-  }
-
-  clips = @pinches()
-  if clip.on_top(@network, clips, place, blur) is some(site) { return site }
-
-  // A pinched vessel keeps the places that its squeeze has uncovered, so this looks at every
-  // vessel as it would be without its clip.
-  unpinched = touch.without_clips(@calibers)
-
-  // A near miss goes to a clip too, unless it's on a vessel.
-  in_reach = clips.filter(site => (@network.place_of(site) - place).length() < reach)
-  if in_reach.min_by(site => (@network.place_of(site) - place).length()) is some(site) {
-    if touch.top_cover(@network, unpinched, place) is none { return site }
-  }
-
-  Site { vessel, point } = try touch.site_at(@network, unpinched, place, reach)
-
-  // A pinch stays clear of the junctions, so that it's plain which vessel is shut.
-  inner = point.clamp(2, @network.vessels[vessel].course.piece_count() - 2)
-  Site { vessel, point: @calibers[vessel].pinch else inner }
-}
-
-pub fn World.toggle_pinch(edit self, place: Vec2, reach: F32, blur: F32 = 0) {
-  // It's the vessel that the cursor has ringed that's pinched or let go, and no other.
-  spec ringed = (old self).pinch_site(place, reach, blur: blur)
-  claim every k, state in old @calibers {
-    if ringed?.vessel == k {
-      (@calibers[k].pinch is none) != (state.pinch is none)
-    } else {
-      @calibers[k].pinch == state.pinch
-    }
-  }
-
-  // A touch that makes a pinch is undone by another at the same place.
-  claim if ringed is some(site) and (old @calibers)[site.vessel].pinch is none {
-    if @pinch_site(place, reach, blur: blur) returns again { again == site }
-  }
-
-  site = @pinch_site(place, reach, blur: blur) else return
   edit state = @calibers[site.vessel]
   state.pinch = if state.pinch is none { site.point } else { none }
-  prove identical(touch.without_clips(@calibers), touch.without_clips(old @calibers))
   @flow = flow_through(@network, @calibers, @blood.lanes)
 }
 
@@ -356,27 +283,27 @@ pub fn World.add_bypass(edit self, trail: [Vec2]) {
   @flow = flow_through(@network, @calibers, @blood.lanes)
 }
 
-// Fails with a bypass.Refusal if there's none within reach.
-pub fn World.remove_bypass(edit self, place: Vec2, reach: F32) {
-  // It's the bypass that was clicked that goes, with its clip, and nothing else changes.
-  spec clicked = touch.bypass_at(old @network, old @calibers, place, reach)
-  claim fails == (clicked is none)
-  claim if fails { identical(self, old self) }
-  claim if clicked is some(gone) {
-    @network.vessels[gone].is_out and @calibers[gone].pinch is none
-  }
+pub fn World.remove_bypass(edit self, graft: Size) {
+  proved require @network.has(graft) and @network.vessels[graft].kind == :bypass
+  claim @has_lost_only(graft, old self)
 
-  claim every k, vessel in old @network.vessels {
-    clicked == k
-      or (identical(@network.vessels[k], vessel) and identical(@calibers[k], (old @calibers)[k]))
-  }
-
-  claim @network.vessels.size == old @network.vessels.size and identical(@tissue, old @tissue)
-
-  graft = touch.bypass_at(@network, @calibers, place, reach) else fail bypass.Refusal.none_there
   @network.take_out(graft)
   @calibers[graft] = Caliber {}
   @flow = flow_through(@network, @calibers, @blood.lanes)
+}
+
+// Whether this bypass has gone since, with its clip, and left the other vessels and the tissue as
+// they were.
+pub spec fn World.has_lost_only(self, graft: Size, earlier: World) -> Bool {
+  @network.vessels.size == earlier.network.vessels.size
+    and graft < @network.vessels.size
+    and @network.vessels[graft].is_out
+    and @calibers[graft].pinch is none
+    and identical(@tissue, earlier.tissue)
+    and every k, vessel in earlier.network.vessels {
+      k == graft
+        or (identical(@network.vessels[k], vessel) and identical(@calibers[k], earlier.calibers[k]))
+    }
 }
 
 // The cells that are out of sight in bypasses that have been taken out.

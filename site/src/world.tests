@@ -1,7 +1,7 @@
 // A body that runs by itself, and what holds for all tools. The trials folder has the rest.
 import shading { vec2 }
-import ./fixtures { dark, detour, shunt }
-import ./helpers { in_first_cramp, mean_oxygen, run }
+import ./fixtures { dark, detour, shunt, within }
+import ./helpers { in_first_cramp, mean_oxygen, pinch_at, run }
 
 test "flows waver, and some capillaries carry almost no cells" {
   set_time_limit(120s)
@@ -65,7 +65,7 @@ test "a pinch, a bypass and Work are a student's work, but a cramp and what's un
   var world = in_first_cramp()
   expect not world.has_student_work()
   for has_work in [true, false] {
-    world.toggle_pinch(vec2(-450, 20), 10)
+    pinch_at(edit world, vec2(-450, 20), within(10))
     expect world.has_student_work() == has_work
   }
 
@@ -92,7 +92,7 @@ test "no tool moves a cell or changes the ledger" {
   world.work(stroke)
   world.rest(stroke)
   world.allow_cramps(true)
-  world.toggle_pinch(vec2(-450, 20), 10)
+  pinch_at(edit world, vec2(-450, 20), within(10))
   world.add_bypass(shunt)
 
   after = world.blood

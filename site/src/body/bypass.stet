@@ -1,5 +1,4 @@
-// Turns a line that a student has drawn into a new vessel between two junctions, and finds the
-// one that a click would take out.
+// Turns a line that a student has drawn into a new vessel between two junctions.
 import shading { Vec2 }
 import ./course { Course }
 import ./network { Network, Site, Vessel, capillary_radius }
@@ -51,21 +50,4 @@ fn smoothed(drawn: Course, from: Vec2, to: Vec2) -> Course {
   })
 
   Course.rounded([from] + middle + [to])
-}
-
-// One line that's drawn twice can differ by rounding, so distances that are this close are a tie.
-const tie: F32 = 0.01
-
-// The nearest of the bypasses within reach.
-pub fn nearest(body: Network, place: Vec2, reach: F32) -> Size? {
-  claim if result is some(k) { body.has(k) and body.vessels[k].kind == :bypass }
-
-  in_reach = body.vessels_of([:bypass]).filter(k => body.vessels[k].clearance(place).1 < reach)
-  nearest_of(body, in_reach, place)
-}
-
-// Of these bypasses, the one whose middle line is nearest, or on a tie, the last drawn.
-pub fn nearest_of(body: Network, bypasses: [Size], place: Vec2) -> Size? {
-  least = try bypasses.map(k => body.vessels[k].course.distance_to(place)).min()
-  bypasses.last_where(k => body.vessels[k].course.distance_to(place) <= least + tie)
 }

@@ -1,16 +1,17 @@
 // Which bypass a click takes, with any tool.
 import random
 import shading { Vec2, vec2 }
-import ../body/bypass { along, nearest }
+import ../body/bypass { along }
 import ../body/network { Network }
 import ../fixtures {
-  artery, dark, detour, detour_middle, is_near, lower, upper, upper_middle, whole_leaf,
+  artery, dark, detour, detour_middle, is_near, lower, upper, upper_middle, whole_leaf, within,
 }
-import ../helpers { give, run_to }
+import ../helpers { give, pinch_at, run_to }
 import ../measure/probes { Probes }
 import ../ui/bench { Bench }
 import ../ui/tools { Order }
 import ../world { World }
+import ./click { nearest_bypass }
 
 // A body with a bypass along each of these lines, and the index of the first.
 fn with_bypasses(trails: [List<Vec2>]) -> (Network, Size) {
@@ -22,19 +23,21 @@ fn with_bypasses(trails: [List<Vec2>]) -> (Network, Size) {
 
 test "a click finds only a bypass, and just as far away as Pinch would" {
   (body, first) = with_bypasses([detour])
-  reach = each(F32(1), whole_leaf)
-  for place in [artery, vec2(-700, -423), dark] { expect nearest(body, place, reach) is none }
+  reach = each(F32(1), whole_leaf.reach)
+  for place in [artery, vec2(-700, -423), dark] {
+    expect nearest_bypass(body, place, reach) is none
+  }
 
   places = List.filled_by(400, k => vec2(1250 + F32(k) * 0.3, -600))
-  found = places.map(place => nearest(body, place, reach))
+  found = places.map(place => nearest_bypass(body, place, reach))
   expect found == places.map(place => body.site_near(place, reach)?.vessel)
   expect found.has(first) and found.has(none)
 }
 
 test "of two in reach, a click finds the nearer, whichever was drawn last" {
   (body, first) = with_bypasses([upper, lower])
-  expect nearest(body, vec2(-880, -30), whole_leaf) == first
-  expect nearest(body, vec2(-880, 20), whole_leaf) == first + 1
+  expect nearest_bypass(body, vec2(-880, -30), whole_leaf.reach) == first
+  expect nearest_bypass(body, vec2(-880, 20), whole_leaf.reach) == first + 1
 }
 
 test "where two cross, a click on the line of one finds it, even beside a point of the other" {
@@ -46,7 +49,7 @@ test "where two cross, a click on the line of one finds it, even beside a point 
       place = line.place_at(0.3 + F32(k) / 5000)
       if other.distance_to(place) < 0.1 { continue }
       if other.nearest(place).1 < line.nearest(place).1 { close_calls += 1 }
-      expect nearest(body, place, whole_leaf) == first
+      expect nearest_bypass(body, place, whole_leaf.reach) == first
     }
   }
 
@@ -57,14 +60,15 @@ test "of two along one line, a click finds the last drawn, however the hand went
   again = each(upper, upper.reversed(), [vec2(-903, -4), vec2(-846, -843)])
   (body, first) = with_bypasses([upper, again])
   for k in 0..100 {
-    expect nearest(body, vec2(-874 + F32(k % 7), -100 - F32(k) * 6), whole_leaf) == first + 1
+    expect nearest_bypass(body, vec2(-874 + F32(k % 7), -100 - F32(k) * 6), whole_leaf.reach)
+      == first + 1
   }
 }
 
 test "a bypass that lies along the main artery can be pinched" {
   var world = World(1)
   world.add_bypass([vec2(-1035, 0), vec2(-905, -5)])
-  world.toggle_pinch(vec2(-970, -2), 5)
+  pinch_at(edit world, vec2(-970, -2), within(5))
   expect world.pinches().map(site => world.network.vessels[site.vessel].kind) == [:bypass]
 }
 
@@ -72,16 +76,16 @@ test "of two bypasses along one line, the second goes first, and each takes only
   var world = World(1)
   first = world.network.vessels.size
   world.add_bypass(upper)
-  world.toggle_pinch(upper_middle, whole_leaf)
+  pinch_at(edit world, upper_middle, whole_leaf)
   world.add_bypass(upper)
-  world.remove_bypass(upper_middle, whole_leaf)
+  click.remove_bypass(edit world, upper_middle, whole_leaf)
   expect world.network.vessels_of([:bypass]) == [first]
   expect world.pinches().map(site => site.vessel) == [first] and world.has_student_work()
 
-  world.remove_bypass(upper_middle, whole_leaf)
+  click.remove_bypass(edit world, upper_middle, whole_leaf)
   expect world.network.vessels_of([:bypass]).is_empty() and world.pinches().is_empty()
   expect not world.has_student_work()
-  expect world.remove_bypass(upper_middle, whole_leaf) fails bypass.Refusal.none_there
+  expect click.remove_bypass(edit world, upper_middle, whole_leaf) fails bypass.Refusal.none_there
 }
 
 test "of two bypasses along one line, Pinch and Measure take the second" {
@@ -108,7 +112,7 @@ test "of two bypasses along one line, Pinch and Measure take the second" {
 
 test "where bypasses cross or lie along each other, every tool takes the one that a removal does" {
   set_time_limit(120s)
-  (seed, reach) = (each(1, 2), each(F32(1.3), whole_leaf))
+  (seed, tolerance) = (each(1, 2), within(each(F32(1.3), whole_leaf.reach)))
   var body = World(seed), rng = random.new(seed), shared = 0
 
   // They go out over the dark, so that a near miss there can only be meant for one of them.
@@ -126,10 +130,11 @@ test "where bypasses cross or lie along each other, every tool takes the one tha
     line = body.network.vessels[bypasses[rng.below(12)]].course
     place = line.place_at(0.4 + F32(rng.float()) * 0.2) + vec2(F32(rng.float()) * 50 - 25, 0)
     var removed = copy body, probes = Probes()
-    removed.remove_bypass(place, reach) catch _ {}
-    probes.toggle(body, place, reach) catch _ {}
+    click.remove_bypass(edit removed, place, tolerance) catch _ {}
+    probes.toggle(body, place, tolerance) catch _ {}
     gone = removed.network.taken_out.first()
-    expect body.pinch_site(place, reach)?.vessel == gone and probes.on.first()?.site.vessel == gone
+    expect click.pinch_site(body, place, tolerance)?.vessel == gone
+      and probes.on.first()?.site.vessel == gone
     if bypasses.count(k => body.network.vessels[k].clearance(place).1 < 0) > 1 { shared += 1 }
   }
 
@@ -139,9 +144,9 @@ test "where bypasses cross or lie along each other, every tool takes the one tha
 test "neither Pinch nor Bypass can find a bypass that's out" {
   var world = World(1)
   world.add_bypass(detour)
-  world.toggle_pinch(detour_middle, whole_leaf)
-  expect world.pinch_site(detour_middle, whole_leaf) is not none
-  world.remove_bypass(detour_middle, whole_leaf)
-  expect world.pinch_site(detour_middle, whole_leaf) is none
+  pinch_at(edit world, detour_middle, whole_leaf)
+  expect click.pinch_site(world, detour_middle, whole_leaf) is not none
+  click.remove_bypass(edit world, detour_middle, whole_leaf)
+  expect click.pinch_site(world, detour_middle, whole_leaf) is none
   expect world.add_bypass([detour_middle, vec2(0, 0)]) fails bypass.Refusal.loose_end
 }

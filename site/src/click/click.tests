@@ -1,25 +1,24 @@
 // What Pinch and Measure take. bypasses.tests has the choice among bypasses, painted.tests compares
 // clicks with the shaders' own shapes, and page/clicks.tests tries them on the page.
 import random { Rng }
-import shading { Vec2, vec2 }
-import ../fixtures { dark, fast_branch, lower_vein, lung, lung_vein, slow_branch, whole_leaf }
-import ../helpers { places_in, run, some_place }
-import ../shape/clip { Clip }
-import ../shape/touch
+import shading { vec2 }
+import ../fixtures {
+  dark, fast_branch, lower_vein, lung, lung_vein, slow_branch, whole_leaf, within,
+}
+import ../helpers { pinch_at, places_in, run, some_place }
 import ../ui/bench { Bench }
-import ../world { World }
 
 test "Measure takes any kind of vessel but the heart, even a pinched one" {
   var body = World(1)
   body.add_bypass([vec2(-1035, 0), vec2(-905, -5)])
-  body.toggle_pinch(vec2(-450, 20), 10)
+  pinch_at(edit body, vec2(-450, 20), within(10))
   kinds = [vec2(-450, 20), slow_branch, lower_vein, lung, lung_vein, vec2(-970, -2)].map(
-    place => body.site_at(place, whole_leaf)
+    place => probe_site(body, place, whole_leaf)
       .map(site => body.network.vessels[site.vessel].kind.name)
   )
 
   expect kinds == ["artery", "capillary", "vein", "lung", "lung_vein", "bypass"]
-  expect body.site_at(vec2(each(F32(-1180), -1130, -1080), 0), 110) is none
+  expect probe_site(body, vec2(each(F32(-1180), -1130, -1080), 0), within(110)) is none
 }
 
 test "no cell moves in a pinched capillary, and a click on bare tissue nearby lets it go" {
@@ -28,33 +27,31 @@ test "no cell moves in a pinched capillary, and a click on bare tissue nearby le
     else panic("some are busy")
   place = world.network.vessels[busy].course.points[3]
   before = places_in(world, busy)
-  world.toggle_pinch(place, 10)
+  pinch_at(edit world, place, within(10))
   run(edit world, 1)
   expect world.pinches().map(site => site.vessel) == [busy]
   expect places_in(world, busy) == before
 
   // That's as near, but is on another capillary.
-  expect world.pinch_site(place + vec2(25, 0), 30)?.vessel == 220
-  world.toggle_pinch(place + vec2(0, 20), 30)
+  expect pinch_site(world, place + vec2(25, 0), within(30))?.vessel == 220
+  pinch_at(edit world, place + vec2(0, 20), within(30))
   run(edit world, 1)
   expect world.pinches().is_empty() and places_in(world, busy) != before
-  world.toggle_pinch(dark, 30)
+  pinch_at(edit world, dark, within(30))
   expect world.pinches().is_empty()
 }
 
 test "of two clips that are close together, a click lets go of the one that it's on" {
   var world = World(1)
-  for place in [vec2(-915, 0), vec2(-885, -5)] { world.toggle_pinch(place, 5) }
+  for place in [vec2(-915, 0), vec2(-885, -5)] { pinch_at(edit world, place, within(5)) }
   [first, second] = copy world.pinches() else panic("there are two")
-  world.toggle_pinch(world.network.place_of(second), 50)
+  pinch_at(edit world, world.network.place_of(second), within(50))
   expect world.pinches() == [first]
 }
 
 test "a click on each of two capillaries that are close together leaves a clip on both" {
   var bench = Bench(1)
-  for place in [slow_branch, fast_branch] {
-    expect bench.obey(:pinch(place), whole_leaf, blur: 2.93) is none
-  }
+  for place in [slow_branch, fast_branch] { expect bench.obey(:pinch(place), whole_leaf) is none }
 
   expect bench.body.pinches().map(site => bench.body.network.vessels[site.vessel].kind)
     == [:capillary, :capillary]
@@ -73,18 +70,18 @@ fn is_plainly_on_top(body: World, index: Size, place: Vec2) -> Bool {
 
 test "among many clips and bypasses, Pinch takes what's on top under the pointer" {
   set_time_limit(120s)
-  (seed, reach) = (each(1, 2), each(F32(1), 50))
+  (seed, tolerance) = (each(1, 2), within(each(F32(1), 50)))
   var body = World(seed), rng = random.new(seed)
   while body.network.vessels_of([:bypass]).size < 24 {
     (from, to) = (some_place(edit rng, body), some_place(edit rng, body))
     if (to - from).length() > 100 { body.add_bypass([from, to]) }
   }
 
-  for _ in 0..150 { body.toggle_pinch(some_place(edit rng, body), 5) }
+  for _ in 0..150 { pinch_at(edit body, some_place(edit rng, body), within(5)) }
 
   shapes = body.pinches().map(site => Clip(body.network, site, 0))
   for site in body.pinches() {
-    expect body.pinch_site(body.network.place_of(site), reach) == site
+    expect pinch_site(body, body.network.place_of(site), tolerance) == site
   }
 
   for k, vessel in body.network.vessels {
@@ -92,7 +89,8 @@ test "among many clips and bypasses, Pinch takes what's on top under the pointer
     for point in vessel.course.stations() + [vessel.course.index_at(0.5)] {
       place = vessel.course.points[point]
       if shapes.any(shape => shape.covers(place)) { continue }
-      expect not is_plainly_on_top(body, k, place) or body.pinch_site(place, reach)?.vessel == k
+      expect not is_plainly_on_top(body, k, place)
+        or pinch_site(body, place, tolerance)?.vessel == k
     }
   }
 }
@@ -111,8 +109,8 @@ fn crowded_body(edit rng: Rng, spot: Vec2) -> World {
 
   for _ in 0..12 {
     place = place_round(edit rng, spot, 80)
-    if not body.pinches().any(site => body.pinch_site(place, 5) == site) {
-      body.toggle_pinch(place, 5)
+    if not body.pinches().any(site => pinch_site(body, place, within(5)) == site) {
+      pinch_at(edit body, place, within(5))
     }
   }
 
@@ -132,13 +130,14 @@ test "at any zoom, among any clips and bypasses, a second click frees just the f
   while added < 150 {
     // This many micrometers make a pixel.
     (place, blur) = (place_round(edit rng, spot, 80), 2.93 / F32(1 << rng.below(6)))
-    site = body.pinch_site(place, 14 * blur, blur: blur) else continue
+    tolerance = Tolerance { reach: 14 * blur, blur }
+    site = pinch_site(body, place, tolerance) else continue
     if before.has(site) { continue }
-    body.toggle_pinch(place, 14 * blur, blur: blur)
+    pinch_at(edit body, place, tolerance)
     expect body.pinches().size == before.size + 1
     added += 1
-    if body.site_at(place, 14 * blur)?.vessel != site.vessel { uncovered += 1 }
-    body.toggle_pinch(place, 14 * blur, blur: blur)
+    if probe_site(body, place, tolerance)?.vessel != site.vessel { uncovered += 1 }
+    pinch_at(edit body, place, tolerance)
     expect body.pinches() == before
   }
 
@@ -159,11 +158,12 @@ test "a pinched vessel keeps just the places where it would be on top without it
     keepers = clips.filter(site => {
       var calibers = copy body.calibers
       calibers[site.vessel].pinch = none
-      touch.top_cover(body.network, calibers, place) is not none
-        and touch.site_at(body.network, calibers, place, 0)?.vessel == site.vessel
+      pile = paint.drawn(body.network, calibers, place)
+      pile.top is not none and site_in(body.network, pile, place, 0)?.vessel == site.vessel
     })
 
-    (taken, shown) = (body.pinch_site(place, 0), body.site_at(place, 0)?.vessel)
+    (taken, shown) =
+      (pinch_site(body, place, within(0)), probe_site(body, place, within(0))?.vessel)
     if keepers.is_empty() {
       expect taken?.vessel == shown
       others += 1
@@ -174,4 +174,11 @@ test "a pinched vessel keeps just the places where it would be on top without it
   }
 
   expect kept > 0 and others > 20
+}
+
+// ## For bypasses.tests
+
+// The bypass that a click takes by its reach alone, as if it were on none of them.
+pub fn nearest_bypass(body: Network, place: Vec2, reach: F32) -> Size? {
+  bypass_in(body, Pile { paints: [], top: none }, place, reach)
 }

@@ -3,19 +3,21 @@ import random { Rng }
 import shading { Vec2, vec2 }
 import ../body/anatomy { Kind }
 import ../body/network { Vessel }
-import ../fixtures { artery, shunt, upper, whole_leaf }
+import ../fixtures { artery, shunt, upper, whole_leaf, within }
+import ../helpers { pinch_at }
 import ../measure/probes { Probes }
 import ../picture/marks { is_on }
 import ../picture/vessels { strokes, tenths }
 import ../shape/clip { Clip }
 import ../world { World }
+import ./click { Tolerance }
 
 // A body whose vessels have widened, with two clips and two bypasses that are far apart.
 fn widened_body() -> World {
   var body = World(1)
   body.add_bypass(shunt)
   body.add_bypass([vec2(0, -300), vec2(0, 300)])
-  for place in [artery, vec2(0, 150)] { body.toggle_pinch(place, 20) }
+  for place in [artery, vec2(0, 150)] { pinch_at(edit body, place, within(20)) }
   for _ in 0..25 * 60 { body.tick() }
   body
 }
@@ -28,10 +30,10 @@ fn place_near(edit rng: Rng, vessel: Vessel) -> Vec2 {
 
 test "at any zoom, Pinch and Measure take the vessel that's painted under a click" {
   set_time_limit(5m)
-  (body, reach) = (widened_body(), each(F32(1.3), whole_leaf))
+  (body, tolerance) = (widened_body(), within(each(F32(1.3), whole_leaf.reach)))
   all = strokes(body)
   var rng = random.new(1), hidden = 0, freed = copy body
-  for site in body.pinches() { freed.toggle_pinch(body.network.place_of(site), reach) }
+  for site in body.pinches() { pinch_at(edit freed, body.network.place_of(site), tolerance) }
   expect freed.pinches().is_empty()
   for kind in [Kind.artery, :vein, :capillary, :lung, :lung_vein, :heart, :bypass] {
     members = body.network.vessels_of([kind])
@@ -40,7 +42,7 @@ test "at any zoom, Pinch and Measure take the vessel that's painted under a clic
       painted = all.filter(stroke => stroke.paints(place))
       top = painted.last() else continue
       var probes = Probes()
-      probes.toggle(body, place, reach) catch _ {}
+      probes.toggle(body, place, tolerance) catch _ {}
 
       // Only the heart refuses a probe.
       taken = probes.on.first()?.site.vessel else network.heart
@@ -59,9 +61,9 @@ test "at any zoom, Pinch and Measure take the vessel that's painted under a clic
       if body.pinches().any(site => Clip(body.network, site, 0).covers(place)) { continue }
 
       // For Pinch, a pinched vessel keeps the places that it has once it's freed.
-      keeper =
-        body.pinches().first_where(site => freed.site_at(place, reach)?.vessel == site.vessel)
-      expect (body.pinch_site(place, reach)?.vessel else network.heart)
+      keeper = body.pinches()
+        .first_where(site => click.probe_site(freed, place, tolerance)?.vessel == site.vessel)
+      expect (click.pinch_site(body, place, tolerance)?.vessel else network.heart)
         == (keeper?.vessel else taken)
     }
   }
@@ -78,7 +80,7 @@ test "at any zoom, a click on a bypass's paint takes it out" {
       place = place_near(edit rng, body.network.vessels[stroke.vessel])
       if not stroke.paints(place) { continue }
       var clicked = copy body
-      expect clicked.remove_bypass(place, 1.3) succeeds
+      expect click.remove_bypass(edit clicked, place, within(1.3)) succeeds
       expect clicked.network.vessels[stroke.vessel].is_out
     }
   }
@@ -92,7 +94,7 @@ test "at any zoom, Pinch frees the clip that's drawn on top, whatever it's on" {
     some_vessels = body.network.vessels_of([kind])
     for _ in 0..5 {
       place = copy body.network.vessels[some_vessels[rng.below(some_vessels.size)]].course.points[2]
-      for aside in [vec2(0, 0), vec2(25, 20)] { body.toggle_pinch(place + aside, 10) }
+      for aside in [vec2(0, 0), vec2(25, 20)] { pinch_at(edit body, place + aside, within(10)) }
     }
   }
 
@@ -106,7 +108,7 @@ test "at any zoom, Pinch frees the clip that's drawn on top, whatever it's on" {
       offset = vec2(F32(rng.float()), F32(rng.float())) * 2 - 1
       place = mark.from.mix(mark.to, F32(rng.float())) + offset * spread
       top = drawn.find_last_where(parts => is_on(parts, place, blur)) else continue
-      expect body.pinch_site(place, 14 * pixel, blur: blur) == clips[top]
+      expect click.pinch_site(body, place, Tolerance { reach: 14 * pixel, blur }) == clips[top]
       hits += 1
       if drawn[..top].any(parts => is_on(parts, place, blur)) { overlaps += 1 }
     }

@@ -89,7 +89,7 @@ pub fn Tissue.patch_at(self, place: Vec2) -> Size? {
 pub data Stroke { from: Vec2, to: Vec2, radius: F32 }
 
 // This is 1.0 well inside the stroke, and fades to 0.0 at its edge.
-fn Stroke.cover(self, place: Vec2) -> F32 {
+fn Stroke.strength_at(self, place: Vec2) -> F32 {
   smoothstep(@radius, @radius * 0.7, distance_to_line(place, @from, @to))
 }
 
@@ -110,7 +110,9 @@ pub spec fn Tissue.is_same_outside(self, stroke: Stroke, earlier: Tissue) -> Boo
 
 pub fn Tissue.work(edit self, stroke: Stroke) {
   for edit patch in @patches {
-    if stroke.crosses(patch) { patch.brushed = max(patch.brushed, stroke.cover(patch.at)) }
+    if stroke.crosses(patch) {
+      patch.brushed = max(patch.brushed, stroke.strength_at(patch.at))
+    }
   }
 }
 
@@ -151,7 +153,7 @@ pub fn Tissue.set_cramp(edit self, cramp: Stroke?, is_allowed: Bool) {
   for edit patch in @patches {
     if cramp is none { patch.is_freed = false }
     patch.cramped = if is_allowed and not patch.is_freed {
-      cramp?.cover(patch.at) else 0
+      cramp?.strength_at(patch.at) else 0
     } else {
       0
     }

@@ -1,5 +1,7 @@
 import shading { Vec2, vec2 }
-import ../fixtures { artery, upper, upper_middle, whole_leaf }
+import ../click/click
+import ../fixtures { artery, upper, upper_middle, whole_leaf, within }
+import ../helpers { pinch_at }
 
 fn probe_at(body: World, place: Vec2) -> Probe {
   Probe(1, body.network.site_near(place, 10) else panic("there's a vessel"), body)
@@ -34,10 +36,10 @@ test "a flow that reverses is negative, and the arrow stays as it was" {
 
 test "a pinched vessel has no arrow until blood runs there" {
   var body = World(1)
-  body.toggle_pinch(artery, 10)
+  pinch_at(edit body, artery, within(10))
   var probe = probe_at(body, artery)
   expect probe.run_to(edit body, 1)[0].flow == 0 and probe.arrow is none
-  body.toggle_pinch(artery, 10)
+  pinch_at(edit body, artery, within(10))
   expect probe.run_to(edit body, 2)[0].flow > 400 and probe.arrow == :outlet
 }
 
@@ -52,7 +54,9 @@ test "a vessel that only leads to pinches is still, and has no fork" {
     for mouth in copy mouths_at(body, probe.site.vessel, :outlet) {
       line = copy body.network.vessels[mouth.vessel].course
       is_open = body.calibers[mouth.vessel].pinch is none
-      if mouth.vessel != probe.site.vessel and is_open { body.toggle_pinch(line.place_at(0.5), 1) }
+      if mouth.vessel != probe.site.vessel and is_open {
+        pinch_at(edit body, line.place_at(0.5), within(1))
+      }
     }
   }
 
@@ -172,7 +176,7 @@ test "a fork's count is right as one of its branches is taken out" {
     _ = probe.watch(body, [])
   }
 
-  body.remove_bypass(upper_middle, whole_leaf)
+  click.remove_bypass(edit body, upper_middle, whole_leaf)
   [taken] = probe.run_to(edit body, 3) else panic("there's one reading")
   after = mouths.map(mouth => body.blood.lanes[mouth.vessel].counts.entered_by(mouth.end))
   expect after.last() != before.last() and taken.fork_cells == after.sum() - before.sum()

@@ -1,6 +1,7 @@
 // The probes that are on one body, and what's been done to it in this second.
 import shading { Vec2 }
 import ../body/network { Network, Site, heart }
+import ../click/click { Tolerance }
 import ../world { World, ticks_per_second }
 import ./probe { Probe }
 import ./reading { Deed, Reading }
@@ -36,11 +37,11 @@ pub type Probes {
 pub fn Probes.new() -> Probes { Probes {} }
 
 // Puts a probe on the stretch that's here, or takes its probe off. Fails with a Refusal. Unlike a
-// clip, a probe doesn't draw a touch to itself, or its neighbor could never have one.
-pub fn Probes.toggle(edit self, body: World, place: Vec2, reach: F32) {
+// clip, a probe doesn't draw a click to itself, or its neighbor could never have one.
+pub fn Probes.toggle(edit self, body: World, place: Vec2, tolerance: Tolerance) {
   claim if fails { identical(self, old self) }
 
-  site = body.site_at(place, reach) else fail Refusal.no_vessel
+  site = click.probe_site(body, place, tolerance) else fail Refusal.no_vessel
   if @on.find_where(one => one.site.vessel == site.vessel) is some(k) {
     @on.remove(k)
     return

@@ -1,8 +1,9 @@
 // A close view that rides along with one red cell.
 import shading { Camera2d, Vec2, mix, vec2 }
 import ../body/anatomy { Kind }
+import ../click/paint
 import ../rules/lane { Cell, Oxygen }
-import ../shape/touch
+import ../shape/channel
 import ../world { World }
 import ./cells
 import ./vessels { Look }
@@ -36,9 +37,8 @@ pub fn Microscope.aim(edit self, world: World, place: Vec2, reach: F32) -> Bool 
   for index in world.network.in_body {
     invariant every seen in candidates { world.network.has(seen.vessel) }
 
-    // Where a vessel flares, its cells stray beyond its usual wall.
     vessel = world.network.vessels[index]
-    spread = vessel.radius * F32(world.calibers[index].width) * 1.5
+    spread = channel.spread(vessel, world.calibers[index].width)
     if vessel.course.nearest(place).1 < spread + reach {
       candidates.append(sightings(world, index, world.blood.lanes[index].cells))
     }
@@ -51,8 +51,8 @@ pub fn Microscope.aim(edit self, world: World, place: Vec2, reach: F32) -> Bool 
 
 // A layer's cells are drawn over all of its blood, and under the next layer.
 fn is_hidden(world: World, seen: Sighting) -> Bool {
-  top = touch.top_cover(world.network, world.calibers, seen.at) else return false
-  top.coat > touch.coat(seen.kind, :blood)
+  top = paint.drawn(world.network, world.calibers, seen.at).top else return false
+  top.coat > paint.coat(seen.kind, :blood)
 }
 
 // The view trails a little behind the cell, and draws back when it's going fast.

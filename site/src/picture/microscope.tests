@@ -1,3 +1,4 @@
+import ../click/click
 import ../fixtures { dark, detour, detour_middle, in_heart, whole_leaf }
 import ../life/tissue { Stroke }
 
@@ -53,13 +54,13 @@ test "when its cell's bypass is taken out, the microscope turns to the nearest c
   body.add_bypass(detour)
   for _ in 0..5 * 60 { body.tick() }
   var lens = Microscope(body)
-  expect lens.aim(body, detour_middle, whole_leaf) and lens.subject.kind == :bypass
+  expect lens.aim(body, detour_middle, whole_leaf.reach) and lens.subject.kind == :bypass
 
-  body.remove_bypass(detour_middle, whole_leaf)
+  click.remove_bypass(edit body, detour_middle, whole_leaf)
   lens.track(body, 1.0 / 60.0)
   expect lens.subject.kind == :vein and (lens.subject.at - detour_middle).length() < 200
   expect (lens.subject.at - lens.center).length() < lens.camera().size.x / 4
-  expect not lens.aim(body, detour_middle, whole_leaf)
+  expect not lens.aim(body, detour_middle, whole_leaf.reach)
 }
 
 test "a click in an artery never follows a cell in a capillary that the artery hides" {

@@ -54,7 +54,7 @@ pub fn Scene.draw(
     organs.draw_lungs(edit pass, @sacs, F32(0.5 + 0.5 * (world.seconds() * 1.4).sin()), blur)
 
     // Both layers' walls go under both layers' blood, so that capillaries open into the trunks.
-    // A click goes by the same order, which is touch.coat's.
+    // A click goes by the same order, which is paint.coat's.
     @lace.draw_walls(edit pass, blur)
     @trunks.draw_walls(edit pass, blur)
     @lace.draw_blood(edit pass, blur)

@@ -1,4 +1,4 @@
-// The shape that a vessel has just now, for the picture to draw and a touch to find. It's a chain
+// The shape that a vessel has just now, for the picture to draw and a click to find. It's a chain
 // of short pieces with round ends, each from one joint to the next.
 import shading { Vec2, mix, saturate, smoothstep }
 import ../body/network { Network, Vessel }
@@ -57,10 +57,13 @@ fn flare(network: Network, vessel: Vessel, junction: Size) -> F32 {
   min(widest - vessel.radius, vessel.radius * 0.25)
 }
 
-// No part of a vessel is this far from the nearest point of its course, however it flares.
-pub fn span(vessel: Vessel, caliber: Caliber) -> F32 {
-  vessel.radius * F32(caliber.width) * 1.5 + 8
-}
+// Neither a vessel's blood nor its cells get farther than this from its middle line. A flare adds
+// up to a quarter to its radius, and this allows twice that, since cells are also staggered.
+pub fn spread(vessel: Vessel, width: F64) -> F32 { vessel.radius * F32(width) * 1.5 }
+
+// No part of a vessel is this far from the nearest point of its course. The extra is for its wall,
+// and for the gaps between the points.
+pub fn span(vessel: Vessel, width: F64) -> F32 { spread(vessel, width) + 8 }
 
 // Where two vessels of one layer meet, the one with the greater girth is drawn over the other.
 pub fn girth(vessel: Vessel) -> Int { (vessel.radius * 10).to_int_clamped() }

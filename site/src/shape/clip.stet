@@ -1,4 +1,4 @@
-// The shape of a surgeon's clip across a pinched vessel, for the picture to draw and a touch to
+// The shape of a surgeon's clip across a pinched vessel, for the picture to draw and a click to
 // find.
 import shading { Vec2 }
 import ../body/course { distance_to_line }
@@ -28,14 +28,6 @@ pub fn Clip.new(body: Network, site: Site, blur: F32) -> Clip {
     },
     edge: edge_pixels * blur,
   }
-}
-
-// Of the clips at these sites, the one that a place is on. Later ones are drawn over earlier ones.
-pub fn on_top(body: Network, sites: [Site], place: Vec2, blur: F32) -> Site? {
-  claim (result is none) == sites.all(site => not Clip(body, site, blur).covers(place))
-  claim if result is some(site) { sites.has(site) and Clip(body, site, blur).covers(place) }
-
-  sites.last_where(site => Clip(body, site, blur).covers(place))
 }
 
 // Whether a place is on the bar, or on or inside the ring.

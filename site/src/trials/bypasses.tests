@@ -4,8 +4,8 @@ import shading { vec2 }
 import ../body/anatomy { Kind }
 import ../body/course { distance_to_line }
 import ../body/network { Site }
-import ../fixtures { detour, shunt }
-import ../helpers { mean_oxygen, richness_near, run }
+import ../fixtures { detour, shunt, within }
+import ../helpers { mean_oxygen, pinch_at, richness_near, run }
 import ../world { World }
 
 test "an end of a bypass is sewn on the side of a clip where it was drawn, in any vessel" {
@@ -21,7 +21,7 @@ test "an end of a bypass is sewn on the side of a clip where it was drawn, in an
     points = vessels[k].course.points
     clip = 3 + rng.below(points.size - 6)
     var body = copy unpinched
-    body.toggle_pinch(points[clip], 1)
+    pinch_at(edit body, points[clip], within(1))
 
     // Where vessels crowd together, a place may be taken for a neighbor's.
     (before, after) = (points[clip - 1], points[clip + 1])
@@ -40,7 +40,7 @@ test "an end of a bypass is sewn on the side of a clip where it was drawn, in an
 test "a bypass round a pinch keeps the tissue beyond it alive" {
   set_time_limit(120s)
   var pinched = World(1)
-  pinched.toggle_pinch(vec2(-450, 20), 10)
+  pinch_at(edit pinched, vec2(-450, 20), within(10))
   var mended = copy pinched
   mended.add_bypass([vec2(-520, 10), vec2(-450, -70), vec2(-370, 25)])
   run(edit pinched, 40)
@@ -51,7 +51,7 @@ test "a bypass round a pinch keeps the tissue beyond it alive" {
 
 test "a short bypass round a clip on the main artery gets the heart pumping again" {
   var world = World(1)
-  world.toggle_pinch(vec2(-1012, 0), 5)
+  pinch_at(edit world, vec2(-1012, 0), within(5))
   expect world.flow.rates[network.heart] == 0.0
   world.add_bypass([vec2(-1035, 0), vec2(-1012, -70), vec2(-985, 0)])
   expect world.flow.rates[network.heart] > 1000.0

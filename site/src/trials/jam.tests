@@ -6,7 +6,7 @@ import ../body/anatomy { Kind }
 import ../body/course { Course }
 import ../body/network { Network, Vessel, capillary_radius }
 import ../fixtures { artery, in_heart, whole_leaf }
-import ../helpers { bench_with, give, run_to }
+import ../helpers { bench_with, give, pinch_at, run_to }
 import ../life/flow { Flow }
 import ../life/filling
 import ../life/traffic
@@ -108,7 +108,7 @@ test "whatever bypasses and clips there are near the heart, the large vessels' c
   }
 
   if seed % 2 == 0 {
-    body.toggle_pinch(vec2(F32(-1000 + rng.below(300)), 0), whole_leaf)
+    pinch_at(edit body, vec2(F32(-1000 + rng.below(300)), 0), whole_leaf)
   }
 
   large = body.network.vessels_of([:heart, :artery, :vein, :lung, :lung_vein, :bypass])

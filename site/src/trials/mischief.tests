@@ -3,8 +3,9 @@
 import random { Rng }
 import shading { Vec2 }
 import ../body/anatomy
-import ../fixtures { whole_leaf }
-import ../helpers { some_place }
+import ../click/click
+import ../fixtures { whole_leaf, within }
+import ../helpers { pinch_at, some_place }
 import ../life/tally { Tally }
 import ../life/tissue { Stroke }
 import ../world { World }
@@ -16,7 +17,7 @@ fn meddle(edit rng: Rng, edit body: World) {
     1 => body.rest(Stroke { from, to, radius: 200 })
     2 if from == to => expect body.add_bypass([from, to]) fails _
     2 => body.add_bypass([from, to]) catch :too_many {}
-    else => body.toggle_pinch(from, 30)
+    else => pinch_at(edit body, from, within(30))
   }
 }
 
@@ -98,9 +99,9 @@ test "as bypasses come and go, no cell is lost or enters one that's out, and the
     bypasses = body.network.vessels_of([:bypass])
     if tick % 60 == 59 and not bypasses.is_empty() {
       place = copy body.network.vessels[bypasses[rng.below(bypasses.size)]].course.place_at(0.5)
-      if rng.below(2) == 0 { body.toggle_pinch(place, 1) }
+      if rng.below(2) == 0 { pinch_at(edit body, place, within(1)) }
       earlier = copy body
-      body.remove_bypass(place, whole_leaf)
+      click.remove_bypass(edit body, place, whole_leaf)
       [gone] = bypasses.filter(k => body.network.vessels[k].is_out) else panic("just one goes")
       expect body.blood == earlier.blood
       expect body.pinches() == earlier.pinches().filter(site => site.vessel != gone)

@@ -1,10 +1,11 @@
 // Taking a bypass out. click/bypasses.tests has which one a click takes.
 import shading { Vec2, vec2 }
+import ../click/click
 import ../fixtures {
   artery, dark, is_near, lower, lower_middle, no_bypass, no_room, no_vessel, slow_branch, upper,
-  upper_middle, whole_leaf,
+  upper_middle, whole_leaf, within,
 }
-import ../helpers { actions, bench_with, give, places_in, run, run_to }
+import ../helpers { actions, bench_with, give, pinch_at, places_in, run, run_to }
 import ../life/tissue { Stroke }
 import ../measure/reading { Picoliters }
 import ../ui/bench { Bench }
@@ -42,7 +43,7 @@ test "after bypasses that were taken out at once, a hungry body runs as one that
   ends: List<Vec2> = [vec2(100, 400), vec2(100, -400)]
   for trail in [ends, ends.reversed()] {
     world.add_bypass(trail)
-    world.remove_bypass(vec2(100, 0), whole_leaf)
+    click.remove_bypass(edit world, vec2(100, 0), whole_leaf)
   }
 
   run(edit world, 5)
@@ -131,7 +132,7 @@ test "a bypass that's out takes in nothing, and gives back all of its cells, oxy
   (trail, seconds) = each((upper, 1), (upper.reversed(), 1), (in_lace, 12))
   var (world, middle) = with_full_bypass(trail)
   (graft, before) = (world.network.vessels.size - 1, copy world.blood)
-  world.remove_bypass(middle, whole_leaf)
+  click.remove_bypass(edit world, middle, whole_leaf)
   expect world.blood == before
 
   run(edit world, seconds)
@@ -146,14 +147,14 @@ test "the cells of a bypass that's out wait while both its ends are still, and l
   set_time_limit(120s)
   var (world, middle) = with_full_bypass(each(upper, upper.reversed()))
   graft = world.network.vessels.size - 1
-  for place in [middle, artery] { world.toggle_pinch(place, 10) }
+  for place in [middle, artery] { pinch_at(edit world, place, within(10)) }
   before = places_in(world, graft)
-  world.remove_bypass(middle, whole_leaf)
+  click.remove_bypass(edit world, middle, whole_leaf)
   run(edit world, 2)
   expect before.size > 100 and places_in(world, graft) == before
 
   // Blood now goes round the artery's end of it, which stays still, and gets to the vein's.
-  world.toggle_pinch(vec2(-883, -6), 10)
+  pinch_at(edit world, vec2(-883, -6), within(10))
   world.add_bypass([vec2(-1035, 0), vec2(-900, 150), vec2(-700, 0)])
   run(edit world, 5)
   expect places_in(world, graft).is_empty()

@@ -2,6 +2,7 @@
 import browser
 import graphics
 import shading { white }
+import ../click/click { Tolerance }
 import ../measure/probes { Probes }
 import ../measure/reading { Reading }
 import ../picture/gauges
@@ -40,7 +41,7 @@ pub fn Bench.new(seed: Int) -> Bench {
 }
 
 // Returns what to tell the student, if the order won't do.
-pub fn Bench.obey(edit self, order: Order, reach: F32, blur: F32 = 0) -> Str? {
+pub fn Bench.obey(edit self, order: Order, tolerance: Tolerance) -> Str? {
   claim order is :pinch(_) | :remove_bypass(_) or @body.has_same_pinches(old @body)
   claim if order is :work(stroke) | :rest(stroke) { @body.is_same_outside(stroke, old @body) }
 
@@ -63,23 +64,23 @@ pub fn Bench.obey(edit self, order: Order, reach: F32, blur: F32 = 0) -> Str? {
       @body.rest(stroke)
       if @body.tissue.is_crossed_by(stroke) { @probes.note(:rest) }
     }
-    :pinch(place) => {
-      site = @body.pinch_site(place, reach, blur: blur) else return none
-      @probes.note(if @body.calibers[site.vessel].pinch is none { :pinch } else { :release })
-      @body.toggle_pinch(place, reach, blur: blur)
+    :pinch(place) => if click.pinch(edit @body, place, tolerance) is some(deed) {
+      @probes.note(deed)
     }
     :bypass(trail) => {
       @body.add_bypass(trail) catch refusal { return refusal.message }
       @probes.note(:bypass)
     }
     :remove_bypass(place) => {
-      @body.remove_bypass(place, reach) catch refusal { return refusal.message }
+      click.remove_bypass(edit @body, place, tolerance) catch refusal { return refusal.message }
       @probes.drop_removed(@body.network)
       @probes.note(:removal)
     }
-    :measure(place) => @probes.toggle(@body, place, reach) catch refusal { return refusal.message }
+    :measure(place) => @probes.toggle(@body, place, tolerance) catch refusal {
+      return refusal.message
+    }
     :remove_probe(number) => @probes.remove(number)
-    :follow(place) => if not @lens.aim(@body, place, reach) {
+    :follow(place) => if not @lens.aim(@body, place, tolerance.reach) {
       return "There's no red cell there to follow."
     }
   }

@@ -1,6 +1,7 @@
 // The marks that show what the tool in hand is about to do.
 import shading { Vec2, srgb, vec2, white }
 import ../body/bypass
+import ../click/click
 import ../picture/gauges
 import ../picture/marks { Mark, bar, ring }
 import ../world { World }
@@ -23,14 +24,14 @@ fn outline(body: World, place: Vec2, pen: F32) -> List<Mark> {
     :work => [ring(place, tools.brush_radius(), pen, srgb(0xffb020))]
     :rest => [ring(place, tools.brush_radius(), pen, white)]
     :pinch => {
-      site = body.pinch_site(place, tools.reach(), blur: viewport.blur()) else return []
+      site = click.pinch_site(body, place, tools.tolerance()) else return []
       radius = body.network.vessels[site.vessel].radius + 5 * pen
       [ring(body.network.place_of(site), radius, pen, white)]
     }
     :bypass => sketch(body, tools.trail + [place], pen)
     :look => []
     :measure => {
-      site = body.site_at(place, tools.reach()) else return []
+      site = click.probe_site(body, place, tools.tolerance()) else return []
       gauges.outline(body, site.vessel, viewport.micrometers(1), white)
     }
   }

@@ -82,7 +82,7 @@ task play {
     if @has_gpu != true { continue }
 
     for order in tools.take_orders() {
-      refusal = experiment.obey(order, tools.reach(), blur: viewport.blur())
+      refusal = experiment.obey(order, tools.tolerance())
       if refusal is some(message) { toasts.show(message) }
     }
 

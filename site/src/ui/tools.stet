@@ -2,6 +2,7 @@
 // task, so this leaves orders for that to carry out.
 import shading { Vec2 }
 import extra/gestures
+import ../click/click { Tolerance }
 import ../life/tissue { Stroke }
 import ./viewport
 
@@ -59,8 +60,10 @@ pub fn hovered_place() -> Vec2? {
 // The brush keeps its size on the screen, until it's no larger than a patch.
 pub fn brush_radius() -> F32 { max(viewport.micrometers(44), 24) }
 
-// How near a touch has to come to a vessel.
-pub fn reach() -> F32 { viewport.micrometers(14) }
+// How near a click has to come, at the zoom that the picture has just now.
+pub fn tolerance() -> Tolerance {
+  Tolerance { reach: viewport.micrometers(14), blur: viewport.blur() }
+}
 
 // A second finger, or any other button, moves the picture whichever tool is in hand.
 pub fn press(event: PointerEvent) {
