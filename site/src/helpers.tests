@@ -4,6 +4,7 @@ import shading { Vec2 }
 import ./body/anatomy { Kind }
 import ./click/click { Tolerance }
 import ./fixtures { whole_leaf }
+import ./life/tally
 import ./life/tissue
 import ./measure/reading { Reading }
 import ./ui/bench { Bench }
@@ -22,6 +23,8 @@ pub fn pinch_at(edit world: World, place: Vec2, tolerance: Tolerance) {
 pub fn places_in(world: World, vessel: Size) -> List<(Size, Int)> {
   world.blood.lanes[vessel].cells.map(cell => (cell.id, cell.at))
 }
+
+pub fn still_to_come(world: World) -> Int { tally.cells_to_come_back(world.network, world.blood) }
 
 pub fn mean_oxygen(world: World, kind: Kind) -> F64 {
   var cells = 0, units = 0

@@ -151,7 +151,7 @@ fn World.take_turn(edit self, turn: Int) {
   }
 
   match turn {
-    0 => @flow = flow_through(@network, @calibers, @blood.lanes)
+    0 => @solve_flow()
     1 => @tissue.set_cramp(tissue.cramp_at(@seconds()), @has_cramps)
     2 => @tissue.breathe(edit @blood, round_seconds)
     4 => @answer_hunger()
@@ -165,34 +165,7 @@ fn World.take_turn(edit self, turn: Int) {
   }
 }
 
-fn flow_through(body: Network, calibers: [Caliber], lanes: [Lane]) -> Flow {
-  proved require calibers.size == body.vessels.size and lanes.size == body.vessels.size
-  proved require every k, state in calibers { state.pinch is none or body.has(k) }
-  claim every k, state in calibers {
-    if state.pinch is not none and k != network.heart { result.is_still(k) }
-  }
-
-  // No pressure drives blood through a bypass that's out. Only what it still holds can move.
-  claim before Flow.new(_, ease) {
-    every k in 0..ease.size { body.has(k) or ease[k] == 0.0 }
-  }
-
-  claim every k in 0..calibers.size {
-    if k != network.heart and not body.has(k) and lanes[k].cells.is_empty() { result.is_still(k) }
-  }
-
-  var ease = List.filled(calibers.size, 0.0)
-  for k in body.in_body {
-    ease[k] = calibers[k].ease() / flow.viscosity(flow.crowding(lanes[k]))
-  }
-
-  var current = Flow(body, ease)
-  for k in body.taken_out {
-    if not lanes[k].cells.is_empty() { current.drain(body, k) }
-  }
-
-  current
-}
+fn World.solve_flow(edit self) { @flow = Flow.through(@network, @calibers, @blood.lanes) }
 
 fn World.answer_hunger(edit self) {
   hungers = @supply.hungers(@blood.stores, @calibers.size)
@@ -258,7 +231,9 @@ pub fn World.toggle_pinch(edit self, site: Site) {
 
   edit state = @calibers[site.vessel]
   state.pinch = if state.pinch is none { site.point } else { none }
-  @flow = flow_through(@network, @calibers, @blood.lanes)
+
+  // Until its blood stops, a pinched vessel breaks World's claim, so this can't call solve_flow.
+  @flow = Flow.through(@network, @calibers, @blood.lanes)
 }
 
 // Fails with a bypass.Refusal if the trail won't do.
@@ -280,7 +255,7 @@ pub fn World.add_bypass(edit self, trail: [Vec2]) {
   @blood.add_lane(file.length, file.spacing)
   @calibers.push(Caliber {})
   @walls.push(Wall(@network, @walls.size, @tissue))
-  @flow = flow_through(@network, @calibers, @blood.lanes)
+  @solve_flow()
 }
 
 pub fn World.remove_bypass(edit self, graft: Size) {
@@ -289,7 +264,7 @@ pub fn World.remove_bypass(edit self, graft: Size) {
 
   @network.take_out(graft)
   @calibers[graft] = Caliber {}
-  @flow = flow_through(@network, @calibers, @blood.lanes)
+  @solve_flow()
 }
 
 // Whether this bypass has gone since, with its clip, and left the other vessels and the tissue as
@@ -304,16 +279,4 @@ pub spec fn World.has_lost_only(self, graft: Size, earlier: World) -> Bool {
       k == graft
         or (identical(@network.vessels[k], vessel) and identical(@calibers[k], earlier.calibers[k]))
     }
-}
-
-// The cells that are out of sight in bypasses that have been taken out.
-pub fn World.cells_to_come_back(self) -> Int {
-  claim result + @cells_in_body(@blood.lanes.size) == cell_count
-
-  @network.taken_out.sum(k => @blood.lanes[k].cells.size)
-}
-
-// The cells in those of the first `count` vessels that are still in the body.
-spec fn World.cells_in_body(self, count: Int) -> Int {
-  range_list(0, count).sum(k => if @network.has(k) { @blood.lanes[k].cells.size } else { 0 })
 }

@@ -3,6 +3,7 @@ import ../body/network { Network }
 import ../body/pressure
 import ../rules/circulation { Mouth }
 import ../rules/lane { End, Lane }
+import ./caliber { Caliber }
 
 // `rates` has the volume that each vessel carries, and is negative where the blood runs backward.
 // A rate of 1.0 is one micrometer a second in a capillary.
@@ -21,6 +22,34 @@ pub fn crowding(file: Lane) -> F64 {
 
 // Blood is thicker than plasma by this much.
 pub fn viscosity(crowded: F64) -> F64 { 1.0 + crowded * (1.0 + 5.0 * crowded) }
+
+// The flow through vessels that have these widths and clips, and hold these cells.
+pub fn Flow.through(body: Network, calibers: [Caliber], lanes: [Lane]) -> Flow {
+  proved require calibers.size == body.vessels.size and lanes.size == body.vessels.size
+  proved require every k, state in calibers { state.pinch is none or body.has(k) }
+  claim every k, state in calibers {
+    if state.pinch is not none and k != network.heart { result.is_still(k) }
+  }
+
+  // No pressure drives blood through a bypass that's out. Only what it still holds can move.
+  claim before Flow.new(_, ease) {
+    every k in 0..ease.size { body.has(k) or ease[k] == 0.0 }
+  }
+
+  claim every k in 0..calibers.size {
+    if k != network.heart and not body.has(k) and lanes[k].cells.is_empty() { result.is_still(k) }
+  }
+
+  var ease = List.filled(calibers.size, 0.0)
+  for k in body.in_body { ease[k] = calibers[k].ease() / viscosity(crowding(lanes[k])) }
+
+  var current = Flow(body, ease)
+  for k in body.taken_out {
+    if not lanes[k].cells.is_empty() { current.drain(body, k) }
+  }
+
+  current
+}
 
 // `ease` multiplies the conductance that each vessel has when it's empty and at rest.
 pub fn Flow.new(body: Network, ease: [F64]) -> Flow {
@@ -62,7 +91,7 @@ const drain_speed = 1000.0
 
 // Sends what a removed bypass holds toward the junction that can better carry it off, if either
 // can. Nothing follows it in, and no other vessel's flow changes for it.
-pub fn Flow.drain(edit self, body: Network, removed: Size) {
+fn Flow.drain(edit self, body: Network, removed: Size) {
   vessel = body.vessels[removed]
   at_inlet = @out_of(body.junctions[vessel.inlet].mouths)
   at_outlet = @out_of(body.junctions[vessel.outlet].mouths)

@@ -1,5 +1,6 @@
 // The figures that the page shows. Each is counted afresh and none is worked out from the others,
 // so a class can check the sum for themselves.
+import ../body/network { Network }
 import ../rules/circulation { Circulation, sips_per_unit }
 import ../rules/lane { Lane }
 import ./tissue { hunger }
@@ -63,4 +64,17 @@ fn count_by_oxygen(blood: Circulation) -> List<Int> {
   }
 
   counts
+}
+
+// The cells that are out of sight in bypasses that have been taken out.
+pub fn cells_to_come_back(body: Network, blood: Circulation) -> Int {
+  proved require blood.lanes.size == body.vessels.size
+  claim result + cells_in_body(body, blood.lanes) == blood.cell_count
+
+  body.taken_out.sum(k => blood.lanes[k].cells.size)
+}
+
+// The cells in the vessels that are still in the body.
+spec fn cells_in_body(body: Network, lanes: [Lane]) -> Int {
+  range_list(0, lanes.size).sum(k => if body.has(k) { lanes[k].cells.size } else { 0 })
 }

@@ -5,7 +5,7 @@ import shading { Vec2 }
 import ../body/anatomy
 import ../click/click
 import ../fixtures { whole_leaf, within }
-import ../helpers { pinch_at, some_place }
+import ../helpers { pinch_at, some_place, still_to_come }
 import ../life/tally { Tally }
 import ../life/tissue { Stroke }
 import ../world { World }
@@ -122,7 +122,7 @@ test "as bypasses come and go, no cell is lost or enters one that's out, and the
 
     drawn =
       body.network.vessels_of([:capillary, :lung, :artery, :vein, :lung_vein, :heart, :bypass])
-    expect body.cells_to_come_back() == 24_000 - drawn.sum(k => after[k].size)
+    expect still_to_come(body) == 24_000 - drawn.sum(k => after[k].size)
 
     // It takes no blood from either junction, so each still balances without it.
     for junction in body.network.junctions {

@@ -5,7 +5,7 @@ import ../fixtures {
   artery, dark, is_near, lower, lower_middle, no_bypass, no_room, no_vessel, slow_branch, upper,
   upper_middle, whole_leaf, within,
 }
-import ../helpers { actions, bench_with, give, pinch_at, places_in, run, run_to }
+import ../helpers { actions, bench_with, give, pinch_at, places_in, run, run_to, still_to_come }
 import ../life/tissue { Stroke }
 import ../measure/reading { Picoliters }
 import ../ui/bench { Bench }
@@ -165,13 +165,13 @@ test "the cells that are still to come back are all that a bypass held, and then
   var bench = Bench(1)
   give(edit bench, :bypass([vec2(203, -847), vec2(-513, 637)]))
   _ = run_to(edit bench, 60)
-  expect bench.body.cells_to_come_back() == 0
+  expect still_to_come(bench.body) == 0
   give(edit bench, :remove_bypass(vec2(-162, -110)))
-  var left = bench.body.cells_to_come_back()
+  var left = still_to_come(bench.body)
   expect left == 467
   while left > 0 {
     _ = bench.run(4.0 / 60.0, false)
-    expect bench.body.cells_to_come_back() <= replace(edit left, bench.body.cells_to_come_back())
+    expect still_to_come(bench.body) <= replace(edit left, still_to_come(bench.body))
     expect bench.body.ticks < (60 + 90) * 60
   }
 }
@@ -182,10 +182,10 @@ test "a clip keeps the cells that are still to come back for as long as it's on"
   give(edit bench, :bypass(upper))
   _ = run_to(edit bench, 20)
   for order in [Order.pinch(artery), :remove_bypass(upper_middle)] { give(edit bench, order) }
-  held = bench.body.cells_to_come_back()
+  held = still_to_come(bench.body)
   _ = run_to(edit bench, 80)
-  expect 280 < held < 300 and bench.body.cells_to_come_back() == held
+  expect 280 < held < 300 and still_to_come(bench.body) == held
   give(edit bench, :pinch(artery))
   _ = run_to(edit bench, 85)
-  expect bench.body.cells_to_come_back() == 0
+  expect still_to_come(bench.body) == 0
 }

@@ -91,7 +91,7 @@ task play {
     readings = if toolbar.is_paused { [] } else { experiment.run(seconds, toolbar.has_cramps) }
     experiment.draw(screen, eyepiece, seconds)
     for taken in readings { @record.add(taken) }
-    @cells_to_come_back = experiment.body.cells_to_come_back()
+    @cells_to_come_back = tally.cells_to_come_back(experiment.body.network, experiment.body.blood)
     @followed = experiment.lens.subject
     @tags = gauges.tags(experiment.body, experiment.probes.on, viewport.micrometers(1))
     if @figures is none or now % milliseconds_per_reading < milliseconds {
