@@ -1,17 +1,20 @@
-// The whole living body, with nothing about how it's drawn.
+// The whole living body, and how it runs from tick to tick, with nothing about how it's drawn. The
+// changes that students can make to it are in changes.stet.
 import math { tau }
 import shading { Vec2 }
 import ./body/bypass
 import ./body/network { Network, Site }
 import ./life/caliber { Caliber }
 import ./life/exchange { Handover, Wall }
+import ./life/filling
 import ./life/flow { Flow }
 import ./life/supply { Supply }
 import ./life/tissue { Stroke, Tissue }
-import ./life/filling
 import ./life/traffic
 import ./rules/circulation { Circulation }
 import ./rules/lane { Lane }
+
+part changes
 
 pub const cell_count = 24_000
 pub const ticks_per_second = 60
@@ -24,6 +27,7 @@ const round_seconds = F32(ticks_per_round) / F32(ticks_per_second)
 // How long a handover is remembered, so that it can be shown.
 pub const handover_ticks = 54
 
+// The blood's lanes, the flow's rates, `calibers` and `walls` all go by the network's indexes.
 pub type World {
   pub readonly network: Network,
   pub readonly blood: Circulation,
@@ -59,9 +63,8 @@ pub type World {
   // The body's own vessels are never taken out or changed, and a bypass that's out stays out.
   claim every method {
     every k, vessel in old @network.vessels {
-      k < @network.vessels.size
-        and ((vessel.kind == :bypass and not vessel.is_out)
-          or identical(@network.vessels[k], vessel))
+      spec may_go = vessel.kind == :bypass and not vessel.is_out
+      k < @network.vessels.size and (may_go or identical(@network.vessels[k], vessel))
     }
   }
   // A bypass that's out has no clip. Once it's empty and still, it stays so.
@@ -71,14 +74,6 @@ pub type World {
       if (old self).has_drained(k) { @has_drained(k) }
     }
   }
-
-spec fn World.has_drained(self, vessel: Int) -> Bool {
-  file = @blood.lanes.get(vessel) else return false
-  vessel != network.heart
-    and not @network.has(vessel)
-    and file.cells.is_empty()
-    and @flow.is_still(vessel)
-}
 
 pub fn World.new(seed: Int) -> World {
   body = Network(seed)
@@ -142,7 +137,8 @@ pub fn World.tick(edit self) {
   @ticks += 1
 }
 
-// A round's work is spread over its ticks, so that no frame is much slower than the rest.
+// A round's work is spread over its ticks, so that no frame is much slower than the rest. Each turn
+// has at most one job for the whole body, and its share of the vessels' walls.
 fn World.take_turn(edit self, turn: Int) {
   claim if turn == 1 {
     @has_cramps or @tissue.has_no_cramp()
@@ -170,113 +166,4 @@ fn World.solve_flow(edit self) { @flow = Flow.through(@network, @calibers, @bloo
 fn World.answer_hunger(edit self) {
   hungers = @supply.hungers(@blood.stores, @calibers.size)
   caliber.answer_hunger(edit @calibers, @network, @flow, hungers, round_seconds)
-}
-
-// ## What students do
-
-pub fn World.allow_cramps(edit self, is_allowed: Bool) { @has_cramps = is_allowed }
-
-// Whether nothing has changed since, but for the tissue that this stroke crosses.
-pub spec fn World.is_same_outside(self, stroke: Stroke, earlier: World) -> Bool {
-  identical(self, World { ..earlier, tissue: @tissue })
-    and @tissue.is_same_outside(stroke, earlier.tissue)
-}
-
-pub fn World.work(edit self, stroke: Stroke) {
-  claim @is_same_outside(stroke, old self)
-
-  @tissue.work(stroke)
-}
-
-pub fn World.rest(edit self, stroke: Stroke) {
-  claim @is_same_outside(stroke, old self)
-
-  @tissue.rest(stroke)
-}
-
-// Whether there's a pinch, a bypass, or tissue that Work has left working. A cramp doesn't count.
-pub fn World.has_student_work(self) -> Bool {
-  @calibers.any(state => state.pinch is not none)
-    or not @network.vessels_of([:bypass]).is_empty()
-    or @tissue.patches.any(patch => patch.brushed > 0)
-}
-
-// Whether no pinch has been made, moved or let go since.
-pub spec fn World.has_same_pinches(self, earlier: World) -> Bool {
-  @calibers.size >= earlier.calibers.size
-    and every k, state in @calibers { state.pinch == earlier.calibers.get(k)?.pinch }
-}
-
-pub fn World.pinches(self) -> List<Site> {
-  // The picture draws its clips from this list, which has every pinch and nothing else.
-  claim every site in result { @calibers[site.vessel].pinch == site.point }
-  claim every k, state in @calibers {
-    if state.pinch is some(point) { result.has(Site { vessel: k, point }) }
-  }
-
-  var sites = List<Site>()
-  for vessel, state in @calibers {
-    if state.pinch is some(point) { sites.push(Site { vessel, point }) }
-  }
-
-  sites
-}
-
-// Pinches a vessel at this site, or lets it go if it's pinched already.
-pub fn World.toggle_pinch(edit self, site: Site) {
-  proved require site.vessel != network.heart and @network.has(site.vessel)
-  spec was = (old @calibers)[site.vessel]
-  spec now = Caliber { ..was, pinch: if was.pinch is none { site.point } else { none } }
-  claim identical(@calibers, (old @calibers).with_item_at(site.vessel, now))
-
-  edit state = @calibers[site.vessel]
-  state.pinch = if state.pinch is none { site.point } else { none }
-
-  // Until its blood stops, a pinched vessel breaks World's claim, so this can't call solve_flow.
-  @flow = Flow.through(@network, @calibers, @blood.lanes)
-}
-
-// Fails with a bypass.Refusal if the trail won't do.
-pub fn World.add_bypass(edit self, trail: [Vec2]) {
-  claim if fails { identical(self, old self) }
-  claim if succeeds {
-    spec count = old @network.vessels.size
-    @network.vessels.size == count + 1
-      and @network.vessels[count].kind == :bypass
-      and @network.has(count)
-      and identical(@network.vessels[..count], old @network.vessels)
-      and identical(@calibers[..count], old @calibers)
-      and identical(@tissue, old @tissue)
-  }
-
-  graft = bypass.along(@network, @pinches(), trail)
-  file = filling.empty_lane(graft)
-  @network.add(graft)
-  @blood.add_lane(file.length, file.spacing)
-  @calibers.push(Caliber {})
-  @walls.push(Wall(@network, @walls.size, @tissue))
-  @solve_flow()
-}
-
-pub fn World.remove_bypass(edit self, graft: Size) {
-  proved require @network.has(graft) and @network.vessels[graft].kind == :bypass
-  claim @has_lost_only(graft, old self)
-
-  @network.take_out(graft)
-  @calibers[graft] = Caliber {}
-  @solve_flow()
-}
-
-// Whether this bypass has gone since, with its clip, and left the other vessels and the tissue as
-// they were.
-pub spec fn World.has_lost_only(self, graft: Size, earlier: World) -> Bool {
-  @network.vessels.size == earlier.network.vessels.size
-    and graft < @network.vessels.size
-    and @network.vessels[graft].is_out
-    and @calibers[graft].pinch is none
-    and identical(@tissue, earlier.tissue)
-    and every k, vessel in earlier.network.vessels {
-      k == graft
-        or (identical(@network.vessels[k], vessel) and identical(@calibers[k], earlier.calibers[k]))
-    }
 }
