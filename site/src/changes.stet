@@ -6,7 +6,7 @@ pub fn World.allow_cramps(edit self, is_allowed: Bool) { @has_cramps = is_allowe
 // Whether there's a pinch, a bypass, or tissue that Work has left working. A cramp doesn't count.
 pub fn World.has_student_work(self) -> Bool {
   @calibers.any(state => state.pinch is not none)
-    or not @network.vessels_of([:bypass]).is_empty()
+    or @network.in_body.any(k => @network.vessels[k].kind == :bypass)
     or @tissue.patches.any(patch => patch.brushed > 0)
 }
 

@@ -50,9 +50,11 @@ pub fn drawn(body: Network, calibers: [Caliber], place: Vec2) -> Pile {
   Pile { paints, top: topmost(body, same_layer, place) }
 }
 
-// This quickly rules out nearly every vessel.
+// This quickly rules out nearly every vessel, and most by their start alone, since no point of a
+// course is farther from that than its length.
 fn is_near(vessel: Vessel, width: F64, place: Vec2) -> Bool {
-  vessel.course.nearest(place).1 <= channel.span(vessel, width)
+  (line, span) = (vessel.course, channel.span(vessel, width))
+  (line.start() - place).length() - line.length <= span and line.nearest(place).1 <= span
 }
 
 fn paint_of(body: Network, index: Size, state: Caliber, place: Vec2) -> Paint? {

@@ -13,7 +13,12 @@ const patience = 200_000
 pub fn overdue(body: Network, lanes: [Lane]) -> List<Size> {
   claim every k in result { k < body.vessels.size }
 
-  body.in_body.filter(k => lanes[k].held_up > patience).sorted_by(k => -lanes[k].held_up)
+  var late = List<Size>()
+  for k in body.in_body {
+    if lanes[k].held_up > patience { late.push(k) }
+  }
+
+  late.sorted_by(k => -lanes[k].held_up)
 }
 
 // The vessels of a ring in which each one's front cell waits for the next, which is full. Blood
