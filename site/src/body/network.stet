@@ -168,9 +168,13 @@ fn number_of(edit numbers: Map<Spot, Size>, place: Vec2) -> Size {
 pub fn Network.of(take vessels: List<Vessel>, junction_count: Size) -> Network {
   claim identical(result.vessels, old vessels)
 
-  indexes = List.filled_by(vessels.size, k => Size(k))
-  in_body = indexes.filter(k => not vessels[k].is_out)
-  taken_out = indexes.filter(k => vessels[k].is_out)
+  var in_body = List<Size>(), taken_out = List<Size>()
+  for index, vessel in vessels {
+    invariant in_body == range_list(0, index).filter(k => not vessels[k].is_out)
+    invariant taken_out == range_list(0, index).filter(k => vessels[k].is_out)
+
+    if vessel.is_out { taken_out.push(index) } else { in_body.push(index) }
+  }
 
   var junctions = List.filled(junction_count, Junction { at: Vec2.zero() })
   var ends: List<(Size, Size)?> = List.filled(vessels.size, none)

@@ -4,6 +4,7 @@
 import shading { Vec2 }
 import ../body/bypass
 import ../body/network { Network, Site, heart }
+import ../life/caliber
 import ../measure/reading { Deed }
 import ../shape/clip { Clip }
 import ../world { World }
@@ -95,6 +96,7 @@ pub fn pinch(edit body: World, place: Vec2, tolerance: Tolerance) -> Deed? {
 
   site = try pinch_site(body, place, tolerance)
   body.toggle_pinch(site)
+  prove identical(caliber.widths(body.calibers), caliber.widths(old body.calibers))
   if body.calibers[site.vessel].pinch is none { :release } else { :pinch }
 }
 
@@ -115,7 +117,7 @@ pub fn pinch_site(body: World, place: Vec2, tolerance: Tolerance) -> Site? {
   // Unless it finds a clip, it takes the vessel that it would if there were no clips at all.
   spec aimed = site_in(
     body.network,
-    paint.unclipped(body.network, body.calibers, place),
+    paint.unclipped(body.network, caliber.widths(body.calibers), place),
     place,
     tolerance.reach,
   )?.vessel
@@ -137,7 +139,7 @@ pub fn pinch_site(body: World, place: Vec2, tolerance: Tolerance) -> Site? {
 
   // A pinched vessel keeps the places that its squeeze has uncovered, or a second click on one of
   // them would shut a neighbor.
-  pile = paint.unclipped(body.network, body.calibers, place)
+  pile = paint.unclipped(body.network, caliber.widths(body.calibers), place)
   if pile.top is none and clip_in_reach(body.network, clips, place, tolerance.reach) is some(site) {
     return site
   }
@@ -165,7 +167,7 @@ fn clip_in_reach(body: Network, sites: [Site], place: Vec2, reach: F32) -> Site?
 
 // Whether a click is on a clip at this site, or on bare tissue that's within reach of it.
 spec fn finds_clip(body: World, site: Site, place: Vec2, tolerance: Tolerance) -> Bool {
-  is_bare = paint.unclipped(body.network, body.calibers, place).top is none
+  is_bare = paint.unclipped(body.network, caliber.widths(body.calibers), place).top is none
   Clip(body.network, site, tolerance.blur).covers(place)
     or (is_bare and (body.network.place_of(site) - place).length() < tolerance.reach)
 }

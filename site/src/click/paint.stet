@@ -22,14 +22,14 @@ pub data Paint { vessel: Size, coat: Int, depth: F32 }
 // All of the vessels that lie over one place. `top` is none on bare tissue.
 pub data Pile { paints: List<Paint>, top: Paint? }
 
-// What would lie at a place if no vessel had a clip.
-pub fn unclipped(body: Network, calibers: [Caliber], place: Vec2) -> Pile {
+// What would lie at a place if the vessels had these widths, and none had a clip.
+pub fn unclipped(body: Network, widths: [F64], place: Vec2) -> Pile {
   claim every found in result.paints { body.has(found.vessel) }
   claim if result.top is some(top) { body.has(top.vessel) }
 
   paints = body.in_body
-    .filter(k => is_near(body.vessels[k], calibers[k].width, place))
-    .filter_map(k => paint_of(body, k, Caliber { width: calibers[k].width }, place))
+    .filter(k => is_near(body.vessels[k], widths[k], place))
+    .filter_map(k => paint_of(body, k, Caliber { width: widths[k] }, place))
   Pile { paints, top: topmost(body, paints, place) }
 }
 
@@ -39,7 +39,7 @@ pub fn drawn(body: Network, calibers: [Caliber], place: Vec2) -> Pile {
   claim every found in result.paints { body.has(found.vessel) }
   claim if result.top is some(top) { body.has(top.vessel) }
 
-  whole = unclipped(body, calibers, place).paints
+  whole = unclipped(body, caliber.widths(calibers), place).paints
   paints = whole.filter_map(found => paint_of(body, found.vessel, calibers[found.vessel], place))
   top = topmost(body, paints, place) else return Pile { paints, top: none }
   if is_beside(body, top, place) { return Pile { paints, top } }

@@ -7,6 +7,8 @@ import ./flow { Flow }
 // point of its course where it's been pinched shut.
 pub data Caliber { width: F64 = 1.0, call: F64 = 0.0, pinch: Size? = none }
 
+pub fn widths(calibers: [Caliber]) -> List<F64> { calibers.map(caliber => caliber.width) }
+
 // A call fades to about a third over this many micrometers.
 const call_reach = 420.0
 

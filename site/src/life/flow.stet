@@ -41,7 +41,15 @@ pub fn Flow.through(body: Network, calibers: [Caliber], lanes: [Lane]) -> Flow {
   }
 
   var ease = List.filled(calibers.size, 0.0)
-  for k in body.in_body { ease[k] = calibers[k].ease() / viscosity(crowding(lanes[k])) }
+  for k in body.in_body {
+    invariant ease.size == calibers.size and every j, state in calibers {
+      if state.pinch is not none { is_nil(ease[j]) }
+    }
+
+    invariant every j in 0..ease.size { body.has(j) or ease[j] == 0.0 }
+
+    ease[k] = calibers[k].ease() / viscosity(crowding(lanes[k]))
+  }
 
   var current = Flow(body, ease)
   for k in body.taken_out {
