@@ -155,8 +155,8 @@ fn World.take_turn(edit self, turn: Int) {
     else => {}
   }
 
-  for vessel in @network.in_body {
-    if vessel % ticks_per_round != turn { continue }
+  for vessel in turn..@walls.size by ticks_per_round {
+    if @network.vessels[vessel].is_out { continue }
     @walls[vessel].exchange(edit @blood, edit @handovers, round_seconds, @ticks)
   }
 }

@@ -253,8 +253,8 @@ fn Network.fit_radii_to_flows(edit self) {
 // microscope, and the cells that it held still have a lane to leave by.
 //
 // It's in no junction, and isn't among `in_body` or `vessels_of`. So nothing enters it, no pressure
-// drives it, it trades no oxygen and passes on no call, and it can't be seen, clicked or sewn to.
-// Its clip and its probe go at once, and the microscope turns away from it.
+// drives it, it passes on no call, and it can't be seen, clicked or sewn to. Its clip and its probe
+// go at once, its wall gets no turn to exchange oxygen, and the microscope turns away from it.
 //
 // All that's left is for its cells to come back. The flow drains those that are in `taken_out`,
 // the traffic moves them as it does any others, and the tally counts them meanwhile.
